@@ -1,0 +1,18 @@
+.welcome {
+  display: grid;
+  grid-template-columns: repeat(auto-fit, minmax(min(20rem, 100%), 1fr));
+  gap: 2rem 4rem;
+  place-content: center;
+  align-items: center;
+  max-width: 62rem;
+  min-height: 100dvh;
+  margin-inline: auto;
+  padding: 2rem 1.25rem;
+}
+
+.welcome :global(svg) { width: 3rem; height: 3rem; color: var(--primary-text) }
+h1 { font-size: clamp(2rem, 5vw, 3rem); line-height: 1.1 }
+p { font-size: 1.125rem; color: var(--muted-foreground) }
+ol { display: grid; gap: 0.75rem; margin: 0; padding-inline-start: 1.25rem }
+li strong { display: block }
+li::marker { color: var(--primary-text); font-weight: 600 }
