@@ -16,3 +16,6 @@
 .sign-in-again > .row { order: -1 }
 .sign-in-again::backdrop { background: var(--background) }
 fieldset[name=code] { display: contents }
+
+/* Text that someone typed, which may have line breaks or a very long word. */
+.typed { white-space: pre-line; overflow-wrap: anywhere }

@@ -13,6 +13,7 @@ test "each route keeps users apart" with scenarios {
     :shared("/_calls/account/join"),
     :shared("/_calls/reset/*"),
     :shared("/_calls/glitches/list"),
+    :shared("/_calls/glitches/one"),
   ])
 }
 
@@ -48,7 +49,10 @@ fn set_up_users(name: Str) -> Customer {
   Customer {
     people: [user],
     staff: [copy admin, copy clerk],  // They may see every user's data.
-    staff_only: ["/_calls/people/*", "/_calls/glitches/add"],
+    staff_only: [
+      "/_calls/people/*", "/_calls/glitches/add", "/_calls/glitches/update",
+      "/_calls/glitches/delete",
+    ],
     refused: [(signed_out, "/_calls/account/me"), (clerk, only_for_leads)],
     leavers: [(leaver, admin.new_call(Server.people.set_disabled(leaver_id, true)))],
   }

@@ -1,8 +1,9 @@
 // The forms in which an engineer describes a glitch.
 import editing { Draft }
+import router
 import widgets/dialog
 import ../../share/areas { Area }
-import ../../src/glitches { Description }
+import ../../src/glitches { DescribedGlitch, Description }
 import ./layout { Field }
 
 pub view NewGlitchDialog(on.close) {
@@ -13,8 +14,8 @@ pub view NewGlitchDialog(on.close) {
       edits={edit @draft}
       key="new"
       on.submit={
-        _ = await Server.glitches.add(form)
-        on.close()
+        id = await Server.glitches.add(form)
+        router.push("/glitches/{id}")
       }
     >
       <h2>"New glitch"</h2>
@@ -22,6 +23,28 @@ pub view NewGlitchDialog(on.close) {
       <footer>
         <button type="button" on.click={on.close()}>"Cancel"</button>
         <button class="primary">"Add"</button>
+      </footer>
+    </form>
+  </dialog.Dialog>
+}
+
+pub view EditGlitchDialog(glitch: DescribedGlitch, on.close) {
+  var draft = Draft.of(glitch.description)
+
+  <dialog.Dialog aria-label="Edit glitch" on.close={on.close()}>
+    <form
+      edits={edit @draft}
+      key={glitch.id}
+      on.submit={
+        await Server.glitches.update(glitch.id, form)
+        on.close()
+      }
+    >
+      <h2>"Edit glitch"</h2>
+      <DescriptionFields description={edit @draft}/>
+      <footer>
+        <button type="button" on.click={on.close()}>"Cancel"</button>
+        <button class="primary">"Save"</button>
       </footer>
     </form>
   </dialog.Dialog>

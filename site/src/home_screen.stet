@@ -30,7 +30,9 @@ view HomeScreen() at "/" in Shell {
     </div>
   } else {
     <ul class="list">
-      for glitch in @listed { <li class="glitch-title">{glitch.title}</li> }
+      for glitch in @listed {
+        <li><a class="glitch-title" href="/glitches/{glitch.id}">{glitch.title}</a></li>
+      }
     </ul>
   }
   if @is_adding { <NewGlitchDialog on.close={@is_adding = false}/> }
