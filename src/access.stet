@@ -2,17 +2,22 @@
 // test the user themselves.
 import calls
 import server/backend { Tx, User }
+import server/private_rows { Private }
 import ./roles { Role }
-import ./state { Glitch, State }
+import ./state { Glitch, Note, Report, ReportKey, State }
 
 pub table Action  | refusal: Str {
+  enter_hours     | "Only testers can enter hours."
   manage_glitches | "Only engineers can add, edit or delete a glitch."
   manage_people   | "Only engineers can manage people."
 }
 
+// The first row that matches wins.
 table may(role: Role, action: Action) -> Bool {
-  :engineer or :lead | _ => true
-  :tester            | _ => false
+  :tester            | :enter_hours => true
+  :tester            | _            => false
+  _                  | :enter_hours => false  // Nobody gets to vouch for their own fix.
+  :engineer or :lead | _            => true
 }
 
 pub fn allowed_actions(user: User) -> List<Action> {
@@ -27,4 +32,29 @@ pub fn permit(tx: Tx, action: Action) {
 // Everyone who is signed in may see every glitch.
 pub fn glitch(db: State, id: Str) -> Glitch {
   db.glitches.get(id) else fail calls.not_found("There's no such glitch. It may have been deleted.")
+}
+
+// Whether `user` may know what this tester has reported.
+pub fn may_see_tester(user: User, tester_id: Str) -> Bool {
+  claim result == (user.id == tester_id or user.role >= Role.engineer.rank())
+
+  user.id == tester_id or roles.with_rank(user.role) is not :tester
+}
+
+// The reports on a glitch that `user` may see one by one.
+pub fn reports(db: State, user: User, glitch_id: Str) -> List<(ReportKey, Report)> {
+  claim every row in result { may_see_tester(user, row.0.1) }
+
+  db.reports.all()
+    .under(glitch_id)
+    .to_list()
+    .filter((((_, tester_id, _), _)) => may_see_tester(user, tester_id))
+}
+
+// This is the only way to read a saved note, as a claim in main.stet shows.
+pub fn note(user: User, stored: Private<Note>) -> Note? {
+  claim if result is not none { user.id == stored.owner or user.role >= Role.engineer.rank() }
+
+  if not may_see_tester(user, stored.owner) { return none }
+  stored.read(private_rows.read_as(stored.owner))
 }

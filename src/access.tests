@@ -2,8 +2,11 @@ import server/access_test { Customer }
 import server/scenarios { anonymous }
 import server/two_worlds
 import ./account { joined, signed_in }
+import ./glitches { no_wake }
 import ./main { play }
 import ./people { invited }
+import ./team { answer }
+import ./reports
 
 // This fails if a user can see or change what's another's, or use what's only for staff. It finds
 // each export by itself. What the app is meant to share is listed here.
@@ -14,6 +17,8 @@ test "each route keeps users apart" with scenarios {
     :shared("/_calls/reset/*"),
     :shared("/_calls/glitches/list"),
     :shared("/_calls/glitches/one"),
+    // Any tester may ask about any glitch, but what they get or change has to be their own.
+    :shared_input("/_calls/reports/*", "glitch_id"),
   ])
 }
 
@@ -46,6 +51,8 @@ fn set_up_users(name: Str) -> Customer {
   expect signed_out.post("/_calls/sign_out", "").status() == 204
   ((clerk, _), (leaver, leaver_id)) =
     (invited("clerk-{name}", :engineer), invited("left-{name}", :engineer))
+  glitch = clerk.send(Server.glitches.add(no_wake))
+  user.send(Server.reports.add(glitch, answer(4, 200, "{name} was on a train")))
   Customer {
     people: [user],
     staff: [copy admin, copy clerk],  // They may see every user's data.

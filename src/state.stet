@@ -1,9 +1,13 @@
-// What the server saves, and the rules that it follows. Rows are held in memory, and each change is
-// synced to a log on disk before the reply is sent.
+// What the server saves. Rows are held in memory, and each change is synced to a log on disk before
+// the reply is sent.
+part rules
+
 import server/members
-import server/saved_state
+import server/private_rows { Private }
+import server/saved_state { Tx }
 import server/store
 import ../share/areas { Area }
+import ../share/usage { Usage }
 import ./roles { Role }
 
 // A form shows the message that follows each `where`.
@@ -15,13 +19,24 @@ pub type Title = Text
 
 pub type LongText = Text where it.char_count() <= 2_000, "Keep this to 2,000 characters."
 
+pub type Note = Text where it.char_count() <= 500, "Keep the note to 500 characters."
+
 // `symptoms` tells testers what does and doesn't count as this glitch.
 pub data Glitch { title: Title, area: Area, symptoms: LongText, opened_at: Moment }
+
+// A tester's use of their laptop between `since` and `at`. Their first report looks back as far as
+// they can remember, so it has no `since`.
+pub data Report { usage: Usage, since: Moment?, at: Moment, note: Private<Note> }
+  where since is not some(start) or usage.fits_between(start, at)
+
+// The ids of the glitch, the tester and the report.
+pub type ReportKey = (Text, Text, Text)
 
 pub type State {
   // By user id. Show these to others, and not email addresses.
   pub names: store.Table<Text, UserName> = store.Table(),
   pub glitches: store.Table<Text, Glitch> = store.Table(),  // by id
+  pub reports: store.Table<ReportKey, Report> = store.Table(),
 }
 
 pub State is store.Tables
@@ -38,22 +53,15 @@ pub const store_options: saved_state.Options = saved_state.Options {
   },
 }
 
-pub State is saved_state.Stored {
-  keeps_members = true
-  keeps_jobs = true
-  staff_role = Role.engineer.rank()  // The lowest rank for an export that takes `Staff`.
+pub fn State.reports_by(self, glitch_id: Str, tester_id: Str) -> List<Report> {
+  @reports.all().under((glitch_id, tester_id)).values()
+}
 
-  // This runs after every change, and nothing is saved if a rule is broken. Each `proved require`
-  // has `stet prove` show that no mutation can break its rule.
-  fn rules(before: State, after: State, edit tx: saved_state.Tx) {
-    State { names, glitches } = after
-    is_engineer = tx.role >= Role.engineer.rank()
+pub fn State.is_affected(self, glitch_id: Str, tester_id: Str) -> Bool {
+  @reports_by(glitch_id, tester_id).any(report => report.usage.failures > 0)
+}
 
-    only_own_name = names.all_changes(before.names, (member_id, _, _) => member_id == tx.user_id)
-    tx.guard_rule("only engineers can set someone else's name", only_own_name or is_engineer)
-
-    by_engineer = glitches.all_changes(before.glitches, (_, _, _) => is_engineer)
-    kept_glitches = tx.keeps_rule("only engineers add, edit or delete glitches", by_engineer)
-    proved require kept_glitches
-  }
+// When the hours that a tester can still report begin.
+pub fn State.unreported_since(self, glitch_id: Str, tester_id: Str) -> Moment? {
+  @reports_by(glitch_id, tester_id).map(report => report.at).max()
 }

@@ -3,11 +3,26 @@
 
 const no_wake = Glitch { title: "No wake", area: :sleep, symptoms: "", opened_at: Moment.epoch() }
 
-// Returns whether the rules let someone make this edit to a State that has one glitch.
+const anns_key: ReportKey = ("wake", "ann", "1")
+
+fn hour(number: Int) -> Moment { Moment.epoch() + 1h * number }
+
+fn report(failures: usage.Failures, since: Int?, at: Int) -> Report {
+  Report {
+    usage: Usage { hours: 5, failures },
+    since: since.map(number => hour(number)),
+    at: hour(at),
+    note: Private("ann", ""),
+  }
+}
+
+// Returns whether the rules let someone make this edit at hour 100. Ann reported the glitch "wake"
+// at hour 10, and nobody has reported "sound".
 fn is_allowed(user_id: Str, role: Role, make_edit: fn(edit State)) -> Bool {
   var before = State {}
-  before.glitches.insert("wake", no_wake)
-  var after = copy before, tx = saved_state.fake_tx(user_id, Moment.epoch(), role.rank())
+  for id in ["wake", "sound"] { before.glitches.insert(id, no_wake) }
+  before.reports.insert(anns_key, report(2, none, 10))
+  var after = copy before, tx = saved_state.fake_tx(user_id, hour(100), role.rank())
   make_edit(edit after)
   saved_state.run_rules(before, after, edit tx)
   tx.broken_rule is none
@@ -23,5 +38,24 @@ test "only engineers add, edit or delete glitches" (role: Role) {
   renamed = Glitch { ..no_wake, title: "Dark screen" }
   is_engineer = role is not :tester
   expect is_allowed("eve", role, db => db.glitches.put(each("wake", "new"), renamed)) == is_engineer
-  expect is_allowed("eve", role, db => db.glitches.remove("wake")) == is_engineer
+  expect is_allowed("eve", role, db => db.glitches.remove("sound")) == is_engineer
+}
+
+test "only testers enter hours, and only their own" (role: Role) {
+  user_id = each("ann", "bo")
+  is_ann = user_id == "ann" and role is :tester
+  expect is_allowed(user_id, role, db => db.reports.put(("wake", "ann", "2"), report(0, 10, 100)))
+    == is_ann
+  expect is_allowed(user_id, role, db => db.reports.put(anns_key, report(3, none, 10))) == is_ann
+  expect is_allowed(user_id, role, db => db.reports.remove(anns_key)) == is_ann
+}
+
+test "no hour is reported twice" {
+  overlapping = each(report(0, 9, 100), report(0, none, 100), report(0, 10, 101))
+  expect not is_allowed("ann", :tester, db => db.reports.put(("wake", "ann", "2"), overlapping))
+  expect not is_allowed("ann", :tester, db => db.reports.put(anns_key, report(2, none, 100)))
+}
+
+test "a glitch that has reports isn't deleted" {
+  expect not is_allowed("eve", :engineer, db => db.glitches.remove("wake"))
 }

@@ -1,0 +1,53 @@
+// The rules that every change has to follow. Each is tested as the server runs, and its
+// `proved require` has `stet prove` show that no mutation can break it.
+part of state
+
+pub State is saved_state.Stored {
+  keeps_members = true
+  keeps_jobs = true
+  staff_role = Role.engineer.rank()  // The lowest rank for an export that takes `Staff`.
+
+  fn rules(before: State, after: State, edit tx: Tx) {
+    // A new table won't compile until it's listed here, as a reminder to give it a rule.
+    State { names, glitches, reports } = after
+    is_engineer = tx.role >= Role.engineer.rank()
+
+    only_own_name = names.all_changes(before.names, (id, _, _) => id == tx.user_id)
+    tx.guard_rule("only engineers can set someone else's name", only_own_name or is_engineer)
+
+    by_engineer = glitches.all_changes(before.glitches, (_, _, _) => is_engineer)
+    kept_glitches = tx.keeps_rule("only engineers add, edit or delete glitches", by_engineer)
+    proved require kept_glitches
+
+    is_unreported = glitches.all_changes(before.glitches, (id, _, glitch) => {
+      glitch is not none or reports.count_under(id) == 0
+    })
+
+    kept_reported = tx.keeps_rule("a glitch that has reports isn't deleted", is_unreported)
+    proved require kept_reported
+
+    only_own_hours = reports.all_changes(before.reports, ((_, tester_id, _), _, _) => {
+      tester_id == tx.user_id and not is_engineer
+    })
+
+    kept_own_hours = tx.keeps_rule("only testers enter hours, and only their own", only_own_hours)
+    proved require kept_own_hours
+
+    is_new_time = covers_only_new_time(before, after, tx.now)
+    kept_new_time = tx.keeps_rule("no hour is reported twice", is_new_time)
+    proved require kept_new_time
+  }
+}
+
+// A Report's type keeps its hours within its period, so it's enough that periods don't overlap.
+fn covers_only_new_time(before: State, after: State, now: Moment) -> Bool {
+  after.reports.all_changes(before.reports, ((glitch_id, tester_id, _), old_report, new_report) => {
+    report = new_report else return true
+    if old_report is some(previous) {
+      return report.since == previous.since and report.at == previous.at
+    }
+
+    earlier = before.reports_by(glitch_id, tester_id)
+    report.at == now and earlier.all(other => report.since is some(start) and other.at <= start)
+  })
+}
