@@ -8,6 +8,7 @@ import ./state { Glitch, Note, Report, ReportKey, State }
 
 pub table Action  | refusal: Str {
   enter_hours     | "Only testers can enter hours."
+  announce_fix    | "Only engineers can announce a fix."
   manage_glitches | "Only engineers can add, edit or delete a glitch."
   manage_people   | "Only engineers can manage people."
 }

@@ -17,6 +17,7 @@ test "each route keeps users apart" with scenarios {
     :shared("/_calls/reset/*"),
     :shared("/_calls/glitches/list"),
     :shared("/_calls/glitches/one"),
+    :shared("/_calls/fixes/list"),
     // Any tester may ask about any glitch, but what they get or change has to be their own.
     :shared_input("/_calls/reports/*", "glitch_id"),
   ])
@@ -52,13 +53,13 @@ fn set_up_users(name: Str) -> Customer {
   ((clerk, _), (leaver, leaver_id)) =
     (invited("clerk-{name}", :engineer), invited("left-{name}", :engineer))
   glitch = clerk.send(Server.glitches.add(no_wake))
-  user.send(Server.reports.add(glitch, answer(4, 200, "{name} was on a train")))
+  user.send(Server.reports.add(glitch, 0, answer(4, 200, "{name} was on a train")))
   Customer {
     people: [user],
     staff: [copy admin, copy clerk],  // They may see every user's data.
     staff_only: [
       "/_calls/people/*", "/_calls/glitches/add", "/_calls/glitches/update",
-      "/_calls/glitches/delete",
+      "/_calls/glitches/delete", "/_calls/fixes/announce",
     ],
     refused: [(signed_out, "/_calls/account/me"), (clerk, only_for_leads)],
     leavers: [(leaver, admin.new_call(Server.people.set_disabled(leaver_id, true)))],

@@ -63,7 +63,7 @@ export mutation delete(_user: User, edit db: State, edit tx: Tx, seen: Seen<Desc
   id = seen.value.id
   saved = db.glitches.get(id) else return
   seen.check_unchanged(described(id, saved))
-  if db.reports.count_under(id) > 0 {
+  if db.reports.count_under(id) > 0 or db.fix_count(id) > 0 {
     fail calls.invalid("Testers have reported this glitch, so it can't be deleted.")
   }
 

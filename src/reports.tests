@@ -6,7 +6,7 @@ import ./glitches
 test "a tester sees only their own reports, and an engineer sees everyone's" with scenarios {
   play(() => {
     team = new_team()
-    team.ann.send(Server.reports.add(team.glitch, answer(4, 200, "On the train")))
+    team.ann.send(Server.reports.add(team.glitch, 0, answer(4, 200, "On the train")))
     team.report(team.bo, 1, 100)
     listing = Server.reports.list(team.glitch)
     expect team.bo.send(listing).map(it => it.answer) == [answer(1, 100)]

@@ -9,7 +9,7 @@ pub State is saved_state.Stored {
 
   fn rules(before: State, after: State, edit tx: Tx) {
     // A new table won't compile until it's listed here, as a reminder to give it a rule.
-    State { names, glitches, reports } = after
+    State { names, glitches, fixes, reports } = after
     is_engineer = tx.role >= Role.engineer.rank()
 
     only_own_name = names.all_changes(before.names, (id, _, _) => id == tx.user_id)
@@ -20,11 +20,22 @@ pub State is saved_state.Stored {
     proved require kept_glitches
 
     is_unreported = glitches.all_changes(before.glitches, (id, _, glitch) => {
-      glitch is not none or reports.count_under(id) == 0
+      glitch is not none or (reports.count_under(id) == 0 and fixes.count_under(id) == 0)
     })
 
-    kept_reported = tx.keeps_rule("a glitch that has reports isn't deleted", is_unreported)
+    kept_reported = tx.keeps_rule("a glitch that has reports or fixes isn't deleted", is_unreported)
     proved require kept_reported
+
+    is_announcement = fixes.all_changes(before.fixes, (_, old_fix, new_fix) => {
+      old_fix is none
+        and is_engineer
+        and new_fix?.engineer_id == tx.user_id
+        and new_fix?.announced_at == tx.now
+    })
+
+    kept_fixes =
+      tx.keeps_rule("only engineers announce fixes, and none is ever changed", is_announcement)
+    proved require kept_fixes
 
     only_own_hours = reports.all_changes(before.reports, ((_, tester_id, _), _, _) => {
       tester_id == tx.user_id and not is_engineer
@@ -36,6 +47,14 @@ pub State is saved_state.Stored {
     is_new_time = covers_only_new_time(before, after, tx.now)
     kept_new_time = tx.keeps_rule("no hour is reported twice", is_new_time)
     proved require kept_new_time
+
+    is_current = touches_only_latest_fix(before, after)
+    kept_current = tx.keeps_rule("the reports from before a fix are closed", is_current)
+    proved require kept_current
+
+    is_after_fix = begins_after_its_fix(before, after)
+    kept_after_fix = tx.keeps_rule("hours from before a fix never count toward it", is_after_fix)
+    proved require kept_after_fix
   }
 }
 
@@ -49,5 +68,22 @@ fn covers_only_new_time(before: State, after: State, now: Moment) -> Bool {
 
     earlier = before.reports_by(glitch_id, tester_id)
     report.at == now and earlier.all(other => report.since is some(start) and other.at <= start)
+  })
+}
+
+fn touches_only_latest_fix(before: State, after: State) -> Bool {
+  after.reports.all_changes(before.reports, ((glitch_id, _, _), old_report, new_report) => {
+    latest = after.fixes.count_under(glitch_id)
+    (old_report?.fix_number else latest) == latest
+      and (new_report?.fix_number else latest) == latest
+  })
+}
+
+// This looks only at new reports, since the rules above stop an old one from moving.
+fn begins_after_its_fix(before: State, after: State) -> Bool {
+  after.reports.all_changes(before.reports, ((glitch_id, _, _), old_report, new_report) => {
+    (none, some(report)) = (old_report, new_report) else return true
+    fix = after.fixes.get((glitch_id, report.fix_number)) else return true
+    report.since is some(start) and fix.announced_at <= start
   })
 }

@@ -19,15 +19,23 @@ pub type Title = Text
 
 pub type LongText = Text where it.char_count() <= 2_000, "Keep this to 2,000 characters."
 
+pub type Build = Text
+  where not it.is_blank() and it.char_count() <= 60, "Name the build, in up to 60 characters."
+
 pub type Note = Text where it.char_count() <= 500, "Keep the note to 500 characters."
 
 // `symptoms` tells testers what does and doesn't count as this glitch.
 pub data Glitch { title: Title, area: Area, symptoms: LongText, opened_at: Moment }
 
-// A tester's use of their laptop between `since` and `at`. Their first report looks back as far as
-// they can remember, so it has no `since`.
-pub data Report { usage: Usage, since: Moment?, at: Moment, note: Private<Note> }
+pub data Fix { build: Build, summary: LongText, engineer_id: Text, announced_at: Moment }
+
+// A tester's use of their laptop between `since` and `at`. A first report from before any fix looks
+// back as far as they can remember, so it has no `since`. `fix_number` is the latest fix when the
+// report was made, or 0 if there was none.
+pub data Report { fix_number: Int, usage: Usage, since: Moment?, at: Moment, note: Private<Note> }
   where since is not some(start) or usage.fits_between(start, at)
+
+pub fn Report.is_recurrence(self) -> Bool { @fix_number > 0 and @usage.failures > 0 }
 
 // The ids of the glitch, the tester and the report.
 pub type ReportKey = (Text, Text, Text)
@@ -35,7 +43,8 @@ pub type ReportKey = (Text, Text, Text)
 pub type State {
   // By user id. Show these to others, and not email addresses.
   pub names: store.Table<Text, UserName> = store.Table(),
-  pub glitches: store.Table<Text, Glitch> = store.Table(),  // by id
+  pub glitches: store.Table<Text, Glitch> = store.Table(),   // by id
+  pub fixes: store.Table<(Text, Int), Fix> = store.Table(),  // by glitch and number
   pub reports: store.Table<ReportKey, Report> = store.Table(),
 }
 
@@ -61,7 +70,17 @@ pub fn State.is_affected(self, glitch_id: Str, tester_id: Str) -> Bool {
   @reports_by(glitch_id, tester_id).any(report => report.usage.failures > 0)
 }
 
-// When the hours that a tester can still report begin.
+// A glitch's fixes are numbered from 1, so this is also the latest one's number.
+pub fn State.fix_count(self, glitch_id: Str) -> Int { @fixes.count_under(glitch_id) }
+
+pub fn State.latest_fix(self, glitch_id: Str) -> Fix? {
+  @fixes.get((glitch_id, @fix_count(glitch_id)))
+}
+
+// The hours that a tester can still report begin at their last report or the latest fix, whichever
+// came later.
 pub fn State.unreported_since(self, glitch_id: Str, tester_id: Str) -> Moment? {
-  @reports_by(glitch_id, tester_id).map(report => report.at).max()
+  last_report = @reports_by(glitch_id, tester_id).map(report => report.at).max()
+  fix = @latest_fix(glitch_id) else return last_report
+  max(fix.announced_at, last_report else fix.announced_at)
 }

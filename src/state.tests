@@ -7,8 +7,9 @@ const anns_key: ReportKey = ("wake", "ann", "1")
 
 fn hour(number: Int) -> Moment { Moment.epoch() + 1h * number }
 
-fn report(failures: usage.Failures, since: Int?, at: Int) -> Report {
+fn report(failures: usage.Failures, since: Int?, at: Int, fix_number: Int = 0) -> Report {
   Report {
+    fix_number,
     usage: Usage { hours: 5, failures },
     since: since.map(number => hour(number)),
     at: hour(at),
@@ -16,12 +17,18 @@ fn report(failures: usage.Failures, since: Int?, at: Int) -> Report {
   }
 }
 
+fn fix(engineer_id: Str, at: Int) -> Fix {
+  Fix { build: "24.1", summary: "", engineer_id, announced_at: hour(at) }
+}
+
 // Returns whether the rules let someone make this edit at hour 100. Ann reported the glitch "wake"
-// at hour 10, and nobody has reported "sound".
+// at hour 10, and nobody has reported "sound". She reported "wifi" too, which was fixed at hour 20.
 fn is_allowed(user_id: Str, role: Role, make_edit: fn(edit State)) -> Bool {
   var before = State {}
-  for id in ["wake", "sound"] { before.glitches.insert(id, no_wake) }
+  for id in ["wake", "sound", "wifi"] { before.glitches.insert(id, no_wake) }
   before.reports.insert(anns_key, report(2, none, 10))
+  before.reports.insert(("wifi", "ann", "1"), report(2, none, 10))
+  before.fixes.insert(("wifi", 1), fix("eve", 20))
   var after = copy before, tx = saved_state.fake_tx(user_id, hour(100), role.rank())
   make_edit(edit after)
   saved_state.run_rules(before, after, edit tx)
@@ -56,6 +63,45 @@ test "no hour is reported twice" {
   expect not is_allowed("ann", :tester, db => db.reports.put(anns_key, report(2, none, 100)))
 }
 
-test "a glitch that has reports isn't deleted" {
+test "a glitch that has reports or fixes isn't deleted" {
   expect not is_allowed("eve", :engineer, db => db.glitches.remove("wake"))
+}
+
+test "only engineers announce fixes, and none is ever changed" (role: Role) {
+  expect is_allowed("eve", role, db => db.fixes.put(("wake", 1), fix("eve", 100)))
+    == (role is not :tester)
+  expect not is_allowed(
+    "eve",
+    role,
+    db => db.fixes.put(("wake", 1), each(fix("dan", 100), fix("eve", 50))),
+  )
+  expect not is_allowed("eve", role, db => db.fixes.put(("wifi", 1), fix("eve", 100)))
+  expect not is_allowed("eve", role, db => db.fixes.remove(("wifi", 1)))
+}
+
+test "the reports from before a fix are closed" {
+  closed: ReportKey = ("wifi", "ann", "1")
+  expect not is_allowed("ann", :tester, db => db.reports.remove(closed))
+  expect not is_allowed(
+    "ann",
+    :tester,
+    db => db.reports.put(closed, report(0, none, 10, fix_number: each(0, 1))),
+  )
+  expect not is_allowed(
+    "bo",
+    :tester,
+    db => db.reports.put(("wifi", "bo", "2"), report(9, none, 100)),
+  )
+  expect not is_allowed(
+    "ann",
+    :tester,
+    db => db.reports.put(("wake", "ann", "2"), report(0, 10, 100, fix_number: 1)),
+  )
+}
+
+test "hours from before a fix never count toward it" {
+  since = each(19, 20)
+  reply = report(0, since, 100, fix_number: 1)
+  expect is_allowed("ann", :tester, db => db.reports.put(("wifi", "ann", "2"), reply))
+    == (since == 20)
 }

@@ -1,10 +1,13 @@
 // The people and the glitch that most scenes start with.
+import calls { Seen }
 import server/scenarios { TestClient, move_clock }
 import ../share/usage { Failures, Hours, Usage }
 import ./account { joined }
+import ./fixes { Announcement, Stage }
 import ./glitches { no_wake }
 import ./people { invited }
 import ./reports { Answer }
+import ./state { Build }
 
 // Eve is an engineer, and Ann and Bo are testers.
 pub data Team { eve: TestClient, ann: TestClient, bo: TestClient, glitch: Text }
@@ -20,5 +23,25 @@ pub fn answer(failures: Failures, hours: Hours, note: Str = "") -> Answer {
 }
 
 pub fn Team.report(self, tester: TestClient, failures: Failures, hours: Hours) {
-  tester.send(Server.reports.add(@glitch, answer(failures, hours)))
+  fix_number = tester.send(Server.reports.question(@glitch)).fix_number
+  tester.send(Server.reports.add(@glitch, fix_number, answer(failures, hours)))
+}
+
+pub fn Team.stage(self) -> Seen<Stage> {
+  Seen.of(Stage { glitch_id: @glitch, fix_count: @eve.send(Server.fixes.list(@glitch)).size })
+}
+
+pub fn Team.announce(self, build: Build) {
+  @eve.send(Server.fixes.announce(@stage(), Announcement { build, summary: "" }))
+}
+
+// Ann has had the glitch once every 50 hours and Bo once every 100. Eve then announced a fix, and
+// that was 200 hours ago.
+pub fn team_with_fix() -> Team {
+  team = new_team()
+  team.report(team.ann, 4, 200)
+  team.report(team.bo, 3, 300)
+  team.announce("24.1")
+  move_clock(200h)
+  team
 }

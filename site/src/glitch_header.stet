@@ -9,7 +9,7 @@ import ../../src/glitches { DescribedGlitch }
 import ./area_icon { AreaIcon }
 import ./glitch_forms { EditGlitchDialog }
 
-pub view GlitchHeader(glitch: DescribedGlitch, me: Profile) {
+pub view GlitchHeader(glitch: DescribedGlitch, me: Profile, children: view()) {
   live description = glitch.description
 
   <header class="glitch-header">
@@ -19,6 +19,7 @@ pub view GlitchHeader(glitch: DescribedGlitch, me: Profile) {
       if not @description.symptoms.is_blank() { <p class="typed">{@description.symptoms}</p> }
     </hgroup>
     <div class="row">
+      children()
       if me.may.has(:manage_glitches) { <GlitchMenu glitch={glitch}/> }
     </div>
   </header>

@@ -1,0 +1,56 @@
+// Announcing a fix, which closes the earlier reports and starts a new count.
+import calls { Seen }
+import server/backend { Tx, User }
+import ./access
+import ./account
+import ./state { Build, Fix, LongText, State }
+
+pub data Announcement { build: Build, summary: LongText }
+
+pub data ShownFix {
+  key number: Int,
+  build: Text,
+  summary: Text,
+  engineer: Text,
+  announced_at: Moment,
+}
+
+// How far a glitch had got when an engineer chose to announce a fix.
+pub data Stage { glitch_id: Text, fix_count: Int }
+
+// Gives the oldest first.
+export query list(_user: User, db: State, glitch_id: Text) -> List<ShownFix> {
+  db.fixes.all().under(glitch_id).to_list().map((((_, number), fix)) => ShownFix {
+    number,
+    build: fix.build,
+    summary: fix.summary,
+    engineer: account.name_of(db, fix.engineer_id),
+    announced_at: fix.announced_at,
+  })
+}
+
+export mutation announce(
+  _user: User,
+  edit db: State,
+  edit tx: Tx,
+  seen: Seen<Stage>,
+  announcement: Announcement,
+) {
+  access.permit(tx, :announce_fix)
+  glitch_id = seen.value.glitch_id
+  _ = access.glitch(db, glitch_id)
+  fix_count = db.fix_count(glitch_id)
+  seen.check_unchanged(
+    Stage { glitch_id, fix_count },
+    message: "Someone else has just announced a fix for this.",
+  )
+  if db.reports.count_under(glitch_id) == 0 {
+    fail calls.invalid(
+      "Nobody has reported this glitch yet, so there'd be no rate to compare a fix with."
+    )
+  }
+
+  Announcement { build, summary } = announcement
+  fix = Fix { build, summary, engineer_id: tx.user_id, announced_at: tx.now }
+  db.fixes.insert((glitch_id, fix_count + 1), fix)
+}

@@ -1,0 +1,61 @@
+import test_tabs { css }
+import server/scenarios { move_clock }
+import ./main { play }
+import ./reports
+import ./team { answer, new_team, team_with_fix }
+
+const patch = Announcement { build: "24.2", summary: "" }
+
+test "an engineer announces a fix, once someone has reported the glitch" with scenarios, test_tabs {
+  play(() => {
+    team = new_team()
+    expect team.announce("24.1") fails e and e.message.contains("Nobody has reported this glitch")
+    team.report(team.ann, 4, 200)
+    tab = team.eve.open_tab("/glitches/{team.glitch}")
+    tab.click("Announce a fix")
+    tab.click("Announce")
+    expect tab.is_visible("Name the build, in up to 60 characters.")
+    tab.type("Build", "24.1")
+    tab.click("Announce")
+    expect tab.texts(css(".fix-build")) == ["24.1"]
+  })
+}
+
+test "a tester can't announce a fix" with scenarios, test_tabs {
+  play(() => {
+    team = team_with_fix()
+    expect not team.ann.open_tab("/glitches/{team.glitch}").is_visible("Announce a new fix")
+    expect team.ann.send(Server.fixes.announce(team.stage(), patch)) fails e
+      and e.message == "Only engineers can announce a fix."
+  })
+}
+
+test "a fix isn't announced over one that the engineer hasn't seen" with scenarios {
+  play(() => {
+    team = team_with_fix()
+    seen = team.stage()
+    team.announce("24.1.1")
+    expect team.eve.send(Server.fixes.announce(seen, patch)) fails e
+      and e.message == "Someone else has just announced a fix for this."
+  })
+}
+
+test "an answer that was begun before a fix isn't saved after it" with scenarios {
+  play(() => {
+    team = team_with_fix()
+    late = Server.reports.add(team.glitch, each(0, 2), answer(each(0, 1), 5))
+    expect team.ann.send(late) fails e and e.message.contains("A fix was announced")
+  })
+}
+
+test "the hours between a tester's report and the fix can't be claimed for it" with scenarios {
+  play(() => {
+    team = new_team()
+    team.report(team.ann, 4, 200)
+    move_clock(100h)
+    team.announce("24.1")
+    move_clock(10h)
+    expect team.report(team.ann, 0, 11) fails e and e.message.contains("at most 10 hours")
+    team.report(team.ann, 0, 10)
+  })
+}
