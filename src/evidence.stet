@@ -1,0 +1,80 @@
+// Decides whether a fix has worked. No verdict is ever saved. It's worked out from the reports each
+// time, so it can't fall out of step with them.
+import big { Integer }
+import ../share/verdict { Expected, Status, Threshold, Verdict }
+import ./tally { Entry, Tally }
+
+pub fn judge(entries: [Entry], fix_number: Int, threshold: Threshold) -> Verdict {
+  spec has_recurred = entries.any(it => it.fix_number == fix_number and it.usage.failures > 0)
+  spec tallies = tally.by_tester(entries, fix_number).values()
+  spec is_enough = 100 * numerator(tallies) >= threshold.units * denominator(tallies)
+  claim (result.status is :reopened) == has_recurred
+  claim (result.status is :confirmed) == (is_enough and not has_recurred)
+
+  // The harm would be to believe a fix that nobody has tried, or that had nothing to cure.
+  claim if result.status is :confirmed {
+    entries.any(it => it.fix_number == fix_number)
+      and entries.any(it => it.fix_number < fix_number and it.usage.failures > 0)
+  }
+
+  replies = entries.filter(it => it.fix_number == fix_number)
+  observed = replies.sum(it => it.usage.failures)
+  expected = expected_failures(tally.by_tester(entries, fix_number).values())
+  Verdict {
+    status: status(expected, observed, threshold),
+    expected,
+    threshold,
+    hours: replies.sum(it => it.usage.hours),
+    observed,
+  }
+}
+
+fn status(expected: Expected, observed: Int, threshold: Threshold) -> Status {
+  if observed > 0 { return :reopened }
+  if expected >= threshold { :confirmed } else { :watching }
+}
+
+// Adds up each tester's hours since the fix times their earlier rate. The sum is an exact fraction
+// that's rounded down just once, so three thirds reach 1, and 2.999 doesn't reach 3.
+pub fn expected_failures(tallies: [Tally]) -> Expected {
+  claim result.units * denominator(tallies)
+    <= 100 * numerator(tallies)
+    < (result.units + 1) * denominator(tallies)
+
+  var top = Integer.from_int(0), bottom = Integer.from_int(1)
+  for done, Tally { earlier, since_fix } in tallies {
+    invariant top.value() == numerator(tallies[..done])
+      and bottom.value() == denominator(tallies[..done])
+
+    if earlier.hours == 0 { continue }
+    share = bottom.mul_int(since_fix.hours).mul_int(earlier.failures)
+    top = top.mul_int(earlier.hours).add(share)
+    bottom = bottom.mul_int(earlier.hours)
+  }
+
+  division =
+    top.mul_int(100).div_rem_floor(bottom) else panic("no hours that were multiplied are 0")
+  Expected.units(division.quotient.to_int() else panic("the limits on a report keep this small"))
+}
+
+// The sum over the testers of since_fix.hours × earlier.failures ÷ earlier.hours is
+// numerator ÷ denominator. A tester with no earlier hours has no rate, and adds nothing.
+spec fn numerator(tallies: [Tally]) -> Int {
+  claim result >= 0
+  claim if result > 0 {
+    tallies.any(it => it.since_fix.hours > 0 and it.earlier.failures > 0)
+  }
+
+  last = tallies.last() else return 0
+  rest = tallies[..tallies.size - 1]
+  if last.earlier.hours == 0 { return numerator(rest) }
+  numerator(rest) * last.earlier.hours
+    + denominator(rest) * last.since_fix.hours * last.earlier.failures
+}
+
+spec fn denominator(tallies: [Tally]) -> Int {
+  claim result >= 1
+
+  last = tallies.last() else return 1
+  denominator(tallies[..tallies.size - 1]) * max(last.earlier.hours, 1)
+}
