@@ -7,11 +7,17 @@ pub type Threshold = Expected where 1 <= it <= 20, "Choose a number from 1 to 20
 
 // A glitch is `open` until its first fix, and then has its latest fix's status.
 pub table Status | label: Str {
-  open | "No fix yet"
-  watching | "Watching"
-  confirmed | "Confirmed"
-  reopened | "Reopened"
+  open           | "No fix yet"
+  watching       | "Watching"
+  confirmed      | "Confirmed"
+  reopened       | "Reopened"
 }
 
 // `hours` and `observed` are what all the testers have reported since the fix.
-pub data Verdict { status: Status, expected: Expected, threshold: Expected, hours: Int, observed: Int }
+pub data Verdict {
+  status: Status,
+  expected: Expected,
+  threshold: Expected,
+  hours: Int,
+  observed: Int,
+}

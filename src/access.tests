@@ -18,6 +18,7 @@ test "each route keeps users apart" with scenarios {
     :shared("/_calls/glitches/list"),
     :shared("/_calls/glitches/one"),
     :shared("/_calls/fixes/list"),
+    :shared("/_calls/results/*"),
     // Any tester may ask about any glitch, but what they get or change has to be their own.
     :shared_input("/_calls/reports/*", "glitch_id"),
   ])

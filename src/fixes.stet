@@ -4,6 +4,7 @@ import server/backend { Tx, User }
 import ./access
 import ./account
 import ./state { Build, Fix, LongText, State }
+import ./survey
 
 pub data Announcement { build: Build, summary: LongText }
 
@@ -48,6 +49,10 @@ export mutation announce(
     fail calls.invalid(
       "Nobody has reported this glitch yet, so there'd be no rate to compare a fix with."
     )
+  }
+
+  if survey.latest(db, glitch_id).verdict.status is :confirmed {
+    fail calls.invalid("The last fix has been confirmed, so this doesn't need another.")
   }
 
   Announcement { build, summary } = announcement

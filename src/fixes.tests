@@ -11,7 +11,7 @@ test "an engineer announces a fix, once someone has reported the glitch" with sc
     team = new_team()
     expect team.announce("24.1") fails e and e.message.contains("Nobody has reported this glitch")
     team.report(team.ann, 4, 200)
-    tab = team.eve.open_tab("/glitches/{team.glitch}")
+    tab = team.open(team.eve)
     tab.click("Announce a fix")
     tab.click("Announce")
     expect tab.is_visible("Name the build, in up to 60 characters.")
@@ -24,7 +24,7 @@ test "an engineer announces a fix, once someone has reported the glitch" with sc
 test "a tester can't announce a fix" with scenarios, test_tabs {
   play(() => {
     team = team_with_fix()
-    expect not team.ann.open_tab("/glitches/{team.glitch}").is_visible("Announce a new fix")
+    expect not team.open(team.ann).is_visible("Announce a new fix")
     expect team.ann.send(Server.fixes.announce(team.stage(), patch)) fails e
       and e.message == "Only engineers can announce a fix."
   })

@@ -15,11 +15,15 @@ pub data Tally { earlier: Total = Total {}, since_fix: Total = Total {} }
 
 // Gives a tally for each tester, by id. Reports on later fixes are left out.
 pub fn by_tester(entries: [Entry], fix_number: Int) -> Map<Text, Tally> {
-  claim every id: Text { is_tally_of(result.get(id) else Tally {}, entries, id, fix_number) }
+  claim every id: Text {
+    is_tally_of(result.get(id) else Tally {}, entries, id, fix_number)
+  }
 
   var tallies = Map<Text, Tally>()
   for done, entry in entries {
-    invariant every id: Text { is_tally_of(tallies.get(id) else Tally {}, entries[..done], id, fix_number) }
+    invariant every id: Text {
+      is_tally_of(tallies.get(id) else Tally {}, entries[..done], id, fix_number)
+    }
 
     if entry.fix_number > fix_number { continue }
     var tally = tallies.get(entry.tester_id) else Tally {}
@@ -28,6 +32,7 @@ pub fn by_tester(entries: [Entry], fix_number: Int) -> Map<Text, Tally> {
     } else {
       tally.since_fix = tally.since_fix.plus(entry.usage)
     }
+
     tallies[entry.tester_id] = tally
   }
 
@@ -35,8 +40,25 @@ pub fn by_tester(entries: [Entry], fix_number: Int) -> Map<Text, Tally> {
 }
 
 spec fn is_tally_of(tally: Tally, entries: [Entry], id: Str, fix: Int) -> Bool {
-  tally.earlier.hours == entries.sum(it => if it.tester_id == id and it.fix_number < fix { it.usage.hours } else { 0 })
-    and tally.earlier.failures == entries.sum(it => if it.tester_id == id and it.fix_number < fix { it.usage.failures } else { 0 })
-    and tally.since_fix.hours == entries.sum(it => if it.tester_id == id and it.fix_number == fix { it.usage.hours } else { 0 })
-    and tally.since_fix.failures == entries.sum(it => if it.tester_id == id and it.fix_number == fix { it.usage.failures } else { 0 })
+  tally.earlier.hours == entries.sum(it => if it.tester_id == id and it.fix_number < fix {
+    it.usage.hours
+  } else {
+    0
+  })
+    and tally.earlier.failures == entries.sum(it => if it.tester_id == id and it.fix_number < fix {
+      it.usage.failures
+    } else {
+      0
+    })
+    and tally.since_fix.hours == entries.sum(it => if it.tester_id == id and it.fix_number == fix {
+      it.usage.hours
+    } else {
+      0
+    })
+    and tally.since_fix.failures
+      == entries.sum(it => if it.tester_id == id and it.fix_number == fix {
+        it.usage.failures
+      } else {
+        0
+      })
 }

@@ -1,5 +1,6 @@
 // The people and the glitch that most scenes start with.
 import calls { Seen }
+import test_tabs { BrowserTab }
 import server/scenarios { TestClient, move_clock }
 import ../share/usage { Failures, Hours, Usage }
 import ./account { joined }
@@ -26,6 +27,8 @@ pub fn Team.report(self, tester: TestClient, failures: Failures, hours: Hours) {
   fix_number = tester.send(Server.reports.question(@glitch)).fix_number
   tester.send(Server.reports.add(@glitch, fix_number, answer(failures, hours)))
 }
+
+pub fn Team.open(self, person: TestClient) -> BrowserTab { person.open_tab("/glitches/{@glitch}") }
 
 pub fn Team.stage(self) -> Seen<Stage> {
   Seen.of(Stage { glitch_id: @glitch, fix_count: @eve.send(Server.fixes.list(@glitch)).size })

@@ -1,21 +1,50 @@
 // Everything about one glitch.
+import widgets/tabs
 import ../../src/account
 import ../../src/fixes
 import ../../src/glitches
+import ../../src/results
 import ./fix_form { AnnounceButton }
 import ./glitch_header { GlitchHeader }
 import ./layout { Shell }
+import ./verdict_card { BaselineCard, VerdictCard }
 
-view GlitchScreen(id: Text) at "/glitches/{id}" in Shell {
+// `fix` chooses an earlier fix to look back at.
+view GlitchScreen(id: Text, edit fix: Int? = none) at "/glitches/{id}" in Shell {
   live me = await Server.account.me()
   live glitch = await Server.glitches.one(id)
   live announced = await Server.fixes.list(id)
+  live summary = await Server.results.summary(id, @fix)
+  live is_latest = @summary.fix_number >= @announced.size
+  live may_announce = @me.may.has(:announce_fix)
+    and @is_latest
+    and @summary.baseline.testers > 0
+    and @summary.verdict.status is not :confirmed
 
   <title>{@glitch.description.title}</title>
   <GlitchHeader glitch={@glitch} me={@me}>
-    if @me.may.has(:announce_fix) {
+    if @may_announce {
       <AnnounceButton glitch_id={id} fix_count={@announced.size}/>
     }
   </GlitchHeader>
-  for fix in @announced { <p class="fix-build">{fix.build}</p> }
+  if @announced.size > 1 {
+    <tabs.Tabs
+      id="fixes"
+      aria-label="Fixes"
+      items={@announced.map(it => it.number).reversed()}
+      selected={@summary.fix_number}
+      on.select={@fix = if value == @announced.size { none } else { value }}
+    >
+      view label(number) {
+        if number == @announced.size { "Fix {number} (latest)" } else { "Fix {number}" }
+      }
+    </tabs.Tabs>
+  }
+  <tabs.Panel id="fixes" class="glitch-body">
+    if @announced.first_where(it => it.number == @summary.fix_number) is some(shown) {
+      <VerdictCard summary={@summary} fix={shown} is_latest={@is_latest}/>
+    } else {
+      <BaselineCard baseline={@summary.baseline} verdict={@summary.verdict}/>
+    }
+  </tabs.Panel>
 }

@@ -1,0 +1,95 @@
+// The answer to "has the fix worked?", and the figures that it rests on.
+import widgets/relative_time { RelativeTime }
+import ../../share/verdict { Verdict }
+import ../../src/fixes { ShownFix }
+import ../../src/results { Baseline, Summary }
+import ./meter { Meter, StatusBadge }
+import ./words
+
+pub view VerdictCard(summary: Summary, fix: ShownFix, is_latest: Bool) {
+  live verdict = summary.verdict
+
+  <article class="card stack verdict is-{@verdict.status.name}" aria-label="Verdict">
+    <hgroup>
+      <StatusBadge status={@verdict.status}/>
+      <h2>{headline(@verdict, is_latest)}</h2>
+      <p class="explanation">{explanation(@verdict)}</p>
+    </hgroup>
+    <Meter verdict={@verdict}/>
+    <dl class="figures">
+      <Figure
+        label="Expected"
+        value="{@verdict.expected}"
+        note="of {words.threshold(@verdict.threshold)} needed"
+      />
+      <Figure label="Observed" value="{@verdict.observed}" note="since the fix"/>
+      <Figure label="Hours" value={@verdict.hours.with_commas()} note="since the fix"/>
+      <Figure
+        label="Replied"
+        value="{summary.replied}"
+        note="of {summary.baseline.testers} affected"
+      />
+    </dl>
+    <footer>
+      <p>
+        "Fix {fix.number}, in "
+        <strong class="fix-build">{fix.build}</strong>
+        ", was announced by {fix.engineer} "
+        <RelativeTime at={fix.announced_at} is_past={true}/> "."
+      </p>
+      if not fix.summary.is_blank() { <p class="muted typed">{fix.summary}</p> }
+    </footer>
+  </article>
+}
+
+fn headline(verdict: Verdict, is_latest: Bool) -> Str {
+  match verdict.status {
+    :confirmed => "No, and it would have by now."
+    :reopened => "Yes, it has happened again."
+    else => if is_latest {
+      "Not yet, but it's too soon to tell."
+    } else {
+      "This fix was replaced before we could tell."
+    }
+  }
+}
+
+fn explanation(verdict: Verdict) -> Text {
+  Verdict { status, expected, hours, observed, .. } = verdict
+  if status is :reopened {
+    return "Testers have seen {words.failures(observed)} since the fix. One is enough to reopen it."
+  }
+
+  if hours == 0 { return "Nobody has reported any use since the fix." }
+  "At the testers' earlier rates, {words.hours(hours)} would have brought {expected} failures. They saw none, and the chance of that without a working fix is {words.luck(expected)}."
+}
+
+// Takes the verdict's place until there's a fix.
+pub view BaselineCard(baseline: Baseline, verdict: Verdict) {
+  <article class="card stack verdict is-open" aria-label="Verdict">
+    <hgroup>
+      <StatusBadge status={:open}/>
+      if baseline.failures == 0 {
+        <h2>"Nobody has reported it yet."</h2>
+        <p class="explanation">
+          "A fix can only be checked against reports from before it, so those come first."
+        </p>
+      } else {
+        needed = (verdict.threshold.units * baseline.hours).ceil_div(100 * baseline.failures)
+        <h2>"It happens {words.rate(baseline.failures, baseline.hours)}."</h2>
+        <p class="explanation">
+          "At that rate, a fix will need about {words.hours(needed)} of trouble-free use to be confirmed."
+        </p>
+      }
+    </hgroup>
+    <dl class="figures">
+      <Figure label="Testers" value="{baseline.testers}" note="affected"/>
+      <Figure label="Failures" value={baseline.failures.with_commas()} note="reported"/>
+      <Figure label="Hours" value={baseline.hours.with_commas()} note="of use"/>
+    </dl>
+  </article>
+}
+
+view Figure(label: Str, value: Str, note: Str) {
+  <div><dt>{label}</dt><dd><strong>{value}</strong>" "<small>{note}</small></dd></div>
+}

@@ -1,0 +1,30 @@
+// How figures are put into words.
+import locale
+import ../../share/verdict { Expected }
+
+pub fn hours(count: Int) -> Text {
+  "{count.with_commas()} {if count == 1 { "hour" } else { "hours" }}"
+}
+
+pub fn failures(count: Int) -> Text { count.with_noun("failure", "failures") }
+
+pub fn rate(failure_count: Int, hour_count: Int) -> Text {
+  if failure_count == 0 { return "never" }
+  if failure_count == hour_count { return "once an hour" }
+  if failure_count > hour_count {
+    return "{locale.number(F64(failure_count) / F64(hour_count), max_decimals: 1)} times an hour"
+  }
+
+  gap = F64(hour_count) / F64(failure_count)
+  "once every {locale.number(gap, max_decimals: if gap < 10.0 { 1 } else { 0 })} hours"
+}
+
+// The chance of seeing no failure at all when this many are expected, if they strike at random.
+pub fn luck(expected: Expected) -> Text {
+  chance = (-F64(expected)).exp()
+  if chance < 0.001 { return "under 0.1%" }
+  locale.percent(chance, max_decimals: if chance < 0.1 { 1 } else { 0 })
+}
+
+// A threshold, without its trailing zeros.
+pub fn threshold(value: Expected) -> Text { locale.number(value) }

@@ -1,0 +1,76 @@
+import test_tabs { BrowserTab, css }
+import server/scenarios { move_clock }
+import ./main { play }
+import ./team { new_team, team_with_fix }
+
+pub fn headline(tab: BrowserTab) -> Text { tab.texts(css(".verdict h2")).join("") }
+
+fn figures(tab: BrowserTab) -> List<Text> { tab.texts(css(".figures dd")) }
+
+test "before a fix, the screen shows the testers' combined rate" with scenarios, test_tabs {
+  play(() => {
+    team = new_team()
+    tab = team.open(team.ann)
+    expect headline(tab) == "Nobody has reported it yet."
+    team.report(team.ann, 4, 200)
+    team.report(team.bo, 3, 300)
+    tab.reload()
+    expect headline(tab) == "It happens once every 71 hours."
+    expect figures(tab) == ["2 affected", "7 reported", "500 of use"]
+    expect tab.has_text(css(".explanation"), "about 215 hours")  // 3 × 500 / 7, rounded up
+  })
+}
+
+test "a fix is watched, confirmed at the threshold, and reopened by one failure"
+    with scenarios, test_tabs {
+  play(() => {
+    team = team_with_fix()
+    tab = team.open(team.eve)
+    expect tab.is_visible("Nobody has reported any use since the fix.")
+
+    team.report(team.ann, 0, 70)
+    tab.reload()
+    expect headline(tab) == "Not yet, but it's too soon to tell."
+    expect figures(tab)
+      == ["1.40 of 3 needed", "0 since the fix", "70 since the fix", "1 of 2 affected"]
+    expect tab.has_text(css(".explanation"), "without a working fix is 25%")
+    fills =
+      [1, 2, 3].map(n => tab.attribute(css(".meter > :nth-child({n}) > span"), "style") else "")
+    expect fills == ["width: 100%;", "width: 40%;", "width: 0%;"]
+
+    team.report(team.bo, 0, 160)
+    tab.reload()
+    expect headline(tab) == "No, and it would have by now."
+    expect figures(tab)
+      == ["3.00 of 3 needed", "0 since the fix", "230 since the fix", "2 of 2 affected"]
+    expect not tab.is_visible("Announce a new fix")
+    expect team.announce("24.2") fails e and e.message.contains("has been confirmed")
+
+    team.report(team.bo, 1, 1)
+    tab.reload()
+    expect headline(tab) == "Yes, it has happened again."
+    expect figures(tab)[1] == "1 since the fix"
+  })
+}
+
+test "a second fix starts from nothing, and the first can still be looked at"
+    with scenarios, test_tabs {
+  play(() => {
+    team = team_with_fix()
+    team.report(team.ann, 1, 100)
+    team.announce("24.2")
+    move_clock(90h)
+    team.report(team.ann, 0, 90)
+
+    // Ann's rate is now 5 in 300 hours.
+    tab = team.open(team.bo)
+    expect figures(tab)
+      == ["1.50 of 3 needed", "0 since the fix", "90 since the fix", "1 of 2 affected"]
+    tab.click("Fix 1")
+    expect tab.texts(css(".fix-build")) == ["24.1"]
+    expect figures(tab)
+      == ["2.00 of 3 needed", "1 since the fix", "100 since the fix", "1 of 2 affected"]
+    tab.visit("/glitches/{team.glitch}?fix=3")
+    expect tab.is_visible("There's no such fix.")
+  })
+}
