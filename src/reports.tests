@@ -1,6 +1,8 @@
+import test_tabs { BrowserTab, css }
 import server/scenarios { move_clock }
 import ./main { play }
-import ./team { answer, new_team }
+import ./results { headline }
+import ./team { answer, new_team, team_with_fix }
 import ./glitches
 
 test "a tester sees only their own reports, and an engineer sees everyone's" with scenarios {
@@ -37,5 +39,96 @@ test "a first report needs a failure, and later ones need time to have passed" w
     team.report(team.ann, 0, 10)
     team.report(team.ann, 1, 1)
     expect team.ann.send(Server.reports.list(team.glitch)).size == 3
+  })
+}
+
+// ## Through the page
+
+fn send_quiet_hours(tab: BrowserTab, hours: Int) {
+  tab.click("No, all quiet")
+  tab.type("Hours of use", "{hours}")
+  tab.click("Send report")
+}
+
+test "a tester says how often it happens, and an engineer reads that" with scenarios, test_tabs {
+  play(() => {
+    team = new_team()
+    tab = team.open(team.ann)
+    tab.type("Times it happened", "0")
+    tab.type("Hours of use", "1.5")
+    tab.click("Send report")
+    expect tab.texts(css(".field-error"))
+      == ["Enter how many times, from 1 to 1,000.", "Enter a whole number."]
+    tab.type("Times it happened", "4")
+    tab.type("Hours of use", "1200")
+    tab.type("Note (optional)", "Only on battery")
+    tab.click("Send report")
+    expect tab.is_visible("Has it happened again?") and tab.value("Hours of use") == ""
+
+    office = team.open(team.eve)
+    expect office.texts(css(".report-usage")) == ["4 failures in 1,200 hours"]
+    expect office.texts(css(".report-source")) == ["ann · before any fix"]
+    expect office.is_visible("Only on battery") and not office.is_visible("Send report")
+    expect not team.open(team.bo).has_text(css("main"), "Only on battery")
+  })
+}
+
+test "a tester replies with quiet hours, but no more than have passed" with scenarios, test_tabs {
+  play(() => {
+    team = team_with_fix()
+    tab = team.open(team.ann)
+    expect tab.has_text(css(".period"), "Count only your use on 24.1 since Mar 1, 2027")
+    send_quiet_hours(tab, 201)
+    expect tab.has_text(css("form"), "This can cover at most 200 hours")
+    send_quiet_hours(tab, 150)
+    expect headline(tab) == "No, and it would have by now."
+    expect tab.texts(css(".report-usage"))
+      == ["No failures in 150 hours", "4 failures in 200 hours"]
+    expect tab.has_text(css(".period"), "since Mar 9, 2027")
+  })
+}
+
+test "a recurrence is only sent once the tester is sure of it" with scenarios, test_tabs {
+  play(() => {
+    team = team_with_fix()
+    tab = team.open(team.ann)
+    tab.click("Yes, it has")
+    tab.type("Times it happened", "1")
+    tab.type("Hours of use", "30")
+    tab.click("Send report")
+    tab.click("Cancel")
+    expect headline(tab) == "Not yet, but it's too soon to tell."
+      and tab.value("Hours of use") == "30"
+    tab.click("Send report")
+    tab.click("Yes, report it")
+    expect headline(tab) == "Yes, it has happened again."
+    expect not tab.is_visible("Times it happened")
+  })
+}
+
+test "a failure is never sent as quiet hours, whatever the form has been through"
+    with scenarios, test_tabs {
+  play(() => {
+    team = team_with_fix()
+    tab = team.open(team.ann)
+    tab.click("Yes, it has")
+    tab.type("Times it happened", "2")
+    tab.type("Hours of use", "180")
+    tab.reload()
+    expect tab.is_checked("Yes, it has") == tab.is_visible("Times it happened")
+    tab.click("Send report")
+    expect headline(tab) == "Not yet, but it's too soon to tell."
+  })
+}
+
+test "what was typed before a fix is cleared when it's announced" with scenarios, test_tabs {
+  play(() => {
+    team = team_with_fix()
+    tab = team.open(team.ann)
+    tab.click("No, all quiet")
+    tab.type("Hours of use", "150")
+    team.announce("24.2")
+    expect test_tabs.becomes_true(10s, () => tab.has_text(css(".period"), "on 24.2"))
+    expect tab.value("Hours of use") == ""
   })
 }

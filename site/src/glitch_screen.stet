@@ -3,10 +3,13 @@ import widgets/tabs
 import ../../src/account
 import ../../src/fixes
 import ../../src/glitches
+import ../../src/reports
 import ../../src/results
 import ./fix_form { AnnounceButton }
 import ./glitch_header { GlitchHeader }
 import ./layout { Shell }
+import ./report_form { ReportForm }
+import ./report_list { ReportList }
 import ./verdict_card { BaselineCard, VerdictCard }
 
 // `fix` chooses an earlier fix to look back at.
@@ -15,6 +18,9 @@ view GlitchScreen(id: Text, edit fix: Int? = none) at "/glitches/{id}" in Shell 
   live glitch = await Server.glitches.one(id)
   live announced = await Server.fixes.list(id)
   live summary = await Server.results.summary(id, @fix)
+  live question = await Server.reports.question(id)
+  live reported = await Server.reports.list(id)
+  live is_tester = @me.may.has(:enter_hours)
   live is_latest = @summary.fix_number >= @announced.size
   live may_announce = @me.may.has(:announce_fix)
     and @is_latest
@@ -46,5 +52,16 @@ view GlitchScreen(id: Text, edit fix: Int? = none) at "/glitches/{id}" in Shell 
     } else {
       <BaselineCard baseline={@summary.baseline} verdict={@summary.verdict}/>
     }
+    if @is_tester and @is_latest {
+      <ReportForm
+        key={@question.fix_number}
+        glitch_id={id}
+        question={@question}
+        build={@announced.last()?.build}
+      />
+    }
   </tabs.Panel>
+  if not @reported.is_empty() {
+    <ReportList title={if @is_tester { "Your reports" } else { "Reports" }} reports={@reported}/>
+  }
 }

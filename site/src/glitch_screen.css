@@ -1,0 +1,4 @@
+/* The verdict, with whatever the reader can do about it beside it. */
+.glitch-body { display: flex; flex-wrap: wrap; gap: 1.25rem; align-items: start }
+.glitch-body > :global(*) { flex: 1 1 19rem; min-width: 0 }
+.glitch-body > :global(.verdict) { flex: 20 1 30rem }

@@ -1,0 +1,45 @@
+// The reports on a glitch, one by one. A tester gets only their own.
+import avatar { Avatar }
+import widgets/relative_time { RelativeTime }
+import ../../src/reports { ShownReport }
+import ./words
+
+const shown_at_first = 8
+
+pub view ReportList(title: Str, reports: List<ShownReport>) {
+  var shows_all = false
+
+  <section class="reports">
+    <h2>{title}</h2>
+    <ul class="list">
+      for i, report in reports if @shows_all or i < shown_at_first key report.id {
+        <ReportRow report={report}/>
+      }
+    </ul>
+    if not @shows_all and reports.size > shown_at_first {
+      <div><button on.click={@shows_all = true}>"Show all {reports.size}"</button></div>
+    }
+  </section>
+}
+
+view ReportRow(report: ShownReport) {
+  live usage = report.answer.usage
+
+  <li tabindex="-1">
+    <Avatar name={report.tester}/>
+    <div>
+      <p class="report-usage" class.danger={report.fix_number > 0 and @usage.failures > 0}>
+        if @usage.failures == 0 { "No failures" } else { {words.failures(@usage.failures)} }
+        " in {words.hours(@usage.hours)}"
+      </p>
+      if not report.answer.note.is_blank() { <p class="typed">{report.answer.note}</p> }
+      <small>
+        <span class="report-source">
+          "{report.tester} · "
+          if report.fix_number == 0 { "before any fix" } else { "on fix {report.fix_number}" }
+        </span>
+        " · " <RelativeTime at={report.at} is_past={true}/>
+      </small>
+    </div>
+  </li>
+}
