@@ -52,6 +52,19 @@ pub fn reports(db: State, user: User, glitch_id: Str) -> List<(ReportKey, Report
     .filter((((_, tester_id, _), _)) => may_see_tester(user, tester_id))
 }
 
+pub fn may_change_report(user: User, tester_id: Str) -> Bool {
+  tester_id == user.id and may(roles.with_rank(user.role), :enter_hours)
+}
+
+// It looks only among the caller's reports, so they can't tell whether anyone else's exists.
+pub fn own_report(db: State, tx: Tx, glitch_id: Str, id: Str) -> (ReportKey, Report) {
+  permit(tx, :enter_hours)
+  key: ReportKey = (glitch_id, tx.user_id, id)
+  report = db.reports.get(key)
+    else fail calls.not_found("You have no such report. It may have been withdrawn.")
+  (key, report)
+}
+
 // This is the only way to read a saved note, as a claim in main.stet shows.
 pub fn note(user: User, stored: Private<Note>) -> Note? {
   claim if result is not none { user.id == stored.owner or user.role >= Role.engineer.rank() }

@@ -1,3 +1,4 @@
+import calls { Edit }
 import server/access_test { Customer }
 import server/scenarios { anonymous }
 import server/two_worlds
@@ -54,7 +55,10 @@ fn set_up_users(name: Str) -> Customer {
   ((clerk, _), (leaver, leaver_id)) =
     (invited("clerk-{name}", :engineer), invited("left-{name}", :engineer))
   glitch = clerk.send(Server.glitches.add(no_wake))
-  user.send(Server.reports.add(glitch, 0, answer(4, 200, "{name} was on a train")))
+  user.send(Server.reports.add(glitch, 0, answer(4, 200)))
+  first = copy user.send(Server.reports.list(glitch))[0].written
+  with_note = Edit.of(first.answer, answer(4, 200, "{name} was on a train"))
+  _ = user.send(Server.reports.correct(glitch, first.id, with_note))
   Customer {
     people: [user],
     staff: [copy admin, copy clerk],  // They may see every user's data.

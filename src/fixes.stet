@@ -45,13 +45,14 @@ export mutation announce(
     Stage { glitch_id, fix_count },
     message: "Someone else has just announced a fix for this.",
   )
-  if db.reports.count_under(glitch_id) == 0 {
+  latest = survey.latest(db, glitch_id)
+  if latest.affected().is_empty() {
     fail calls.invalid(
       "Nobody has reported this glitch yet, so there'd be no rate to compare a fix with."
     )
   }
 
-  if survey.latest(db, glitch_id).verdict.status is :confirmed {
+  if latest.verdict.status is :confirmed {
     fail calls.invalid("The last fix has been confirmed, so this doesn't need another.")
   }
 

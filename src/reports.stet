@@ -1,37 +1,52 @@
 // What testers say about their own laptops.
-import calls
+import calls { Edit, Seen }
 import server/backend { Tx, User }
 import server/private_rows { Private }
 import ../share/usage { Usage, whole_hours_between }
 import ./access
 import ./account
-import ./state { Note, Report, State }
+import ./state { Note, Report, ReportKey, State }
 
 pub data Answer { usage: Usage, note: Note }
 
+// A report as its tester saw it when they chose to withdraw it.
+pub data WrittenReport { key id: Text, glitch_id: Text, answer: Answer }
+
 pub data ShownReport {
-  key id: Text,
+  written: WrittenReport,
   tester: Text,
-  is_mine: Bool,
   fix_number: Int,
-  answer: Answer,
   at: Moment,
+  is_corrected: Bool,
+  may_correct: Bool,
+  may_withdraw: Bool,
+}
+
+fn written(user: User, key: ReportKey, report: Report) -> WrittenReport {
+  (glitch_id, _, id) = key
+  note = access.note(user, report.note) else panic("whoever may see a report may see its note")
+  WrittenReport { id, glitch_id, answer: Answer { usage: report.usage, note } }
 }
 
 // Gives the reports that the user may see, newest first.
 export query list(user: User, db: State, glitch_id: Text) -> List<ShownReport> {
-  var shown = access.reports(db, user, glitch_id)
-    .map((((_, tester_id, id), report)) => ShownReport {
-      id,
+  fix_count = db.fix_count(glitch_id)
+  shown = access.reports(db, user, glitch_id).map(((key, report)) => {
+    (_, tester_id, _) = key
+    may_correct = access.may_change_report(user, tester_id) and report.fix_number == fix_count
+    ShownReport {
+      written: written(user, key, report),
       tester: account.name_of(db, tester_id),
-      is_mine: tester_id == user.id,
       fix_number: report.fix_number,
-      answer: Answer { usage: report.usage, note: access.note(user, report.note) else "" },
       at: report.at,
-    })
+      is_corrected: report.is_corrected,
+      may_correct,
+      may_withdraw: may_correct and not report.is_recurrence(),
+    }
+  })
 
-  shown.sort_by(report => report.id)
-  shown.reversed()
+  // Ids sort in the order that they were made.
+  shown.sorted_by(report => copy report.written.id).reversed()
 }
 
 // What a tester is being asked. `since` is when the hours that they can report begin.
@@ -82,6 +97,50 @@ export mutation add(
 
   id = tx.new_id()
   db.reports.insert((glitch_id, tx.user_id, id), report)
+}
+
+export mutation correct(
+  user: User,
+  edit db: State,
+  edit tx: Tx,
+  glitch_id: Text,
+  id: Text,
+  change: Edit<Answer>,
+) -> Answer {
+  (key, saved) = open_report(db, tx, glitch_id, id)
+  shown = written(user, key, saved).answer
+  typed = change.over(shown)
+  if typed == shown { return typed }
+  if typed.usage.failures == 0 {
+    if saved.is_recurrence() { fail calls.invalid(recurrence_is_final) }
+    if saved.since is none {
+      fail calls.invalid("If it hasn't happened to you, withdraw this report.")
+    }
+  }
+
+  check_fits(typed.usage, saved.since, saved.at, saved.fix_number)
+  note = Private(tx.user_id, typed.note)
+  db.reports.put(key, Report { ..saved, usage: typed.usage, note, is_corrected: true })
+  typed
+}
+
+export mutation withdraw(user: User, edit db: State, edit tx: Tx, seen: Seen<WrittenReport>) {
+  (key, saved) = open_report(db, tx, seen.value.glitch_id, seen.value.id)
+  seen.check_unchanged(written(user, key, saved))
+  if saved.is_recurrence() { fail calls.invalid(recurrence_is_final) }
+  db.reports.remove(key)
+}
+
+const recurrence_is_final = "A recurrence can't be taken back. If it was a false alarm, ask an engineer to announce the fix again."
+
+// Finds one of the caller's reports that no later fix has closed.
+fn open_report(db: State, tx: Tx, glitch_id: Str, id: Str) -> (ReportKey, Report) {
+  (key, saved) = access.own_report(db, tx, glitch_id, id)
+  if saved.fix_number != db.fix_count(glitch_id) {
+    fail calls.invalid("A later fix is being measured against this report, so it can't be changed.")
+  }
+
+  (key, saved)
 }
 
 fn check_fits(usage: Usage, since: Moment?, until: Moment, fix_number: Int) {

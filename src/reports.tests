@@ -1,8 +1,8 @@
 import test_tabs { BrowserTab, css }
-import server/scenarios { move_clock }
+import server/scenarios { TestClient, move_clock }
 import ./main { play }
 import ./results { headline }
-import ./team { answer, new_team, team_with_fix }
+import ./team { Team, answer, new_team, team_with_fix }
 import ./glitches
 
 test "a tester sees only their own reports, and an engineer sees everyone's" with scenarios {
@@ -11,9 +11,9 @@ test "a tester sees only their own reports, and an engineer sees everyone's" wit
     team.ann.send(Server.reports.add(team.glitch, 0, answer(4, 200, "On the train")))
     team.report(team.bo, 1, 100)
     listing = Server.reports.list(team.glitch)
-    expect team.bo.send(listing).map(it => it.answer) == [answer(1, 100)]
+    expect team.bo.send(listing).map(it => it.written.answer) == [answer(1, 100)]
     expect team.eve.send(listing).map(it => it.tester) == ["bo", "ann"]
-    expect team.eve.send(listing)[1].answer == answer(4, 200, "On the train")
+    expect team.eve.send(listing)[1].written.answer == answer(4, 200, "On the train")
   })
 }
 
@@ -130,5 +130,83 @@ test "what was typed before a fix is cleared when it's announced" with scenarios
     team.announce("24.2")
     expect test_tabs.becomes_true(10s, () => tab.has_text(css(".period"), "on 24.2"))
     expect tab.value("Hours of use") == ""
+  })
+}
+
+// ## Mistakes
+
+fn newest_report(team: Team, tester: TestClient) -> WrittenReport {
+  copy tester.send(Server.reports.list(team.glitch))[0].written
+}
+
+fn correct_to(tester: TestClient, report: WrittenReport, corrected: Answer) {
+  _ = tester.send(
+    Server.reports.correct(report.glitch_id, report.id, Edit.of(report.answer, corrected))
+  )
+}
+
+test "correcting or withdrawing quiet hours takes back a confirmation" with scenarios, test_tabs {
+  play(() => {
+    team = team_with_fix()
+    team.report(team.ann, 0, 150)
+    tab = team.open(team.ann)
+    tab.click("Correct the report of 150 hours")
+    tab.type("Hours", "201")
+    tab.click("Save")
+    expect tab.has_text(css("dialog"), "at most 200 hours")
+    tab.type("Failures", "1")
+    expect tab.is_visible("One recurrence reopens the fix, and it can't be taken back.")
+    tab.type("Failures", "0")
+    tab.type("Hours", "15")
+    tab.click("Save")
+    expect headline(tab) == "Not yet, but it's too soon to tell."
+    expect tab.has_text(css(".reports"), "corrected")
+
+    tab.click("Withdraw the report of 15 hours")
+    tab.click(css("dialog button", text: "Withdraw"))
+    expect tab.is_visible("Nobody has reported any use since the fix.")
+    send_quiet_hours(tab, 200)
+    expect headline(tab) == "No, and it would have by now."
+  })
+}
+
+test "nobody can change someone else's report" with scenarios {
+  play(() => {
+    team = new_team()
+    team.report(team.ann, 4, 200)
+    anns = newest_report(team, team.ann)
+    expect not team.eve.send(Server.reports.list(team.glitch))[0].may_correct
+    for (other, kind) in [
+      (copy team.bo, calls.CallErrorKind.not_found),
+      (copy team.eve, calls.CallErrorKind.forbidden),
+    ] {
+      expect correct_to(other, anns, answer(40, 200)) fails e and e.kind == kind
+      expect other.send(Server.reports.withdraw(Seen.of(anns))) fails e and e.kind == kind
+    }
+
+    expect correct_to(team.ann, anns, answer(0, 200)) fails e
+      and e.message.contains("withdraw this")
+    expect newest_report(team, team.ann) == anns
+  })
+}
+
+test "a rate can't be changed after the fix, nor a recurrence taken back"
+    with scenarios, test_tabs {
+  play(() => {
+    team = team_with_fix()
+    baseline = newest_report(team, team.ann)
+    expect correct_to(team.ann, baseline, answer(40, 200)) fails e
+      and e.message.contains("A later fix")
+    expect team.ann.send(Server.reports.withdraw(Seen.of(baseline))) fails e
+      and e.message.contains("A later fix")
+
+    team.report(team.ann, 11, 30)
+    recurrence = newest_report(team, team.ann)
+    expect team.open(team.ann).texts(css(".reports button")) == ["Correct"]
+    expect correct_to(team.ann, recurrence, answer(0, 30)) fails e
+      and e.message == recurrence_is_final
+    expect team.ann.send(Server.reports.withdraw(Seen.of(recurrence))) fails e
+      and e.message == recurrence_is_final
+    correct_to(team.ann, recurrence, answer(1, 30))
   })
 }

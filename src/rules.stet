@@ -55,6 +55,13 @@ pub State is saved_state.Stored {
     is_after_fix = begins_after_its_fix(before, after)
     kept_after_fix = tx.keeps_rule("hours from before a fix never count toward it", is_after_fix)
     proved require kept_after_fix
+
+    stays_reopened = reports.all_changes(before.reports, (_, old_report, new_report) => {
+      old_report?.is_recurrence() != true or new_report?.is_recurrence() == true
+    })
+
+    kept_reopened = tx.keeps_rule("a recurrence is never taken back", stays_reopened)
+    proved require kept_reopened
   }
 }
 

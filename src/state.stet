@@ -32,8 +32,14 @@ pub data Fix { build: Build, summary: LongText, engineer_id: Text, announced_at:
 // A tester's use of their laptop between `since` and `at`. A first report from before any fix looks
 // back as far as they can remember, so it has no `since`. `fix_number` is the latest fix when the
 // report was made, or 0 if there was none.
-pub data Report { fix_number: Int, usage: Usage, since: Moment?, at: Moment, note: Private<Note> }
-  where since is not some(start) or usage.fits_between(start, at)
+pub data Report {
+  fix_number: Int,
+  usage: Usage,
+  since: Moment?,
+  at: Moment,
+  note: Private<Note>,
+  is_corrected: Bool = false,
+} where since is not some(start) or usage.fits_between(start, at)
 
 pub fn Report.is_recurrence(self) -> Bool { @fix_number > 0 and @usage.failures > 0 }
 

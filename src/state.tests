@@ -22,13 +22,15 @@ fn fix(engineer_id: Str, at: Int) -> Fix {
 }
 
 // Returns whether the rules let someone make this edit at hour 100. Ann reported the glitch "wake"
-// at hour 10, and nobody has reported "sound". She reported "wifi" too, which was fixed at hour 20.
+// at hour 10, and nobody has reported "sound". She reported "wifi" too, which was fixed at hour 20,
+// and Cy has had it since.
 fn is_allowed(user_id: Str, role: Role, make_edit: fn(edit State)) -> Bool {
   var before = State {}
   for id in ["wake", "sound", "wifi"] { before.glitches.insert(id, no_wake) }
   before.reports.insert(anns_key, report(2, none, 10))
   before.reports.insert(("wifi", "ann", "1"), report(2, none, 10))
   before.fixes.insert(("wifi", 1), fix("eve", 20))
+  before.reports.insert(("wifi", "cy", "1"), report(1, 20, 30, fix_number: 1))
   var after = copy before, tx = saved_state.fake_tx(user_id, hour(100), role.rank())
   make_edit(edit after)
   saved_state.run_rules(before, after, edit tx)
@@ -104,4 +106,11 @@ test "hours from before a fix never count toward it" {
   reply = report(0, since, 100, fix_number: 1)
   expect is_allowed("ann", :tester, db => db.reports.put(("wifi", "ann", "2"), reply))
     == (since == 20)
+}
+
+test "a recurrence is never taken back" {
+  key: ReportKey = ("wifi", "cy", "1")
+  expect is_allowed("cy", :tester, db => db.reports.put(key, report(2, 20, 30, fix_number: 1)))
+  expect not is_allowed("cy", :tester, db => db.reports.put(key, report(0, 20, 30, fix_number: 1)))
+  expect not is_allowed("cy", :tester, db => db.reports.remove(key))
 }

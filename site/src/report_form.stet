@@ -92,7 +92,7 @@ pub view ReportForm(glitch_id: Text, question: Question, build: Text?) {
   </form>
 }
 
-pub fn confirm_recurrence(build: Str) -> Bool {
+fn confirm_recurrence(build: Str) -> Bool {
   await dialog.confirm(
     "Did it happen on {build}?",
     detail: "One recurrence reopens the fix, and it can't be taken back.",

@@ -2,6 +2,7 @@
 import avatar { Avatar }
 import widgets/relative_time { RelativeTime }
 import ../../src/reports { ShownReport }
+import ./report_actions { ReportActions }
 import ./words
 
 const shown_at_first = 8
@@ -12,7 +13,7 @@ pub view ReportList(title: Str, reports: List<ShownReport>) {
   <section class="reports">
     <h2>{title}</h2>
     <ul class="list">
-      for i, report in reports if @shows_all or i < shown_at_first key report.id {
+      for i, report in reports if @shows_all or i < shown_at_first key report.written.id {
         <ReportRow report={report}/>
       }
     </ul>
@@ -23,7 +24,8 @@ pub view ReportList(title: Str, reports: List<ShownReport>) {
 }
 
 view ReportRow(report: ShownReport) {
-  live usage = report.answer.usage
+  live answer = report.written.answer
+  live usage = @answer.usage
 
   <li tabindex="-1">
     <Avatar name={report.tester}/>
@@ -32,14 +34,16 @@ view ReportRow(report: ShownReport) {
         if @usage.failures == 0 { "No failures" } else { {words.failures(@usage.failures)} }
         " in {words.hours(@usage.hours)}"
       </p>
-      if not report.answer.note.is_blank() { <p class="typed">{report.answer.note}</p> }
+      if not @answer.note.is_blank() { <p class="typed">{@answer.note}</p> }
       <small>
         <span class="report-source">
           "{report.tester} · "
           if report.fix_number == 0 { "before any fix" } else { "on fix {report.fix_number}" }
         </span>
         " · " <RelativeTime at={report.at} is_past={true}/>
+        if report.is_corrected { " · corrected" }
       </small>
     </div>
+    <ReportActions report={report}/>
   </li>
 }

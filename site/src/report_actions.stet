@@ -1,0 +1,69 @@
+// What a tester can do about a mistake in one of their own reports.
+import calls
+import editing { Draft }
+import widgets/dialog
+import ../../src/reports { ShownReport, WrittenReport }
+import ./layout { Field }
+import ./words
+
+pub view ReportActions(report: ShownReport) {
+  live written = report.written
+  live decision = calls.deciding_on(@written)
+  live name = "the report of {words.hours(@written.answer.usage.hours)}"
+  var is_correcting = false
+
+  if report.may_correct {
+    <button class="ghost small" aria-label="Correct {@name}" on.click={@is_correcting = true}>
+      "Correct"
+    </button>
+  }
+  if report.may_withdraw {
+    <button
+      class="ghost small"
+      aria-label="Withdraw {@name}"
+      on.click={
+        if await dialog.confirm("Withdraw {@name}?", accept: "Withdraw", is_destructive: true) {
+          await Server.reports.withdraw(@decision.seen)
+        }
+      }
+    >
+      "Withdraw"
+    </button>
+  }
+  if @is_correcting {
+    <CorrectionDialog
+      report={@written}
+      is_reply={report.fix_number > 0}
+      on.close={@is_correcting = false}
+    />
+  }
+}
+
+view CorrectionDialog(report: WrittenReport, is_reply: Bool, on.close) {
+  var draft = Draft.of(report.answer)
+  live becomes_recurrence =
+    is_reply and report.answer.usage.failures == 0 and (@draft.usage.failures.value() else 0) > 0
+
+  <dialog.Dialog aria-label="Correct your report" on.close={on.close()}>
+    <form
+      edits={edit @draft}
+      key={report.id}
+      on.submit={
+        await Server.reports.correct(report.glitch_id, report.id, form)
+        on.close()
+      }
+    >
+      <h2>"Correct your report"</h2>
+      <Field label="Failures" value={edit @draft.usage.failures} inputmode="numeric"/>
+      <Field label="Hours" value={edit @draft.usage.hours} inputmode="numeric"/>
+      <div><label>"Note" <textarea rows="2" value={edit @draft.note}></textarea></label></div>
+      if @becomes_recurrence {
+        <p class="alert warning">"One recurrence reopens the fix, and it can't be taken back."</p>
+      }
+      <footer>
+        <button type="button" on.click={on.close()}>"Cancel"</button>
+        <button class="primary">"Save"</button>
+      </footer>
+    </form>
+  </dialog.Dialog>
+}
