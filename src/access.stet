@@ -2,9 +2,12 @@
 // test the user themselves.
 import calls
 import server/backend { Tx, User }
+import server/members { Member }
 import server/private_rows { Private }
 import ./roles { Role }
 import ./state { Glitch, Note, Report, ReportKey, State }
+import ./survey { Survey }
+import ./tally { Tally }
 
 pub table Action  | refusal: Str {
   enter_hours     | "Only testers can enter hours."
@@ -50,6 +53,22 @@ pub fn reports(db: State, user: User, glitch_id: Str) -> List<(ReportKey, Report
     .under(glitch_id)
     .to_list()
     .filter((((_, tester_id, _), _)) => may_see_tester(user, tester_id))
+}
+
+// The tallies in a survey that `user` may see, each with its tester's id.
+pub fn tallies(user: User, survey: Survey) -> List<(Text, Tally)> {
+  claim every row in result { may_see_tester(user, row.0) }
+
+  survey.tallies
+    .map((id, tally) => (copy id, copy tally))
+    .filter(((id, _)) => may_see_tester(user, id))
+}
+
+// Whether this account can still enter hours.
+pub fn can_reply(member: Member?) -> Bool {
+  member is some(account)
+    and not account.disabled
+    and may(roles.with_rank(account.role), :enter_hours)
 }
 
 pub fn may_change_report(user: User, tester_id: Str) -> Bool {

@@ -1,7 +1,7 @@
 import ../share/usage { Failures, Hours, Usage }
 
 pub fn entry(tester_id: Str, fix_number: Int, failures: Failures, hours: Hours) -> Entry {
-  Entry { tester_id, fix_number, usage: Usage { hours, failures }, at: Moment.epoch() }
+  Entry { tester_id, fix_number, usage: Usage { hours, failures }, since: none, at: Moment.epoch() }
 }
 
 test "each tester's quiet hours are weighed by their own rate" {

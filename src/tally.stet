@@ -2,7 +2,7 @@
 import ../share/usage { Usage }
 
 // What the arithmetic needs of a report.
-pub data Entry { tester_id: Text, fix_number: Int, usage: Usage, at: Moment }
+pub data Entry { tester_id: Text, fix_number: Int, usage: Usage, since: Moment?, at: Moment }
 
 pub data Total { hours: Size = 0, failures: Size = 0 }
 

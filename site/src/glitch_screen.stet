@@ -5,9 +5,11 @@ import ../../src/fixes
 import ../../src/glitches
 import ../../src/reports
 import ../../src/results
+import ../../src/testers
 import ./fix_form { AnnounceButton }
 import ./glitch_header { GlitchHeader }
 import ./layout { Shell }
+import ./prospects_card { OwnPart, ProspectsCard }
 import ./report_form { ReportForm }
 import ./report_list { ReportList }
 import ./verdict_card { BaselineCard, VerdictCard }
@@ -18,33 +20,23 @@ view GlitchScreen(id: Text, edit fix: Int? = none) at "/glitches/{id}" in Shell 
   live glitch = await Server.glitches.one(id)
   live announced = await Server.fixes.list(id)
   live summary = await Server.results.summary(id, @fix)
+  live standings = await Server.testers.list(id, @fix)
   live question = await Server.reports.question(id)
   live reported = await Server.reports.list(id)
+
+  live status = @summary.verdict.status
   live is_tester = @me.may.has(:enter_hours)
   live is_latest = @summary.fix_number >= @announced.size
-  live may_announce = @me.may.has(:announce_fix)
-    and @is_latest
-    and @summary.baseline.testers > 0
-    and @summary.verdict.status is not :confirmed
+  live needs_fix = @is_latest and @summary.baseline.testers > 0 and @status is not :confirmed
 
   <title>{@glitch.description.title}</title>
   <GlitchHeader glitch={@glitch} me={@me}>
-    if @may_announce {
+    if @needs_fix and @me.may.has(:announce_fix) {
       <AnnounceButton glitch_id={id} fix_count={@announced.size}/>
     }
   </GlitchHeader>
   if @announced.size > 1 {
-    <tabs.Tabs
-      id="fixes"
-      aria-label="Fixes"
-      items={@announced.map(it => it.number).reversed()}
-      selected={@summary.fix_number}
-      on.select={@fix = if value == @announced.size { none } else { value }}
-    >
-      view label(number) {
-        if number == @announced.size { "Fix {number} (latest)" } else { "Fix {number}" }
-      }
-    </tabs.Tabs>
+    <FixTabs count={@announced.size} selected={@summary.fix_number} on.select={@fix = value}/>
   }
   <tabs.Panel id="fixes" class="glitch-body">
     if @announced.first_where(it => it.number == @summary.fix_number) is some(shown) {
@@ -52,16 +44,39 @@ view GlitchScreen(id: Text, edit fix: Int? = none) at "/glitches/{id}" in Shell 
     } else {
       <BaselineCard baseline={@summary.baseline} verdict={@summary.verdict}/>
     }
-    if @is_tester and @is_latest {
-      <ReportForm
-        key={@question.fix_number}
-        glitch_id={id}
-        question={@question}
-        build={@announced.last()?.build}
-      />
+    if @is_latest and @is_tester {
+      <div class="stack">
+        <ReportForm
+          key={@question.fix_number}
+          glitch_id={id}
+          question={@question}
+          build={@announced.last()?.build}
+        />
+        if @status is not :open
+            and @standings.first_where(it => it.tally.earlier.failures > 0) is some(own) {
+          <OwnPart standing={own}/>
+        }
+      </div>
+    } else if @is_latest and @status is :watching {
+      <ProspectsCard standings={@standings} verdict={@summary.verdict}/>
     }
   </tabs.Panel>
   if not @reported.is_empty() {
     <ReportList title={if @is_tester { "Your reports" } else { "Reports" }} reports={@reported}/>
   }
+}
+
+// The latest fix is selected as none, so that the screen follows when there's a newer one.
+view FixTabs(count: Int, selected: Int, on.select: Int?) {
+  <tabs.Tabs
+    id="fixes"
+    aria-label="Fixes"
+    items={List.filled_by(count, i => count - i)}
+    selected={selected}
+    on.select={on.select(if value == count { none } else { value })}
+  >
+    view label(number) {
+      if number == count { "Fix {number} (latest)" } else { "Fix {number}" }
+    }
+  </tabs.Tabs>
 }

@@ -1,0 +1,72 @@
+// Whose reply would add the most evidence. An engineer sees the ranking, and a tester their own
+// place.
+import avatar { Avatar }
+import icons { Icon }
+import ../../share/verdict { Expected, Verdict }
+import ../../src/testers { Outlook, Standing }
+import ./words
+
+const shown_count = 5
+
+pub view ProspectsCard(standings: List<Standing>, verdict: Verdict) {
+  live ranked = standings
+    .filter_map(it => it.outlook.map(outlook => (copy it, copy outlook)))
+    .sorted_by(((_, outlook)) => outlook.place)
+  live reachable =
+    verdict.expected + Expected.units(@ranked.sum(((_, outlook)) => outlook.would_add.units))
+
+  <aside class="card stack prospects">
+    <hgroup>
+      <h2>"Whose reply would add the most"</h2>
+      <p>"By each tester's rate, and the hours that they've probably not reported."</p>
+    </hgroup>
+    if @ranked.is_empty() {
+      <p class="empty">"None of the affected testers can reply any more."</p>
+    } else {
+      <ol class="list">
+        for i, (standing, outlook) in @ranked if i < shown_count key standing.id {
+          <ProspectRow standing={standing} outlook={outlook}/>
+        }
+      </ol>
+      <p class="muted forecast">
+        "If everyone replied now, all quiet, that would make about {@reachable}, "
+        if @reachable >= verdict.threshold {
+          "which is enough."
+        } else {
+          "so it needs more time too."
+        }
+      </p>
+    }
+  </aside>
+}
+
+view ProspectRow(standing: Standing, outlook: Outlook) {
+  <li>
+    <Avatar name={standing.name}/>
+    <div>
+      <span class="prospect">"{standing.name} " <strong>"+{outlook.would_add}"</strong></span>
+      <small>"about {words.hours(outlook.likely_hours)} to report"</small>
+    </div>
+  </li>
+}
+
+pub view OwnPart(standing: Standing) {
+  live earlier = standing.tally.earlier
+
+  <aside class="card stack own-part">
+    <h2><Icon name={icons.sparkles}/>{heading(standing.outlook)}</h2>
+    <p>
+      "Before this fix, it happened to you {words.rate(@earlier.failures, @earlier.hours)}. "
+      if standing.tally.since_fix.hours > 0 {
+        "You've added {standing.evidence} to the evidence, with {words.hours(standing.tally.since_fix.hours)}. "
+      }
+      if standing.outlook is some(outlook) {
+        "About {words.hours(outlook.hours_to_confirm)} more without trouble would confirm it."
+      }
+    </p>
+  </aside>
+}
+
+fn heading(outlook: Outlook?) -> Str {
+  if outlook?.place == 1 { "Your reply would add the most" } else { "Your part" }
+}

@@ -1,0 +1,37 @@
+import ../share/usage { Hours, Usage }
+
+fn day(number: Int) -> Moment { Moment.epoch() + 24h * number }
+
+// A tester who had one failure in `gap` hours, and hasn't replied since a fix on day 0.
+fn silent(tester_id: Str, gap: Hours) -> Candidate {
+  Candidate {
+    tester_id,
+    earlier: Total { hours: gap, failures: 1 },
+    entries: [],
+    unreported_since: day(0),
+  }
+}
+
+fn replied(tester_id: Str, gap: Hours, hours: Hours, at: Moment) -> Candidate {
+  reply = Entry { tester_id, fix_number: 1, usage: Usage { hours, failures: 0 }, since: day(0), at }
+  Candidate { ..silent(tester_id, gap), entries: [reply], unreported_since: at }
+}
+
+test "a long silence can be worth more than a high rate" {
+  ranked = rank([replied("ann", 10, 90, day(9)), silent("bo", 40), silent("cy", 100)], day(10))
+
+  // Ann uses hers 10 hours a day, and has one day to report. The others are taken to use 6.
+  expect ranked.map(it => "{it.tester_id} {it.likely_hours} {it.would_add}")
+    == ["bo 60 1.50", "ann 10 1.00", "cy 60 0.60"]
+}
+
+test "just after a fix, or if the clock is set back, the highest rate comes first" {
+  ranked = rank([silent("ann", 100), silent("bo", 40)], day(each(0, -3)))
+  expect ranked.map(it => "{it.tester_id} {it.would_add}") == ["bo 0.00", "ann 0.00"]
+}
+
+test "one busy afternoon isn't taken for a tester's pace" {
+  expect rank([replied("ann", 10, 4, day(0) + 4h)], day(2) + 4h)[0].likely_hours == 12
+}
+
+expect rank([], day(1)).is_empty()

@@ -1,0 +1,86 @@
+// Each tester's part in the evidence, and what their next reply could add to it.
+import server/backend { Now, Request, User }
+import server/members { Members }
+import ../share/verdict { Expected }
+import ./access
+import ./account
+import ./evidence
+import ./prospects { Candidate, Prospect }
+import ./results
+import ./state { State, database }
+import ./survey { Survey }
+import ./tally { Tally }
+
+// `place` is 1 for the reply that would add the most. `hours_to_confirm` is the quiet use with
+// which this tester alone would take the fix to the threshold.
+pub data Outlook { place: Int, likely_hours: Int, would_add: Expected, hours_to_confirm: Int }
+
+// A tester has an `outlook` while a reply from them is wanted.
+pub data Standing {
+  key id: Text,
+  name: Text,
+  tally: Tally,
+  evidence: Expected,
+  last_report: Moment,
+  outlook: Outlook?,
+}
+
+// Gives the testers whom the user may see.
+export query list(
+  user: User,
+  request: Request,
+  now: Now,
+  glitch_id: Text,
+  fix_number: Int?,
+) -> List<Standing> {
+  accounts = database.members()
+  database.read(request, db => {
+    standings(db, accounts, user, results.chosen_survey(db, glitch_id, fix_number), now)
+  })
+}
+
+pub fn standings(
+  db: State,
+  accounts: Members,
+  user: User,
+  survey: Survey,
+  now: Moment,
+) -> List<Standing> {
+  ranked = prospects.rank(candidates(db, accounts, survey), now)
+  access.tallies(user, survey).map(((id, tally)) => Standing {
+    id,
+    name: account.name_of(db, id),
+    tally,
+    evidence: evidence.expected_failures([tally]),
+    last_report: survey.entries_by(id).map(it => it.at).max() else panic("a tally has a report"),
+    outlook: outlook(survey, ranked, id, tally),
+  })
+}
+
+fn candidates(db: State, accounts: Members, survey: Survey) -> List<Candidate> {
+  var found = List<Candidate>()
+  if not survey.is_waiting(db) { return found }
+  for tester_id, Tally { earlier, .. } in survey.tallies {
+    if earlier.failures == 0 or not access.can_reply(accounts.get(tester_id)) { continue }
+    unreported_since = db.unreported_since(survey.glitch_id, tester_id) else continue
+    found.push(Candidate {
+      tester_id,
+      earlier,
+      entries: survey.entries_by(tester_id),
+      unreported_since,
+    })
+  }
+
+  found
+}
+
+fn outlook(survey: Survey, ranked: [Prospect], tester_id: Str, tally: Tally) -> Outlook? {
+  own = try ranked.first_where(it => it.tester_id == tester_id)
+  missing = survey.verdict.threshold - survey.verdict.expected
+  Outlook {
+    place: 1 + ranked.count(other => other.order() < own.order()),
+    likely_hours: own.likely_hours,
+    would_add: own.would_add,
+    hours_to_confirm: (missing.units * tally.earlier.hours).ceil_div(100 * tally.earlier.failures),
+  }
+}

@@ -1,0 +1,64 @@
+import test_tabs { css }
+import server/scenarios { move_clock }
+import ./account { signed_in }
+import ./main { play }
+import ./people
+import ./team { team_with_fix }
+
+test "an engineer sees whose reply would add the most, as replies come in"
+    with scenarios, test_tabs {
+  play(() => {
+    // At 6 hours a day, each has probably had 50 of the 200 hours.
+    team = team_with_fix()
+    tab = team.open(team.eve)
+    expect tab.texts(css(".prospect")) == ["ann +1.00", "bo +0.50"]
+    expect tab.texts(css(".prospects li small"))[0] == "about 50 hours to report"
+    expect tab.has_text(css(".forecast"), "about 1.50, so it needs more time too.")
+
+    // Ann turns out to use hers half the time, so she has 20 of the next 40 hours, and Bo 60
+    // of 240.
+    team.report(team.ann, 0, 100)
+    move_clock(40h)
+    tab.reload()
+    expect tab.texts(css(".prospect")) == ["bo +0.60", "ann +0.40"]
+    expect tab.has_text(css(".forecast"), "about 3.00, which is enough.")
+
+    team.report(team.bo, each(0, 1), 100)
+    tab.reload()
+    expect tab.count(css(".prospects")) == 0
+  })
+}
+
+test "a tester sees their own place, and nobody else's" with scenarios, test_tabs {
+  play(() => {
+    team = team_with_fix()
+    expect team.open(team.ann).is_visible("Your reply would add the most")
+    team.report(team.bo, 0, 40)
+    tab = team.open(team.bo)
+    expect tab.texts(css(".own-part h2")) == ["Your part"]
+    expect tab.texts(css(".own-part p")) == [
+      "Before this fix, it happened to you once every 100 hours. You've added 0.40 to the evidence, with 40 hours. About 260 hours more without trouble would confirm it.",
+    ]
+    expect team.bo.send(Server.testers.list(team.glitch, none)).map(it => it.name) == ["bo"]
+  })
+}
+
+test "a tester who has left or become an engineer isn't waited for, but their hours stay"
+    with scenarios {
+  play(() => {
+    team = team_with_fix()
+    team.report(team.ann, 0, 50)
+    move_clock(500h)
+    id = copy team.ann.send(Server.testers.list(team.glitch, none))[0].id
+    lead = signed_in("admin")
+    if each(true, false) {
+      lead.send(Server.people.set_disabled(id, true))
+    } else {
+      lead.send(Server.people.set_role(id, :engineer))
+    }
+
+    shown = lead.send(Server.testers.list(team.glitch, none)).sorted_by(it => copy it.name)
+    expect shown.map(it => it.outlook?.place) == [none, 1]
+    expect shown[0].evidence == 1
+  })
+}
