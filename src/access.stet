@@ -38,11 +38,13 @@ pub fn glitch(db: State, id: Str) -> Glitch {
   db.glitches.get(id) else fail calls.not_found("There's no such glitch. It may have been deleted.")
 }
 
+pub fn sees_every_tester(user: User) -> Bool { roles.with_rank(user.role) is not :tester }
+
 // Whether `user` may know what this tester has reported.
 pub fn may_see_tester(user: User, tester_id: Str) -> Bool {
   claim result == (user.id == tester_id or user.role >= Role.engineer.rank())
 
-  user.id == tester_id or roles.with_rank(user.role) is not :tester
+  user.id == tester_id or sees_every_tester(user)
 }
 
 // The reports on a glitch that `user` may see one by one.

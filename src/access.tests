@@ -16,7 +16,7 @@ test "each route keeps users apart" with scenarios {
   access_test.run(play, set_up_users, [
     :shared("/_calls/account/join"),
     :shared("/_calls/reset/*"),
-    :shared("/_calls/glitches/list"),
+    :shared("/_calls/overview/list"),
     :shared("/_calls/glitches/one"),
     :shared("/_calls/fixes/list"),
     :shared("/_calls/results/*"),

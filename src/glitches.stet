@@ -10,8 +10,6 @@ pub data Description { title: Title, area: Area, symptoms: LongText }
 
 pub data DescribedGlitch { key id: Text, description: Description }
 
-pub data ListedGlitch { key id: Text, title: Text, area: Area }
-
 fn described(id: Str, glitch: Glitch) -> DescribedGlitch {
   Glitch { title, area, symptoms, .. } = glitch
   DescribedGlitch { id, description: Description { title, area, symptoms } }
@@ -19,14 +17,6 @@ fn described(id: Str, glitch: Glitch) -> DescribedGlitch {
 
 export query one(_user: User, db: State, id: Text) -> DescribedGlitch {
   described(id, access.glitch(db, id))
-}
-
-// Gives the newest first.
-export query list(_user: User, db: State) -> List<ListedGlitch> {
-  db.glitches.all()
-    .reversed()
-    .to_list()
-    .map(((id, glitch)) => { ListedGlitch { id, title: glitch.title, area: glitch.area } })
 }
 
 // Returns the new glitch's id.

@@ -2,6 +2,7 @@ import test_tabs { css }
 import server/scenarios { anonymous }
 import ./account { joined }
 import ./main { play }
+import ./overview
 import ./people { invited }
 
 pub const no_wake = Description {
@@ -30,7 +31,7 @@ test "a tester can't add a glitch, and a visitor can't see any" with scenarios, 
     expect not ann.open_tab("/").is_visible("Add a glitch")
     expect ann.send(Server.glitches.add(no_wake)) fails e
       and e.message == "Only engineers can add, edit or delete a glitch."
-    expect anonymous().send(Server.glitches.list()) fails e and e.kind is :signed_out
+    expect anonymous().send(Server.overview.list()) fails e and e.kind is :signed_out
   })
 }
 

@@ -1,13 +1,20 @@
-// The first screen, which lists every glitch.
+// The first screen: the replies that a tester owes, and where every glitch stands.
 import icons { Icon }
+import ../../share/verdict { Status }
 import ../../src/account
-import ../../src/glitches
+import ../../src/overview { ListedGlitch }
 import ./glitch_forms { NewGlitchDialog }
+import ./glitch_table { GlitchTable }
 import ./layout { Shell }
+import ./meter { Meter }
+import ./words
 
 view HomeScreen() at "/" in Shell {
   live me = await Server.account.me()
-  live listed = await Server.glitches.list()
+  live listed = await Server.overview.list()
+  live due = @listed
+    .filter(it => it.my_outlook is not none)
+    .sorted_by(it => -(it.my_outlook?.would_add.units else 0))
   var is_adding = false
 
   <header>
@@ -22,6 +29,14 @@ view HomeScreen() at "/" in Shell {
       </button>
     }
   </header>
+  if not @due.is_empty() {
+    <div class="stack">
+      <h2>"Waiting for your reply"</h2>
+      <ul class="due">
+        for glitch in @due { <DueCard glitch={glitch}/> }
+      </ul>
+    </div>
+  }
   if @listed.is_empty() {
     <div class="empty">
       <Icon name={icons.moon_star}/>
@@ -29,11 +44,45 @@ view HomeScreen() at "/" in Shell {
       <p>"When an engineer adds one, testers can say how often it happens to them."</p>
     </div>
   } else {
-    <ul class="list">
-      for glitch in @listed {
-        <li><a class="glitch-title" href="/glitches/{glitch.id}">{glitch.title}</a></li>
+    <dl class="counts">
+      for status in Status.all {
+        <div class="is-{status.name}">
+          <dt>{status.label}</dt>
+          <dd>"{@listed.count(it => it.verdict.status == status)}"</dd>
+        </div>
       }
-    </ul>
+    </dl>
+    <div class="stack">
+      <GlitchTable glitches={@listed} names_testers={not @me.may.has(:enter_hours)}/>
+    </div>
   }
   if @is_adding { <NewGlitchDialog on.close={@is_adding = false}/> }
+}
+
+view DueCard(glitch: ListedGlitch) {
+  outlook = glitch.my_outlook else return
+
+  <li class="card stack">
+    <h3 class="typed">{glitch.title}</h3>
+    <Meter verdict={glitch.verdict}/>
+    <p class="muted worth">
+      if outlook.likely_hours == 0 {
+        "A fix has just come out in {glitch.build else ""}. Install it, and reply when you've used it for a while."
+      } else {
+        "About {words.hours(outlook.likely_hours)} of quiet use would add {outlook.would_add} to the {glitch.verdict.expected} so far."
+      }
+    </p>
+    <div class="row">
+      <a
+        class="button primary"
+        href="/glitches/{glitch.id}"
+        aria-label="Reply about {glitch.title}"
+      >
+        "Reply"
+      </a>
+      if outlook.place == 1 {
+        <span class="badge primary">"Yours would add the most"</span>
+      }
+    </div>
+  </li>
 }
