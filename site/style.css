@@ -3,7 +3,9 @@
 /* The indigo of a night through which the laptop sleeps. */
 @palette { color: #4f46b8; gray: cool }
 
-:root { --radius: 10px }
+:root { --radius: 8px; --font-size: 15px }
+
+main > section { border-top: 0 }
 
 .short-form { max-width: 30rem }
 .account-menu { margin-inline-start: auto }

@@ -81,7 +81,7 @@ test "a tester replies with quiet hours, but no more than have passed" with scen
     send_quiet_hours(tab, 201)
     expect tab.has_text(css("form"), "This can cover at most 200 hours")
     send_quiet_hours(tab, 150)
-    expect headline(tab) == "No, and it would have by now."
+    expect headline(tab) == "Fixed. It would have happened by now."
     expect tab.texts(css(".report-usage"))
       == ["No failures in 150 hours", "4 failures in 200 hours"]
     expect tab.has_text(css(".period"), "since Mar 9, 2027")
@@ -97,11 +97,11 @@ test "a recurrence is only sent once the tester is sure of it" with scenarios, t
     tab.type("Hours of use", "30")
     tab.click("Send report")
     tab.click("Cancel")
-    expect headline(tab) == "Not yet, but it's too soon to tell."
+    expect headline(tab) == "Quiet so far, but it's too soon to tell."
       and tab.value("Hours of use") == "30"
     tab.click("Send report")
     tab.click("Yes, report it")
-    expect headline(tab) == "Yes, it has happened again."
+    expect headline(tab) == "It has happened again."
     expect not tab.is_visible("Times it happened")
   })
 }
@@ -117,7 +117,7 @@ test "a failure is never sent as quiet hours, whatever the form has been through
     tab.reload()
     expect tab.is_checked("Yes, it has") == tab.is_visible("Times it happened")
     tab.click("Send report")
-    expect headline(tab) == "Not yet, but it's too soon to tell."
+    expect headline(tab) == "Quiet so far, but it's too soon to tell."
   })
 }
 
@@ -159,14 +159,14 @@ test "correcting or withdrawing quiet hours takes back a confirmation" with scen
     tab.type("Failures", "0")
     tab.type("Hours", "15")
     tab.click("Save")
-    expect headline(tab) == "Not yet, but it's too soon to tell."
+    expect headline(tab) == "Quiet so far, but it's too soon to tell."
     expect tab.has_text(css(".reports"), "corrected")
 
     tab.click("Withdraw the report of 15 hours")
     tab.click(css("dialog button", text: "Withdraw"))
     expect tab.is_visible("Nobody has reported any use since the fix.")
     send_quiet_hours(tab, 200)
-    expect headline(tab) == "No, and it would have by now."
+    expect headline(tab) == "Fixed. It would have happened by now."
   })
 }
 

@@ -30,7 +30,7 @@ test "a fix is watched, confirmed at the threshold, and reopened by one failure"
 
     team.report(team.ann, 0, 70)
     tab.reload()
-    expect headline(tab) == "Not yet, but it's too soon to tell."
+    expect headline(tab) == "Quiet so far, but it's too soon to tell."
     expect figures(tab)
       == ["1.40 of 3 needed", "0 since the fix", "70 since the fix", "1 of 2 affected"]
     expect tab.has_text(css(".explanation"), "without a working fix is 25%")
@@ -40,7 +40,7 @@ test "a fix is watched, confirmed at the threshold, and reopened by one failure"
 
     team.report(team.bo, 0, 160)
     tab.reload()
-    expect headline(tab) == "No, and it would have by now."
+    expect headline(tab) == "Fixed. It would have happened by now."
     expect figures(tab)
       == ["3.00 of 3 needed", "0 since the fix", "230 since the fix", "2 of 2 affected"]
     expect not tab.is_visible("Announce a new fix")
@@ -48,7 +48,7 @@ test "a fix is watched, confirmed at the threshold, and reopened by one failure"
 
     team.report(team.bo, 1, 1)
     tab.reload()
-    expect headline(tab) == "Yes, it has happened again."
+    expect headline(tab) == "It has happened again."
     expect figures(tab)[1] == "1 since the fix"
   })
 }

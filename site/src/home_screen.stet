@@ -62,27 +62,25 @@ view HomeScreen() at "/" in Shell {
 view DueCard(glitch: ListedGlitch) {
   outlook = glitch.my_outlook else return
 
-  <li class="card stack">
-    <h3 class="typed">{glitch.title}</h3>
-    <Meter verdict={glitch.verdict}/>
-    <p class="muted worth">
-      if outlook.likely_hours == 0 {
-        "A fix has just come out in {glitch.build else ""}. Install it, and reply when you've used it for a while."
-      } else {
-        "About {words.hours(outlook.likely_hours)} of quiet use would add {outlook.would_add} to the {glitch.verdict.expected} so far."
-      }
-    </p>
-    <div class="row">
-      <a
-        class="button primary"
-        href="/glitches/{glitch.id}"
-        aria-label="Reply about {glitch.title}"
-      >
-        "Reply"
-      </a>
-      if outlook.place == 1 {
-        <span class="badge primary">"Yours would add the most"</span>
-      }
+  <li class="card">
+    <div class="about">
+      <div class="row">
+        <h3 class="typed">{glitch.title}</h3>
+        if outlook.place == 1 {
+          <span class="badge primary">"Yours would add the most"</span>
+        }
+      </div>
+      <p class="muted worth">
+        if outlook.likely_hours == 0 {
+          "A fix has just come out in {glitch.build else ""}. Install it, and reply when you've used it for a while."
+        } else {
+          "About {words.hours(outlook.likely_hours)} of quiet use would add {outlook.would_add} to the {glitch.verdict.expected} so far."
+        }
+      </p>
     </div>
+    <Meter verdict={glitch.verdict}/>
+    <a class="button primary" href="/glitches/{glitch.id}" aria-label="Reply about {glitch.title}">
+      "Reply"
+    </a>
   </li>
 }

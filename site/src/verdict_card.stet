@@ -30,7 +30,7 @@ pub view VerdictCard(summary: Summary, fix: ShownFix, is_latest: Bool) {
         note="of {summary.baseline.testers} affected"
       />
     </dl>
-    <footer>
+    <div class="about-fix">
       <p>
         "Fix {fix.number}, in "
         <strong class="fix-build">{fix.build}</strong>
@@ -38,16 +38,16 @@ pub view VerdictCard(summary: Summary, fix: ShownFix, is_latest: Bool) {
         <RelativeTime at={fix.announced_at} is_past={true}/> "."
       </p>
       if not fix.summary.is_blank() { <p class="muted typed">{fix.summary}</p> }
-    </footer>
+    </div>
   </article>
 }
 
 fn headline(verdict: Verdict, is_latest: Bool) -> Str {
   match verdict.status {
-    :confirmed => "No, and it would have by now."
-    :reopened => "Yes, it has happened again."
+    :confirmed => "Fixed. It would have happened by now."
+    :reopened => "It has happened again."
     else => if is_latest {
-      "Not yet, but it's too soon to tell."
+      "Quiet so far, but it's too soon to tell."
     } else {
       "This fix was replaced before we could tell."
     }
