@@ -9,19 +9,21 @@ import ./state { Glitch, Note, Report, ReportKey, State }
 import ./survey { Survey }
 import ./tally { Tally }
 
-pub table Action  | refusal: Str {
-  enter_hours     | "Only testers can enter hours."
-  announce_fix    | "Only engineers can announce a fix."
-  manage_glitches | "Only engineers can add, edit or delete a glitch."
-  manage_people   | "Only engineers can manage people."
+pub table Action   | refusal: Str {
+  enter_hours      | "Only testers can enter hours."
+  announce_fix     | "Only engineers can announce a fix."
+  manage_glitches  | "Only engineers can add, edit or delete a glitch."
+  change_threshold | "Only a lead can change the team's threshold."
+  manage_people    | "Only engineers can manage people."
 }
 
 // The first row that matches wins.
 table may(role: Role, action: Action) -> Bool {
-  :tester            | :enter_hours => true
-  :tester            | _            => false
-  _                  | :enter_hours => false  // Nobody gets to vouch for their own fix.
-  :engineer or :lead | _            => true
+  :tester            | :enter_hours      => true
+  :tester            | _                 => false
+  _                  | :enter_hours      => false  // Nobody gets to vouch for their own fix.
+  :engineer          | :change_threshold => false
+  :engineer or :lead | _                 => true
 }
 
 pub fn allowed_actions(user: User) -> List<Action> {

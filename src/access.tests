@@ -20,6 +20,7 @@ test "each route keeps users apart" with scenarios {
     :shared("/_calls/glitches/one"),
     :shared("/_calls/fixes/list"),
     :shared("/_calls/results/*"),
+    :shared("/_calls/threshold/setting"),
     // Any tester may ask about any glitch, but what they get or change has to be their own.
     :shared_input("/_calls/reports/*", "glitch_id"),
     :shared_input("/_calls/testers/list", "glitch_id"),
@@ -44,6 +45,7 @@ test "only staff can tell what a member's email address is" with scenarios {
 
 // List what a lower role may use after `except`, so that a route that's added later is refused too.
 const only_for_leads = """
+  /_calls/threshold/change
   /_calls/people/* except /_calls/people/list /_calls/people/invite /_calls/people/withdraw
   /_calls/people/set_disabled
   """
@@ -65,7 +67,7 @@ fn set_up_users(name: Str) -> Customer {
     staff: [copy admin, copy clerk],  // They may see every user's data.
     staff_only: [
       "/_calls/people/*", "/_calls/glitches/add", "/_calls/glitches/update",
-      "/_calls/glitches/delete", "/_calls/fixes/announce",
+      "/_calls/glitches/delete", "/_calls/fixes/announce", "/_calls/threshold/change",
     ],
     refused: [(signed_out, "/_calls/account/me"), (clerk, only_for_leads)],
     leavers: [(leaver, admin.new_call(Server.people.set_disabled(leaver_id, true)))],

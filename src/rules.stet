@@ -9,7 +9,7 @@ pub State is saved_state.Stored {
 
   fn rules(before: State, after: State, edit tx: Tx) {
     // A new table won't compile until it's listed here, as a reminder to give it a rule.
-    State { names, glitches, fixes, reports } = after
+    State { names, glitches, fixes, reports, threshold_changes } = after
     is_engineer = tx.role >= Role.engineer.rank()
 
     only_own_name = names.all_changes(before.names, (id, _, _) => id == tx.user_id)
@@ -36,6 +36,13 @@ pub State is saved_state.Stored {
     kept_fixes =
       tx.keeps_rule("only engineers announce fixes, and none is ever changed", is_announcement)
     proved require kept_fixes
+
+    by_lead = threshold_changes.all_changes(before.threshold_changes, (_, old_change, change) => {
+      old_change is none and tx.role >= Role.lead.rank() and change?.lead_id == tx.user_id
+    })
+
+    kept_threshold = tx.keeps_rule("only a lead changes the threshold, and on the record", by_lead)
+    proved require kept_threshold
 
     only_own_hours = reports.all_changes(before.reports, ((_, tester_id, _), _, _) => {
       tester_id == tx.user_id and not is_engineer

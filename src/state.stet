@@ -8,6 +8,7 @@ import server/saved_state { Tx }
 import server/store
 import ../share/areas { Area }
 import ../share/usage { Usage }
+import ../share/verdict { Threshold }
 import ./roles { Role }
 
 // A form shows the message that follows each `where`.
@@ -46,12 +47,15 @@ pub fn Report.is_recurrence(self) -> Bool { @fix_number > 0 and @usage.failures 
 // The ids of the glitch, the tester and the report.
 pub type ReportKey = (Text, Text, Text)
 
+pub data ThresholdChange { threshold: Threshold, lead_id: Text, at: Moment }
+
 pub type State {
   // By user id. Show these to others, and not email addresses.
   pub names: store.Table<Text, UserName> = store.Table(),
   pub glitches: store.Table<Text, Glitch> = store.Table(),   // by id
   pub fixes: store.Table<(Text, Int), Fix> = store.Table(),  // by glitch and number
   pub reports: store.Table<ReportKey, Report> = store.Table(),
+  pub threshold_changes: store.Table<Text, ThresholdChange> = store.Table(),  // oldest first
 }
 
 pub State is store.Tables
@@ -66,6 +70,13 @@ pub const store_options: saved_state.Options = saved_state.Options {
     // So that a lead who leaves can be removed by another.
     top_role: Role.lead.rank(),
   },
+}
+
+// With 3 failures expected, a useless fix stays quiet just under 5% of the time.
+const first_threshold: Threshold = 3
+
+pub fn State.threshold(self) -> Threshold {
+  @threshold_changes.all().reversed().limit(1).values().first()?.threshold else first_threshold
 }
 
 pub fn State.reports_by(self, glitch_id: Str, tester_id: Str) -> List<Report> {

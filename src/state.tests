@@ -21,6 +21,10 @@ fn fix(engineer_id: Str, at: Int) -> Fix {
   Fix { build: "24.1", summary: "", engineer_id, announced_at: hour(at) }
 }
 
+fn threshold_set_by(lead_id: Str) -> ThresholdChange {
+  ThresholdChange { threshold: 5, lead_id, at: hour(0) }
+}
+
 // Returns whether the rules let someone make this edit at hour 100. Ann reported the glitch "wake"
 // at hour 10, and nobody has reported "sound". She reported "wifi" too, which was fixed at hour 20,
 // and Cy has had it since.
@@ -31,6 +35,7 @@ fn is_allowed(user_id: Str, role: Role, make_edit: fn(edit State)) -> Bool {
   before.reports.insert(("wifi", "ann", "1"), report(2, none, 10))
   before.fixes.insert(("wifi", 1), fix("eve", 20))
   before.reports.insert(("wifi", "cy", "1"), report(1, 20, 30, fix_number: 1))
+  before.threshold_changes.insert("1", threshold_set_by("lee"))
   var after = copy before, tx = saved_state.fake_tx(user_id, hour(100), role.rank())
   make_edit(edit after)
   saved_state.run_rules(before, after, edit tx)
@@ -113,4 +118,12 @@ test "a recurrence is never taken back" {
   expect is_allowed("cy", :tester, db => db.reports.put(key, report(2, 20, 30, fix_number: 1)))
   expect not is_allowed("cy", :tester, db => db.reports.put(key, report(0, 20, 30, fix_number: 1)))
   expect not is_allowed("cy", :tester, db => db.reports.remove(key))
+}
+
+test "only a lead changes the threshold, and on the record" (role: Role) {
+  expect is_allowed("lee", role, db => db.threshold_changes.put("2", threshold_set_by("lee")))
+    == (role is :lead)
+  expect not is_allowed("lee", role, db => db.threshold_changes.put("2", threshold_set_by("kim")))
+  expect not is_allowed("kim", role, db => db.threshold_changes.put("1", threshold_set_by("kim")))
+  expect not is_allowed("lee", role, db => db.threshold_changes.remove("1"))
 }

@@ -1,11 +1,9 @@
 // Gathers the evidence about one fix from the store. A Survey has every tester's figures, so a
 // query sends only its totals, and the parts that access.stet allows.
-import ../share/verdict { Threshold, Verdict }
+import ../share/verdict { Verdict }
 import ./evidence
 import ./state { Fix, Report, State }
 import ./tally { Entry, Tally }
-
-const threshold: Threshold = 3
 
 // If `fix` is none, this is the survey that the glitch's first fix will begin with.
 pub data Survey {
@@ -24,7 +22,7 @@ pub fn of_fix(db: State, glitch_id: Str, fix_number: Int) -> Survey {
   })
 
   fix = db.fixes.get((glitch_id, fix_number))
-  var verdict = evidence.judge(entries, fix_number, threshold)
+  var verdict = evidence.judge(entries, fix_number, db.threshold())
   if fix is none { verdict.status = :open }
   Survey {
     glitch_id,

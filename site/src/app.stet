@@ -7,6 +7,7 @@ import ./glitch_screen
 import ./home_screen
 import ./people_screen
 import ./reset_screens
+import ./threshold_screen
 import ./welcome { Welcome }
 
 const config = site.Config {}

@@ -38,6 +38,10 @@ pub view Shell(children: view()) in Layout {
           <Icon name={icons.bug}/>
           "Glitches"
         </a>
+        <a href="/threshold" aria-current={if @section == "threshold" { "page" }}>
+          <Icon name={icons.scale}/>
+          "Threshold"
+        </a>
         if @me.may.has(:manage_people) {
           <a href="/people" aria-current={if @section == "people" { "page" }}>
             <Icon name={icons.users}/>

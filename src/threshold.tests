@@ -1,0 +1,49 @@
+import test_tabs { css }
+import server/scenarios
+import ./account { signed_in }
+import ./main { play }
+import ./results { headline }
+import ./team { team_with_fix }
+
+test "a lead sees what a new threshold would do, and then it does" with scenarios, test_tabs {
+  play(() => {
+    team = team_with_fix()
+    team.report(team.ann, 0, 175)  // This is worth 3.5.
+    tab = signed_in("admin").open_tab("/threshold")
+    expect tab.texts(css(".luck")) == ["5%"]
+    tab.type("New threshold", "4.6")
+    expect tab.texts(css(".preview p")) == [
+      "A useless fix's chance of passing would be 1%.",
+      "“No wake” would go back to being watched.",
+    ]
+    tab.click("Save")
+    expect tab.texts(css(".threshold")) == ["4.6 expected failures"]
+    expect headline(team.open(team.bo)) == "Quiet so far, but it's too soon to tell."
+
+    tab.type("New threshold", "3.5")
+    expect tab.is_visible("“No wake” would be confirmed.")
+    tab.click("Save")
+    expect headline(team.open(team.bo)) == "Fixed. It would have happened by now."
+    expect tab.texts(css(".changes li"))
+      == ["Team lead set it to 3.5 on Mar 9, 2027", "Team lead set it to 4.6 on Mar 9, 2027"]
+
+    tab.type("New threshold", "0")
+    tab.click("Save")
+    expect tab.is_visible("Choose a number from 1 to 20.")
+  })
+}
+
+test "only a lead can change the threshold, and not from a stale screen" with scenarios, test_tabs {
+  play(() => {
+    (team, lead) = (team_with_fix(), signed_in("admin"))
+    for person in [copy team.ann, copy team.eve] {
+      expect person.open_tab("/threshold").is_visible("Only a lead can change it.")
+      expect person.send(Server.threshold.change(Edit.of(3, 1))) fails e
+        and e.message == "Only a lead can change the team's threshold."
+    }
+
+    _ = lead.send(Server.threshold.change(Edit.of(3, 5)))
+    expect lead.send(Server.threshold.change(Edit.of(3, 2))) fails e
+      and e.message.contains("changed")
+  })
+}
