@@ -37,4 +37,7 @@ The evidence:
 - A tester can correct or withdraw a report until the next fix is announced.
 - A report is refused if a fix was announced while it was being written.
 - A fix can't be announced before anyone has reported the glitch, or while the last fix stands confirmed.
+- A tester who is set aside sees why. Their quiet hours stop counting for that glitch, but their recurrences still count.
+- Whose reply would add the most is an estimate: their rate times the hours that they've probably not reported, at the pace of their earlier reports, or 6 hours a day until those span a day.
+- A tester who is disabled or promoted isn't asked any more, and the hours that they reported still count.
 - Only a glitch with no reports and no fixes can be deleted.

@@ -14,6 +14,7 @@ pub table Action   | refusal: Str {
   announce_fix     | "Only engineers can announce a fix."
   manage_glitches  | "Only engineers can add, edit or delete a glitch."
   change_threshold | "Only a lead can change the team's threshold."
+  set_aside        | "Only engineers can set hours aside or put them back."
   manage_people    | "Only engineers can manage people."
 }
 

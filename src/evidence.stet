@@ -29,6 +29,21 @@ pub fn judge(entries: [Entry], fix_number: Int, threshold: Threshold) -> Verdict
   }
 }
 
+// Leaves out the testers whom an engineer has set aside, apart from their recurrences.
+pub fn counted(entries: [Entry], set_aside: [Text], fix_number: Int) -> List<Entry> {
+  claim every entry in result { entries.has(entry) }
+  claim every entry in entries {
+    if not set_aside.has(entry.tester_id)
+        or (entry.fix_number == fix_number and entry.usage.failures > 0) {
+      result.has(entry)
+    }
+  }
+
+  entries.filter(it => {
+    not set_aside.has(it.tester_id) or (it.fix_number == fix_number and it.usage.failures > 0)
+  })
+}
+
 fn status(expected: Expected, observed: Int, threshold: Threshold) -> Status {
   if observed > 0 { return :reopened }
   if expected >= threshold { :confirmed } else { :watching }

@@ -46,7 +46,7 @@ export mutation announce(
     message: "Someone else has just announced a fix for this.",
   )
   latest = survey.latest(db, glitch_id)
-  if latest.affected().is_empty() {
+  if not latest.tallies.any((_, it) => it.earlier.failures > 0) {
     fail calls.invalid(
       "Nobody has reported this glitch yet, so there'd be no rate to compare a fix with."
     )

@@ -57,5 +57,6 @@ export mutation delete(_user: User, edit db: State, edit tx: Tx, seen: Seen<Desc
     fail calls.invalid("Testers have reported this glitch, so it can't be deleted.")
   }
 
+  for key in db.set_aside.all().under(id).keys() { db.set_aside.remove(key) }
   db.glitches.remove(id)
 }

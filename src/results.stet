@@ -15,7 +15,7 @@ pub data Summary { fix_number: Int, verdict: Verdict, baseline: Baseline, replie
 // With no `fix_number`, this is about the latest fix.
 export query summary(_user: User, db: State, glitch_id: Text, fix_number: Int?) -> Summary {
   found = chosen_survey(db, glitch_id, fix_number)
-  affected = found.affected()
+  affected = found.panel().values()
   Summary {
     fix_number: found.fix_number,
     verdict: found.verdict,

@@ -10,6 +10,7 @@ import ./people
 import ./reports
 import ./reset
 import ./results
+import ./set_aside
 import ./state { database }
 import ./testers
 import ./threshold
@@ -31,6 +32,7 @@ pub fn add(edit router: backend.Router) {
   reports.add_routes(edit router)
   reset.add_routes(edit router)
   results.add_routes(edit router)
+  set_aside.add_routes(edit router)
   testers.add_routes(edit router)
   threshold.add_routes(edit router)
   backend.add_sign_out(edit router, database)

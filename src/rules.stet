@@ -9,7 +9,7 @@ pub State is saved_state.Stored {
 
   fn rules(before: State, after: State, edit tx: Tx) {
     // A new table won't compile until it's listed here, as a reminder to give it a rule.
-    State { names, glitches, fixes, reports, threshold_changes } = after
+    State { names, glitches, fixes, reports, set_aside, threshold_changes } = after
     is_engineer = tx.role >= Role.engineer.rank()
 
     only_own_name = names.all_changes(before.names, (id, _, _) => id == tx.user_id)
@@ -36,6 +36,11 @@ pub State is saved_state.Stored {
     kept_fixes =
       tx.keeps_rule("only engineers announce fixes, and none is ever changed", is_announcement)
     proved require kept_fixes
+
+    set_by_engineer = set_aside.all_changes(before.set_aside, (_, _, _) => is_engineer)
+    kept_set_aside =
+      tx.keeps_rule("only engineers set hours aside or put them back", set_by_engineer)
+    proved require kept_set_aside
 
     by_lead = threshold_changes.all_changes(before.threshold_changes, (_, old_change, change) => {
       old_change is none and tx.role >= Role.lead.rank() and change?.lead_id == tx.user_id

@@ -23,6 +23,9 @@ pub type LongText = Text where it.char_count() <= 2_000, "Keep this to 2,000 cha
 pub type Build = Text
   where not it.is_blank() and it.char_count() <= 60, "Name the build, in up to 60 characters."
 
+pub type Reason = Text
+  where not it.is_blank() and it.char_count() <= 200, "Say why, in up to 200 characters."
+
 pub type Note = Text where it.char_count() <= 500, "Keep the note to 500 characters."
 
 // `symptoms` tells testers what does and doesn't count as this glitch.
@@ -47,6 +50,8 @@ pub fn Report.is_recurrence(self) -> Bool { @fix_number > 0 and @usage.failures 
 // The ids of the glitch, the tester and the report.
 pub type ReportKey = (Text, Text, Text)
 
+pub data SetAside { reason: Reason, engineer_id: Text, at: Moment }
+
 pub data ThresholdChange { threshold: Threshold, lead_id: Text, at: Moment }
 
 pub type State {
@@ -55,6 +60,7 @@ pub type State {
   pub glitches: store.Table<Text, Glitch> = store.Table(),   // by id
   pub fixes: store.Table<(Text, Int), Fix> = store.Table(),  // by glitch and number
   pub reports: store.Table<ReportKey, Report> = store.Table(),
+  pub set_aside: store.Table<(Text, Text), SetAside> = store.Table(),  // by glitch and tester
   pub threshold_changes: store.Table<Text, ThresholdChange> = store.Table(),  // oldest first
 }
 

@@ -127,3 +127,9 @@ test "only a lead changes the threshold, and on the record" (role: Role) {
   expect not is_allowed("kim", role, db => db.threshold_changes.put("1", threshold_set_by("kim")))
   expect not is_allowed("lee", role, db => db.threshold_changes.remove("1"))
 }
+
+test "only engineers set hours aside or put them back" (role: Role) {
+  doubt = SetAside { reason: "A slip", engineer_id: "eve", at: hour(100) }
+  expect is_allowed("eve", role, db => db.set_aside.put(("wake", "ann"), doubt))
+    == (role is not :tester)
+}

@@ -12,35 +12,38 @@ pub data Survey {
   fix: Fix?,
   entries: List<Entry>,
   tallies: Map<Text, Tally>,
+  set_aside: List<Text>,
   verdict: Verdict,
 }
 
 pub fn of_fix(db: State, glitch_id: Str, fix_number: Int) -> Survey {
-  entries = db.reports.all().under(glitch_id).to_list().map((((_, tester_id, _), report)) => {
-    Report { usage, since, at, .. } = report
-    Entry { tester_id, fix_number: report.fix_number, usage, since, at }
-  })
-
+  entries = entries_on(db, glitch_id)
+  set_aside = db.set_aside.all().under(glitch_id).keys().map(((_, tester_id)) => copy tester_id)
   fix = db.fixes.get((glitch_id, fix_number))
-  var verdict = evidence.judge(entries, fix_number, db.threshold())
+  counted = evidence.counted(entries, set_aside, fix_number)
+  var verdict = evidence.judge(counted, fix_number, db.threshold())
   if fix is none { verdict.status = :open }
-  Survey {
-    glitch_id,
-    fix_number,
-    fix,
-    tallies: tally.by_tester(entries, fix_number),
-    entries,
-    verdict,
-  }
+  tallies = tally.by_tester(entries, fix_number)
+  Survey { glitch_id, fix_number, fix, entries, tallies, set_aside, verdict }
 }
 
 pub fn latest(db: State, glitch_id: Str) -> Survey {
   of_fix(db, glitch_id, max(db.fix_count(glitch_id), 1))
 }
 
-// The testers who had the glitch before the fix, and so have a rate.
-pub fn Survey.affected(self) -> List<Tally> {
-  @tallies.values().filter(it => it.earlier.failures > 0)
+fn entries_on(db: State, glitch_id: Str) -> List<Entry> {
+  db.reports.all().under(glitch_id).to_list().map((((_, tester_id, _), report)) => {
+    Report { fix_number, usage, since, at, .. } = report
+    Entry { tester_id, fix_number, usage, since, at }
+  })
+}
+
+// The testers whose quiet hours count, by id. They had the glitch before the fix, so they have a
+// rate, and they haven't been set aside.
+pub fn Survey.panel(self) -> Map<Text, Tally> {
+  var panel = copy @tallies
+  panel.retain((id, tally) => tally.earlier.failures > 0 and not @set_aside.has(id))
+  panel
 }
 
 pub fn Survey.entries_by(self, tester_id: Str) -> List<Entry> {

@@ -9,6 +9,7 @@ import ./glitches { no_wake }
 import ./people { invited }
 import ./reports { Answer }
 import ./state { Build }
+import ./testers
 
 // Eve is an engineer, and Ann and Bo are testers.
 pub data Team { eve: TestClient, ann: TestClient, bo: TestClient, glitch: Text }
@@ -29,6 +30,11 @@ pub fn Team.report(self, tester: TestClient, failures: Failures, hours: Hours) {
 }
 
 pub fn Team.open(self, person: TestClient) -> BrowserTab { person.open_tab("/glitches/{@glitch}") }
+
+// This works for a tester who has reported the glitch.
+pub fn Team.id_of(self, tester: TestClient) -> Text {
+  copy tester.send(Server.testers.list(@glitch, none))[0].id
+}
 
 pub fn Team.stage(self) -> Seen<Stage> {
   Seen.of(Stage { glitch_id: @glitch, fix_count: @eve.send(Server.fixes.list(@glitch)).size })

@@ -22,6 +22,7 @@ pub data Standing {
   tally: Tally,
   evidence: Expected,
   last_report: Moment,
+  set_aside_because: Text?,
   outlook: Outlook?,
 }
 
@@ -51,7 +52,8 @@ pub fn standings(
     id,
     name: account.name_of(db, id),
     tally,
-    evidence: evidence.expected_failures([tally]),
+    evidence: if survey.set_aside.has(id) { 0 } else { evidence.expected_failures([tally]) },
+    set_aside_because: db.set_aside.get((survey.glitch_id, id))?.reason,
     last_report: survey.entries_by(id).map(it => it.at).max() else panic("a tally has a report"),
     outlook: outlook(survey, ranked, id, tally),
   })
@@ -60,8 +62,8 @@ pub fn standings(
 fn candidates(db: State, accounts: Members, survey: Survey) -> List<Candidate> {
   var found = List<Candidate>()
   if not survey.is_waiting(db) { return found }
-  for tester_id, Tally { earlier, .. } in survey.tallies {
-    if earlier.failures == 0 or not access.can_reply(accounts.get(tester_id)) { continue }
+  for tester_id, Tally { earlier, .. } in survey.panel() {
+    if not access.can_reply(accounts.get(tester_id)) { continue }
     unreported_since = db.unreported_since(survey.glitch_id, tester_id) else continue
     found.push(Candidate {
       tester_id,

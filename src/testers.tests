@@ -1,6 +1,6 @@
 import test_tabs { css }
 import server/scenarios { move_clock }
-import ./account { signed_in }
+import ./account { joined, signed_in }
 import ./main { play }
 import ./people
 import ./team { team_with_fix }
@@ -37,7 +37,7 @@ test "a tester sees their own place, and nobody else's" with scenarios, test_tab
     tab = team.open(team.bo)
     expect tab.texts(css(".own-part h2")) == ["Your part"]
     expect tab.texts(css(".own-part p")) == [
-      "Before this fix, it happened to you once every 100 hours. You've added 0.40 to the evidence, with 40 hours. About 260 hours more without trouble would confirm it.",
+      "The rate that you reported is once every 100 hours. You've added 0.40 to the evidence, with 40 hours. About 260 hours more without trouble would confirm it.",
     ]
     expect team.bo.send(Server.testers.list(team.glitch, none)).map(it => it.name) == ["bo"]
   })
@@ -49,7 +49,7 @@ test "a tester who has left or become an engineer isn't waited for, but their ho
     team = team_with_fix()
     team.report(team.ann, 0, 50)
     move_clock(500h)
-    id = copy team.ann.send(Server.testers.list(team.glitch, none))[0].id
+    id = team.id_of(team.ann)
     lead = signed_in("admin")
     if each(true, false) {
       lead.send(Server.people.set_disabled(id, true))
@@ -60,5 +60,24 @@ test "a tester who has left or become an engineer isn't waited for, but their ho
     shown = lead.send(Server.testers.list(team.glitch, none)).sorted_by(it => copy it.name)
     expect shown.map(it => it.outlook?.place) == [none, 1]
     expect shown[0].evidence == 1
+  })
+}
+
+test "an engineer compares each tester's hours with their rate" with scenarios, test_tabs {
+  play(() => {
+    team = team_with_fix()
+    team.report(team.ann, 0, 35)
+    team.report(team.bo, 0, 120)
+    team.report(joined("cy"), 2, 9)
+    tab = team.open(team.eve)
+    shown = [1, 2, 3, 4, 5].map(n => tab.texts(css(".testers td:nth-child({n})")).join(" | "))
+    expect shown == [
+      "cy | bo | ann",
+      "none | once every 100 hours 3 in 300 hours | once every 50 hours 4 in 200 hours",
+      "9 | 120 | 35",
+      "0.00 | 1.20 | 0.70",
+      "2 | 0 | 0",
+    ]
+    expect team.open(team.ann).count(css(".testers")) == 0
   })
 }

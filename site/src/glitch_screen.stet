@@ -12,6 +12,7 @@ import ./layout { Shell }
 import ./prospects_card { OwnPart, ProspectsCard }
 import ./report_form { ReportForm }
 import ./report_list { ReportList }
+import ./tester_table { TesterTable }
 import ./verdict_card { BaselineCard, VerdictCard }
 
 // `fix` chooses an earlier fix to look back at.
@@ -27,7 +28,8 @@ view GlitchScreen(id: Text, edit fix: Int? = none) at "/glitches/{id}" in Shell 
   live status = @summary.verdict.status
   live is_tester = @me.may.has(:enter_hours)
   live is_latest = @summary.fix_number >= @announced.size
-  live needs_fix = @is_latest and @summary.baseline.testers > 0 and @status is not :confirmed
+  live needs_fix =
+    @is_latest and @status is not :confirmed and @standings.any(it => it.tally.earlier.failures > 0)
 
   <title>{@glitch.description.title}</title>
   <GlitchHeader glitch={@glitch} me={@me}>
@@ -52,8 +54,7 @@ view GlitchScreen(id: Text, edit fix: Int? = none) at "/glitches/{id}" in Shell 
           question={@question}
           build={@announced.last()?.build}
         />
-        if @status is not :open
-            and @standings.first_where(it => it.tally.earlier.failures > 0) is some(own) {
+        if @standings.first_where(it => it.tally.earlier.failures > 0) is some(own) {
           <OwnPart standing={own}/>
         }
       </div>
@@ -61,6 +62,9 @@ view GlitchScreen(id: Text, edit fix: Int? = none) at "/glitches/{id}" in Shell 
       <ProspectsCard standings={@standings} verdict={@summary.verdict}/>
     }
   </tabs.Panel>
+  if not @is_tester and not @standings.is_empty() {
+    <TesterTable glitch_id={id} standings={@standings} has_fix={@status is not :open}/>
+  }
   if not @reported.is_empty() {
     <ReportList title={if @is_tester { "Your reports" } else { "Reports" }} reports={@reported}/>
   }

@@ -56,8 +56,10 @@ pub view OwnPart(standing: Standing) {
   <aside class="card stack own-part">
     <h2><Icon name={icons.sparkles}/>{heading(standing.outlook)}</h2>
     <p>
-      "Before this fix, it happened to you {words.rate(@earlier.failures, @earlier.hours)}. "
-      if standing.tally.since_fix.hours > 0 {
+      "The rate that you reported is {words.rate(@earlier.failures, @earlier.hours)}. "
+      if standing.set_aside_because is some(reason) {
+        "An engineer has set your hours aside (“{reason}”). If it happens again, that still counts."
+      } else if standing.tally.since_fix.hours > 0 {
         "You've added {standing.evidence} to the evidence, with {words.hours(standing.tally.since_fix.hours)}. "
       }
       if standing.outlook is some(outlook) {

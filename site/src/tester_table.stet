@@ -1,0 +1,107 @@
+// Each tester's rate beside their use since the fix, for engineers.
+import fields
+import extra/data_table
+import widgets/relative_time { RelativeTime }
+import ../../share/verdict { Expected }
+import ../../src/testers { Standing }
+import ./set_aside_form { SetAsideButton }
+import ./words
+
+// The table sorts by these fields, so `rate` is in failures per hour.
+data Row {
+  id: Text,
+  name: Text,
+  rate: F64,
+  earlier_failures: Int,
+  earlier_hours: Int,
+  hours: Int,
+  expected: Expected,
+  observed: Int,
+  last_report: Moment,
+  set_aside_because: Text?,
+}
+
+Row is fields.Fields
+
+fn row(standing: Standing) -> Row {
+  Standing { id, name, tally, evidence, last_report, set_aside_because, .. } = standing
+  Row {
+    id,
+    name,
+    rate: F64(tally.earlier.failures) / F64(max(tally.earlier.hours, 1)),
+    earlier_failures: tally.earlier.failures,
+    earlier_hours: tally.earlier.hours,
+    hours: tally.since_fix.hours,
+    expected: evidence,
+    observed: tally.since_fix.failures,
+    last_report,
+    set_aside_because,
+  }
+}
+
+fn columns(has_fix: Bool) -> List<data_table.Column> {
+  [
+    data_table.column("name", "Tester"),
+    data_table.column("rate", if has_fix { "Earlier rate" } else { "Rate" }),
+    data_table.column("hours", "Hours since fix", hidden: not has_fix),
+    data_table.column("expected", "Expected", hidden: not has_fix),
+    data_table.column("observed", "Observed", hidden: not has_fix),
+    data_table.column("last_report", "Last report"),
+    data_table.actions_column("Actions", width: 130),
+  ]
+}
+
+pub view TesterTable(glitch_id: Text, standings: List<Standing>, has_fix: Bool) {
+  live table = data_table.table(
+    standings.map(row),
+    it => it.id,
+    columns(has_fix),
+    default_sort: "-observed,-expected,-rate",
+  )
+
+  <section class="testers">
+    <h2>"Testers"</h2>
+    <data_table.Table table={@table} label="Testers">
+      view cell(tester, field) {
+        match field {
+          "name" => <NameCell tester={tester}/>
+          "rate" => <RateCell tester={tester}/>
+          "hours" => "{tester.hours.with_commas()}"
+          "expected" => "{tester.expected}"
+          "observed" => <span class.danger={tester.observed > 0}>"{tester.observed}"</span>
+          "last_report" => <RelativeTime at={tester.last_report} is_past={true}/>
+          else => <SetAsideButton
+            glitch_id={glitch_id}
+            tester_id={tester.id}
+            name={tester.name}
+            is_set_aside={tester.set_aside_because is not none}
+          />
+        }
+      }
+    </data_table.Table>
+    if @table.page_count > 1 { <data_table.Footer table={@table}/> }
+  </section>
+}
+
+view NameCell(tester: Row) {
+  <div class="two-lines">
+    <strong class="typed">{tester.name}</strong>
+    if tester.set_aside_because is some(reason) {
+      <small class="warning typed">"Set aside: {reason}"</small>
+    }
+  </div>
+}
+
+view RateCell(tester: Row) {
+  if tester.earlier_hours == 0 {
+    <span class="muted">"none"</span>
+  } else {
+    <div class="two-lines">
+      <span>{words.rate(tester.earlier_failures, tester.earlier_hours)}</span>
+      " "
+      <small class="muted">
+        "{tester.earlier_failures} in {words.hours(tester.earlier_hours)}"
+      </small>
+    </div>
+  }
+}

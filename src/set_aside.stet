@@ -1,0 +1,35 @@
+// An engineer can't change a tester's hours, but can leave them out of the evidence, as when a rate
+// is plainly a slip or the tester has changed laptops.
+import calls
+import server/backend { Tx, User }
+import ./access
+import ./state { Reason, SetAside, State }
+
+export mutation add(
+  _user: User,
+  edit db: State,
+  edit tx: Tx,
+  glitch_id: Text,
+  tester_id: Text,
+  reason: Reason,
+) {
+  access.permit(tx, :set_aside)
+  if db.reports.count_under((glitch_id, tester_id)) == 0 {
+    fail calls.not_found("That tester has no reports on this glitch.")
+  }
+
+  if db.set_aside.has((glitch_id, tester_id)) {
+    fail calls.invalid("Someone has already set their hours aside.")
+  }
+
+  db.set_aside.insert((glitch_id, tester_id), SetAside {
+    reason,
+    engineer_id: tx.user_id,
+    at: tx.now,
+  })
+}
+
+export mutation undo(_user: User, edit db: State, edit tx: Tx, glitch_id: Text, tester_id: Text) {
+  access.permit(tx, :set_aside)
+  db.set_aside.remove((glitch_id, tester_id))
+}
