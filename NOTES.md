@@ -40,4 +40,5 @@ The evidence:
 - A tester who is set aside sees why. Their quiet hours stop counting for that glitch, but their recurrences still count.
 - Whose reply would add the most is an estimate: their rate times the hours that they've probably not reported, at the pace of their earlier reports, or 6 hours a day until those span a day.
 - A tester who is disabled or promoted isn't asked any more, and the hours that they reported still count.
+- Affected testers are mailed when a fix is announced, and its engineer when a report confirms or reopens it.
 - Only a glitch with no reports and no fixes can be deleted.

@@ -3,6 +3,7 @@ import calls { Seen }
 import server/backend { Tx, User }
 import ./access
 import ./account
+import ./notices
 import ./state { Build, Fix, LongText, State }
 import ./survey
 
@@ -59,4 +60,6 @@ export mutation announce(
   Announcement { build, summary } = announcement
   fix = Fix { build, summary, engineer_id: tx.user_id, announced_at: tx.now }
   db.fixes.insert((glitch_id, fix_count + 1), fix)
+  started = survey.latest(db, glitch_id)
+  for tester_id, _ in started.panel() { notices.add(edit tx, :announced, tester_id, started) }
 }

@@ -5,6 +5,8 @@ import server/private_rows { Private }
 import ../share/usage { Usage, whole_hours_between }
 import ./access
 import ./account
+import ./notices
+import ./survey
 import ./state { Note, Report, ReportKey, State }
 
 pub data Answer { usage: Usage, note: Note }
@@ -96,7 +98,9 @@ export mutation add(
   }
 
   id = tx.new_id()
+  before = survey.latest(db, glitch_id)
   db.reports.insert((glitch_id, tx.user_id, id), report)
+  notices.add_if_decided(db, edit tx, before)
 }
 
 export mutation correct(
@@ -120,7 +124,9 @@ export mutation correct(
 
   check_fits(typed.usage, saved.since, saved.at, saved.fix_number)
   note = Private(tx.user_id, typed.note)
+  before = survey.latest(db, glitch_id)
   db.reports.put(key, Report { ..saved, usage: typed.usage, note, is_corrected: true })
+  notices.add_if_decided(db, edit tx, before)
   typed
 }
 

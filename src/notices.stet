@@ -1,0 +1,82 @@
+// The mail that keeps a survey moving. A notice is queued in the change that causes it, and its
+// text is written when it's sent, so one that's out of date by then is dropped.
+import error
+import json { Json }
+import smtp
+import server/backend { Tx }
+import server/jobs
+import server/mail
+import ../share/verdict { Status }
+import ./mail_settings { Mailer }
+import ./state { State, database }
+import ./survey { Survey }
+
+pub table Kind | subject: Str            | is_news_while: Status {
+  announced    | "Please try a fix"      | :watching
+  confirmed    | "Your fix is confirmed" | :confirmed
+  reopened     | "It has happened again" | :reopened
+}
+
+data Notice { kind: Kind, user_id: Text, glitch_id: Text, fix_number: Int }
+
+Notice is Json { is_saved = true }
+
+data Notices {}
+
+Notices is jobs.Queue {
+  name = "notices"
+  Value = Notice
+}
+
+pub fn add(edit tx: Tx, kind: Kind, user_id: Str, about: Survey) {
+  notice = Notice { kind, user_id, glitch_id: about.glitch_id, fix_number: about.fix_number }
+  Notices {}.add(edit tx, about.glitch_id, notice)
+}
+
+// Tells a fix's engineer if a report has just decided it. `before` is the survey without that
+// report.
+pub fn add_if_decided(db: State, edit tx: Tx, before: Survey) {
+  fix = before.fix else return
+  status = survey.latest(db, before.glitch_id).verdict.status
+  if status == before.verdict.status { return }
+  if status is :confirmed { add(edit tx, :confirmed, fix.engineer_id, before) }
+  if status is :reopened { add(edit tx, :reopened, fix.engineer_id, before) }
+}
+
+// Runs until the server stops. account_mail logs what's wrong with the settings, if anything is.
+pub fn send_all() {
+  (mailer, site_url) = (mail_settings.mailer(), mail_settings.site_url()) catch _ { return }
+  Notices {}.run_calls(database, :one_peer, job => send(mailer, site_url, job.value))
+}
+
+fn send(mailer: Mailer, site_url: Href, notice: Notice) {
+  member = database.members().get(notice.user_id) else return
+  if member.disabled { return }
+  (subject, text) = letter(database.state(), notice) else return
+  address =
+    smtp.Address.parse_international(member.name) else fail jobs.give_up(error.other("bad address"))
+  link: Href = "{site_url}/glitches/{notice.glitch_id}"
+  message = smtp.Mail {
+    sender: smtp.Mailbox { name: "Has It Happened Again", address: mailer.sender },
+    to: [smtp.Mailbox { name: "", address }],
+    subject,
+    text: "{text}\n\n{link}\n",
+  }
+
+  jobs.require_sent(mail.try_send_smtp(mailer.relay, "", message))
+}
+
+// Gives the subject and the text, or none if the notice is out of date.
+fn letter(db: State, notice: Notice) -> (Text, Text)? {
+  glitch = try db.glitches.get(notice.glitch_id)
+  Survey { fix_number, fix, verdict, .. } = survey.latest(db, notice.glitch_id)
+  if fix_number != notice.fix_number or verdict.status != notice.kind.is_news_while { return none }
+  build = try fix?.build
+  text: Text = match notice.kind {
+    :announced => "There's a fix in {build}. Please install it, use your laptop as usual, and tell us whether it happens again."
+    :confirmed => "Testers have had {verdict.hours} quiet hours on {build}, in which {verdict.expected} failures would have been expected."
+    :reopened => "A tester has seen it on {build}, so the fix is reopened."
+  }
+
+  ("{notice.kind.subject}: {glitch.title}", text)
+}

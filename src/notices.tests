@@ -1,0 +1,71 @@
+import server/scenarios {
+  Checkpoint, checkpoint, kill, last_as_reply, move_clock, set_peer, start, wait,
+}
+import ./glitches { Description, no_wake }
+import ./main { play }
+import ./team { Team, new_team, team_with_fix }
+
+// Waits for the mail to go out, and gives the subjects of what this person was sent.
+pub fn subjects(since: Checkpoint, name: Str) -> List<Text> {
+  wait(30s)
+  since.outgoing_calls("MAIL {name}@example.com")
+    .map(call => last_as_reply([copy call]).header("subject"))
+}
+
+test "a fix is mailed to the affected testers, with a link to their survey" with scenarios {
+  play(() => {
+    team = new_team()
+    team.report(team.ann, 4, 200)
+    since = checkpoint()
+    team.announce("24.1")
+    expect subjects(since, "ann") == ["Please try a fix: No wake"]
+    expect subjects(since, "bo").is_empty()
+    body = last_as_reply(since.outgoing_calls("MAIL ann@example.com")).body
+    expect body.contains("24.1") and body.contains("https://app.example/glitches/{team.glitch}")
+  })
+}
+
+test "the engineer hears once that their fix is confirmed, and once that it's reopened"
+    with scenarios {
+  play(() => {
+    team = team_with_fix()
+    since = checkpoint()
+    team.report(team.ann, 0, 150)
+    team.report(team.bo, 0, 10)
+    expect subjects(since, "eve") == ["Your fix is confirmed: No wake"]
+    team.report(team.bo, 1, 1)
+    team.report(team.ann, 1, 1)
+    expect subjects(since, "eve")[1..] == ["It has happened again: No wake"]
+  })
+}
+
+test "a line break in a title doesn't stop the mail, or add a header to it" with scenarios {
+  play(() => {
+    people = new_team()
+    odd = Description { ..no_wake, title: "No wake\r\nBcc: bo@example.com" }
+    team = Team { ..people, glitch: people.eve.send(Server.glitches.add(odd)) }
+    team.report(team.ann, 4, 200)
+    since = checkpoint()
+    team.announce("24.1")
+    expect subjects(since, "ann").size == 1 and subjects(since, "bo").is_empty()
+    expect not last_as_reply(since.outgoing_calls("MAIL ann@example.com")).contains("\nBcc:")
+  })
+}
+
+test "mail outlasts an outage and a restart, unless it's out of date by then" with scenarios {
+  play(() => {
+    team = team_with_fix()
+    wait(30s)
+    set_peer("smtp", :down)
+    team.announce("24.2")
+    team.announce("24.3")
+    wait(1m)
+    kill()
+    start([])
+    since = checkpoint()
+    set_peer("smtp", :ok)
+    wait(20m)
+    expect subjects(since, "ann") == ["Please try a fix: No wake"]
+    expect last_as_reply(since.outgoing_calls("MAIL ann@example.com")).body.contains("24.3")
+  })
+}
