@@ -41,4 +41,5 @@ The evidence:
 - Whose reply would add the most is an estimate: their rate times the hours that they've probably not reported, at the pace of their earlier reports, or 6 hours a day until those span a day.
 - A tester who is disabled or promoted isn't asked any more, and the hours that they reported still count.
 - Affected testers are mailed when a fix is announced, and its engineer when a report confirms or reopens it.
+- A tester can be asked about a glitch once a day. Otherwise their first screen asks for a reply until they've made one, and again a day after each.
 - Only a glitch with no reports and no fixes can be deleted.

@@ -15,6 +15,7 @@ pub table Action   | refusal: Str {
   manage_glitches  | "Only engineers can add, edit or delete a glitch."
   change_threshold | "Only a lead can change the team's threshold."
   set_aside        | "Only engineers can set hours aside or put them back."
+  ask_testers      | "Only engineers can ask for a reply."
   manage_people    | "Only engineers can manage people."
 }
 

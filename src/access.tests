@@ -67,7 +67,7 @@ fn set_up_users(name: Str) -> Customer {
     staff: [copy admin, copy clerk],  // They may see every user's data.
     staff_only: [
       "/_calls/people/*", "/_calls/glitches/add", "/_calls/glitches/update",
-      "/_calls/glitches/delete", "/_calls/fixes/announce", "/_calls/set_aside/*",
+      "/_calls/glitches/delete", "/_calls/fixes/announce", "/_calls/asks/*", "/_calls/set_aside/*",
       "/_calls/threshold/change",
     ],
     refused: [(signed_out, "/_calls/account/me"), (clerk, only_for_leads)],

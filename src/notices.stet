@@ -11,10 +11,11 @@ import ./mail_settings { Mailer }
 import ./state { State, database }
 import ./survey { Survey }
 
-pub table Kind | subject: Str            | is_news_while: Status {
-  announced    | "Please try a fix"      | :watching
-  confirmed    | "Your fix is confirmed" | :confirmed
-  reopened     | "It has happened again" | :reopened
+pub table Kind | subject: Str             | is_news_while: Status {
+  announced    | "Please try a fix:"      | :watching
+  asked        | "Has it happened again?" | :watching
+  confirmed    | "Your fix is confirmed:" | :confirmed
+  reopened     | "It has happened again:" | :reopened
 }
 
 data Notice { kind: Kind, user_id: Text, glitch_id: Text, fix_number: Int }
@@ -74,9 +75,10 @@ fn letter(db: State, notice: Notice) -> (Text, Text)? {
   build = try fix?.build
   text: Text = match notice.kind {
     :announced => "There's a fix in {build}. Please install it, use your laptop as usual, and tell us whether it happens again."
+    :asked => "Your reply would help us decide whether {build} has fixed it. Please tell us how many hours you've used it for, even if nothing has gone wrong."
     :confirmed => "Testers have had {verdict.hours} quiet hours on {build}, in which {verdict.expected} failures would have been expected."
     :reopened => "A tester has seen it on {build}, so the fix is reopened."
   }
 
-  ("{notice.kind.subject}: {glitch.title}", text)
+  ("{notice.kind.subject} {glitch.title}", text)
 }

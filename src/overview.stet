@@ -20,7 +20,7 @@ pub data ListedGlitch {
   my_outlook: Outlook?,
 }
 
-// A tester who has just replied is left in peace for this long.
+// A tester who has just replied is left in peace for this long, unless they're asked.
 const rest_after_reply = 24h
 
 export query list(user: User, request: Request, now: Now) -> List<ListedGlitch> {
@@ -61,5 +61,7 @@ fn listed(
 }
 
 fn is_due(standing: Standing, now: Moment) -> Bool {
-  standing.tally.since_fix.hours == 0 or now - standing.last_report >= rest_after_reply
+  standing.outlook?.asked_by is not none
+    or standing.tally.since_fix.hours == 0
+    or now - standing.last_report >= rest_after_reply
 }

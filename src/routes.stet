@@ -3,6 +3,7 @@ import server/backend
 import server/http
 import ./account
 import ./account_mail
+import ./asks
 import ./fixes
 import ./glitches
 import ./notices
@@ -26,6 +27,7 @@ pub fn config() -> http.Config {
 // A file's add_routes serves its queries and mutations.
 pub fn add(edit router: backend.Router) {
   account.add_routes(edit router)
+  asks.add_routes(edit router)
   fixes.add_routes(edit router)
   glitches.add_routes(edit router)
   overview.add_routes(edit router)

@@ -9,7 +9,7 @@ pub State is saved_state.Stored {
 
   fn rules(before: State, after: State, edit tx: Tx) {
     // A new table won't compile until it's listed here, as a reminder to give it a rule.
-    State { names, glitches, fixes, reports, set_aside, threshold_changes } = after
+    State { names, glitches, fixes, reports, asks, set_aside, threshold_changes } = after
     is_engineer = tx.role >= Role.engineer.rank()
 
     only_own_name = names.all_changes(before.names, (id, _, _) => id == tx.user_id)
@@ -36,6 +36,15 @@ pub State is saved_state.Stored {
     kept_fixes =
       tx.keeps_rule("only engineers announce fixes, and none is ever changed", is_announcement)
     proved require kept_fixes
+
+    is_polite = asks.all_changes(before.asks, (_, last, ask) => {
+      is_engineer
+        and ask?.at == tx.now
+        and (last is not some(earlier) or tx.now - earlier.at >= 24h)
+    })
+
+    kept_asks = tx.keeps_rule("only engineers ask a tester, and at most once a day", is_polite)
+    proved require kept_asks
 
     set_by_engineer = set_aside.all_changes(before.set_aside, (_, _, _) => is_engineer)
     kept_set_aside =

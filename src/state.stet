@@ -50,6 +50,11 @@ pub fn Report.is_recurrence(self) -> Bool { @fix_number > 0 and @usage.failures 
 // The ids of the glitch, the tester and the report.
 pub type ReportKey = (Text, Text, Text)
 
+// The last time that a tester was asked for a reply about a glitch.
+pub data Ask { engineer_id: Text, at: Moment }
+
+pub fn Ask.is_recent(self, now: Moment) -> Bool { now - @at < 24h }
+
 pub data SetAside { reason: Reason, engineer_id: Text, at: Moment }
 
 pub data ThresholdChange { threshold: Threshold, lead_id: Text, at: Moment }
@@ -60,6 +65,7 @@ pub type State {
   pub glitches: store.Table<Text, Glitch> = store.Table(),   // by id
   pub fixes: store.Table<(Text, Int), Fix> = store.Table(),  // by glitch and number
   pub reports: store.Table<ReportKey, Report> = store.Table(),
+  pub asks: store.Table<(Text, Text), Ask> = store.Table(),  // by glitch and tester
   pub set_aside: store.Table<(Text, Text), SetAside> = store.Table(),  // by glitch and tester
   pub threshold_changes: store.Table<Text, ThresholdChange> = store.Table(),  // oldest first
 }

@@ -36,6 +36,7 @@ fn is_allowed(user_id: Str, role: Role, make_edit: fn(edit State)) -> Bool {
   before.fixes.insert(("wifi", 1), fix("eve", 20))
   before.reports.insert(("wifi", "cy", "1"), report(1, 20, 30, fix_number: 1))
   before.threshold_changes.insert("1", threshold_set_by("lee"))
+  before.asks.insert(("wifi", "ann"), Ask { engineer_id: "eve", at: hour(77) })
   var after = copy before, tx = saved_state.fake_tx(user_id, hour(100), role.rank())
   make_edit(edit after)
   saved_state.run_rules(before, after, edit tx)
@@ -132,4 +133,11 @@ test "only engineers set hours aside or put them back" (role: Role) {
   doubt = SetAside { reason: "A slip", engineer_id: "eve", at: hour(100) }
   expect is_allowed("eve", role, db => db.set_aside.put(("wake", "ann"), doubt))
     == (role is not :tester)
+}
+
+test "only engineers ask a tester, and at most once a day" (role: Role) {
+  ask = Ask { engineer_id: "eve", at: hour(100) }
+  expect is_allowed("eve", role, db => db.asks.put(("wifi", "cy"), ask)) == (role is not :tester)
+  expect not is_allowed("eve", role, db => db.asks.put(("wifi", "ann"), ask))
+  expect not is_allowed("eve", role, db => db.asks.remove(("wifi", "ann")))
 }

@@ -9,11 +9,19 @@ import ./prospects { Candidate, Prospect }
 import ./results
 import ./state { State, database }
 import ./survey { Survey }
-import ./tally { Tally }
+import ./tally { Tally, Total }
 
 // `place` is 1 for the reply that would add the most. `hours_to_confirm` is the quiet use with
-// which this tester alone would take the fix to the threshold.
-pub data Outlook { place: Int, likely_hours: Int, would_add: Expected, hours_to_confirm: Int }
+// which this tester alone would take the fix to the threshold. `asked_by` is an engineer who is
+// still waiting for them.
+pub data Outlook {
+  place: Int,
+  likely_hours: Int,
+  would_add: Expected,
+  hours_to_confirm: Int,
+  asked_by: Text?,
+  may_be_asked: Bool,
+}
 
 // A tester has an `outlook` while a reply from them is wanted.
 pub data Standing {
@@ -55,7 +63,7 @@ pub fn standings(
     evidence: if survey.set_aside.has(id) { 0 } else { evidence.expected_failures([tally]) },
     set_aside_because: db.set_aside.get((survey.glitch_id, id))?.reason,
     last_report: survey.entries_by(id).map(it => it.at).max() else panic("a tally has a report"),
-    outlook: outlook(survey, ranked, id, tally),
+    outlook: outlook(db, survey, ranked, id, now),
   })
 }
 
@@ -76,13 +84,22 @@ fn candidates(db: State, accounts: Members, survey: Survey) -> List<Candidate> {
   found
 }
 
-fn outlook(survey: Survey, ranked: [Prospect], tester_id: Str, tally: Tally) -> Outlook? {
+fn outlook(db: State, survey: Survey, ranked: [Prospect], tester_id: Str, now: Moment) -> Outlook? {
   own = try ranked.first_where(it => it.tester_id == tester_id)
+  Total { hours, failures } = try survey.tallies.get(tester_id)?.earlier
   missing = survey.verdict.threshold - survey.verdict.expected
   Outlook {
     place: 1 + ranked.count(other => other.order() < own.order()),
     likely_hours: own.likely_hours,
     would_add: own.would_add,
-    hours_to_confirm: (missing.units * tally.earlier.hours).ceil_div(100 * tally.earlier.failures),
+    hours_to_confirm: (missing.units * hours).ceil_div(100 * failures),
+    asked_by: unanswered_asker(db, survey.glitch_id, tester_id),
+    may_be_asked: db.asks.get((survey.glitch_id, tester_id))?.is_recent(now) != true,
   }
+}
+
+fn unanswered_asker(db: State, glitch_id: Str, tester_id: Str) -> Text? {
+  ask = try db.asks.get((glitch_id, tester_id))
+  since = try db.unreported_since(glitch_id, tester_id)
+  if ask.at > since { account.name_of(db, ask.engineer_id) } else { none }
 }

@@ -59,7 +59,7 @@ view GlitchScreen(id: Text, edit fix: Int? = none) at "/glitches/{id}" in Shell 
         }
       </div>
     } else if @is_latest and @status is :watching {
-      <ProspectsCard standings={@standings} verdict={@summary.verdict}/>
+      <ProspectsCard glitch_id={id} standings={@standings} verdict={@summary.verdict}/>
     }
   </tabs.Panel>
   if not @is_tester and not @standings.is_empty() {

@@ -3,12 +3,13 @@
 import avatar { Avatar }
 import icons { Icon }
 import ../../share/verdict { Expected, Verdict }
+import ../../src/asks
 import ../../src/testers { Outlook, Standing }
 import ./words
 
 const shown_count = 5
 
-pub view ProspectsCard(standings: List<Standing>, verdict: Verdict) {
+pub view ProspectsCard(glitch_id: Text, standings: List<Standing>, verdict: Verdict) {
   live ranked = standings
     .filter_map(it => it.outlook.map(outlook => (copy it, copy outlook)))
     .sorted_by(((_, outlook)) => outlook.place)
@@ -25,7 +26,7 @@ pub view ProspectsCard(standings: List<Standing>, verdict: Verdict) {
     } else {
       <ol class="list">
         for i, (standing, outlook) in @ranked if i < shown_count key standing.id {
-          <ProspectRow standing={standing} outlook={outlook}/>
+          <ProspectRow glitch_id={glitch_id} standing={standing} outlook={outlook}/>
         }
       </ol>
       <p class="muted forecast">
@@ -40,13 +41,24 @@ pub view ProspectsCard(standings: List<Standing>, verdict: Verdict) {
   </aside>
 }
 
-view ProspectRow(standing: Standing, outlook: Outlook) {
-  <li>
+view ProspectRow(glitch_id: Text, standing: Standing, outlook: Outlook) {
+  <li tabindex="-1">
     <Avatar name={standing.name}/>
     <div>
       <span class="prospect">"{standing.name} " <strong>"+{outlook.would_add}"</strong></span>
       <small>"about {words.hours(outlook.likely_hours)} to report"</small>
     </div>
+    if outlook.may_be_asked {
+      <button
+        class="small"
+        aria-label="Ask {standing.name}"
+        on.click={await Server.asks.send(glitch_id, standing.id)}
+      >
+        "Ask"
+      </button>
+    } else {
+      <span class="badge">"Asked"</span>
+    }
   </li>
 }
 

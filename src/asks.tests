@@ -1,0 +1,40 @@
+import test_tabs { css }
+import server/scenarios { checkpoint, move_clock, wait }
+import ./main { play }
+import ./notices { subjects }
+import ./team { team_with_fix }
+
+test "an engineer asks a tester, at most once a day, until they reply" with scenarios, test_tabs {
+  play(() => {
+    team = team_with_fix()
+    team.report(team.bo, 0, 10)
+    move_clock(2h)
+    wait(30s)
+    (office, home, since) = (team.open(team.eve), team.bo.open_tab("/"), checkpoint())
+    expect home.count(css(".due li")) == 0
+    office.click("Ask bo")
+    expect subjects(since, "bo") == ["Has it happened again? No wake"]
+    expect home.texts(css(".due .asked")) == ["eve asked you"]
+    expect not office.is_visible("Ask bo") and office.is_visible("Ask ann")
+
+    asking = Server.asks.send(team.glitch, team.id_of(team.bo))
+    expect team.eve.send(asking) fails e and e.message == "eve asked them less than a day ago."
+    team.report(team.bo, 0, 1)
+    home.reload()
+    expect home.count(css(".due li")) == 0
+    move_clock(24h)
+    team.eve.send(asking)
+  })
+}
+
+test "nobody is asked by a tester, or when their reply couldn't help" with scenarios {
+  play(() => {
+    team = team_with_fix()
+    asking = Server.asks.send(team.glitch, team.id_of(team.bo))
+    expect team.ann.send(asking) fails e and e.message == "Only engineers can ask for a reply."
+    expect team.eve.send(Server.asks.send(team.glitch, "nobody")) fails e
+      and e.message.contains("can't add")
+    team.report(team.ann, each(0, 1), 150)
+    expect team.eve.send(asking) fails e and e.message == "This glitch isn't waiting for replies."
+  })
+}
