@@ -17,7 +17,7 @@ Who does what:
 - **Leads** do what engineers do. Only they change the team's threshold and give out roles.
 
 Who sees what:
-- Everyone who is signed in sees every glitch, its fixes and its totals. A visitor sees none of it.
+- Everyone who is signed in sees every glitch, its fixes, its totals, and a chart of the replies with no names on it. A visitor sees none of it.
 - Who reported what, and the note that came with it, is seen only by that tester, engineers and leads.
 
 The evidence:

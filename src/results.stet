@@ -1,19 +1,44 @@
 // What a glitch's reports add up to. These totals name no tester, so everyone may see them.
 import calls
-import server/backend { User }
+import server/backend { Now, User }
+import ../share/usage { Usage }
 import ../share/verdict { Verdict }
 import ./access
+import ./evidence
 import ./state { State }
 import ./survey { Survey }
+import ./tally { Tally }
 
 // What the affected testers reported before the fix.
 pub data Baseline { testers: Int, failures: Int, hours: Int }
 
+// A reply, with the failures that were expected by then. That's only near enough to draw.
+pub data Step { at: Moment, usage: Usage, expected: F64 }
+
+// It runs from a fix until the next one, or until now.
+pub data Timeline { start: Moment, end: Moment, steps: List<Step> }
+
+// A reason to doubt the evidence, which doesn't change the verdict.
+pub type Caution = mostly_one_tester | rough_rates
+
 // `replied` counts the baseline's testers who have answered since the fix.
-pub data Summary { fix_number: Int, verdict: Verdict, baseline: Baseline, replied: Int }
+pub data Summary {
+  fix_number: Int,
+  verdict: Verdict,
+  baseline: Baseline,
+  replied: Int,
+  timeline: Timeline?,
+  cautions: List<Caution>,
+}
 
 // With no `fix_number`, this is about the latest fix.
-export query summary(_user: User, db: State, glitch_id: Text, fix_number: Int?) -> Summary {
+export query summary(
+  _user: User,
+  db: State,
+  now: Now,
+  glitch_id: Text,
+  fix_number: Int?,
+) -> Summary {
   found = chosen_survey(db, glitch_id, fix_number)
   affected = found.panel().values()
   Summary {
@@ -25,6 +50,8 @@ export query summary(_user: User, db: State, glitch_id: Text, fix_number: Int?) 
       hours: affected.sum(it => it.earlier.hours),
     },
     replied: affected.count(it => it.since_fix.hours > 0),
+    timeline: timeline(db, found, now),
+    cautions: cautions(affected, found.verdict),
   }
 }
 
@@ -33,4 +60,34 @@ pub fn chosen_survey(db: State, glitch_id: Str, fix_number: Int?) -> Survey {
   number = fix_number else return survey.latest(db, glitch_id)
   if not db.fixes.has((glitch_id, number)) { fail calls.not_found("There's no such fix.") }
   survey.of_fix(db, glitch_id, number)
+}
+
+fn timeline(db: State, found: Survey, now: Moment) -> Timeline? {
+  start = try found.fix?.announced_at
+  end = db.fixes.get((found.glitch_id, found.fix_number + 1))?.announced_at else now
+  panel = found.panel()
+  counted = evidence.counted(found.entries, found.set_aside, found.fix_number)
+  var steps = List<Step>(), expected = 0.0
+  for reply in counted.filter(it => it.fix_number == found.fix_number).sorted_by(it => it.at) {
+    if panel.get(reply.tester_id) is some(Tally { earlier, .. }) {
+      expected += F64(reply.usage.hours) * F64(earlier.failures) / F64(earlier.hours)
+    }
+
+    steps.push(Step { at: reply.at, usage: reply.usage, expected })
+  }
+
+  Timeline { start, end, steps }
+}
+
+// Until one failure is expected, there's too little evidence for its source to matter.
+fn cautions(panel: [Tally], verdict: Verdict) -> List<Caution> {
+  var found = List<Caution>()
+  if verdict.status is :reopened or verdict.expected < 1 { return found }
+  if panel.any(it => evidence.expected_failures([it]) * 4 > verdict.expected * 3) {
+    found.push(:mostly_one_tester)
+  }
+
+  from_single_failures = evidence.expected_failures(panel.filter(it => it.earlier.failures == 1))
+  if from_single_failures * 2 > verdict.expected { found.push(:rough_rates) }
+  found
 }

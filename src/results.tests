@@ -74,3 +74,45 @@ test "a second fix starts from nothing, and the first can still be looked at"
     expect tab.is_visible("There's no such fix.")
   })
 }
+
+test "the chart climbs at each reply, and marks a recurrence" with scenarios, test_tabs {
+  play(() => {
+    team = team_with_fix()
+    expect team.open(team.bo).count(css(".plot")) == 0
+    team.report(team.bo, 0, 75)
+    move_clock(100h)
+    team.report(team.ann, 1, 75)
+    move_clock(100h)
+
+    // It spans 400 hours and 3.75 failures. The replies bring the total to 0.75 and then 2.25.
+    tab = team.open(team.bo)
+    expect tab.attribute(css(".plot .line"), "d") == "M0 100 H50 V80 H75 V40 H100"
+    expect tab.attribute(css(".goal"), "style") == "top: 20%;"
+    expect tab.attribute(css(".dot.recurrence"), "data-tip") == "Mar 13: 1 failure in 75 hours"
+    expect tab.attribute(css(".dot.recurrence"), "style") == "left: 75%; top: 40%;"
+
+    // Once the fix is replaced, its chart stops growing.
+    team.announce("24.2")
+    move_clock(100h)
+    tab.visit("/glitches/{team.glitch}?fix=1")
+    expect tab.attribute(css(".plot .line"), "d") == "M0 100 H50 V80 H75 V40 H100"
+  })
+}
+
+test "the verdict says when its evidence is thin" with scenarios, test_tabs {
+  play(() => {
+    team = new_team()
+    team.report(team.ann, 1, 10)
+    team.report(team.bo, 5, 50)
+    team.announce("24.1")
+    move_clock(100h)
+    team.report(team.ann, 0, 15)
+    expect team.open(team.eve).count(css(".caution")) == 2
+    team.report(team.bo, 0, 5)
+    expect team.open(team.eve).texts(css(".caution")).map(it => it.starts_with("Over half"))
+      == [true]
+    move_clock(10h)
+    team.report(team.bo, 0, 10)
+    expect team.open(team.eve).count(css(".caution")) == 0
+  })
+}

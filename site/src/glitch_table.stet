@@ -78,7 +78,7 @@ pub view GlitchTable(glitches: List<ListedGlitch>, names_testers: Bool) {
 
 view TitleCell(glitch: Row) {
   <div class="title-cell">
-    <span class="area" title={glitch.area.label}><AreaIcon area={glitch.area}/></span>
+    <span class="area" data-tip={glitch.area.label}><AreaIcon area={glitch.area}/></span>
     <div>
       <a class="row-link glitch-title" href="/glitches/{glitch.id}">{glitch.title}</a>
       <small class="muted">

@@ -86,7 +86,7 @@ pub view ReportForm(glitch_id: Text, question: Question, build: Text?) {
     />
     <div>
       <label>"Note (optional)" <textarea name="note" rows="2"></textarea></label>
-      <small class="muted">"Other testers see only the totals."</small>
+      <small class="muted">"Other testers won't see your name or your note."</small>
     </div>
     <button class="primary">"Send report"</button>
   </form>

@@ -31,8 +31,7 @@ view ReportRow(report: ShownReport) {
     <Avatar name={report.tester}/>
     <div>
       <p class="report-usage" class.danger={report.fix_number > 0 and @usage.failures > 0}>
-        if @usage.failures == 0 { "No failures" } else { {words.failures(@usage.failures)} }
-        " in {words.hours(@usage.hours)}"
+        {words.usage(@usage)}
       </p>
       if not @answer.note.is_blank() { <p class="typed">{@answer.note}</p> }
       <small>

@@ -1,5 +1,6 @@
 // How figures are put into words.
 import locale
+import ../../share/usage { Usage }
 import ../../share/verdict { Expected }
 
 pub fn hours(count: Int) -> Text {
@@ -7,6 +8,11 @@ pub fn hours(count: Int) -> Text {
 }
 
 pub fn failures(count: Int) -> Text { count.with_noun("failure", "failures") }
+
+pub fn usage(used: Usage) -> Text {
+  if used.failures == 0 { return "No failures in {hours(used.hours)}" }
+  "{failures(used.failures)} in {hours(used.hours)}"
+}
 
 pub fn rate(failure_count: Int, hour_count: Int) -> Text {
   if failure_count == 0 { return "never" }
