@@ -69,7 +69,7 @@ test "a second fix starts from nothing, and the first can still be looked at"
     tab.click("Fix 1")
     expect tab.texts(css(".fix-build")) == ["24.1"]
     expect figures(tab)
-      == ["2.00 of 3 needed", "1 since the fix", "100 since the fix", "1 of 2 affected"]
+      == ["2.00 without a fix", "1 since the fix", "100 since the fix", "1 of 2 affected"]
     tab.visit("/glitches/{team.glitch}?fix=3")
     expect tab.is_visible("There's no such fix.")
   })

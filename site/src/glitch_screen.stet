@@ -47,7 +47,7 @@ view GlitchScreen(id: Text, edit fix: Int? = none) at "/glitches/{id}" in Shell 
       <BaselineCard baseline={@summary.baseline} verdict={@summary.verdict}/>
     }
     if @is_latest and @is_tester {
-      <div class="stack">
+      <div class="stack survey">
         <ReportForm
           key={@question.fix_number}
           glitch_id={id}

@@ -1,4 +1,5 @@
 // The list of accounts. For a tester the query is refused, and they get the error page.
+import avatar { Avatar }
 import ../../src/account
 import ../../src/people { Person }
 import ../../src/roles { Role }
@@ -44,16 +45,18 @@ view PeopleScreen() at "/people" in Shell {
 
 view PersonRow(person: Person, is_lead: Bool) {
   <li tabindex="-1">
+    <Avatar name={person.name}/>
     <div>
-      "{person.name} ({person.email})"
-      <small>
-        {person.role.name}
-        if person.is_invited { ", invited" }
-      </small>
+      "{person.name} "
+      <span class="badge" class.primary={person.role is not :tester}>{person.role.name}</span>
+      if person.is_invited { " " <span class="badge warning">"invited"</span> }
+      if person.is_disabled { " " <span class="badge danger">"disabled"</span> }
+      <small>{person.email}</small>
     </div>
     if person.may_change {
       for role in Role.all.filter(it => is_lead and it != person.role) key role {
         <button
+          class="ghost small"
           aria-label="Make {person.email} {role.name}"
           on.click={await Server.people.set_role(person.id, role)}
         >
@@ -62,6 +65,7 @@ view PersonRow(person: Person, is_lead: Bool) {
       }
       verb = if person.is_disabled { "Enable" } else { "Disable" }
       <button
+        class="ghost small"
         aria-label="{verb} {person.email}"
         on.click={await Server.people.set_disabled(person.id, not person.is_disabled)}
       >
@@ -69,6 +73,7 @@ view PersonRow(person: Person, is_lead: Bool) {
       </button>
       if person.is_invited {
         <button
+          class="ghost small"
           aria-label="Delete {person.email}"
           on.click={await Server.people.withdraw(person.id)}
         >

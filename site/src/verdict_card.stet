@@ -16,12 +16,18 @@ pub view VerdictCard(summary: Summary, fix: ShownFix, is_latest: Bool) {
       <h2>{headline(@verdict, is_latest)}</h2>
       <p class="explanation">{explanation(@verdict)}</p>
     </hgroup>
-    <Meter verdict={@verdict}/>
+    if @verdict.status is not :reopened { <Meter verdict={@verdict}/> }
     <dl class="figures">
       <Figure
         label="Expected"
         value="{@verdict.expected}"
-        note="of {words.threshold(@verdict.threshold)} needed"
+        note={
+          if @verdict.status is :reopened {
+            "without a fix"
+          } else {
+            "of {words.threshold(@verdict.threshold)} needed"
+          }
+        }
       />
       <Figure label="Observed" value="{@verdict.observed}" note="since the fix"/>
       <Figure label="Hours" value={@verdict.hours.with_commas()} note="since the fix"/>
