@@ -1,6 +1,6 @@
 // Joining, signing in, and a user's own account.
-import calls
-import server/backend { Password, Session, User }
+import calls { Edit }
+import server/backend { Password, Session, Tx, User }
 import ../share/joining { anyone_may_join }
 import ./access { Action }
 import ./account_mail
@@ -11,15 +11,30 @@ pub type UserName = state.UserName
 
 pub fn name_of(db: State, user_id: Str) -> Text { db.names.get(user_id) else "" }
 
+fn own_name(db: State, user_id: Str) -> UserName {
+  db.names.get(user_id) else panic("every account is saved with a name")
+}
+
 // `may` lists what their role allows, so that the page offers only that.
-pub data Profile { name: Text, role: Role, may: List<Action> }
+pub data Profile { name: UserName, role: Role, may: List<Action> }
 
 export query me(user: User, db: State) -> Profile {
   Profile {
-    name: name_of(db, user.id),
+    name: own_name(db, user.id),
     role: roles.with_rank(user.role),
     may: access.allowed_actions(user),
   }
+}
+
+export mutation rename(
+  _user: User,
+  edit db: State,
+  edit tx: Tx,
+  change: Edit<UserName>,
+) -> UserName {
+  name = change.over(own_name(db, tx.user_id))
+  db.names.put(tx.user_id, name)
+  name
 }
 
 // The page calls this twice: the first call mails a code, and the second brings it. Without that, a

@@ -65,7 +65,7 @@ view AccountMenu(me: account.Profile) {
       <Avatar name={me.name}/>
       <span class="wide-only">{me.name} <small class="muted">" · {me.role.name}"</small></span>
     }
-    <menus.MenuLink href="/account">"Change your password"</menus.MenuLink>
+    <menus.MenuLink href="/account">"Name and password"</menus.MenuLink>
     <menus.MenuItem on.click={Server.sign_out("/")}>"Sign out"</menus.MenuItem>
   </menus.Menu>
 }
