@@ -73,6 +73,19 @@ test "a tester says how often it happens, and an engineer reads that" with scena
   })
 }
 
+test "a tester is asked about numbers that look swapped" with scenarios, test_tabs {
+  play(() => {
+    team = new_team()
+    tab = team.open(team.ann)
+    tab.type("Times it happened", "200")
+    tab.type("Hours of use", "4")
+    tab.click("Send report")
+    expect tab.is_visible("Is it really 200 failures in 4 hours?")
+    tab.click("Yes, report it")
+    expect headline(tab) == "It happens 50 times an hour."
+  })
+}
+
 test "a tester replies with quiet hours, but no more than have passed" with scenarios, test_tabs {
   play(() => {
     team = team_with_fix()
@@ -202,7 +215,7 @@ test "a rate can't be changed after the fix, nor a recurrence taken back"
 
     team.report(team.ann, 11, 30)
     recurrence = newest_report(team, team.ann)
-    expect team.open(team.ann).texts(css(".reports button")) == ["Correct"]
+    expect team.open(team.ann).name_of(css(".reports button")) == "Correct the report of 30 hours"
     expect correct_to(team.ann, recurrence, answer(0, 30)) fails e
       and e.message == recurrence_is_final
     expect team.ann.send(Server.reports.withdraw(Seen.of(recurrence))) fails e

@@ -16,7 +16,7 @@ test "hours that are set aside stop counting, until they're put back" with scena
     expect tab.texts(css(".figures dd"))
       == ["0.30 of 3 needed", "0 since the fix", "30 since the fix", "1 of 1 affected"]
     expect tab.texts(css(".testers td:nth-child(4)")) == ["0.30", "0.00"]
-    expect tab.texts(css(".prospect")) == ["bo +0.00"]
+    expect tab.texts(css(".prospect")) == ["bo"]
     expect team.open(team.ann).has_text(css(".own-part"), "A different laptop")
     expect not team.open(team.bo).has_text(css("main"), "A different laptop")
 

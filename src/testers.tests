@@ -11,8 +11,8 @@ test "an engineer sees whose reply would add the most, as replies come in"
     // At 6 hours a day, each has probably had 50 of the 200 hours.
     team = team_with_fix()
     tab = team.open(team.eve)
-    expect tab.texts(css(".prospect")) == ["ann +1.00", "bo +0.50"]
-    expect tab.texts(css(".prospects li small"))[0] == "about 50 hours to report"
+    expect tab.texts(css(".prospect")) == ["ann", "bo"]
+    expect tab.texts(css(".gain")) == ["+1.00 from about 50 hours", "+0.50 from about 50 hours"]
     expect tab.has_text(css(".forecast"), "about 1.50, so it needs more time too.")
 
     // Ann turns out to use hers half the time, so she has 20 of the next 40 hours, and Bo 60
@@ -20,7 +20,8 @@ test "an engineer sees whose reply would add the most, as replies come in"
     team.report(team.ann, 0, 100)
     move_clock(40h)
     tab.reload()
-    expect tab.texts(css(".prospect")) == ["bo +0.60", "ann +0.40"]
+    expect tab.texts(css(".prospect")) == ["bo", "ann"]
+    expect tab.texts(css(".gain")) == ["+0.60 from about 60 hours", "+0.40 from about 20 hours"]
     expect tab.has_text(css(".forecast"), "about 3.00, which is enough.")
 
     team.report(team.bo, each(0, 1), 100)

@@ -9,7 +9,7 @@ import ../../src/glitches { DescribedGlitch }
 import ./area_icon { AreaIcon }
 import ./glitch_forms { EditGlitchDialog }
 
-pub view GlitchHeader(glitch: DescribedGlitch, me: Profile, children: view()) {
+pub view GlitchHeader(glitch: DescribedGlitch, me: Profile, is_unused: Bool, children: view()) {
   live description = glitch.description
 
   <header class="glitch-header">
@@ -20,12 +20,12 @@ pub view GlitchHeader(glitch: DescribedGlitch, me: Profile, children: view()) {
     </hgroup>
     <div class="row">
       children()
-      if me.may.has(:manage_glitches) { <GlitchMenu glitch={glitch}/> }
+      if me.may.has(:manage_glitches) { <GlitchMenu glitch={glitch} may_delete={is_unused}/> }
     </div>
   </header>
 }
 
-view GlitchMenu(glitch: DescribedGlitch) {
+view GlitchMenu(glitch: DescribedGlitch, may_delete: Bool) {
   live decision = calls.deciding_on(glitch)
   var is_editing = false
 
@@ -41,7 +41,9 @@ view GlitchMenu(glitch: DescribedGlitch) {
   <menus.Menu class="icon" aria-label="More">
     view label() { <Icon name={icons.ellipsis}/> }
     <menus.MenuItem on.click={@is_editing = true}>"Edit"</menus.MenuItem>
-    <menus.MenuItem on.click={delete()}>"Delete"</menus.MenuItem>
+    if may_delete {
+      <menus.MenuItem on.click={delete()}>"Delete"</menus.MenuItem>
+    }
   </menus.Menu>
   if @is_editing {
     <EditGlitchDialog glitch={glitch} on.close={@is_editing = false}/>

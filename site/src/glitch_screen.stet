@@ -32,7 +32,11 @@ view GlitchScreen(id: Text, edit fix: Int? = none) at "/glitches/{id}" in Shell 
     @is_latest and @status is not :confirmed and @standings.any(it => it.tally.earlier.failures > 0)
 
   <title>{@glitch.description.title}</title>
-  <GlitchHeader glitch={@glitch} me={@me}>
+  <GlitchHeader
+    glitch={@glitch}
+    me={@me}
+    is_unused={@reported.is_empty() and @announced.is_empty()}
+  >
     if @needs_fix and @me.may.has(:announce_fix) {
       <AnnounceButton glitch_id={id} fix_count={@announced.size}/>
     }
@@ -40,7 +44,7 @@ view GlitchScreen(id: Text, edit fix: Int? = none) at "/glitches/{id}" in Shell 
   if @announced.size > 1 {
     <FixTabs count={@announced.size} selected={@summary.fix_number} on.select={@fix = value}/>
   }
-  <tabs.Panel id="fixes" class="glitch-body">
+  <Body has_tabs={@announced.size > 1}>
     if @announced.first_where(it => it.number == @summary.fix_number) is some(shown) {
       <VerdictCard summary={@summary} fix={shown} is_latest={@is_latest}/>
     } else {
@@ -61,12 +65,20 @@ view GlitchScreen(id: Text, edit fix: Int? = none) at "/glitches/{id}" in Shell 
     } else if @is_latest and @status is :watching {
       <ProspectsCard glitch_id={id} standings={@standings} verdict={@summary.verdict}/>
     }
-  </tabs.Panel>
+  </Body>
   if not @is_tester and not @standings.is_empty() {
-    <TesterTable glitch_id={id} standings={@standings} has_fix={@status is not :open}/>
+    <TesterTable glitch_id={id} standings={@standings} status={@status}/>
   }
   if not @reported.is_empty() {
     <ReportList title={if @is_tester { "Your reports" } else { "Reports" }} reports={@reported}/>
+  }
+}
+
+view Body(has_tabs: Bool, children: view()) {
+  if has_tabs {
+    <tabs.Panel id="fixes" class="glitch-body">children()</tabs.Panel>
+  } else {
+    <div class="glitch-body">children()</div>
   }
 }
 

@@ -1,5 +1,5 @@
 .prospect { overflow-wrap: anywhere }
-.prospect strong { margin-inline-start: 0.2rem; color: var(--primary-text); font-variant-numeric: tabular-nums }
+.gain strong { color: var(--primary-text); font-variant-numeric: tabular-nums }
 .forecast { font-size: 0.875rem }
 .own-part { --gap: 0.5rem; background: color-mix(in srgb, var(--primary) 7%, var(--card)) }
 .own-part h2 { display: flex; align-items: center; gap: 0.5rem; font-size: 1rem; color: var(--primary-text) }

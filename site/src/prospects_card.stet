@@ -7,9 +7,10 @@ import ../../src/asks
 import ../../src/testers { Outlook, Standing }
 import ./words
 
-const shown_count = 5
+const shown_at_first = 5
 
 pub view ProspectsCard(glitch_id: Text, standings: List<Standing>, verdict: Verdict) {
+  var shows_all = false
   live ranked = standings
     .filter_map(it => it.outlook.map(outlook => (copy it, copy outlook)))
     .sorted_by(((_, outlook)) => outlook.place)
@@ -25,10 +26,13 @@ pub view ProspectsCard(glitch_id: Text, standings: List<Standing>, verdict: Verd
       <p class="empty">"None of the affected testers can reply any more."</p>
     } else {
       <ol class="list">
-        for i, (standing, outlook) in @ranked if i < shown_count key standing.id {
+        for i, (standing, outlook) in @ranked if @shows_all or i < shown_at_first key standing.id {
           <ProspectRow glitch_id={glitch_id} standing={standing} outlook={outlook}/>
         }
       </ol>
+      if not @shows_all and @ranked.size > shown_at_first {
+        <button on.click={@shows_all = true}>"Show all {@ranked.size} testers"</button>
+      }
       <p class="muted forecast">
         "If everyone replied now, all quiet, that would make about {@reachable}, "
         if @reachable >= verdict.threshold {
@@ -45,8 +49,10 @@ view ProspectRow(glitch_id: Text, standing: Standing, outlook: Outlook) {
   <li tabindex="-1">
     <Avatar name={standing.name}/>
     <div>
-      <span class="prospect">"{standing.name} " <strong>"+{outlook.would_add}"</strong></span>
-      <small>"about {words.hours(outlook.likely_hours)} to report"</small>
+      <span class="prospect">{standing.name}</span>
+      <small class="gain">
+        <strong>"+{outlook.would_add}"</strong> " from about {words.hours(outlook.likely_hours)}"
+      </small>
     </div>
     if outlook.may_be_asked {
       <button

@@ -1,6 +1,7 @@
 // What a tester can do about a mistake in one of their own reports.
 import calls
 import editing { Draft }
+import icons { Icon }
 import widgets/dialog
 import ../../src/reports { ShownReport, WrittenReport }
 import ./layout { Field }
@@ -13,21 +14,27 @@ pub view ReportActions(report: ShownReport) {
   var is_correcting = false
 
   if report.may_correct {
-    <button class="ghost small" aria-label="Correct {@name}" on.click={@is_correcting = true}>
-      "Correct"
+    <button
+      class="ghost icon"
+      aria-label="Correct {@name}"
+      data-tip="Correct"
+      on.click={@is_correcting = true}
+    >
+      <Icon name={icons.pencil}/>
     </button>
   }
   if report.may_withdraw {
     <button
-      class="ghost small"
+      class="ghost icon"
       aria-label="Withdraw {@name}"
+      data-tip="Withdraw"
       on.click={
         if await dialog.confirm("Withdraw {@name}?", accept: "Withdraw", is_destructive: true) {
           await Server.reports.withdraw(@decision.seen)
         }
       }
     >
-      "Withdraw"
+      <Icon name={icons.trash_2}/>
     </button>
   }
   if @is_correcting {

@@ -7,6 +7,7 @@ import ../../share/usage { Hours, Usage }
 import ../../src/reports { Answer, Question }
 import ../../src/state { Note }
 import ./layout { Field }
+import ./words
 
 type Outcome = quiet | failed
 type Times = Int where 1 <= it <= 1_000, "Enter how many times, from 1 to 1,000."
@@ -24,12 +25,9 @@ pub view ReportForm(glitch_id: Text, question: Question, build: Text?) {
     }
 
     fix_number = copy question.fix_number
-    if failures is not none and build is some(name) and not await confirm_recurrence(name) {
-      return false
-    }
-
-    answer = Answer { usage: Usage { hours, failures: failures else 0 }, note }
-    await Server.reports.add(glitch_id, fix_number, answer)
+    usage = Usage { hours, failures: failures else 0 }
+    if not await is_sure(usage, build) { return false }
+    await Server.reports.add(glitch_id, fix_number, Answer { usage, note })
     toasts.show("Thank you. Your report is in.", kind: :success)
     true
   }
@@ -92,13 +90,24 @@ pub view ReportForm(glitch_id: Text, question: Question, build: Text?) {
   </form>
 }
 
-fn confirm_recurrence(build: Str) -> Bool {
-  await dialog.confirm(
-    "Did it happen on {build}?",
-    detail: "One recurrence reopens the fix, and it can't be taken back.",
-    accept: "Yes, report it",
-    is_destructive: true,
-  )
+// Asks about the two answers that would cost most if they were slips.
+fn is_sure(usage: Usage, build: Text?) -> Bool {
+  if usage.failures > 0 and build is some(name) {
+    return await dialog.confirm(
+      "Did it happen on {name}?",
+      detail: "You're reporting {words.usage(usage)}. One recurrence reopens the fix, and it can't be taken back.",
+      accept: "Yes, report it",
+      is_destructive: true,
+    )
+  }
+
+  // If the two numbers are swapped, a few quiet minutes would seem to prove a fix.
+  usage.failures <= usage.hours
+    or await dialog.confirm(
+      "Is it really {words.usage(usage)}?",
+      detail: "That's more than once an hour.",
+      accept: "Yes, report it",
+    )
 }
 
 fn heading(question: Question) -> Str {

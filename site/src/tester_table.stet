@@ -2,7 +2,7 @@
 import fields
 import extra/data_table
 import widgets/relative_time { RelativeTime }
-import ../../share/verdict { Expected }
+import ../../share/verdict { Expected, Status }
 import ../../src/testers { Standing }
 import ./set_aside_form { SetAsideButton }
 import ./words
@@ -51,12 +51,18 @@ fn columns(has_fix: Bool) -> List<data_table.Column> {
   ]
 }
 
-pub view TesterTable(glitch_id: Text, standings: List<Standing>, has_fix: Bool) {
+table most_telling_first(status: Status) -> Str {
+  :open                   => "-rate"
+  :watching or :confirmed => "-expected"
+  :reopened               => "-observed,-expected"
+}
+
+pub view TesterTable(glitch_id: Text, standings: List<Standing>, status: Status) {
   live table = data_table.table(
     standings.map(row),
     it => it.id,
-    columns(has_fix),
-    default_sort: "-observed,-expected,-rate",
+    columns(status is not :open),
+    default_sort: most_telling_first(status),
   )
 
   <section class="testers">

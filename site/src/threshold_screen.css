@@ -1,4 +1,4 @@
-.columns { align-items: start; margin-top: 1rem }
+.columns { --column-width: 21rem; align-items: start; margin-top: 2rem }
 
 .method { display: grid; gap: 1.75rem; max-width: 38rem; margin: 0; padding: 0; list-style: none; counter-reset: step }
 .method li { display: grid; grid-template-columns: auto 1fr; gap: 0.25rem 1rem; counter-increment: step }

@@ -31,15 +31,17 @@ view ThresholdScreen() at "/threshold" in Shell {
       } else {
         <p class="muted">"Only a lead can change it."</p>
       }
-      <ul class="list changes">
-        for change in @setting.changes {
-          <li>
-            <small>
-              "{change.lead} set it to {words.threshold(change.threshold)} on {locale.moment_date(change.at)}"
-            </small>
-          </li>
-        }
-      </ul>
+      if not @setting.changes.is_empty() {
+        <ul class="list changes">
+          for change in @setting.changes {
+            <li>
+              <small>
+                "{change.lead} set it to {words.threshold(change.threshold)} on {locale.moment_date(change.at)}"
+              </small>
+            </li>
+          }
+        </ul>
+      }
     </div>
   </div>
 }
