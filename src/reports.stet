@@ -6,8 +6,8 @@ import ../share/usage { Usage, whole_hours_between }
 import ./access
 import ./account
 import ./notices
-import ./survey
 import ./state { Note, Report, ReportKey, State }
+import ./survey
 
 pub data Answer { usage: Usage, note: Note }
 
@@ -153,11 +153,20 @@ fn check_fits(usage: Usage, since: Moment?, until: Moment, fix_number: Int) {
   start = since else return
   if usage.fits_between(start, until) { return }
   passed = whole_hours_between(start, until)
-  fail calls.invalid(too_many_hours(passed, fix_number), field: "hours")
+  fail calls.invalid(too_many_hours(usage, passed, fix_number), field: "hours")
 }
 
-fn too_many_hours(passed: Int, fix_number: Int) -> Text {
+fn too_many_hours(usage: Usage, passed: Int, fix_number: Int) -> Text {
   start = if fix_number == 0 { "your last report" } else { "the fix or your last reply" }
-  if passed == 0 { return "Less than an hour has passed since {start}." }
-  "This can cover at most {passed.with_noun("hour", "hours")}, which is the time since {start}."
+  if passed > 0 {
+    return "This can cover at most {passed.with_noun("hour", "hours")}, which is the time since {start}."
+  }
+
+  advice = if usage.failures > 0 {
+    "Report it as 1 hour."
+  } else {
+    "Come back when you've used it for a while."
+  }
+
+  "Less than an hour has passed since {start}. {advice}"
 }

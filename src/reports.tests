@@ -37,6 +37,7 @@ test "a first report needs a failure, and later ones need time to have passed" w
     move_clock(10h)
     expect team.report(team.ann, 0, 11) fails e and e.message.contains("at most 10 hours")
     team.report(team.ann, 0, 10)
+    expect team.report(team.ann, 1, 2) fails e and e.message.ends_with("Report it as 1 hour.")
     team.report(team.ann, 1, 1)
     expect team.ann.send(Server.reports.list(team.glitch)).size == 3
   })
