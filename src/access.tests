@@ -1,13 +1,16 @@
 import calls { Edit }
 import server/access_test { Customer }
-import server/scenarios { anonymous }
+import server/scenarios { TestClient, anonymous, move_clock }
 import server/two_worlds
 import ./account { joined, signed_in }
 import ./glitches { no_wake }
 import ./main { play }
 import ./people { invited }
-import ./team { answer }
 import ./reports
+import ./team { Team, answer, new_team, team_with_fix }
+import ./asks
+import ./threshold
+import ./testers
 
 // This fails if a user can see or change what's another's, or use what's only for staff. It finds
 // each export by itself. What the app is meant to share is listed here.
@@ -28,9 +31,8 @@ test "each route keeps users apart" with scenarios {
 }
 
 // The test above lets a `:shared` route send anything. This one plays a scene twice, changing only
-// a secret, and fails if any route then sends an outsider something different. Copy it for each
-// thing that your app hides, such as a private title or a bid.
-test "only staff can tell what a member's email address is" with scenarios {
+// a secret, and fails if any route then sends an outsider something different. So do the next two.
+test "only engineers can tell what a tester's email address is" with scenarios {
   set_time_limit(5m)
   two_worlds.run(play, worlds => {
     (admin, (bo, _)) = (signed_in("admin"), invited("bo"))
@@ -40,7 +42,48 @@ test "only staff can tell what a member's email address is" with scenarios {
       () => admin.post_call(Server.people.invite("Ann", "ann@example.com", :tester)),
       () => admin.post_call(Server.people.invite("Ann", "amy@example.com", :tester)),
     )
+    try_staff_calls([bo, anonymous()], "glitch", "tester")
   })
+}
+
+test "a tester can't tell what another's note says" with scenarios {
+  set_time_limit(5m)
+  two_worlds.run(play, worlds => {
+    team = team_with_fix()
+    _ = worlds.secretly_either(
+      owner: team.ann,
+      outsiders: [copy team.bo, anonymous()],
+      () => team.ann.post_call(Server.reports.add(team.glitch, 1, answer(0, 20, "In hospital"))),
+      () => team.ann.post_call(Server.reports.add(team.glitch, 1, answer(0, 20, "On holiday"))),
+    )
+    try_staff_calls([copy team.bo, anonymous()], team.glitch, team.id_of(team.ann))
+  })
+}
+
+test "a tester can't tell which of the others has replied" with scenarios {
+  set_time_limit(5m)
+  two_worlds.run(play, worlds => {
+    (team, cy) = (new_team(), joined("cy"))
+    for tester in [copy team.ann, copy team.bo, copy cy] { team.report(tester, 4, 200) }
+    team.announce("24.1")
+    move_clock(200h)
+    reply = Server.reports.add(team.glitch, 1, answer(0, 20))
+    _ = worlds.secretly_either(
+      owner: team.eve,
+      outsiders: [copy team.bo, anonymous()],
+      () => team.ann.post_call(reply),
+      () => cy.post_call(reply),
+    )
+    try_staff_calls([copy team.bo, anonymous()], team.glitch, team.id_of(team.ann))
+  })
+}
+
+// two_worlds can't make up arguments for these, so the scene sends them.
+fn try_staff_calls(outsiders: [TestClient], glitch_id: Str, tester_id: Str) {
+  for outsider in outsiders {
+    expect outsider.send(Server.asks.send(glitch_id, tester_id)) fails _
+    expect outsider.send(Server.threshold.change(Edit.of(3, 1))) fails _
+  }
 }
 
 // List what a lower role may use after `except`, so that a route that's added later is refused too.
@@ -57,11 +100,21 @@ fn set_up_users(name: Str) -> Customer {
   expect signed_out.post("/_calls/sign_out", "").status() == 204
   ((clerk, _), (leaver, leaver_id)) =
     (invited("clerk-{name}", :engineer), invited("left-{name}", :engineer))
-  glitch = clerk.send(Server.glitches.add(no_wake))
+  glitch = leaver.send(Server.glitches.add(no_wake))
   user.send(Server.reports.add(glitch, 0, answer(4, 200)))
   first = copy user.send(Server.reports.list(glitch))[0].written
   with_note = Edit.of(first.answer, answer(4, 200, "{name} was on a train"))
   _ = user.send(Server.reports.correct(glitch, first.id, with_note))
+  fixed = Team {
+    eve: copy clerk,
+    ann: copy user,
+    bo: copy user,
+    glitch: clerk.send(Server.glitches.add(no_wake)),
+  }
+
+  fixed.report(user, 4, 200)
+  fixed.announce("24.1")
+  _ = user.send(Server.testers.list(fixed.glitch, 1))
   Customer {
     people: [user],
     staff: [copy admin, copy clerk],  // They may see every user's data.

@@ -1,6 +1,13 @@
 // Scenes run the real main on a simulated network, disk and clock.
+import tasks
+import test_tabs { css }
 import server/scenarios
-import ./account { joined }  // so that stet eval has it
+import ../share/verdict { Verdict }
+import ./account { joined, signed_in }  // `joined` is here so that stet eval has it.
+import ./fixes { Announcement }
+import ./reports
+import ./results { headline }
+import ./team { Team, answer, new_team, team_with_fix }
 
 // Starts the server and runs a scene. Put any settings that the server needs here, as in "LIMIT=5".
 pub fn play(scene: fn()) {
@@ -13,4 +20,101 @@ pub fn play(scene: fn()) {
   ]
 
   scenarios.run(main, settings: settings, scene)
+}
+
+// ## What happens between people
+
+fn verdict(team: Team) -> Verdict {
+  team.eve.send(Server.results.summary(team.glitch, none)).verdict
+}
+
+test "a reply and a new fix at the same time never count toward the new fix" with scenarios {
+  simulate(only: [], () => play(() => {
+    team = team_with_fix()
+    announcing = Server.fixes.announce(team.stage(), Announcement { build: "24.2", summary: "" })
+    (replied, announced) = tasks.all(
+      () => team.ann.post_call(Server.reports.add(team.glitch, 1, answer(0, 100))),
+      () => team.eve.post_call(announcing),
+    )
+
+    expect announced.status() == 200 and verdict(team).hours == 0
+    first_fix = team.eve.send(Server.results.summary(team.glitch, 1)).verdict
+    expect first_fix.hours == if replied.status() == 200 { 100 } else { 0 }
+  }))
+}
+
+test "a recurrence wins over the reply that would have confirmed the fix" with scenarios {
+  simulate(only: [], () => play(() => {
+    team = team_with_fix()
+    _ = tasks.all(
+      () => team.ann.post_call(Server.reports.add(team.glitch, 1, answer(0, 200))),
+      () => team.bo.post_call(Server.reports.add(team.glitch, 1, answer(1, 10))),
+    )
+
+    expect verdict(team)
+      == Verdict { status: :reopened, expected: 4.10, threshold: 3, hours: 210, observed: 1 }
+  }))
+}
+
+test "the same hours from two devices, or one fix from two engineers, are saved once"
+    with scenarios {
+  simulate(only: [], () => play(() => {
+    team = team_with_fix()
+    _ = tasks.map_index(
+      3,
+      _ => team.ann.post_call(Server.reports.add(team.glitch, 1, answer(0, 60))),
+    )
+    expect verdict(team).hours == 60
+
+    engineers = [copy team.eve, signed_in("admin")]
+    announcing = Server.fixes.announce(team.stage(), Announcement { build: "24.2", summary: "" })
+    _ = tasks.map_index(2, i => engineers[i].post_call(announcing))
+    expect team.eve.send(Server.fixes.list(team.glitch)).size == 2
+  }))
+}
+
+test "a recurrence whose answer is lost is saved once, and outlasts a power cut"
+    with scenarios, test_tabs {
+  play(() => {
+    team = team_with_fix()
+    tab = team.open(team.ann)
+    tab.click("Yes, it has")
+    tab.type("Times it happened", "1")
+    tab.type("Hours of use", "1")
+    tab.click("Send report")
+    tab.set_network(:lost_reply(1))
+    tab.click("Yes, report it")
+    scenarios.wait(20s)
+    expect headline(tab) == "It has happened again."
+    scenarios.power_loss()
+    scenarios.start([])
+    expect verdict(team).observed == 1
+  })
+}
+
+test "open screens follow a fix from its announcement to its confirmation"
+    with scenarios, test_tabs {
+  play(() => {
+    team = new_team()
+    team.report(team.ann, 4, 4)
+    (screen, list) = (team.open(team.eve), team.bo.open_tab("/"))
+    team.announce("24.1")
+    scenarios.wait(3h + 1m, jumps: 10)
+    team.report(team.ann, 0, 3)
+    scenarios.wait(1m)
+    expect headline(screen) == "Fixed. It would have happened by now."
+    expect screen.texts(css(".testers td:nth-child(4)")) == ["3.00"]
+    expect list.texts(css(".status-badge")) == ["Confirmed"]
+  })
+}
+
+test "if the server's clock is set back, a recurrence can still be reported" with scenarios {
+  play(() => {
+    team = team_with_fix()
+    team.report(team.ann, 0, 100)
+    scenarios.move_clock(-50h)
+    expect team.report(team.ann, 0, 1) fails e and e.kind is :invalid
+    team.report(team.ann, 1, 1)
+    expect verdict(team).status is :reopened
+  })
 }
