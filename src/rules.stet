@@ -37,6 +37,14 @@ pub State is saved_state.Stored {
       tx.keeps_rule("only engineers announce fixes, and none is ever changed", is_announcement)
     proved require kept_fixes
 
+    // The rules on reports find the latest fix by counting, so the numbers can't have a gap.
+    is_next = fixes.all_changes(before.fixes, ((glitch_id, number), _, _) => {
+      number == before.fixes.count_under(glitch_id) + 1
+    })
+
+    kept_numbers = tx.keeps_rule("a glitch's fixes are numbered in order", is_next)
+    proved require kept_numbers
+
     is_polite = asks.all_changes(before.asks, (_, last, ask) => {
       is_engineer
         and ask?.at == tx.now

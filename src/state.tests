@@ -87,6 +87,12 @@ test "only engineers announce fixes, and none is ever changed" (role: Role) {
   expect not is_allowed("eve", role, db => db.fixes.remove(("wifi", 1)))
 }
 
+test "a glitch's fixes are numbered in order" {
+  number = each(0, 2, 3)
+  expect is_allowed("eve", :engineer, db => db.fixes.put(("wifi", number), fix("eve", 100)))
+    == (number == 2)
+}
+
 test "the reports from before a fix are closed" {
   closed: ReportKey = ("wifi", "ann", "1")
   expect not is_allowed("ann", :tester, db => db.reports.remove(closed))
