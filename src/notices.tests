@@ -4,6 +4,7 @@ import server/scenarios {
 import ./glitches { Description, no_wake }
 import ./main { play }
 import ./team { Team, new_team, team_with_fix }
+import ./people
 
 // Waits for the mail to go out, and gives the subjects of what this person was sent.
 pub fn subjects(since: Checkpoint, name: Str) -> List<Text> {
@@ -67,5 +68,16 @@ test "mail outlasts an outage and a restart, unless it's out of date by then" wi
     wait(20m)
     expect subjects(since, "ann") == ["Please try a fix: No wake"]
     expect last_as_reply(since.outgoing_calls("MAIL ann@example.com")).body.contains("24.3")
+  })
+}
+
+test "a tester who has been disabled isn't mailed" with scenarios {
+  play(() => {
+    team = team_with_fix()
+    team.eve.send(Server.people.set_disabled(team.id_of(team.ann), true))
+    wait(30s)
+    since = checkpoint()
+    team.announce("24.2")
+    expect subjects(since, "ann").is_empty() and subjects(since, "bo").size == 1
   })
 }

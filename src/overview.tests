@@ -35,6 +35,10 @@ test "the first screen shows where each glitch stands, latest news first"
       == ["1.40 of 3", "2 failures since the fix", "3.50 of 3"]
     expect tab.texts(css("tbody td:nth-child(4)")) == ["1", "1", "2", "2", "1"]
     expect tab.texts(css("tbody td:nth-child(5)")) == ["", "", "bo", "", ""]
+    move_clock(1h)
+    flicker.announce("24.3.1")
+    tab.reload()
+    expect tab.texts(css(".glitch-title"))[0] == "Flicker"
     tab.type(css("input[type=search]"), "24.3")
     wait(1s)
     expect tab.texts(css(".glitch-title")) == ["Flicker"]
@@ -59,6 +63,7 @@ test "a tester is shown the replies that they owe, most valuable first" with sce
     tab.reload()
     expect tab.texts(css(".due h3")) == ["Hiss", "No wake"]
     expect tab.count(css(".due .badge")) == 1 and not tab.is_visible("Best to ask")
+    expect team.ann.send(Server.overview.list()).all(it => it.best_to_ask is none)
     expect team.bo.open_tab("/").texts(css(".due h3")) == ["No wake"]
   })
 }

@@ -1,9 +1,11 @@
 import test_tabs { css }
+import time
 import server/scenarios { move_clock }
 import ./account { joined, signed_in }
 import ./main { play }
 import ./people
-import ./team { team_with_fix }
+import ./results { headline }
+import ./team { new_team, team_with_fix }
 
 test "an engineer sees whose reply would add the most, as replies come in"
     with scenarios, test_tabs {
@@ -80,5 +82,35 @@ test "an engineer compares each tester's hours with their rate" with scenarios, 
       "2 | 0 | 0",
     ]
     expect team.open(team.ann).count(css(".testers")) == 0
+  })
+}
+
+test "a fix that was replaced waits for nobody, and shows only what came before"
+    with scenarios, test_tabs {
+  play(() => {
+    team = team_with_fix()
+    team.announce("24.2")
+    move_clock(100h)
+    team.report(team.ann, 0, 50)
+    anns = copy team.ann.send(Server.testers.list(team.glitch, 1))[0]
+    expect anns.outlook is none and time.date(anns.last_report).day == 1
+    tab = team.open(team.ann)
+    tab.click("Fix 1")
+    expect headline(tab) == "This fix was replaced before we could tell."
+    expect not tab.is_visible("Send report")
+  })
+}
+
+test "long lists of testers and reports can be opened in full" with scenarios, test_tabs {
+  play(() => {
+    team = new_team()
+    for number in 1..=9 { team.report(joined("t{number}"), number, 100) }
+    team.announce("24.1")
+    tab = team.open(team.eve)
+    expect tab.texts(css(".prospect")) == ["t9", "t8", "t7", "t6", "t5"]
+    expect tab.count(css(".report-usage")) == 8
+    tab.click("Show all 9 testers")
+    tab.click("Show all 9")
+    expect tab.count(css(".prospect")) == 9 and tab.count(css(".report-usage")) == 9
   })
 }
