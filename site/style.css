@@ -7,6 +7,7 @@
 
 main > section { border-top: 0 }
 
+.list > li { column-gap: 0.75rem }
 .short-form { max-width: 30rem }
 .account-menu { margin-inline-start: auto }
 

@@ -52,7 +52,7 @@ test "a tester is shown the replies that they owe, most valuable first" with sce
     hiss.announce("24.2")
     tab = team.ann.open_tab("/")
     expect tab.texts(css(".due h3")) == ["No wake", "Hiss"]
-    expect tab.texts(css(".worth"))[1].starts_with("A fix has just come out in 24.2.")
+    expect tab.texts(css(".worth"))[1].starts_with("The fix is in 24.2.")
 
     move_clock(80h)
     team.report(team.ann, 0, 20)

@@ -108,6 +108,7 @@ test "long lists of testers and reports can be opened in full" with scenarios, t
     team.announce("24.1")
     tab = team.open(team.eve)
     expect tab.texts(css(".prospect")) == ["t9", "t8", "t7", "t6", "t5"]
+    expect tab.texts(css(".gain"))[0] == "No new hours to report yet"
     expect tab.count(css(".report-usage")) == 8
     tab.click("Show all 9 testers")
     tab.click("Show all 9")

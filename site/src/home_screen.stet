@@ -75,7 +75,7 @@ view DueCard(glitch: ListedGlitch) {
       </div>
       <p class="muted worth">
         if outlook.likely_hours == 0 {
-          "A fix has just come out in {glitch.build else ""}. Install it, and reply when you've used it for a while."
+          "The fix is in {glitch.build else ""}. Use it for a while, and then tell us how it went."
         } else {
           "About {words.hours(outlook.likely_hours)} of quiet use would add {outlook.would_add} to the {glitch.verdict.expected} so far."
         }

@@ -51,7 +51,11 @@ view ProspectRow(glitch_id: Text, standing: Standing, outlook: Outlook) {
     <div>
       <span class="prospect">{standing.name}</span>
       <small class="gain">
-        <strong>"+{outlook.would_add}"</strong> " from about {words.hours(outlook.likely_hours)}"
+        if outlook.likely_hours == 0 {
+          "No new hours to report yet"
+        } else {
+          <strong>"+{outlook.would_add}"</strong> " from about {words.hours(outlook.likely_hours)}"
+        }
       </small>
     </div>
     if outlook.may_be_asked {
