@@ -8,6 +8,7 @@ pub fn judge(entries: [Entry], fix_number: Int, threshold: Threshold) -> Verdict
   spec has_recurred = entries.any(it => it.fix_number == fix_number and it.usage.failures > 0)
   spec tallies = tally.by_tester(entries, fix_number).values()
   spec is_enough = 100 * numerator(tallies) >= threshold.units * denominator(tallies)
+  claim is_rounded_sum(result.expected, tallies)
   claim (result.status is :reopened) == has_recurred
   claim (result.status is :confirmed) == (is_enough and not has_recurred)
 
@@ -52,9 +53,7 @@ fn status(expected: Expected, observed: Int, threshold: Threshold) -> Status {
 // Adds up each tester's hours since the fix times their earlier rate. The sum is an exact fraction
 // that's rounded down just once, so three thirds reach 1, and 2.999 doesn't reach 3.
 pub fn expected_failures(tallies: [Tally]) -> Expected {
-  claim result.units * denominator(tallies)
-    <= 100 * numerator(tallies)
-    < (result.units + 1) * denominator(tallies)
+  claim is_rounded_sum(result, tallies)
 
   var top = Integer.from_int(0), bottom = Integer.from_int(1)
   for done, Tally { earlier, since_fix } in tallies {
@@ -70,6 +69,11 @@ pub fn expected_failures(tallies: [Tally]) -> Expected {
   division =
     top.mul_int(100).div_rem_floor(bottom) else panic("no hours that were multiplied are 0")
   Expected.units(division.quotient.to_int() else panic("the limits on a report keep this small"))
+}
+
+spec fn is_rounded_sum(expected: Expected, tallies: [Tally]) -> Bool {
+  (top, bottom) = (numerator(tallies), denominator(tallies))
+  expected.units * bottom <= 100 * top < (expected.units + 1) * bottom
 }
 
 // The sum over the testers of since_fix.hours × earlier.failures ÷ earlier.hours is

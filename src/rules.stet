@@ -9,68 +9,11 @@ pub State is saved_state.Stored {
 
   fn rules(before: State, after: State, edit tx: Tx) {
     // A new table won't compile until it's listed here, as a reminder to give it a rule.
-    State { names, glitches, fixes, reports, asks, set_aside, threshold_changes } = after
-    is_engineer = tx.role >= Role.engineer.rank()
+    State { names, glitches, fixes: _, reports: _, asks: _, set_aside, threshold_changes: _ } =
+      after
 
-    only_own_name = names.all_changes(before.names, (id, _, _) => id == tx.user_id)
-    tx.guard_rule("only engineers can set someone else's name", only_own_name or is_engineer)
-
-    by_engineer = glitches.all_changes(before.glitches, (_, _, _) => is_engineer)
-    kept_glitches = tx.keeps_rule("only engineers add, edit or delete glitches", by_engineer)
-    proved require kept_glitches
-
-    is_unreported = glitches.all_changes(before.glitches, (id, _, glitch) => {
-      glitch is not none or (reports.count_under(id) == 0 and fixes.count_under(id) == 0)
-    })
-
-    kept_reported = tx.keeps_rule("a glitch that has reports or fixes isn't deleted", is_unreported)
-    proved require kept_reported
-
-    is_announcement = fixes.all_changes(before.fixes, (_, old_fix, new_fix) => {
-      old_fix is none
-        and is_engineer
-        and new_fix?.engineer_id == tx.user_id
-        and new_fix?.announced_at == tx.now
-    })
-
-    kept_fixes =
-      tx.keeps_rule("only engineers announce fixes, and none is ever changed", is_announcement)
-    proved require kept_fixes
-
-    // The rules on reports find the latest fix by counting, so the numbers can't have a gap.
-    is_next = fixes.all_changes(before.fixes, ((glitch_id, number), _, _) => {
-      number == before.fixes.count_under(glitch_id) + 1
-    })
-
-    kept_numbers = tx.keeps_rule("a glitch's fixes are numbered in order", is_next)
-    proved require kept_numbers
-
-    is_polite = asks.all_changes(before.asks, (_, last, ask) => {
-      is_engineer
-        and ask?.at == tx.now
-        and (last is not some(earlier) or tx.now - earlier.at >= 24h)
-    })
-
-    kept_asks = tx.keeps_rule("only engineers ask a tester, and at most once a day", is_polite)
-    proved require kept_asks
-
-    set_by_engineer = set_aside.all_changes(before.set_aside, (_, _, _) => is_engineer)
-    kept_set_aside =
-      tx.keeps_rule("only engineers set hours aside or put them back", set_by_engineer)
-    proved require kept_set_aside
-
-    by_lead = threshold_changes.all_changes(before.threshold_changes, (_, old_change, change) => {
-      old_change is none and tx.role >= Role.lead.rank() and change?.lead_id == tx.user_id
-    })
-
-    kept_threshold = tx.keeps_rule("only a lead changes the threshold, and on the record", by_lead)
-    proved require kept_threshold
-
-    only_own_hours = reports.all_changes(before.reports, ((_, tester_id, _), _, _) => {
-      tester_id == tx.user_id and not is_engineer
-    })
-
-    kept_own_hours = tx.keeps_rule("only testers enter hours, and only their own", only_own_hours)
+    is_own = changes_only_own_reports(before, after, tx)
+    kept_own_hours = tx.keeps_rule("only testers enter hours, and only their own", is_own)
     proved require kept_own_hours
 
     is_new_time = covers_only_new_time(before, after, tx.now)
@@ -85,13 +28,51 @@ pub State is saved_state.Stored {
     kept_after_fix = tx.keeps_rule("hours from before a fix never count toward it", is_after_fix)
     proved require kept_after_fix
 
-    stays_reopened = reports.all_changes(before.reports, (_, old_report, new_report) => {
-      old_report?.is_recurrence() != true or new_report?.is_recurrence() == true
-    })
-
+    stays_reopened = keeps_recurrences(before, after)
     kept_reopened = tx.keeps_rule("a recurrence is never taken back", stays_reopened)
     proved require kept_reopened
+
+    is_announced = only_announces_fixes(before, after, tx)
+    kept_fixes = tx.keeps_rule("only engineers announce fixes, and none is changed", is_announced)
+    proved require kept_fixes
+
+    is_next = numbers_fixes_in_order(before, after)
+    kept_numbers = tx.keeps_rule("a glitch's fixes are numbered in order", is_next)
+    proved require kept_numbers
+
+    by_lead = lead_adds_thresholds(before, after, tx)
+    kept_threshold = tx.keeps_rule("only a lead changes the threshold, and on the record", by_lead)
+    proved require kept_threshold
+
+    is_edited = glitches.all_changes(before.glitches, (_, _, _) => is_engineer(tx))
+    kept_glitches = tx.keeps_rule("only engineers add, edit or delete glitches", is_edited)
+    proved require kept_glitches
+
+    is_unused = deletes_only_unused_glitches(before, after)
+    kept_reported = tx.keeps_rule("a glitch that has reports or fixes isn't deleted", is_unused)
+    proved require kept_reported
+
+    is_polite = asks_once_a_day(before, after, tx)
+    kept_asks = tx.keeps_rule("only engineers ask a tester, and at most once a day", is_polite)
+    proved require kept_asks
+
+    by_engineer = set_aside.all_changes(before.set_aside, (_, _, _) => is_engineer(tx))
+    kept_set_aside = tx.keeps_rule("only engineers set hours aside or put them back", by_engineer)
+    proved require kept_set_aside
+
+    only_own_name = names.all_changes(before.names, (id, _, _) => id == tx.user_id)
+    tx.guard_rule("only engineers can set someone else's name", only_own_name or is_engineer(tx))
   }
+}
+
+fn is_engineer(tx: Tx) -> Bool { tx.role >= Role.engineer.rank() }
+
+// ## Reports
+
+fn changes_only_own_reports(before: State, after: State, tx: Tx) -> Bool {
+  after.reports.all_changes(before.reports, ((_, tester_id, _), _, _) => {
+    tester_id == tx.user_id and not is_engineer(tx)
+  })
 }
 
 // A Report's type keeps its hours within its period, so it's enough that periods don't overlap.
@@ -121,5 +102,47 @@ fn begins_after_its_fix(before: State, after: State) -> Bool {
     (none, some(report)) = (old_report, new_report) else return true
     fix = after.fixes.get((glitch_id, report.fix_number)) else return true
     report.since is some(start) and fix.announced_at <= start
+  })
+}
+
+fn keeps_recurrences(before: State, after: State) -> Bool {
+  after.reports.all_changes(before.reports, (_, old_report, new_report) => {
+    report = old_report else return true
+    report.fix_number == 0 or report.usage.failures == 0 or (new_report?.usage.failures else 0) > 0
+  })
+}
+
+// ## What engineers and leads do
+
+fn only_announces_fixes(before: State, after: State, tx: Tx) -> Bool {
+  after.fixes.all_changes(before.fixes, (_, old_fix, new_fix) => {
+    (none, some(fix)) = (old_fix, new_fix) else return false
+    is_engineer(tx) and fix.engineer_id == tx.user_id and fix.announced_at == tx.now
+  })
+}
+
+// The rules on reports find the latest fix by counting, so the numbers can't have a gap.
+fn numbers_fixes_in_order(before: State, after: State) -> Bool {
+  after.fixes.all_changes(before.fixes, ((glitch_id, number), _, _) => {
+    number == before.fixes.count_under(glitch_id) + 1
+  })
+}
+
+fn lead_adds_thresholds(before: State, after: State, tx: Tx) -> Bool {
+  after.threshold_changes.all_changes(before.threshold_changes, (_, old_change, change) => {
+    old_change is none and tx.role >= Role.lead.rank() and change?.lead_id == tx.user_id
+  })
+}
+
+fn deletes_only_unused_glitches(before: State, after: State) -> Bool {
+  after.glitches.all_changes(before.glitches, (id, _, glitch) => {
+    glitch is not none or (after.reports.count_under(id) == 0 and after.fixes.count_under(id) == 0)
+  })
+}
+
+fn asks_once_a_day(before: State, after: State, tx: Tx) -> Bool {
+  after.asks.all_changes(before.asks, (_, last, ask) => {
+    is_rested = last is not some(earlier) or tx.now - earlier.at >= 24h
+    is_engineer(tx) and ask?.at == tx.now and is_rested
   })
 }

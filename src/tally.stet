@@ -19,11 +19,15 @@ pub fn by_tester(entries: [Entry], fix_number: Int) -> Map<Text, Tally> {
     is_tally_of(result.get(id) else Tally {}, entries, id, fix_number)
   }
 
+  claim every _, tally in result { has_sources(tally, entries, fix_number) }
+
   var tallies = Map<Text, Tally>()
   for done, entry in entries {
     invariant every id: Text {
       is_tally_of(tallies.get(id) else Tally {}, entries[..done], id, fix_number)
     }
+
+    invariant every _, tally in tallies { has_sources(tally, entries, fix_number) }
 
     if entry.fix_number > fix_number { continue }
     var tally = tallies.get(entry.tester_id) else Tally {}
@@ -39,26 +43,20 @@ pub fn by_tester(entries: [Entry], fix_number: Int) -> Map<Text, Tally> {
   tallies
 }
 
-spec fn is_tally_of(tally: Tally, entries: [Entry], id: Str, fix: Int) -> Bool {
-  tally.earlier.hours == entries.sum(it => if it.tester_id == id and it.fix_number < fix {
-    it.usage.hours
-  } else {
-    0
-  })
-    and tally.earlier.failures == entries.sum(it => if it.tester_id == id and it.fix_number < fix {
-      it.usage.failures
-    } else {
-      0
-    })
-    and tally.since_fix.hours == entries.sum(it => if it.tester_id == id and it.fix_number == fix {
-      it.usage.hours
-    } else {
-      0
-    })
-    and tally.since_fix.failures
-      == entries.sum(it => if it.tester_id == id and it.fix_number == fix {
-        it.usage.failures
-      } else {
-        0
-      })
+spec fn is_tally_of(tally: Tally, entries: [Entry], id: Str, fix_number: Int) -> Bool {
+  earlier = entries.filter(it => it.tester_id == id and it.fix_number < fix_number)
+  since_fix = entries.filter(it => it.tester_id == id and it.fix_number == fix_number)
+  is_total_of(tally.earlier, earlier) and is_total_of(tally.since_fix, since_fix)
+}
+
+spec fn is_total_of(total: Total, entries: [Entry]) -> Bool {
+  total.hours == entries.sum(it => it.usage.hours)
+    and total.failures == entries.sum(it => it.usage.failures)
+}
+
+// This follows from `is_tally_of`, but stating it saves the verdict's proof a long search.
+spec fn has_sources(tally: Tally, entries: [Entry], fix_number: Int) -> Bool {
+  (tally.since_fix.hours == 0 or entries.any(it => it.fix_number == fix_number))
+    and (tally.earlier.failures == 0
+      or entries.any(it => it.fix_number < fix_number and it.usage.failures > 0))
 }
