@@ -3,12 +3,13 @@
 ## Open questions
 The brief leaves these open. Each says what the app does today.
 
-1. **Is one earlier failure enough for a rate?** Yes: a rate is taken as it's reported, so once in 2 hours counts as much as 50 times in 100. The page warns when the evidence is that thin, and an engineer can set a tester's hours aside.
+1. **Is one earlier failure enough for a rate?** Yes: a rate is taken as it's reported, so once in 2 hours counts as much as 50 times in 100. The page warns when most of the evidence comes from one tester or from such rates, and an engineer can set a tester's hours aside.
 2. **Does a new threshold apply to fixes that were already confirmed?** Yes, so that "confirmed" always means the same thing. The lead is shown which fixes it would change before saving it.
 3. **Can a recurrence be taken back?** No, since a wrong confirmation costs more than a wrong reopening. After a false alarm, an engineer announces the fix again and the count starts over.
-4. **What about a tester who first reports after the fix?** They can report a recurrence. They can't give an earlier rate any more, so their quiet hours are refused.
+4. **What about a tester who first reports after the fix?** They can report a recurrence. They can't give an earlier rate any more, so their quiet hours add nothing, and are refused until they've had the glitch.
 5. **Can an engineer also be a tester?** Not with the same account, so that nobody vouches for their own fix.
-6. **May anyone join as a tester?** Yes, as in a public beta, so anyone with an email address can reopen a fix. share/joining.stet makes it invitation only.
+6. **Can a fix be backdated?** No. Hours count from the announcement, so announce a fix as soon as testers can install it.
+7. **May anyone join as a tester?** Yes, as in a public beta, so anyone with an email address can reopen a fix. share/joining.stet makes it invitation only.
 
 ## Rules that must always hold
 Who does what:
@@ -25,14 +26,14 @@ The evidence:
 - A single recurrence reopens a fix, even a confirmed one, and that fix stays reopened.
 - Reports from before a fix never count toward it. They only give each tester's earlier rate.
 - Once a fix is announced, nobody can add to, change or withdraw the reports from before it.
-- Nobody reports more hours than have passed since the fix was announced, or since their own last report.
+- Nobody reports more hours than have passed since the fix was announced, or since their own last report. The one exception is that a failure can always be reported as 1 hour, however soon it comes.
 - An announced fix is never changed or removed, and nor is the record of who changed the threshold.
 
 ## Other rules that a user would notice
 - A tester's earlier rate is all their failures over all their hours before the fix, including those on earlier fixes.
 - The expected failures are each tester's hours since the fix times their own rate, added up exactly, and shown rounded down to two decimals.
 - The threshold starts at 3, and can be from 1 to 20.
-- Hours are whole, from 1 to 50,000 in a report, with up to 1,000 failures. A recurrence can always be reported as 1 hour, however soon it comes.
+- Hours are whole, from 1 to 50,000 in a report, with up to 1,000 failures.
 - A tester's first report on a glitch needs at least one failure. Each later one covers just the time since their last.
 - A tester can correct or withdraw a report until the next fix is announced.
 - A report is refused if a fix was announced while it was being written.
@@ -42,4 +43,5 @@ The evidence:
 - A tester who is disabled or promoted isn't asked any more, and the hours that they reported still count.
 - Affected testers are mailed when a fix is announced, and its engineer when a report confirms or reopens it.
 - A tester can be asked about a glitch once a day. Otherwise their first screen asks for a reply until they've made one, and again a day after each.
+- A fix that's still being watched can be replaced by a new one, which starts from zero.
 - Only a glitch with no reports and no fixes can be deleted.
