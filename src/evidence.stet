@@ -2,7 +2,7 @@
 // time, so it can't fall out of step with them.
 import big { Integer }
 import ../share/verdict { Expected, Status, Threshold, Verdict }
-import ./tally { Entry, Tally }
+import ./tally { Entry, Tally, Total }
 
 pub fn judge(entries: [Entry], fix_number: Int, threshold: Threshold) -> Verdict {
   spec has_recurred = entries.any(it => it.fix_number == fix_number and it.usage.failures > 0)
@@ -11,6 +11,11 @@ pub fn judge(entries: [Entry], fix_number: Int, threshold: Threshold) -> Verdict
   claim is_rounded_sum(result.expected, tallies)
   claim (result.status is :reopened) == has_recurred
   claim (result.status is :confirmed) == (is_enough and not has_recurred)
+  claim result.status is not :open and result.threshold == threshold
+
+  spec on_fix = entries.filter(it => it.fix_number == fix_number)
+  claim result.hours == on_fix.sum(it => it.usage.hours)
+  claim result.observed == on_fix.sum(it => it.usage.failures)
 
   // The harm would be to believe a fix that nobody has tried, or that had nothing to cure.
   claim if result.status is :confirmed {
@@ -40,9 +45,37 @@ pub fn counted(entries: [Entry], set_aside: [Text], fix_number: Int) -> List<Ent
     }
   }
 
+  claim every entry in result {
+    if set_aside.has(entry.tester_id) {
+      entry.fix_number == fix_number and entry.usage.failures > 0
+    }
+  }
+
+  // Two reports can be equal, and `has` wouldn't notice if one of them were lost or doubled.
+  claim every entry in result {
+    result.count(it => it == entry) == entries.count(it => it == entry)
+  }
+
   entries.filter(it => {
     not set_aside.has(it.tester_id) or (it.fix_number == fix_number and it.usage.failures > 0)
   })
+}
+
+// The harm would be for hours that an engineer doubts to help confirm a fix, or for one tester's
+// being set aside to change what another's hours are worth.
+pub proof fn only_doubted_hours_are_lost(
+  entries: [Entry],
+  set_aside: [Text],
+  fix_number: Int,
+  id: Text,
+) {
+  claim if tally.by_tester(entries, fix_number) returns all {
+    if tally.by_tester(counted(entries, set_aside, fix_number), fix_number) returns left {
+      (whole, kept) = (all.get(id) else Tally {}, left.get(id) else Tally {})
+      kept.since_fix.failures == whole.since_fix.failures
+        and if set_aside.has(id) { kept.earlier == Total {} } else { kept == whole }
+    }
+  }
 }
 
 fn status(expected: Expected, observed: Int, threshold: Threshold) -> Status {

@@ -43,6 +43,18 @@ test "with no reports, or no earlier rate, there's no evidence" {
   expect judge([entry("ann", 1, 0, 50_000)], 1, 1).expected == 0
 }
 
+test "a tester who is set aside has no rate, and only their recurrences are left" {
+  (recurrence, bos) = (entry("ann", 2, 1, 10), entry("bo", 2, 0, 30))
+  entries = [
+    entry("ann", 0, 4, 100), entry("ann", 1, 1, 50), entry("ann", 2, 0, 90), copy recurrence,
+    entry("ann", 3, 1, 5), copy bos, copy bos,
+  ]
+
+  expect counted(entries, ["ann"], 2) == [copy recurrence, copy bos, copy bos]
+  expect judge(counted(entries, ["ann"], 2), 2, 3)
+    == Verdict { status: :reopened, expected: 0, threshold: 3, hours: 70, observed: 1 }
+}
+
 type Small = Int where 0 <= it <= 2
 data Drawn { tester: Small, fix_number: Small, failures: Small, hours: u8 }
 
