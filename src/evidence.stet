@@ -17,10 +17,16 @@ pub fn judge(entries: [Entry], fix_number: Int, threshold: Threshold) -> Verdict
   claim result.hours == on_fix.sum(it => it.usage.hours)
   claim result.observed == on_fix.sum(it => it.usage.failures)
 
-  // The harm would be to believe a fix that nobody has tried, or that had nothing to cure.
+  // The harm would be to believe a fix that hasn't been tried by anyone who had the glitch.
   claim if result.status is :confirmed {
-    entries.any(it => it.fix_number == fix_number)
-      and entries.any(it => it.fix_number < fix_number and it.usage.failures > 0)
+    any reply in entries {
+      reply.fix_number == fix_number
+        and entries.any(
+          it => it.tester_id == reply.tester_id
+            and it.fix_number < fix_number
+            and it.usage.failures > 0
+        )
+    }
   }
 
   replies = entries.filter(it => it.fix_number == fix_number)

@@ -7,7 +7,7 @@ import ./account { joined, signed_in }  // `joined` is here so that stet eval ha
 import ./fixes { Announcement }
 import ./reports
 import ./results { headline }
-import ./team { Team, answer, new_team, team_with_fix }
+import ./team { answer, new_team, team_with_fix }
 
 // Starts the server and runs a scene. Put any settings that the server needs here, as in "LIMIT=5".
 pub fn play(scene: fn()) {
@@ -24,10 +24,6 @@ pub fn play(scene: fn()) {
 
 // ## What happens between people
 
-fn verdict(team: Team) -> Verdict {
-  team.eve.send(Server.results.summary(team.glitch, none)).verdict
-}
-
 test "a reply and a new fix at the same time never count toward the new fix" with scenarios {
   simulate(only: [], () => play(() => {
     team = team_with_fix()
@@ -37,8 +33,8 @@ test "a reply and a new fix at the same time never count toward the new fix" wit
       () => team.eve.post_call(announcing),
     )
 
-    expect announced.status() == 200 and verdict(team).hours == 0
-    first_fix = team.eve.send(Server.results.summary(team.glitch, 1)).verdict
+    expect announced.status() == 200 and team.verdict().hours == 0
+    first_fix = team.verdict(fix_number: 1)
     expect first_fix.hours == if replied.status() == 200 { 100 } else { 0 }
   }))
 }
@@ -51,7 +47,7 @@ test "a recurrence wins over the reply that would have confirmed the fix" with s
       () => team.bo.post_call(Server.reports.add(team.glitch, 1, answer(1, 10))),
     )
 
-    expect verdict(team)
+    expect team.verdict()
       == Verdict { status: :reopened, expected: 4.10, threshold: 3, hours: 210, observed: 1 }
   }))
 }
@@ -64,7 +60,7 @@ test "the same hours from two devices, or one fix from two engineers, are saved 
       3,
       _ => team.ann.post_call(Server.reports.add(team.glitch, 1, answer(0, 60))),
     )
-    expect verdict(team).hours == 60
+    expect team.verdict().hours == 60
 
     engineers = [copy team.eve, signed_in("admin")]
     announcing = Server.fixes.announce(team.stage(), Announcement { build: "24.2", summary: "" })
@@ -88,7 +84,7 @@ test "a recurrence whose answer is lost is saved once, and outlasts a power cut"
     expect headline(tab) == "It has happened again."
     scenarios.power_loss()
     scenarios.start([])
-    expect verdict(team).observed == 1
+    expect team.verdict().observed == 1
   })
 }
 
@@ -115,6 +111,6 @@ test "if the server's clock is set back, a recurrence can still be reported" wit
     scenarios.move_clock(-50h)
     expect team.report(team.ann, 0, 1) fails e and e.kind is :invalid
     team.report(team.ann, 1, 1)
-    expect verdict(team).status is :reopened
+    expect team.verdict().status is :reopened
   })
 }

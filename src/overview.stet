@@ -44,6 +44,8 @@ fn listed(
   standings: [Standing],
   now: Moment,
 ) -> ListedGlitch {
+  claim result.id == latest.glitch_id and result.verdict == latest.verdict
+
   best = standings.first_where(it => it.outlook?.place == 1)
   due = standings.first_where(it => it.id == user.id and is_due(it, now))
   last_report = latest.entries.map(it => it.at).max() else glitch.opened_at

@@ -1,17 +1,7 @@
 import test_tabs { css, wait }
 import server/scenarios { move_clock }
-import ./glitches { Description, no_wake }
 import ./main { play }
-import ./team { Team, team_with_fix }
-
-// The same people, with another glitch that Ann has had once in 10 hours.
-fn another_glitch(team: Team, title: state.Title) -> Team {
-  move_clock(1h)
-  glitch = team.eve.send(Server.glitches.add(Description { ..no_wake, title }))
-  other = Team { ..team, glitch }
-  other.report(team.ann, 1, 10)
-  other
-}
+import ./team { another_glitch, team_with_fix }
 
 test "the first screen shows where each glitch stands, latest news first"
     with scenarios, test_tabs {

@@ -39,6 +39,11 @@ export query summary(
   glitch_id: Text,
   fix_number: Int?,
 ) -> Summary {
+  claim if succeeds {
+    result.fix_number == (fix_number else max(db.fixes.count_under(glitch_id), 1))
+      and result.verdict == survey.of_fix(db, glitch_id, result.fix_number).verdict
+  }
+
   found = chosen_survey(db, glitch_id, fix_number)
   affected = found.panel().values()
   Summary {

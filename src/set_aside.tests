@@ -1,8 +1,9 @@
 import test_tabs { css }
-import server/scenarios
+import server/scenarios { move_clock }
+import ../share/verdict { Verdict }
 import ./main { play }
 import ./results { headline }
-import ./team { team_with_fix }
+import ./team { another_glitch, team_with_fix }
 
 test "hours that are set aside stop counting, until they're put back" with scenarios, test_tabs {
   play(() => {
@@ -38,5 +39,35 @@ test "setting a tester aside doesn't hide their recurrence, and no tester can do
 
     team.report(team.ann, 1, 10)
     expect headline(team.open(team.eve)) == "It has happened again."
+  })
+}
+
+test "a tester who is set aside on one glitch still counts on another" with scenarios {
+  play(() => {
+    team = team_with_fix()
+    hiss = another_glitch(team, "Hiss")
+    hiss.announce("24.2")
+    move_clock(40h)
+    team.report(team.ann, 0, 150)
+    hiss.report(team.ann, 0, 40)
+    ann = team.id_of(team.ann)
+    team.eve.send(Server.set_aside.add(team.glitch, ann, "A different laptop"))
+    expect team.verdict().expected == 0 and hiss.verdict().expected == 4
+
+    team.eve.send(Server.set_aside.add(hiss.glitch, ann, "A different laptop"))
+    team.eve.send(Server.set_aside.undo(team.glitch, ann))
+    expect team.verdict().expected == 3 and hiss.verdict().expected == 0
+  })
+}
+
+test "hours that are set aside stop counting for a fix that was replaced" with scenarios {
+  play(() => {
+    team = team_with_fix()
+    team.report(team.ann, 0, 100)
+    team.report(team.bo, 0, 30)
+    team.announce("24.2")
+    team.eve.send(Server.set_aside.add(team.glitch, team.id_of(team.ann), "A different laptop"))
+    expect team.verdict(fix_number: 1)
+      == Verdict { status: :watching, expected: 0.30, threshold: 3, hours: 30, observed: 0 }
   })
 }

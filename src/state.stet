@@ -91,6 +91,34 @@ pub fn State.threshold(self) -> Threshold {
   @threshold_changes.all().reversed().limit(1).values().first()?.threshold else first_threshold
 }
 
+pub fn State.reports_on(self, glitch_id: Str) -> List<(ReportKey, Report)> {
+  claim every (key, report) in result {
+    key.0 == glitch_id and identical(@reports.row(key), some(report))
+  }
+
+  claim every key: ReportKey {
+    if key.0 == glitch_id and @reports.row(key) is not none { result.any(row => row.0 == key) }
+  }
+
+  claim every i in 0..result.size {
+    every j in 0..i { result[i].0 != result[j].0 }
+  }
+
+  @reports.all().under(glitch_id).to_list()
+}
+
+pub fn State.set_aside_on(self, glitch_id: Str) -> List<Text> {
+  claim every id in result { @set_aside.row((glitch_id, id)) is not none }
+  claim every id: Text {
+    if @set_aside.row((glitch_id, id)) is not none { result.has(id) }
+  }
+
+  keys = @set_aside.all().under(glitch_id).keys()
+  prove every key in keys { key.0 == glitch_id }
+  prove every key in keys { @set_aside.row(key) is not none }
+  keys.map(((_, tester_id)) => copy tester_id)
+}
+
 pub fn State.reports_by(self, glitch_id: Str, tester_id: Str) -> List<Report> {
   @reports.all().under((glitch_id, tester_id)).values()
 }

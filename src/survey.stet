@@ -2,7 +2,7 @@
 // query sends only its totals, and the parts that access.stet allows.
 import ../share/verdict { Verdict }
 import ./evidence
-import ./state { Fix, Report, State }
+import ./state { Fix, Report, ReportKey, State }
 import ./tally { Entry, Tally }
 
 // If `fix` is none, this is the survey that the glitch's first fix will begin with.
@@ -17,8 +17,31 @@ pub data Survey {
 }
 
 pub fn of_fix(db: State, glitch_id: Str, fix_number: Int) -> Survey {
+  claim result.glitch_id == glitch_id and result.fix_number == fix_number
+  claim result.fix == db.fixes.row((glitch_id, fix_number))
+  claim are_reports_on(result.entries, db, glitch_id)
+  claim every id: Text {
+    result.set_aside.has(id) == (db.set_aside.row((glitch_id, id)) is not none)
+  }
+
+  claim result.tallies == tally.by_tester(result.entries, fix_number)
+
+  // This holds for a fix that has been replaced, as well as for the latest.
+  spec judged = evidence.judge(
+    evidence.counted(result.entries, result.set_aside, fix_number),
+    fix_number,
+    db.threshold(),
+  )
+  claim result.verdict
+    == if result.fix is none { Verdict { ..judged, status: :open } } else { judged }
+
+  // The harms would be to miss a saved recurrence, or to believe a fix on nobody's word.
+  claim (result.verdict.status is :reopened)
+    == (result.fix is not none and has_recurred(db, glitch_id, fix_number))
+  claim if result.verdict.status is :confirmed { has_been_tried(db, glitch_id, fix_number) }
+
   entries = entries_on(db, glitch_id)
-  set_aside = db.set_aside.all().under(glitch_id).keys().map(((_, tester_id)) => copy tester_id)
+  set_aside = db.set_aside_on(glitch_id)
   fix = db.fixes.get((glitch_id, fix_number))
   counted = evidence.counted(entries, set_aside, fix_number)
   var verdict = evidence.judge(counted, fix_number, db.threshold())
@@ -28,11 +51,15 @@ pub fn of_fix(db: State, glitch_id: Str, fix_number: Int) -> Survey {
 }
 
 pub fn latest(db: State, glitch_id: Str) -> Survey {
+  claim result == of_fix(db, glitch_id, max(db.fixes.count_under(glitch_id), 1))
+
   of_fix(db, glitch_id, max(db.fix_count(glitch_id), 1))
 }
 
 fn entries_on(db: State, glitch_id: Str) -> List<Entry> {
-  db.reports.all().under(glitch_id).to_list().map((((_, tester_id, _), report)) => {
+  claim are_reports_on(result, db, glitch_id)
+
+  db.reports_on(glitch_id).map((((_, tester_id, _), report)) => {
     Report { fix_number, usage, since, at, .. } = report
     Entry { tester_id, fix_number, usage, since, at }
   })
@@ -41,6 +68,17 @@ fn entries_on(db: State, glitch_id: Str) -> List<Entry> {
 // The testers whose quiet hours count, by id. They had the glitch before the fix, so they have a
 // rate, and they haven't been set aside.
 pub fn Survey.panel(self) -> Map<Text, Tally> {
+  claim every id: Text {
+    result.get(id)
+      == if @tallies.get(id) is some(tally)
+          and tally.earlier.failures > 0
+          and not @set_aside.has(id) {
+            some(tally)
+          } else {
+            none
+          }
+  }
+
   var panel = copy @tallies
   panel.retain((id, tally) => tally.earlier.failures > 0 and not @set_aside.has(id))
   panel
@@ -53,4 +91,45 @@ pub fn Survey.entries_by(self, tester_id: Str) -> List<Entry> {
 // Whether more replies are wanted. A fix that has been replaced can't get any.
 pub fn Survey.is_waiting(self, db: State) -> Bool {
   @verdict.status is :watching and @fix_number == db.fix_count(@glitch_id)
+}
+
+// ## What the claims above mean
+
+spec fn are_reports_on(entries: [Entry], db: State, glitch_id: Str) -> Bool {
+  rows = db.reports_on(glitch_id)
+  entries.size == rows.size
+    and every i in 0..rows.size { is_entry_for(entries[i], rows[i].0, rows[i].1) }
+}
+
+spec fn is_entry_for(entry: Entry, key: ReportKey, report: Report) -> Bool {
+  entry.tester_id == key.1 and entry.fix_number == report.fix_number and entry.usage == report.usage
+}
+
+spec fn has_recurred(db: State, glitch_id: Str, fix_number: Int) -> Bool {
+  any key: ReportKey {
+    key.0 == glitch_id
+      and db.reports.row(key) is some(report)
+      and report.fix_number == fix_number
+      and report.usage.failures > 0
+  }
+}
+
+// Someone who had the glitch before this fix has replied since, and hasn't been set aside.
+spec fn has_been_tried(db: State, glitch_id: Str, fix_number: Int) -> Bool {
+  any key: ReportKey {
+    key.0 == glitch_id
+      and db.reports.row(key)?.fix_number == fix_number
+      and db.set_aside.row((glitch_id, key.1)) is none
+      and had_it_before(db, glitch_id, key.1, fix_number)
+  }
+}
+
+spec fn had_it_before(db: State, glitch_id: Str, tester_id: Str, fix_number: Int) -> Bool {
+  any key: ReportKey {
+    key.0 == glitch_id
+      and key.1 == tester_id
+      and db.reports.row(key) is some(report)
+      and report.fix_number < fix_number
+      and report.usage.failures > 0
+  }
 }

@@ -19,7 +19,7 @@ pub fn by_tester(entries: [Entry], fix_number: Int) -> Map<Text, Tally> {
     is_tally_of(result.get(id) else Tally {}, entries, id, fix_number)
   }
 
-  claim every _, tally in result { has_sources(tally, entries, fix_number) }
+  claim every id, tally in result { has_sources(tally, entries, id, fix_number) }
 
   var tallies = Map<Text, Tally>()
   for done, entry in entries {
@@ -27,7 +27,7 @@ pub fn by_tester(entries: [Entry], fix_number: Int) -> Map<Text, Tally> {
       is_tally_of(tallies.get(id) else Tally {}, entries[..done], id, fix_number)
     }
 
-    invariant every _, tally in tallies { has_sources(tally, entries, fix_number) }
+    invariant every id, tally in tallies { has_sources(tally, entries, id, fix_number) }
 
     if entry.fix_number > fix_number { continue }
     var tally = tallies.get(entry.tester_id) else Tally {}
@@ -55,8 +55,11 @@ spec fn is_total_of(total: Total, entries: [Entry]) -> Bool {
 }
 
 // This follows from `is_tally_of`, but stating it saves the verdict's proof a long search.
-spec fn has_sources(tally: Tally, entries: [Entry], fix_number: Int) -> Bool {
-  (tally.since_fix.hours == 0 or entries.any(it => it.fix_number == fix_number))
+spec fn has_sources(tally: Tally, entries: [Entry], id: Str, fix_number: Int) -> Bool {
+  (tally.since_fix.hours == 0
+      or entries.any(it => it.tester_id == id and it.fix_number == fix_number))
     and (tally.earlier.failures == 0
-      or entries.any(it => it.fix_number < fix_number and it.usage.failures > 0))
+      or entries.any(
+        it => it.tester_id == id and it.fix_number < fix_number and it.usage.failures > 0
+      ))
 }

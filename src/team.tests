@@ -3,12 +3,14 @@ import calls { Seen }
 import test_tabs { BrowserTab }
 import server/scenarios { TestClient, move_clock }
 import ../share/usage { Failures, Hours, Usage }
+import ../share/verdict { Verdict }
 import ./account { joined }
 import ./fixes { Announcement, Stage }
-import ./glitches { no_wake }
+import ./glitches { Description, no_wake }
 import ./people { invited }
 import ./reports { Answer }
-import ./state { Build }
+import ./results
+import ./state { Build, Title }
 import ./testers
 
 // Eve is an engineer, and Ann and Bo are testers.
@@ -36,6 +38,11 @@ pub fn Team.id_of(self, tester: TestClient) -> Text {
   copy tester.send(Server.testers.list(@glitch, none))[0].id
 }
 
+// With no `fix_number`, this is the latest fix's.
+pub fn Team.verdict(self, fix_number: Int? = none) -> Verdict {
+  @eve.send(Server.results.summary(@glitch, fix_number)).verdict
+}
+
 pub fn Team.stage(self) -> Seen<Stage> {
   Seen.of(Stage { glitch_id: @glitch, fix_count: @eve.send(Server.fixes.list(@glitch)).size })
 }
@@ -53,4 +60,13 @@ pub fn team_with_fix() -> Team {
   team.announce("24.1")
   move_clock(200h)
   team
+}
+
+// The same people, with another glitch that Ann has had once in 10 hours.
+pub fn another_glitch(team: Team, title: Title) -> Team {
+  move_clock(1h)
+  glitch = team.eve.send(Server.glitches.add(Description { ..no_wake, title }))
+  other = Team { ..team, glitch }
+  other.report(team.ann, 1, 10)
+  other
 }

@@ -1,5 +1,6 @@
 import test_tabs { css }
-import server/scenarios
+import server/scenarios { kill, move_clock, start }
+import ../share/verdict { Verdict }
 import ./account { signed_in }
 import ./main { play }
 import ./results { headline }
@@ -45,5 +46,29 @@ test "only a lead can change the threshold, and not from a stale screen" with sc
     _ = lead.send(Server.threshold.change(Edit.of(3, 5)))
     expect lead.send(Server.threshold.change(Edit.of(3, 2))) fails e
       and e.message.contains("changed")
+  })
+}
+
+test "a fix that was replaced is judged against today's threshold" with scenarios {
+  play(() => {
+    team = team_with_fix()
+    team.report(team.ann, 0, 100)
+    team.announce("24.2")
+    _ = signed_in("admin").send(Server.threshold.change(Edit.of(3, 2)))
+    expect team.verdict(fix_number: 1)
+      == Verdict { status: :confirmed, expected: 2, threshold: 2, hours: 100, observed: 0 }
+  })
+}
+
+test "the last threshold to be saved applies, even after a restart with the clock set back"
+    with scenarios {
+  play(() => {
+    (team, lead) = (team_with_fix(), signed_in("admin"))
+    _ = lead.send(Server.threshold.change(Edit.of(3, 5)))
+    kill()
+    move_clock(-50h)
+    start([])
+    _ = lead.send(Server.threshold.change(Edit.of(5, 4)))
+    expect team.verdict().threshold == 4
   })
 }
