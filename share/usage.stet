@@ -12,6 +12,8 @@ pub fn whole_hours_between(since: Moment, until: Moment) -> Int { max(0, (until 
 // nobody has to sit on bad news.
 pub fn Usage.fits_between(self, since: Moment, until: Moment) -> Bool {
   claim if result and @failures == 0 { @hours * 3_600_000_000 <= until.micros() - since.micros() }
+  claim if result and @hours > 1 { @hours * 3_600_000_000 <= until.micros() - since.micros() }
+  claim if @hours * 3_600_000_000 <= until.micros() - since.micros() { result }
   claim if @failures > 0 and @hours == 1 { result }
 
   @hours <= whole_hours_between(since, until) or (@failures > 0 and @hours == 1)

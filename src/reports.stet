@@ -6,6 +6,7 @@ import ../share/usage { Usage, whole_hours_between }
 import ./access
 import ./account
 import ./notices
+import ./roles { Role }
 import ./state { Note, Report, ReportKey, State }
 import ./survey
 
@@ -73,6 +74,23 @@ export mutation add(
   fix_number: Int,
   answer: Answer,
 ) {
+  // The rules would all hold if every report were refused, so this says exactly when one is taken.
+  claim succeeds
+    == (is_tester(old tx)
+      and (old db).glitches.has(glitch_id)
+      and fix_number == (old db).fix_count(glitch_id)
+      and (answer.usage.failures > 0 or (old db).is_affected(glitch_id, old tx.user_id))
+      and fits(answer.usage, (old db).unreported_since(glitch_id, old tx.user_id), old tx.now))
+
+  claim if succeeds {
+    any id: Text {
+      key: ReportKey = (glitch_id, tx.user_id, id)
+      (old db).reports.row(key) is none
+        and db.reports.differs_only_at(old db.reports, key)
+        and db.reports.row(key)?.usage == answer.usage
+    }
+  }
+
   access.permit(tx, :enter_hours)
   _ = access.glitch(db, glitch_id)
   if fix_number != db.fix_count(glitch_id) {
@@ -89,6 +107,7 @@ export mutation add(
 
   since = db.unreported_since(glitch_id, tx.user_id)
   check_fits(answer.usage, since, tx.now, fix_number)
+  prove fits(answer.usage, since, tx.now)  // So the `where` of Report can't panic here.
   report = Report {
     fix_number,
     usage: answer.usage,
@@ -111,6 +130,12 @@ export mutation correct(
   id: Text,
   change: Edit<Answer>,
 ) -> Answer {
+  spec own_key = (glitch_id, old tx.user_id, id)
+  claim if succeeds {
+    db.reports.differs_only_at(old db.reports, own_key)
+      and db.reports.row(own_key)?.usage == result.usage
+  }
+
   (key, saved) = open_report(db, tx, glitch_id, id)
   shown = written(user, key, saved).answer
   typed = change.over(shown)
@@ -123,6 +148,7 @@ export mutation correct(
   }
 
   check_fits(typed.usage, saved.since, saved.at, saved.fix_number)
+  prove fits(typed.usage, saved.since, saved.at)  // So the `where` of Report can't panic here.
   note = Private(tx.user_id, typed.note)
   before = survey.latest(db, glitch_id)
   db.reports.put(key, Report { ..saved, usage: typed.usage, note, is_corrected: true })
@@ -131,6 +157,11 @@ export mutation correct(
 }
 
 export mutation withdraw(user: User, edit db: State, edit tx: Tx, seen: Seen<WrittenReport>) {
+  spec own_key = (seen.value.glitch_id, old tx.user_id, seen.value.id)
+  claim if succeeds {
+    db.reports.differs_only_at(old db.reports, own_key) and db.reports.row(own_key) is none
+  }
+
   (key, saved) = open_report(db, tx, seen.value.glitch_id, seen.value.id)
   seen.check_unchanged(written(user, key, saved))
   if saved.is_recurrence() { fail calls.invalid(recurrence_is_final) }
@@ -150,6 +181,8 @@ fn open_report(db: State, tx: Tx, glitch_id: Str, id: Str) -> (ReportKey, Report
 }
 
 fn check_fits(usage: Usage, since: Moment?, until: Moment, fix_number: Int) {
+  claim succeeds == fits(usage, since, until)
+
   start = since else return
   if usage.fits_between(start, until) { return }
   passed = whole_hours_between(start, until)
@@ -169,4 +202,10 @@ fn too_many_hours(usage: Usage, passed: Int, fix_number: Int) -> Text {
   }
 
   "Less than an hour has passed since {start}. {advice}"
+}
+
+spec fn is_tester(tx: Tx) -> Bool { tx.role < Role.engineer.rank() }
+
+spec fn fits(usage: Usage, since: Moment?, until: Moment) -> Bool {
+  since is not some(start) or usage.fits_between(start, until)
 }

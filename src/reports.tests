@@ -184,6 +184,37 @@ test "correcting or withdrawing quiet hours takes back a confirmation" with scen
   })
 }
 
+test "a correction has to fit the report's own period, however long ago that was" with scenarios {
+  play(() => {
+    team = team_with_fix()
+    team.report(team.ann, 0, 100)
+    reply = newest_report(team, team.ann)
+    move_clock(100h)
+    failures = each(0, 1)
+    expect correct_to(team.ann, reply, answer(failures, 201)) fails e
+      and e.kind is :invalid
+      and e.message.contains("at most 200 hours")
+    correct_to(team.ann, reply, answer(failures, 200))
+    expect team.verdict().hours == 200
+
+    // The hours since that reply are still hers to report.
+    team.report(team.ann, 0, 100)
+  })
+}
+
+test "a report isn't corrected or withdrawn from a stale screen" with scenarios {
+  play(() => {
+    team = team_with_fix()
+    team.report(team.ann, 0, 100)
+    stale = newest_report(team, team.ann)
+    correct_to(team.ann, stale, answer(0, 90))
+    expect correct_to(team.ann, stale, answer(0, 80)) fails e and e.message.contains("changed")
+    expect team.ann.send(Server.reports.withdraw(Seen.of(stale))) fails e
+      and e.message.contains("changed")
+    expect team.verdict().hours == 90
+  })
+}
+
 test "nobody can change someone else's report" with scenarios {
   play(() => {
     team = new_team()

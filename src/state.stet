@@ -120,10 +120,20 @@ pub fn State.set_aside_on(self, glitch_id: Str) -> List<Text> {
 }
 
 pub fn State.reports_by(self, glitch_id: Str, tester_id: Str) -> List<Report> {
+  claim every report in result {
+    any key: ReportKey {
+      key.0 == glitch_id and key.1 == tester_id and identical(@reports.row(key), some(report))
+    }
+  }
+
   @reports.all().under((glitch_id, tester_id)).values()
 }
 
 pub fn State.is_affected(self, glitch_id: Str, tester_id: Str) -> Bool {
+  claim result == any key: ReportKey {
+    key.0 == glitch_id and key.1 == tester_id and (@reports.row(key)?.usage.failures else 0) > 0
+  }
+
   @reports_by(glitch_id, tester_id).any(report => report.usage.failures > 0)
 }
 
@@ -137,6 +147,13 @@ pub fn State.latest_fix(self, glitch_id: Str) -> Fix? {
 // The hours that a tester can still report begin at their last report or the latest fix, whichever
 // came later.
 pub fn State.unreported_since(self, glitch_id: Str, tester_id: Str) -> Moment? {
+  // The rules stop this from being too early. If it were too late, a tester's hours would be lost.
+  claim if result is some(start) {
+    @latest_fix(glitch_id)?.announced_at == start or any key: ReportKey {
+      key.0 == glitch_id and key.1 == tester_id and @reports.row(key)?.at == start
+    }
+  }
+
   last_report = @reports_by(glitch_id, tester_id).map(report => report.at).max()
   fix = @latest_fix(glitch_id) else return last_report
   max(fix.announced_at, last_report else fix.announced_at)
