@@ -62,6 +62,11 @@ pub State is saved_state.Stored {
 
     only_own_name = names.all_changes(before.names, (id, _, _) => id == tx.user_id)
     tx.guard_rule("only engineers can set someone else's name", only_own_name or is_engineer(tx))
+
+    if not tx.skips_proof {
+      proved require if before.has_no_overlap() { after.has_no_overlap() }
+      proved require if before.has_replies_after_fixes() { after.has_replies_after_fixes() }
+    }
   }
 }
 
@@ -77,11 +82,16 @@ fn changes_only_own_reports(before: State, after: State, tx: Tx) -> Bool {
 
 // A Report's type keeps its hours within its period, so it's enough that periods don't overlap.
 fn covers_only_new_time(before: State, after: State, now: Moment) -> Bool {
-  after.reports.all_changes(before.reports, ((glitch_id, tester_id, _), old_report, new_report) => {
+  after.reports.all_changes(before.reports, (key, old_report, new_report) => {
     report = new_report else return true
     if old_report is some(previous) {
       return report.since == previous.since and report.at == previous.at
     }
+
+    // It's compared with the earlier reports, so no second one may be added along with it.
+    (glitch_id, tester_id, _) = key
+    keys = after.reports.all().under((glitch_id, tester_id)).keys()
+    if keys.any(other => other != key and not before.reports.has(other)) { return false }
 
     earlier = before.reports_by(glitch_id, tester_id)
     report.at == now and earlier.all(other => report.since is some(start) and other.at <= start)
@@ -100,7 +110,7 @@ fn touches_only_latest_fix(before: State, after: State) -> Bool {
 fn begins_after_its_fix(before: State, after: State) -> Bool {
   after.reports.all_changes(before.reports, ((glitch_id, _, _), old_report, new_report) => {
     (none, some(report)) = (old_report, new_report) else return true
-    fix = after.fixes.get((glitch_id, report.fix_number)) else return true
+    fix = after.fixes.get((glitch_id, report.fix_number)) else return report.fix_number == 0
     report.since is some(start) and fix.announced_at <= start
   })
 }
@@ -145,4 +155,42 @@ fn asks_once_a_day(before: State, after: State, tx: Tx) -> Bool {
     is_rested = last is not some(earlier) or tx.now - earlier.at >= 24h
     is_engineer(tx) and ask?.at == tx.now and is_rested
   })
+}
+
+// ## What's true of all the reports
+// These don't use the rules above, so they'd still stop a bad mutation if one of those were
+// loosened.
+
+pub proof fn new_state_is_sound() {
+  claim State {}.has_no_overlap() and State {}.has_replies_after_fixes()
+}
+
+// No two of a tester's reports on a glitch are about the same time.
+spec fn State.has_no_overlap(self) -> Bool {
+  every a: ReportKey {
+    every b: ReportKey {
+      if a != b
+          and a.0 == b.0
+          and a.1 == b.1
+          and @reports.row(a) is some(one)
+          and @reports.row(b) is some(other) {
+        comes_after(one, other) or comes_after(other, one)
+      }
+    }
+  }
+}
+
+spec fn comes_after(later: Report, earlier: Report) -> Bool {
+  later.since is some(start) and earlier.at <= start
+}
+
+// Every report that counts toward a fix is about time after that fix was announced.
+spec fn State.has_replies_after_fixes(self) -> Bool {
+  every key: ReportKey {
+    if @reports.row(key) is some(report) and report.fix_number != 0 {
+      @fixes.row((key.0, report.fix_number)) is some(fix)
+        and report.since is some(start)
+        and fix.announced_at <= start
+    }
+  }
 }

@@ -141,13 +141,22 @@ pub fn State.is_affected(self, glitch_id: Str, tester_id: Str) -> Bool {
 pub fn State.fix_count(self, glitch_id: Str) -> Int { @fixes.count_under(glitch_id) }
 
 pub fn State.latest_fix(self, glitch_id: Str) -> Fix? {
-  @fixes.get((glitch_id, @fix_count(glitch_id)))
+  number = @fix_count(glitch_id)
+  fix = @fixes.get((glitch_id, number))
+  if fix is none and number > 0 { panic("a glitch's fixes are numbered with no gap") }
+  fix
 }
 
 // The hours that a tester can still report begin at their last report or the latest fix, whichever
 // came later.
 pub fn State.unreported_since(self, glitch_id: Str, tester_id: Str) -> Moment? {
-  // The rules stop this from being too early. If it were too late, a tester's hours would be lost.
+  claim every key: ReportKey {
+    if key.0 == glitch_id and key.1 == tester_id and @reports.row(key) is some(report) {
+      result is some(start) and report.at <= start
+    }
+  }
+
+  // If it were any later than it has to be, a tester's hours would be lost.
   claim if result is some(start) {
     @latest_fix(glitch_id)?.announced_at == start or any key: ReportKey {
       key.0 == glitch_id and key.1 == tester_id and @reports.row(key)?.at == start

@@ -71,6 +71,19 @@ test "no hour is reported twice" {
   expect not is_allowed("ann", :tester, db => db.reports.put(anns_key, report(2, none, 100)))
 }
 
+test "a correction can't move either end of its period" {
+  (since, at) = each((some(20), 30), (some(10), 30), (some(21), 30), (none, 30), (some(20), 40))
+  moved = report(1, since, at, fix_number: 1)
+  expect is_allowed("cy", :tester, db => db.reports.put(("wifi", "cy", "1"), moved))
+    == (since == 20 and at == 30)
+}
+
+test "one change can't add two reports on the same hours" {
+  expect not is_allowed("ann", :tester, db => {
+    for id in ["2", "3"] { db.reports.put(("wake", "ann", id), report(0, 10, 100)) }
+  })
+}
+
 test "a glitch that has reports or fixes isn't deleted" {
   expect not is_allowed("eve", :engineer, db => db.glitches.remove("wake"))
 }
@@ -118,6 +131,10 @@ test "hours from before a fix never count toward it" {
   reply = report(0, since, 100, fix_number: 1)
   expect is_allowed("ann", :tester, db => db.reports.put(("wifi", "ann", "2"), reply))
     == (since == 20)
+
+  // A newcomer has no earlier report, so only the fix bounds their period.
+  first = report(1, each(some(19), none), 100, fix_number: 1)
+  expect not is_allowed("di", :tester, db => db.reports.put(("wifi", "di", "1"), first))
 }
 
 test "a recurrence is never taken back" {
