@@ -9,12 +9,16 @@ pub State is saved_state.Stored {
 
   fn rules(before: State, after: State, edit tx: Tx) {
     // A new table won't compile until it's listed here, as a reminder to give it a rule.
-    State { names, glitches, fixes: _, reports: _, asks: _, set_aside, threshold_changes: _ } =
+    State { names, glitches, fixes: _, reports: _, asks: _, set_aside: _, threshold_changes: _ } =
       after
 
     is_own = changes_only_own_reports(before, after, tx)
     kept_own_hours = tx.keeps_rule("only testers enter hours, and only their own", is_own)
     proved require kept_own_hours
+
+    is_owned = gives_notes_to_their_testers(before, after)
+    kept_notes = tx.keeps_rule("a report's note belongs to its tester", is_owned)
+    proved require kept_notes
 
     is_new_time = covers_only_new_time(before, after, tx.now)
     kept_new_time = tx.keeps_rule("no hour is reported twice", is_new_time)
@@ -52,16 +56,21 @@ pub State is saved_state.Stored {
     kept_reported = tx.keeps_rule("a glitch that has reports or fixes isn't deleted", is_unused)
     proved require kept_reported
 
+    is_tracked = adds_only_to_saved_glitches(before, after)
+    kept_tracked = tx.keeps_rule("a new report or fix is about a saved glitch", is_tracked)
+    proved require kept_tracked
+
     is_polite = asks_once_a_day(before, after, tx)
     kept_asks = tx.keeps_rule("only engineers ask a tester, and at most once a day", is_polite)
     proved require kept_asks
 
-    by_engineer = set_aside.all_changes(before.set_aside, (_, _, _) => is_engineer(tx))
+    by_engineer = engineer_sets_aside(before, after, tx)
     kept_set_aside = tx.keeps_rule("only engineers set hours aside or put them back", by_engineer)
     proved require kept_set_aside
 
-    only_own_name = names.all_changes(before.names, (id, _, _) => id == tx.user_id)
-    tx.guard_rule("only engineers can set someone else's name", only_own_name or is_engineer(tx))
+    may_name = is_engineer(tx) or names.all_changes(before.names, (id, _, _) => id == tx.user_id)
+    kept_names = tx.keeps_rule("only engineers can set someone else's name", may_name)
+    proved require kept_names
 
     if not tx.skips_proof {
       proved require if before.has_no_overlap() { after.has_no_overlap() }
@@ -77,6 +86,13 @@ fn is_engineer(tx: Tx) -> Bool { tx.role >= Role.engineer.rank() }
 fn changes_only_own_reports(before: State, after: State, tx: Tx) -> Bool {
   after.reports.all_changes(before.reports, ((_, tester_id, _), _, _) => {
     tester_id == tx.user_id and not is_engineer(tx)
+  })
+}
+
+// `access.note` goes by the note's owner, and everything else by the report's key.
+fn gives_notes_to_their_testers(before: State, after: State) -> Bool {
+  after.reports.all_changes(before.reports, ((_, tester_id, _), _, new_report) => {
+    new_report is not some(report) or report.note.owner == tester_id
   })
 }
 
@@ -139,8 +155,9 @@ fn numbers_fixes_in_order(before: State, after: State) -> Bool {
 }
 
 fn lead_adds_thresholds(before: State, after: State, tx: Tx) -> Bool {
-  after.threshold_changes.all_changes(before.threshold_changes, (_, old_change, change) => {
-    old_change is none and tx.role >= Role.lead.rank() and change?.lead_id == tx.user_id
+  after.threshold_changes.all_changes(before.threshold_changes, (_, old_change, new_change) => {
+    (none, some(change)) = (old_change, new_change) else return false
+    tx.role >= Role.lead.rank() and change.lead_id == tx.user_id and change.at == tx.now
   })
 }
 
@@ -150,10 +167,26 @@ fn deletes_only_unused_glitches(before: State, after: State) -> Bool {
   })
 }
 
+fn adds_only_to_saved_glitches(before: State, after: State) -> Bool {
+  after.fixes.all_changes(before.fixes, ((glitch_id, _), _, _) => after.glitches.has(glitch_id))
+    and after.reports.all_changes(before.reports, ((glitch_id, _, _), old_report, _) => {
+      old_report is not none or after.glitches.has(glitch_id)
+    })
+}
+
+fn engineer_sets_aside(before: State, after: State, tx: Tx) -> Bool {
+  after.set_aside.all_changes(before.set_aside, (_, _, _) => is_engineer(tx))
+    and after.set_aside.all_new_values(
+      before.set_aside,
+      it => it.engineer_id,
+      id => id == tx.user_id,
+    )
+}
+
 fn asks_once_a_day(before: State, after: State, tx: Tx) -> Bool {
   after.asks.all_changes(before.asks, (_, last, ask) => {
     is_rested = last is not some(earlier) or tx.now - earlier.at >= 24h
-    is_engineer(tx) and ask?.at == tx.now and is_rested
+    is_engineer(tx) and ask?.engineer_id == tx.user_id and ask?.at == tx.now and is_rested
   })
 }
 

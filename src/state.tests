@@ -7,13 +7,19 @@ const anns_key: ReportKey = ("wake", "ann", "1")
 
 fn hour(number: Int) -> Moment { Moment.epoch() + 1h * number }
 
-fn report(failures: usage.Failures, since: Int?, at: Int, fix_number: Int = 0) -> Report {
+fn report(
+  failures: usage.Failures,
+  since: Int?,
+  at: Int,
+  fix_number: Int = 0,
+  by: Str = "ann",
+) -> Report {
   Report {
     fix_number,
     usage: Usage { hours: 5, failures },
     since: since.map(number => hour(number)),
     at: hour(at),
-    note: Private("ann", ""),
+    note: Private(by, ""),
   }
 }
 
@@ -21,21 +27,28 @@ fn fix(engineer_id: Str, at: Int) -> Fix {
   Fix { build: "24.1", summary: "", engineer_id, announced_at: hour(at) }
 }
 
-fn threshold_set_by(lead_id: Str) -> ThresholdChange {
-  ThresholdChange { threshold: 5, lead_id, at: hour(0) }
+fn threshold_set_by(lead_id: Str, at: Int = 100) -> ThresholdChange {
+  ThresholdChange { threshold: 5, lead_id, at: hour(at) }
 }
 
 // Returns whether the rules let someone make this edit at hour 100. Ann reported the glitch "wake"
 // at hour 10, and nobody has reported "sound". She reported "wifi" too, which was fixed at hour 20,
-// and Cy has had it since.
+// and Cy has had it since, but is set aside. "fan" has a fix and no reports.
 fn is_allowed(user_id: Str, role: Role, make_edit: fn(edit State)) -> Bool {
   var before = State {}
-  for id in ["wake", "sound", "wifi"] { before.glitches.insert(id, no_wake) }
+  for id in ["wake", "sound", "wifi", "fan"] { before.glitches.insert(id, no_wake) }
   before.reports.insert(anns_key, report(2, none, 10))
   before.reports.insert(("wifi", "ann", "1"), report(2, none, 10))
   before.fixes.insert(("wifi", 1), fix("eve", 20))
-  before.reports.insert(("wifi", "cy", "1"), report(1, 20, 30, fix_number: 1))
-  before.threshold_changes.insert("1", threshold_set_by("lee"))
+  before.reports.insert(("wifi", "cy", "1"), report(1, 20, 30, fix_number: 1, by: "cy"))
+  before.fixes.insert(("fan", 1), fix("eve", 20))
+  before.set_aside.insert(("wifi", "cy"), SetAside {
+    reason: "A slip",
+    engineer_id: "dan",
+    at: hour(40),
+  })
+
+  before.threshold_changes.insert("1", threshold_set_by("lee", at: 0))
   before.asks.insert(("wifi", "ann"), Ask { engineer_id: "eve", at: hour(77) })
   var after = copy before, tx = saved_state.fake_tx(user_id, hour(100), role.rank())
   make_edit(edit after)
@@ -65,6 +78,19 @@ test "only testers enter hours, and only their own" (role: Role) {
   expect is_allowed(user_id, role, db => db.reports.remove(anns_key)) == is_ann
 }
 
+test "a report's note belongs to its tester" {
+  expect not is_allowed(
+    "ann",
+    :tester,
+    db => db.reports.put(anns_key, report(2, none, 10, by: "bo")),
+  )
+  expect not is_allowed(
+    "ann",
+    :tester,
+    db => db.reports.put(("wake", "ann", "2"), report(0, 10, 100, by: "bo")),
+  )
+}
+
 test "no hour is reported twice" {
   overlapping = each(report(0, 9, 100), report(0, none, 100), report(0, 10, 101))
   expect not is_allowed("ann", :tester, db => db.reports.put(("wake", "ann", "2"), overlapping))
@@ -73,7 +99,7 @@ test "no hour is reported twice" {
 
 test "a correction can't move either end of its period" {
   (since, at) = each((some(20), 30), (some(10), 30), (some(21), 30), (none, 30), (some(20), 40))
-  moved = report(1, since, at, fix_number: 1)
+  moved = report(1, since, at, fix_number: 1, by: "cy")
   expect is_allowed("cy", :tester, db => db.reports.put(("wifi", "cy", "1"), moved))
     == (since == 20 and at == 30)
 }
@@ -85,7 +111,15 @@ test "one change can't add two reports on the same hours" {
 }
 
 test "a glitch that has reports or fixes isn't deleted" {
-  expect not is_allowed("eve", :engineer, db => db.glitches.remove("wake"))
+  expect not is_allowed("eve", :engineer, db => db.glitches.remove(each("wake", "fan")))
+}
+
+test "a new report or fix is about a saved glitch" {
+  id = each("sound", "gone")
+  expect is_allowed("ann", :tester, db => db.reports.put((id, "ann", "1"), report(2, none, 100)))
+    == (id == "sound")
+  expect is_allowed("eve", :engineer, db => db.fixes.put((id, 1), fix("eve", 100)))
+    == (id == "sound")
 }
 
 test "only engineers announce fixes, and none is ever changed" (role: Role) {
@@ -117,7 +151,7 @@ test "the reports from before a fix are closed" {
   expect not is_allowed(
     "bo",
     :tester,
-    db => db.reports.put(("wifi", "bo", "2"), report(9, none, 100)),
+    db => db.reports.put(("wifi", "bo", "2"), report(9, none, 100, by: "bo")),
   )
   expect not is_allowed(
     "ann",
@@ -133,14 +167,22 @@ test "hours from before a fix never count toward it" {
     == (since == 20)
 
   // A newcomer has no earlier report, so only the fix bounds their period.
-  first = report(1, each(some(19), none), 100, fix_number: 1)
+  first = report(1, each(some(19), none), 100, fix_number: 1, by: "di")
   expect not is_allowed("di", :tester, db => db.reports.put(("wifi", "di", "1"), first))
 }
 
 test "a recurrence is never taken back" {
   key: ReportKey = ("wifi", "cy", "1")
-  expect is_allowed("cy", :tester, db => db.reports.put(key, report(2, 20, 30, fix_number: 1)))
-  expect not is_allowed("cy", :tester, db => db.reports.put(key, report(0, 20, 30, fix_number: 1)))
+  expect is_allowed(
+    "cy",
+    :tester,
+    db => db.reports.put(key, report(2, 20, 30, fix_number: 1, by: "cy")),
+  )
+  expect not is_allowed(
+    "cy",
+    :tester,
+    db => db.reports.put(key, report(0, 20, 30, fix_number: 1, by: "cy")),
+  )
   expect not is_allowed("cy", :tester, db => db.reports.remove(key))
 }
 
@@ -150,12 +192,16 @@ test "only a lead changes the threshold, and on the record" (role: Role) {
   expect not is_allowed("lee", role, db => db.threshold_changes.put("2", threshold_set_by("kim")))
   expect not is_allowed("kim", role, db => db.threshold_changes.put("1", threshold_set_by("kim")))
   expect not is_allowed("lee", role, db => db.threshold_changes.remove("1"))
+  backdated = threshold_set_by("lee", at: 99)
+  expect not is_allowed("lee", role, db => db.threshold_changes.put("2", backdated))
 }
 
 test "only engineers set hours aside or put them back" (role: Role) {
   doubt = SetAside { reason: "A slip", engineer_id: "eve", at: hour(100) }
   expect is_allowed("eve", role, db => db.set_aside.put(("wake", "ann"), doubt))
     == (role is not :tester)
+  expect is_allowed("eve", role, db => db.set_aside.remove(("wifi", "cy"))) == (role is not :tester)
+  expect not is_allowed("dan", role, db => db.set_aside.put(("wake", "ann"), doubt))
 }
 
 test "only engineers ask a tester, and at most once a day" (role: Role) {
@@ -163,4 +209,8 @@ test "only engineers ask a tester, and at most once a day" (role: Role) {
   expect is_allowed("eve", role, db => db.asks.put(("wifi", "cy"), ask)) == (role is not :tester)
   expect not is_allowed("eve", role, db => db.asks.put(("wifi", "ann"), ask))
   expect not is_allowed("eve", role, db => db.asks.remove(("wifi", "ann")))
+  expect not is_allowed("dan", role, db => db.asks.put(("wifi", "cy"), ask))
+
+  // If an ask could be backdated, the next could follow at once.
+  expect not is_allowed("eve", role, db => db.asks.put(("wifi", "cy"), Ask { ..ask, at: hour(76) }))
 }
