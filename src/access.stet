@@ -34,6 +34,13 @@ pub fn allowed_actions(user: User) -> List<Action> {
 
 // Refuses the change unless the role of whoever is making it allows `action`.
 pub fn permit(tx: Tx, action: Action) {
+  // The rules stop the wrong person. This also says that the right one is let through.
+  claim succeeds == match action {
+    :enter_hours => tx.role < Role.engineer.rank()
+    :change_threshold => tx.role >= Role.lead.rank()
+    else => tx.role >= Role.engineer.rank()
+  }
+
   if not may(roles.with_rank(tx.role), action) { fail calls.forbidden(action.refusal) }
 }
 

@@ -4,7 +4,7 @@ import server/backend { Tx, User }
 import ./access
 import ./account
 import ./notices
-import ./state { Build, Fix, LongText, State }
+import ./state { Build, Fix, LongText, ReportKey, State }
 import ./survey
 
 pub data Announcement { build: Build, summary: LongText }
@@ -38,6 +38,22 @@ export mutation announce(
   seen: Seen<Stage>,
   announcement: Announcement,
 ) {
+  spec glitch = seen.value.glitch_id
+  spec count = (old db).fix_count(glitch)
+  claim if succeeds {
+    count == seen.value.fix_count
+      and survey.latest(old db, glitch).verdict.status is not :confirmed
+      and db.fixes.differs_only_at(old db.fixes, (glitch, count + 1))
+      and db.fixes.row((glitch, count + 1))?.build == announcement.build
+  }
+
+  // The harm would be a fix with no rate to compare it with, which could never be confirmed.
+  claim if succeeds {
+    any key: ReportKey {
+      key.0 == glitch and (db.reports.row(key)?.usage.failures else 0) > 0
+    }
+  }
+
   access.permit(tx, :announce_fix)
   glitch_id = seen.value.glitch_id
   _ = access.glitch(db, glitch_id)

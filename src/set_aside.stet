@@ -13,6 +13,11 @@ export mutation add(
   tester_id: Text,
   reason: Reason,
 ) {
+  claim if succeeds {
+    db.set_aside.differs_only_at(old db.set_aside, (glitch_id, tester_id))
+      and db.set_aside.row((glitch_id, tester_id))?.reason == reason
+  }
+
   access.permit(tx, :set_aside)
   if db.reports.count_under((glitch_id, tester_id)) == 0 {
     fail calls.not_found("That tester has no reports on this glitch.")
@@ -30,6 +35,11 @@ export mutation add(
 }
 
 export mutation undo(_user: User, edit db: State, edit tx: Tx, glitch_id: Text, tester_id: Text) {
+  claim if succeeds {
+    db.set_aside.differs_only_at(old db.set_aside, (glitch_id, tester_id))
+      and db.set_aside.row((glitch_id, tester_id)) is none
+  }
+
   access.permit(tx, :set_aside)
   db.set_aside.remove((glitch_id, tester_id))
 }
