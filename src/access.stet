@@ -62,10 +62,7 @@ pub fn may_see_tester(user: User, tester_id: Str) -> Bool {
 pub fn reports(db: State, user: User, glitch_id: Str) -> List<(ReportKey, Report)> {
   claim every row in result { may_see_tester(user, row.0.1) }
 
-  db.reports.all()
-    .under(glitch_id)
-    .to_list()
-    .filter((((_, tester_id, _), _)) => may_see_tester(user, tester_id))
+  db.reports_on(glitch_id).filter((((_, tester_id, _), _)) => may_see_tester(user, tester_id))
 }
 
 // The tallies in a survey that `user` may see, each with its tester's id.

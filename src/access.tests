@@ -1,12 +1,14 @@
 import calls { Edit }
 import server/access_test { Customer }
-import server/scenarios { TestClient, anonymous, move_clock }
+import server/scenarios { Reply, TestClient, anonymous, move_clock }
 import server/two_worlds
 import ./account { joined, signed_in }
 import ./glitches { no_wake }
 import ./main { play }
 import ./people { invited }
 import ./reports
+import ./set_aside
+import ./state { Reason }
 import ./team { Team, answer, new_team, team_with_fix }
 import ./asks
 import ./threshold
@@ -31,7 +33,7 @@ test "each route keeps users apart" with scenarios {
 }
 
 // The test above lets a `:shared` route send anything. This one plays a scene twice, changing only
-// a secret, and fails if any route then sends an outsider something different. So do the next two.
+// a secret, and fails if any route then sends an outsider something different. So do the others.
 test "only engineers can tell what a tester's email address is" with scenarios {
   set_time_limit(5m)
   two_worlds.run(play, worlds => {
@@ -78,10 +80,54 @@ test "a tester can't tell which of the others has replied" with scenarios {
   })
 }
 
+test "a tester can't tell which of the others has had the glitch" with scenarios {
+  set_time_limit(5m)
+  two_worlds.run(play, worlds => {
+    (team, (cy, cy_id)) = (new_team(), invited("cy"))
+    team.report(team.bo, 3, 300)
+    report = Server.reports.add(team.glitch, 0, answer(4, 200))
+    _ = worlds.secretly_either(
+      owner: team.eve,
+      outsiders: [copy team.bo, anonymous()],
+      () => team.ann.post_call(report),
+      () => cy.post_call(report),
+    )
+    try_staff_calls([copy team.bo, anonymous()], team.glitch, cy_id)
+  })
+}
+
+test "a tester can't tell which of the others was asked or set aside, or why" with scenarios {
+  set_time_limit(5m)
+  is_asking = each(true, false)
+  two_worlds.run(play, worlds => {
+    (team, cy) = (new_team(), joined("cy"))
+    for tester in [copy team.ann, copy team.bo, copy cy] { team.report(tester, 4, 200) }
+    team.announce("24.1")
+    (ann_id, cy_id) = (team.id_of(team.ann), team.id_of(cy))
+    _ = worlds.secretly_either(
+      owner: team.eve,
+      outsiders: [copy team.bo, anonymous()],
+      () => single_out(team, ann_id, is_asking, "A different laptop"),
+      () => single_out(team, cy_id, is_asking, "Made up"),
+    )
+    try_staff_calls([copy team.bo, anonymous()], team.glitch, ann_id)
+  })
+}
+
+fn single_out(team: Team, tester_id: Str, is_asking: Bool, reason: Reason) -> Reply {
+  if is_asking {
+    return team.eve.post_call(Server.asks.send(team.glitch, tester_id))
+  }
+
+  team.eve.post_call(Server.set_aside.add(team.glitch, tester_id, reason))
+}
+
 // two_worlds can't make up arguments for these, so the scene sends them.
 fn try_staff_calls(outsiders: [TestClient], glitch_id: Str, tester_id: Str) {
   for outsider in outsiders {
     expect outsider.send(Server.asks.send(glitch_id, tester_id)) fails _
+    expect outsider.send(Server.set_aside.add(glitch_id, tester_id, "A slip")) fails _
+    expect outsider.send(Server.set_aside.undo(glitch_id, tester_id)) fails _
     expect outsider.send(Server.threshold.change(Edit.of(3, 1))) fails _
   }
 }
@@ -93,6 +139,10 @@ const only_for_leads = """
   /_calls/people/set_disabled
   """
 
+const needs_an_account = """
+  /_calls/* except /_calls/account/join /_calls/account/sign_in /_calls/reset/* /_calls/sign_out
+  """
+
 // This is called for each of two users, on one server. If the test can't make an export work, it
 // prints a line to add here, and a release waits for that.
 fn set_up_users(name: Str) -> Customer {
@@ -100,6 +150,8 @@ fn set_up_users(name: Str) -> Customer {
   expect signed_out.post("/_calls/sign_out", "").status() == 204
   ((clerk, _), (leaver, leaver_id)) =
     (invited("clerk-{name}", :engineer), invited("left-{name}", :engineer))
+  (disabled, disabled_id) = invited("gone-{name}", :engineer)
+  admin.send(Server.people.set_disabled(disabled_id, true))
   glitch = leaver.send(Server.glitches.add(no_wake))
   user.send(Server.reports.add(glitch, 0, answer(4, 200)))
   first = copy user.send(Server.reports.list(glitch))[0].written
@@ -123,7 +175,11 @@ fn set_up_users(name: Str) -> Customer {
       "/_calls/glitches/delete", "/_calls/fixes/announce", "/_calls/asks/*", "/_calls/set_aside/*",
       "/_calls/threshold/change",
     ],
-    refused: [(signed_out, "/_calls/account/me"), (clerk, only_for_leads)],
+    refused: [
+      (signed_out, needs_an_account),
+      (disabled, needs_an_account),
+      (clerk, only_for_leads),
+    ],
     leavers: [(leaver, admin.new_call(Server.people.set_disabled(leaver_id, true)))],
   }
 }

@@ -3,6 +3,7 @@ import server/backend { Now, Request, User }
 import ../share/areas { Area }
 import ../share/verdict { Verdict }
 import ./access
+import ./roles { Role }
 import ./state { Glitch, State, database }
 import ./survey { Survey }
 import ./testers { Outlook, Standing }
@@ -45,6 +46,7 @@ fn listed(
   now: Moment,
 ) -> ListedGlitch {
   claim result.id == latest.glitch_id and result.verdict == latest.verdict
+  claim if user.role < Role.engineer.rank() { result.best_to_ask is none }
 
   best = standings.first_where(it => it.outlook?.place == 1)
   due = standings.first_where(it => it.id == user.id and is_due(it, now))

@@ -33,6 +33,13 @@ fn written(user: User, key: ReportKey, report: Report) -> WrittenReport {
 
 // Gives the reports that the user may see, newest first.
 export query list(user: User, db: State, glitch_id: Text) -> List<ShownReport> {
+  // A tester is sent only reports that are saved under their own id.
+  claim if succeeds and user.role < Role.engineer.rank() {
+    every shown in result {
+      db.reports.row((glitch_id, user.id, shown.written.id))?.usage == shown.written.answer.usage
+    }
+  }
+
   fix_count = db.fix_count(glitch_id)
   shown = access.reports(db, user, glitch_id).map(((key, report)) => {
     (_, tester_id, _) = key

@@ -7,6 +7,7 @@ import ./account
 import ./evidence
 import ./prospects { Candidate, Prospect }
 import ./results
+import ./roles { Role }
 import ./state { State, database }
 import ./survey { Survey }
 import ./tally { Tally, Total }
@@ -55,6 +56,12 @@ pub fn standings(
   survey: Survey,
   now: Moment,
 ) -> List<Standing> {
+  claim every standing in result {
+    (standing.id == user.id or user.role >= Role.engineer.rank())
+      and survey.tallies.get(standing.id) == standing.tally
+      and standing.set_aside_because == db.set_aside.row((survey.glitch_id, standing.id))?.reason
+  }
+
   ranked = prospects.rank(candidates(db, accounts, survey), now)
   access.tallies(user, survey).map(((id, tally)) => Standing {
     id,
