@@ -1,0 +1,268 @@
+// Plays long random histories on the server and on a plain model of NOTES.md, and compares them
+// after each step. The model calls none of the server's code, so that a slip can't change both.
+import calls { CallError, Edit, Seen }
+import random { Rng }
+import server/scenarios { TestClient, move_clock }
+import ../share/usage { Failures, Hours }
+import ../share/verdict { Expected, Status, Threshold, Verdict }
+import ./account { signed_in }
+import ./asks
+import ./glitches { no_wake }
+import ./main { play }
+import ./overview
+import ./people { invited }
+import ./reports { WrittenReport }
+import ./results { Baseline }
+import ./set_aside
+import ./team { Team, answer }
+import ./threshold
+import ./testers
+
+// ## The model
+// Testers are numbered from 0, and times are whole hours.
+
+const tester_count = 3
+
+data Row { tester: Int, fix: Int, failures: Failures, hours: Hours, since: Int?, at: Int }
+
+// One glitch. `rows` and `fix_times` have the oldest first.
+data Model {
+  rows: List<Row> = [],
+  fix_times: List<Int> = [],
+  set_aside: Set<Int> = Set(),
+  asked_at: Map<Int, Int> = Map(),
+}
+
+fn Model.earlier(self, tester: Int, fix: Int) -> List<Row> {
+  @rows.filter(it => it.tester == tester and it.fix < fix)
+}
+
+fn Model.has_rate(self, tester: Int, fix: Int) -> Bool {
+  not @set_aside.has(tester) and @earlier(tester, fix).any(it => it.failures > 0)
+}
+
+fn Model.replies(self, fix: Int) -> List<Row> {
+  @rows.filter(it => it.fix == fix and (it.failures > 0 or not @set_aside.has(it.tester)))
+}
+
+fn Model.expected(self, testers: [Int], fix: Int) -> Expected {
+  var top = 0, bottom = 1
+  for tester in testers.filter(it => @has_rate(it, fix)) {
+    earlier = @earlier(tester, fix)
+    hours = @rows.filter(it => it.tester == tester and it.fix == fix).sum(it => it.hours)
+    top = top * earlier.sum(it => it.hours) + bottom * hours * earlier.sum(it => it.failures)
+    bottom *= earlier.sum(it => it.hours)
+  }
+
+  Expected.units(100 * top / bottom)
+}
+
+fn Model.verdict(self, fix: Int, threshold: Threshold) -> Verdict {
+  replies = @replies(fix)
+  (expected, observed) = (@expected(everyone(), fix), replies.sum(it => it.failures))
+  var status = Status.watching
+  if expected >= threshold { status = :confirmed }
+  if observed > 0 { status = :reopened }
+  if @fix_times.is_empty() { status = :open }
+  Verdict { status, expected, threshold, hours: replies.sum(it => it.hours), observed }
+}
+
+fn Model.latest(self, threshold: Threshold) -> Verdict {
+  @verdict(max(@fix_times.size, 1), threshold)
+}
+
+fn Model.next_since(self, tester: Int) -> Int? {
+  (@rows.filter(it => it.tester == tester).map(it => it.at) + @fix_times).max()
+}
+
+fn everyone() -> List<Int> { List.filled_by(tester_count, tester => tester) }
+
+fn Row.fits(self) -> Bool {
+  since = @since else return true
+  @hours <= @at - since or (@failures > 0 and @hours == 1)
+}
+
+// ## Taking a step in both
+
+type Step =
+  | wait
+  | report
+  | correct
+  | withdraw
+  | announce
+  | toggle_set_aside
+  | ask
+  | change_threshold
+
+// Waiting and reporting come up most, or few fixes would gather any evidence.
+const likely_steps: List<Step> = Step.all + [:wait, :wait, :report, :report, :report, :report]
+
+// `teams` and `models` have an item for each glitch.
+data World {
+  lead: TestClient,
+  testers: List<(TestClient, Text)>,
+  teams: List<Team>,
+  models: List<Model> = [Model {}, Model {}],
+  threshold: Threshold = 3,
+  now: Int = 0,
+}
+
+// A refusal has to be in words, so a panic or a broken rule fails the test.
+fn is_accepted(call: fn() fails CallError) -> Bool {
+  call() catch e {
+    expect e.kind is :invalid | :not_found
+    return false
+  }
+
+  true
+}
+
+// Usually the hours are at the limit, or next to it.
+fn with_drawn_usage(row: Row, edit rng: Rng) -> Row {
+  limit = row.at - (row.since else row.at - 1 - rng.below(60))
+  hours = [1, limit / 2, limit - 1, limit, limit, limit + 1][rng.below(6)]
+  fails_now = rng.below(if row.fix == 0 { 3 } else { 12 }) < 2
+  Row { ..row, hours: max(hours, 1), failures: if fails_now { 1 + rng.below(4) } else { 0 } }
+}
+
+fn World.written(self, glitch: Int, row_index: Int) -> WrittenReport {
+  newest_first = @lead.send(Server.reports.list(@teams[glitch].glitch))
+  copy newest_first[newest_first.size - 1 - row_index].written
+}
+
+fn World.take_step(edit self, edit rng: Rng) {
+  (glitch, tester) = (rng.below(@teams.size), rng.below(tester_count))
+  (team, (client, tester_id)) = (copy @teams[glitch], copy @testers[tester])
+  var model = copy @models[glitch]
+  fix = model.fix_times.size
+  match likely_steps[rng.below(likely_steps.size)] {
+    :wait => {
+      hours = [1, 5, 23, 24][rng.below(4)]
+      move_clock(1h * hours)
+      @now += hours
+    }
+    :report => {
+      blank = Row { tester, fix, failures: 0, hours: 1, since: model.next_since(tester), at: @now }
+      row = with_drawn_usage(blank, edit rng)
+      is_valid = row.fits()
+        and (row.failures > 0 or model.rows.any(it => it.tester == tester and it.failures > 0))
+      expect is_accepted(() => team.report(client, row.failures, row.hours)) == is_valid
+      if is_valid { model.rows.push(row) }
+    }
+    :correct => {
+      index = recent_row(model, tester, edit rng) else return
+      (was, shown) = (copy model.rows[index], @written(glitch, index))
+      row = with_drawn_usage(was, edit rng)
+      needs_failure = was.since is none or (was.fix > 0 and was.failures > 0)
+      is_valid = was.fix == fix and row.fits() and (row.failures > 0 or not needs_failure)
+      change = Edit.of(shown.answer, answer(row.failures, row.hours))
+      expect is_accepted(() => {
+        _ = client.send(Server.reports.correct(team.glitch, shown.id, change))
+      }) == is_valid
+
+      if is_valid { model.rows[index] = row }
+    }
+    :withdraw => {
+      index = recent_row(model, tester, edit rng) else return
+      seen = Seen.of(@written(glitch, index))
+      is_valid = model.rows[index].fix == fix and (fix == 0 or model.rows[index].failures == 0)
+      expect is_accepted(() => client.send(Server.reports.withdraw(seen))) == is_valid
+      if is_valid { model.rows.remove(index) }
+    }
+    :announce => {
+      is_valid =
+        model.rows.any(it => it.failures > 0) and model.latest(@threshold).status is not :confirmed
+      expect is_accepted(() => team.announce("24.{fix}")) == is_valid
+      if is_valid { model.fix_times.push(@now) }
+    }
+    :toggle_set_aside => if model.set_aside.has(tester) {
+      team.eve.send(Server.set_aside.undo(team.glitch, tester_id))
+      _ = model.set_aside.swap_remove(tester)
+    } else {
+      is_valid = model.rows.any(it => it.tester == tester)
+      expect is_accepted(
+        () => team.eve.send(Server.set_aside.add(team.glitch, tester_id, "A slip"))
+      ) == is_valid
+      if is_valid { model.set_aside.add(tester) }
+    }
+    :ask => {
+      is_rested = model.asked_at.get(tester) is not some(last) or @now - last >= 24
+      is_valid =
+        model.latest(@threshold).status is :watching and model.has_rate(tester, fix) and is_rested
+      expect is_accepted(() => team.eve.send(Server.asks.send(team.glitch, tester_id))) == is_valid
+      if is_valid { model.asked_at[tester] = @now }
+    }
+    :change_threshold => {
+      typed: Threshold = Expected.units(100 + 50 * rng.below(8))
+      _ = @lead.send(Server.threshold.change(Edit.of(@threshold, typed)))
+      @threshold = typed
+    }
+  }
+
+  @models[glitch] = model
+}
+
+// The position of one of this tester's last two reports.
+fn recent_row(model: Model, tester: Int, edit rng: Rng) -> Int? {
+  own = List.filled_by(model.rows.size, i => i).filter(i => model.rows[i].tester == tester)
+  own.get(own.size - 1 - rng.below(2))
+}
+
+// ## Comparing them
+
+fn World.expect_agreement(self, viewer: Int) {
+  (client, viewer_id) = @testers[viewer]
+  listed = client.send(Server.overview.list())
+  for glitch, model in @models {
+    id = @teams[glitch].glitch
+    expect listed.first_where(it => it.id == id)?.verdict == model.latest(@threshold)
+    expect client.send(Server.reports.list(id)).map(it => it.written.answer).reversed()
+      == model.rows.filter(it => it.tester == viewer).map(it => answer(it.failures, it.hours))
+
+    for fix in 1..=model.fix_times.size {
+      summary = client.send(Server.results.summary(id, fix))
+      expect summary.verdict == model.verdict(fix, @threshold)
+
+      panel = everyone().filter(it => model.has_rate(it, fix))
+      earlier = panel.flat_map(it => model.earlier(it, fix))
+      expect summary.baseline == Baseline {
+        testers: panel.size,
+        failures: earlier.sum(it => it.failures),
+        hours: earlier.sum(it => it.hours),
+      }
+
+      expect summary.replied
+        == panel.count(tester => model.replies(fix).any(it => it.tester == tester))
+
+      steps = summary.timeline?.steps else []
+      expect steps.map(it => it.usage.hours).sorted()
+        == model.replies(fix).map(it => it.hours).sorted()
+      expect ((steps.last()?.expected else 0.0) - F64(summary.verdict.expected) - 0.005).abs()
+        < 0.0051
+
+      own = client.send(Server.testers.list(id, fix))
+      expect own.all(it => it.id == viewer_id and it.evidence == model.expected([viewer], fix))
+      expect own.is_empty() == not model.rows.any(it => it.tester == viewer and it.fix <= fix)
+    }
+  }
+}
+
+test "the server agrees with a plain model of the rules" (seed: u32) with scenarios {
+  set_time_limit(5m)
+  play(() => {
+    (eve, _) = invited("eve", :engineer)
+    testers = everyone().map(number => invited("t{number}"))
+    teams = [0, 1].map(_ => Team {
+      eve,
+      ann: testers[0].0,
+      bo: testers[1].0,
+      glitch: eve.send(Server.glitches.add(no_wake)),
+    })
+
+    var world = World { lead: signed_in("admin"), testers, teams }, rng = random.new(seed)
+    for step in 0..100 {
+      world.take_step(edit rng)
+      world.expect_agreement(step % tester_count)
+    }
+  })
+}
