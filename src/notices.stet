@@ -7,6 +7,7 @@ import server/backend { Tx }
 import server/jobs
 import server/mail
 import ../share/verdict { Status }
+import ./access
 import ./mail_settings { Mailer }
 import ./state { State, database }
 import ./survey { Survey }
@@ -53,6 +54,7 @@ pub fn send_all() {
 fn send(mailer: Mailer, site_url: Href, notice: Notice) {
   member = database.members().get(notice.user_id) else return
   if member.disabled { return }
+  if notice.kind is :announced | :asked and not access.can_reply(member) { return }
   (subject, text) = letter(database.state(), notice) else return
   address =
     smtp.Address.parse_international(member.name) else fail jobs.give_up(error.other("bad address"))

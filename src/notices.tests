@@ -1,6 +1,7 @@
 import server/scenarios {
   Checkpoint, checkpoint, kill, last_as_reply, move_clock, set_peer, start, wait,
 }
+import ./account { signed_in }
 import ./glitches { Description, no_wake }
 import ./main { play }
 import ./team { Team, new_team, team_with_fix }
@@ -75,6 +76,17 @@ test "a tester who has been disabled isn't mailed" with scenarios {
   play(() => {
     team = team_with_fix()
     team.eve.send(Server.people.set_disabled(team.id_of(team.ann), true))
+    wait(30s)
+    since = checkpoint()
+    team.announce("24.2")
+    expect subjects(since, "ann").is_empty() and subjects(since, "bo").size == 1
+  })
+}
+
+test "a tester who has become an engineer isn't asked to try a fix" with scenarios {
+  play(() => {
+    team = team_with_fix()
+    signed_in("admin").send(Server.people.set_role(team.id_of(team.ann), :engineer))
     wait(30s)
     since = checkpoint()
     team.announce("24.2")
