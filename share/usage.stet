@@ -26,3 +26,8 @@ test "quiet hours have to have passed, and a failure never has to wait" {
   expect not Usage { hours: 1, failures: 0 }.fits_between(start, start + each(59m, 0s, -5h))
   expect Usage { hours: 1, failures: 2 }.fits_between(start, start + each(0s, -5h))
 }
+
+test "a report has from 1 to 50,000 hours, and up to 1,000 failures" {
+  expect [0, 1, 50_000, 50_001].map(it => Hours.of(it) is not none) == [false, true, true, false]
+  expect [-1, 0, 1_000, 1_001].map(it => Failures.of(it) is not none) == [false, true, true, false]
+}

@@ -21,3 +21,8 @@ pub data Verdict {
   hours: Int,
   observed: Int,
 }
+
+test "a threshold is from 1 to 20" {
+  typed: List<Expected> = [0.99, 1, 20, 20.01]
+  expect typed.map(it => Threshold.of(it) is not none) == [false, true, true, false]
+}

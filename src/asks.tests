@@ -1,8 +1,11 @@
 import test_tabs { css }
 import server/scenarios { checkpoint, move_clock, wait }
+import ./account { signed_in }
 import ./main { play }
 import ./notices { subjects }
 import ./team { team_with_fix }
+import ./people
+import ./set_aside
 
 test "an engineer asks a tester, at most once a day, until they reply" with scenarios, test_tabs {
   play(() => {
@@ -36,5 +39,21 @@ test "nobody is asked by a tester, or when their reply couldn't help" with scena
       and e.message.contains("can't add")
     team.report(team.ann, each(0, 1), 150)
     expect team.eve.send(asking) fails e and e.message == "This glitch isn't waiting for replies."
+  })
+}
+
+test "a tester who is disabled, promoted or set aside can't be asked" with scenarios {
+  play(() => {
+    (team, lead) = (team_with_fix(), signed_in("admin"))
+    id = team.id_of(team.bo)
+    lead.send(
+      each(
+        Server.people.set_disabled(id, true),
+        Server.people.set_role(id, :engineer),
+        Server.set_aside.add(team.glitch, id, "A slip"),
+      )
+    )
+    expect team.eve.send(Server.asks.send(team.glitch, id)) fails e
+      and e.message.contains("can't add")
   })
 }

@@ -4,8 +4,10 @@ import server/scenarios {
 import ./account { signed_in }
 import ./glitches { Description, no_wake }
 import ./main { play }
-import ./team { Team, new_team, team_with_fix }
+import ./team { Team, answer, new_team, team_with_fix }
 import ./people
+import ./reports { correct_to, newest_report }
+import ./set_aside
 
 // Waits for the mail to go out, and gives the subjects of what this person was sent.
 pub fn subjects(since: Checkpoint, name: Str) -> List<Text> {
@@ -91,5 +93,41 @@ test "a tester who has become an engineer isn't asked to try a fix" with scenari
     since = checkpoint()
     team.announce("24.2")
     expect subjects(since, "ann").is_empty() and subjects(since, "bo").size == 1
+  })
+}
+
+test "a tester who is set aside isn't asked to try a fix" with scenarios {
+  play(() => {
+    team = team_with_fix()
+    team.eve.send(Server.set_aside.add(team.glitch, team.id_of(team.ann), "A different laptop"))
+    wait(30s)
+    since = checkpoint()
+    team.announce("24.2")
+    expect subjects(since, "ann").is_empty() and subjects(since, "bo").size == 1
+  })
+}
+
+test "the engineer hears of a correction that reopens their fix" with scenarios {
+  play(() => {
+    team = team_with_fix()
+    team.report(team.ann, 0, 10)
+    since = checkpoint()
+    correct_to(team.ann, newest_report(team, team.ann), answer(1, 10))
+    expect subjects(since, "eve") == ["It has happened again: No wake"]
+  })
+}
+
+test "a confirmation isn't mailed once the fix has been reopened" with scenarios {
+  play(() => {
+    team = team_with_fix()
+    wait(30s)
+    set_peer("smtp", :down)
+    team.report(team.ann, 0, 150)
+    team.report(team.bo, 1, 1)
+    wait(1m)
+    since = checkpoint()
+    set_peer("smtp", :ok)
+    wait(20m)
+    expect subjects(since, "eve") == ["It has happened again: No wake"]
   })
 }

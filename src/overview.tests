@@ -57,3 +57,15 @@ test "a tester is shown the replies that they owe, most valuable first" with sce
     expect team.bo.open_tab("/").texts(css(".due h3")) == ["No wake"]
   })
 }
+
+test "a tester is left in peace for a day after a reply, and an engineer owes none" with scenarios {
+  play(() => {
+    team = team_with_fix()
+    team.report(team.ann, 0, 20)
+    move_clock(23h + 59m)
+    expect team.ann.send(Server.overview.list())[0].my_outlook is none
+    move_clock(1m)
+    expect team.ann.send(Server.overview.list())[0].my_outlook is not none
+    expect team.eve.send(Server.overview.list())[0].my_outlook is none
+  })
+}

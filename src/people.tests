@@ -58,3 +58,12 @@ test "a lead can disable another, even the first, but not themselves" with scena
     expect ann.send(Server.people.set_disabled(ann_id, true)) fails e and e.kind is :forbidden
   })
 }
+
+test "only a lead gives out roles" with scenarios {
+  play(() => {
+    ((eve, _), (_, ann_id)) = (invited("eve", :engineer), invited("ann"))
+    giving = Server.people.set_role(ann_id, each(Role.tester, Role.engineer, Role.lead))
+    expect eve.send(giving) fails e and e.kind is :forbidden
+    signed_in("admin").send(giving)
+  })
+}

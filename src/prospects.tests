@@ -34,4 +34,17 @@ test "one busy afternoon isn't taken for a tester's pace" {
   expect rank([replied("ann", 10, 4, day(0) + 4h)], day(2) + 4h)[0].likely_hours == 12
 }
 
+test "a tester's own pace is used once their reports span a day" {
+  expect rank([replied("ann", 10, 23, day(0) + 23h)], day(1) + 23h)[0].likely_hours == 6
+  expect rank([replied("ann", 10, 24, day(1))], day(2))[0].likely_hours == 24
+}
+
+test "nobody is thought to have used more hours than have passed" {
+  // Each failure was reported as an hour, though none had passed.
+  busy = replied("ann", 10, 24, day(1))
+  failure = Entry { ..busy.entries[0], usage: Usage { hours: 1, failures: 1 }, since: day(1) }
+  expect rank([Candidate { ..busy, entries: busy.entries + [failure] }], day(2))[0].likely_hours
+    == 24
+}
+
 expect rank([], day(1)).is_empty()

@@ -149,11 +149,11 @@ test "what was typed before a fix is cleared when it's announced" with scenarios
 
 // ## Mistakes
 
-fn newest_report(team: Team, tester: TestClient) -> WrittenReport {
+pub fn newest_report(team: Team, tester: TestClient) -> WrittenReport {
   copy tester.send(Server.reports.list(team.glitch))[0].written
 }
 
-fn correct_to(tester: TestClient, report: WrittenReport, corrected: Answer) {
+pub fn correct_to(tester: TestClient, report: WrittenReport, corrected: Answer) {
   _ = tester.send(
     Server.reports.correct(report.glitch_id, report.id, Edit.of(report.answer, corrected))
   )
@@ -199,6 +199,15 @@ test "a correction has to fit the report's own period, however long ago that was
 
     // The hours since that reply are still hers to report.
     team.report(team.ann, 0, 100)
+  })
+}
+
+test "a tester can take back what their note said" with scenarios {
+  play(() => {
+    team = new_team()
+    team.ann.send(Server.reports.add(team.glitch, 0, answer(4, 200, "In hospital")))
+    correct_to(team.ann, newest_report(team, team.ann), answer(4, 200))
+    expect newest_report(team, team.eve).answer == answer(4, 200)
   })
 }
 

@@ -1,6 +1,8 @@
+import calls { Seen }
 import test_tabs { css }
 import server/scenarios { move_clock }
 import ../share/verdict { Verdict }
+import ./glitches { no_wake }
 import ./main { play }
 import ./results { headline }
 import ./team { another_glitch, team_with_fix }
@@ -57,6 +59,17 @@ test "a tester who is set aside on one glitch still counts on another" with scen
     team.eve.send(Server.set_aside.add(hiss.glitch, ann, "A different laptop"))
     team.eve.send(Server.set_aside.undo(team.glitch, ann))
     expect team.verdict().expected == 3 and hiss.verdict().expected == 0
+  })
+}
+
+test "deleting a glitch doesn't put back the hours that are set aside on another" with scenarios {
+  play(() => {
+    team = team_with_fix()
+    team.report(team.ann, 0, 150)
+    team.eve.send(Server.set_aside.add(team.glitch, team.id_of(team.ann), "A different laptop"))
+    unused = team.eve.send(Server.glitches.add(no_wake))
+    team.eve.send(Server.glitches.delete(Seen.of(team.eve.send(Server.glitches.one(unused)))))
+    expect team.verdict().expected == 0
   })
 }
 

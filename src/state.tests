@@ -49,7 +49,7 @@ fn is_allowed(user_id: Str, role: Role, make_edit: fn(edit State)) -> Bool {
   })
 
   before.threshold_changes.insert("1", threshold_set_by("lee", at: 0))
-  before.asks.insert(("wifi", "ann"), Ask { engineer_id: "eve", at: hour(77) })
+  before.asks.insert(("wifi", "ann"), Ask { engineer_id: "eve", at: hour(76) + 1ms })
   var after = copy before, tx = saved_state.fake_tx(user_id, hour(100), role.rank())
   make_edit(edit after)
   saved_state.run_rules(before, after, edit tx)
@@ -169,6 +169,17 @@ test "hours from before a fix never count toward it" {
   // A newcomer has no earlier report, so only the fix bounds their period.
   first = report(1, each(some(19), none), 100, fix_number: 1, by: "di")
   expect not is_allowed("di", :tester, db => db.reports.put(("wifi", "di", "1"), first))
+}
+
+test "a report can't count toward a fix that isn't saved" {
+  // The second fix stands alone, so counting gives 1 for the latest.
+  var before = State {}
+  before.glitches.insert("wake", no_wake)
+  before.fixes.insert(("wake", 2), fix("eve", 20))
+  var after = copy before, tx = saved_state.fake_tx("ann", hour(100), Role.tester.rank())
+  after.reports.insert(anns_key, report(1, none, 100, fix_number: 1))
+  saved_state.run_rules(before, after, edit tx)
+  expect tx.broken_rule?.text() == "hours from before a fix never count toward it"
 }
 
 test "a recurrence is never taken back" {

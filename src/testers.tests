@@ -46,6 +46,20 @@ test "a tester sees their own place, and nobody else's" with scenarios, test_tab
   })
 }
 
+test "the hours that a tester is told would confirm a fix do, and one fewer doesn't"
+    with scenarios {
+  play(() => {
+    team = new_team()
+    team.report(team.ann, 7, 100)
+    team.announce("24.1")
+    move_clock(100h)
+    expect team.ann.send(Server.testers.list(team.glitch, none))[0].outlook?.hours_to_confirm == 43
+    hours = each(42, 43)
+    team.report(team.ann, 0, hours)
+    expect (team.verdict().status is :confirmed) == (hours == 43)
+  })
+}
+
 test "a tester who has left or become an engineer isn't waited for, but their hours stay"
     with scenarios {
   play(() => {
