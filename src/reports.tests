@@ -135,6 +135,18 @@ test "a failure is never sent as quiet hours, whatever the form has been through
   })
 }
 
+test "a failure with no count isn't sent as quiet hours" with scenarios, test_tabs {
+  play(() => {
+    team = team_with_fix()
+    tab = team.open(team.ann)
+    tab.click("Yes, it has")
+    tab.type("Times it happened", each("", " ", "0"))
+    tab.type("Hours of use", "180")
+    tab.click("Send report")
+    expect team.verdict().hours == 0 and tab.value("Hours of use") == "180"
+  })
+}
+
 test "what was typed before a fix is cleared when it's announced" with scenarios, test_tabs {
   play(() => {
     team = team_with_fix()

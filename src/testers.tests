@@ -115,6 +115,20 @@ test "a fix that was replaced waits for nobody, and shows only what came before"
   })
 }
 
+test "an engineer who looks back at a fix sees each tester's hours on that fix"
+    with scenarios, test_tabs {
+  play(() => {
+    team = team_with_fix()
+    team.report(team.ann, 0, 35)
+    team.report(team.bo, 0, 120)
+    team.announce("24.2")
+    tab = team.open(team.eve)
+    expect tab.texts(css(".testers td:nth-child(3)")) == ["0", "0"]
+    tab.click("Fix 1")
+    expect tab.texts(css(".testers td:nth-child(3)")) == ["120", "35"]
+  })
+}
+
 test "long lists of testers and reports can be opened in full" with scenarios, test_tabs {
   play(() => {
     team = new_team()

@@ -34,6 +34,17 @@ test "a lead sees what a new threshold would do, and then it does" with scenario
   })
 }
 
+test "the preview leaves out a fix that would stay confirmed, or stay reopened"
+    with scenarios, test_tabs {
+  play(() => {
+    team = team_with_fix()
+    team.report(team.ann, each(0, 1), 175)  // This is worth 3.5.
+    tab = signed_in("admin").open_tab("/threshold")
+    tab.type("New threshold", "3.5")
+    expect tab.texts(css(".preview p")) == ["A useless fix's chance of passing would be 3%."]
+  })
+}
+
 test "only a lead can change the threshold, and not from a stale screen" with scenarios, test_tabs {
   play(() => {
     (team, lead) = (team_with_fix(), signed_in("admin"))
