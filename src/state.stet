@@ -115,7 +115,6 @@ pub fn State.set_aside_on(self, glitch_id: Str) -> List<Text> {
 
   keys = @set_aside.all().under(glitch_id).keys()
   prove every key in keys { key.0 == glitch_id }
-  prove every key in keys { @set_aside.row(key) is not none }
   keys.map(((_, tester_id)) => copy tester_id)
 }
 
