@@ -4,10 +4,10 @@
 The brief leaves these open. Each says what the app does today.
 
 1. **Is one earlier failure enough for a rate?** Yes: a rate is taken as it's reported, so once in 2 hours counts as much as 50 times in 100. The page warns when most of the evidence comes from one tester or from such rates, and an engineer can set a tester's hours aside.
-2. **Does a new threshold apply to fixes that were already confirmed?** Yes, so that "confirmed" always means the same thing. The lead is shown which fixes it would change before saving it.
+2. **Does a new threshold apply to fixes that were already confirmed or replaced?** Yes, so that "confirmed" always means the same thing. The lead is shown which glitches' latest fixes it would change before saving it.
 3. **Can a recurrence be taken back?** No, since a wrong confirmation costs more than a wrong reopening. After a false alarm, an engineer announces the fix again and the count starts over.
 4. **What about a tester who first reports after the fix?** They can report a recurrence. They can't give an earlier rate any more, so their quiet hours add nothing, and are refused until they've had the glitch.
-5. **Can an engineer also be a tester?** Not with the same account, so that nobody vouches for their own fix.
+5. **Can an engineer also be a tester?** Not with the same account at the same time, so that nobody vouches for their own fix. But a tester who is promoted, announces a fix and is then demoted can reply to it, and those hours count unless an engineer sets them aside.
 6. **Can a fix be backdated?** No. Hours count from the announcement, so announce a fix as soon as testers can install it.
 7. **May anyone join as a tester?** Yes, as in a public beta, so anyone with an email address can reopen a fix. share/joining.stet makes it invitation only.
 
@@ -38,10 +38,10 @@ The evidence:
 - A tester can correct or withdraw a report until the next fix is announced.
 - A report is refused if a fix was announced while it was being written.
 - A fix can't be announced before anyone has reported the glitch, or while the last fix stands confirmed.
-- A tester who is set aside sees why. Their quiet hours stop counting for that glitch, but their recurrences still count.
+- A tester who is set aside sees why. Their quiet hours stop counting for all of that glitch's fixes, but their recurrences still count.
 - Whose reply would add the most is an estimate: their rate times the hours that they've probably not reported, at the pace of their earlier reports, or 6 hours a day until those span a day.
 - A tester who is disabled or promoted isn't asked any more, and the hours that they reported still count.
-- Affected testers are mailed when a fix is announced, and its engineer when a report confirms or reopens it.
+- Affected testers who aren't set aside are mailed when a fix is announced, and its engineer when a report confirms or reopens it.
 - A tester can be asked about a glitch once a day. Otherwise their first screen asks for a reply until they've made one, and again a day after each.
 - A fix that's still being watched can be replaced by a new one, which starts from zero.
 - Only a glitch with no reports and no fixes can be deleted.

@@ -15,27 +15,43 @@ Open http://127.0.0.1:8081 and sign in. That account is a lead, who can add a gl
 Quiet hours are only accepted once they've passed. So to see a fix confirmed soon, report 3 failures in 1 hour, announce a fix, and reply an hour later.
 
 ## What's proved
-`stet prove` shows these for every input. They trust Stet's store to work as it says.
+`stet prove` shows these for every input, of calls that don't panic. They trust Stet's store to work as it says, and its sign-in to say who is calling and in which role.
 
-Given a glitch's reports (src/evidence.stet and src/tally.stet):
-- A fix is confirmed exactly when the expected failures reach the threshold and none was reported on it. It's reopened exactly when one was.
+For every fix of every glitch, even one that has been replaced (src/survey.stet, src/evidence.stet and src/tally.stet):
+- Its verdict is worked out from that glitch's saved reports, each taken once, and the team's threshold. The summary on a glitch's screen is sent that verdict. That the threshold is the last one saved is only tested.
+- It's confirmed exactly when the expected failures reach the threshold and none was reported on it. It's reopened exactly when one was, even by a tester who is set aside.
 - The expected failures are each tester's hours on that fix times their earlier rate, summed exactly and then rounded down. Earlier reports only go into the rate.
-- No fix is confirmed unless someone had the glitch before it, and someone has replied since.
-- Setting a tester aside never hides a recurrence.
+- A tester who is set aside on that glitch has no rate, and only their recurrences count. Nobody else's figures change, and nor do theirs on another glitch.
+- It isn't confirmed unless someone who had the glitch before it, and isn't set aside, has replied since.
 
 Whichever mutation is called (src/rules.stet):
-- Only a tester can add, change or withdraw a report, and only their own.
-- A report's period begins no earlier than its fix or that tester's last report, and its quiet hours fit in that period.
+- Only a tester can add, change or withdraw a report, and only their own. Its note belongs to them too.
+- A report's period begins no earlier than its fix, and a correction can't move it. No two of a tester's periods on a glitch overlap.
 - Reports from before the latest fix can't be added, changed or withdrawn, and a recurrence can't be taken back.
-- Only engineers and leads manage glitches, announce fixes, set hours aside and ask for replies. Nobody is asked about a glitch twice in 24 hours.
+- Only engineers and leads manage glitches, announce fixes, set hours aside, ask for replies and set someone else's name. Nobody is asked about a glitch twice in 24 hours, and a glitch that has reports or fixes isn't deleted.
 - Only a lead changes the threshold. Neither that record nor an announced fix is ever edited or removed.
 
-A saved note can only be opened for its owner, an engineer or a lead (src/access.stet).
+Those are about the changes that this build makes. They say nothing of rows that another release saved.
+
+Of today's mutations (src/reports.stet, src/fixes.stet and src/set_aside.stet):
+- A new report is accepted exactly when it's from a tester who has had the glitch or is reporting it, is about the latest fix, and has hours that fit its period. Its hours and failures are saved as they were sent.
+- Adding or correcting a report refuses hours that don't fit in words, and never by the panic below.
+- No fix is announced before someone has had the glitch, or while the last one stands confirmed.
+- Correcting or withdrawing a report changes no other report. Setting a tester aside, or putting them back, does so for no other tester or glitch.
+
+Of what a tester is sent (src/access.stet, src/reports.stet and src/testers.stet):
+- A saved note can only be opened for its owner, an engineer or a lead.
+- Their list of reports has only their own, and the function that lists each tester's figures gives them only theirs. That the queries pass it the real caller is only tested.
+
+## What's checked as it runs
+That a saved report's hours fit in its period, or are a failure's one hour, rests on a `where` on `Report`. It's checked whenever a report is made or read from the disk. So a new mutation that forgot to test it would panic and save nothing, and `stet prove` wouldn't object. The limits on hours, failures, the threshold and texts are checked in the same way, as a request is read.
 
 ## What's only tested
-`stet test` runs the real page against the real server, for several people at once.
-- Fetching the right reports and threshold for a verdict, leaving out the hours that are set aside, and that a valid report is accepted.
-- That a tester can't learn who else has reported, or read their notes. In a very small group, the totals and the chart may let them guess who.
+`stet test` runs the real page against the real server, for several people at once. src/model.tests also compares the server with a plain model of the rules, over long random histories.
+- That a valid correction, withdrawal, announcement, ask, set-aside or new threshold is accepted, and that each rule in src/rules.stet refuses a change that breaks it.
+- That the first screen and the mail use the latest fix's verdict, and the baseline and the chart that go with a verdict.
+- That a tester can't learn from any route who else has reported, been asked or been set aside, or what their notes say. In a very small group, the totals and the chart may let them guess who.
+- That someone who is signed out or disabled is refused, and that only a lead gives out roles.
 - The estimate of whose reply would add the most, the warnings about thin evidence, and the mail.
 - Everything on the page, along with stale screens, races, lost replies and restarts.
 
