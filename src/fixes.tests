@@ -2,6 +2,7 @@ import test_tabs { css }
 import server/scenarios { move_clock }
 import ./main { play }
 import ./reports
+import ./set_aside
 import ./team { answer, new_team, team_with_fix }
 
 const patch = Announcement { build: "24.2", summary: "" }
@@ -18,6 +19,22 @@ test "an engineer announces a fix, once someone has reported the glitch" with sc
     tab.type("Build", "24.1")
     tab.click("Announce")
     expect tab.texts(css(".fix-build")) == ["24.1"]
+  })
+}
+
+test "a fix isn't announced while everyone who had the glitch is set aside"
+    with scenarios, test_tabs {
+  play(() => {
+    team = new_team()
+    team.report(team.ann, 200, 4)
+    if each(false, true) { team.announce("24.0") }
+    team.eve.send(Server.set_aside.add(team.glitch, team.id_of(team.ann), "Swapped numbers"))
+    expect team.announce("24.1") fails e and e.message.contains("set aside")
+    expect not team.open(team.eve).has_text(css(".glitch-header"), "Announce")
+
+    team.report(team.bo, 1, 1)
+    expect team.open(team.eve).has_text(css(".glitch-header"), "Announce")
+    team.announce("24.1")
   })
 }
 
