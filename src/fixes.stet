@@ -50,7 +50,9 @@ export mutation announce(
   // The harm would be a fix with no rate to compare it with, which could never be confirmed.
   claim if succeeds {
     any key: ReportKey {
-      key.0 == glitch and (db.reports.row(key)?.usage.failures else 0) > 0
+      key.0 == glitch
+        and (db.reports.row(key)?.usage.failures else 0) > 0
+        and db.set_aside.row((glitch, key.1)) is none
     }
   }
 

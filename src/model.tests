@@ -170,8 +170,8 @@ fn World.take_step(edit self, edit rng: Rng) {
       if is_valid { model.rows.remove(index) }
     }
     :announce => {
-      is_valid =
-        model.rows.any(it => it.failures > 0) and model.latest(@threshold).status is not :confirmed
+      is_valid = everyone().any(it => model.has_rate(it, fix + 1))
+        and model.latest(@threshold).status is not :confirmed
       expect is_accepted(() => team.announce("24.{fix}")) == is_valid
       if is_valid { model.fix_times.push(@now) }
     }
