@@ -37,7 +37,7 @@ The evidence:
 - A tester's first report on a glitch needs at least one failure. Each later one covers just the time since their last.
 - A tester can correct or withdraw a report until the next fix is announced.
 - A report is refused if a fix was announced while it was being written.
-- A fix can't be announced before anyone has reported the glitch, or while the last fix stands confirmed.
+- A fix can't be announced until a tester who isn't set aside has reported the glitch, or while the last fix stands confirmed.
 - A tester who is set aside sees why. Their quiet hours stop counting for all of that glitch's fixes, but their recurrences still count.
 - Whose reply would add the most is an estimate: their rate times the hours that they've probably not reported, at the pace of their earlier reports, or 6 hours a day until those span a day.
 - A tester who is disabled or promoted isn't asked any more, and the hours that they reported still count.

@@ -36,7 +36,7 @@ Those are about the changes that this build makes. They say nothing of rows that
 Of today's mutations (src/reports.stet, src/fixes.stet and src/set_aside.stet):
 - A new report is accepted exactly when it's from a tester who has had the glitch or is reporting it, is about the latest fix, and has hours that fit its period. Its hours and failures are saved as they were sent.
 - Adding or correcting a report refuses hours that don't fit in words, and never by the panic below.
-- No fix is announced before someone has had the glitch, or while the last one stands confirmed.
+- No fix is announced before someone who isn't set aside has had the glitch, or while the last one stands confirmed.
 - Correcting or withdrawing a report changes no other report. Setting a tester aside, or putting them back, does so for no other tester or glitch.
 
 Of what a tester is sent (src/access.stet, src/reports.stet and src/testers.stet):

@@ -65,9 +65,11 @@ export mutation announce(
     message: "Someone else has just announced a fix for this.",
   )
   latest = survey.latest(db, glitch_id)
-  if not latest.tallies.any((_, it) => it.earlier.failures > 0) {
+  if not latest.entries.any(
+    it => it.usage.failures > 0 and not latest.set_aside.has(it.tester_id)
+  ) {
     fail calls.invalid(
-      "Nobody has reported this glitch yet, so there'd be no rate to compare a fix with."
+      "Nobody has reported this glitch yet, or they're all set aside, so there'd be no rate to compare a fix with."
     )
   }
 

@@ -28,8 +28,11 @@ view GlitchScreen(id: Text, edit fix: Int? = none) at "/glitches/{id}" in Shell 
   live status = @summary.verdict.status
   live is_tester = @me.may.has(:enter_hours)
   live is_latest = @summary.fix_number >= @announced.size
-  live needs_fix =
-    @is_latest and @status is not :confirmed and @standings.any(it => it.tally.earlier.failures > 0)
+  live has_rate = @standings.any(it => {
+    it.set_aside_because is none and it.tally.earlier.failures + it.tally.since_fix.failures > 0
+  })
+
+  live needs_fix = @is_latest and @status is not :confirmed and @has_rate
 
   <title>{@glitch.description.title}</title>
   <GlitchHeader
