@@ -1,9 +1,14 @@
 import test_tabs { css }
-import server/scenarios { move_clock }
+import server/scenarios { checkpoint, move_clock }
+import ./account { signed_in }
+import ./asks
 import ./main { play }
+import ./notices { subjects }
+import ./people
 import ./reports
 import ./set_aside
 import ./team { answer, new_team, team_with_fix }
+import ./testers
 
 const patch = Announcement { build: "24.2", summary: "" }
 
@@ -74,5 +79,32 @@ test "the hours between a tester's report and the fix can't be claimed for it" w
     move_clock(10h)
     expect team.report(team.ann, 0, 11) fails e and e.message.contains("at most 10 hours")
     team.report(team.ann, 0, 10)
+  })
+}
+
+test "whoever announced a fix can reopen it as a tester, but can't help to confirm it"
+    with scenarios {
+  play(() => {
+    (team, lead) = (new_team(), signed_in("admin"))
+    team.report(team.ann, 4, 200)
+    (ann, since) = (team.id_of(team.ann), checkpoint())
+    lead.send(Server.people.set_role(ann, :engineer))
+    team.ann.send(Server.fixes.announce(team.stage(), patch))
+    lead.send(Server.people.set_role(ann, :tester))
+    move_clock(200h)
+    expect team.report(team.ann, 0, 150) fails e and e.message.contains("You announced this fix")
+
+    // So she isn't asked for those hours either.
+    expect team.ann.send(Server.testers.list(team.glitch, none))[0].outlook is none
+    expect team.eve.send(Server.asks.send(team.glitch, ann)) fails e
+      and e.message.contains("can't add")
+    expect subjects(since, "ann").is_empty()
+
+    team.report(team.ann, 1, 50)
+    expect team.verdict().status is :reopened
+    team.announce("24.3")
+    move_clock(200h)
+    team.report(team.ann, 0, 150)
+    expect team.verdict().status is :confirmed
   })
 }
