@@ -32,6 +32,10 @@ pub State is saved_state.Stored {
     kept_after_fix = tx.keeps_rule("hours from before a fix never count toward it", is_after_fix)
     proved require kept_after_fix
 
+    is_impartial = leaves_own_fix_to_others(before, after)
+    kept_impartial = tx.keeps_rule("nobody vouches for their own fix", is_impartial)
+    proved require kept_impartial
+
     stays_reopened = keeps_recurrences(before, after)
     kept_reopened = tx.keeps_rule("a recurrence is never taken back", stays_reopened)
     proved require kept_reopened
@@ -128,6 +132,15 @@ fn begins_after_its_fix(before: State, after: State) -> Bool {
     (none, some(report)) = (old_report, new_report) else return true
     fix = after.fixes.get((glitch_id, report.fix_number)) else return report.fix_number == 0
     report.since is some(start) and fix.announced_at <= start
+  })
+}
+
+// Roles can change, so being a tester now doesn't show that someone else announced the fix.
+fn leaves_own_fix_to_others(before: State, after: State) -> Bool {
+  after.reports.all_changes(before.reports, ((glitch_id, tester_id, _), old_report, new_report) => {
+    (none, some(report)) = (old_report, new_report) else return true
+    fix = after.fixes.get((glitch_id, report.fix_number))
+    report.usage.failures > 0 or fix?.engineer_id != tester_id
   })
 }
 

@@ -182,6 +182,13 @@ test "a report can't count toward a fix that isn't saved" {
   expect tx.broken_rule?.text() == "hours from before a fix never count toward it"
 }
 
+test "nobody vouches for their own fix" {
+  (id, failures) = (each("eve", "di"), each(0, 1))
+  reply = report(failures, 20, 100, fix_number: 1, by: id)
+  expect is_allowed(id, :tester, db => db.reports.put(("wifi", id, "1"), reply))
+    == (id == "di" or failures == 1)
+}
+
 test "a recurrence is never taken back" {
   key: ReportKey = ("wifi", "cy", "1")
   expect is_allowed(
