@@ -7,7 +7,7 @@ The brief leaves these open. Each says what the app does today.
 2. **Does a new threshold apply to fixes that were already confirmed or replaced?** Yes, so that "confirmed" always means the same thing. The lead is shown which glitches' latest fixes it would change before saving it.
 3. **Can a recurrence be taken back?** No, since a wrong confirmation costs more than a wrong reopening. After a false alarm, an engineer announces the fix again and the count starts over.
 4. **What about a tester who first reports after the fix?** They can report a recurrence. They can't give an earlier rate any more, so their quiet hours add nothing, and are refused until they've had the glitch.
-5. **Can an engineer also be a tester?** Not with the same account at the same time, so that nobody vouches for their own fix. But a tester who is promoted, announces a fix and is then demoted can reply to it, and those hours count unless an engineer sets them aside.
+5. **Can an engineer also be a tester?** Not with the same account at the same time, so an engineer who sees the glitch can't reopen a fix. Nothing stops them from joining as a tester with a second address, and confirming their own fix with that.
 6. **Can a fix be backdated?** No. Hours count from the announcement, so announce a fix as soon as testers can install it.
 7. **May anyone join as a tester?** Yes, as in a public beta, so anyone with an email address can reopen a fix. share/joining.stet makes it invitation only.
 
@@ -23,6 +23,7 @@ Who sees what:
 
 The evidence:
 - A fix is confirmed only when the failures that would have been expected reach the team's threshold, and none has been observed.
+- Whoever announced a fix can't report quiet hours on it, even after becoming a tester. They can report a recurrence.
 - A single recurrence reopens a fix, even a confirmed one, and that fix stays reopened.
 - Reports from before a fix never count toward it. They only give each tester's earlier rate.
 - Once a fix is announced, nobody can add to, change or withdraw the reports from before it.

@@ -27,6 +27,7 @@ For every fix of every glitch, even one that has been replaced (src/survey.stet,
 Whichever mutation is called (src/rules.stet):
 - Only a tester can add, change or withdraw a report, and only their own. Its note belongs to them too.
 - A report's period begins no earlier than its fix, and a correction can't move it. No two of a tester's periods on a glitch overlap.
+- No account can add quiet hours to a fix that it announced, whatever its role has become.
 - Reports from before the latest fix can't be added, changed or withdrawn, and a recurrence can't be taken back.
 - Only engineers and leads manage glitches, announce fixes, set hours aside, ask for replies and set someone else's name. Nobody is asked about a glitch twice in 24 hours, and a glitch that has reports or fixes isn't deleted.
 - Only a lead changes the threshold. Neither that record nor an announced fix is ever edited or removed.
@@ -34,7 +35,7 @@ Whichever mutation is called (src/rules.stet):
 Those are about the changes that this build makes. They say nothing of rows that another release saved.
 
 Of today's mutations (src/reports.stet, src/fixes.stet and src/set_aside.stet):
-- A new report is accepted exactly when it's from a tester who has had the glitch or is reporting it, is about the latest fix, and has hours that fit its period. Its hours and failures are saved as they were sent.
+- A new report is accepted exactly when it's from a tester who has had the glitch or is reporting it, is about the latest fix, isn't quiet hours on their own fix, and has hours that fit its period. Its hours and failures are saved as they were sent.
 - Adding or correcting a report refuses hours that don't fit in words, and never by the panic below.
 - No fix is announced before someone who isn't set aside has had the glitch, or while the last one stands confirmed.
 - Correcting or withdrawing a report changes no other report. Setting a tester aside, or putting them back, does so for no other tester or glitch.

@@ -11,7 +11,7 @@ export mutation send(_user: User, edit db: State, edit tx: Tx, glitch_id: Text, 
   access.permit(tx, :ask_testers)
   latest = survey.latest(db, glitch_id)
   if not latest.is_waiting(db) { fail calls.invalid("This glitch isn't waiting for replies.") }
-  if not latest.panel().has(tester_id) or not access.can_reply(tx.members.get(tester_id)) {
+  if not latest.testers_to_ask().has(tester_id) or not access.can_reply(tx.members.get(tester_id)) {
     fail calls.invalid("That tester can't add to the evidence.")
   }
 

@@ -81,5 +81,7 @@ export mutation announce(
   fix = Fix { build, summary, engineer_id: tx.user_id, announced_at: tx.now }
   db.fixes.insert((glitch_id, fix_count + 1), fix)
   started = survey.latest(db, glitch_id)
-  for tester_id, _ in started.panel() { notices.add(edit tx, :announced, tester_id, started) }
+  for tester_id, _ in started.testers_to_ask() {
+    notices.add(edit tx, :announced, tester_id, started)
+  }
 }

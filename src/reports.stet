@@ -87,6 +87,8 @@ export mutation add(
       and (old db).glitches.has(glitch_id)
       and fix_number == (old db).fix_count(glitch_id)
       and (answer.usage.failures > 0 or (old db).is_affected(glitch_id, old tx.user_id))
+      and (answer.usage.failures > 0
+        or (old db).fixes.row((glitch_id, fix_number))?.engineer_id != old tx.user_id)
       and fits(answer.usage, (old db).unreported_since(glitch_id, old tx.user_id), old tx.now))
 
   claim if succeeds {
@@ -109,6 +111,12 @@ export mutation add(
   if answer.usage.failures == 0 and not db.is_affected(glitch_id, tx.user_id) {
     fail calls.invalid(
       "Your quiet hours can't tell us anything, since this glitch hasn't affected you. Report it if it does."
+    )
+  }
+
+  if answer.usage.failures == 0 and db.latest_fix(glitch_id)?.engineer_id == tx.user_id {
+    fail calls.invalid(
+      "You announced this fix, so your quiet hours can't count toward it. Report it if it happens again."
     )
   }
 

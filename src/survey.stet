@@ -84,6 +84,13 @@ pub fn Survey.panel(self) -> Map<Text, Tally> {
   panel
 }
 
+// The panel, less the fix's own engineer, who may have been a tester before or since.
+pub fn Survey.testers_to_ask(self) -> Map<Text, Tally> {
+  var others = @panel()
+  others.retain((id, _) => @fix?.engineer_id != id)
+  others
+}
+
 pub fn Survey.entries_by(self, tester_id: Str) -> List<Entry> {
   @entries.filter(it => it.tester_id == tester_id and it.fix_number <= @fix_number)
 }

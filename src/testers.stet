@@ -77,7 +77,7 @@ pub fn standings(
 fn candidates(db: State, accounts: Members, survey: Survey) -> List<Candidate> {
   var found = List<Candidate>()
   if not survey.is_waiting(db) { return found }
-  for tester_id, Tally { earlier, .. } in survey.panel() {
+  for tester_id, Tally { earlier, .. } in survey.testers_to_ask() {
     if not access.can_reply(accounts.get(tester_id)) { continue }
     unreported_since = db.unreported_since(survey.glitch_id, tester_id) else continue
     found.push(Candidate {
