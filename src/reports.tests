@@ -43,6 +43,31 @@ test "a first report needs a failure, and later ones need time to have passed" w
   })
 }
 
+test "one tester can't bury a glitch in reports, and can still reopen its next fix" with scenarios {
+  play(() => {
+    team = if each(false, true) { team_with_fix() } else { new_team() }
+    for _ in 0..24 { team.report(team.ann, 1, 1) }
+    expect team.report(team.ann, 1, 1) fails e and e.message.contains("correct your last report")
+    correct_to(team.ann, newest_report(team, team.ann), answer(2, 1))
+    team.report(team.bo, 1, 1)
+    team.announce("24.2")
+    team.report(team.ann, 1, 1)
+    expect team.verdict().status is :reopened
+  })
+}
+
+test "a tester can report a failure every hour for days" with scenarios {
+  play(() => {
+    team = team_with_fix()
+    for _ in 0..60 {
+      team.report(team.ann, 1, 1)
+      move_clock(1h)
+    }
+
+    expect team.verdict().observed == 60
+  })
+}
+
 // ## Through the page
 
 fn send_quiet_hours(tab: BrowserTab, hours: Int) {
