@@ -24,6 +24,10 @@ pub State is saved_state.Stored {
     kept_new_time = tx.keeps_rule("no hour is reported twice", is_new_time)
     proved require kept_new_time
 
+    is_paced = keeps_pace_with_time(before, after)
+    kept_pace = tx.keeps_rule("a tester's reports don't pile up", is_paced)
+    proved require kept_pace
+
     is_current = touches_only_latest_fix(before, after)
     kept_current = tx.keeps_rule("the reports from before a fix are closed", is_current)
     proved require kept_current
@@ -115,6 +119,15 @@ fn covers_only_new_time(before: State, after: State, now: Moment) -> Bool {
 
     earlier = before.reports_by(glitch_id, tester_id)
     report.at == now and earlier.all(other => report.since is some(start) and other.at <= start)
+  })
+}
+
+// Periods don't overlap, so only those of under an hour need a limit.
+fn keeps_pace_with_time(before: State, after: State) -> Bool {
+  after.reports.all_changes(before.reports, ((glitch_id, tester_id, _), old_report, new_report) => {
+    (none, some(report)) = (old_report, new_report) else return true
+    start = report.since else return true
+    report.at - start >= 1h or not before.is_at_daily_limit(glitch_id, tester_id, report.at)
   })
 }
 

@@ -136,6 +136,28 @@ pub fn State.is_affected(self, glitch_id: Str, tester_id: Str) -> Bool {
   @reports_by(glitch_id, tester_id).any(report => report.usage.failures > 0)
 }
 
+// A failure doesn't have to wait for an hour to pass, so without a limit one tester could save
+// reports without end. This one allows a report every hour.
+const max_daily_failure_reports = 24
+
+pub fn State.is_at_daily_limit(self, glitch_id: Str, tester_id: Str, now: Moment) -> Bool {
+  // The harm would be for the limit to keep out the recurrence that reopens a fix.
+  claim if result {
+    any key: ReportKey {
+      key.0 == glitch_id
+        and key.1 == tester_id
+        and @reports.row(key) is some(report)
+        and report.fix_number == @fix_count(glitch_id)
+        and report.usage.failures > 0
+    }
+  }
+
+  latest = @fix_count(glitch_id)
+  recent = @reports_by(glitch_id, tester_id)
+    .count(it => it.fix_number == latest and it.usage.failures > 0 and now - it.at < 24h)
+  recent >= max_daily_failure_reports
+}
+
 // A glitch's fixes are numbered from 1, so this is also the latest one's number.
 pub fn State.fix_count(self, glitch_id: Str) -> Int { @fixes.count_under(glitch_id) }
 

@@ -110,6 +110,25 @@ test "one change can't add two reports on the same hours" {
   })
 }
 
+test "a tester's reports don't pile up" {
+  (saved, at) = each((23, 99), (24, 99), (24, 77), (24, 76))
+  sudden = Report { ..report(1, none, 100), usage: Usage { hours: 1, failures: 1 } }
+  var before = State {}
+  before.glitches.insert("wake", no_wake)
+  for id in 0..saved {
+    before.reports.insert(("wake", "ann", "{id}"), Report {
+      ..sudden,
+      since: hour(at),
+      at: hour(at),
+    })
+  }
+
+  var after = copy before, tx = saved_state.fake_tx("ann", hour(100), Role.tester.rank())
+  after.reports.insert(("wake", "ann", "new"), Report { ..sudden, since: hour(100) - 59m })
+  saved_state.run_rules(before, after, edit tx)
+  expect (tx.broken_rule is none) == (saved == 23 or at == 76)
+}
+
 test "a glitch that has reports or fixes isn't deleted" {
   expect not is_allowed("eve", :engineer, db => db.glitches.remove(each("wake", "fan")))
 }
