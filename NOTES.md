@@ -27,7 +27,7 @@ The evidence:
 - A single recurrence reopens a fix, even a confirmed one, and that fix stays reopened.
 - Reports from before a fix never count toward it. They only give each tester's earlier rate.
 - Once a fix is announced, nobody can add to, change or withdraw the reports from before it.
-- Nobody reports more hours than have passed since the fix was announced, or since their own last report. The one exception is that a failure can always be reported as 1 hour, however soon it comes.
+- Nobody reports more hours than have passed since the fix was announced, or since their own last report. The one exception is that a failure can be reported as 1 hour, however soon it comes.
 - An announced fix is never changed or removed, and nor is the record of who changed the threshold.
 
 ## Other rules that a user would notice
@@ -35,6 +35,7 @@ The evidence:
 - The expected failures are each tester's hours since the fix times their own rate, added up exactly, and shown rounded down to two decimals.
 - The threshold starts at 3, and can be from 1 to 20.
 - Hours are whole, from 1 to 50,000 in a report, with up to 1,000 failures.
+- A tester can send 24 reports with failures on a glitch in any 24 hours, and each fix starts that count afresh. After that, they add failures by correcting a report.
 - A tester's first report on a glitch needs at least one failure. Each later one covers just the time since their last.
 - A tester can correct or withdraw a report until the next fix is announced.
 - A report is refused if a fix was announced while it was being written.

@@ -35,7 +35,8 @@ Whichever mutation is called (src/rules.stet):
 Those are about the changes that this build makes. They say nothing of rows that another release saved.
 
 Of today's mutations (src/reports.stet, src/fixes.stet and src/set_aside.stet):
-- A new report is accepted exactly when it's from a tester who has had the glitch or is reporting it, is about the latest fix, isn't quiet hours on their own fix, and has hours that fit its period. Its hours and failures are saved as they were sent.
+- A new report is accepted exactly when it's from a tester who has had the glitch or is reporting it, is about the latest fix, isn't quiet hours on their own fix, isn't a failure past the daily limit, and has hours that fit its period. Its hours and failures are saved as they were sent.
+- The daily limit only stops a tester who has already reported a failure on that fix, so it never keeps one from being reopened. That the limit is 24 is only tested.
 - Adding or correcting a report refuses hours that don't fit in words, and never by the panic below.
 - No fix is announced before someone who isn't set aside has had the glitch, or while the last one stands confirmed.
 - Correcting or withdrawing a report changes no other report. Setting a tester aside, or putting them back, does so for no other tester or glitch.

@@ -8,8 +8,8 @@ pub data Usage { hours: Hours, failures: Failures }
 
 pub fn whole_hours_between(since: Moment, until: Moment) -> Int { max(0, (until - since) / 1h) }
 
-// Whether there was time for this much use. A failure can always be reported as one hour, so that
-// nobody has to sit on bad news.
+// Whether there was time for this much use. A failure's one hour always fits, so that nobody has to
+// sit on bad news.
 pub fn Usage.fits_between(self, since: Moment, until: Moment) -> Bool {
   claim if result and @failures == 0 { @hours * 3_600_000_000 <= until.micros() - since.micros() }
   claim if result and @hours > 1 { @hours * 3_600_000_000 <= until.micros() - since.micros() }

@@ -144,7 +144,11 @@ fn World.take_step(edit self, edit rng: Rng) {
     :report => {
       blank = Row { tester, fix, failures: 0, hours: 1, since: model.next_since(tester), at: @now }
       row = with_drawn_usage(blank, edit rng)
+      failed_today = model.rows.count(
+        it => it.tester == tester and it.fix == fix and it.failures > 0 and @now - it.at < 24
+      )
       is_valid = row.fits()
+        and (row.failures == 0 or failed_today < 24)
         and (row.failures > 0 or model.rows.any(it => it.tester == tester and it.failures > 0))
       expect is_accepted(() => team.report(client, row.failures, row.hours)) == is_valid
       if is_valid { model.rows.push(row) }

@@ -89,6 +89,8 @@ export mutation add(
       and (answer.usage.failures > 0 or (old db).is_affected(glitch_id, old tx.user_id))
       and (answer.usage.failures > 0
         or (old db).fixes.row((glitch_id, fix_number))?.engineer_id != old tx.user_id)
+      and (answer.usage.failures == 0
+        or not (old db).is_at_daily_limit(glitch_id, old tx.user_id, old tx.now))
       and fits(answer.usage, (old db).unreported_since(glitch_id, old tx.user_id), old tx.now))
 
   claim if succeeds {
@@ -117,6 +119,12 @@ export mutation add(
   if answer.usage.failures == 0 and db.latest_fix(glitch_id)?.engineer_id == tx.user_id {
     fail calls.invalid(
       "You announced this fix, so your quiet hours can't count toward it. Report it if it happens again."
+    )
+  }
+
+  if answer.usage.failures > 0 and db.is_at_daily_limit(glitch_id, tx.user_id, tx.now) {
+    fail calls.invalid(
+      "You've reported this many times in the last day. To add more failures, correct your last report."
     )
   }
 
