@@ -1,10 +1,14 @@
 import test_tabs { css }
 import time
+import server/private_rows { Private }
+import server/saved_state
 import server/scenarios { move_clock }
+import ../share/usage { Usage }
 import ./account { joined, signed_in }
 import ./main { play }
 import ./people
 import ./results { headline }
+import ./state { Fix, Report }
 import ./team { new_team, team_with_fix }
 
 test "an engineer sees whose reply would add the most, as replies come in"
@@ -142,4 +146,33 @@ test "long lists of testers and reports can be opened in full" with scenarios, t
     tab.click("Show all 9")
     expect tab.count(css(".prospect")) == 9 and tab.count(css(".report-usage")) == 9
   })
+}
+
+// At this size, code that goes through every report once for each tester runs out of time.
+test "a public beta's testers are ranked without comparing each with all the rest" {
+  (count, start) = (40_000, Moment.epoch())
+  var db = State {}, tx = saved_state.fake_tx("eve", start)
+  db.fixes.insert(("wake", 1), Fix {
+    build: "24.1",
+    summary: "",
+    engineer_id: "eve",
+    announced_at: start,
+  })
+
+  for number in 1..=count {
+    id = copy members.add_account(edit tx, "t{number}", members.no_password(), database).id
+    usage = Usage { hours: number.ceil_div(2), failures: 1_000 }
+    db.reports.insert(("wake", id, "1"), Report {
+      fix_number: 0,
+      usage,
+      since: none,
+      at: start,
+      note: Private(id, ""),
+    })
+  }
+
+  // Each pair has the same rate, so the last two share a place.
+  last = backend.fake_user(tx.members.by_name("t{count}")?.id else panic("they were added"))
+  shown = standings(db, tx.members, last, survey.latest(db, "wake"), start + 24h)
+  expect shown.map(it => it.outlook?.place) == [count - 1]
 }
