@@ -91,8 +91,8 @@ pub fn Survey.testers_to_ask(self) -> Map<Text, Tally> {
   others
 }
 
-pub fn Survey.entries_by(self, tester_id: Str) -> List<Entry> {
-  @entries.filter(it => it.tester_id == tester_id and it.fix_number <= @fix_number)
+pub fn Survey.entries_by_tester(self) -> Map<Text, List<Entry>> {
+  @entries.filter(it => it.fix_number <= @fix_number).group_by(it => copy it.tester_id)
 }
 
 // Whether more replies are wanted. A fix that has been replaced can't get any.

@@ -10,7 +10,7 @@ import ./results
 import ./roles { Role }
 import ./state { State, database }
 import ./survey { Survey }
-import ./tally { Tally, Total }
+import ./tally { Entry, Tally, Total }
 
 // `place` is 1 for the reply that would add the most. `hours_to_confirm` is the quiet use with
 // which this tester alone would take the fix to the threshold. `asked_by` is an engineer who is
@@ -62,28 +62,36 @@ pub fn standings(
       and standing.set_aside_because == db.set_aside.row((survey.glitch_id, standing.id))?.reason
   }
 
-  ranked = prospects.rank(candidates(db, accounts, survey), now)
+  entries = survey.entries_by_tester()
+  ranked = prospects.rank(candidates(db, accounts, survey, entries), now)
+  wanted = outlooks(db, survey, ranked, now)
   access.tallies(user, survey).map(((id, tally)) => Standing {
     id,
     name: account.name_of(db, id),
     tally,
     evidence: if survey.set_aside.has(id) { 0 } else { evidence.expected_failures([tally]) },
     set_aside_because: db.set_aside.get((survey.glitch_id, id))?.reason,
-    last_report: survey.entries_by(id).map(it => it.at).max() else panic("a tally has a report"),
-    outlook: outlook(db, survey, ranked, id, now),
+    last_report: entries.get(id)?.max_by(it => it.at)?.at else panic("a tally has a report"),
+    outlook: wanted.get(id),
   })
 }
 
-fn candidates(db: State, accounts: Members, survey: Survey) -> List<Candidate> {
+fn candidates(
+  db: State,
+  accounts: Members,
+  survey: Survey,
+  entries: Map<Text, List<Entry>>,
+) -> List<Candidate> {
   var found = List<Candidate>()
   if not survey.is_waiting(db) { return found }
   for tester_id, Tally { earlier, .. } in survey.testers_to_ask() {
     if not access.can_reply(accounts.get(tester_id)) { continue }
-    unreported_since = db.unreported_since(survey.glitch_id, tester_id) else continue
+    unreported_since = db.unreported_since(survey.glitch_id, tester_id)
+      else panic("a survey that is waiting has a fix")
     found.push(Candidate {
       tester_id,
       earlier,
-      entries: survey.entries_by(tester_id),
+      entries: entries.get(tester_id) else panic("a tally has a report"),
       unreported_since,
     })
   }
@@ -91,12 +99,24 @@ fn candidates(db: State, accounts: Members, survey: Survey) -> List<Candidate> {
   found
 }
 
-fn outlook(db: State, survey: Survey, ranked: [Prospect], tester_id: Str, now: Moment) -> Outlook? {
-  own = try ranked.first_where(it => it.tester_id == tester_id)
-  Total { hours, failures } = try survey.tallies.get(tester_id)?.earlier
+// Gives each ranked tester's outlook, by id.
+fn outlooks(db: State, survey: Survey, ranked: [Prospect], now: Moment) -> Map<Text, Outlook> {
+  var found = Map<Text, Outlook>(), place = 1
+  for ahead, prospect in ranked {
+    if ahead > 0 and ranked[ahead - 1].order() != prospect.order() { place = ahead + 1 }
+    found[prospect.tester_id] = outlook(db, survey, prospect, place, now)
+  }
+
+  found
+}
+
+fn outlook(db: State, survey: Survey, own: Prospect, place: Int, now: Moment) -> Outlook {
+  tester_id = own.tester_id
+  Total { hours, failures } =
+    survey.tallies.get(tester_id)?.earlier else panic("a prospect has a tally")
   missing = survey.verdict.threshold - survey.verdict.expected
   Outlook {
-    place: 1 + ranked.count(other => other.order() < own.order()),
+    place,
     likely_hours: own.likely_hours,
     would_add: own.would_add,
     hours_to_confirm: (missing.units * hours).ceil_div(100 * failures),
