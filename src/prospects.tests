@@ -25,6 +25,11 @@ test "a long silence can be worth more than a high rate" {
     == ["bo 60 1.50", "ann 10 1.00", "cy 60 0.60"]
 }
 
+test "for a very rare glitch, some hours to report still beat none" {
+  ranked = rank([replied("ann", 1_000, 18, day(3)), silent("bo", 2_000)], day(3))
+  expect ranked.map(it => "{it.tester_id} {it.likely_hours}") == ["bo 18", "ann 0"]
+}
+
 test "just after a fix, or if the clock is set back, the highest rate comes first" {
   ranked = rank([silent("ann", 100), silent("bo", 40)], day(each(0, -3)))
   expect ranked.map(it => "{it.tester_id} {it.would_add}") == ["bo 0.00", "ann 0.00"]
