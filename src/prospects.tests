@@ -30,6 +30,17 @@ test "for a very rare glitch, some hours to report still beat none" {
   expect ranked.map(it => "{it.tester_id} {it.likely_hours}") == ["bo 18", "ann 0"]
 }
 
+test "nobody ranks above a tester whose reply would add more" (drawn: List<(Hours, u8)>) {
+  candidates = drawn.map(((gap, days)) => Candidate {
+    ..silent("{gap}", gap),
+    unreported_since: day(-Int(days)),
+  })
+
+  worth = rank(candidates, day(0))
+    .map(it => F64(it.likely_hours) / (it.tester_id.to_float() else panic("their id is their gap")))
+  for i in 1..worth.size { expect worth[i] < worth[i - 1] + 1e-6 }
+}
+
 test "just after a fix, or if the clock is set back, the highest rate comes first" {
   ranked = rank([silent("ann", 100), silent("bo", 40)], day(each(0, -3)))
   expect ranked.map(it => "{it.tester_id} {it.would_add}") == ["bo 0.00", "ann 0.00"]
