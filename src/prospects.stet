@@ -15,8 +15,15 @@ pub data Candidate {
 } where earlier.hours > 0 and earlier.failures > 0
 
 // `likely_hours` is the use that they've probably had and not reported, and `would_add` is what
-// that would be worth if it was all quiet.
-pub data Prospect { tester_id: Text, likely_hours: Int, would_add: Expected, rate_per_million: Int }
+// that would be worth if it was all quiet. For a rare glitch that often rounds to 0.00, so they're
+// ranked by the same figure in `millionths`.
+pub data Prospect {
+  tester_id: Text,
+  likely_hours: Int,
+  would_add: Expected,
+  millionths: Int,
+  rate_per_million: Int,
+}
 
 // Gives the most promising first. Just after a fix nobody has any hours, so rates break a tie.
 pub fn rank(candidates: [Candidate], now: Moment) -> List<Prospect> {
@@ -27,15 +34,17 @@ pub fn rank(candidates: [Candidate], now: Moment) -> List<Prospect> {
 }
 
 // Prospects with the same order share a place.
-pub fn Prospect.order(self) -> (Int, Int) { (-@would_add.units, -@rate_per_million) }
+pub fn Prospect.order(self) -> (Int, Int) { (-@millionths, -@rate_per_million) }
 
 fn prospect(candidate: Candidate, now: Moment) -> Prospect {
   Candidate { tester_id, earlier, entries, unreported_since } = candidate
   likely_hours = at_their_pace(entries, whole_hours_between(unreported_since, now))
+  millionths = 1_000_000 * likely_hours * earlier.failures / earlier.hours
   Prospect {
     tester_id,
     likely_hours,
-    would_add: Expected.units(100 * likely_hours * earlier.failures / earlier.hours),
+    would_add: Expected.units(millionths / 10_000),
+    millionths,
     rate_per_million: 1_000_000 * earlier.failures / earlier.hours,
   }
 }
