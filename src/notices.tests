@@ -131,3 +131,20 @@ test "a confirmation isn't mailed once the fix has been reopened" with scenarios
     expect subjects(since, "eve") == ["It has happened again: No wake"]
   })
 }
+
+test "a tester who keeps correcting a report can't fill the engineer's inbox" with scenarios {
+  play(() => {
+    team = team_with_fix()
+    since = checkpoint()
+    team.report(team.ann, 0, 150)
+    for _ in 0..5 {
+      for hours in [1, 150] {
+        correct_to(team.ann, newest_report(team, team.ann), answer(0, hours))
+      }
+
+      wait(1m)
+    }
+
+    expect subjects(since, "eve") == ["Your fix is confirmed: No wake"]
+  })
+}
