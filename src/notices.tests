@@ -1,10 +1,12 @@
+import calls { Seen }
+import random
 import server/scenarios {
   Checkpoint, checkpoint, kill, last_as_reply, move_clock, set_peer, start, wait,
 }
 import ./account { signed_in }
 import ./glitches { Description, no_wake }
 import ./main { play }
-import ./team { Team, answer, new_team, team_with_fix }
+import ./team { Team, another_glitch, answer, new_team, team_with_fix }
 import ./people
 import ./reports { correct_to, newest_report }
 import ./set_aside
@@ -146,5 +148,57 @@ test "a tester who keeps correcting a report can't fill the engineer's inbox" wi
     }
 
     expect subjects(since, "eve") == ["Your fix is confirmed: No wake"]
+  })
+}
+
+test "however a reply comes and goes, the engineer hears of each verdict once that day" (seed: u32)
+    with scenarios {
+  play(() => {
+    team = team_with_fix()
+    since = checkpoint()
+    var rng = random.new(seed)
+    team.report(team.ann, 0, 150)
+    for _ in 0..10 {
+      (reply, hours) = (newest_report(team, team.ann), 148 + rng.below(4))
+      if rng.below(2) == 0 {
+        correct_to(team.ann, reply, answer(0, hours))
+      } else {
+        team.ann.send(Server.reports.withdraw(Seen.of(reply)))
+        team.report(team.ann, 0, hours)
+      }
+
+      wait(1s * rng.below(3))
+    }
+
+    correct_to(team.ann, newest_report(team, team.ann), answer(0, 150))
+    wait(30s)
+    team.report(team.bo, 1, 1)
+    expect subjects(since, "eve")
+      == ["Your fix is confirmed: No wake", "It has happened again: No wake"]
+  })
+}
+
+test "each fix's confirmation is mailed, even after an outage" with scenarios {
+  play(() => {
+    team = team_with_fix()
+    hiss = another_glitch(team, "Hiss")
+    hiss.announce("24.2")
+    move_clock(30h)
+    wait(30s)
+    set_peer("smtp", :down)
+    team.report(team.ann, 0, 150)
+    hiss.report(team.ann, 0, 30)
+    wait(1m)
+    since = checkpoint()
+    set_peer("smtp", :ok)
+    wait(20m)
+    expect subjects(since, "eve").sorted()
+      == ["Your fix is confirmed: Hiss", "Your fix is confirmed: No wake"]
+
+    team.report(team.ann, 1_000, 1)
+    team.announce("24.3")
+    move_clock(2h)
+    team.report(team.ann, 0, 2)
+    expect subjects(since, "eve").count(it => it == "Your fix is confirmed: No wake") == 2
   })
 }
