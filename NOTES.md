@@ -43,7 +43,7 @@ The evidence:
 - A tester who is set aside sees why. Their quiet hours stop counting for all of that glitch's fixes, but their recurrences still count.
 - Whose reply would add the most is an estimate: their rate times the hours that they've probably not reported, at the pace of their earlier reports, or 6 hours a day until those span a day.
 - A tester who is disabled or promoted isn't asked any more, and the hours that they reported still count.
-- Affected testers who aren't set aside are mailed when a fix is announced, and its engineer when a report confirms or reopens it.
+- Affected testers who aren't set aside are mailed when a fix is announced, and its engineer when a report confirms or reopens it. The same confirmation is mailed at most once a day, unless the server restarts.
 - A tester can be asked about a glitch once a day. Otherwise their first screen asks for a reply until they've made one, and again a day after each.
 - A fix that's still being watched can be replaced by a new one, which starts from zero.
 - Only a glitch with no reports and no fixes can be deleted.

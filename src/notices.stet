@@ -6,6 +6,7 @@ import smtp
 import server/backend { Tx }
 import server/jobs
 import server/mail
+import server/rate
 import ../share/verdict { Status }
 import ./access
 import ./mail_settings { Mailer }
@@ -66,7 +67,21 @@ fn send(mailer: Mailer, site_url: Href, notice: Notice) {
     text: "{text}\n\n{link}\n",
   }
 
+  if notice.kind is :confirmed { return send_confirmation(mailer, notice, message) }
   jobs.require_sent(mail.try_send_smtp(mailer.relay, "", message))
+}
+
+// By correcting a report, a tester can confirm a fix again as often as they like.
+const confirmations = rate.Rate { name: "confirmations", n: 1, per: 24h, burst: 1 }
+
+fn send_confirmation(mailer: Mailer, notice: Notice, take message: smtp.Mail) {
+  turn = rate.try_charge(confirmations, "{notice.glitch_id}/{notice.fix_number}", 1) else return
+  jobs.require_sent(mail.try_send_smtp(mailer.relay, "", message)) catch e {
+    rate.refund(confirmations, take turn)
+    fail e
+  }
+
+  rate.commit(take turn)
 }
 
 // Gives the subject and the text, or none if the notice is out of date.
