@@ -4,6 +4,7 @@ import server/scenarios {
   Checkpoint, checkpoint, kill, last_as_reply, move_clock, set_peer, start, wait,
 }
 import ./account { signed_in }
+import ./asks
 import ./glitches { Description, no_wake }
 import ./main { play }
 import ./team { Team, another_glitch, answer, new_team, team_with_fix }
@@ -200,5 +201,23 @@ test "each fix's confirmation is mailed, even after an outage" with scenarios {
     move_clock(2h)
     team.report(team.ann, 0, 2)
     expect subjects(since, "eve").count(it => it == "Your fix is confirmed: No wake") == 2
+  })
+}
+
+test "a request that was held up isn't mailed to a tester who has since replied or been set aside"
+    with scenarios {
+  play(() => {
+    team = team_with_fix()
+    wait(30s)
+    set_peer("smtp", :down)
+    team.eve.send(Server.asks.send(team.glitch, team.id_of(team.ann)))
+    team.eve.send(Server.asks.send(team.glitch, team.id_of(team.bo)))
+    team.report(team.ann, 0, 10)
+    team.eve.send(Server.set_aside.add(team.glitch, team.id_of(team.bo), "A different laptop"))
+    wait(1m)
+    since = checkpoint()
+    set_peer("smtp", :ok)
+    wait(20m)
+    expect subjects(since, "ann") + subjects(since, "bo") == []
   })
 }
