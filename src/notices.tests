@@ -8,6 +8,7 @@ import ./asks
 import ./glitches { Description, no_wake }
 import ./main { play }
 import ./team { Team, another_glitch, answer, new_team, team_with_fix }
+import ./overview
 import ./people
 import ./reports { correct_to, newest_report }
 import ./set_aside
@@ -219,5 +220,34 @@ test "a request that was held up isn't mailed to a tester who has since replied 
     set_peer("smtp", :ok)
     wait(20m)
     expect subjects(since, "ann") + subjects(since, "bo") == []
+  })
+}
+
+test "a request that was held up is mailed only if the tester's first screen still makes it"
+    with scenarios {
+  play(() => {
+    (team, lead) = (team_with_fix(), signed_in("admin"))
+    wait(30s)
+    set_peer("smtp", :down)
+    if each(true, false) {
+      team.announce("24.2")
+    } else {
+      team.eve.send(Server.asks.send(team.glitch, team.id_of(team.ann)))
+    }
+
+    move_clock(2h)
+    tester = each(copy team.ann, copy team.bo)
+    match each(0..4) {
+      0 => team.report(tester, 0, 1)
+      1 => team.report(tester, 1, 1)
+      2 => lead.send(Server.set_aside.add(team.glitch, team.id_of(tester), "A slip"))
+      else => lead.send(Server.people.set_role(team.id_of(tester), :engineer))
+    }
+
+    since = checkpoint()
+    set_peer("smtp", :ok)
+    wait(20m)
+    is_wanted = team.ann.send(Server.overview.list())[0].my_outlook is not none
+    expect subjects(since, "ann").size == if is_wanted { 1 } else { 0 }
   })
 }
