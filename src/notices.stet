@@ -87,8 +87,10 @@ fn send_confirmation(mailer: Mailer, notice: Notice, take message: smtp.Mail) {
 // Gives the subject and the text, or none if the notice is out of date.
 fn letter(db: State, notice: Notice) -> (Text, Text)? {
   glitch = try db.glitches.get(notice.glitch_id)
-  Survey { fix_number, fix, verdict, .. } = survey.latest(db, notice.glitch_id)
+  latest = survey.latest(db, notice.glitch_id)
+  Survey { fix_number, fix, verdict, .. } = latest
   if fix_number != notice.fix_number or verdict.status != notice.kind.is_news_while { return none }
+  if notice.kind is :announced | :asked and not is_reply_wanted(db, latest, notice) { return none }
   build = try fix?.build
   text: Text = match notice.kind {
     :announced => "There's a fix in {build}. Please install it, use your laptop as usual, and tell us whether it happens again."
@@ -98,4 +100,9 @@ fn letter(db: State, notice: Notice) -> (Text, Text)? {
   }
 
   ("{notice.kind.subject} {glitch.title}", text)
+}
+
+fn is_reply_wanted(db: State, latest: Survey, notice: Notice) -> Bool {
+  tally = latest.testers_to_ask().get(notice.user_id) else return false
+  tally.since_fix.hours == 0 or db.unanswered_ask(notice.glitch_id, notice.user_id) is not none
 }

@@ -188,3 +188,9 @@ pub fn State.unreported_since(self, glitch_id: Str, tester_id: Str) -> Moment? {
   fix = @latest_fix(glitch_id) else return last_report
   max(fix.announced_at, last_report else fix.announced_at)
 }
+
+pub fn State.unanswered_ask(self, glitch_id: Str, tester_id: Str) -> Ask? {
+  ask = try @asks.get((glitch_id, tester_id))
+  since = try @unreported_since(glitch_id, tester_id)
+  if ask.at > since { ask } else { none }
+}

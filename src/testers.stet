@@ -120,13 +120,7 @@ fn outlook(db: State, survey: Survey, own: Prospect, place: Int, now: Moment) ->
     likely_hours: own.likely_hours,
     would_add: own.would_add,
     hours_to_confirm: (missing.units * hours).ceil_div(100 * failures),
-    asked_by: unanswered_asker(db, survey.glitch_id, tester_id),
+    asked_by: db.unanswered_ask(survey.glitch_id, tester_id).map(ask => account.name_of(db, ask.engineer_id)),
     may_be_asked: db.asks.get((survey.glitch_id, tester_id))?.is_recent(now) != true,
   }
-}
-
-fn unanswered_asker(db: State, glitch_id: Str, tester_id: Str) -> Text? {
-  ask = try db.asks.get((glitch_id, tester_id))
-  since = try db.unreported_since(glitch_id, tester_id)
-  if ask.at > since { account.name_of(db, ask.engineer_id) } else { none }
 }
