@@ -2,6 +2,7 @@ import calls { Seen }
 import test_tabs { css }
 import server/scenarios { move_clock }
 import ../share/verdict { Verdict }
+import ./account { joined }
 import ./glitches { no_wake }
 import ./main { play }
 import ./results { headline }
@@ -82,5 +83,14 @@ test "hours that are set aside stop counting for a fix that was replaced" with s
     team.eve.send(Server.set_aside.add(team.glitch, team.id_of(team.ann), "A different laptop"))
     expect team.verdict(fix_number: 1)
       == Verdict { status: :watching, expected: 0.30, threshold: 3, hours: 30, observed: 0 }
+  })
+}
+
+test "a newcomer who is set aside after a recurrence sees why" with scenarios, test_tabs {
+  play(() => {
+    (team, cy) = (team_with_fix(), joined("cy"))
+    team.report(cy, 1, 4)
+    team.eve.send(Server.set_aside.add(team.glitch, team.id_of(cy), "That was a flat battery"))
+    expect team.open(cy).has_text(css("main"), "That was a flat battery")
   })
 }
