@@ -1,12 +1,13 @@
 import calls { Seen }
 import test_tabs { css }
 import server/scenarios { move_clock }
-import ../share/verdict { Verdict }
+import ../share/verdict { Status, Verdict }
 import ./account { joined }
 import ./glitches { no_wake }
 import ./main { play }
+import ./reports { newest_report }
 import ./results { headline }
-import ./team { another_glitch, team_with_fix }
+import ./team { another_glitch, new_team, team_with_fix }
 
 test "hours that are set aside stop counting, until they're put back" with scenarios, test_tabs {
   play(() => {
@@ -92,5 +93,35 @@ test "a newcomer who is set aside after a recurrence sees why" with scenarios, t
     team.report(cy, 1, 4)
     team.eve.send(Server.set_aside.add(team.glitch, team.id_of(cy), "That was a flat battery"))
     expect team.open(cy).has_text(css("main"), "That was a flat battery")
+  })
+}
+
+test "a tester sees why they're set aside, whatever happens next, until they're put back"
+    with scenarios, test_tabs {
+  play(() => {
+    team = new_team()
+    team.report(team.bo, 3, 3)
+    team.report(team.ann, 200, 4)
+    ann = team.id_of(team.ann)
+    team.eve.send(Server.set_aside.add(team.glitch, ann, "Swapped numbers"))
+    if each(false, true) {
+      team.ann.send(Server.reports.withdraw(Seen.of(newest_report(team, team.ann))))
+    }
+
+    for status in Status.all {
+      move_clock(3h)
+      match status {
+        :open => {}
+        :watching => team.announce("24.1")
+        :confirmed => team.report(team.bo, 0, 3)
+        :reopened => team.report(team.ann, 1, 1)
+      }
+
+      expect team.verdict().status == status
+      expect team.open(team.ann).has_text(css("main"), "Swapped numbers")
+    }
+
+    team.eve.send(Server.set_aside.undo(team.glitch, ann))
+    expect not team.open(team.ann).has_text(css("main"), "Swapped numbers")
   })
 }
