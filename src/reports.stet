@@ -60,7 +60,7 @@ export query list(user: User, db: State, glitch_id: Text) -> List<ShownReport> {
 }
 
 // What a tester is being asked. `since` is when the hours that they can report begin.
-pub data Question { fix_number: Int, is_affected: Bool, since: Moment? }
+pub data Question { fix_number: Int, is_affected: Bool, since: Moment?, set_aside_because: Text? }
 
 export query question(user: User, db: State, glitch_id: Text) -> Question {
   _ = access.glitch(db, glitch_id)
@@ -68,6 +68,7 @@ export query question(user: User, db: State, glitch_id: Text) -> Question {
     fix_number: db.fix_count(glitch_id),
     is_affected: db.is_affected(glitch_id, user.id),
     since: db.unreported_since(glitch_id, user.id),
+    set_aside_because: db.set_aside.get((glitch_id, user.id))?.reason,
   }
 }
 

@@ -9,7 +9,7 @@ import ../../src/testers
 import ./fix_form { AnnounceButton }
 import ./glitch_header { GlitchHeader }
 import ./layout { Shell }
-import ./prospects_card { OwnPart, ProspectsCard }
+import ./prospects_card { OwnPart, ProspectsCard, SetAsideNotice }
 import ./report_form { ReportForm }
 import ./report_list { ReportList }
 import ./tester_table { TesterTable }
@@ -61,7 +61,9 @@ view GlitchScreen(id: Text, edit fix: Int? = none) at "/glitches/{id}" in Shell 
           question={@question}
           build={@announced.last()?.build}
         />
-        if @standings.first_where(it => it.tally.earlier.failures > 0) is some(own) {
+        if @question.set_aside_because is some(reason) {
+          <SetAsideNotice reason={reason}/>
+        } else if @standings.first_where(it => it.tally.earlier.failures > 0) is some(own) {
           <OwnPart standing={own}/>
         }
       </div>

@@ -79,14 +79,21 @@ pub view OwnPart(standing: Standing) {
     <h2><Icon name={icons.sparkles}/>{heading(standing.outlook)}</h2>
     <p>
       "The rate that you reported is {words.rate(@earlier.failures, @earlier.hours)}. "
-      if standing.set_aside_because is some(reason) {
-        "An engineer has set your hours aside (“{reason}”). If it happens again, that still counts."
-      } else if standing.tally.since_fix.hours > 0 {
+      if standing.tally.since_fix.hours > 0 {
         "You've added {standing.evidence} to the evidence, with {words.hours(standing.tally.since_fix.hours)}. "
       }
       if standing.outlook is some(outlook) {
         "About {words.hours(outlook.hours_to_confirm)} more without trouble would confirm it."
       }
+    </p>
+  </aside>
+}
+
+pub view SetAsideNotice(reason: Str) {
+  <aside class="card stack own-part">
+    <h2><Icon name={icons.info}/>"Your part"</h2>
+    <p class="typed">
+      "An engineer has set your hours aside (“{reason}”). If it happens again, that still counts."
     </p>
   </aside>
 }
