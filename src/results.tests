@@ -99,6 +99,21 @@ test "the chart climbs at each reply, and marks a recurrence" with scenarios, te
   })
 }
 
+test "whatever a dot on the chart says to a mouse can be read without one"
+    with scenarios, test_tabs {
+  play(() => {
+    team = team_with_fix()
+    team.report(team.ann, 0, 75)
+    move_clock(100h)
+    team.report(team.ann, 2, 30)
+    tab = team.open(team.bo)
+    tab.press_in(css("summary", text: "List the replies"), "enter")
+    tips = [1, 2].map(n => tab.attribute(css(".dot:nth-of-type({n})"), "data-tip") else "")
+    expect tips == ["Mar 9: No failures in 75 hours", "Mar 13: 2 failures in 30 hours"]
+    expect tips.all(tip => tab.is_visible(tip))
+  })
+}
+
 test "the verdict says when its evidence is thin" with scenarios, test_tabs {
   play(() => {
     team = new_team()
