@@ -43,7 +43,7 @@ pub view Chart(timeline: Timeline, threshold: Expected) {
           class.recurrence={step.usage.failures > 0}
           style.left="{@scale.x(step.at)}%"
           style.top="{@scale.y(step.expected)}%"
-          data-tip="{locale.moment_date(step.at, :month_and_day)}: {words.usage(step.usage)}"
+          data-tip={describe(step)}
         ></span>
       }
     </div>
@@ -53,4 +53,16 @@ pub view Chart(timeline: Timeline, threshold: Expected) {
       <span>{locale.moment_date(timeline.end, :month_and_day)}</span>
     </figcaption>
   </figure>
+  <details>
+    <summary>"List the replies"</summary>
+    <ol>
+      for i, step in timeline.steps key i {
+        <li class.danger={step.usage.failures > 0}>{describe(step)}</li>
+      }
+    </ol>
+  </details>
+}
+
+fn describe(step: Step) -> Text {
+  "{locale.moment_date(step.at, :month_and_day)}: {words.usage(step.usage)}"
 }
