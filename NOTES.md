@@ -9,7 +9,12 @@ The brief leaves these open. Each says what the app does today.
 4. **What about a tester who first reports after the fix?** They can report a recurrence. They can't give an earlier rate any more, so their quiet hours add nothing, and are refused until they've had the glitch.
 5. **Can an engineer also be a tester?** Not with the same account at the same time, so an engineer who sees the glitch can't reopen a fix. Nothing stops them from joining as a tester with a second address, and confirming their own fix with that.
 6. **Can a fix be backdated?** No. Hours count from the announcement, so announce a fix as soon as testers can install it.
-7. **May anyone join as a tester?** Yes, as in a public beta, so anyone with an email address can reopen a fix. share/joining.stet makes it invitation only.
+7. **May anyone join as a tester?** Yes, as in a public beta, so anyone with an email address can reopen a fix, or give a made-up rate before one and confirm it alone an hour after. share/joining.stet makes it invitation only.
+8. **Should a rate need some least number of hours, or a confirmation more than one tester?** Neither does, so honest reports can confirm a fix too soon. A newcomer who has the glitch just after a fix has to report it as once in 1 hour. That's their rate for the next fix, even if it was a false alarm, and 3 quiet hours of theirs then confirm that fix. The page warns that the evidence is thin, but the mail doesn't.
+9. **Should withdrawing a report free its hours?** Only the latest report's. A tester who withdraws their first and keeps a later one can't look back again, so their rate rests on the later one alone. Correcting a report avoids that.
+10. **Should testers see each reply's figures and time?** They do, with no name. So one who knows when a colleague replied can tell what they reported, however large the group. Daily totals would hide more.
+11. **Do names have to differ?** No. A tester can take another's name, and a glitch's screen then doesn't show an engineer which is which.
+12. **Who hears that a fix is reopened once its engineer has been disabled?** Nobody is mailed. The leads could be.
 
 ## Rules that must always hold
 Who does what:

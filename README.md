@@ -36,7 +36,7 @@ Those are about the changes that this build makes. They say nothing of rows that
 
 Of today's mutations (src/reports.stet, src/fixes.stet and src/set_aside.stet):
 - A new report is accepted exactly when it's from a tester who has had the glitch or is reporting it, is about the latest fix, isn't quiet hours on their own fix, isn't a failure past the daily limit, and has hours that fit its period. Its hours and failures are saved as they were sent.
-- The daily limit only stops a tester who has already reported a failure on that fix, so it never keeps one from being reopened. That the limit is 24 is only tested.
+- The daily limit only stops a tester who has already reported a failure on that fix, so it never keeps one from being reopened. That it's 24 in 24 hours is only tested.
 - Adding or correcting a report refuses hours that don't fit in words, and never by the panic below.
 - No fix is announced before someone who isn't set aside has had the glitch, or while the last one stands confirmed.
 - Correcting or withdrawing a report changes no other report. Setting a tester aside, or putting them back, does so for no other tester or glitch.
@@ -52,12 +52,12 @@ That a saved report's hours fit in its period, or are a failure's one hour, rest
 `stet test` runs the real page against the real server, for several people at once. src/model.tests also compares the server with a plain model of the rules, over long random histories.
 - That a valid correction, withdrawal, announcement, ask, set-aside or new threshold is accepted, and that each rule in src/rules.stet refuses a change that breaks it.
 - That the first screen and the mail use the latest fix's verdict, and the baseline and the chart that go with a verdict.
-- That a tester can't learn from any route who else has reported, been asked or been set aside, or what their notes say. In a very small group, the totals and the chart may let them guess who.
+- That a tester can't learn from any route who else has reported, been asked or been set aside, or what their notes say. The totals and the chart may still let them guess who, in a very small group or if they know when someone replied.
 - That someone who is signed out or disabled is refused, and that only a lead gives out roles.
-- The estimate of whose reply would add the most, the warnings about thin evidence, and the mail.
+- The estimate of whose reply would add the most, that it stays quick with many testers, the warnings about thin evidence, and the mail.
 - Everything on the page, along with stale screens, races, lost replies and restarts.
 
-Nothing can check that a tester's hours are true, or that they were running the fixed build.
+Nothing can check that a tester's hours are true, that they were running the fixed build, or that two accounts aren't one person.
 
 ## The code
 src/ is the server, site/ is the page, and share/ has what both use. Start with src/state.stet and src/evidence.stet.
