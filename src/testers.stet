@@ -120,7 +120,8 @@ fn outlook(db: State, survey: Survey, own: Prospect, place: Int, now: Moment) ->
     likely_hours: own.likely_hours,
     would_add: own.would_add,
     hours_to_confirm: (missing.units * hours).ceil_div(100 * failures),
-    asked_by: db.unanswered_ask(survey.glitch_id, tester_id).map(ask => account.name_of(db, ask.engineer_id)),
+    asked_by: db.unanswered_ask(survey.glitch_id, tester_id)
+      .map(ask => account.name_of(db, ask.engineer_id)),
     may_be_asked: db.asks.get((survey.glitch_id, tester_id))?.is_recent(now) != true,
   }
 }
