@@ -11,3 +11,5 @@ svg { display: block; width: 100%; height: 100%; overflow: visible }
 
 .dot { position: absolute; width: 0.75rem; height: 0.75rem; translate: -50% -50%; border: 2px solid var(--tone); border-radius: 50%; background: var(--card) }
 .dot.recurrence { width: 1rem; height: 1rem; rotate: 45deg; border-radius: 2px; background: var(--tone) }
+
+details { border-bottom: 0 }
