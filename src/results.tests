@@ -1,7 +1,10 @@
 import test_tabs { BrowserTab, css }
-import server/scenarios { move_clock }
+import server/scenarios { checkpoint, move_clock }
+import ./account { joined }
 import ./main { play }
+import ./notices { subjects }
 import ./team { new_team, team_with_fix }
+import ./testers
 
 pub fn headline(tab: BrowserTab) -> Text { tab.texts(css(".verdict h2")).join("") }
 
@@ -129,5 +132,29 @@ test "the verdict says when its evidence is thin" with scenarios, test_tabs {
     move_clock(10h)
     team.report(team.bo, 0, 10)
     expect team.open(team.eve).count(css(".caution")) == 0
+  })
+}
+
+test "a newcomer's one failure in one hour doesn't let three quiet hours confirm a fix"
+    with scenarios {
+  play(() => {
+    (team, cy) = (team_with_fix(), joined("cy"))
+    team.report(cy, 1, 1)
+    team.announce("24.2")
+    move_clock(3h)
+    since = checkpoint()
+    team.report(cy, 0, 3)
+    expect team.verdict().status is :watching and team.verdict().expected == 0.06
+    expect cy.send(Server.testers.list(team.glitch, none))[0].outlook?.hours_to_confirm == 147
+
+    move_clock(146h)
+    team.report(cy, 0, 146)
+    expect team.verdict().status is :watching and team.verdict().expected == 2.98
+    expect subjects(since, "eve").is_empty()
+
+    move_clock(1h)
+    team.report(cy, 0, 1)
+    expect team.verdict().status is :confirmed and team.verdict().expected == 3
+    expect subjects(since, "eve") == ["Your fix is confirmed: No wake"]
   })
 }
