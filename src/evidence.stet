@@ -29,6 +29,9 @@ pub fn judge(entries: [Entry], fix_number: Int, threshold: Threshold) -> Verdict
     }
   }
 
+  // Another would be for a few hours of bad luck to make a few quiet ones look like proof.
+  claim 50 * result.expected.units <= 100 * hours_times_failures(tallies)
+
   replies = entries.filter(it => it.fix_number == fix_number)
   observed = replies.sum(it => it.usage.failures)
   expected = expected_failures(tally.by_tester(entries, fix_number).values())
@@ -94,6 +97,14 @@ fn status(expected: Expected, observed: Int, threshold: Threshold) -> Status {
 pub fn expected_failures(tallies: [Tally]) -> Expected {
   claim is_rounded_sum(result, tallies)
 
+  // No quiet hour counts for more than a fiftieth of its tester's earlier failures.
+  claim 50 * result.units <= 100 * hours_times_failures(tallies)
+
+  // A tester with 50 earlier hours or more counts at just the rate that they reported.
+  claim if tallies is [only] and only.earlier.hours >= 50 {
+    result.units == 100 * only.since_fix.hours * only.earlier.failures / only.earlier.hours
+  }
+
   var top = Integer.from_int(0), bottom = Integer.from_int(1)
   for done, Tally { earlier, since_fix } in tallies {
     invariant top.value() == numerator(tallies[..done])
@@ -115,10 +126,15 @@ spec fn is_rounded_sum(expected: Expected, tallies: [Tally]) -> Bool {
   expected.units * bottom <= 100 * top < (expected.units + 1) * bottom
 }
 
-// The sum over the testers of since_fix.hours × earlier.failures ÷ earlier.hours is
+spec fn hours_times_failures(tallies: [Tally]) -> Int {
+  tallies.sum(it => it.since_fix.hours * it.earlier.failures)
+}
+
+// The sum over the testers of since_fix.hours × earlier.failures ÷ max(earlier.hours, 50) is
 // numerator ÷ denominator. A tester with no earlier hours has no rate, and adds nothing.
 spec fn numerator(tallies: [Tally]) -> Int {
   claim result >= 0
+  claim 50 * result <= denominator(tallies) * hours_times_failures(tallies)
   claim if result > 0 {
     tallies.any(it => it.since_fix.hours > 0 and it.earlier.failures > 0)
   }
@@ -126,7 +142,7 @@ spec fn numerator(tallies: [Tally]) -> Int {
   last = tallies.last() else return 0
   rest = tallies[..tallies.size - 1]
   if last.earlier.hours == 0 { return numerator(rest) }
-  numerator(rest) * last.earlier.hours
+  numerator(rest) * max(last.earlier.hours, 50)
     + denominator(rest) * last.since_fix.hours * last.earlier.failures
 }
 
@@ -134,5 +150,7 @@ spec fn denominator(tallies: [Tally]) -> Int {
   claim result >= 1
 
   last = tallies.last() else return 1
-  denominator(tallies[..tallies.size - 1]) * max(last.earlier.hours, 1)
+  rest = tallies[..tallies.size - 1]
+  if last.earlier.hours == 0 { return denominator(rest) }
+  denominator(rest) * max(last.earlier.hours, 50)
 }

@@ -64,7 +64,8 @@ test "the expected failures match a plain sum over the replies" (drawn: List<Dra
   for reply in entries.filter(it => it.fix_number == 1) {
     earlier = entries.filter(it => it.tester_id == reply.tester_id and it.fix_number == 0)
     if earlier.is_empty() { continue }
-    rate = F64(earlier.sum(it => it.usage.failures)) / F64(earlier.sum(it => it.usage.hours))
+    hours = max(earlier.sum(it => it.usage.hours), 50)
+    rate = F64(earlier.sum(it => it.usage.failures)) / F64(hours)
     plain += rate * F64(reply.usage.hours)
   }
 

@@ -41,6 +41,11 @@ fn Model.has_rate(self, tester: Int, fix: Int) -> Bool {
   not @set_aside.has(tester) and @earlier(tester, fix).any(it => it.failures > 0)
 }
 
+fn Model.rate_hours(self, tester: Int, fix: Int) -> Int {
+  reported = @earlier(tester, fix).sum(it => it.hours)
+  if reported < 50 { 50 } else { reported }
+}
+
 fn Model.replies(self, fix: Int) -> List<Row> {
   @rows.filter(it => it.fix == fix and (it.failures > 0 or not @set_aside.has(it.tester)))
 }
@@ -50,8 +55,8 @@ fn Model.expected(self, testers: [Int], fix: Int) -> Expected {
   for tester in testers.filter(it => @has_rate(it, fix)) {
     earlier = @earlier(tester, fix)
     hours = @rows.filter(it => it.tester == tester and it.fix == fix).sum(it => it.hours)
-    top = top * earlier.sum(it => it.hours) + bottom * hours * earlier.sum(it => it.failures)
-    bottom *= earlier.sum(it => it.hours)
+    top = top * @rate_hours(tester, fix) + bottom * hours * earlier.sum(it => it.failures)
+    bottom *= @rate_hours(tester, fix)
   }
 
   Expected.units(100 * top / bottom)

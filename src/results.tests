@@ -3,7 +3,8 @@ import server/scenarios { checkpoint, move_clock }
 import ./account { joined }
 import ./main { play }
 import ./notices { subjects }
-import ./team { new_team, team_with_fix }
+import ./glitches { no_wake }
+import ./team { Team, new_team, team_with_fix }
 import ./testers
 
 pub fn headline(tab: BrowserTab) -> Text { tab.texts(css(".verdict h2")).join("") }
@@ -156,5 +157,40 @@ test "a newcomer's one failure in one hour doesn't let three quiet hours confirm
     team.report(cy, 0, 1)
     expect team.verdict().status is :confirmed and team.verdict().expected == 3
     expect subjects(since, "eve") == ["Your fix is confirmed: No wake"]
+  })
+}
+
+type FewHours = Int where 1 <= it < 50
+type FewFailures = Int where 1 <= it <= 4
+
+// Each figure on a glitch's screen that rests on a rate, as the engineer and Ann see it.
+fn rated_figures(team: Team) -> List<Text> {
+  (office, own) = (team.open(team.eve), team.open(team.ann))
+  shown = office.texts(css(".verdict h2, .explanation, .caution, .prospect, .gain, .forecast"))
+    + office.texts(css(".testers td:nth-child(2) span, .testers td:nth-child(4)"))
+  steps = team.eve.send(Server.results.summary(team.glitch, none)).timeline?.steps else []
+  advice = own.texts(css(".own-part p")).map(it => Text(it.cut_text("About").1 else ""))
+  shown + advice + steps.map(it => it.expected.to_fixed(6))
+}
+
+test "under 50 earlier hours give every figure that 50 would" (
+  failures: FewFailures,
+  hours: FewHours,
+  quiet: FewHours,
+) with scenarios, test_tabs {
+  set_time_limit(5m)
+  play(() => {
+    short = new_team()
+    full = Team { ..short, glitch: short.eve.send(Server.glitches.add(no_wake)) }
+    short.report(short.ann, failures, hours)
+    full.report(full.ann, failures, 50)
+    for team in [copy short, copy full] { team.report(team.bo, 3, 60) }
+    expect rated_figures(short) == rated_figures(full)
+
+    for team in [copy short, copy full] { team.announce("24.1") }
+    move_clock(50h)
+    for team in [copy short, copy full] { team.report(team.ann, 0, quiet) }
+    move_clock(100h)
+    expect rated_figures(short) == rated_figures(full)
   })
 }
