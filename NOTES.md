@@ -3,14 +3,13 @@
 ## Open questions
 The brief leaves these open. Each says what the app does today.
 
-1. **Is one earlier failure enough for a rate?** Yes: a rate is taken as it's reported, so once in 2 hours counts as much as 50 times in 100. The page warns when most of the evidence comes from one tester or from such rates, and an engineer can set a tester's hours aside.
+1. **Is one earlier failure enough for a rate?** Yes, taken over at least 50 hours. The page warns when most of the evidence comes from one tester or from such rates, and an engineer can set a tester's hours aside.
 2. **Does a new threshold apply to fixes that were already confirmed or replaced?** Yes, so that "confirmed" always means the same thing. The lead is shown which glitches' latest fixes it would change before saving it.
 3. **Can a recurrence be taken back?** No, since a wrong confirmation costs more than a wrong reopening. After a false alarm, an engineer announces the fix again and the count starts over.
 4. **What about a tester who first reports after the fix?** They can report a recurrence. They can't give an earlier rate any more, so their quiet hours add nothing, and are refused until they've had the glitch.
 5. **Can an engineer also be a tester?** Not with the same account at the same time, so an engineer who sees the glitch can't reopen a fix. Nothing stops them from joining as a tester with a second address, and confirming their own fix with that.
 6. **Can a fix be backdated?** No. Hours count from the announcement, so announce a fix as soon as testers can install it.
 7. **May anyone join as a tester?** Yes, as in a public beta, so anyone with an email address can reopen a fix, or give a made-up rate before one and confirm it alone an hour after. share/joining.stet makes it invitation only.
-8. **Should a rate need some least number of hours, or a confirmation more than one tester?** Neither does, so honest reports can confirm a fix too soon. A newcomer who has the glitch just after a fix has to report it as once in 1 hour. That's their rate for the next fix, even if it was a false alarm, and 3 quiet hours of theirs then confirm that fix. The page warns that the evidence is thin, but the mail doesn't.
 9. **Should withdrawing a report free its hours?** Only the latest report's. A tester who withdraws their first and keeps a later one can't look back again, so their rate rests on the later one alone. Correcting a report avoids that.
 10. **Should testers see each reply's figures and time?** They do, with no name. So one who knows when a colleague replied can tell what they reported, however large the group. Daily totals would hide more.
 11. **Do names have to differ?** No. A tester can take another's name, and a glitch's screen then doesn't show an engineer which is which.
@@ -28,6 +27,7 @@ Who sees what:
 
 The evidence:
 - A fix is confirmed only when the failures that would have been expected reach the team's threshold, and none has been observed.
+- No quiet hour counts for more than a fiftieth of its tester's earlier failures. A tester with 50 earlier hours or more counts at just the rate that they reported.
 - Whoever announced a fix can't report quiet hours on it, even after becoming a tester. They can report a recurrence.
 - A single recurrence reopens a fix, even a confirmed one, and that fix stays reopened.
 - Reports from before a fix never count toward it. They only give each tester's earlier rate.
@@ -36,7 +36,8 @@ The evidence:
 - An announced fix is never changed or removed, and nor is the record of who changed the threshold.
 
 ## Other rules that a user would notice
-- A tester's earlier rate is all their failures over all their hours before the fix, including those on earlier fixes.
+- A tester's earlier rate is all their failures over all their hours before the fix, including those on earlier fixes. If those hours total fewer than 50, it's their failures over 50.
+- Every figure uses the rate that counts, for old fixes too, and the screen says why where it isn't the one that was reported. Reports and totals of hours show what was reported.
 - The expected failures are each tester's hours since the fix times their own rate, added up exactly, and shown rounded down to two decimals.
 - The threshold starts at 3, and can be from 1 to 20.
 - Hours are whole, from 1 to 50,000 in a report, with up to 1,000 failures.

@@ -4,6 +4,8 @@ A follow-up survey for rare laptop glitches, which waits for enough trouble-free
 
 Testers say how often a glitch strikes, such as 4 times in 200 hours. An engineer announces a fix, and the same testers are asked again. At that rate, 150 quiet hours would have held 3 failures. When the expected failures reach the team's threshold with none observed, the fix is confirmed, and one recurrence reopens it. Until then, the app says whose reply would add the most, and an engineer can ask them.
 
+A rate is taken over at least 50 hours. So 1 failure in 1 hour counts as once every 50 hours, and takes 150 quiet hours to confirm a fix.
+
 [NOTES.md](NOTES.md) has the rules, and the questions that the brief left open.
 
 ## Starting it
@@ -12,7 +14,7 @@ Testers say how often a glitch strikes, such as 4 times in 200 hours. An enginee
 
 Open http://127.0.0.1:8081 and sign in. That account is a lead, who can add a glitch and give out roles under People. Leads can demote or disable each other. Anyone else who joins is a tester, and `stet run` prints the mail with their code. It needs Node 22.15 or later.
 
-Quiet hours are only accepted once they've passed. So to see a fix confirmed soon, report 3 failures in 1 hour, announce a fix, and reply an hour later.
+Quiet hours are only accepted once they've passed. So to see a fix confirmed soon, report 150 failures in 50 hours as a tester, announce a fix, and reply with 1 quiet hour an hour later.
 
 ## What's proved
 `stet prove` shows these for every input, of calls that don't panic. They trust Stet's store to work as it says, and its sign-in to say who is calling and in which role.
@@ -21,6 +23,7 @@ For every fix of every glitch, even one that has been replaced (src/survey.stet,
 - Its verdict is worked out from that glitch's saved reports, each taken once, and the team's threshold. The summary on a glitch's screen is sent that verdict. That the threshold is the last one saved is only tested.
 - It's confirmed exactly when the expected failures reach the threshold and none was reported on it. It's reopened exactly when one was, even by a tester who is set aside.
 - The expected failures are each tester's hours on that fix times their earlier rate, summed exactly and then rounded down. Earlier reports only go into the rate.
+- That rate is their earlier failures over their earlier hours, or over 50 if they reported fewer. So no quiet hour counts for more than a fiftieth of its tester's earlier failures.
 - A tester who is set aside on that glitch has no rate, and only their recurrences count. Nobody else's figures change, and nor do theirs on another glitch.
 - It isn't confirmed unless someone who had the glitch before it, and isn't set aside, has replied since.
 
@@ -54,6 +57,7 @@ That a saved report's hours fit in its period, or are a failure's one hour, rest
 - That the first screen and the mail use the latest fix's verdict, and the baseline and the chart that go with a verdict.
 - That a tester can't learn from any route who else has reported, been asked or been set aside, or what their notes say. The totals and the chart may still let them guess who, in a very small group or if they know when someone replied.
 - That someone who is signed out or disabled is refused, and that only a lead gives out roles.
+- That the rates on the page, and the hours that are still needed, keep to the 50 hours too.
 - The estimate of whose reply would add the most, that it stays quick with many testers, the warnings about thin evidence, and the mail.
 - Everything on the page, along with stale screens, races, lost replies and restarts.
 

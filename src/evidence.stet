@@ -1,6 +1,7 @@
 // Decides whether a fix has worked. No verdict is ever saved. It's worked out from the reports each
 // time, so it can't fall out of step with them.
 import big { Integer }
+import ../share/usage { rate_hours }
 import ../share/verdict { Expected, Status, Threshold, Verdict }
 import ./tally { Entry, Tally, Total }
 
@@ -111,9 +112,10 @@ pub fn expected_failures(tallies: [Tally]) -> Expected {
       and bottom.value() == denominator(tallies[..done])
 
     if earlier.hours == 0 { continue }
+    hours = rate_hours(earlier.hours)
     share = bottom.mul_int(since_fix.hours).mul_int(earlier.failures)
-    top = top.mul_int(earlier.hours).add(share)
-    bottom = bottom.mul_int(earlier.hours)
+    top = top.mul_int(hours).add(share)
+    bottom = bottom.mul_int(hours)
   }
 
   division =

@@ -15,11 +15,16 @@ test "each tester's quiet hours are weighed by their own rate" {
 }
 
 test "thirds that add up to the threshold reach it, and a hair less doesn't" {
-  thirds = ["ann", "bo", "cy"].flat_map(id => [entry(id, 0, 1, 30), entry(id, 1, 0, 10)])
+  thirds = ["ann", "bo", "cy"].flat_map(id => [entry(id, 0, 2, 60), entry(id, 1, 0, 10)])
   expect judge(thirds, 1, 1).status is :confirmed
 
   almost = judge([entry("ann", 0, 1, 10_000), entry("ann", 1, 0, 29_999)], 1, 3)
   expect almost.status is :watching and almost.expected == 2.99
+}
+
+test "the 50 hours apply to a tester's total, and not to each report" {
+  entries = [entry("ann", 0, 1, 30), entry("ann", 0, 1, 30), entry("ann", 1, 0, 60)]
+  expect judge(entries, 1, 3).expected == 2
 }
 
 test "one recurrence outweighs any number of quiet hours, even from a newcomer" {

@@ -92,7 +92,7 @@ test "open screens follow a fix from its announcement to its confirmation"
     with scenarios, test_tabs {
   play(() => {
     team = new_team()
-    team.report(team.ann, 4, 4)
+    team.report(team.ann, 50, 50)
     (screen, list) = (team.open(team.eve), team.bo.open_tab("/"))
     team.announce("24.1")
     scenarios.wait(3h + 1m, jumps: 10)

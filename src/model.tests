@@ -238,6 +238,7 @@ fn World.expect_agreement(self, viewer: Int) {
         testers: panel.size,
         failures: earlier.sum(it => it.failures),
         hours: earlier.sum(it => it.hours),
+        rate_hours: panel.sum(it => model.rate_hours(it, fix)),
       }
 
       expect summary.replied

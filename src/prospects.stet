@@ -1,5 +1,5 @@
 // Estimates whose reply would add the most evidence. Nothing here affects a verdict.
-import ../share/usage { whole_hours_between }
+import ../share/usage { rate_hours, whole_hours_between }
 import ../share/verdict { Expected }
 import ./tally { Entry, Total }
 
@@ -39,13 +39,13 @@ pub fn Prospect.order(self) -> (Int, Int) { (-@millionths, -@rate_per_million) }
 fn prospect(candidate: Candidate, now: Moment) -> Prospect {
   Candidate { tester_id, earlier, entries, unreported_since } = candidate
   likely_hours = at_their_pace(entries, whole_hours_between(unreported_since, now))
-  millionths = 1_000_000 * likely_hours * earlier.failures / earlier.hours
+  millionths = 1_000_000 * likely_hours * earlier.failures / rate_hours(earlier.hours)
   Prospect {
     tester_id,
     likely_hours,
     would_add: Expected.units(millionths / 10_000),
     millionths,
-    rate_per_million: 1_000_000 * earlier.failures / earlier.hours,
+    rate_per_million: 1_000_000 * earlier.failures / rate_hours(earlier.hours),
   }
 }
 

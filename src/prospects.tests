@@ -2,11 +2,11 @@ import ../share/usage { Hours, Usage }
 
 fn day(number: Int) -> Moment { Moment.epoch() + 24h * number }
 
-// A tester who had one failure in `gap` hours, and hasn't replied since a fix on day 0.
+// A tester who had a failure every `gap` hours, and hasn't replied since a fix on day 0.
 fn silent(tester_id: Str, gap: Hours) -> Candidate {
   Candidate {
     tester_id,
-    earlier: Total { hours: gap, failures: 1 },
+    earlier: Total { hours: 50 * gap, failures: 50 },
     entries: [],
     unreported_since: day(0),
   }

@@ -108,7 +108,7 @@ test "a tester is asked about numbers that look swapped" with scenarios, test_ta
     tab.click("Send report")
     expect tab.is_visible("Is it really 200 failures in 4 hours?")
     tab.click("Yes, report it")
-    expect headline(tab) == "It happens 50 times an hour."
+    expect headline(tab) == "It happens 4 times an hour."
   })
 }
 

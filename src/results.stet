@@ -1,7 +1,7 @@
 // What a glitch's reports add up to. These totals name no tester, so everyone may see them.
 import calls
 import server/backend { Now, User }
-import ../share/usage { Usage }
+import ../share/usage { Usage, rate_hours }
 import ../share/verdict { Verdict }
 import ./access
 import ./evidence
@@ -9,8 +9,9 @@ import ./state { State }
 import ./survey { Survey }
 import ./tally { Tally }
 
-// What the affected testers reported before the fix.
-pub data Baseline { testers: Int, failures: Int, hours: Int }
+// What the affected testers reported before the fix. Their combined rate is taken over
+// `rate_hours`.
+pub data Baseline { testers: Int, failures: Int, hours: Int, rate_hours: Int }
 
 // A reply, with the failures that were expected by then. That's only near enough to draw.
 pub data Step { at: Moment, usage: Usage, expected: F64 }
@@ -53,6 +54,7 @@ export query summary(
       testers: affected.size,
       failures: affected.sum(it => it.earlier.failures),
       hours: affected.sum(it => it.earlier.hours),
+      rate_hours: affected.sum(it => rate_hours(it.earlier.hours)),
     },
     replied: affected.count(it => it.since_fix.hours > 0),
     timeline: timeline(db, found, now),
@@ -75,7 +77,7 @@ fn timeline(db: State, found: Survey, now: Moment) -> Timeline? {
   var steps = List<Step>(), expected = 0.0
   for reply in counted.filter(it => it.fix_number == found.fix_number).sorted_by(it => it.at) {
     if panel.get(reply.tester_id) is some(Tally { earlier, .. }) {
-      expected += F64(reply.usage.hours) * F64(earlier.failures) / F64(earlier.hours)
+      expected += F64(reply.usage.hours) * F64(earlier.failures) / F64(rate_hours(earlier.hours))
     }
 
     steps.push(Step { at: reply.at, usage: reply.usage, expected })

@@ -121,11 +121,11 @@ test "whatever a dot on the chart says to a mouse can be read without one"
 test "the verdict says when its evidence is thin" with scenarios, test_tabs {
   play(() => {
     team = new_team()
-    team.report(team.ann, 1, 10)
+    team.report(team.ann, 1, 50)
     team.report(team.bo, 5, 50)
     team.announce("24.1")
     move_clock(100h)
-    team.report(team.ann, 0, 15)
+    team.report(team.ann, 0, 75)
     expect team.open(team.eve).count(css(".caution")) == 2
     team.report(team.bo, 0, 5)
     expect team.open(team.eve).texts(css(".caution")).map(it => it.starts_with("Over half"))
@@ -157,6 +157,42 @@ test "a newcomer's one failure in one hour doesn't let three quiet hours confirm
     team.report(cy, 0, 1)
     expect team.verdict().status is :confirmed and team.verdict().expected == 3
     expect subjects(since, "eve") == ["Your fix is confirmed: No wake"]
+  })
+}
+
+test "before a fix, the hours that it will need follow the rates that count"
+    with scenarios, test_tabs {
+  play(() => {
+    (team, cy) = (new_team(), joined("cy"))
+    team.report(cy, 1, 1)
+    tab = team.open(team.eve)
+    expect headline(tab) == "It happens once every 50 hours."
+    expect tab.has_text(css(".explanation"), "about 150 hours")
+    expect tab.is_visible("A tester's rate is taken over at least 50 hours.")
+    expect figures(tab) == ["1 affected", "1 reported", "1 of use"]
+
+    // The 50 hours are each tester's, so that's 5 failures in 150 hours and not in 101.
+    team.report(team.ann, 4, 100)
+    tab.reload()
+    expect tab.has_text(css(".explanation"), "about 90 hours")
+    expect figures(tab) == ["2 affected", "5 reported", "101 of use"]
+
+    team.announce("24.1")
+    move_clock(48h)
+    tab.reload()
+    expect tab.texts(css(".prospect")) == ["ann", "cy"]
+    expect tab.texts(css(".gain")) == ["+0.48 from about 12 hours", "+0.24 from about 12 hours"]
+  })
+}
+
+test "README.md's quick example confirms a fix in an hour" with scenarios {
+  play(() => {
+    team = new_team()
+    team.report(team.ann, 150, 50)
+    team.announce("24.1")
+    move_clock(1h)
+    team.report(team.ann, 0, 1)
+    expect team.verdict().status is :confirmed
   })
 }
 

@@ -100,7 +100,7 @@ test "a tester sees why they're set aside, whatever happens next, until they're 
     with scenarios, test_tabs {
   play(() => {
     team = new_team()
-    team.report(team.bo, 3, 3)
+    team.report(team.bo, 50, 50)
     team.report(team.ann, 200, 4)
     ann = team.id_of(team.ann)
     team.eve.send(Server.set_aside.add(team.glitch, ann, "Swapped numbers"))

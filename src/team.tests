@@ -62,11 +62,11 @@ pub fn team_with_fix() -> Team {
   team
 }
 
-// The same people, with another glitch that Ann has had once in 10 hours.
+// The same people, with another glitch that Ann has had once every 10 hours.
 pub fn another_glitch(team: Team, title: Title) -> Team {
   move_clock(1h)
   glitch = team.eve.send(Server.glitches.add(Description { ..no_wake, title }))
   other = Team { ..team, glitch }
-  other.report(team.ann, 1, 10)
+  other.report(team.ann, 5, 50)
   other
 }

@@ -1,6 +1,7 @@
 // Each tester's part in the evidence, and what their next reply could add to it.
 import server/backend { Now, Request, User }
 import server/members { Members }
+import ../share/usage { rate_hours }
 import ../share/verdict { Expected }
 import ./access
 import ./account
@@ -119,7 +120,7 @@ fn outlook(db: State, survey: Survey, own: Prospect, place: Int, now: Moment) ->
     place,
     likely_hours: own.likely_hours,
     would_add: own.would_add,
-    hours_to_confirm: (missing.units * hours).ceil_div(100 * failures),
+    hours_to_confirm: (missing.units * rate_hours(hours)).ceil_div(100 * failures),
     asked_by: db.unanswered_ask(survey.glitch_id, tester_id)
       .map(ask => account.name_of(db, ask.engineer_id)),
     may_be_asked: db.asks.get((survey.glitch_id, tester_id))?.is_recent(now) != true,

@@ -103,6 +103,46 @@ test "an engineer compares each tester's hours with their rate" with scenarios, 
   })
 }
 
+test "a rate is taken over 50 hours if fewer were reported, and the screen says so"
+    with scenarios, test_tabs {
+  play(() => {
+    (team, cy) = (new_team(), joined("cy"))
+    reported = [(copy team.ann, 49), (copy team.bo, 50), (cy, 51)]
+    for (tester, hours) in reported { team.report(tester, 2, hours) }
+    team.announce("24.1")
+    move_clock(25h)
+    for (tester, _) in reported { team.report(tester, 0, 25) }
+    expect team.verdict().status is :watching and team.verdict().expected == 2.98
+
+    tab = team.open(team.eve)
+    expect tab.texts(css(".testers td:nth-child(4)")) == ["1.00", "1.00", "0.98"]
+    expect tab.texts(css(".testers td:nth-child(2)")) == [
+      "once every 25 hours 2 in 49 hours, taken over the minimum of 50",
+      "once every 25 hours 2 in 50 hours",
+      "once every 26 hours 2 in 51 hours",
+    ]
+
+    own = team.open(team.ann)
+    expect own.texts(css(".own-part p"))[0].starts_with(
+      "You reported 2 failures in 49 hours. A tester's rate is taken over at least 50 hours. So yours counts as once every 25 hours."
+    )
+    expect own.texts(css(".report-usage")) == ["No failures in 25 hours", "2 failures in 49 hours"]
+    expect team.open(team.bo).has_text(css(".own-part"), "you reported is once every 25 hours.")
+  })
+}
+
+test "testers are sorted by the rate that counts" with scenarios, test_tabs {
+  play(() => {
+    team = new_team()
+    team.report(team.ann, 1, 1)
+    team.report(team.bo, 4, 100)
+    expect team.open(team.eve).texts(css(".testers td:nth-child(2) span"))
+      == ["once every 25 hours", "once every 50 hours"]
+    team.announce("24.1")
+    expect team.open(team.eve).texts(css(".prospect")) == ["bo", "ann"]
+  })
+}
+
 test "a fix that was replaced waits for nobody, and shows only what came before"
     with scenarios, test_tabs {
   play(() => {

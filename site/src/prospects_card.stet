@@ -2,6 +2,7 @@
 // place.
 import avatar { Avatar }
 import icons { Icon }
+import ../../share/usage { rate_hours }
 import ../../share/verdict { Expected, Verdict }
 import ../../src/asks
 import ../../src/testers { Outlook, Standing }
@@ -74,11 +75,17 @@ view ProspectRow(glitch_id: Text, standing: Standing, outlook: Outlook) {
 
 pub view OwnPart(standing: Standing) {
   live earlier = standing.tally.earlier
+  live rate = words.rate(@earlier.failures, rate_hours(@earlier.hours))
 
   <aside class="card stack own-part">
     <h2><Icon name={icons.sparkles}/>{heading(standing.outlook)}</h2>
     <p>
-      "The rate that you reported is {words.rate(@earlier.failures, @earlier.hours)}. "
+      if rate_hours(@earlier.hours) == @earlier.hours {
+        "The rate that you reported is {@rate}. "
+      } else {
+        "You reported {words.failures(@earlier.failures)} in {words.hours(@earlier.hours)}. "
+        "{words.rate_rule()} So yours counts as {@rate}. "
+      }
       if standing.tally.since_fix.hours > 0 {
         "You've added {standing.evidence} to the evidence, with {words.hours(standing.tally.since_fix.hours)}. "
       }

@@ -2,6 +2,7 @@
 import fields
 import extra/data_table
 import widgets/relative_time { RelativeTime }
+import ../../share/usage { rate_hours }
 import ../../share/verdict { Expected, Status }
 import ../../src/testers { Standing }
 import ./set_aside_form { SetAsideButton }
@@ -28,7 +29,7 @@ fn row(standing: Standing) -> Row {
   Row {
     id,
     name,
-    rate: F64(tally.earlier.failures) / F64(max(tally.earlier.hours, 1)),
+    rate: F64(tally.earlier.failures) / F64(rate_hours(tally.earlier.hours)),
     earlier_failures: tally.earlier.failures,
     earlier_hours: tally.earlier.hours,
     hours: tally.since_fix.hours,
@@ -99,14 +100,17 @@ view NameCell(tester: Row) {
 }
 
 view RateCell(tester: Row) {
+  live hours = rate_hours(tester.earlier_hours)
+
   if tester.earlier_hours == 0 {
     <span class="muted">"none"</span>
   } else {
     <div class="two-lines">
-      <span>{words.rate(tester.earlier_failures, tester.earlier_hours)}</span>
+      <span>{words.rate(tester.earlier_failures, @hours)}</span>
       " "
       <small class="muted">
         "{tester.earlier_failures} in {words.hours(tester.earlier_hours)}"
+        if @hours != tester.earlier_hours { ", taken over the minimum of {@hours}" }
       </small>
     </div>
   }

@@ -2,6 +2,7 @@
 import editing { Draft }
 import locale
 import widgets/toasts
+import ../../share/usage { least_rate_hours }
 import ../../share/verdict { Threshold }
 import ../../src/account
 import ../../src/overview { ListedGlitch }
@@ -51,7 +52,8 @@ view Method(threshold: Threshold) {
     <li>
       <h2>"Each tester has their own rate"</h2>
       <p>
-        "It's all their failures over all their hours before the fix. Four failures in 200 hours is once every 50."
+        "It's all their failures over all their hours before the fix. Four failures in 200 hours is once every 50. "
+        "A rate is taken over at least {least_rate_hours} hours, so one failure in 1 hour counts as once every {least_rate_hours}."
       </p>
     </li>
     <li>

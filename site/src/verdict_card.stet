@@ -93,11 +93,14 @@ pub view BaselineCard(baseline: Baseline, verdict: Verdict) {
           "A fix can only be checked against reports from before it, so those come first."
         </p>
       } else {
-        needed = (verdict.threshold.units * baseline.hours).ceil_div(100 * baseline.failures)
-        <h2>"It happens {words.rate(baseline.failures, baseline.hours)}."</h2>
+        needed = (verdict.threshold.units * baseline.rate_hours).ceil_div(100 * baseline.failures)
+        <h2>"It happens {words.rate(baseline.failures, baseline.rate_hours)}."</h2>
         <p class="explanation">
           "At that rate, a fix will need about {words.hours(needed)} of trouble-free use to be confirmed."
         </p>
+        if baseline.rate_hours != baseline.hours {
+          <p class="rate-rule">{words.rate_rule()}</p>
+        }
       }
     </hgroup>
     <dl class="figures">

@@ -1,6 +1,6 @@
 // How figures are put into words.
 import locale
-import ../../share/usage { Usage }
+import ../../share/usage { Usage, least_rate_hours }
 import ../../share/verdict { Expected }
 
 pub fn hours(count: Int) -> Text {
@@ -23,6 +23,11 @@ pub fn rate(failure_count: Int, hour_count: Int) -> Text {
 
   gap = F64(hour_count) / F64(failure_count)
   "once every {locale.number(gap, max_decimals: if gap < 10.0 { 1 } else { 0 })} hours"
+}
+
+// Why the rate that counts isn't always the one that was reported.
+pub fn rate_rule() -> Text {
+  "A tester's rate is taken over at least {hours(least_rate_hours)}."
 }
 
 // The chance of seeing no failure at all when this many are expected, if they strike at random.
