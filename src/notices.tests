@@ -3,7 +3,7 @@ import random
 import server/scenarios {
   Checkpoint, checkpoint, kill, last_as_reply, move_clock, set_peer, start, wait,
 }
-import ./account { signed_in }
+import ./account { joined, signed_in }
 import ./asks
 import ./glitches { Description, no_wake }
 import ./main { play }
@@ -44,6 +44,25 @@ test "the engineer hears once that their fix is confirmed, and once that it's re
     team.report(team.bo, 1, 1)
     team.report(team.ann, 1, 1)
     expect subjects(since, "eve")[1..] == ["It has happened again: No wake"]
+  })
+}
+
+fn last_body(since: Checkpoint, name: Str) -> Text {
+  wait(30s)
+  copy last_as_reply(since.outgoing_calls("MAIL {name}@example.com")).body
+}
+
+test "the mail warns of a confirmation that rests on one tester's one failure" with scenarios {
+  play(() => {
+    (team, cy) = (team_with_fix(), joined("cy"))
+    team.report(cy, 1, 1)
+    team.announce("24.2")
+    move_clock(150h)
+    since = checkpoint()
+    team.report(cy, 0, 150)
+    body = last_body(since, "eve")
+    expect body.contains("Over three quarters of this evidence comes from one tester.")
+    expect body.contains("Over half of this evidence comes from testers who had it only once")
   })
 }
 
