@@ -1,5 +1,6 @@
 import calls { Seen }
 import random
+import test_tabs { css }
 import server/scenarios {
   Checkpoint, checkpoint, kill, last_as_reply, move_clock, set_peer, start, wait,
 }
@@ -63,6 +64,24 @@ test "the mail warns of a confirmation that rests on one tester's one failure" w
     body = last_body(since, "eve")
     expect body.contains("Over three quarters of this evidence comes from one tester.")
     expect body.contains("Over half of this evidence comes from testers who had it only once")
+  })
+}
+
+test "a confirmation's mail has just the warnings that the page has" with scenarios, test_tabs {
+  play(() => {
+    // Between them, these give each warning alone, both and neither.
+    team = new_team()
+    (failures, anns_hours) = (each(1, 2), each(75, 150))
+    for tester in [copy team.ann, copy team.bo] { team.report(tester, failures, 50 * failures) }
+    team.announce("24.1")
+    move_clock(150h)
+    since = checkpoint()
+    team.report(team.bo, 0, max(150 - anns_hours, 1))
+    team.report(team.ann, 0, anns_hours)
+
+    // The first line has the figures, and the last is the link.
+    lines = last_body(since, "eve").lines().filter(it => not it.is_blank()).map(it => Text(it))
+    expect lines[1..lines.size - 1] == team.open(team.eve).texts(css(".caution"))
   })
 }
 
