@@ -50,6 +50,7 @@ The evidence:
 - Whose reply would add the most is an estimate: their rate times the hours that they've probably not reported, at the pace of their earlier reports, or 6 hours a day until those span a day.
 - A tester who is disabled or promoted isn't asked any more, and the hours that they reported still count.
 - Affected testers who aren't set aside are mailed when a fix is announced, and its engineer when a report confirms or reopens it. The same confirmation is mailed at most once a day, unless the server restarts.
+- A confirmation's mail has the same warnings as the page.
 - Mail that's held up is dropped if the verdict has changed since, or if it asks for a reply from a tester who has made one or been set aside.
 - A tester can be asked about a glitch once a day. Otherwise their first screen asks for a reply until they've made one, and again a day after each.
 - A fix that's still being watched can be replaced by a new one, which starts from zero.

@@ -22,6 +22,12 @@ pub data Verdict {
   observed: Int,
 }
 
+// A reason to doubt the evidence, which doesn't change the verdict.
+pub table Caution   | warning: Str {
+  mostly_one_tester | "Over three quarters of this evidence comes from one tester."
+  rough_rates       | "Over half of this evidence comes from testers who had it only once, so their rates are rough."
+}
+
 test "a threshold is from 1 to 20" {
   typed: List<Expected> = [0.99, 1, 20, 20.01]
   expect typed.map(it => Threshold.of(it) is not none) == [false, true, true, false]

@@ -10,6 +10,7 @@ import server/rate
 import ../share/verdict { Status }
 import ./access
 import ./mail_settings { Mailer }
+import ./results
 import ./state { State, database }
 import ./survey { Survey }
 
@@ -95,11 +96,16 @@ fn letter(db: State, notice: Notice) -> (Text, Text)? {
   text: Text = match notice.kind {
     :announced => "There's a fix in {build}. Please install it, use your laptop as usual, and tell us whether it happens again."
     :asked => "Your reply would help us decide whether {build} has fixed it. Please tell us how many hours you've used it for, even if nothing has gone wrong."
-    :confirmed => "Testers have had {verdict.hours} quiet hours on {build}, in which {verdict.expected} failures would have been expected."
+    :confirmed => "Testers have had {verdict.hours} quiet hours on {build}, in which {verdict.expected} failures would have been expected.{warnings(latest)}"
     :reopened => "A tester has seen it on {build}, so the fix is reopened."
   }
 
   ("{notice.kind.subject} {glitch.title}", text)
+}
+
+// Each is a paragraph of its own.
+fn warnings(about: Survey) -> Text {
+  results.cautions(about.panel().values(), about.verdict).map(it => "\n\n{it.warning}").join("")
 }
 
 fn is_reply_wanted(db: State, latest: Survey, notice: Notice) -> Bool {

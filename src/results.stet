@@ -2,7 +2,7 @@
 import calls
 import server/backend { Now, User }
 import ../share/usage { Usage, rate_hours }
-import ../share/verdict { Verdict }
+import ../share/verdict { Caution, Verdict }
 import ./access
 import ./evidence
 import ./state { State }
@@ -18,9 +18,6 @@ pub data Step { at: Moment, usage: Usage, expected: F64 }
 
 // It runs from a fix until the next one, or until now.
 pub data Timeline { start: Moment, end: Moment, steps: List<Step> }
-
-// A reason to doubt the evidence, which doesn't change the verdict.
-pub type Caution = mostly_one_tester | rough_rates
 
 // `replied` counts the baseline's testers who have answered since the fix.
 pub data Summary {
@@ -87,7 +84,7 @@ fn timeline(db: State, found: Survey, now: Moment) -> Timeline? {
 }
 
 // Until one failure is expected, there's too little evidence for its source to matter.
-fn cautions(panel: [Tally], verdict: Verdict) -> List<Caution> {
+pub fn cautions(panel: [Tally], verdict: Verdict) -> List<Caution> {
   var found = List<Caution>()
   if verdict.status is :reopened or verdict.expected < 1 { return found }
   if panel.any(it => evidence.expected_failures([it]) * 4 > verdict.expected * 3) {

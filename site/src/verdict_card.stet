@@ -2,7 +2,7 @@
 import widgets/relative_time { RelativeTime }
 import ../../share/verdict { Verdict }
 import ../../src/fixes { ShownFix }
-import ../../src/results { Baseline, Caution, Summary }
+import ../../src/results { Baseline, Summary }
 import ./chart { Chart }
 import ./meter { Meter, StatusBadge }
 import ./words
@@ -38,7 +38,7 @@ pub view VerdictCard(summary: Summary, fix: ShownFix, is_latest: Bool) {
       />
     </dl>
     for caution in summary.cautions key caution {
-      <p class="alert warning caution">{warning(caution)}</p>
+      <p class="alert warning caution">{caution.warning}</p>
     }
     if summary.timeline is some(timeline) and not timeline.steps.is_empty() {
       <Chart timeline={timeline} threshold={@verdict.threshold}/>
@@ -65,11 +65,6 @@ fn headline(verdict: Verdict, is_latest: Bool) -> Str {
       "This fix was replaced before we could tell."
     }
   }
-}
-
-table warning(caution: Caution) -> Str {
-  :mostly_one_tester => "Over three quarters of this evidence comes from one tester."
-  :rough_rates       => "Over half of this evidence comes from testers who had it only once, so their rates are rough."
 }
 
 fn explanation(verdict: Verdict) -> Text {
