@@ -1,9 +1,11 @@
 import calls { Seen }
 import random
 import test_tabs { css }
+import server/private_rows { Private }
 import server/scenarios {
   Checkpoint, checkpoint, kill, last_as_reply, move_clock, set_peer, start, wait,
 }
+import ../share/usage { Usage }
 import ./account { joined, signed_in }
 import ./asks
 import ./glitches { Description, no_wake }
@@ -13,6 +15,7 @@ import ./overview
 import ./people
 import ./reports { correct_to, newest_report }
 import ./set_aside
+import ./state { Fix, Glitch, Report }
 
 // Waits for the mail to go out, and gives the subjects of what this person was sent.
 pub fn subjects(since: Checkpoint, name: Str) -> List<Text> {
@@ -288,4 +291,43 @@ test "a request that was held up is mailed only if the tester's first screen sti
     is_wanted = team.ann.send(Server.overview.list())[0].my_outlook is not none
     expect subjects(since, "ann").size == if is_wanted { 1 } else { 0 }
   })
+}
+
+// An earlier release took a rate as it was reported, so it saved these rows and queued this notice.
+test "a fix that was confirmed on 3 hours is watched again, and its waiting mail is dropped" {
+  start = Moment.epoch()
+  var db = State {}
+  db.glitches.insert("wake", Glitch {
+    title: "No wake",
+    area: :sleep,
+    symptoms: "",
+    opened_at: start,
+  })
+
+  for number in 1..=2 {
+    fix = Fix { build: "24.{number}", summary: "", engineer_id: "eve", announced_at: start }
+    db.fixes.insert(("wake", number), fix)
+  }
+
+  for (id, fix_number, usage) in [
+    ("ann", 0, Usage { hours: 200, failures: 4 }),
+    ("bo", 0, Usage { hours: 300, failures: 3 }),
+    ("cy", 1, Usage { hours: 1, failures: 1 }),
+    ("cy", 2, Usage { hours: 3, failures: 0 }),
+  ] {
+    report = Report {
+      fix_number,
+      usage,
+      since: if fix_number > 0 { start } else { none },
+      at: if fix_number == 2 { start + 3h } else { start },
+      note: Private(id, ""),
+    }
+
+    db.reports.insert(("wake", id, "{fix_number}"), report)
+  }
+
+  verdict = survey.latest(db, "wake").verdict
+  expect verdict.status is :watching and verdict.expected == 0.06 and verdict.hours == 3
+  expect letter(db, Notice { kind: :confirmed, user_id: "eve", glitch_id: "wake", fix_number: 2 })
+    is none
 }
