@@ -43,6 +43,22 @@ test "a fix isn't announced while everyone who had the glitch is set aside"
   })
 }
 
+test "a fix isn't announced once the only affected tester has left or become an engineer"
+    with scenarios {
+  play(() => {
+    team = new_team()
+    team.report(team.ann, 4, 200)
+    ann = team.id_of(team.ann)
+    signed_in("admin")
+      .send(each(Server.people.set_disabled(ann, true), Server.people.set_role(ann, :engineer)))
+    expect team.announce("24.1") fails e and e.message.contains("disabled or no longer a tester")
+
+    // The reports weren't closed.
+    team.bo.send(Server.reports.add(team.glitch, 0, answer(3, 300)))
+    team.announce("24.1")
+  })
+}
+
 test "a tester can't announce a fix" with scenarios, test_tabs {
   play(() => {
     team = team_with_fix()
