@@ -1,13 +1,13 @@
 import test_tabs { css }
-import server/scenarios { checkpoint, move_clock }
+import server/scenarios { TestClient, checkpoint, move_clock }
 import ./account { signed_in }
 import ./asks
 import ./main { play }
 import ./notices { subjects }
 import ./people
-import ./reports
+import ./reports { newest_report }
 import ./set_aside
-import ./team { answer, new_team, team_with_fix }
+import ./team { Team, answer, new_team, team_with_fix }
 import ./testers
 
 const patch = Announcement { build: "24.2", summary: "" }
@@ -59,6 +59,39 @@ test "a fix isn't announced once the only affected tester has left or become an 
   })
 }
 
+type Fate = stays | withdraws | is_set_aside | is_disabled | is_promoted | comes_back
+
+fn meet(team: Team, tester: TestClient, fate: Fate) {
+  (lead, id) = (signed_in("admin"), team.id_of(tester))
+  match fate {
+    :stays => {}
+    :withdraws => tester.send(Server.reports.withdraw(Seen.of(newest_report(team, tester))))
+    :is_set_aside => lead.send(Server.set_aside.add(team.glitch, id, "A slip"))
+    :is_disabled => lead.send(Server.people.set_disabled(id, true))
+    :is_promoted => lead.send(Server.people.set_role(id, :lead))
+    :comes_back => for is_disabled in [true, false] {
+      lead.send(Server.people.set_disabled(id, is_disabled))
+    }
+  }
+}
+
+test "a fix is offered and accepted exactly when one tester is left who could vouch for it"
+    with scenarios, test_tabs {
+  set_time_limit(5m)
+  (anns_fate, bos_fate) = (each(Fate.all), each(Fate.all))
+  play(() => {
+    team = new_team()
+    team.report(team.ann, 4, 200)
+    team.report(team.bo, 3, 300)
+    meet(team, team.ann, anns_fate)
+    meet(team, team.bo, bos_fate)
+    is_left = [anns_fate, bos_fate].any(it => it is :stays | :comes_back)
+    expect team.open(team.eve).is_visible("Announce a fix") == is_left
+    if is_left { return team.announce("24.1") }
+    expect team.announce("24.1") fails e and e.kind is :invalid
+  })
+}
+
 test "a tester can't announce a fix" with scenarios, test_tabs {
   play(() => {
     team = team_with_fix()
@@ -103,6 +136,7 @@ test "whoever announced a fix can reopen it as a tester, but can't help to confi
   play(() => {
     (team, lead) = (new_team(), signed_in("admin"))
     team.report(team.ann, 4, 200)
+    team.report(team.bo, 3, 300)
     (ann, since) = (team.id_of(team.ann), checkpoint())
     lead.send(Server.people.set_role(ann, :engineer))
     team.ann.send(Server.fixes.announce(team.stage(), patch))

@@ -48,6 +48,10 @@ pub State is saved_state.Stored {
     kept_fixes = tx.keeps_rule("only engineers announce fixes, and none is changed", is_announced)
     proved require kept_fixes
 
+    is_testable = announces_only_to_testers(before, after, tx)
+    kept_testable = tx.keeps_rule("a new fix has a tester who can vouch for it", is_testable)
+    proved require kept_testable
+
     is_next = numbers_fixes_in_order(before, after)
     kept_numbers = tx.keeps_rule("a glitch's fixes are numbered in order", is_next)
     proved require kept_numbers
@@ -170,6 +174,20 @@ fn only_announces_fixes(before: State, after: State, tx: Tx) -> Bool {
   after.fixes.all_changes(before.fixes, (_, old_fix, new_fix) => {
     (none, some(fix)) = (old_fix, new_fix) else return false
     is_engineer(tx) and fix.engineer_id == tx.user_id and fix.announced_at == tx.now
+  })
+}
+
+// The harm would be to close the reports for a fix that could never be confirmed. The tester may
+// leave afterwards.
+fn announces_only_to_testers(before: State, after: State, tx: Tx) -> Bool {
+  after.fixes.all_changes(before.fixes, ((glitch_id, _), _, _) => {
+    after.reports_on(glitch_id).any((((_, tester_id, _), report)) => {
+      report.usage.failures > 0
+        and not after.set_aside.has((glitch_id, tester_id))
+        and tx.members.get(tester_id) is some(account)
+        and not account.disabled
+        and account.role < Role.engineer.rank()
+    })
   })
 }
 

@@ -31,11 +31,22 @@ fn threshold_set_by(lead_id: Str, at: Int = 100) -> ThresholdChange {
   ThresholdChange { threshold: 5, lead_id, at: hour(at) }
 }
 
+// Adds a tester, and returns their id.
+fn new_account(edit tx: Tx, name: Str) -> Text {
+  copy members.add_account(edit tx, name, members.no_password(), database).id
+}
+
 // Returns whether the rules let someone make this edit at hour 100. Ann reported the glitch "wake"
 // at hour 10, and nobody has reported "sound". She reported "wifi" too, which was fixed at hour 20,
-// and Cy has had it since, but is set aside. "fan" has a fix and no reports.
+// and Cy has had it since, but is set aside. "fan" has a fix and no reports. Flo can vouch for a
+// fix to "wake" or "wifi", or to "gone", which isn't saved.
 fn is_allowed(user_id: Str, role: Role, make_edit: fn(edit State)) -> Bool {
-  var before = State {}
+  var before = State {}, tx = saved_state.fake_tx(user_id, hour(100), role.rank())
+  flo = new_account(edit tx, "flo")
+  for id in ["wake", "wifi", "gone"] {
+    before.reports.insert((id, flo, "1"), report(2, none, 10, by: flo))
+  }
+
   for id in ["wake", "sound", "wifi", "fan"] { before.glitches.insert(id, no_wake) }
   before.reports.insert(anns_key, report(2, none, 10))
   before.reports.insert(("wifi", "ann", "1"), report(2, none, 10))
@@ -50,7 +61,7 @@ fn is_allowed(user_id: Str, role: Role, make_edit: fn(edit State)) -> Bool {
 
   before.threshold_changes.insert("1", threshold_set_by("lee", at: 0))
   before.asks.insert(("wifi", "ann"), Ask { engineer_id: "eve", at: hour(76) + 1ms })
-  var after = copy before, tx = saved_state.fake_tx(user_id, hour(100), role.rank())
+  var after = copy before
   make_edit(edit after)
   saved_state.run_rules(before, after, edit tx)
   tx.broken_rule is none
@@ -134,11 +145,11 @@ test "a glitch that has reports or fixes isn't deleted" {
 }
 
 test "a new report or fix is about a saved glitch" {
-  id = each("sound", "gone")
-  expect is_allowed("ann", :tester, db => db.reports.put((id, "ann", "1"), report(2, none, 100)))
-    == (id == "sound")
+  id = each("wake", "gone")
+  first = report(2, none, 100, by: "bo")
+  expect is_allowed("bo", :tester, db => db.reports.put((id, "bo", "1"), first)) == (id == "wake")
   expect is_allowed("eve", :engineer, db => db.fixes.put((id, 1), fix("eve", 100)))
-    == (id == "sound")
+    == (id == "wake")
 }
 
 test "only engineers announce fixes, and none is ever changed" (role: Role) {
@@ -151,6 +162,27 @@ test "only engineers announce fixes, and none is ever changed" (role: Role) {
   )
   expect not is_allowed("eve", role, db => db.fixes.put(("wifi", 1), fix("eve", 100)))
   expect not is_allowed("eve", role, db => db.fixes.remove(("wifi", 1)))
+}
+
+test "a new fix has a tester who can vouch for it" (role: Role) {
+  (failures, is_set_aside, is_disabled) = (each(0, 1), each(false, true), each(false, true))
+  var before = State {}, tx = saved_state.fake_tx("eve", hour(100), Role.engineer.rank())
+  ann = new_account(edit tx, "ann")
+  members.set_role(edit tx, ann, role.rank(), members.allowed_by_app(), database)
+  if is_disabled {
+    members.disable(edit tx, ann, members.allowed_by_app(), database)
+  }
+
+  before.glitches.insert("wake", no_wake)
+  before.reports.insert(("wake", ann, "1"), report(failures, none, 10, by: ann))
+  doubt = SetAside { reason: "A slip", engineer_id: "eve", at: hour(40) }
+  if is_set_aside { before.set_aside.insert(("wake", ann), doubt) }
+
+  var after = copy before
+  after.fixes.insert(("wake", 1), fix("eve", 100))
+  saved_state.run_rules(before, after, edit tx)
+  expect (tx.broken_rule is none)
+    == (failures > 0 and role is :tester and not is_set_aside and not is_disabled)
 }
 
 test "a glitch's fixes are numbered in order" {
