@@ -33,6 +33,7 @@ The evidence:
 - Reports from before a fix never count toward it. They only give each tester's earlier rate.
 - Once a fix is announced, nobody can add to, change or withdraw the reports from before it.
 - Nobody reports more hours than have passed since the fix was announced, or since their own last report. The one exception is that a failure can be reported as 1 hour, however soon it comes.
+- A fix is announced only while someone whose quiet hours would count can reply: they've had the glitch, aren't set aside or disabled, and are still a tester. Once it's announced it stands, whoever leaves.
 - An announced fix is never changed or removed, and nor is the record of who changed the threshold.
 
 ## Other rules that a user would notice
@@ -45,7 +46,7 @@ The evidence:
 - A tester's first report on a glitch needs at least one failure. Each later one covers just the time since their last.
 - A tester can correct or withdraw a report until the next fix is announced.
 - A report is refused if a fix was announced while it was being written.
-- A fix can't be announced until a tester who isn't set aside has reported the glitch, or while the last fix stands confirmed.
+- A fix can't be announced while the last one stands confirmed. The page offers the button only when a fix would be accepted.
 - A tester who is set aside sees why. Their quiet hours stop counting for all of that glitch's fixes, but their recurrences still count.
 - Whose reply would add the most is an estimate: their rate times the hours that they've probably not reported, at the pace of their earlier reports, or 6 hours a day until those span a day.
 - A tester who is disabled or promoted isn't asked any more, and the hours that they reported still count.

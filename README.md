@@ -31,6 +31,7 @@ Whichever mutation is called (src/rules.stet):
 - Only a tester can add, change or withdraw a report, and only their own. Its note belongs to them too.
 - A report's period begins no earlier than its fix, and a correction can't move it. No two of a tester's periods on a glitch overlap.
 - No account can add quiet hours to a fix that it announced, whatever its role has become.
+- A fix is added only while someone who has had the glitch isn't set aside, isn't disabled and is still a tester.
 - Reports from before the latest fix can't be added, changed or withdrawn, and a recurrence can't be taken back.
 - Only engineers and leads manage glitches, announce fixes, set hours aside, ask for replies and set someone else's name. Nobody is asked about a glitch twice in 24 hours, and a glitch that has reports or fixes isn't deleted.
 - Only a lead changes the threshold. Neither that record nor an announced fix is ever edited or removed.
@@ -41,7 +42,7 @@ Of today's mutations (src/reports.stet, src/fixes.stet and src/set_aside.stet):
 - A new report is accepted exactly when it's from a tester who has had the glitch or is reporting it, is about the latest fix, isn't quiet hours on their own fix, isn't a failure past the daily limit, and has hours that fit its period. Its hours and failures are saved as they were sent.
 - The daily limit only stops a tester who has already reported a failure on that fix, so it never keeps one from being reopened. That it's 24 in 24 hours is only tested.
 - Adding or correcting a report refuses hours that don't fit in words, and never by the panic below.
-- No fix is announced before someone who isn't set aside has had the glitch, or while the last one stands confirmed.
+- No fix is announced while the last one stands confirmed.
 - Correcting or withdrawing a report changes no other report. Setting a tester aside, or putting them back, does so for no other tester or glitch.
 
 Of what a tester is sent (src/access.stet, src/reports.stet and src/testers.stet):

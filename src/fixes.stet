@@ -65,9 +65,9 @@ export mutation announce(
     message: "Someone else has just announced a fix for this.",
   )
   latest = survey.latest(db, glitch_id)
-  if not latest.entries.any(
-    it => it.usage.failures > 0 and not latest.set_aside.has(it.tester_id)
-  ) {
+  affected =
+    latest.entries.filter(it => it.usage.failures > 0 and not latest.set_aside.has(it.tester_id))
+  if affected.is_empty() {
     fail calls.invalid(
       "Nobody has reported this glitch yet, or they're all set aside, so there'd be no rate to compare a fix with."
     )
@@ -75,6 +75,12 @@ export mutation announce(
 
   if latest.verdict.status is :confirmed {
     fail calls.invalid("The last fix has been confirmed, so this doesn't need another.")
+  }
+
+  if not affected.any(it => access.can_reply(tx.members.get(it.tester_id))) {
+    fail calls.invalid(
+      "Everyone who has had this glitch is set aside, disabled or no longer a tester, so nobody could confirm a fix."
+    )
   }
 
   Announcement { build, summary } = announcement

@@ -44,7 +44,7 @@ test "a fix isn't announced while everyone who had the glitch is set aside"
 }
 
 test "a fix isn't announced once the only affected tester has left or become an engineer"
-    with scenarios {
+    with scenarios, test_tabs {
   play(() => {
     team = new_team()
     team.report(team.ann, 4, 200)
@@ -53,9 +53,28 @@ test "a fix isn't announced once the only affected tester has left or become an 
       .send(each(Server.people.set_disabled(ann, true), Server.people.set_role(ann, :engineer)))
     expect team.announce("24.1") fails e and e.message.contains("disabled or no longer a tester")
 
+    expect team.open(team.eve).has_text(css(".glitch-header"), "A fix needs an affected tester")
+
     // The reports weren't closed.
     team.bo.send(Server.reports.add(team.glitch, 0, answer(3, 300)))
     team.announce("24.1")
+  })
+}
+
+test "a fix stands when its last tester leaves, and only someone else can bring on the next"
+    with scenarios, test_tabs {
+  play(() => {
+    team = new_team()
+    team.report(team.ann, 4, 200)
+    team.announce("24.1")
+    team.eve.send(Server.people.set_disabled(team.id_of(team.ann), true))
+    expect team.verdict().status is :watching
+    expect not team.open(team.eve).is_visible("Announce a new fix")
+    expect team.announce("24.2") fails e and e.kind is :invalid
+
+    team.report(team.bo, 1, 1)
+    expect team.open(team.eve).is_visible("Announce a new fix")
+    team.announce("24.2")
   })
 }
 

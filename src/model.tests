@@ -182,7 +182,8 @@ fn World.take_step(edit self, edit rng: Rng) {
       // Half of the time, one of the testers is an engineer just then.
       is_away = rng.below(2) == 0
       if is_away { @lead.send(Server.people.set_role(tester_id, :engineer)) }
-      is_valid = everyone().any(it => model.has_rate(it, fix + 1) and not (is_away and it == tester))
+      is_valid = everyone()
+          .any(it => model.has_rate(it, fix + 1) and not (is_away and it == tester))
         and model.latest(@threshold).status is not :confirmed
       expect is_accepted(() => team.announce("24.{fix}")) == is_valid
       if is_valid { model.fix_times.push(@now) }

@@ -33,6 +33,7 @@ pub data Standing {
   evidence: Expected,
   last_report: Moment,
   set_aside_because: Text?,
+  can_reply: Bool,
   outlook: Outlook?,
 }
 
@@ -72,6 +73,7 @@ pub fn standings(
     tally,
     evidence: if survey.set_aside.has(id) { 0 } else { evidence.expected_failures([tally]) },
     set_aside_because: db.set_aside.get((survey.glitch_id, id))?.reason,
+    can_reply: access.can_reply(accounts.get(id)),
     last_report: entries.get(id)?.max_by(it => it.at)?.at else panic("a tally has a report"),
     outlook: wanted.get(id),
   })

@@ -5,7 +5,7 @@ import ../../src/fixes
 import ../../src/glitches
 import ../../src/reports
 import ../../src/results
-import ../../src/testers
+import ../../src/testers { Standing }
 import ./fix_form { AnnounceButton }
 import ./glitch_header { GlitchHeader }
 import ./layout { Shell }
@@ -28,11 +28,7 @@ view GlitchScreen(id: Text, edit fix: Int? = none) at "/glitches/{id}" in Shell 
   live status = @summary.verdict.status
   live is_tester = @me.may.has(:enter_hours)
   live is_latest = @summary.fix_number >= @announced.size
-  live has_rate = @standings.any(it => {
-    it.set_aside_because is none and it.tally.earlier.failures + it.tally.since_fix.failures > 0
-  })
-
-  live needs_fix = @is_latest and @status is not :confirmed and @has_rate
+  live needs_fix = @is_latest and @status is not :confirmed
 
   <title>{@glitch.description.title}</title>
   <GlitchHeader
@@ -41,7 +37,13 @@ view GlitchScreen(id: Text, edit fix: Int? = none) at "/glitches/{id}" in Shell 
     is_unused={@reported.is_empty() and @announced.is_empty()}
   >
     if @needs_fix and @me.may.has(:announce_fix) {
-      <AnnounceButton glitch_id={id} fix_count={@announced.size}/>
+      if @standings.any(could_vouch) {
+        <AnnounceButton glitch_id={id} fix_count={@announced.size}/>
+      } else if not @standings.is_empty() {
+        <small class="muted">
+          "A fix needs an affected tester who can reply and isn't set aside."
+        </small>
+      }
     }
   </GlitchHeader>
   if @announced.size > 1 {
@@ -77,6 +79,13 @@ view GlitchScreen(id: Text, edit fix: Int? = none) at "/glitches/{id}" in Shell 
   if not @reported.is_empty() {
     <ReportList title={if @is_tester { "Your reports" } else { "Reports" }} reports={@reported}/>
   }
+}
+
+// Whether this tester's quiet hours could count toward a new fix.
+fn could_vouch(standing: Standing) -> Bool {
+  standing.can_reply
+    and standing.set_aside_because is none
+    and standing.tally.earlier.failures + standing.tally.since_fix.failures > 0
 }
 
 view Body(has_tabs: Bool, children: view()) {
