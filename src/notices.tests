@@ -12,7 +12,7 @@ import ./glitches { Description, no_wake }
 import ./main { play }
 import ./team { Team, another_glitch, answer, new_team, team_with_fix }
 import ./overview
-import ./people
+import ./people { id_of, invited }
 import ./reports { correct_to, newest_report }
 import ./set_aside
 import ./state { Fix, Glitch, Report }
@@ -290,6 +290,35 @@ test "a request that was held up is mailed only if the tester's first screen sti
     wait(20m)
     is_wanted = team.ann.send(Server.overview.list())[0].my_outlook is not none
     expect subjects(since, "ann").size == if is_wanted { 1 } else { 0 }
+  })
+}
+
+// Waits for the mail to go out, and gives whom each was sent to, with its subject.
+fn all_mail(since: Checkpoint) -> List<Text> {
+  wait(30s)
+  since.outgoing_calls("MAIL")
+    .map(call => "{call.text.words().list()[1]}: {last_as_reply([copy call]).header("subject")}")
+    .sorted()
+}
+
+test "the leads hear of a reopening once its engineer is disabled or a tester" with scenarios {
+  play(() => {
+    (team, admin) = (team_with_fix(), signed_in("admin"))
+    (_, (_, kim)) = (invited("lee", :lead), invited("kim", :lead))
+    admin.send(Server.people.set_disabled(kim, true))
+    wait(30s)
+    confirming = checkpoint()
+    team.report(team.ann, 0, 150)
+    expect all_mail(confirming) == ["eve@example.com: Your fix is confirmed: No wake"]
+
+    eve = id_of(admin, "eve")
+    admin.send(each(Server.people.set_disabled(eve, true), Server.people.set_role(eve, :tester)))
+    reopening = checkpoint()
+    team.report(team.bo, 1, 20)
+    expect all_mail(reopening) == [
+      "admin@example.com: It has happened again: No wake",
+      "lee@example.com: It has happened again: No wake",
+    ]
   })
 }
 
