@@ -3,7 +3,7 @@ import random
 import test_tabs { css }
 import server/private_rows { Private }
 import server/scenarios {
-  Checkpoint, checkpoint, kill, last_as_reply, move_clock, set_peer, start, wait,
+  Checkpoint, TestClient, checkpoint, kill, last_as_reply, move_clock, set_peer, start, wait,
 }
 import ../share/usage { Usage }
 import ./account { joined, signed_in }
@@ -14,6 +14,7 @@ import ./team { Team, another_glitch, answer, new_team, team_with_fix }
 import ./overview
 import ./people { id_of, invited }
 import ./reports { correct_to, newest_report }
+import ./roles { Role }
 import ./set_aside
 import ./state { Fix, Glitch, Report }
 
@@ -319,6 +320,48 @@ test "the leads hear of a reopening once its engineer is disabled or a tester" w
       "admin@example.com: It has happened again: No wake",
       "lee@example.com: It has happened again: No wake",
     ]
+  })
+}
+
+type Post = engineer | lead | tester | gone
+
+fn move_to(admin: TestClient, name: Str, post: Post) {
+  id = id_of(admin, name)
+  admin.send(Server.people.set_disabled(id, post is :gone))
+  if Role.from_name(post.name) is some(role) { admin.send(Server.people.set_role(id, role)) }
+}
+
+test "a verdict reaches its engineer, or else each lead, as things stand when the mail goes out"
+    with scenarios {
+  set_time_limit(5m)
+  (failures, eve_before, eve_after) = (each(0, 1), each(Post.engineer, Post.gone), each(Post.all))
+  play(() => {
+    (team, admin) = (team_with_fix(), signed_in("admin"))
+    _ = (invited("lee", :lead), invited("kim", :lead), invited("dan", :engineer))
+    admin.send(Server.people.invite("pat", "pat@example.com", :lead))  // Pat never accepts.
+    move_to(admin, "eve", eve_before)
+    wait(30s)
+    set_peer("smtp", :down)
+    team.report(team.ann, failures, 150)
+    wait(10s)
+    for (name, post) in [("eve", eve_after), ("lee", :gone), ("kim", :engineer), ("dan", :lead)] {
+      move_to(admin, name, post)
+    }
+
+    since = checkpoint()
+    set_peer("smtp", :ok)
+    wait(2m)
+    is_her_job = eve_after is :engineer | :lead
+    readers: List<Text> = if is_her_job { ["eve"] } else { ["admin", "dan"] }
+    news = if failures > 0 {
+      "It has happened again"
+    } else if is_her_job {
+      "Your fix is confirmed"
+    } else {
+      "A fix is confirmed"
+    }
+
+    expect all_mail(since) == readers.map(name => "{name}@example.com: {news}: No wake")
   })
 }
 
