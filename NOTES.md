@@ -13,7 +13,6 @@ The brief leaves these open. Each says what the app does today.
 9. **Should withdrawing a report free its hours?** Only the latest report's. A tester who withdraws their first and keeps a later one can't look back again, so their rate rests on the later one alone. Correcting a report avoids that.
 10. **Should testers see each reply's figures and time?** They do, with no name. So one who knows when a colleague replied can tell what they reported, however large the group. Daily totals would hide more.
 11. **Do names have to differ?** No. A tester can take another's name, and a glitch's screen then doesn't show an engineer which is which.
-12. **Who hears that a fix is reopened once its engineer has been disabled?** Nobody is mailed. The leads could be.
 
 ## Rules that must always hold
 Who does what:
@@ -50,7 +49,9 @@ The evidence:
 - A tester who is set aside sees why. Their quiet hours stop counting for all of that glitch's fixes, but their recurrences still count.
 - Whose reply would add the most is an estimate: their rate times the hours that they've probably not reported, at the pace of their earlier reports, or 6 hours a day until those span a day.
 - A tester who is disabled or promoted isn't asked any more, and the hours that they reported still count.
-- Affected testers who aren't set aside are mailed when a fix is announced, and its engineer when a report confirms or reopens it. The same confirmation is mailed at most once a day, unless the server restarts.
+- Affected testers who aren't set aside are mailed when a fix is announced, and its engineer when a report confirms or reopens it.
+- If a fix's engineer is disabled or has become a tester by the time that mail goes out, each lead who can sign in gets it instead. A lead who hasn't accepted their invitation doesn't.
+- Nobody gets the same confirmation or reopening more than once a day, unless the server restarts.
 - A confirmation's mail has the same warnings as the page.
 - Mail that's held up is dropped if the verdict has changed since, or if it asks for a reply from a tester who has made one or been set aside.
 - A tester can be asked about a glitch once a day. Otherwise their first screen asks for a reply until they've made one, and again a day after each.

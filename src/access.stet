@@ -81,6 +81,12 @@ pub fn can_reply(member: Member?) -> Bool {
     and may(roles.with_rank(account.role), :enter_hours)
 }
 
+// Whether this account can sign in, with this role or a higher one. Someone who is invited has no
+// password yet.
+pub fn is_working_as(member: Member, least: Role) -> Bool {
+  not member.disabled and not member.invited and member.role >= least.rank()
+}
+
 pub fn may_change_report(user: User, tester_id: Str) -> Bool {
   tester_id == user.id and may(roles.with_rank(user.role), :enter_hours)
 }

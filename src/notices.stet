@@ -6,6 +6,7 @@ import smtp
 import server/backend { Tx }
 import server/jobs
 import server/mail
+import server/members { Member, Members }
 import server/rate
 import ../share/verdict { Status }
 import ./access
@@ -54,39 +55,72 @@ pub fn send_all() {
 }
 
 fn send(mailer: Mailer, site_url: Href, notice: Notice) {
-  member = database.members().get(notice.user_id) else return
-  if member.disabled { return }
-  if notice.kind is :announced | :asked and not access.can_reply(member) { return }
-  (subject, text) = letter(database.state(), notice) else return
-  address =
-    smtp.Address.parse_international(member.name) else fail jobs.give_up(error.other("bad address"))
+  readers = readers_of(notice, database.members())
+  if readers.is_empty() { return }
+  is_passed_on = readers.any(it => it.id != notice.user_id)
+  (subject, text) = letter(database.state(), notice, is_passed_on) else return
   link: Href = "{site_url}/glitches/{notice.glitch_id}"
-  message = smtp.Mail {
+  var outcomes = List<Outcome>()
+  for reader in readers {
+    if try_send_once(mailer, notice, reader, subject, "{text}\n\n{link}\n") is some(outcome) {
+      outcomes.push(outcome)
+    }
+  }
+
+  // A mailbox that's refused for good mustn't end the retries for another.
+  for outcome in outcomes.sorted_by(it => it is :give_up(_, _)) { jobs.require_sent(outcome) }
+}
+
+// This is asked at each try, since people come and go while mail is held up.
+fn readers_of(notice: Notice, accounts: Members) -> List<Member> {
+  member = accounts.get(notice.user_id)
+  if notice.kind is :announced | :asked {
+    return if member is some(tester) and access.can_reply(member) { [copy tester] } else { [] }
+  }
+
+  if member is some(engineer) and access.is_working_as(engineer, :engineer) {
+    return [copy engineer]
+  }
+
+  accounts.list().items.filter(it => access.is_working_as(it, :lead))
+}
+
+type Outcome = error.Verdict<Text>
+
+// By correcting a report, a tester can confirm a fix again as often as they like. And a notice is
+// tried again if any of its readers missed it.
+const verdict_mails = rate.Rate { name: "verdict_mails", n: 1, per: 24h, burst: 1 }
+
+// Gives none if this reader has been told the same verdict in the last day.
+fn try_send_once(
+  mailer: Mailer,
+  notice: Notice,
+  reader: Member,
+  subject: Str,
+  text: Str,
+) -> Outcome? {
+  if notice.kind is :announced | :asked { return try_send(mailer, reader, subject, text) }
+  key = "{notice.glitch_id}/{notice.fix_number}/{notice.kind.name}/{reader.id}"
+  turn = try rate.try_charge(verdict_mails, key, 1)
+  outcome = try_send(mailer, reader, subject, text)
+  if outcome is :done(_) { rate.commit(take turn) } else { rate.refund(verdict_mails, take turn) }
+  outcome
+}
+
+fn try_send(mailer: Mailer, reader: Member, subject: Str, text: Str) -> Outcome {
+  address = smtp.Address.parse_international(reader.name)
+    else return :give_up(error.other("bad address"), none)
+  mail.try_send_smtp(mailer.relay, "", smtp.Mail {
     sender: smtp.Mailbox { name: "Has It Happened Again", address: mailer.sender },
     to: [smtp.Mailbox { name: "", address }],
     subject,
-    text: "{text}\n\n{link}\n",
-  }
-
-  if notice.kind is :confirmed { return send_confirmation(mailer, notice, message) }
-  jobs.require_sent(mail.try_send_smtp(mailer.relay, "", message))
+    text,
+  })
 }
 
-// By correcting a report, a tester can confirm a fix again as often as they like.
-const confirmations = rate.Rate { name: "confirmations", n: 1, per: 24h, burst: 1 }
-
-fn send_confirmation(mailer: Mailer, notice: Notice, take message: smtp.Mail) {
-  turn = rate.try_charge(confirmations, "{notice.glitch_id}/{notice.fix_number}", 1) else return
-  jobs.require_sent(mail.try_send_smtp(mailer.relay, "", message)) catch e {
-    rate.refund(confirmations, take turn)
-    fail e
-  }
-
-  rate.commit(take turn)
-}
-
-// Gives the subject and the text, or none if the notice is out of date.
-fn letter(db: State, notice: Notice) -> (Text, Text)? {
+// Gives the subject and the text, or none if the notice is out of date. One that `is_passed_on`
+// goes to the leads, in place of the fix's engineer.
+fn letter(db: State, notice: Notice, is_passed_on: Bool) -> (Text, Text)? {
   glitch = try db.glitches.get(notice.glitch_id)
   latest = survey.latest(db, notice.glitch_id)
   Survey { fix_number, fix, verdict, .. } = latest
@@ -100,7 +134,11 @@ fn letter(db: State, notice: Notice) -> (Text, Text)? {
     :reopened => "A tester has seen it on {build}, so the fix is reopened."
   }
 
-  ("{notice.kind.subject} {glitch.title}", text)
+  if not is_passed_on { return ("{notice.kind.subject} {glitch.title}", text) }
+  subject = if notice.kind is :confirmed { "A fix is confirmed:" } else { notice.kind.subject }
+  why =
+    "The leads are being told, since whoever announced this fix is disabled or has become a tester."
+  ("{subject} {glitch.title}", "{text}\n\n{why}")
 }
 
 // Each is a paragraph of its own.

@@ -3,7 +3,8 @@ import random
 import test_tabs { css }
 import server/private_rows { Private }
 import server/scenarios {
-  Checkpoint, TestClient, checkpoint, kill, last_as_reply, move_clock, set_peer, start, wait,
+  Behavior, Checkpoint, PeerResponse, TestClient, checkpoint, kill, last_as_reply, move_clock,
+  set_peer, set_peer_behavior, start, wait,
 }
 import ../share/usage { Usage }
 import ./account { joined, signed_in }
@@ -365,6 +366,71 @@ test "a verdict reaches its engineer, or else each lead, as things stand when th
   })
 }
 
+test "each lead gets a confirmation once a day, with its warnings" with scenarios {
+  play(() => {
+    (team, admin) = (team_with_fix(), signed_in("admin"))
+    _ = invited("lee", :lead)
+    team.report(team.ann, 0, 150)
+    wait(30s)
+    move_to(admin, "eve", :gone)
+    both = ["admin", "lee"].map(name => "{name}@example.com: A fix is confirmed: No wake")
+
+    // That Eve has had it today doesn't use up their turn.
+    for _ in 0..2 {
+      since = checkpoint()
+      for hours in [1, 150, 1, 150, 1, 150] {
+        correct_to(team.ann, newest_report(team, team.ann), answer(0, hours))
+        wait(10s)
+      }
+
+      expect all_mail(since) == both
+      body = last_body(since, "lee")
+      expect body.contains("comes from one tester") and body.contains("The leads are being told")
+      wait(24h, jumps: 10)
+    }
+  })
+}
+
+fn set_mailbox(name: Str, response: PeerResponse) {
+  set_peer_behavior("smtp", Behavior { path: "{name}@example.com", response })
+}
+
+test "one lead's mailbox doesn't lose or repeat the mail to another" with scenarios {
+  play(() => {
+    (team, admin) = (team_with_fix(), signed_in("admin"))
+    _ = (invited("kim", :lead), invited("lee", :lead))
+    move_to(admin, "eve", :gone)
+    wait(30s)
+
+    // The first is refused for good, and the second is only put off.
+    set_mailbox("admin", :status(550))
+    set_mailbox("kim", :status(451))
+    since = checkpoint()
+    team.report(team.ann, each(0, 1), 150)
+    wait(1m)
+    expect ["admin", "kim", "lee"].map(name => subjects(since, name).size) == [0, 0, 1]
+    set_mailbox("kim", :ok)
+    wait(20m)
+    expect ["admin", "kim", "lee"].map(name => subjects(since, name).size) == [0, 1, 1]
+  })
+}
+
+test "a confirmation isn't passed on to the leads once the fix has been reopened" with scenarios {
+  play(() => {
+    team = team_with_fix()
+    move_to(signed_in("admin"), "eve", :tester)
+    wait(30s)
+    set_peer("smtp", :down)
+    team.report(team.ann, 0, 150)
+    team.report(team.bo, 1, 1)
+    wait(1m)
+    since = checkpoint()
+    set_peer("smtp", :ok)
+    wait(20m)
+    expect all_mail(since) == ["admin@example.com: It has happened again: No wake"]
+  })
+}
+
 // An earlier release took a rate as it was reported, so it saved these rows and queued this notice.
 test "a fix that was confirmed on 3 hours is watched again, and its waiting mail is dropped" {
   start = Moment.epoch()
@@ -400,6 +466,9 @@ test "a fix that was confirmed on 3 hours is watched again, and its waiting mail
 
   verdict = survey.latest(db, "wake").verdict
   expect verdict.status is :watching and verdict.expected == 0.06 and verdict.hours == 3
-  expect letter(db, Notice { kind: :confirmed, user_id: "eve", glitch_id: "wake", fix_number: 2 })
-    is none
+  expect letter(
+    db,
+    Notice { kind: :confirmed, user_id: "eve", glitch_id: "wake", fix_number: 2 },
+    is_passed_on: false,
+  ) is none
 }
