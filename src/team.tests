@@ -1,5 +1,5 @@
 // The people and the glitch that most scenes start with.
-import calls { Seen }
+import calls { Edit, Seen }
 import test_tabs { BrowserTab }
 import server/scenarios { TestClient, move_clock }
 import ../share/usage { Failures, Hours, Usage }
@@ -10,7 +10,7 @@ import ./glitches { Description, no_wake }
 import ./people { invited }
 import ./reports { Answer }
 import ./results
-import ./state { Build, Title }
+import ./state { Build, Title, UserName }
 import ./testers
 
 // Eve is an engineer, and Ann and Bo are testers.
@@ -20,6 +20,10 @@ pub fn new_team() -> Team {
   (eve, _) = invited("eve", :engineer)
   glitch = eve.send(Server.glitches.add(no_wake))
   Team { eve, ann: joined("ann"), bo: joined("bo"), glitch }
+}
+
+pub fn rename(person: TestClient, name: UserName) {
+  _ = person.send(Server.account.rename(Edit.of(person.send(Server.account.me()).name, name)))
 }
 
 pub fn answer(failures: Failures, hours: Hours, note: Str = "") -> Answer {

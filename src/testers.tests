@@ -9,7 +9,7 @@ import ./main { play }
 import ./people
 import ./results { headline }
 import ./state { Fix, Report }
-import ./team { new_team, team_with_fix }
+import ./team { new_team, rename, team_with_fix }
 
 test "an engineer sees whose reply would add the most, as replies come in"
     with scenarios, test_tabs {
@@ -185,6 +185,30 @@ test "long lists of testers and reports can be opened in full" with scenarios, t
     tab.click("Show all 9 testers")
     tab.click("Show all 9")
     expect tab.count(css(".prospect")) == 9 and tab.count(css(".report-usage")) == 9
+  })
+}
+
+test "an engineer tells two testers with one name apart by their addresses"
+    with scenarios, test_tabs {
+  play(() => {
+    team = team_with_fix()
+    rename(team.bo, "ann")
+    team.report(team.bo, 0, 10)
+    tab = team.open(team.eve)
+    expect tab.texts(css(".prospects .email")) == ["ann@example.com", "bo@example.com"]
+    expect tab.texts(css(".testers .email")) == ["bo@example.com", "ann@example.com"]
+    expect tab.texts(css(".reports .email"))
+      == ["bo@example.com", "bo@example.com", "ann@example.com"]
+
+    tab.click("Set ann (bo@example.com) aside")
+    expect tab.texts(css("dialog .email")) == ["bo@example.com"]
+    tab.type("Why", "A different laptop")
+    tab.click(css("dialog button", text: "Set aside"))
+    expect team.open(team.bo).has_text(css("main"), "A different laptop")
+
+    anns = team.open(team.ann)
+    expect anns.received_text().contains("No wake")
+    expect not anns.received_text().contains("bo@example.com")
   })
 }
 
