@@ -1,13 +1,15 @@
-import test_tabs { css }
+import test_tabs { BrowserTab, css }
 import time
 import server/private_rows { Private }
 import server/saved_state
 import server/scenarios { move_clock }
 import ../share/usage { Usage }
+import ../share/verdict { Status }
 import ./account { joined, signed_in }
 import ./main { play }
 import ./people
 import ./results { headline }
+import ./set_aside
 import ./state { Fix, Report }
 import ./team { new_team, rename, team_with_fix }
 
@@ -209,6 +211,52 @@ test "an engineer tells two testers with one name apart by their addresses"
     anns = team.open(team.ann)
     expect anns.received_text().contains("No wake")
     expect not anns.received_text().contains("bo@example.com")
+  })
+}
+
+// Every tester is called Twin. That has to be followed by an address, whether it's seen or heard.
+fn expect_addresses(tab: BrowserTab, within: Str) {
+  parts = tab.texts(css(within)).join(" ").split_text("Twin").list()
+  expect parts.size > 1
+  for after_name in parts[1..] {
+    expect ["ann", "bo", "cy"].any(name => after_name.trim().starts_with("{name}@example.com"))
+  }
+
+  expect tab.count(css(`[aria-label*="Twin"]`))
+    == tab.count(css(`[aria-label*="Twin"][aria-label*="@example.com"]`))
+}
+
+test "engineers and leads never see a tester's name on a glitch's screen without their address"
+    with scenarios, test_tabs {
+  play(() => {
+    (team, cy) = (new_team(), joined("cy"))
+    viewer = if each(true, false) { copy team.eve } else { signed_in("admin") }
+    for tester in [copy team.ann, copy team.bo, copy cy] { rename(tester, "Twin") }
+    team.report(team.ann, 4, 200)
+    team.report(team.bo, 3, 300)
+    team.eve.send(Server.set_aside.add(team.glitch, team.id_of(team.bo), "A slip"))
+    for status in Status.all {
+      move_clock(150h)
+      match status {
+        :open => {}
+        :watching => team.announce("24.1")
+        :confirmed => team.report(team.ann, 0, 150)
+        :reopened => team.report(team.ann, 1, 1)
+      }
+
+      tab = team.open(viewer)
+      expect_addresses(tab, "main")
+      tab.click(css("button", text: "Set aside"))
+      expect_addresses(tab, "dialog")
+    }
+
+    // Cy's report is listed under the first fix too, where Cy has no row in the table.
+    team.announce("24.2")
+    team.report(cy, 1, 1)
+    team.eve.send(Server.people.set_disabled(team.id_of(cy), true))
+    tab = team.open(viewer)
+    tab.click("Fix 1")
+    expect_addresses(tab, "main")
   })
 }
 
