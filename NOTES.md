@@ -12,7 +12,6 @@ The brief leaves these open. Each says what the app does today.
 7. **May anyone join as a tester?** Yes, as in a public beta, so anyone with an email address can reopen a fix, or give a made-up rate before one and confirm it alone an hour after. share/joining.stet makes it invitation only.
 9. **Should withdrawing a report free its hours?** Only the latest report's. A tester who withdraws their first and keeps a later one can't look back again, so their rate rests on the later one alone. Correcting a report avoids that.
 10. **Should testers see each reply's figures and time?** They do, with no name. So one who knows when a colleague replied can tell what they reported, however large the group. Daily totals would hide more.
-11. **Do names have to differ?** No. A tester can take another's name, and a glitch's screen then doesn't show an engineer which is which.
 
 ## Rules that must always hold
 Who does what:
@@ -23,6 +22,7 @@ Who does what:
 Who sees what:
 - Everyone who is signed in sees every glitch, its fixes, its totals, and a chart of the replies with no names on it. A visitor sees none of it.
 - Who reported what, and the note that came with it, is seen only by that tester, engineers and leads.
+- A tester is never sent another tester's address.
 
 The evidence:
 - A fix is confirmed only when the failures that would have been expected reach the team's threshold, and none has been observed.
@@ -46,6 +46,7 @@ The evidence:
 - A tester can correct or withdraw a report until the next fix is announced.
 - A report is refused if a fix was announced while it was being written.
 - A fix can't be announced while the last one stands confirmed. The page offers the button only when a fix would be accepted.
+- Names may repeat. So on a glitch's screen and in its dialogs, engineers and leads always see a tester's email address with their name.
 - A tester who is set aside sees why. Their quiet hours stop counting for all of that glitch's fixes, but their recurrences still count.
 - Whose reply would add the most is an estimate: their rate times the hours that they've probably not reported, at the pace of their earlier reports, or 6 hours a day until those span a day.
 - A tester who is disabled or promoted isn't asked any more, and the hours that they reported still count.

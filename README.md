@@ -47,7 +47,7 @@ Of today's mutations (src/reports.stet, src/fixes.stet and src/set_aside.stet):
 
 Of what a tester is sent (src/access.stet, src/reports.stet and src/testers.stet):
 - A saved note can only be opened for its owner, an engineer or a lead.
-- Their list of reports has only their own, and the function that lists each tester's figures gives them only theirs. That the queries pass it the real caller is only tested.
+- Their list of reports has only their own, and the function that lists each tester's figures gives them only theirs. Neither has an email address in it. That the queries pass those functions the real caller, and that no other route sends a tester an address, is only tested.
 
 ## What's checked as it runs
 That a saved report's hours fit in its period, or are a failure's one hour, rests on a `where` on `Report`. It's checked whenever a report is made or read from the disk. So a new mutation that forgot to test it would panic and save nothing, and `stet prove` wouldn't object. The limits on hours, failures, the threshold and texts are checked in the same way, as a request is read.

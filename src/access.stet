@@ -58,6 +58,13 @@ pub fn may_see_tester(user: User, tester_id: Str) -> Bool {
   user.id == tester_id or sees_every_tester(user)
 }
 
+// A tester's address, which tells apart those who share a name. No tester is given one.
+pub fn email(user: User, tester: Member?) -> Text? {
+  claim result == if user.role >= Role.engineer.rank() { tester?.name } else { none }
+
+  if sees_every_tester(user) { tester?.name } else { none }
+}
+
 // The reports on a glitch that `user` may see one by one.
 pub fn reports(db: State, user: User, glitch_id: Str) -> List<(ReportKey, Report)> {
   claim every row in result { may_see_tester(user, row.0.1) }

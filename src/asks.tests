@@ -15,10 +15,11 @@ test "an engineer asks a tester, at most once a day, until they reply" with scen
     wait(30s)
     (office, home, since) = (team.open(team.eve), team.bo.open_tab("/"), checkpoint())
     expect home.count(css(".due li")) == 0
-    office.click("Ask bo")
+    office.click("Ask bo (bo@example.com)")
     expect subjects(since, "bo") == ["Has it happened again? No wake"]
     expect home.texts(css(".due .asked")) == ["eve asked you"]
-    expect not office.is_visible("Ask bo") and office.is_visible("Ask ann")
+    expect not office.is_visible("Ask bo (bo@example.com)")
+    expect office.is_visible("Ask ann (ann@example.com)")
 
     asking = Server.asks.send(team.glitch, team.id_of(team.bo))
     expect team.eve.send(asking) fails e and e.message == "eve asked them less than a day ago."

@@ -1,13 +1,14 @@
 // What testers say about their own laptops.
 import calls { Edit, Seen }
-import server/backend { Tx, User }
+import server/backend { Request, Tx, User }
+import server/members { Members }
 import server/private_rows { Private }
 import ../share/usage { Usage, whole_hours_between }
 import ./access
 import ./account
 import ./notices
 import ./roles { Role }
-import ./state { Note, Report, ReportKey, State }
+import ./state { Note, Report, ReportKey, State, database }
 import ./survey
 
 pub data Answer { usage: Usage, note: Note }
@@ -15,9 +16,11 @@ pub data Answer { usage: Usage, note: Note }
 // A report as its tester saw it when they chose to withdraw it.
 pub data WrittenReport { key id: Text, glitch_id: Text, answer: Answer }
 
+// `email` is the tester's, and is only for engineers.
 pub data ShownReport {
   written: WrittenReport,
   tester: Text,
+  email: Text?,
   fix_number: Int,
   at: Moment,
   is_corrected: Bool,
@@ -32,11 +35,19 @@ fn written(user: User, key: ReportKey, report: Report) -> WrittenReport {
 }
 
 // Gives the reports that the user may see, newest first.
-export query list(user: User, db: State, glitch_id: Text) -> List<ShownReport> {
-  // A tester is sent only reports that are saved under their own id.
-  claim if succeeds and user.role < Role.engineer.rank() {
+export query list(user: User, request: Request, glitch_id: Text) -> List<ShownReport> {
+  claim before shown_reports(_, _, reader, id) { identical(reader, user) and id == glitch_id }
+
+  accounts = database.members()
+  database.read(request, db => shown_reports(db, accounts, user, glitch_id))
+}
+
+fn shown_reports(db: State, accounts: Members, user: User, glitch_id: Str) -> List<ShownReport> {
+  // A tester is sent only reports that are saved under their own id, and nobody's address.
+  claim if user.role < Role.engineer.rank() {
     every shown in result {
       db.reports.row((glitch_id, user.id, shown.written.id))?.usage == shown.written.answer.usage
+        and shown.email is none
     }
   }
 
@@ -47,6 +58,7 @@ export query list(user: User, db: State, glitch_id: Text) -> List<ShownReport> {
     ShownReport {
       written: written(user, key, report),
       tester: account.name_of(db, tester_id),
+      email: access.email(user, accounts.get(tester_id)),
       fix_number: report.fix_number,
       at: report.at,
       is_corrected: report.is_corrected,

@@ -93,7 +93,7 @@ test "a tester says how often it happens, and an engineer reads that" with scena
 
     office = team.open(team.eve)
     expect office.texts(css(".report-usage")) == ["4 failures in 1,200 hours"]
-    expect office.texts(css(".report-source")) == ["ann · before any fix"]
+    expect office.texts(css(".report-source")) == ["ann ann@example.com · before any fix"]
     expect office.is_visible("Only on battery") and not office.is_visible("Send report")
     expect not team.open(team.bo).has_text(css("main"), "Only on battery")
   })

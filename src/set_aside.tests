@@ -15,7 +15,7 @@ test "hours that are set aside stop counting, until they're put back" with scena
     team.report(team.ann, 0, 140)
     team.report(team.bo, 0, 30)
     tab = team.open(team.eve)
-    tab.click("Set ann aside")
+    tab.click("Set ann (ann@example.com) aside")
     tab.type("Why", "A different laptop")
     tab.click(css("dialog button", text: "Set aside"))
     expect tab.texts(css(".figures dd"))
@@ -25,7 +25,7 @@ test "hours that are set aside stop counting, until they're put back" with scena
     expect team.open(team.ann).has_text(css(".own-part"), "A different laptop")
     expect not team.open(team.bo).has_text(css("main"), "A different laptop")
 
-    tab.click("Count ann again")
+    tab.click("Count ann (ann@example.com) again")
     expect headline(tab) == "Fixed. It would have happened by now."
   })
 }

@@ -60,7 +60,7 @@ pub data SetAside { reason: Reason, engineer_id: Text, at: Moment }
 pub data ThresholdChange { threshold: Threshold, lead_id: Text, at: Moment }
 
 pub type State {
-  // By user id. Show these to others, and not email addresses.
+  // By user id. Show these to testers, and not email addresses.
   pub names: store.Table<Text, UserName> = store.Table(),
   pub glitches: store.Table<Text, Glitch> = store.Table(),   // by id
   pub fixes: store.Table<(Text, Int), Fix> = store.Table(),  // by glitch and number

@@ -25,10 +25,11 @@ pub data Outlook {
   may_be_asked: Bool,
 }
 
-// A tester has an `outlook` while a reply from them is wanted.
+// A tester has an `outlook` while a reply from them is wanted. `email` is only for engineers.
 pub data Standing {
   key id: Text,
   name: Text,
+  email: Text?,
   tally: Tally,
   evidence: Expected,
   last_report: Moment,
@@ -64,12 +65,19 @@ pub fn standings(
       and standing.set_aside_because == db.set_aside.row((survey.glitch_id, standing.id))?.reason
   }
 
+  // An engineer is sent each tester's own address, and a tester is sent nobody's.
+  claim every standing in result {
+    standing.email
+      == if user.role >= Role.engineer.rank() { accounts.get(standing.id)?.name } else { none }
+  }
+
   entries = survey.entries_by_tester()
   ranked = prospects.rank(candidates(db, accounts, survey, entries), now)
   wanted = outlooks(db, survey, ranked, now)
   access.tallies(user, survey).map(((id, tally)) => Standing {
     id,
     name: account.name_of(db, id),
+    email: access.email(user, accounts.get(id)),
     tally,
     evidence: if survey.set_aside.has(id) { 0 } else { evidence.expected_failures([tally]) },
     set_aside_because: db.set_aside.get((survey.glitch_id, id))?.reason,

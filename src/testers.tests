@@ -95,7 +95,7 @@ test "an engineer compares each tester's hours with their rate" with scenarios, 
     tab = team.open(team.eve)
     shown = [1, 2, 3, 4, 5].map(n => tab.texts(css(".testers td:nth-child({n})")).join(" | "))
     expect shown == [
-      "cy | bo | ann",
+      "cy cy@example.com | bo bo@example.com | ann ann@example.com",
       "none | once every 100 hours 3 in 300 hours | once every 50 hours 4 in 200 hours",
       "9 | 120 | 35",
       "0.00 | 1.20 | 0.70",
@@ -222,8 +222,8 @@ fn expect_addresses(tab: BrowserTab, within: Str) {
     expect ["ann", "bo", "cy"].any(name => after_name.trim().starts_with("{name}@example.com"))
   }
 
-  expect tab.count(css(`[aria-label*="Twin"]`))
-    == tab.count(css(`[aria-label*="Twin"][aria-label*="@example.com"]`))
+  spoken = `[aria-label*="Twin"]:not([aria-hidden="true"])`
+  expect tab.count(css(spoken)) == tab.count(css(spoken + `[aria-label*="@example.com"]`))
 }
 
 test "engineers and leads never see a tester's name on a glitch's screen without their address"

@@ -6,6 +6,7 @@ import ../../share/usage { rate_hours }
 import ../../share/verdict { Expected, Verdict }
 import ../../src/asks
 import ../../src/testers { Outlook, Standing }
+import ./tester_name { Email }
 import ./words
 
 const shown_at_first = 5
@@ -48,9 +49,10 @@ pub view ProspectsCard(glitch_id: Text, standings: List<Standing>, verdict: Verd
 
 view ProspectRow(glitch_id: Text, standing: Standing, outlook: Outlook) {
   <li tabindex="-1">
-    <Avatar name={standing.name}/>
+    <Avatar name={standing.name} aria-hidden="true"/>
     <div>
       <span class="prospect">{standing.name}</span>
+      <Email email={standing.email}/>
       <small class="gain">
         if outlook.likely_hours == 0 {
           "No new hours to report yet"
@@ -62,7 +64,7 @@ view ProspectRow(glitch_id: Text, standing: Standing, outlook: Outlook) {
     if outlook.may_be_asked {
       <button
         class="small"
-        aria-label="Ask {standing.name}"
+        aria-label="Ask {tester_name.spoken(standing.name, standing.email)}"
         on.click={await Server.asks.send(glitch_id, standing.id)}
       >
         "Ask"

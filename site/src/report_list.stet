@@ -3,6 +3,7 @@ import avatar { Avatar }
 import widgets/relative_time { RelativeTime }
 import ../../src/reports { ShownReport }
 import ./report_actions { ReportActions }
+import ./tester_name { Email }
 import ./words
 
 const shown_at_first = 8
@@ -28,7 +29,7 @@ view ReportRow(report: ShownReport) {
   live usage = @answer.usage
 
   <li tabindex="-1">
-    <Avatar name={report.tester}/>
+    <Avatar name={report.tester} aria-hidden="true"/>
     <div>
       <p class="report-usage" class.danger={report.fix_number > 0 and @usage.failures > 0}>
         {words.usage(@usage)}
@@ -36,7 +37,7 @@ view ReportRow(report: ShownReport) {
       if not @answer.note.is_blank() { <p class="typed">{@answer.note}</p> }
       <small>
         <span class="report-source">
-          "{report.tester} · "
+          {report.tester} <Email email={report.email}/> " · "
           if report.fix_number == 0 { "before any fix" } else { "on fix {report.fix_number}" }
         </span>
         " · " <RelativeTime at={report.at} is_past={true}/>

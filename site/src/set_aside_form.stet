@@ -2,20 +2,28 @@
 import widgets/dialog
 import ../../src/set_aside
 import ./layout { Field }
+import ./tester_name { Email }
 
-pub view SetAsideButton(glitch_id: Text, tester_id: Text, name: Text, is_set_aside: Bool) {
+pub view SetAsideButton(
+  glitch_id: Text,
+  tester_id: Text,
+  name: Text,
+  email: Text?,
+  is_set_aside: Bool,
+) {
+  live who = tester_name.spoken(name, email)
   var is_open = false
 
   if is_set_aside {
     <button
       class="ghost small"
-      aria-label="Count {name} again"
+      aria-label="Count {@who} again"
       on.click={await Server.set_aside.undo(glitch_id, tester_id)}
     >
       "Count again"
     </button>
   } else {
-    <button class="ghost small" aria-label="Set {name} aside" on.click={@is_open = true}>
+    <button class="ghost small" aria-label="Set {@who} aside" on.click={@is_open = true}>
       "Set aside"
     </button>
   }
@@ -27,7 +35,8 @@ pub view SetAsideButton(glitch_id: Text, tester_id: Text, name: Text, is_set_asi
           @is_open = false
         }
       >
-        <h2>"Set aside {name}'s hours?"</h2>
+        <h2>"Set aside this tester's hours?"</h2>
+        <p><strong class="typed">{name}</strong><Email email={email}/></p>
         <p class="muted">
           "Their quiet hours will stop counting for this glitch. A recurrence that they report always counts."
         </p>

@@ -6,12 +6,14 @@ import ../../share/usage { rate_hours }
 import ../../share/verdict { Expected, Status }
 import ../../src/testers { Standing }
 import ./set_aside_form { SetAsideButton }
+import ./tester_name { Email }
 import ./words
 
 // The table sorts by these fields, so `rate` is in failures per hour.
 data Row {
   id: Text,
   name: Text,
+  email: Text?,
   rate: F64,
   earlier_failures: Int,
   earlier_hours: Int,
@@ -25,10 +27,11 @@ data Row {
 Row is fields.Fields
 
 fn row(standing: Standing) -> Row {
-  Standing { id, name, tally, evidence, last_report, set_aside_because, .. } = standing
+  Standing { id, name, email, tally, evidence, last_report, set_aside_because, .. } = standing
   Row {
     id,
     name,
+    email,
     rate: F64(tally.earlier.failures) / F64(rate_hours(tally.earlier.hours)),
     earlier_failures: tally.earlier.failures,
     earlier_hours: tally.earlier.hours,
@@ -81,6 +84,7 @@ pub view TesterTable(glitch_id: Text, standings: List<Standing>, status: Status)
             glitch_id={glitch_id}
             tester_id={tester.id}
             name={tester.name}
+            email={tester.email}
             is_set_aside={tester.set_aside_because is not none}
           />
         }
@@ -93,6 +97,7 @@ pub view TesterTable(glitch_id: Text, standings: List<Standing>, status: Status)
 view NameCell(tester: Row) {
   <div class="two-lines">
     <strong class="typed">{tester.name}</strong>
+    <Email email={tester.email}/>
     if tester.set_aside_because is some(reason) {
       <small class="warning typed">"Set aside: {reason}"</small>
     }
