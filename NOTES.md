@@ -1,26 +1,13 @@
 # Notes
 
-## Open questions
-The brief leaves these open. Each says what the app does today.
-
-1. **Is one earlier failure enough for a rate?** Yes, taken over at least 50 hours. The page warns when most of the evidence comes from one tester or from such rates, and an engineer can set a tester's hours aside.
-2. **Does a new threshold apply to fixes that were already confirmed or replaced?** Yes, so that "confirmed" always means the same thing. The lead is shown which glitches' latest fixes it would change before saving it.
-3. **Can a recurrence be taken back?** No, since a wrong confirmation costs more than a wrong reopening. After a false alarm, an engineer announces the fix again and the count starts over.
-4. **What about a tester who first reports after the fix?** They can report a recurrence. They can't give an earlier rate any more, so their quiet hours add nothing, and are refused until they've had the glitch.
-5. **Can an engineer also be a tester?** Not with the same account at the same time, so an engineer who sees the glitch can't reopen a fix. Nothing stops them from joining as a tester with a second address, and confirming their own fix with that.
-6. **Can a fix be backdated?** No. Hours count from the announcement, so announce a fix as soon as testers can install it.
-7. **May anyone join as a tester?** Yes, as in a public beta, so anyone with an email address can reopen a fix, or give a made-up rate before one and confirm it alone an hour after. share/joining.stet makes it invitation only.
-9. **Should withdrawing a report free its hours?** Only the latest report's. A tester who withdraws their first and keeps a later one can't look back again, so their rate rests on the later one alone. Correcting a report avoids that.
-10. **Should testers see each reply's figures and time?** They do, with no name. So one who knows when a colleague replied can tell what they reported, however large the group. Daily totals would hide more.
-
 ## Rules that must always hold
 Who does what:
-- **Testers** enter their own hours, and nobody else can enter, change or withdraw them. Everyone who joins is a tester.
-- **Engineers** add and describe glitches, announce fixes, ask testers for a reply, and set a tester's hours aside. They can't enter hours.
+- **Testers** enter their own hours, and nobody else can enter, change or withdraw them. Anyone may join, unless share/joining.stet makes it invitation only, and everyone who joins is a tester.
+- **Engineers** add and describe glitches, announce fixes, ask testers for a reply, and set a tester's hours aside. They can't enter hours. An account has one role at a time, so an engineer who sees the glitch can't reopen a fix with theirs.
 - **Leads** do what engineers do. Only they change the team's threshold and give out roles.
 
 Who sees what:
-- Everyone who is signed in sees every glitch, its fixes, its totals, and a chart of the replies with no names on it. A visitor sees none of it.
+- Everyone who is signed in sees every glitch, its fixes, its totals, and a chart of each reply's figures and time, with no names on it. A visitor sees none of it.
 - Who reported what, and the note that came with it, is seen only by that tester, engineers and leads.
 - A tester is never sent another tester's address.
 
@@ -28,22 +15,25 @@ The evidence:
 - A fix is confirmed only when the failures that would have been expected reach the team's threshold, and none has been observed.
 - No quiet hour counts for more than a fiftieth of its tester's earlier failures. A tester with 50 earlier hours or more counts at just the rate that they reported.
 - Whoever announced a fix can't report quiet hours on it, even after becoming a tester. They can report a recurrence.
-- A single recurrence reopens a fix, even a confirmed one, and that fix stays reopened.
+- A single recurrence reopens a fix, even a confirmed one, and that fix stays reopened. A recurrence can't be taken back, so after a false alarm an engineer announces the fix again.
 - Reports from before a fix never count toward it. They only give each tester's earlier rate.
 - Once a fix is announced, nobody can add to, change or withdraw the reports from before it.
 - Nobody reports more hours than have passed since the fix was announced, or since their own last report. The one exception is that a failure can be reported as 1 hour, however soon it comes.
 - A fix is announced only while someone whose quiet hours would count can reply: they've had the glitch, aren't set aside or disabled, and are still a tester. Once it's announced it stands, whoever leaves.
+- A fix can't be backdated, so its hours count from the announcement.
 - An announced fix is never changed or removed, and nor is the record of who changed the threshold.
 
 ## Other rules that a user would notice
 - A tester's earlier rate is all their failures over all their hours before the fix, including those on earlier fixes. If those hours total fewer than 50, it's their failures over 50.
 - Every figure uses the rate that counts, for old fixes too, and the screen says why where it isn't the one that was reported. Reports and totals of hours show what was reported.
 - The expected failures are each tester's hours since the fix times their own rate, added up exactly, and shown rounded down to two decimals.
-- The threshold starts at 3, and can be from 1 to 20.
+- One earlier failure is enough for a rate, and one tester may confirm a fix alone. The page warns when most of the evidence comes from one tester, or from those who had it only once.
+- The threshold starts at 3, and can be from 1 to 20. A new one applies to every fix, even one that was confirmed or replaced. The lead is first shown which glitches' latest fixes it would change.
 - Hours are whole, from 1 to 50,000 in a report, with up to 1,000 failures.
 - A tester can send 24 reports with failures on a glitch in any 24 hours, and each fix starts that count afresh. After that, they add failures by correcting a report.
 - A tester's first report on a glitch needs at least one failure. Each later one covers just the time since their last.
-- A tester can correct or withdraw a report until the next fix is announced.
+- A tester who first reports after a fix can report a recurrence. They have no earlier rate for that fix, so their quiet hours add nothing to it, and are refused until they've had the glitch.
+- A tester can correct or withdraw a report until the next fix is announced. Withdrawing frees its hours only if it's their latest, so one who withdraws their first and keeps a later one can't look back again.
 - A report is refused if a fix was announced while it was being written.
 - A fix can't be announced while the last one stands confirmed. The page offers the button only when a fix would be accepted.
 - Names may repeat. So on a glitch's screen and in its dialogs, engineers and leads always see a tester's email address with their name.

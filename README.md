@@ -6,7 +6,7 @@ Testers say how often a glitch strikes, such as 4 times in 200 hours. An enginee
 
 A rate is taken over at least 50 hours. So 1 failure in 1 hour counts as once every 50 hours, and takes 150 quiet hours to confirm a fix.
 
-[NOTES.md](NOTES.md) has the rules, and the questions that the brief left open.
+[NOTES.md](NOTES.md) has the rules.
 
 ## Starting it
 
@@ -59,10 +59,13 @@ That a saved report's hours fit in its period, or are a failure's one hour, rest
 - That a tester can't learn from any route who else has reported, been asked or been set aside, or what their notes say. The totals and the chart may still let them guess who, in a very small group or if they know when someone replied.
 - That someone who is signed out or disabled is refused, and that only a lead gives out roles.
 - That the rates on the page, and the hours that are still needed, keep to the 50 hours too.
-- The estimate of whose reply would add the most, that it stays quick with many testers, the warnings about thin evidence, and the mail.
+- The estimate of whose reply would add the most, that it stays quick with many testers, the warnings about thin evidence, and the mail, including who gets it.
 - Everything on the page, along with stale screens, races, lost replies and restarts.
 
-Nothing can check that a tester's hours are true, that they were running the fixed build, or that two accounts aren't one person.
+## What nothing checks
+Nothing can check that a tester's hours are true, that they were running the fixed build, or that two accounts aren't one person. **So a made-up rate can confirm a fix, and so can an engineer with a second account.** One tester is enough, and anyone with an email address can join, or reopen a fix.
+
+There are two defences. Make the app invitation only, by setting `anyone_may_join` to false in share/joining.stet. And set aside the hours of any tester whom you doubt.
 
 ## The code
 src/ is the server, site/ is the page, and share/ has what both use. Start with src/state.stet and src/evidence.stet.
