@@ -94,7 +94,7 @@ pub view BaselineCard(baseline: Baseline, verdict: Verdict) {
           "At that rate, a fix will need about {words.hours(needed)} of trouble-free use to be confirmed."
         </p>
         if baseline.rate_hours != baseline.hours {
-          <p class="rate-rule">{words.rate_rule()}</p>
+          <p>{words.rate_rule()}</p>
         }
       }
     </hgroup>
