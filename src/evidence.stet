@@ -6,7 +6,7 @@ import ../share/verdict { Expected, Status, Threshold, Verdict }
 import ./tally { Entry, Tally, Total }
 
 pub fn judge(entries: [Entry], fix_number: Int, threshold: Threshold) -> Verdict {
-  spec has_recurred = entries.any(it => it.fix_number == fix_number and it.usage.failures > 0)
+  spec has_recurred = entries.any(it => it.is_reply_to(fix_number) and it.usage.failures > 0)
   spec tallies = tally.by_tester(entries, fix_number).values()
   spec is_enough = 100 * numerator(tallies) >= threshold.units * denominator(tallies)
   claim is_rounded_sum(result.expected, tallies)
@@ -14,14 +14,14 @@ pub fn judge(entries: [Entry], fix_number: Int, threshold: Threshold) -> Verdict
   claim (result.status is :confirmed) == (is_enough and not has_recurred)
   claim result.status is not :open and result.threshold == threshold
 
-  spec on_fix = entries.filter(it => it.fix_number == fix_number)
+  spec on_fix = entries.filter(it => it.is_reply_to(fix_number))
   claim result.hours == on_fix.sum(it => it.usage.hours)
   claim result.observed == on_fix.sum(it => it.usage.failures)
 
   // The harm would be to believe a fix that hasn't been tried by anyone who had the glitch.
   claim if result.status is :confirmed {
     any reply in entries {
-      reply.fix_number == fix_number
+      reply.is_reply_to(fix_number)
         and entries.any(
           it => it.tester_id == reply.tester_id
             and it.fix_number < fix_number
@@ -33,7 +33,7 @@ pub fn judge(entries: [Entry], fix_number: Int, threshold: Threshold) -> Verdict
   // Another would be for a few hours of bad luck to make a few quiet ones look like proof.
   claim 50 * result.expected.units <= 100 * hours_times_failures(tallies)
 
-  replies = entries.filter(it => it.fix_number == fix_number)
+  replies = entries.filter(it => it.is_reply_to(fix_number))
   observed = replies.sum(it => it.usage.failures)
   expected = expected_failures(tally.by_tester(entries, fix_number).values())
   Verdict {
@@ -50,15 +50,13 @@ pub fn counted(entries: [Entry], set_aside: [Text], fix_number: Int) -> List<Ent
   claim every entry in result { entries.has(entry) }
   claim every entry in entries {
     if not set_aside.has(entry.tester_id)
-        or (entry.fix_number == fix_number and entry.usage.failures > 0) {
+        or (entry.is_reply_to(fix_number) and entry.usage.failures > 0) {
       result.has(entry)
     }
   }
 
   claim every entry in result {
-    if set_aside.has(entry.tester_id) {
-      entry.fix_number == fix_number and entry.usage.failures > 0
-    }
+    if set_aside.has(entry.tester_id) { entry.is_reply_to(fix_number) and entry.usage.failures > 0 }
   }
 
   // Two reports can be equal, and `has` wouldn't notice if one of them were lost or doubled.
@@ -67,7 +65,7 @@ pub fn counted(entries: [Entry], set_aside: [Text], fix_number: Int) -> List<Ent
   }
 
   entries.filter(it => {
-    not set_aside.has(it.tester_id) or (it.fix_number == fix_number and it.usage.failures > 0)
+    not set_aside.has(it.tester_id) or (it.is_reply_to(fix_number) and it.usage.failures > 0)
   })
 }
 
@@ -107,7 +105,7 @@ pub fn expected_failures(tallies: [Tally]) -> Expected {
   }
 
   var top = Integer.from_int(0), bottom = Integer.from_int(1)
-  for done, Tally { earlier, since_fix } in tallies {
+  for done, Tally { earlier, since_fix, old_build: _ } in tallies {
     invariant top.value() == numerator(tallies[..done])
       and bottom.value() == denominator(tallies[..done])
 

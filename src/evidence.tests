@@ -43,6 +43,22 @@ test "use on an earlier fix goes into the rate, and isn't evidence for the next"
   expect judge(both, 1, 3) == judge(first_fix, 1, 3)
 }
 
+fn on_old_build(reported: Entry) -> Entry { Entry { ..reported, is_on_old_build: true } }
+
+test "use on an old build is nothing to this fix, and goes into the rate for the next" {
+  on_fix = [entry("bo", 0, 3, 300), entry("bo", 1, 0, 60), entry("dee", 1, 0, 100)]
+  all = on_fix[..] + [entry("bo", 1, 2, 40), entry("dee", 1, 5, 50)].map(on_old_build)
+  expect judge(all, 1, 3)
+    == Verdict { status: :watching, expected: 0.60, threshold: 3, hours: 160, observed: 0 }
+
+  // His rate is now 5 in 400 hours.
+  expect judge(all + [entry("bo", 2, 0, 80)], 2, 3).expected == 1
+}
+
+test "a failure on an old build isn't a recurrence that outlasts being set aside" {
+  expect counted([on_old_build(entry("ann", 1, 1, 10))], ["ann"], 1).is_empty()
+}
+
 test "with no reports, or no earlier rate, there's no evidence" {
   expect judge([], 1, 1).status is :watching
   expect judge([entry("ann", 1, 0, 50_000)], 1, 1).expected == 0

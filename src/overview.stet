@@ -57,7 +57,7 @@ fn listed(
     area: glitch.area,
     verdict: latest.verdict,
     build: latest.fix?.build,
-    affected: latest.tallies.count((_, it) => it.earlier.failures + it.since_fix.failures > 0),
+    affected: latest.tallies.count((_, it) => it.has_had_glitch()),
     updated_at: max(last_report, latest.fix?.announced_at else last_report),
     best_to_ask: if access.sees_every_tester(user) { best?.name } else { none },
     my_outlook: due?.outlook,

@@ -72,7 +72,7 @@ fn timeline(db: State, found: Survey, now: Moment) -> Timeline? {
   panel = found.panel()
   counted = evidence.counted(found.entries, found.set_aside, found.fix_number)
   var steps = List<Step>(), expected = 0.0
-  for reply in counted.filter(it => it.fix_number == found.fix_number).sorted_by(it => it.at) {
+  for reply in counted.filter(it => it.is_reply_to(found.fix_number)).sorted_by(it => it.at) {
     if panel.get(reply.tester_id) is some(Tally { earlier, .. }) {
       expected += F64(reply.usage.hours) * F64(earlier.failures) / F64(rate_hours(earlier.hours))
     }

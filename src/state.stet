@@ -35,7 +35,8 @@ pub data Fix { build: Build, summary: LongText, engineer_id: Text, announced_at:
 
 // A tester's use of their laptop between `since` and `at`. A first report from before any fix looks
 // back as far as they can remember, so it has no `since`. `fix_number` is the latest fix when the
-// report was made, or 0 if there was none.
+// report was made, or 0 if there was none. One that `is_on_old_build` is about time when they
+// weren't running that fix.
 pub data Report {
   fix_number: Int,
   usage: Usage,
@@ -43,9 +44,12 @@ pub data Report {
   at: Moment,
   note: Private<Note>,
   is_corrected: Bool = false,
+  is_on_old_build: Bool = false,
 } where since is not some(start) or usage.fits_between(start, at)
 
-pub fn Report.is_recurrence(self) -> Bool { @fix_number > 0 and @usage.failures > 0 }
+pub fn Report.is_reply(self) -> Bool { @fix_number > 0 and not @is_on_old_build }
+
+pub fn Report.is_recurrence(self) -> Bool { @is_reply() and @usage.failures > 0 }
 
 // The ids of the glitch, the tester and the report.
 pub type ReportKey = (Text, Text, Text)

@@ -60,8 +60,8 @@ fn entries_on(db: State, glitch_id: Str) -> List<Entry> {
   claim are_reports_on(result, db, glitch_id)
 
   db.reports_on(glitch_id).map((((_, tester_id, _), report)) => {
-    Report { fix_number, usage, since, at, .. } = report
-    Entry { tester_id, fix_number, usage, since, at }
+    Report { fix_number, usage, since, at, is_on_old_build, .. } = report
+    Entry { tester_id, fix_number, usage, since, at, is_on_old_build }
   })
 }
 
@@ -109,7 +109,10 @@ spec fn are_reports_on(entries: [Entry], db: State, glitch_id: Str) -> Bool {
 }
 
 spec fn is_entry_for(entry: Entry, key: ReportKey, report: Report) -> Bool {
-  entry.tester_id == key.1 and entry.fix_number == report.fix_number and entry.usage == report.usage
+  entry.tester_id == key.1
+    and entry.fix_number == report.fix_number
+    and entry.usage == report.usage
+    and entry.is_on_old_build == report.is_on_old_build
 }
 
 spec fn has_recurred(db: State, glitch_id: Str, fix_number: Int) -> Bool {
@@ -117,15 +120,18 @@ spec fn has_recurred(db: State, glitch_id: Str, fix_number: Int) -> Bool {
     key.0 == glitch_id
       and db.reports.row(key) is some(report)
       and report.fix_number == fix_number
+      and not report.is_on_old_build
       and report.usage.failures > 0
   }
 }
 
-// Someone who had the glitch before this fix has replied since, and hasn't been set aside.
+// Someone who had the glitch before this fix has replied from running it, and hasn't been set
+// aside.
 spec fn has_been_tried(db: State, glitch_id: Str, fix_number: Int) -> Bool {
   any key: ReportKey {
     key.0 == glitch_id
       and db.reports.row(key)?.fix_number == fix_number
+      and db.reports.row(key)?.is_on_old_build == false
       and db.set_aside.row((glitch_id, key.1)) is none
       and had_it_before(db, glitch_id, key.1, fix_number)
   }

@@ -1,8 +1,20 @@
-// Sorts each tester's reports into those from before a fix and those that count toward it.
+// Sorts each tester's reports into those from before a fix, those that count toward it, and those
+// from since then on an old build.
 import ../share/usage { Usage }
 
 // What the arithmetic needs of a report.
-pub data Entry { tester_id: Text, fix_number: Int, usage: Usage, since: Moment?, at: Moment }
+pub data Entry {
+  tester_id: Text,
+  fix_number: Int,
+  usage: Usage,
+  since: Moment?,
+  at: Moment,
+  is_on_old_build: Bool = false,
+}
+
+pub fn Entry.is_reply_to(self, fix_number: Int) -> Bool {
+  @fix_number == fix_number and not @is_on_old_build
+}
 
 pub data Total { hours: Size = 0, failures: Size = 0 }
 
@@ -10,8 +22,17 @@ fn Total.plus(self, usage: Usage) -> Total {
   Total { hours: @hours + usage.hours, failures: @failures + usage.failures }
 }
 
-// One tester's totals on each side of a fix.
-pub data Tally { earlier: Total = Total {}, since_fix: Total = Total {} }
+// One tester's totals on each side of a fix. `since_fix` has only their time running it, and
+// `old_build` has the rest.
+pub data Tally {
+  earlier: Total = Total {},
+  since_fix: Total = Total {},
+  old_build: Total = Total {},
+}
+
+pub fn Tally.has_had_glitch(self) -> Bool {
+  @earlier.failures + @since_fix.failures + @old_build.failures > 0
+}
 
 // Gives a tally for each tester, by id. Reports on later fixes are left out.
 pub fn by_tester(entries: [Entry], fix_number: Int) -> Map<Text, Tally> {
@@ -33,6 +54,8 @@ pub fn by_tester(entries: [Entry], fix_number: Int) -> Map<Text, Tally> {
     var tally = tallies.get(entry.tester_id) else Tally {}
     if entry.fix_number < fix_number {
       tally.earlier = tally.earlier.plus(entry.usage)
+    } else if entry.is_on_old_build {
+      tally.old_build = tally.old_build.plus(entry.usage)
     } else {
       tally.since_fix = tally.since_fix.plus(entry.usage)
     }
@@ -45,8 +68,14 @@ pub fn by_tester(entries: [Entry], fix_number: Int) -> Map<Text, Tally> {
 
 spec fn is_tally_of(tally: Tally, entries: [Entry], id: Str, fix_number: Int) -> Bool {
   earlier = entries.filter(it => it.tester_id == id and it.fix_number < fix_number)
-  since_fix = entries.filter(it => it.tester_id == id and it.fix_number == fix_number)
-  is_total_of(tally.earlier, earlier) and is_total_of(tally.since_fix, since_fix)
+  since_fix = entries.filter(
+    it => it.tester_id == id and it.fix_number == fix_number and not it.is_on_old_build
+  )
+  old_build =
+    entries.filter(it => it.tester_id == id and it.fix_number == fix_number and it.is_on_old_build)
+  is_total_of(tally.earlier, earlier)
+    and is_total_of(tally.since_fix, since_fix)
+    and is_total_of(tally.old_build, old_build)
 }
 
 spec fn is_total_of(total: Total, entries: [Entry]) -> Bool {
@@ -57,7 +86,7 @@ spec fn is_total_of(total: Total, entries: [Entry]) -> Bool {
 // This follows from `is_tally_of`, but stating it saves the verdict's proof a long search.
 spec fn has_sources(tally: Tally, entries: [Entry], id: Str, fix_number: Int) -> Bool {
   (tally.since_fix.hours == 0
-      or entries.any(it => it.tester_id == id and it.fix_number == fix_number))
+      or entries.any(it => it.tester_id == id and it.is_reply_to(fix_number)))
     and (tally.earlier.failures == 0
       or entries.any(
         it => it.tester_id == id and it.fix_number < fix_number and it.usage.failures > 0

@@ -85,7 +85,10 @@ view GlitchScreen(id: Text, edit fix: Int? = none) at "/glitches/{id}" in Shell 
 fn could_vouch(standing: Standing) -> Bool {
   standing.can_reply
     and standing.set_aside_because is none
-    and standing.tally.earlier.failures + standing.tally.since_fix.failures > 0
+    and standing.tally.earlier.failures
+        + standing.tally.since_fix.failures
+        + standing.tally.old_build.failures
+      > 0
 }
 
 view Body(has_tabs: Bool, children: view()) {
