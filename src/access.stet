@@ -11,6 +11,7 @@ import ./tally { Tally }
 
 pub table Action   | refusal: Str {
   enter_hours      | "Only testers can enter hours."
+  change_build     | "Only testers can say which build they're on."
   announce_fix     | "Only engineers can announce a fix."
   manage_glitches  | "Only engineers can add, edit or delete a glitch."
   change_threshold | "Only a lead can change the team's threshold."
@@ -21,11 +22,11 @@ pub table Action   | refusal: Str {
 
 // The first row that matches wins.
 table may(role: Role, action: Action) -> Bool {
-  :tester            | :enter_hours      => true
-  :tester            | _                 => false
-  _                  | :enter_hours      => false  // Nobody gets to vouch for their own fix.
-  :engineer          | :change_threshold => false
-  :engineer or :lead | _                 => true
+  :tester            | :enter_hours or :change_build => true
+  :tester            | _                             => false
+  _                  | :enter_hours or :change_build => false  // Nobody gets to vouch for their own fix.
+  :engineer          | :change_threshold             => false
+  :engineer or :lead | _                             => true
 }
 
 pub fn allowed_actions(user: User) -> List<Action> {
@@ -36,7 +37,7 @@ pub fn allowed_actions(user: User) -> List<Action> {
 pub fn permit(tx: Tx, action: Action) {
   // The rules stop the wrong person. This also says that the right one is let through.
   claim succeeds == match action {
-    :enter_hours => tx.role < Role.engineer.rank()
+    :enter_hours | :change_build => tx.role < Role.engineer.rank()
     :change_threshold => tx.role >= Role.lead.rank()
     else => tx.role >= Role.engineer.rank()
   }

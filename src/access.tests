@@ -2,11 +2,13 @@ import calls { Edit }
 import server/access_test { Customer }
 import server/scenarios { Reply, TestClient, anonymous, move_clock }
 import server/two_worlds
+import ../share/ago { Ago }
 import ./account { joined, signed_in }
+import ./builds
 import ./glitches { no_wake }
 import ./main { play }
 import ./people { invited }
-import ./reports
+import ./reports { Basis }
 import ./set_aside
 import ./state { Reason }
 import ./team { Team, answer, new_team, team_with_fix }
@@ -28,6 +30,7 @@ test "each route keeps users apart" with scenarios {
     :shared("/_calls/threshold/setting"),
     // Any tester may ask about any glitch, but what they get or change has to be their own.
     :shared_input("/_calls/reports/*", "glitch_id"),
+    :shared_input("/_calls/builds/change", "glitch_id"),
     :shared_input("/_calls/testers/list", "glitch_id"),
   ])
 }
@@ -44,7 +47,7 @@ test "only engineers can tell what a tester's email address is" with scenarios {
       () => admin.post_call(Server.people.invite("Ann", "ann@example.com", :tester)),
       () => admin.post_call(Server.people.invite("Ann", "amy@example.com", :tester)),
     )
-    try_staff_calls([bo, anonymous()], "glitch", "tester")
+    try_other_calls([bo, anonymous()], "glitch", "tester")
   })
 }
 
@@ -58,7 +61,7 @@ test "a tester can't tell what another's note says" with scenarios {
       () => team.ann.post_call(Server.reports.add(team.glitch, 1, answer(0, 20, "In hospital"))),
       () => team.ann.post_call(Server.reports.add(team.glitch, 1, answer(0, 20, "On holiday"))),
     )
-    try_staff_calls([copy team.bo, anonymous()], team.glitch, team.id_of(team.ann))
+    try_other_calls([copy team.bo, anonymous()], team.glitch, team.id_of(team.ann))
   })
 }
 
@@ -76,7 +79,7 @@ test "a tester can't tell which of the others has replied" with scenarios {
       () => team.ann.post_call(reply),
       () => cy.post_call(reply),
     )
-    try_staff_calls([copy team.bo, anonymous()], team.glitch, team.id_of(team.ann))
+    try_other_calls([copy team.bo, anonymous()], team.glitch, team.id_of(team.ann))
   })
 }
 
@@ -92,7 +95,7 @@ test "a tester can't tell which of the others has had the glitch" with scenarios
       () => team.ann.post_call(report),
       () => cy.post_call(report),
     )
-    try_staff_calls([copy team.bo, anonymous()], team.glitch, cy_id)
+    try_other_calls([copy team.bo, anonymous()], team.glitch, cy_id)
   })
 }
 
@@ -110,7 +113,7 @@ test "a tester can't tell which of the others was asked or set aside, or why" wi
       () => single_out(team, ann_id, is_asking, "A different laptop"),
       () => single_out(team, cy_id, is_asking, "Made up"),
     )
-    try_staff_calls([copy team.bo, anonymous()], team.glitch, ann_id)
+    try_other_calls([copy team.bo, anonymous()], team.glitch, ann_id)
   })
 }
 
@@ -123,12 +126,16 @@ fn single_out(team: Team, tester_id: Str, is_asking: Bool, reason: Reason) -> Re
 }
 
 // two_worlds can't make up arguments for these, so the scene sends them.
-fn try_staff_calls(outsiders: [TestClient], glitch_id: Str, tester_id: Str) {
+fn try_other_calls(outsiders: [TestClient], glitch_id: Str, tester_id: Str) {
   for outsider in outsiders {
     expect outsider.send(Server.asks.send(glitch_id, tester_id)) fails _
     expect outsider.send(Server.set_aside.add(glitch_id, tester_id, "A slip")) fails _
     expect outsider.send(Server.set_aside.undo(glitch_id, tester_id)) fails _
     expect outsider.send(Server.threshold.change(Edit.of(3, 1))) fails _
+    for build_changes in 0..2 {
+      (basis, ago) = (Basis { fix_number: 1, build_changes }, Ago { count: 0, unit: :hour })
+      _ = outsider.post_call(Server.builds.change(glitch_id, basis, build_changes == 0, ago))
+    }
   }
 }
 
@@ -166,6 +173,7 @@ fn set_up_users(name: Str) -> Customer {
 
   fixed.report(user, 4, 200)
   fixed.announce("24.1")
+  fixed.install(user)
   _ = user.send(Server.testers.list(fixed.glitch, 1))
   Customer {
     people: [user],

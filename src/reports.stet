@@ -71,13 +71,46 @@ fn shown_reports(db: State, accounts: Members, user: User, glitch_id: Str) -> Li
   shown.sorted_by(report => copy report.written.id).reversed()
 }
 
-// What a tester is being asked. `since` is when the hours that they can report begin.
-pub data Question { fix_number: Int, is_affected: Bool, since: Moment?, set_aside_because: Text? }
+// The latest fix when a tester began to write, and how often they had changed build on it.
+pub data Basis { fix_number: Int, build_changes: Int }
+
+fn current_basis(db: State, glitch_id: Str, tester_id: Str) -> Basis {
+  Basis {
+    fix_number: db.fix_count(glitch_id),
+    build_changes: db.last_change(glitch_id, tester_id)?.number else 0,
+  }
+}
+
+pub fn check_current(db: State, glitch_id: Str, tester_id: Str, basis: Basis) {
+  current = current_basis(db, glitch_id, tester_id)
+  if basis.fix_number != current.fix_number {
+    fail calls.invalid(
+      "A fix was announced while you were answering, so this wasn't saved. Only use since that fix can count now."
+    )
+  }
+
+  if basis.build_changes != current.build_changes {
+    fail calls.invalid(
+      "Your build changed while you were answering, so this wasn't saved. A report has to be about just one build."
+    )
+  }
+}
+
+// What a tester is being asked. `since` is when the hours that they can report begin, and
+// `running_since` is when they installed the latest fix, if they're running it.
+pub data Question {
+  basis: Basis,
+  running_since: Moment?,
+  is_affected: Bool,
+  since: Moment?,
+  set_aside_because: Text?,
+}
 
 export query question(user: User, db: State, glitch_id: Text) -> Question {
   _ = access.glitch(db, glitch_id)
   Question {
-    fix_number: db.fix_count(glitch_id),
+    basis: current_basis(db, glitch_id, user.id),
+    running_since: db.last_change(glitch_id, user.id)?.running_since(),
     is_affected: db.is_affected(glitch_id, user.id),
     since: db.unreported_since(glitch_id, user.id),
     set_aside_because: db.set_aside.get((glitch_id, user.id))?.reason,
@@ -226,7 +259,12 @@ fn check_fits(usage: Usage, since: Moment?, until: Moment, fix_number: Int) {
 }
 
 fn too_many_hours(usage: Usage, passed: Int, fix_number: Int) -> Text {
-  start = if fix_number == 0 { "your last report" } else { "the fix or your last reply" }
+  start = if fix_number == 0 {
+    "your last report"
+  } else {
+    "the fix, your last report or your change of build"
+  }
+
   if passed > 0 {
     return "This can cover at most {passed.with_noun("hour", "hours")}, which is the time since {start}."
   }

@@ -4,6 +4,7 @@ import server/http
 import ./account
 import ./account_mail
 import ./asks
+import ./builds
 import ./fixes
 import ./glitches
 import ./notices
@@ -28,6 +29,7 @@ pub fn config() -> http.Config {
 pub fn add(edit router: backend.Router) {
   account.add_routes(edit router)
   asks.add_routes(edit router)
+  builds.add_routes(edit router)
   fixes.add_routes(edit router)
   glitches.add_routes(edit router)
   overview.add_routes(edit router)

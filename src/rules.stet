@@ -9,8 +9,16 @@ pub State is saved_state.Stored {
 
   fn rules(before: State, after: State, edit tx: Tx) {
     // A new table won't compile until it's listed here, as a reminder to give it a rule.
-    State { names, glitches, fixes: _, reports: _, asks: _, set_aside: _, threshold_changes: _ } =
-      after
+    State {
+      names,
+      glitches,
+      fixes: _,
+      reports: _,
+      build_changes: _,
+      asks: _,
+      set_aside: _,
+      threshold_changes: _,
+    } = after
 
     is_own = changes_only_own_reports(before, after, tx)
     kept_own_hours = tx.keeps_rule("only testers enter hours, and only their own", is_own)
@@ -43,6 +51,14 @@ pub State is saved_state.Stored {
     stays_reopened = keeps_recurrences(before, after)
     kept_reopened = tx.keeps_rule("a recurrence is never taken back", stays_reopened)
     proved require kept_reopened
+
+    is_own_build = changes_only_own_build(before, after, tx)
+    kept_own_build = tx.keeps_rule("only a tester says which build they're on", is_own_build)
+    proved require kept_own_build
+
+    is_in_order = changes_build_in_order(before, after, tx.now)
+    kept_order = tx.keeps_rule("a change of build comes after all that's been said", is_in_order)
+    proved require kept_order
 
     is_announced = only_announces_fixes(before, after, tx)
     kept_fixes = tx.keeps_rule("only engineers announce fixes, and none is changed", is_announced)
@@ -166,6 +182,34 @@ fn keeps_recurrences(before: State, after: State) -> Bool {
     report = old_report else return true
     report.fix_number == 0 or report.usage.failures == 0 or (new_report?.usage.failures else 0) > 0
   })
+}
+
+// ## Builds
+
+fn changes_only_own_build(before: State, after: State, tx: Tx) -> Bool {
+  after.build_changes.all_changes(before.build_changes, ((_, _, tester_id), _, _) => {
+    tester_id == tx.user_id and not is_engineer(tx)
+  })
+}
+
+fn changes_build_in_order(before: State, after: State, now: Moment) -> Bool {
+  after.build_changes.all_changes(
+    before.build_changes,
+    ((glitch_id, number, tester_id), _, new_change) => {
+      change = new_change else return false
+      if number != before.fix_count(glitch_id) or not before.fixes.has((glitch_id, number)) {
+        return false
+      }
+
+      last = before.last_change(glitch_id, tester_id)
+      earliest = before.unreported_since(glitch_id, tester_id) else return false
+      change.number == (last?.number else 0) + 1
+        and change.is_running != (last?.is_running else false)
+        and change.said_at == now
+        and earliest <= change.at <= max(now, earliest)
+        and after.reports_by(glitch_id, tester_id).all(report => report.at <= change.at)
+    },
+  )
 }
 
 // ## What engineers and leads do

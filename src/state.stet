@@ -54,6 +54,17 @@ pub fn Report.is_recurrence(self) -> Bool { @is_reply() and @usage.failures > 0 
 // The ids of the glitch, the tester and the report.
 pub type ReportKey = (Text, Text, Text)
 
+// The last time that a tester installed a fix, or went back from it to an old build. That happened
+// `at` one time, and they may have said so later. Their changes on a fix are numbered from 1.
+pub data BuildChange { number: Int, is_running: Bool, at: Moment, said_at: Moment }
+
+pub fn BuildChange.running_since(self) -> Moment? {
+  if @is_running { @at } else { none }
+}
+
+// The glitch's id, the fix's number and the tester's id.
+pub type BuildKey = (Text, Int, Text)
+
 // The last time that a tester was asked for a reply about a glitch.
 pub data Ask { engineer_id: Text, at: Moment }
 
@@ -69,6 +80,7 @@ pub type State {
   pub glitches: store.Table<Text, Glitch> = store.Table(),   // by id
   pub fixes: store.Table<(Text, Int), Fix> = store.Table(),  // by glitch and number
   pub reports: store.Table<ReportKey, Report> = store.Table(),
+  pub build_changes: store.Table<BuildKey, BuildChange> = store.Table(),  // Read by `change_on`.
   pub asks: store.Table<(Text, Text), Ask> = store.Table(),  // by glitch and tester
   pub set_aside: store.Table<(Text, Text), SetAside> = store.Table(),  // by glitch and tester
   pub threshold_changes: store.Table<Text, ThresholdChange> = store.Table(),  // oldest first
@@ -172,8 +184,29 @@ pub fn State.latest_fix(self, glitch_id: Str) -> Fix? {
   fix
 }
 
-// The hours that a tester can still report begin at their last report or the latest fix, whichever
-// came later.
+// A tester's last change of build on any fix. Earlier releases saved none, so someone who
+// `has_replied` and has no change counts as having installed the fix at its announcement.
+pub fn State.change_on(self, key: BuildKey, has_replied: Bool) -> BuildChange? {
+  if @build_changes.get(key) is some(saved) { return saved }
+  if not has_replied { return none }
+  at = try @fixes.get((key.0, key.1))?.announced_at
+  BuildChange { number: 1, is_running: true, at, said_at: at }
+}
+
+// A tester's last change of build on the latest fix.
+pub fn State.last_change(self, glitch_id: Str, tester_id: Str) -> BuildChange? {
+  latest = @fix_count(glitch_id)
+  has_replied =
+    @reports_by(glitch_id, tester_id).any(it => it.fix_number == latest and it.is_reply())
+  @change_on((glitch_id, latest, tester_id), has_replied)
+}
+
+pub fn State.is_running(self, glitch_id: Str, tester_id: Str) -> Bool {
+  @last_change(glitch_id, tester_id)?.is_running == true
+}
+
+// The hours that a tester can still report begin at their last report, their last change of build
+// or the latest fix, whichever came last.
 pub fn State.unreported_since(self, glitch_id: Str, tester_id: Str) -> Moment? {
   claim every key: ReportKey {
     if key.0 == glitch_id and key.1 == tester_id and @reports.row(key) is some(report) {
@@ -183,14 +216,18 @@ pub fn State.unreported_since(self, glitch_id: Str, tester_id: Str) -> Moment? {
 
   // If it were any later than it has to be, a tester's hours would be lost.
   claim if result is some(start) {
-    @latest_fix(glitch_id)?.announced_at == start or any key: ReportKey {
-      key.0 == glitch_id and key.1 == tester_id and @reports.row(key)?.at == start
-    }
+    @latest_fix(glitch_id)?.announced_at == start
+      or @build_changes.row((glitch_id, @fix_count(glitch_id), tester_id))?.at == start
+      or any key: ReportKey {
+        key.0 == glitch_id and key.1 == tester_id and @reports.row(key)?.at == start
+      }
   }
 
   last_report = @reports_by(glitch_id, tester_id).map(report => report.at).max()
   fix = @latest_fix(glitch_id) else return last_report
-  max(fix.announced_at, last_report else fix.announced_at)
+  changed_at = @build_changes.get((glitch_id, @fix_count(glitch_id), tester_id))?.at
+  start = max(fix.announced_at, last_report else fix.announced_at)
+  max(start, changed_at else start)
 }
 
 pub fn State.unanswered_ask(self, glitch_id: Str, tester_id: Str) -> Ask? {

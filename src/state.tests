@@ -27,6 +27,10 @@ fn fix(engineer_id: Str, at: Int) -> Fix {
   Fix { build: "24.1", summary: "", engineer_id, announced_at: hour(at) }
 }
 
+fn build_change(number: Int, is_running: Bool, at: Int, said_at: Int = 100) -> BuildChange {
+  BuildChange { number, is_running, at: hour(at), said_at: hour(said_at) }
+}
+
 fn threshold_set_by(lead_id: Str, at: Int = 100) -> ThresholdChange {
   ThresholdChange { threshold: 5, lead_id, at: hour(at) }
 }
@@ -39,7 +43,8 @@ fn new_account(edit tx: Tx, name: Str) -> Text {
 // Returns whether the rules let someone make this edit at hour 100. Ann reported the glitch "wake"
 // at hour 10, and nobody has reported "sound". She reported "wifi" too, which was fixed at hour 20,
 // and Cy has had it since, but is set aside. "fan" has a fix and no reports. Flo can vouch for a
-// fix to "wake" or "wifi", or to "gone", which isn't saved.
+// fix to "wake" or "wifi", or to "gone", which isn't saved. Gus installed the fix to "wifi" at
+// hour 50.
 fn is_allowed(user_id: Str, role: Role, make_edit: fn(edit State)) -> Bool {
   var before = State {}, tx = saved_state.fake_tx(user_id, hour(100), role.rank())
   flo = new_account(edit tx, "flo")
@@ -52,6 +57,7 @@ fn is_allowed(user_id: Str, role: Role, make_edit: fn(edit State)) -> Bool {
   before.reports.insert(("wifi", "ann", "1"), report(2, none, 10))
   before.fixes.insert(("wifi", 1), fix("eve", 20))
   before.reports.insert(("wifi", "cy", "1"), report(1, 20, 30, fix_number: 1, by: "cy"))
+  before.build_changes.insert(("wifi", 1, "gus"), build_change(1, true, 50, said_at: 60))
   before.fixes.insert(("fan", 1), fix("eve", 20))
   before.set_aside.insert(("wifi", "cy"), SetAside {
     reason: "A slip",
@@ -253,6 +259,41 @@ test "a recurrence is never taken back" {
     db => db.reports.put(key, report(0, 20, 30, fix_number: 1, by: "cy")),
   )
   expect not is_allowed("cy", :tester, db => db.reports.remove(key))
+}
+
+test "only a tester says which build they're on" (role: Role) {
+  user_id = each("ann", "bo")
+  expect is_allowed(
+    user_id,
+    role,
+    db => db.build_changes.put(("wifi", 1, "ann"), build_change(1, true, 90)),
+  ) == (user_id == "ann" and role is :tester)
+}
+
+test "a change of build comes after the fix, the last report and the last change, and by now" {
+  (id, number, earliest) = each(("ann", 1, 20), ("cy", 2, 30), ("gus", 2, 50))
+  at = each(earliest - 1, earliest, 100, 101)
+  change = build_change(number, number == 1, at)
+  expect is_allowed(id, :tester, db => db.build_changes.put(("wifi", 1, id), change))
+    == (earliest <= at <= 100)
+}
+
+test "a change of build is the next one on the latest fix, and is never removed" {
+  key: BuildKey = ("wifi", 1, "gus")
+  wrong = each(
+    build_change(1, false, 90),
+    build_change(2, true, 90),
+    build_change(2, false, 90, said_at: 90),
+  )
+  expect not is_allowed("gus", :tester, db => db.build_changes.put(key, wrong))
+  expect not is_allowed("gus", :tester, db => db.build_changes.remove(key))
+  for (glitch_id, number) in [("wake", 0), ("wifi", 0), ("wifi", 2)] {
+    expect not is_allowed(
+      "ann",
+      :tester,
+      db => db.build_changes.put((glitch_id, number, "ann"), build_change(1, true, 90)),
+    )
+  }
 }
 
 test "only a lead changes the threshold, and on the record" (role: Role) {

@@ -2,13 +2,15 @@
 import calls { Edit, Seen }
 import test_tabs { BrowserTab }
 import server/scenarios { TestClient, move_clock }
+import ../share/ago { Ago, Count }
 import ../share/usage { Failures, Hours, Usage }
 import ../share/verdict { Verdict }
 import ./account { joined }
+import ./builds
 import ./fixes { Announcement, Stage }
 import ./glitches { Description, no_wake }
 import ./people { invited }
-import ./reports { Answer }
+import ./reports { Answer, Basis }
 import ./results
 import ./state { Build, Title, UserName }
 import ./testers
@@ -30,8 +32,30 @@ pub fn answer(failures: Failures, hours: Hours, note: Str = "") -> Answer {
   Answer { usage: Usage { hours, failures }, note }
 }
 
+pub fn Team.basis(self, tester: TestClient) -> Basis {
+  tester.send(Server.reports.question(@glitch)).basis
+}
+
+pub fn Team.is_running(self, tester: TestClient) -> Bool {
+  tester.send(Server.reports.question(@glitch)).running_since is not none
+}
+
+pub fn Team.install(self, tester: TestClient, hours_ago: Count = 0) {
+  tester.send(Server.builds.change(@glitch, @basis(tester), true, Ago {
+    count: hours_ago,
+    unit: :hour,
+  }))
+}
+
+pub fn Team.go_back(self, tester: TestClient, hours_ago: Count = 0) {
+  tester.send(Server.builds.change(@glitch, @basis(tester), false, Ago {
+    count: hours_ago,
+    unit: :hour,
+  }))
+}
+
 pub fn Team.report(self, tester: TestClient, failures: Failures, hours: Hours) {
-  fix_number = tester.send(Server.reports.question(@glitch)).fix_number
+  fix_number = @basis(tester).fix_number
   tester.send(Server.reports.add(@glitch, fix_number, answer(failures, hours)))
 }
 

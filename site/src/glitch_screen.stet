@@ -58,7 +58,7 @@ view GlitchScreen(id: Text, edit fix: Int? = none) at "/glitches/{id}" in Shell 
     if @is_latest and @is_tester {
       <div class="stack survey">
         <ReportForm
-          key={@question.fix_number}
+          key={@question.basis.fix_number}
           glitch_id={id}
           question={@question}
           build={@announced.last()?.build}

@@ -24,7 +24,7 @@ pub view ReportForm(glitch_id: Text, question: Question, build: Text?) {
       fail calls.invalid("Say how many times it happened.")
     }
 
-    fix_number = copy question.fix_number
+    fix_number = copy question.basis.fix_number
     usage = Usage { hours, failures: failures else 0 }
     if not await is_sure(usage, build) { return false }
     await Server.reports.add(glitch_id, fix_number, Answer { usage, note })
@@ -35,7 +35,7 @@ pub view ReportForm(glitch_id: Text, question: Question, build: Text?) {
   <form
     class="card"
     aria-label="Your report"
-    key={question.fix_number}
+    key={question.basis.fix_number}
     on.submit={
       if await send(form) {
         form.reset()

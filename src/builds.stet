@@ -1,0 +1,56 @@
+// A tester says when they install the latest fix, and when they go back to an old build.
+import calls
+import server/backend { Tx, User }
+import ../share/ago { Ago }
+import ../share/usage { whole_hours_between }
+import ./access
+import ./reports { Basis }
+import ./state { BuildChange, State }
+
+// No argument says whose build this is, since it's always the caller's.
+export mutation change(
+  _user: User,
+  edit db: State,
+  edit tx: Tx,
+  glitch_id: Text,
+  basis: Basis,
+  is_running: Bool,
+  ago: Ago,
+) {
+  access.permit(tx, :change_build)
+  _ = access.glitch(db, glitch_id)
+  reports.check_current(db, glitch_id, tx.user_id, basis)
+  if basis.fix_number == 0 { fail calls.invalid("There's no fix to install yet.") }
+  if is_running == db.is_running(glitch_id, tx.user_id) {
+    fail calls.invalid("That's the build that you're already on.")
+  }
+
+  at = time_of_change(db, glitch_id, tx.user_id, ago, tx.now)
+  db.build_changes.put((glitch_id, basis.fix_number, tx.user_id), BuildChange {
+    number: basis.build_changes + 1,
+    is_running,
+    at,
+    said_at: tx.now,
+  })
+}
+
+fn time_of_change(db: State, glitch_id: Str, tester_id: Str, ago: Ago, now: Moment) -> Moment {
+  earliest = db.unreported_since(glitch_id, tester_id) else panic("there's a fix")
+  passed = whole_hours_between(earliest, now)
+  if ago.count > passed / ago.unit.hours {
+    limit: Text = if passed == 0 { "now" } else { "{passed.with_noun("hour", "hours")} ago" }
+    fail calls.invalid(
+      "The earliest that you can say is {limit}, since it can't be before {event_at(db, glitch_id, tester_id, earliest)}.",
+      field: "count",
+    )
+  }
+
+  // If the server's clock has been set back, "now" still has to work, or a recurrence would wait.
+  if now < earliest { earliest } else { now - 1h * (ago.count * ago.unit.hours) }
+}
+
+fn event_at(db: State, glitch_id: Str, tester_id: Str, earliest: Moment) -> Str {
+  if db.latest_fix(glitch_id)?.announced_at == earliest { return "the fix was announced" }
+  if db.last_change(glitch_id, tester_id)?.at == earliest { return "your last change of build" }
+  "the end of your last report"
+}
