@@ -11,7 +11,7 @@ import ./people { invited }
 import ./reports { Basis }
 import ./set_aside
 import ./state { Reason }
-import ./team { Team, answer, new_team, team_with_fix }
+import ./team { Team, answer, before_any_fix, new_team, on_first_fix, team_with_fix }
 import ./asks
 import ./threshold
 import ./testers
@@ -58,8 +58,12 @@ test "a tester can't tell what another's note says" with scenarios {
     _ = worlds.secretly_either(
       owner: team.ann,
       outsiders: [copy team.bo, anonymous()],
-      () => team.ann.post_call(Server.reports.add(team.glitch, 1, answer(0, 20, "In hospital"))),
-      () => team.ann.post_call(Server.reports.add(team.glitch, 1, answer(0, 20, "On holiday"))),
+      () => team.ann.post_call(
+        Server.reports.add(team.glitch, on_first_fix, answer(0, 20, "In hospital"))
+      ),
+      () => team.ann.post_call(
+        Server.reports.add(team.glitch, on_first_fix, answer(0, 20, "On holiday"))
+      ),
     )
     try_other_calls([copy team.bo, anonymous()], team.glitch, team.id_of(team.ann))
   })
@@ -70,9 +74,10 @@ test "a tester can't tell which of the others has replied" with scenarios {
   two_worlds.run(play, worlds => {
     (team, cy) = (new_team(), joined("cy"))
     for tester in [copy team.ann, copy team.bo, copy cy] { team.report(tester, 4, 200) }
-    team.announce("24.1")
+    team.roll_out("24.1")
+    team.install(cy)
     move_clock(200h)
-    reply = Server.reports.add(team.glitch, 1, answer(0, 20))
+    reply = Server.reports.add(team.glitch, on_first_fix, answer(0, 20))
     _ = worlds.secretly_either(
       owner: team.eve,
       outsiders: [copy team.bo, anonymous()],
@@ -88,7 +93,7 @@ test "a tester can't tell which of the others has had the glitch" with scenarios
   two_worlds.run(play, worlds => {
     (team, (cy, cy_id)) = (new_team(), invited("cy"))
     team.report(team.bo, 3, 300)
-    report = Server.reports.add(team.glitch, 0, answer(4, 200))
+    report = Server.reports.add(team.glitch, before_any_fix, answer(4, 200))
     _ = worlds.secretly_either(
       owner: team.eve,
       outsiders: [copy team.bo, anonymous()],
@@ -132,8 +137,8 @@ fn try_other_calls(outsiders: [TestClient], glitch_id: Str, tester_id: Str) {
     expect outsider.send(Server.set_aside.add(glitch_id, tester_id, "A slip")) fails _
     expect outsider.send(Server.set_aside.undo(glitch_id, tester_id)) fails _
     expect outsider.send(Server.threshold.change(Edit.of(3, 1))) fails _
-    for build_changes in 0..2 {
-      (basis, ago) = (Basis { fix_number: 1, build_changes }, Ago { count: 0, unit: :hour })
+    for (fix_number, build_changes) in [(0, 0), (1, 0), (1, 1)] {
+      (basis, ago) = (Basis { fix_number, build_changes }, Ago { count: 0, unit: :hour })
       _ = outsider.post_call(Server.builds.change(glitch_id, basis, build_changes == 0, ago))
     }
   }
@@ -160,7 +165,7 @@ fn set_up_users(name: Str) -> Customer {
   (disabled, disabled_id) = invited("gone-{name}", :engineer)
   admin.send(Server.people.set_disabled(disabled_id, true))
   glitch = leaver.send(Server.glitches.add(no_wake))
-  user.send(Server.reports.add(glitch, 0, answer(4, 200)))
+  user.send(Server.reports.add(glitch, before_any_fix, answer(4, 200)))
   first = copy user.send(Server.reports.list(glitch))[0].written
   with_note = Edit.of(first.answer, answer(4, 200, "{name} was on a train"))
   _ = user.send(Server.reports.correct(glitch, first.id, with_note))

@@ -5,9 +5,9 @@ import ./asks
 import ./main { play }
 import ./notices { subjects }
 import ./people
-import ./reports { newest_report }
+import ./reports { Basis, newest_report }
 import ./set_aside
-import ./team { Team, answer, new_team, team_with_fix }
+import ./team { Team, answer, before_any_fix, new_team, team_with_fix }
 import ./testers
 
 const patch = Announcement { build: "24.2", summary: "" }
@@ -32,7 +32,7 @@ test "a fix isn't announced while everyone who had the glitch is set aside"
   play(() => {
     team = new_team()
     team.report(team.ann, 200, 4)
-    if each(false, true) { team.announce("24.0") }
+    if each(false, true) { team.roll_out("24.0") }
     team.eve.send(Server.set_aside.add(team.glitch, team.id_of(team.ann), "Swapped numbers"))
     expect team.announce("24.1") fails e and e.message.contains("set aside")
     expect not team.open(team.eve).has_text(css(".glitch-header"), "Announce")
@@ -56,7 +56,7 @@ test "a fix isn't announced once the only affected tester has left or become an 
     expect team.open(team.eve).has_text(css(".glitch-header"), "A fix needs an affected tester")
 
     // The reports weren't closed.
-    team.bo.send(Server.reports.add(team.glitch, 0, answer(3, 300)))
+    team.bo.send(Server.reports.add(team.glitch, before_any_fix, answer(3, 300)))
     team.announce("24.1")
   })
 }
@@ -72,6 +72,7 @@ test "a fix stands when its last tester leaves, and only someone else can bring 
     expect not team.open(team.eve).is_visible("Announce a new fix")
     expect team.announce("24.2") fails e and e.kind is :invalid
 
+    team.install(team.bo)
     team.report(team.bo, 1, 1)
     expect team.open(team.eve).is_visible("Announce a new fix")
     team.announce("24.2")
@@ -133,7 +134,8 @@ test "a fix isn't announced over one that the engineer hasn't seen" with scenari
 test "an answer that was begun before a fix isn't saved after it" with scenarios {
   play(() => {
     team = team_with_fix()
-    late = Server.reports.add(team.glitch, each(0, 2), answer(each(0, 1), 5))
+    stale = Basis { fix_number: each(0, 2), build_changes: each(0, 1) }
+    late = Server.reports.add(team.glitch, stale, answer(each(0, 1), 5))
     expect team.ann.send(late) fails e and e.message.contains("A fix was announced")
   })
 }
@@ -143,7 +145,7 @@ test "the hours between a tester's report and the fix can't be claimed for it" w
     team = new_team()
     team.report(team.ann, 4, 200)
     move_clock(100h)
-    team.announce("24.1")
+    team.roll_out("24.1")
     move_clock(10h)
     expect team.report(team.ann, 0, 11) fails e and e.message.contains("at most 10 hours")
     team.report(team.ann, 0, 10)
@@ -160,6 +162,7 @@ test "whoever announced a fix can reopen it as a tester, but can't help to confi
     lead.send(Server.people.set_role(ann, :engineer))
     team.ann.send(Server.fixes.announce(team.stage(), patch))
     lead.send(Server.people.set_role(ann, :tester))
+    team.install(team.ann)
     move_clock(200h)
     expect team.report(team.ann, 0, 150) fails e and e.message.contains("You announced this fix")
 
@@ -171,7 +174,7 @@ test "whoever announced a fix can reopen it as a tester, but can't help to confi
 
     team.report(team.ann, 1, 50)
     expect team.verdict().status is :reopened
-    team.announce("24.3")
+    team.roll_out("24.3")
     move_clock(200h)
     team.report(team.ann, 0, 150)
     expect team.verdict().status is :confirmed

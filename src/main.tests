@@ -7,7 +7,7 @@ import ./account { joined, signed_in }  // `joined` is here so that stet eval ha
 import ./fixes { Announcement }
 import ./reports
 import ./results { headline }
-import ./team { answer, new_team, team_with_fix }
+import ./team { answer, new_team, on_first_fix, team_with_fix }
 
 // Starts the server and runs a scene. Put any settings that the server needs here, as in "LIMIT=5".
 pub fn play(scene: fn()) {
@@ -29,7 +29,7 @@ test "a reply and a new fix at the same time never count toward the new fix" wit
     team = team_with_fix()
     announcing = Server.fixes.announce(team.stage(), Announcement { build: "24.2", summary: "" })
     (replied, announced) = tasks.all(
-      () => team.ann.post_call(Server.reports.add(team.glitch, 1, answer(0, 100))),
+      () => team.ann.post_call(Server.reports.add(team.glitch, on_first_fix, answer(0, 100))),
       () => team.eve.post_call(announcing),
     )
 
@@ -43,8 +43,8 @@ test "a recurrence wins over the reply that would have confirmed the fix" with s
   simulate(only: [], () => play(() => {
     team = team_with_fix()
     _ = tasks.all(
-      () => team.ann.post_call(Server.reports.add(team.glitch, 1, answer(0, 200))),
-      () => team.bo.post_call(Server.reports.add(team.glitch, 1, answer(1, 10))),
+      () => team.ann.post_call(Server.reports.add(team.glitch, on_first_fix, answer(0, 200))),
+      () => team.bo.post_call(Server.reports.add(team.glitch, on_first_fix, answer(1, 10))),
     )
 
     expect team.verdict()
@@ -58,7 +58,7 @@ test "the same hours from two devices, or one fix from two engineers, are saved 
     team = team_with_fix()
     _ = tasks.map_index(
       3,
-      _ => team.ann.post_call(Server.reports.add(team.glitch, 1, answer(0, 60))),
+      _ => team.ann.post_call(Server.reports.add(team.glitch, on_first_fix, answer(0, 60))),
     )
     expect team.verdict().hours == 60
 
@@ -94,7 +94,7 @@ test "open screens follow a fix from its announcement to its confirmation"
     team = new_team()
     team.report(team.ann, 50, 50)
     (screen, list) = (team.open(team.eve), team.bo.open_tab("/"))
-    team.announce("24.1")
+    team.roll_out("24.1")
     scenarios.wait(3h + 1m, jumps: 10)
     team.report(team.ann, 0, 3)
     scenarios.wait(1m)

@@ -3,10 +3,12 @@
 import calls { CallError, Edit, Seen }
 import random { Rng }
 import server/scenarios { TestClient, move_clock }
+import ../share/ago { Ago }
 import ../share/usage { Failures, Hours }
 import ../share/verdict { Expected, Status, Threshold, Verdict }
 import ./account { signed_in }
 import ./asks
+import ./builds
 import ./glitches { no_wake }
 import ./main { play }
 import ./overview
@@ -23,12 +25,24 @@ import ./testers
 
 const tester_count = 3
 
-data Row { tester: Int, fix: Int, failures: Failures, hours: Hours, since: Int?, at: Int }
+data Row {
+  tester: Int,
+  fix: Int,
+  is_old: Bool,
+  failures: Failures,
+  hours: Hours,
+  since: Int?,
+  at: Int,
+}
+
+// A tester installed a fix, or went back from it.
+data Move { tester: Int, fix: Int, at: Int }
 
 // One glitch. `rows` and `fix_times` have the oldest first.
 data Model {
   rows: List<Row> = [],
   fix_times: List<Int> = [],
+  moves: List<Move> = [],
   set_aside: Set<Int> = Set(),
   asked_at: Map<Int, Int> = Map(),
 }
@@ -46,15 +60,23 @@ fn Model.rate_hours(self, tester: Int, fix: Int) -> Int {
   if reported < 50 { 50 } else { reported }
 }
 
+fn Model.is_running(self, tester: Int, fix: Int) -> Bool {
+  @moves.count(it => it.tester == tester and it.fix == fix) % 2 == 1
+}
+
 fn Model.replies(self, fix: Int) -> List<Row> {
-  @rows.filter(it => it.fix == fix and (it.failures > 0 or not @set_aside.has(it.tester)))
+  @rows.filter(
+    it => it.fix == fix and not it.is_old and (it.failures > 0 or not @set_aside.has(it.tester))
+  )
 }
 
 fn Model.expected(self, testers: [Int], fix: Int) -> Expected {
   var top = 0, bottom = 1
   for tester in testers.filter(it => @has_rate(it, fix)) {
     earlier = @earlier(tester, fix)
-    hours = @rows.filter(it => it.tester == tester and it.fix == fix).sum(it => it.hours)
+    hours = @rows
+      .filter(it => it.tester == tester and it.fix == fix and not it.is_old)
+      .sum(it => it.hours)
     top = top * @rate_hours(tester, fix) + bottom * hours * earlier.sum(it => it.failures)
     bottom *= @rate_hours(tester, fix)
   }
@@ -77,7 +99,23 @@ fn Model.latest(self, threshold: Threshold) -> Verdict {
 }
 
 fn Model.next_since(self, tester: Int) -> Int? {
-  (@rows.filter(it => it.tester == tester).map(it => it.at) + @fix_times).max()
+  moved = @moves.filter(it => it.tester == tester).map(it => it.at)
+  (@rows.filter(it => it.tester == tester).map(it => it.at) + moved + @fix_times).max()
+}
+
+// A tester's next report, if it ended at this time.
+fn Model.next_row(self, tester: Int, at: Int) -> Row {
+  fix = @fix_times.size
+  is_old = fix > 0 and not @is_running(tester, fix)
+  Row { tester, fix, is_old, failures: 0, hours: 1, since: @next_since(tester), at }
+}
+
+fn Model.accepts(self, row: Row, now: Int) -> Bool {
+  own = @rows.filter(it => it.tester == row.tester)
+  failed_today = own.count(
+    it => it.fix == row.fix and it.is_old == row.is_old and it.failures > 0 and now - it.at < 24
+  )
+  row.fits() and if row.failures > 0 { failed_today < 24 } else { own.any(it => it.failures > 0) }
 }
 
 fn everyone() -> List<Int> { List.filled_by(tester_count, tester => tester) }
@@ -92,6 +130,7 @@ fn Row.fits(self) -> Bool {
 type Step =
   | wait
   | report
+  | change_build
   | correct
   | withdraw
   | announce
@@ -99,8 +138,9 @@ type Step =
   | ask
   | change_threshold
 
-// Waiting and reporting come up most, or few fixes would gather any evidence.
-const likely_steps: List<Step> = Step.all + [:wait, :wait, :report, :report, :report, :report]
+// Waiting, installing and reporting come up most, or few fixes would gather any evidence.
+const likely_steps: List<Step> =
+  Step.all + [:wait, :wait, :change_build, :change_build, :report, :report, :report, :report]
 
 // `teams` and `models` have an item for each glitch.
 data World {
@@ -126,7 +166,7 @@ fn is_accepted(call: fn() fails CallError) -> Bool {
 fn with_drawn_usage(row: Row, edit rng: Rng) -> Row {
   limit = row.at - (row.since else row.at - 1 - rng.below(60))
   hours = [1, limit / 2, limit - 1, limit, limit, limit + 1][rng.below(6)]
-  fails_now = rng.below(if row.fix == 0 { 3 } else { 12 }) < 2
+  fails_now = rng.below(if row.fix == 0 or row.is_old { 3 } else { 12 }) < 2
   Row { ..row, hours: max(hours, 1), failures: if fails_now { 1 + rng.below(4) } else { 0 } }
 }
 
@@ -147,22 +187,29 @@ fn World.take_step(edit self, edit rng: Rng) {
       @now += hours
     }
     :report => {
-      blank = Row { tester, fix, failures: 0, hours: 1, since: model.next_since(tester), at: @now }
-      row = with_drawn_usage(blank, edit rng)
-      failed_today = model.rows.count(
-        it => it.tester == tester and it.fix == fix and it.failures > 0 and @now - it.at < 24
-      )
-      is_valid = row.fits()
-        and (row.failures == 0 or failed_today < 24)
-        and (row.failures > 0 or model.rows.any(it => it.tester == tester and it.failures > 0))
-      expect is_accepted(() => team.report(client, row.failures, row.hours)) == is_valid
+      row = with_drawn_usage(model.next_row(tester, @now), edit rng)
+      is_valid = model.accepts(row, @now)
+      adding = Server.reports.add(team.glitch, team.basis(client), answer(row.failures, row.hours))
+      expect is_accepted(() => client.send(adding)) == is_valid
       if is_valid { model.rows.push(row) }
+    }
+    :change_build => {
+      limit = @now - (model.next_since(tester) else @now)
+      hours_ago = [0, limit / 2, limit, limit, limit + 1][rng.below(5)]
+      is_running = model.is_running(tester, fix)
+      is_valid = fix > 0 and hours_ago <= limit
+      ago = Ago { count: hours_ago, unit: :hour }
+      changing = Server.builds.change(team.glitch, team.basis(client), not is_running, ago)
+      expect is_accepted(() => client.send(changing)) == is_valid
+      if is_valid { model.moves.push(Move { tester, fix, at: @now - hours_ago }) }
     }
     :correct => {
       index = recent_row(model, tester, edit rng) else return
       (was, shown) = (copy model.rows[index], @written(glitch, index))
       row = with_drawn_usage(was, edit rng)
-      needs_failure = was.since is none or (was.fix > 0 and was.failures > 0)
+      is_first = model.rows.find_where(it => it.tester == tester) == index
+      needs_failure =
+        was.since is none or (was.fix > 0 and was.failures > 0 and (is_first or not was.is_old))
       is_valid = was.fix == fix and row.fits() and (row.failures > 0 or not needs_failure)
       change = Edit.of(shown.answer, answer(row.failures, row.hours))
       expect is_accepted(() => {
@@ -174,7 +221,8 @@ fn World.take_step(edit self, edit rng: Rng) {
     :withdraw => {
       index = recent_row(model, tester, edit rng) else return
       seen = Seen.of(@written(glitch, index))
-      is_valid = model.rows[index].fix == fix and (fix == 0 or model.rows[index].failures == 0)
+      is_valid = model.rows[index].fix == fix
+        and (fix == 0 or model.rows[index].is_old or model.rows[index].failures == 0)
       expect is_accepted(() => client.send(Server.reports.withdraw(seen))) == is_valid
       if is_valid { model.rows.remove(index) }
     }
@@ -230,8 +278,13 @@ fn World.expect_agreement(self, viewer: Int) {
   for glitch, model in @models {
     id = @teams[glitch].glitch
     expect listed.first_where(it => it.id == id)?.verdict == model.latest(@threshold)
-    expect client.send(Server.reports.list(id)).map(it => it.written.answer).reversed()
-      == model.rows.filter(it => it.tester == viewer).map(it => answer(it.failures, it.hours))
+    expect client.send(Server.reports.list(id))
+        .map(it => (copy it.written.answer, it.is_reply))
+        .reversed()
+      == model.rows
+        .filter(it => it.tester == viewer)
+        .map(it => (answer(it.failures, it.hours), it.fix > 0 and not it.is_old))
+    expect @teams[glitch].is_running(client) == model.is_running(viewer, model.fix_times.size)
 
     for fix in 1..=model.fix_times.size {
       summary = client.send(Server.results.summary(id, fix))

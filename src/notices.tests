@@ -61,8 +61,10 @@ fn last_body(since: Checkpoint, name: Str) -> Text {
 test "the mail warns of a confirmation that rests on one tester's one failure" with scenarios {
   play(() => {
     (team, cy) = (team_with_fix(), joined("cy"))
+    team.install(cy)
     team.report(cy, 1, 1)
     team.announce("24.2")
+    team.install(cy)
     move_clock(150h)
     since = checkpoint()
     team.report(cy, 0, 150)
@@ -78,7 +80,7 @@ test "a confirmation's mail has just the warnings that the page has" with scenar
     team = new_team()
     (failures, anns_hours) = (each(1, 2), each(75, 150))
     for tester in [copy team.ann, copy team.bo] { team.report(tester, failures, 50 * failures) }
-    team.announce("24.1")
+    team.roll_out("24.1")
     move_clock(150h)
     since = checkpoint()
     team.report(team.bo, 0, max(150 - anns_hours, 1))
@@ -227,7 +229,7 @@ test "each fix's confirmation is mailed, even after an outage" with scenarios {
   play(() => {
     team = team_with_fix()
     hiss = another_glitch(team, "Hiss")
-    hiss.announce("24.2")
+    hiss.roll_out("24.2")
     move_clock(30h)
     wait(30s)
     set_peer("smtp", :down)
@@ -241,7 +243,7 @@ test "each fix's confirmation is mailed, even after an outage" with scenarios {
       == ["Your fix is confirmed: Hiss", "Your fix is confirmed: No wake"]
 
     team.report(team.ann, 1_000, 1)
-    team.announce("24.3")
+    team.roll_out("24.3")
     move_clock(2h)
     team.report(team.ann, 0, 2)
     expect subjects(since, "eve").count(it => it == "Your fix is confirmed: No wake") == 2
@@ -273,7 +275,7 @@ test "a request that was held up is mailed only if the tester's first screen sti
     wait(30s)
     set_peer("smtp", :down)
     if each(true, false) {
-      team.announce("24.2")
+      team.roll_out("24.2")
     } else {
       team.eve.send(Server.asks.send(team.glitch, team.id_of(team.ann)))
     }

@@ -8,8 +8,8 @@ test "the first screen shows where each glitch stands, latest news first"
   play(() => {
     team = team_with_fix()
     (hiss, flicker) = (another_glitch(team, "Hiss"), another_glitch(team, "Flicker"))
-    hiss.announce("24.2")
-    flicker.announce("24.3")
+    hiss.roll_out("24.2")
+    flicker.roll_out("24.3")
     move_clock(40h)
     hiss.report(team.ann, 0, 35)
     flicker.report(team.bo, 2, 5)
@@ -39,7 +39,7 @@ test "a tester is shown the replies that they owe, most valuable first" with sce
   play(() => {
     team = team_with_fix()
     hiss = another_glitch(team, "Hiss")
-    hiss.announce("24.2")
+    hiss.roll_out("24.2")
     tab = team.ann.open_tab("/")
     expect tab.texts(css(".due h3")) == ["No wake", "Hiss"]
     expect tab.texts(css(".worth"))[1].starts_with("The fix is in 24.2.")

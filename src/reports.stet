@@ -16,12 +16,14 @@ pub data Answer { usage: Usage, note: Note }
 // A report as its tester saw it when they chose to withdraw it.
 pub data WrittenReport { key id: Text, glitch_id: Text, answer: Answer }
 
-// `email` is the tester's, and is only for engineers.
+// `email` is the tester's, and is only for engineers. A report during a fix `is_reply` unless it's
+// on an old build.
 pub data ShownReport {
   written: WrittenReport,
   tester: Text,
   email: Text?,
   fix_number: Int,
+  is_reply: Bool,
   at: Moment,
   is_corrected: Bool,
   may_correct: Bool,
@@ -60,6 +62,7 @@ fn shown_reports(db: State, accounts: Members, user: User, glitch_id: Str) -> Li
       tester: account.name_of(db, tester_id),
       email: access.email(user, accounts.get(tester_id)),
       fix_number: report.fix_number,
+      is_reply: report.is_reply(),
       at: report.at,
       is_corrected: report.is_corrected,
       may_correct,
@@ -117,26 +120,29 @@ export query question(user: User, db: State, glitch_id: Text) -> Question {
   }
 }
 
-// No argument says whose hours these are, since they're always the caller's. `fix_number` is from
-// the question that they answered.
+// No argument says whose hours these are, since they're always the caller's. `basis` is from
+// the question that they answered, and so says which build they mean.
 export mutation add(
   _user: User,
   edit db: State,
   edit tx: Tx,
   glitch_id: Text,
-  fix_number: Int,
+  basis: Basis,
   answer: Answer,
 ) {
+  spec was_on_old_build = (old db).is_on_old_build(glitch_id, old tx.user_id)
+
   // The rules would all hold if every report were refused, so this says exactly when one is taken.
   claim succeeds
     == (is_tester(old tx)
       and (old db).glitches.has(glitch_id)
-      and fix_number == (old db).fix_count(glitch_id)
+      and basis.fix_number == (old db).fix_count(glitch_id)
+      and basis.build_changes == ((old db).last_change(glitch_id, old tx.user_id)?.number else 0)
       and (answer.usage.failures > 0 or (old db).is_affected(glitch_id, old tx.user_id))
       and (answer.usage.failures > 0
-        or (old db).fixes.row((glitch_id, fix_number))?.engineer_id != old tx.user_id)
+        or (old db).fixes.row((glitch_id, basis.fix_number))?.engineer_id != old tx.user_id)
       and (answer.usage.failures == 0
-        or not (old db).is_at_daily_limit(glitch_id, old tx.user_id, old tx.now))
+        or not (old db).is_at_daily_limit(glitch_id, old tx.user_id, was_on_old_build, old tx.now))
       and fits(answer.usage, (old db).unreported_since(glitch_id, old tx.user_id), old tx.now))
 
   claim if succeeds {
@@ -145,17 +151,15 @@ export mutation add(
       (old db).reports.row(key) is none
         and db.reports.differs_only_at(old db.reports, key)
         and db.reports.row(key)?.usage == answer.usage
+        and db.reports.row(key)?.is_on_old_build == was_on_old_build
     }
   }
 
   access.permit(tx, :enter_hours)
   _ = access.glitch(db, glitch_id)
-  if fix_number != db.fix_count(glitch_id) {
-    fail calls.invalid(
-      "A fix was announced while you were answering, so this wasn't saved. Only use since that fix can count now."
-    )
-  }
-
+  check_current(db, glitch_id, tx.user_id, basis)
+  (fix_number, is_on_old_build) =
+    (db.fix_count(glitch_id), db.is_on_old_build(glitch_id, tx.user_id))
   if answer.usage.failures == 0 and not db.is_affected(glitch_id, tx.user_id) {
     fail calls.invalid(
       "Your quiet hours can't tell us anything, since this glitch hasn't affected you. Report it if it does."
@@ -168,7 +172,8 @@ export mutation add(
     )
   }
 
-  if answer.usage.failures > 0 and db.is_at_daily_limit(glitch_id, tx.user_id, tx.now) {
+  if answer.usage.failures > 0
+      and db.is_at_daily_limit(glitch_id, tx.user_id, is_on_old_build, tx.now) {
     fail calls.invalid(
       "You've reported this many times in the last day. To add more failures, correct your last report."
     )
@@ -183,6 +188,7 @@ export mutation add(
     since,
     at: tx.now,
     note: Private(tx.user_id, answer.note),
+    is_on_old_build,
   }
 
   id = tx.new_id()
@@ -211,7 +217,7 @@ export mutation correct(
   if typed == shown { return typed }
   if typed.usage.failures == 0 {
     if saved.is_recurrence() { fail calls.invalid(recurrence_is_final) }
-    if saved.since is none {
+    if is_first_failure(db, key, saved) {
       fail calls.invalid("If it hasn't happened to you, withdraw this report.")
     }
   }
@@ -234,7 +240,20 @@ export mutation withdraw(user: User, edit db: State, edit tx: Tx, seen: Seen<Wri
   (key, saved) = open_report(db, tx, seen.value.glitch_id, seen.value.id)
   seen.check_unchanged(written(user, key, saved))
   if saved.is_recurrence() { fail calls.invalid(recurrence_is_final) }
+
+  // In data from an earlier release, this reply may be all that shows their install.
+  (glitch_id, tester_id, _) = key
+  if db.last_change(glitch_id, tester_id) is some(change) {
+    db.build_changes.put((glitch_id, saved.fix_number, tester_id), change)
+  }
+
   db.reports.remove(key)
+}
+
+// Whether this is the report that said that its tester has the glitch.
+fn is_first_failure(db: State, key: ReportKey, report: Report) -> Bool {
+  first = db.reports.all().under((key.0, key.1)).limit(1).keys().first()
+  report.since is none or (report.is_on_old_build and report.usage.failures > 0 and first == key)
 }
 
 const recurrence_is_final = "A recurrence can't be taken back. If it was a false alarm, ask an engineer to announce the fix again."

@@ -2,13 +2,13 @@ import test_tabs { BrowserTab, css }
 import server/scenarios { TestClient, move_clock }
 import ./main { play }
 import ./results { headline }
-import ./team { Team, answer, new_team, team_with_fix }
+import ./team { Team, answer, before_any_fix, new_team, team_with_fix }
 import ./glitches
 
 test "a tester sees only their own reports, and an engineer sees everyone's" with scenarios {
   play(() => {
     team = new_team()
-    team.ann.send(Server.reports.add(team.glitch, 0, answer(4, 200, "On the train")))
+    team.ann.send(Server.reports.add(team.glitch, before_any_fix, answer(4, 200, "On the train")))
     team.report(team.bo, 1, 100)
     listing = Server.reports.list(team.glitch)
     expect team.bo.send(listing).map(it => it.written.answer) == [answer(1, 100)]
@@ -50,7 +50,7 @@ test "one tester can't bury a glitch in reports, and can still reopen its next f
     expect team.report(team.ann, 1, 1) fails e and e.message.contains("correct your last report")
     correct_to(team.ann, newest_report(team, team.ann), answer(2, 1))
     team.report(team.bo, 1, 1)
-    team.announce("24.2")
+    team.roll_out("24.2")
     team.report(team.ann, 1, 1)
     expect team.verdict().status is :reopened
   })
@@ -178,7 +178,7 @@ test "what was typed before a fix is cleared when it's announced" with scenarios
     tab = team.open(team.ann)
     tab.click("No, all quiet")
     tab.type("Hours of use", "150")
-    team.announce("24.2")
+    team.roll_out("24.2")
     expect test_tabs.becomes_true(10s, () => tab.has_text(css(".period"), "on 24.2"))
     expect tab.value("Hours of use") == ""
   })
@@ -242,7 +242,7 @@ test "a correction has to fit the report's own period, however long ago that was
 test "a tester can take back what their note said" with scenarios {
   play(() => {
     team = new_team()
-    team.ann.send(Server.reports.add(team.glitch, 0, answer(4, 200, "In hospital")))
+    team.ann.send(Server.reports.add(team.glitch, before_any_fix, answer(4, 200, "In hospital")))
     correct_to(team.ann, newest_report(team, team.ann), answer(4, 200))
     expect newest_report(team, team.eve).answer == answer(4, 200)
   })

@@ -62,7 +62,7 @@ test "a second fix starts from nothing, and the first can still be looked at"
   play(() => {
     team = team_with_fix()
     team.report(team.ann, 1, 100)
-    team.announce("24.2")
+    team.roll_out("24.2")
     move_clock(90h)
     team.report(team.ann, 0, 90)
 
@@ -123,7 +123,7 @@ test "the verdict says when its evidence is thin" with scenarios, test_tabs {
     team = new_team()
     team.report(team.ann, 1, 50)
     team.report(team.bo, 5, 50)
-    team.announce("24.1")
+    team.roll_out("24.1")
     move_clock(100h)
     team.report(team.ann, 0, 75)
     expect team.open(team.eve).count(css(".caution")) == 2
@@ -140,8 +140,10 @@ test "a newcomer's one failure in one hour doesn't let three quiet hours confirm
     with scenarios {
   play(() => {
     (team, cy) = (team_with_fix(), joined("cy"))
+    team.install(cy)
     team.report(cy, 1, 1)
     team.announce("24.2")
+    team.install(cy)
     move_clock(3h)
     since = checkpoint()
     team.report(cy, 0, 3)
@@ -177,7 +179,8 @@ test "before a fix, the hours that it will need follow the rates that count"
     expect tab.has_text(css(".explanation"), "about 90 hours")
     expect figures(tab) == ["2 affected", "5 reported", "101 of use"]
 
-    team.announce("24.1")
+    team.roll_out("24.1")
+    team.install(cy)
     move_clock(48h)
     tab.reload()
     expect tab.texts(css(".prospect")) == ["ann", "cy"]
@@ -189,7 +192,7 @@ test "README.md's quick example confirms a fix in an hour" with scenarios {
   play(() => {
     team = new_team()
     team.report(team.ann, 150, 50)
-    team.announce("24.1")
+    team.roll_out("24.1")
     move_clock(1h)
     team.report(team.ann, 0, 1)
     expect team.verdict().status is :confirmed
@@ -223,7 +226,7 @@ test "under 50 earlier hours give every figure that 50 would" (
     for team in [copy short, copy full] { team.report(team.bo, 3, 60) }
     expect rated_figures(short) == rated_figures(full)
 
-    for team in [copy short, copy full] { team.announce("24.1") }
+    for team in [copy short, copy full] { team.roll_out("24.1") }
     move_clock(50h)
     for team in [copy short, copy full] { team.report(team.ann, 0, quiet) }
     move_clock(100h)

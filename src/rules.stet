@@ -60,6 +60,14 @@ pub State is saved_state.Stored {
     kept_order = tx.keeps_rule("a change of build comes after all that's been said", is_in_order)
     proved require kept_order
 
+    is_filed = files_reports_by_build(before, after)
+    kept_filed = tx.keeps_rule("a report is about one build, and stays with it", is_filed)
+    proved require kept_filed
+
+    is_kept = keeps_builds_of_withdrawn_replies(before, after)
+    kept_installs = tx.keeps_rule("withdrawing a reply doesn't change a build", is_kept)
+    proved require kept_installs
+
     is_announced = only_announces_fixes(before, after, tx)
     kept_fixes = tx.keeps_rule("only engineers announce fixes, and none is changed", is_announced)
     proved require kept_fixes
@@ -147,7 +155,8 @@ fn keeps_pace_with_time(before: State, after: State) -> Bool {
   after.reports.all_changes(before.reports, ((glitch_id, tester_id, _), old_report, new_report) => {
     (none, some(report)) = (old_report, new_report) else return true
     start = report.since else return true
-    report.at - start >= 1h or not before.is_at_daily_limit(glitch_id, tester_id, report.at)
+    report.at - start >= 1h
+      or not before.is_at_daily_limit(glitch_id, tester_id, report.is_on_old_build, report.at)
   })
 }
 
@@ -180,7 +189,10 @@ fn leaves_own_fix_to_others(before: State, after: State) -> Bool {
 fn keeps_recurrences(before: State, after: State) -> Bool {
   after.reports.all_changes(before.reports, (_, old_report, new_report) => {
     report = old_report else return true
-    report.fix_number == 0 or report.usage.failures == 0 or (new_report?.usage.failures else 0) > 0
+    report.fix_number == 0
+      or report.is_on_old_build
+      or report.usage.failures == 0
+      or (new_report?.usage.failures else 0) > 0
   })
 }
 
@@ -202,6 +214,7 @@ fn changes_build_in_order(before: State, after: State, now: Moment) -> Bool {
       }
 
       last = before.last_change(glitch_id, tester_id)
+      if change == last { return true }  // It was only implied until now.
       earliest = before.unreported_since(glitch_id, tester_id) else return false
       change.number == (last?.number else 0) + 1
         and change.is_running != (last?.is_running else false)
@@ -210,6 +223,25 @@ fn changes_build_in_order(before: State, after: State, now: Moment) -> Bool {
         and after.reports_by(glitch_id, tester_id).all(report => report.at <= change.at)
     },
   )
+}
+
+// The rule above keeps a later change of build out of the report's period.
+fn files_reports_by_build(before: State, after: State) -> Bool {
+  after.reports.all_changes(before.reports, ((glitch_id, tester_id, _), old_report, new_report) => {
+    report = new_report else return true
+    if old_report is some(previous) { return report.is_on_old_build == previous.is_on_old_build }
+    last = before.last_change(glitch_id, tester_id)
+    report.is_on_old_build == (report.fix_number > 0 and last?.is_running != true)
+      and (last is not some(change) or (report.since is some(start) and change.at <= start))
+  })
+}
+
+// In data from an earlier release, a reply may be all that shows an install.
+fn keeps_builds_of_withdrawn_replies(before: State, after: State) -> Bool {
+  after.reports.all_changes(before.reports, ((glitch_id, tester_id, _), old_report, new_report) => {
+    (some(report), none) = (old_report, new_report) else return true
+    not report.is_reply() or after.build_changes.has((glitch_id, report.fix_number, tester_id))
+  })
 }
 
 // ## What engineers and leads do

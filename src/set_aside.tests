@@ -50,7 +50,7 @@ test "a tester who is set aside on one glitch still counts on another" with scen
   play(() => {
     team = team_with_fix()
     hiss = another_glitch(team, "Hiss")
-    hiss.announce("24.2")
+    hiss.roll_out("24.2")
     move_clock(40h)
     team.report(team.ann, 0, 150)
     hiss.report(team.ann, 0, 40)
@@ -90,6 +90,7 @@ test "hours that are set aside stop counting for a fix that was replaced" with s
 test "a newcomer who is set aside after a recurrence sees why" with scenarios, test_tabs {
   play(() => {
     (team, cy) = (team_with_fix(), joined("cy"))
+    team.install(cy, hours_ago: 4)
     team.report(cy, 1, 4)
     team.eve.send(Server.set_aside.add(team.glitch, team.id_of(cy), "That was a flat battery"))
     expect team.open(cy).has_text(css("main"), "That was a flat battery")
@@ -112,7 +113,7 @@ test "a tester sees why they're set aside, whatever happens next, until they're 
       move_clock(3h)
       match status {
         :open => {}
-        :watching => team.announce("24.1")
+        :watching => team.roll_out("24.1")
         :confirmed => team.report(team.bo, 0, 3)
         :reopened => team.report(team.ann, 1, 1)
       }

@@ -153,10 +153,16 @@ pub fn State.is_affected(self, glitch_id: Str, tester_id: Str) -> Bool {
 }
 
 // A failure doesn't have to wait for an hour to pass, so without a limit one tester could save
-// reports without end. This one allows a report every hour.
+// reports without end. This one allows a report every hour, and counts the two builds separately.
 const max_daily_failure_reports = 24
 
-pub fn State.is_at_daily_limit(self, glitch_id: Str, tester_id: Str, now: Moment) -> Bool {
+pub fn State.is_at_daily_limit(
+  self,
+  glitch_id: Str,
+  tester_id: Str,
+  is_on_old_build: Bool,
+  now: Moment,
+) -> Bool {
   // The harm would be for the limit to keep out the recurrence that reopens a fix.
   claim if result {
     any key: ReportKey {
@@ -164,13 +170,18 @@ pub fn State.is_at_daily_limit(self, glitch_id: Str, tester_id: Str, now: Moment
         and key.1 == tester_id
         and @reports.row(key) is some(report)
         and report.fix_number == @fix_count(glitch_id)
+        and report.is_on_old_build == is_on_old_build
         and report.usage.failures > 0
     }
   }
 
   latest = @fix_count(glitch_id)
-  recent = @reports_by(glitch_id, tester_id)
-    .count(it => it.fix_number == latest and it.usage.failures > 0 and now - it.at < 24h)
+  recent = @reports_by(glitch_id, tester_id).count(
+    it => it.fix_number == latest
+      and it.is_on_old_build == is_on_old_build
+      and it.usage.failures > 0
+      and now - it.at < 24h
+  )
   recent >= max_daily_failure_reports
 }
 
@@ -203,6 +214,11 @@ pub fn State.last_change(self, glitch_id: Str, tester_id: Str) -> BuildChange? {
 
 pub fn State.is_running(self, glitch_id: Str, tester_id: Str) -> Bool {
   @last_change(glitch_id, tester_id)?.is_running == true
+}
+
+// Before any fix there's just one build, which isn't called old.
+pub fn State.is_on_old_build(self, glitch_id: Str, tester_id: Str) -> Bool {
+  @fix_count(glitch_id) > 0 and not @is_running(glitch_id, tester_id)
 }
 
 // The hours that a tester can still report begin at their last report, their last change of build

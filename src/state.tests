@@ -13,6 +13,7 @@ fn report(
   at: Int,
   fix_number: Int = 0,
   by: Str = "ann",
+  is_on_old_build: Bool = false,
 ) -> Report {
   Report {
     fix_number,
@@ -20,6 +21,7 @@ fn report(
     since: since.map(number => hour(number)),
     at: hour(at),
     note: Private(by, ""),
+    is_on_old_build,
   }
 }
 
@@ -43,8 +45,8 @@ fn new_account(edit tx: Tx, name: Str) -> Text {
 // Returns whether the rules let someone make this edit at hour 100. Ann reported the glitch "wake"
 // at hour 10, and nobody has reported "sound". She reported "wifi" too, which was fixed at hour 20,
 // and Cy has had it since, but is set aside. "fan" has a fix and no reports. Flo can vouch for a
-// fix to "wake" or "wifi", or to "gone", which isn't saved. Gus installed the fix to "wifi" at
-// hour 50.
+// fix to "wake" or "wifi", or to "gone", which isn't saved. Gus and Eve installed the fix to "wifi"
+// at hour 50, Hal has had it on an old build, and Ivy replied in an earlier release.
 fn is_allowed(user_id: Str, role: Role, make_edit: fn(edit State)) -> Bool {
   var before = State {}, tx = saved_state.fake_tx(user_id, hour(100), role.rank())
   flo = new_account(edit tx, "flo")
@@ -57,7 +59,15 @@ fn is_allowed(user_id: Str, role: Role, make_edit: fn(edit State)) -> Bool {
   before.reports.insert(("wifi", "ann", "1"), report(2, none, 10))
   before.fixes.insert(("wifi", 1), fix("eve", 20))
   before.reports.insert(("wifi", "cy", "1"), report(1, 20, 30, fix_number: 1, by: "cy"))
-  before.build_changes.insert(("wifi", 1, "gus"), build_change(1, true, 50, said_at: 60))
+  for id in ["eve", "gus"] {
+    before.build_changes.insert(("wifi", 1, id), build_change(1, true, 50, said_at: 60))
+  }
+
+  before.reports.insert(
+    ("wifi", "hal", "1"),
+    report(1, 20, 30, fix_number: 1, by: "hal", is_on_old_build: true),
+  )
+  before.reports.insert(("wifi", "ivy", "1"), report(0, 20, 30, fix_number: 1, by: "ivy"))
   before.fixes.insert(("fan", 1), fix("eve", 20))
   before.set_aside.insert(("wifi", "cy"), SetAside {
     reason: "A slip",
@@ -219,12 +229,12 @@ test "the reports from before a fix are closed" {
 
 test "hours from before a fix never count toward it" {
   since = each(19, 20)
-  reply = report(0, since, 100, fix_number: 1)
+  reply = report(0, since, 100, fix_number: 1, is_on_old_build: true)
   expect is_allowed("ann", :tester, db => db.reports.put(("wifi", "ann", "2"), reply))
     == (since == 20)
 
   // A newcomer has no earlier report, so only the fix bounds their period.
-  first = report(1, each(some(19), none), 100, fix_number: 1, by: "di")
+  first = report(1, each(some(19), none), 100, fix_number: 1, by: "di", is_on_old_build: true)
   expect not is_allowed("di", :tester, db => db.reports.put(("wifi", "di", "1"), first))
 }
 
@@ -240,10 +250,10 @@ test "a report can't count toward a fix that isn't saved" {
 }
 
 test "nobody vouches for their own fix" {
-  (id, failures) = (each("eve", "di"), each(0, 1))
-  reply = report(failures, 20, 100, fix_number: 1, by: id)
+  (id, failures) = (each("eve", "gus"), each(0, 1))
+  reply = report(failures, 50, 100, fix_number: 1, by: id)
   expect is_allowed(id, :tester, db => db.reports.put(("wifi", id, "1"), reply))
-    == (id == "di" or failures == 1)
+    == (id == "gus" or failures == 1)
 }
 
 test "a recurrence is never taken back" {
@@ -258,7 +268,12 @@ test "a recurrence is never taken back" {
     :tester,
     db => db.reports.put(key, report(0, 20, 30, fix_number: 1, by: "cy")),
   )
-  expect not is_allowed("cy", :tester, db => db.reports.remove(key))
+  expect not is_allowed("cy", :tester, db => {
+    db.build_changes.put(("wifi", 1, "cy"), build_change(1, true, 20, said_at: 20))
+    db.reports.remove(key)
+  })
+
+  expect is_allowed("hal", :tester, db => db.reports.remove(("wifi", "hal", "1")))
 }
 
 test "only a tester says which build they're on" (role: Role) {
@@ -294,6 +309,31 @@ test "a change of build is the next one on the latest fix, and is never removed"
       db => db.build_changes.put((glitch_id, number, "ann"), build_change(1, true, 90)),
     )
   }
+}
+
+test "a new report is on its tester's build, and begins after their last change" {
+  (id, since, is_on_old_build) = (each("ann", "gus", "ivy"), each(49, 50), each(false, true))
+  added = report(0, since, 100, fix_number: 1, by: id, is_on_old_build: is_on_old_build)
+  expect is_allowed(id, :tester, db => db.reports.put(("wifi", id, "2"), added))
+    == (is_on_old_build == (id == "ann") and (id != "gus" or since == 50))
+}
+
+test "a saved report never moves to another build" {
+  (id, is_on_old_build) = (each("cy", "hal"), each(false, true))
+  edited = report(2, 20, 30, fix_number: 1, by: id, is_on_old_build: is_on_old_build)
+  expect is_allowed(id, :tester, db => db.reports.put(("wifi", id, "1"), edited))
+    == (is_on_old_build == (id == "hal"))
+}
+
+test "withdrawing a reply doesn't change a build" {
+  is_saved = each(false, true)
+  expect is_allowed("ivy", :tester, db => {
+    if is_saved {
+      db.build_changes.put(("wifi", 1, "ivy"), build_change(1, true, 20, said_at: 20))
+    }
+
+    db.reports.remove(("wifi", "ivy", "1"))
+  }) == is_saved
 }
 
 test "only a lead changes the threshold, and on the record" (role: Role) {

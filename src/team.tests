@@ -32,6 +32,9 @@ pub fn answer(failures: Failures, hours: Hours, note: Str = "") -> Answer {
   Answer { usage: Usage { hours, failures }, note }
 }
 
+pub const before_any_fix = Basis { fix_number: 0, build_changes: 0 }
+pub const on_first_fix = Basis { fix_number: 1, build_changes: 1 }
+
 pub fn Team.basis(self, tester: TestClient) -> Basis {
   tester.send(Server.reports.question(@glitch)).basis
 }
@@ -54,9 +57,16 @@ pub fn Team.go_back(self, tester: TestClient, hours_ago: Count = 0) {
   }))
 }
 
+// Once there's a fix, this is for a tester who is running it.
 pub fn Team.report(self, tester: TestClient, failures: Failures, hours: Hours) {
-  fix_number = @basis(tester).fix_number
-  tester.send(Server.reports.add(@glitch, fix_number, answer(failures, hours)))
+  question = tester.send(Server.reports.question(@glitch))
+  expect question.basis.fix_number == 0 or question.running_since is not none
+  tester.send(Server.reports.add(@glitch, question.basis, answer(failures, hours)))
+}
+
+pub fn Team.report_on_old_build(self, tester: TestClient, failures: Failures, hours: Hours) {
+  expect not @is_running(tester)
+  tester.send(Server.reports.add(@glitch, @basis(tester), answer(failures, hours)))
 }
 
 pub fn Team.open(self, person: TestClient) -> BrowserTab { person.open_tab("/glitches/{@glitch}") }
@@ -79,13 +89,20 @@ pub fn Team.announce(self, build: Build) {
   @eve.send(Server.fixes.announce(@stage(), Announcement { build, summary: "" }))
 }
 
-// Ann has had the glitch once every 50 hours and Bo once every 100. Eve then announced a fix, and
-// that was 200 hours ago.
+// Eve announces a fix, and Ann and Bo install it at once.
+pub fn Team.roll_out(self, build: Build) {
+  @announce(build)
+  @install(@ann)
+  @install(@bo)
+}
+
+// Ann has had the glitch once every 50 hours and Bo once every 100. Eve then announced a fix, which
+// both installed, and that was 200 hours ago.
 pub fn team_with_fix() -> Team {
   team = new_team()
   team.report(team.ann, 4, 200)
   team.report(team.bo, 3, 300)
-  team.announce("24.1")
+  team.roll_out("24.1")
   move_clock(200h)
   team
 }

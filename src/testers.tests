@@ -57,7 +57,7 @@ test "the hours that a tester is told would confirm a fix do, and one fewer does
   play(() => {
     team = new_team()
     team.report(team.ann, 7, 100)
-    team.announce("24.1")
+    team.roll_out("24.1")
     move_clock(100h)
     expect team.ann.send(Server.testers.list(team.glitch, none))[0].outlook?.hours_to_confirm == 43
     hours = each(42, 43)
@@ -91,7 +91,9 @@ test "an engineer compares each tester's hours with their rate" with scenarios, 
     team = team_with_fix()
     team.report(team.ann, 0, 35)
     team.report(team.bo, 0, 120)
-    team.report(joined("cy"), 2, 9)
+    cy = joined("cy")
+    team.install(cy, hours_ago: 9)
+    team.report(cy, 2, 9)
     tab = team.open(team.eve)
     shown = [1, 2, 3, 4, 5].map(n => tab.texts(css(".testers td:nth-child({n})")).join(" | "))
     expect shown == [
@@ -111,7 +113,8 @@ test "a rate is taken over 50 hours if fewer were reported, and the screen says 
     (team, cy) = (new_team(), joined("cy"))
     reported = [(copy team.ann, 49), (copy team.bo, 50), (cy, 51)]
     for (tester, hours) in reported { team.report(tester, 2, hours) }
-    team.announce("24.1")
+    team.roll_out("24.1")
+    team.install(cy)
     move_clock(25h)
     for (tester, _) in reported { team.report(tester, 0, 25) }
     expect team.verdict().status is :watching and team.verdict().expected == 2.98
@@ -140,7 +143,7 @@ test "testers are sorted by the rate that counts" with scenarios, test_tabs {
     team.report(team.bo, 4, 100)
     expect team.open(team.eve).texts(css(".testers td:nth-child(2) span"))
       == ["once every 25 hours", "once every 50 hours"]
-    team.announce("24.1")
+    team.roll_out("24.1")
     expect team.open(team.eve).texts(css(".prospect")) == ["bo", "ann"]
   })
 }
@@ -149,7 +152,7 @@ test "a fix that was replaced waits for nobody, and shows only what came before"
     with scenarios, test_tabs {
   play(() => {
     team = team_with_fix()
-    team.announce("24.2")
+    team.roll_out("24.2")
     move_clock(100h)
     team.report(team.ann, 0, 50)
     anns = copy team.ann.send(Server.testers.list(team.glitch, 1))[0]
@@ -239,7 +242,7 @@ test "engineers and leads never see a tester's name on a glitch's screen without
       move_clock(150h)
       match status {
         :open => {}
-        :watching => team.announce("24.1")
+        :watching => team.roll_out("24.1")
         :confirmed => team.report(team.ann, 0, 150)
         :reopened => team.report(team.ann, 1, 1)
       }
@@ -252,6 +255,7 @@ test "engineers and leads never see a tester's name on a glitch's screen without
 
     // Cy's report is listed under the first fix too, where Cy has no row in the table.
     team.announce("24.2")
+    team.install(cy)
     team.report(cy, 1, 1)
     team.eve.send(Server.people.set_disabled(team.id_of(cy), true))
     tab = team.open(viewer)

@@ -40,7 +40,7 @@ pub view ReportActions(report: ShownReport) {
   if @is_correcting {
     <CorrectionDialog
       report={@written}
-      is_reply={report.fix_number > 0}
+      is_reply={report.is_reply}
       on.close={@is_correcting = false}
     />
   }

@@ -24,10 +24,10 @@ pub view ReportForm(glitch_id: Text, question: Question, build: Text?) {
       fail calls.invalid("Say how many times it happened.")
     }
 
-    fix_number = copy question.basis.fix_number
+    basis = copy question.basis
     usage = Usage { hours, failures: failures else 0 }
     if not await is_sure(usage, build) { return false }
-    await Server.reports.add(glitch_id, fix_number, Answer { usage, note })
+    await Server.reports.add(glitch_id, basis, Answer { usage, note })
     toasts.show("Thank you. Your report is in.", kind: :success)
     true
   }

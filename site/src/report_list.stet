@@ -31,14 +31,20 @@ view ReportRow(report: ShownReport) {
   <li tabindex="-1">
     <Avatar name={report.tester} aria-hidden="true"/>
     <div>
-      <p class="report-usage" class.danger={report.fix_number > 0 and @usage.failures > 0}>
+      <p class="report-usage" class.danger={report.is_reply and @usage.failures > 0}>
         {words.usage(@usage)}
       </p>
       if not @answer.note.is_blank() { <p class="typed">{@answer.note}</p> }
       <small>
         <span class="report-source">
           {report.tester} <Email email={report.email}/> " · "
-          if report.fix_number == 0 { "before any fix" } else { "on fix {report.fix_number}" }
+          if report.is_reply {
+            "on fix {report.fix_number}"
+          } else if report.fix_number > 0 {
+            <strong class="old-build">"on an old build"</strong> ", not on fix {report.fix_number}"
+          } else {
+            "before any fix"
+          }
         </span>
         " · " <RelativeTime at={report.at} is_past={true}/>
         if report.is_corrected { " · corrected" }
