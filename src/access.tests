@@ -139,7 +139,7 @@ fn try_other_calls(outsiders: [TestClient], glitch_id: Str, tester_id: Str) {
     expect outsider.send(Server.threshold.change(Edit.of(3, 1))) fails _
     for (fix_number, build_changes) in [(0, 0), (1, 0), (1, 1)] {
       (basis, ago) = (Basis { fix_number, build_changes }, Ago { count: 0, unit: :hour })
-      _ = outsider.post_call(Server.builds.change(glitch_id, basis, build_changes == 0, ago))
+      _ = outsider.post_call(Server.builds.change(glitch_id, basis, build_changes == 0, ago, none))
     }
   }
 }

@@ -4,10 +4,11 @@ import server/backend { Tx, User }
 import ../share/ago { Ago }
 import ../share/usage { whole_hours_between }
 import ./access
-import ./reports { Basis }
+import ./reports { Answer, Basis }
 import ./state { BuildChange, State }
 
-// No argument says whose build this is, since it's always the caller's.
+// No argument says whose build this is, since it's always the caller's. `answer` is about
+// the time up to the change, on the build that they left.
 export mutation change(
   _user: User,
   edit db: State,
@@ -16,6 +17,7 @@ export mutation change(
   basis: Basis,
   is_running: Bool,
   ago: Ago,
+  answer: Answer?,
 ) {
   access.permit(tx, :change_build)
   _ = access.glitch(db, glitch_id)
@@ -26,6 +28,7 @@ export mutation change(
   }
 
   at = time_of_change(db, glitch_id, tx.user_id, ago, tx.now)
+  if answer is some(given) { reports.save(edit db, edit tx, glitch_id, given, at) }
   db.build_changes.put((glitch_id, basis.fix_number, tx.user_id), BuildChange {
     number: basis.build_changes + 1,
     is_running,

@@ -1,7 +1,10 @@
-import server/scenarios { move_clock }
+import calls { Seen }
+import server/scenarios { checkpoint, move_clock }
 import ./account { joined, signed_in }
 import ./main { play }
-import ./team { Team, another_glitch, new_team }
+import ./notices { subjects }
+import ./reports { correct_to, newest_report }
+import ./team { Team, another_glitch, answer, new_team }
 
 // Ann has had the glitch once every 50 hours and Bo once every 100. Eve has just announced a fix.
 pub fn just_announced() -> Team {
@@ -40,7 +43,7 @@ test "nobody installs a fix that isn't the latest, and an engineer has no build"
     team.report(team.ann, 4, 200)
     expect team.install(team.ann) fails e and e.message == "There's no fix to install yet."
     team.announce("24.1")
-    late = Server.builds.change(team.glitch, team.basis(team.ann), true, just_now)
+    late = Server.builds.change(team.glitch, team.basis(team.ann), true, just_now, none)
     team.announce("24.2")
     expect team.ann.send(late) fails e and e.message.contains("A fix was announced")
     for staff in [copy team.eve, signed_in("admin")] {
@@ -75,9 +78,9 @@ test "a day ago is 24 hours ago, and the next report has to fit in the time sinc
     move_clock(119h)
     basis = team.basis(team.bo)
     too_early = Ago { count: each(5, Int.max_value()), unit: :day }
-    expect team.bo.send(Server.builds.change(team.glitch, basis, true, too_early)) fails e
+    expect team.bo.send(Server.builds.change(team.glitch, basis, true, too_early, none)) fails e
       and e.message.contains("119 hours ago")
-    team.bo.send(Server.builds.change(team.glitch, basis, true, Ago { count: 4, unit: :day }))
+    team.bo.send(Server.builds.change(team.glitch, basis, true, Ago { count: 4, unit: :day }, none))
     expect team.report(team.bo, 0, 97) fails e and e.message.contains("at most 96 hours")
     team.report(team.bo, 0, 96)
   })
@@ -86,7 +89,7 @@ test "a day ago is 24 hours ago, and the next report has to fit in the time sinc
 test "a change that arrives late doesn't undo a newer one" with scenarios {
   play(() => {
     team = just_announced()
-    late = Server.builds.change(team.glitch, team.basis(team.ann), true, just_now)
+    late = Server.builds.change(team.glitch, team.basis(team.ann), true, just_now, none)
     team.install(team.ann)
     team.go_back(team.ann)
     expect team.ann.send(late) fails e and e.message.contains("Your build changed")
@@ -103,5 +106,110 @@ test "if the server's clock is set back, a tester can still install a fix and re
     team.install(team.ann)
     team.report(team.ann, 1, 1)
     expect team.verdict().status is :reopened
+  })
+}
+
+// ## The report that comes with a change
+
+test "a change and its report are saved together, and that report joins the next fix's rate"
+    with scenarios {
+  play(() => {
+    team = just_announced()
+    move_clock(100h)
+    expect team.install(team.bo, hours_ago: 101, after: answer(1, 1)) fails e
+      and e.message.contains("100 hours ago")
+    expect team.install(team.bo, hours_ago: 60, after: answer(2, 41)) fails e
+      and e.message
+        == "This can cover at most 40 hours, which is the time left to report before your change of build."
+    expect not team.is_running(team.bo) and newest_report(team, team.bo).answer == answer(3, 300)
+
+    team.install(team.bo, hours_ago: 60, after: answer(2, 40))
+    on_old_build = newest_report(team, team.bo)
+    team.report(team.bo, 0, 60)
+    expect team.verdict().status is :watching and team.verdict().expected == 0.60
+
+    team.announce("24.2")
+    expect not team.is_running(team.ann) and not team.is_running(team.bo)
+    expect team.bo.send(Server.reports.withdraw(Seen.of(on_old_build))) fails e
+      and e.message.contains("A later fix")
+    team.install(team.bo)
+    move_clock(80h)
+    team.report(team.bo, 0, 80)
+    expect team.verdict().expected == 1  // His rate is 5 in 400.
+  })
+}
+
+test "the hours on a fix add up across a spell on an old build" with scenarios {
+  play(() => {
+    (team, failures) = (just_announced(), each(0, 1))
+    team.install(team.ann)
+    move_clock(100h)
+    since = checkpoint()
+    team.go_back(team.ann, hours_ago: 40, after: answer(failures, 50))
+    team.report_on_old_build(team.ann, 1, 30)
+    expect team.verdict().status == if failures == 0 { :watching } else { :reopened }
+    expect team.verdict().expected == 1 and team.verdict().observed == failures
+
+    move_clock(20h)
+    expect team.install(team.ann, hours_ago: 21) fails e and e.message.contains("20 hours ago")
+    team.install(team.ann, hours_ago: 20)
+    move_clock(100h)
+    team.report(team.ann, 0, 100)
+    expect team.verdict().status == if failures == 0 { :confirmed } else { :reopened }
+    expect team.verdict().expected == 3
+    expect subjects(since, "eve") == [
+      if failures == 0 {
+        "Your fix is confirmed: No wake"
+      } else {
+        "It has happened again: No wake"
+      },
+    ]
+  })
+}
+
+test "time before a change can't be reported later, even if its report is withdrawn"
+    with scenarios {
+  play(() => {
+    team = just_announced()
+    team.install(team.ann)
+    move_clock(200h)
+    team.go_back(team.ann, hours_ago: 10, after: answer(0, 150))
+    expect team.verdict().status is :confirmed
+    team.ann.send(Server.reports.withdraw(Seen.of(newest_report(team, team.ann))))
+    expect not team.is_running(team.ann)
+    expect team.report_on_old_build(team.ann, 0, 11) fails e
+      and e.message.contains("at most 10 hours")
+  })
+}
+
+test "a corrected report stays on its own build, whichever its tester is on now" with scenarios {
+  play(() => {
+    team = just_announced()
+    move_clock(100h)
+    team.install(team.ann, hours_ago: 60, after: answer(0, 40))
+    correct_to(team.ann, newest_report(team, team.ann), answer(3, 40))
+    expect team.verdict().status is :watching and team.verdict().hours == 0
+
+    team.go_back(team.ann, hours_ago: 10, after: answer(0, 50))
+    reply = newest_report(team, team.ann)
+    expect correct_to(team.ann, reply, answer(1, 51)) fails e
+      and e.message.contains("at most 50 hours")
+    correct_to(team.ann, reply, answer(1, 50))
+    expect team.verdict().status is :reopened
+  })
+}
+
+test "backdated changes don't get a tester past the daily limit" with scenarios {
+  play(() => {
+    team = just_announced()
+    move_clock(100h)
+    for _ in 0..24 {
+      team.install(team.bo, hours_ago: 100, after: answer(1, 1))
+      team.go_back(team.bo, hours_ago: 100)
+    }
+
+    expect team.install(team.bo, hours_ago: 100, after: answer(1, 1)) fails e
+      and e.message.contains("in the last day")
+    team.install(team.bo, hours_ago: 100)
   })
 }

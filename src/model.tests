@@ -33,6 +33,7 @@ data Row {
   hours: Hours,
   since: Int?,
   at: Int,
+  sent: Int,
 }
 
 // A tester installed a fix, or went back from it.
@@ -104,16 +105,19 @@ fn Model.next_since(self, tester: Int) -> Int? {
 }
 
 // A tester's next report, if it ended at this time.
-fn Model.next_row(self, tester: Int, at: Int) -> Row {
+fn Model.next_row(self, tester: Int, at: Int, sent: Int) -> Row {
   fix = @fix_times.size
   is_old = fix > 0 and not @is_running(tester, fix)
-  Row { tester, fix, is_old, failures: 0, hours: 1, since: @next_since(tester), at }
+  Row { tester, fix, is_old, failures: 0, hours: 1, since: @next_since(tester), at, sent }
 }
 
-fn Model.accepts(self, row: Row, now: Int) -> Bool {
+fn Model.accepts(self, row: Row) -> Bool {
   own = @rows.filter(it => it.tester == row.tester)
   failed_today = own.count(
-    it => it.fix == row.fix and it.is_old == row.is_old and it.failures > 0 and now - it.at < 24
+    it => it.fix == row.fix
+      and it.is_old == row.is_old
+      and it.failures > 0
+      and row.sent - it.sent < 24
   )
   row.fits() and if row.failures > 0 { failed_today < 24 } else { own.any(it => it.failures > 0) }
 }
@@ -187,8 +191,8 @@ fn World.take_step(edit self, edit rng: Rng) {
       @now += hours
     }
     :report => {
-      row = with_drawn_usage(model.next_row(tester, @now), edit rng)
-      is_valid = model.accepts(row, @now)
+      row = with_drawn_usage(model.next_row(tester, @now, @now), edit rng)
+      is_valid = model.accepts(row)
       adding = Server.reports.add(team.glitch, team.basis(client), answer(row.failures, row.hours))
       expect is_accepted(() => client.send(adding)) == is_valid
       if is_valid { model.rows.push(row) }
@@ -197,11 +201,14 @@ fn World.take_step(edit self, edit rng: Rng) {
       limit = @now - (model.next_since(tester) else @now)
       hours_ago = [0, limit / 2, limit, limit, limit + 1][rng.below(5)]
       is_running = model.is_running(tester, fix)
-      is_valid = fix > 0 and hours_ago <= limit
+      row = with_drawn_usage(model.next_row(tester, @now - hours_ago, @now), edit rng)
+      given = if rng.below(2) == 0 { some(answer(row.failures, row.hours)) } else { none }
+      is_valid = fix > 0 and hours_ago <= limit and (given is none or model.accepts(row))
       ago = Ago { count: hours_ago, unit: :hour }
-      changing = Server.builds.change(team.glitch, team.basis(client), not is_running, ago)
+      changing = Server.builds.change(team.glitch, team.basis(client), not is_running, ago, given)
       expect is_accepted(() => client.send(changing)) == is_valid
       if is_valid { model.moves.push(Move { tester, fix, at: @now - hours_ago }) }
+      if is_valid and given is not none { model.rows.push(row) }
     }
     :correct => {
       index = recent_row(model, tester, edit rng) else return

@@ -130,36 +130,26 @@ export mutation add(
   basis: Basis,
   answer: Answer,
 ) {
-  spec was_on_old_build = (old db).is_on_old_build(glitch_id, old tx.user_id)
-
   // The rules would all hold if every report were refused, so this says exactly when one is taken.
   claim succeeds
-    == (is_tester(old tx)
-      and (old db).glitches.has(glitch_id)
-      and basis.fix_number == (old db).fix_count(glitch_id)
-      and basis.build_changes == ((old db).last_change(glitch_id, old tx.user_id)?.number else 0)
-      and (answer.usage.failures > 0 or (old db).is_affected(glitch_id, old tx.user_id))
-      and (answer.usage.failures > 0
-        or (old db).fixes.row((glitch_id, basis.fix_number))?.engineer_id != old tx.user_id)
-      and (answer.usage.failures == 0
-        or not (old db).is_at_daily_limit(glitch_id, old tx.user_id, was_on_old_build, old tx.now))
-      and fits(answer.usage, (old db).unreported_since(glitch_id, old tx.user_id), old tx.now))
-
+    == (may_write(old db, old tx, glitch_id, basis)
+      and is_acceptable(old db, old tx, glitch_id, answer.usage, old tx.now))
   claim if succeeds {
-    any id: Text {
-      key: ReportKey = (glitch_id, tx.user_id, id)
-      (old db).reports.row(key) is none
-        and db.reports.differs_only_at(old db.reports, key)
-        and db.reports.row(key)?.usage == answer.usage
-        and db.reports.row(key)?.is_on_old_build == was_on_old_build
-    }
+    has_one_more(old db, db, tx.user_id, glitch_id, answer.usage, old tx.now)
   }
 
   access.permit(tx, :enter_hours)
   _ = access.glitch(db, glitch_id)
   check_current(db, glitch_id, tx.user_id, basis)
-  (fix_number, is_on_old_build) =
-    (db.fix_count(glitch_id), db.is_on_old_build(glitch_id, tx.user_id))
+  now = copy tx.now
+  save(edit db, edit tx, glitch_id, answer, now)
+}
+
+// Adds the caller's report on the build that they're on. It ends now, or at a change that they're
+// about to make.
+pub fn save(edit db: State, edit tx: Tx, glitch_id: Str, answer: Answer, until: Moment) {
+  fix_number = db.fix_count(glitch_id)
+  is_on_old_build = db.is_on_old_build(glitch_id, tx.user_id)
   if answer.usage.failures == 0 and not db.is_affected(glitch_id, tx.user_id) {
     fail calls.invalid(
       "Your quiet hours can't tell us anything, since this glitch hasn't affected you. Report it if it does."
@@ -180,15 +170,16 @@ export mutation add(
   }
 
   since = db.unreported_since(glitch_id, tx.user_id)
-  check_fits(answer.usage, since, tx.now, fix_number)
-  prove fits(answer.usage, since, tx.now)  // So the `where` of Report can't panic here.
+  check_fits(answer.usage, since, until, fix_number, ends_earlier: until < tx.now)
+  prove fits(answer.usage, since, until)  // So the `where` of Report can't panic here.
   report = Report {
     fix_number,
     usage: answer.usage,
     since,
-    at: tx.now,
+    at: until,
     note: Private(tx.user_id, answer.note),
     is_on_old_build,
+    sent_later: if until != tx.now { tx.now } else { none },
   }
 
   id = tx.new_id()
@@ -222,7 +213,13 @@ export mutation correct(
     }
   }
 
-  check_fits(typed.usage, saved.since, saved.at, saved.fix_number)
+  check_fits(
+    typed.usage,
+    saved.since,
+    saved.at,
+    saved.fix_number,
+    ends_earlier: saved.sent_later is not none,
+  )
   prove fits(typed.usage, saved.since, saved.at)  // So the `where` of Report can't panic here.
   note = Private(tx.user_id, typed.note)
   before = survey.latest(db, glitch_id)
@@ -268,13 +265,28 @@ fn open_report(db: State, tx: Tx, glitch_id: Str, id: Str) -> (ReportKey, Report
   (key, saved)
 }
 
-fn check_fits(usage: Usage, since: Moment?, until: Moment, fix_number: Int) {
+fn check_fits(usage: Usage, since: Moment?, until: Moment, fix_number: Int, ends_earlier: Bool) {
   claim succeeds == fits(usage, since, until)
 
   start = since else return
   if usage.fits_between(start, until) { return }
   passed = whole_hours_between(start, until)
-  fail calls.invalid(too_many_hours(usage, passed, fix_number), field: "hours")
+  why = if ends_earlier {
+    too_many_before_change(usage, passed)
+  } else {
+    too_many_hours(usage, passed, fix_number)
+  }
+
+  fail calls.invalid(why, field: "hours")
+}
+
+fn too_many_before_change(usage: Usage, passed: Int) -> Text {
+  if passed > 0 {
+    return "This can cover at most {passed.with_noun("hour", "hours")}, which is the time left to report before your change of build."
+  }
+
+  advice = if usage.failures > 0 { "Report it as 1 hour." } else { "There's no need to report it." }
+  "Less than an hour is left to report before your change of build. {advice}"
 }
 
 fn too_many_hours(usage: Usage, passed: Int, fix_number: Int) -> Text {
@@ -297,7 +309,45 @@ fn too_many_hours(usage: Usage, passed: Int, fix_number: Int) -> Text {
   "Less than an hour has passed since {start}. {advice}"
 }
 
-spec fn is_tester(tx: Tx) -> Bool { tx.role < Role.engineer.rank() }
+// ## What the claims above mean
+
+// The caller is a tester, and neither the fix nor their build has changed since they began.
+pub spec fn may_write(db: State, tx: Tx, glitch_id: Str, basis: Basis) -> Bool {
+  tx.role < Role.engineer.rank()
+    and db.glitches.has(glitch_id)
+    and basis.fix_number == db.fix_count(glitch_id)
+    and basis.build_changes == (db.last_change(glitch_id, tx.user_id)?.number else 0)
+}
+
+pub spec fn is_acceptable(db: State, tx: Tx, glitch_id: Str, usage: Usage, until: Moment) -> Bool {
+  is_on_old_build = db.is_on_old_build(glitch_id, tx.user_id)
+  fix = db.fixes.row((glitch_id, db.fix_count(glitch_id)))
+  (usage.failures > 0 or db.is_affected(glitch_id, tx.user_id))
+    and (usage.failures > 0 or fix?.engineer_id != tx.user_id)
+    and (usage.failures == 0
+      or not db.is_at_daily_limit(glitch_id, tx.user_id, is_on_old_build, tx.now))
+    and fits(usage, db.unreported_since(glitch_id, tx.user_id), until)
+}
+
+// The only difference in the reports is a new one, on the build that its tester was on before.
+pub spec fn has_one_more(
+  before: State,
+  after: State,
+  tester_id: Str,
+  glitch_id: Str,
+  usage: Usage,
+  until: Moment,
+) -> Bool {
+  any id: Text {
+    key: ReportKey = (glitch_id, tester_id, id)
+    before.reports.row(key) is none
+      and after.reports.differs_only_at(before.reports, key)
+      and after.reports.row(key) is some(report)
+      and report.usage == usage
+      and report.at == until
+      and report.is_on_old_build == before.is_on_old_build(glitch_id, tester_id)
+  }
+}
 
 spec fn fits(usage: Usage, since: Moment?, until: Moment) -> Bool {
   since is not some(start) or usage.fits_between(start, until)

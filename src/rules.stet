@@ -137,7 +137,9 @@ fn covers_only_new_time(before: State, after: State, now: Moment) -> Bool {
   after.reports.all_changes(before.reports, (key, old_report, new_report) => {
     report = new_report else return true
     if old_report is some(previous) {
-      return report.since == previous.since and report.at == previous.at
+      return report.since == previous.since
+        and report.at == previous.at
+        and report.sent_later == previous.sent_later
     }
 
     // It's compared with the earlier reports, so no second one may be added along with it.
@@ -146,7 +148,10 @@ fn covers_only_new_time(before: State, after: State, now: Moment) -> Bool {
     if keys.any(other => other != key and not before.reports.has(other)) { return false }
 
     earlier = before.reports_by(glitch_id, tester_id)
-    report.at == now and earlier.all(other => report.since is some(start) and other.at <= start)
+    changed_at = after.build_changes.get((glitch_id, report.fix_number, tester_id))?.at
+    report.sent_at() == now
+      and (report.at == now or report.at == changed_at)
+      and earlier.all(other => report.since is some(start) and other.at <= start)
   })
 }
 
@@ -156,7 +161,12 @@ fn keeps_pace_with_time(before: State, after: State) -> Bool {
     (none, some(report)) = (old_report, new_report) else return true
     start = report.since else return true
     report.at - start >= 1h
-      or not before.is_at_daily_limit(glitch_id, tester_id, report.is_on_old_build, report.at)
+      or not before.is_at_daily_limit(
+        glitch_id,
+        tester_id,
+        report.is_on_old_build,
+        report.sent_at(),
+      )
   })
 }
 

@@ -36,7 +36,7 @@ pub data Fix { build: Build, summary: LongText, engineer_id: Text, announced_at:
 // A tester's use of their laptop between `since` and `at`. A first report from before any fix looks
 // back as far as they can remember, so it has no `since`. `fix_number` is the latest fix when the
 // report was made, or 0 if there was none. One that `is_on_old_build` is about time when they
-// weren't running that fix.
+// weren't running that fix. One that ends at a change of build may have been `sent_later`.
 pub data Report {
   fix_number: Int,
   usage: Usage,
@@ -45,7 +45,10 @@ pub data Report {
   note: Private<Note>,
   is_corrected: Bool = false,
   is_on_old_build: Bool = false,
+  sent_later: Moment? = none,
 } where since is not some(start) or usage.fits_between(start, at)
+
+pub fn Report.sent_at(self) -> Moment { @sent_later else @at }
 
 pub fn Report.is_reply(self) -> Bool { @fix_number > 0 and not @is_on_old_build }
 
@@ -180,7 +183,7 @@ pub fn State.is_at_daily_limit(
     it => it.fix_number == latest
       and it.is_on_old_build == is_on_old_build
       and it.usage.failures > 0
-      and now - it.at < 24h
+      and now - it.sent_at() < 24h
   )
   recent >= max_daily_failure_reports
 }

@@ -318,6 +318,15 @@ test "a new report is on its tester's build, and begins after their last change"
     == (is_on_old_build == (id == "ann") and (id != "gus" or since == 50))
 }
 
+test "a report that comes with a change ends at it, and says when it was sent" {
+  (at, sent_later) = (each(79, 80, 100), each(some(hour(100)), some(hour(90)), none))
+  added = Report { ..report(0, 50, at, fix_number: 1, by: "gus"), sent_later }
+  expect is_allowed("gus", :tester, db => {
+    db.reports.put(("wifi", "gus", "1"), added)
+    db.build_changes.put(("wifi", 1, "gus"), build_change(2, false, 80))
+  }) == (at == 80 and sent_later == hour(100))
+}
+
 test "a saved report never moves to another build" {
   (id, is_on_old_build) = (each("cy", "hal"), each(false, true))
   edited = report(2, 20, 30, fix_number: 1, by: id, is_on_old_build: is_on_old_build)

@@ -43,18 +43,14 @@ pub fn Team.is_running(self, tester: TestClient) -> Bool {
   tester.send(Server.reports.question(@glitch)).running_since is not none
 }
 
-pub fn Team.install(self, tester: TestClient, hours_ago: Count = 0) {
-  tester.send(Server.builds.change(@glitch, @basis(tester), true, Ago {
-    count: hours_ago,
-    unit: :hour,
-  }))
+pub fn Team.install(self, tester: TestClient, hours_ago: Count = 0, after: Answer? = none) {
+  ago = Ago { count: hours_ago, unit: :hour }
+  tester.send(Server.builds.change(@glitch, @basis(tester), true, ago, after))
 }
 
-pub fn Team.go_back(self, tester: TestClient, hours_ago: Count = 0) {
-  tester.send(Server.builds.change(@glitch, @basis(tester), false, Ago {
-    count: hours_ago,
-    unit: :hour,
-  }))
+pub fn Team.go_back(self, tester: TestClient, hours_ago: Count = 0, after: Answer? = none) {
+  ago = Ago { count: hours_ago, unit: :hour }
+  tester.send(Server.builds.change(@glitch, @basis(tester), false, ago, after))
 }
 
 // Once there's a fix, this is for a tester who is running it.
