@@ -1,9 +1,20 @@
 import calls { Seen }
+import test_tabs { css }
+import server/backend
+import server/private_rows { Private }
+import server/saved_state
 import server/scenarios { checkpoint, move_clock }
+import ../share/usage { Usage }
 import ./account { joined, signed_in }
 import ./main { play }
 import ./notices { subjects }
-import ./reports { correct_to, newest_report }
+import ./overview
+import ./people
+import ./reports { WrittenReport, correct_to, newest_report }
+import ./results { figures }
+import ./set_aside
+import ./state { Fix, Glitch, Report }
+import ./survey
 import ./team { Team, another_glitch, answer, new_team }
 
 // Ann has had the glitch once every 50 hours and Bo once every 100. Eve has just announced a fix.
@@ -212,4 +223,223 @@ test "backdated changes don't get a tester past the daily limit" with scenarios 
       and e.message.contains("in the last day")
     team.install(team.bo, hours_ago: 100)
   })
+}
+
+// ## Reports on an old build
+
+test "a failure on an old build has its own totals, and only one on the fix reopens it"
+    with scenarios, test_tabs {
+  play(() => {
+    team = just_announced()
+    move_clock(30h)
+    _ = subjects(checkpoint(), "ann")  // This lets the announcement go out.
+    since = checkpoint()
+    team.report_on_old_build(team.bo, 1, 20)
+    expect team.verdict().status is :watching
+    tab = team.open(team.ann)
+    expect figures(tab)
+      == ["0.00 of 3 needed", "0 on the fix", "0 on the fix", "0 of 2 affected", "0 of 2 affected"]
+    expect tab.texts(css(".old-build-total"))
+      == ["On old builds: 1 failure in 20 hours, which this verdict leaves out."]
+    expect tab.count(css(".plot")) == 0
+    expect ["ann", "bo", "eve", "admin"].all(name => subjects(since, name).is_empty())
+
+    move_clock(170h)
+    team.install(team.ann, hours_ago: 150)
+    expect team.report(team.ann, 0, 151) fails e and e.message.contains("at most 150 hours")
+    team.report(team.ann, 0, 150)
+    expect team.verdict().status is :confirmed and team.verdict().expected == 3
+    team.report_on_old_build(team.bo, 1, 100)
+    expect team.verdict().status is :confirmed
+    expect subjects(since, "eve") == ["Your fix is confirmed: No wake"]
+
+    team.install(team.bo)
+    team.report(team.bo, 1, 1)
+    expect team.verdict().status is :reopened
+    expect subjects(since, "eve")[1..] == ["It has happened again: No wake"]
+    office = team.open(team.eve)
+    expect office.texts(css(".report-source"))[..3] == [
+      "bo bo@example.com · on fix 1",
+      "bo bo@example.com · on an old build, not on fix 1",
+      "ann ann@example.com · on fix 1",
+    ]
+    expect office.texts(css(".report-usage.danger")) == ["1 failure in 1 hour"]
+
+    // The totals and the count stay with their own fix.
+    team.announce("24.2")
+    tab.reload()
+    expect figures(tab)[4] == "0 of 2 affected"
+      and tab.is_visible("Nothing has been reported on an old build.")
+    tab.click("Fix 1")
+    expect figures(tab)[4] == "2 of 2 affected"
+      and tab.has_text(css(".old-build-total"), "2 failures in 120 hours")
+  })
+}
+
+test "a recurrence that was put on an old build by mistake can be withdrawn and sent again"
+    with scenarios {
+  play(() => {
+    team = just_announced()
+    move_clock(30h)
+    team.report_on_old_build(team.bo, 1, 20)
+    expect team.install(team.bo, hours_ago: 30) fails e and e.message.contains("your last report")
+    team.bo.send(Server.reports.withdraw(Seen.of(newest_report(team, team.bo))))
+    team.install(team.bo, hours_ago: 30)
+    team.report(team.bo, 1, 20)
+    expect team.verdict().status is :reopened
+
+    withdrawing = Server.reports.withdraw(Seen.of(newest_report(team, team.bo)))
+    expect team.bo.send(withdrawing) fails e and e.message.contains("can't be taken back")
+    team.go_back(team.bo)
+    expect team.bo.send(withdrawing) fails e and e.message.contains("can't be taken back")
+    expect team.verdict().status is :reopened
+  })
+}
+
+test "a failure on an old build can be corrected away, unless it's a newcomer's first"
+    with scenarios {
+  play(() => {
+    (team, dee) = (just_announced(), joined("dee"))
+    move_clock(30h)
+    expect team.report_on_old_build(dee, 0, 20) fails e
+      and e.message.contains("hasn't affected you")
+    for tester in [copy team.bo, copy dee] { team.report_on_old_build(tester, 1, 20) }
+    correct_to(team.bo, newest_report(team, team.bo), answer(0, 20))
+    expect correct_to(dee, newest_report(team, dee), answer(0, 20)) fails e
+      and e.message.contains("withdraw this")
+    dee.send(Server.reports.withdraw(Seen.of(newest_report(team, dee))))
+  })
+}
+
+test "a day's worth of failures on an old build doesn't keep out a recurrence" with scenarios {
+  play(() => {
+    team = just_announced()
+    for _ in 0..24 { team.report_on_old_build(team.bo, 1, 1) }
+    expect team.report_on_old_build(team.bo, 1, 1) fails e and e.message.contains("in the last day")
+    team.install(team.bo)
+    team.report(team.bo, 1, 1)
+    expect team.verdict().status is :reopened
+  })
+}
+
+test "a newcomer on an old build has no rate for this fix, and can vouch for the next"
+    with scenarios, test_tabs {
+  play(() => {
+    team = just_announced()
+    move_clock(50h)
+    dee = joined("dee")
+    team.report_on_old_build(dee, 5, 50)
+    team.install(dee)
+    move_clock(100h)
+    team.report(dee, 0, 100)
+    expect team.verdict().status is :watching
+    expect figures(team.open(dee)) == [
+      "0.00 of 3 needed", "0 on the fix", "100 on the fix", "0 of 2 affected", "0 of 2 affected",
+    ]
+    expect dee.send(Server.overview.list())[0].affected == 3
+
+    for tester in [copy team.ann, copy team.bo] {
+      team.eve.send(Server.people.set_disabled(team.id_of(tester), true))
+    }
+
+    expect team.open(team.eve).is_visible("Announce a new fix")
+    team.announce("24.2")
+    team.install(dee)
+    move_clock(30h)
+    team.report(dee, 0, 30)
+    expect team.verdict().expected == 1  // Her rate is 5 in 150.
+  })
+}
+
+test "the old builds' totals leave out a tester who is set aside" with scenarios {
+  play(() => {
+    team = just_announced()
+    move_clock(30h)
+    team.report_on_old_build(team.ann, 2, 30)
+    team.report_on_old_build(team.bo, 1, 20)
+    team.eve.send(Server.set_aside.add(team.glitch, team.id_of(team.ann), "A slip"))
+    total = team.bo.send(Server.results.summary(team.glitch, none)).old_build
+    expect (total.failures, total.hours) == (1, 20) and team.verdict().status is :watching
+  })
+}
+
+// ## Data from before testers gave their build
+
+const announced_at = Moment.epoch()
+
+// The rows that the last release saved when this tester had replied to the fix at hour 100.
+fn saved_earlier(tester_id: Str, reply: Usage) -> State {
+  var db = State {}
+  db.glitches.insert("wake", Glitch {
+    title: "No wake",
+    area: :sleep,
+    symptoms: "",
+    opened_at: announced_at,
+  })
+
+  db.fixes.insert(("wake", 1), Fix { build: "24.1", summary: "", engineer_id: "eve", announced_at })
+  for (id, usage) in [("ann", answer(4, 200).usage), ("bo", answer(3, 300).usage)] {
+    report = Report { fix_number: 0, usage, since: none, at: announced_at, note: Private(id, "") }
+    db.reports.insert(("wake", id, "1"), report)
+  }
+
+  db.reports.insert(("wake", tester_id, "2"), Report {
+    fix_number: 1,
+    usage: reply,
+    since: announced_at,
+    at: announced_at + 100h,
+    note: Private(tester_id, ""),
+  })
+
+  db
+}
+
+test "whoever replied in an earlier release has run the fix since its announcement" {
+  var db = saved_earlier("ann", Usage { hours: 100, failures: 0 })
+  found = survey.latest(db, "wake")
+  expect found.verdict.status is :watching and found.verdict.expected == 2
+  expect ["ann", "bo"].map(id => found.running_since(db, id)) == [announced_at, none]
+  expect ["ann", "bo"].map(id => db.is_running("wake", id)) == [true, false]
+
+  // That's about the fix that she replied to, and no later one.
+  db.fixes.insert(("wake", 2), Fix {
+    build: "24.2",
+    summary: "",
+    engineer_id: "eve",
+    announced_at: announced_at + 200h,
+  })
+
+  expect not db.is_running("wake", "ann")
+  expect survey.of_fix(db, "wake", 1).running_since(db, "ann") == announced_at
+
+  reopened = saved_earlier("bo", Usage { hours: 20, failures: 1 })
+  expect survey.latest(reopened, "wake").verdict.status is :reopened
+}
+
+test "they're still running it if they withdraw that reply, and can go back" {
+  before = saved_earlier("ann", Usage { hours: 100, failures: 0 })
+  var db = copy before, tx = saved_state.fake_tx("ann", announced_at + 200h, 0)
+  (ann, is_withdrawing) = (backend.fake_user("ann"), each(true, false))
+  if is_withdrawing {
+    reports.withdraw(ann, edit db, edit tx, Seen.of(WrittenReport {
+      id: "2",
+      glitch_id: "wake",
+      answer: answer(0, 100),
+    }))
+  } else {
+    change(
+      ann,
+      edit db,
+      edit tx,
+      "wake",
+      Basis { fix_number: 1, build_changes: 1 },
+      false,
+      just_now,
+      answer(0, 50),
+    )
+  }
+
+  saved_state.run_rules(before, db, edit tx)
+  expect tx.broken_rule is none and db.is_running("wake", "ann") == is_withdrawing
+  expect survey.latest(db, "wake").verdict.expected == if is_withdrawing { 0 } else { 3 }
 }

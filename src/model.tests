@@ -309,6 +309,13 @@ fn World.expect_agreement(self, viewer: Int) {
       expect summary.replied
         == panel.count(tester => model.replies(fix).any(it => it.tester == tester))
 
+      expect summary.running == panel.count(it => model.is_running(it, fix))
+
+      on_old =
+        model.rows.filter(it => it.fix == fix and it.is_old and not model.set_aside.has(it.tester))
+      expect summary.old_build.hours == on_old.sum(it => it.hours)
+      expect summary.old_build.failures == on_old.sum(it => it.failures)
+
       steps = summary.timeline?.steps else []
       expect steps.map(it => it.usage.hours).sorted()
         == model.replies(fix).map(it => it.hours).sorted()

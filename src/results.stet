@@ -7,7 +7,7 @@ import ./access
 import ./evidence
 import ./state { State }
 import ./survey { Survey }
-import ./tally { Tally }
+import ./tally { Tally, Total }
 
 // What the affected testers reported before the fix. Their combined rate is taken over
 // `rate_hours`.
@@ -19,12 +19,15 @@ pub data Step { at: Moment, usage: Usage, expected: F64 }
 // It runs from a fix until the next one, or until now.
 pub data Timeline { start: Moment, end: Moment, steps: List<Step> }
 
-// `replied` counts the baseline's testers who have answered since the fix.
+// `replied` counts the baseline's testers who have reported on the fix, and `running` those who
+// are running it. `old_build` is what was reported meanwhile by testers who weren't.
 pub data Summary {
   fix_number: Int,
   verdict: Verdict,
   baseline: Baseline,
   replied: Int,
+  running: Int,
+  old_build: Total,
   timeline: Timeline?,
   cautions: List<Caution>,
 }
@@ -43,7 +46,8 @@ export query summary(
   }
 
   found = chosen_survey(db, glitch_id, fix_number)
-  affected = found.panel().values()
+  panel = found.panel()
+  affected = panel.values()
   Summary {
     fix_number: found.fix_number,
     verdict: found.verdict,
@@ -54,6 +58,8 @@ export query summary(
       rate_hours: affected.sum(it => rate_hours(it.earlier.hours)),
     },
     replied: affected.count(it => it.since_fix.hours > 0),
+    running: panel.count((id, _) => found.running_since(db, id) is not none),
+    old_build: old_build_total(found),
     timeline: timeline(db, found, now),
     cautions: cautions(affected, found.verdict),
   }
@@ -64,6 +70,14 @@ pub fn chosen_survey(db: State, glitch_id: Str, fix_number: Int?) -> Survey {
   number = fix_number else return survey.latest(db, glitch_id)
   if not db.fixes.has((glitch_id, number)) { fail calls.not_found("There's no such fix.") }
   survey.of_fix(db, glitch_id, number)
+}
+
+fn old_build_total(found: Survey) -> Total {
+  totals = found.tallies
+    .filter((id, _) => not found.set_aside.has(id))
+    .values()
+    .map(it => copy it.old_build)
+  Total { hours: totals.sum(it => it.hours), failures: totals.sum(it => it.failures) }
 }
 
 fn timeline(db: State, found: Survey, now: Moment) -> Timeline? {

@@ -9,7 +9,7 @@ import ./testers
 
 pub fn headline(tab: BrowserTab) -> Text { tab.texts(css(".verdict h2")).join("") }
 
-fn figures(tab: BrowserTab) -> List<Text> { tab.texts(css(".figures dd")) }
+pub fn figures(tab: BrowserTab) -> List<Text> { tab.texts(css(".figures dd")) }
 
 test "before a fix, the screen shows the testers' combined rate" with scenarios, test_tabs {
   play(() => {
@@ -30,13 +30,13 @@ test "a fix is watched, confirmed at the threshold, and reopened by one failure"
   play(() => {
     team = team_with_fix()
     tab = team.open(team.eve)
-    expect tab.is_visible("Nobody has reported any use since the fix.")
+    expect tab.is_visible("Nobody has reported any use on the fix.")
 
     team.report(team.ann, 0, 70)
     tab.reload()
     expect headline(tab) == "Quiet so far, but it's too soon to tell."
     expect figures(tab)
-      == ["1.40 of 3 needed", "0 since the fix", "70 since the fix", "1 of 2 affected"]
+      == ["1.40 of 3 needed", "0 on the fix", "70 on the fix", "1 of 2 affected", "2 of 2 affected"]
     expect tab.has_text(css(".explanation"), "without a working fix is 25%")
     fills =
       [1, 2, 3].map(n => tab.attribute(css(".meter > :nth-child({n}) > span"), "style") else "")
@@ -45,15 +45,16 @@ test "a fix is watched, confirmed at the threshold, and reopened by one failure"
     team.report(team.bo, 0, 160)
     tab.reload()
     expect headline(tab) == "Fixed. It would have happened by now."
-    expect figures(tab)
-      == ["3.00 of 3 needed", "0 since the fix", "230 since the fix", "2 of 2 affected"]
+    expect figures(tab) == [
+      "3.00 of 3 needed", "0 on the fix", "230 on the fix", "2 of 2 affected", "2 of 2 affected",
+    ]
     expect not tab.is_visible("Announce a new fix")
     expect team.announce("24.2") fails e and e.message.contains("has been confirmed")
 
     team.report(team.bo, 1, 1)
     tab.reload()
     expect headline(tab) == "It has happened again."
-    expect figures(tab)[1] == "1 since the fix"
+    expect figures(tab)[1] == "1 on the fix"
   })
 }
 
@@ -69,11 +70,12 @@ test "a second fix starts from nothing, and the first can still be looked at"
     // Ann's rate is now 5 in 300 hours.
     tab = team.open(team.bo)
     expect figures(tab)
-      == ["1.50 of 3 needed", "0 since the fix", "90 since the fix", "1 of 2 affected"]
+      == ["1.50 of 3 needed", "0 on the fix", "90 on the fix", "1 of 2 affected", "2 of 2 affected"]
     tab.click("Fix 1")
     expect tab.texts(css(".fix-build")) == ["24.1"]
-    expect figures(tab)
-      == ["2.00 without a fix", "1 since the fix", "100 since the fix", "1 of 2 affected"]
+    expect figures(tab) == [
+      "2.00 without a fix", "1 on the fix", "100 on the fix", "1 of 2 affected", "2 of 2 affected",
+    ]
     tab.visit("/glitches/{team.glitch}?fix=3")
     expect tab.is_visible("There's no such fix.")
   })

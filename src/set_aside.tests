@@ -19,7 +19,7 @@ test "hours that are set aside stop counting, until they're put back" with scena
     tab.type("Why", "A different laptop")
     tab.click(css("dialog button", text: "Set aside"))
     expect tab.texts(css(".figures dd"))
-      == ["0.30 of 3 needed", "0 since the fix", "30 since the fix", "1 of 1 affected"]
+      == ["0.30 of 3 needed", "0 on the fix", "30 on the fix", "1 of 1 affected", "1 of 1 affected"]
     expect tab.texts(css(".testers td:nth-child(4)")) == ["0.30", "0.00"]
     expect tab.texts(css(".prospect")) == ["bo"]
     expect team.open(team.ann).has_text(css(".own-part"), "A different laptop")

@@ -95,6 +95,12 @@ pub fn Survey.entries_by_tester(self) -> Map<Text, List<Entry>> {
   @entries.filter(it => it.fix_number <= @fix_number).group_by(it => copy it.tester_id)
 }
 
+// When a tester installed this fix, if they're running it, or were when it was replaced.
+pub fn Survey.running_since(self, db: State, tester_id: Str) -> Moment? {
+  has_replied = (@tallies.get(tester_id)?.since_fix.hours else 0) > 0
+  db.change_on((@glitch_id, @fix_number, tester_id), has_replied)?.running_since()
+}
+
 // Whether more replies are wanted. A fix that has been replaced can't get any.
 pub fn Survey.is_waiting(self, db: State) -> Bool {
   @verdict.status is :watching and @fix_number == db.fix_count(@glitch_id)

@@ -3,6 +3,7 @@ import widgets/relative_time { RelativeTime }
 import ../../share/verdict { Verdict }
 import ../../src/fixes { ShownFix }
 import ../../src/results { Baseline, Summary }
+import ../../src/tally { Total }
 import ./chart { Chart }
 import ./meter { Meter, StatusBadge }
 import ./words
@@ -29,14 +30,20 @@ pub view VerdictCard(summary: Summary, fix: ShownFix, is_latest: Bool) {
           }
         }
       />
-      <Figure label="Observed" value="{@verdict.observed}" note="since the fix"/>
-      <Figure label="Hours" value={@verdict.hours.with_commas()} note="since the fix"/>
+      <Figure label="Observed" value="{@verdict.observed}" note="on the fix"/>
+      <Figure label="Hours" value={@verdict.hours.with_commas()} note="on the fix"/>
       <Figure
         label="Replied"
         value="{summary.replied}"
         note="of {summary.baseline.testers} affected"
       />
+      <Figure
+        label="Running it"
+        value="{summary.running}"
+        note="of {summary.baseline.testers} affected"
+      />
     </dl>
+    <p class="muted old-build-total">{on_old_builds(summary.old_build)}</p>
     for caution in summary.cautions key caution {
       <p class="alert warning caution">{caution.warning}</p>
     }
@@ -70,11 +77,16 @@ fn headline(verdict: Verdict, is_latest: Bool) -> Str {
 fn explanation(verdict: Verdict) -> Text {
   Verdict { status, expected, hours, observed, .. } = verdict
   if status is :reopened {
-    return "Testers have seen {words.failures(observed)} since the fix. One is enough to reopen it."
+    return "Testers have seen {words.failures(observed)} on the fix. One is enough to reopen it."
   }
 
-  if hours == 0 { return "Nobody has reported any use since the fix." }
+  if hours == 0 { return "Nobody has reported any use on the fix." }
   "At the testers' earlier rates, {words.hours(hours)} would have brought {expected} failures. They saw none, and the chance of that without a working fix is {words.luck(expected)}."
+}
+
+fn on_old_builds(total: Total) -> Text {
+  if total.hours == 0 { return "Nothing has been reported on an old build." }
+  "On old builds: {words.failures(total.failures)} in {words.hours(total.hours)}, which this verdict leaves out."
 }
 
 // Takes the verdict's place until there's a fix.
