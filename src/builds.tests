@@ -1,5 +1,5 @@
 import calls { Seen }
-import test_tabs { css }
+import test_tabs { BrowserTab, becomes_true, css }
 import server/backend
 import server/private_rows { Private }
 import server/saved_state
@@ -11,11 +11,11 @@ import ./notices { subjects }
 import ./overview
 import ./people
 import ./reports { WrittenReport, correct_to, newest_report }
-import ./results { figures }
+import ./results { figures, headline }
 import ./set_aside
 import ./state { Fix, Glitch, Report }
 import ./survey
-import ./team { Team, another_glitch, answer, new_team }
+import ./team { Team, another_glitch, answer, new_team, team_with_fix }
 
 // Ann has had the glitch once every 50 hours and Bo once every 100. Eve has just announced a fix.
 pub fn just_announced() -> Team {
@@ -360,6 +360,173 @@ test "the old builds' totals leave out a tester who is set aside" with scenarios
     team.eve.send(Server.set_aside.add(team.glitch, team.id_of(team.ann), "A slip"))
     total = team.bo.send(Server.results.summary(team.glitch, none)).old_build
     expect (total.failures, total.hours) == (1, 20) and team.verdict().status is :watching
+  })
+}
+
+// ## Through the page
+
+fn type_failures(tab: BrowserTab, failures: Int, hours: Int) {
+  tab.type("Times it happened", "{failures}")
+  tab.type("Hours of use", "{hours}")
+}
+
+fn asks_whether_installed(tab: BrowserTab) -> Bool {
+  tab.is_visible("Have you installed 24.1?")
+    and not tab.is_checked("Yes, I have")
+    and not tab.is_checked("No, I'm on an old build")
+    and not tab.is_visible("Hours of use")
+}
+
+test "before each report on an old build, a tester has to say that they haven't installed the fix"
+    with scenarios, test_tabs {
+  play(() => {
+    team = just_announced()
+    move_clock(30h)
+    tab = team.open(team.bo)
+    expect asks_whether_installed(tab)
+    tab.click("No, I'm on an old build")
+    expect tab.has_text(css(".period"), "Count only your use on an old build since Mar 1, 2027")
+    tab.click("Yes, it has")
+    type_failures(tab, 1, 20)
+    tab.click("Send report")
+    expect tab.texts(css(".report-source"))[0] == "bo · on an old build, not on fix 1"
+    expect headline(tab) == "Quiet so far, but it's too soon to tell."
+      and asks_whether_installed(tab)
+
+    tab.click("Correct the report of 20 hours")
+    tab.type("Failures", "0")
+    tab.click("Save")
+    tab.click("Correct the report of 20 hours")
+    tab.type("Failures", "2")
+    expect not tab.has_text(css("dialog"), "reopens the fix")
+    tab.click("Save")
+    tab.click("Withdraw the report of 20 hours")
+    tab.click(css("dialog button", text: "Withdraw"))
+    expect tab.is_visible("Nothing has been reported on an old build.")
+  })
+}
+
+test "a tester says when they installed a fix, and what happened until then"
+    with scenarios, test_tabs {
+  play(() => {
+    team = just_announced()
+    move_clock(100h)
+    tab = team.open(team.bo)
+    tab.click("Yes, I have")
+    expect tab.has_text(css("form"), "can't be reported later")
+    tab.click("Save my install")
+    expect not team.is_running(team.bo)
+
+    tab.click("Days ago")
+    tab.type("How many days ago", "5")
+    tab.click("Save my install")
+    expect tab.has_text(css(".field-error"), "The earliest that you can say is 100 hours ago")
+    tab.click("Hours ago")
+    tab.type("How many hours ago", "60")
+    tab.click("Yes, it did")
+    type_failures(tab, 2, 41)
+    tab.click("Save my install")
+    expect tab.has_text(css(".field-error"), "at most 40 hours") and not team.is_running(team.bo)
+
+    tab.type("Hours of use", "40")
+    tab.click("Save my install")
+    expect tab.has_text(css(".running"), "You've been running 24.1 since Mar 3, 2027")
+    expect tab.has_text(css(".period"), "on 24.1 since Mar 3, 2027")
+      and tab.value("Hours of use") == ""
+    expect tab.has_text(css(".old-build-total"), "2 failures in 40 hours")
+    expect figures(tab)[4] == "1 of 2 affected" and tab.count(css(".outdated")) == 0
+  })
+}
+
+test "the report that comes with an install can be left out, even once it's begun"
+    with scenarios, test_tabs {
+  play(() => {
+    team = just_announced()
+    tester = if each(true, false) { copy team.bo } else { joined("cy") }
+    tab = team.open(tester)
+    tab.click("Yes, I have")
+    tab.click("Just now")
+    if each(true, false) {
+      tab.click("Yes, it did")
+      type_failures(tab, 1, 1)
+      tab.click("Skip this")
+    }
+
+    tab.click("Save my install")
+    expect team.is_running(tester) and tab.is_visible("Nothing has been reported on an old build.")
+  })
+}
+
+test "a tester goes back, and a recurrence until then is only sent once they're sure"
+    with scenarios, test_tabs {
+  play(() => {
+    (team, has_recurred) = (team_with_fix(), each(true, false))
+    tab = team.open(team.ann)
+    tab.click("I've gone back to an old build")
+    expect tab.is_visible("Until then, did it happen on 24.1?")
+    tab.click("Days ago")
+    tab.type("How many days ago", "2")
+    tab.click(if has_recurred { "Yes, it did" } else { "No, it didn't" })
+    tab.type(css("dialog [name=hours]"), "50")
+    if has_recurred { tab.type("Times it happened", "1") }
+    tab.click("Save my change")
+    if has_recurred {
+      expect tab.is_visible("Did it happen on 24.1?") and team.is_running(team.ann)
+      tab.click("Yes, report it")
+    }
+
+    expect asks_whether_installed(tab)
+    expect team.verdict().expected == 1 and (team.verdict().status is :reopened) == has_recurred
+  })
+}
+
+test "a report that was begun on one build isn't filed under the other" with scenarios, test_tabs {
+  play(() => {
+    team = just_announced()
+    move_clock(50h)
+    tab = team.open(team.ann)
+    tab.click("No, I'm on an old build")
+    tab.click("Yes, it has")
+    type_failures(tab, 1, 1)
+    is_told = each(true, false)
+    if not is_told { tab.set_network(:offline) }
+    team.install(team.ann)
+    if each(true, false) { team.go_back(team.ann) }
+    if is_told {
+      expect becomes_true(10s, () => tab.count(css(".outdated")) == 1)
+    }
+
+    tab.set_network(:ok)
+
+    tab.click("Send report")
+    expect tab.has_text(css("form"), "Your build changed while you were answering")
+    expect tab.value("Hours of use") == "1"
+    expect team.ann.send(Server.reports.list(team.glitch)).size == 1
+
+    expect becomes_true(1m, () => tab.is_visible("Start again"))
+    tab.click("Start again")
+    expect if team.is_running(team.ann) {
+      tab.value("Hours of use") == ""
+    } else {
+      asks_whether_installed(tab)
+    }
+  })
+}
+
+test "a reload brings back what was typed, unless the build has changed since"
+    with scenarios, test_tabs {
+  play(() => {
+    (team, has_changed) = (team_with_fix(), each(true, false))
+    tab = team.open(team.ann)
+    tab.click("No, all quiet")
+    tab.type("Hours of use", "150")
+    if has_changed {
+      team.go_back(team.ann, hours_ago: 190)
+      team.install(team.ann, hours_ago: 180)
+    }
+
+    tab.reload()
+    expect tab.value("Hours of use") == if has_changed { "" } else { "150" }
   })
 }
 

@@ -10,8 +10,8 @@ import ./fix_form { AnnounceButton }
 import ./glitch_header { GlitchHeader }
 import ./layout { Shell }
 import ./prospects_card { OwnPart, ProspectsCard, SetAsideNotice }
-import ./report_form { ReportForm }
 import ./report_list { ReportList }
+import ./survey_forms { SurveyForms }
 import ./tester_table { TesterTable }
 import ./verdict_card { BaselineCard, VerdictCard }
 
@@ -57,7 +57,7 @@ view GlitchScreen(id: Text, edit fix: Int? = none) at "/glitches/{id}" in Shell 
     }
     if @is_latest and @is_tester {
       <div class="stack survey">
-        <ReportForm
+        <SurveyForms
           key={@question.basis.fix_number}
           glitch_id={id}
           question={@question}
