@@ -1,4 +1,5 @@
-// An engineer can ask a tester for a reply, by mail and on their first screen.
+// An engineer can ask a tester for a reply, or to install the fix if they aren't running it. That
+// goes by mail and on their first screen.
 import calls
 import server/backend { Tx, User }
 import ./access
@@ -20,5 +21,6 @@ export mutation send(_user: User, edit db: State, edit tx: Tx, glitch_id: Text, 
   }
 
   db.asks.put((glitch_id, tester_id), Ask { engineer_id: tx.user_id, at: tx.now })
-  notices.add(edit tx, :asked, tester_id, latest)
+  is_running = db.is_running(glitch_id, tester_id)
+  notices.add(edit tx, if is_running { :asked } else { :asked_to_install }, tester_id, latest)
 }

@@ -1,9 +1,10 @@
 import test_tabs { css }
-import server/scenarios { checkpoint, move_clock, wait }
-import ./account { signed_in }
+import server/scenarios { checkpoint, move_clock, set_peer, wait }
+import ./account { joined, signed_in }
+import ./builds { just_announced }
 import ./main { play }
-import ./notices { subjects }
-import ./team { team_with_fix }
+import ./notices { last_body, subjects }
+import ./team { answer, new_team, team_with_fix }
 import ./people
 import ./set_aside
 
@@ -56,5 +57,118 @@ test "a tester who is disabled, promoted or set aside can't be asked" with scena
     )
     expect team.eve.send(Server.asks.send(team.glitch, id)) fails e
       and e.message.contains("can't add")
+  })
+}
+
+// ## Testers who aren't running the fix
+
+test "only those who run the fix are ranked, and the others can be asked to install it"
+    with scenarios, test_tabs {
+  play(() => {
+    (team, cy) = (new_team(), joined("cy"))
+    team.report(team.ann, 4, 200)
+    team.report(team.bo, 3, 300)
+    team.report(cy, 10, 100)
+    team.announce("24.1")
+    office = team.open(team.eve)
+    expect office.is_visible("Nobody who could reply is running this fix.")
+    expect office.texts(css(".not-running .typed")) == ["cy", "ann", "bo"]
+
+    wait(30s)
+    move_clock(96h)
+    team.install(team.bo, hours_ago: 96)
+    team.install(team.ann, hours_ago: 24)
+    office.reload()
+    expect office.texts(css(".figures dd"))[4] == "2 of 3 affected"
+    expect office.texts(css(".prospect")) == ["bo", "ann"]
+    expect office.texts(css(".gain")) == ["+0.24 from about 24 hours", "+0.12 from about 6 hours"]
+    expect office.texts(css(".not-running .typed, .not-running small"))
+      == ["cy", "cy@example.com", "Had it once every 10 hours"]
+    expect office.texts(css(".testers td:nth-child(6)")).sorted()
+      == ["1 day ago", "4 days ago", "Not running it"]
+
+    since = checkpoint()
+    office.click("Ask cy (cy@example.com) to install")
+    expect subjects(since, "cy") == ["Please install a fix: No wake"]
+    expect last_body(since, "cy").contains("Please install 24.1, and say so")
+
+    move_clock(1h)
+    team.install(cy)
+    office.reload()
+    expect office.texts(css(".prospect")) == ["bo", "ann", "cy"]
+      and office.count(css(".not-running")) == 0
+    asking = Server.asks.send(team.glitch, team.id_of(cy))
+    move_clock(22h)
+    expect team.eve.send(asking) fails e and e.message.contains("less than a day ago")
+    move_clock(1h)
+    team.eve.send(asking)
+    expect subjects(since, "cy")[1..] == ["Has it happened again? No wake"]
+  })
+}
+
+test "a request to install that was held up is dropped once they have, whenever they say that was"
+    with scenarios {
+  play(() => {
+    team = just_announced()
+    wait(30s)
+    move_clock(96h)
+    set_peer("smtp", :down)
+    team.eve.send(Server.asks.send(team.glitch, team.id_of(team.bo)))
+    move_clock(1h)
+    changes = each(0, 1, 2)
+    if changes == 0 { team.report_on_old_build(team.bo, each(0, 1), 20) }
+    if changes > 0 { team.install(team.bo, hours_ago: each(0, 48)) }
+    if changes > 1 { team.go_back(team.bo) }
+    since = checkpoint()
+    set_peer("smtp", :ok)
+    wait(20m)
+    expect subjects(since, "bo").size == if changes == 0 { 1 } else { 0 }
+  })
+}
+
+test "a request for a reply that was held up is dropped if they've gone back" with scenarios {
+  play(() => {
+    team = team_with_fix()
+    wait(30s)
+    set_peer("smtp", :down)
+    team.eve.send(Server.asks.send(team.glitch, team.id_of(team.bo)))
+    team.go_back(team.bo, hours_ago: 100, after: each(none, some(answer(0, 10))))
+    since = checkpoint()
+    set_peer("smtp", :ok)
+    wait(20m)
+    expect subjects(since, "bo").is_empty()
+  })
+}
+
+test "an announcement that was held up doesn't ask for an install that has been made"
+    with scenarios {
+  play(() => {
+    team = team_with_fix()
+    wait(30s)
+    set_peer("smtp", :down)
+    team.announce("24.2")
+    team.install(team.ann)
+    team.report_on_old_build(team.bo, 1, 1)
+    since = checkpoint()
+    set_peer("smtp", :ok)
+    wait(20m)
+    expect last_body(since, "ann").starts_with("There's a fix in 24.2, which you've installed.")
+    expect last_body(since, "bo").contains("Please install it and say so")
+  })
+}
+
+test "a tester who is disabled, promoted or set aside isn't listed to install a fix"
+    with scenarios, test_tabs {
+  play(() => {
+    team = just_announced()
+    id = team.id_of(team.bo)
+    signed_in("admin").send(
+      each(
+        Server.people.set_disabled(id, true),
+        Server.people.set_role(id, :engineer),
+        Server.set_aside.add(team.glitch, id, "A slip"),
+      )
+    )
+    expect team.open(team.eve).texts(css(".not-running .typed")) == ["ann"]
   })
 }

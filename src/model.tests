@@ -324,6 +324,15 @@ fn World.expect_agreement(self, viewer: Int) {
 
       own = client.send(Server.testers.list(id, fix))
       expect own.all(it => it.id == viewer_id and it.evidence == model.expected([viewer], fix))
+      is_awaited =
+        fix == model.fix_times.size and summary.verdict.status is :watching and panel.has(viewer)
+      for standing in own {
+        is_running = model.is_running(viewer, fix)
+        expect (standing.running_since is not none) == is_running
+        expect (standing.outlook is not none) == (is_awaited and is_running)
+        expect (standing.to_install is not none) == (is_awaited and not is_running)
+      }
+
       expect own.is_empty() == not model.rows.any(it => it.tester == viewer and it.fix <= fix)
     }
   }

@@ -15,12 +15,15 @@ import ./results
 import ./state { State, database }
 import ./survey { Survey }
 
-pub table Kind | subject: Str             | is_news_while: Status {
-  announced    | "Please try a fix:"      | :watching
-  asked        | "Has it happened again?" | :watching
-  confirmed    | "Your fix is confirmed:" | :confirmed
-  reopened     | "It has happened again:" | :reopened
+pub table Kind     | subject: Str             | is_news_while: Status {
+  announced        | "Please try a fix:"      | :watching
+  asked            | "Has it happened again?" | :watching
+  confirmed        | "Your fix is confirmed:" | :confirmed
+  reopened         | "It has happened again:" | :reopened
+  asked_to_install | "Please install a fix:"  | :watching
 }
+
+fn Kind.is_for_tester(self) -> Bool { self is :announced | :asked | :asked_to_install }
 
 data Notice { kind: Kind, user_id: Text, glitch_id: Text, fix_number: Int }
 
@@ -74,7 +77,7 @@ fn send(mailer: Mailer, site_url: Href, notice: Notice) {
 // This is asked at each try, since people come and go while mail is held up.
 fn readers_of(notice: Notice, accounts: Members) -> List<Member> {
   member = accounts.get(notice.user_id)
-  if notice.kind is :announced | :asked {
+  if notice.kind.is_for_tester() {
     return if member is some(tester) and access.can_reply(member) { [copy tester] } else { [] }
   }
 
@@ -99,7 +102,7 @@ fn try_send_once(
   subject: Str,
   text: Str,
 ) -> Outcome? {
-  if notice.kind is :announced | :asked { return try_send(mailer, reader, subject, text) }
+  if notice.kind.is_for_tester() { return try_send(mailer, reader, subject, text) }
   key = "{notice.glitch_id}/{notice.fix_number}/{notice.kind.name}/{reader.id}"
   turn = try rate.try_charge(verdict_mails, key, 1)
   outcome = try_send(mailer, reader, subject, text)
@@ -125,10 +128,12 @@ fn letter(db: State, notice: Notice, is_passed_on: Bool) -> (Text, Text)? {
   latest = survey.latest(db, notice.glitch_id)
   Survey { fix_number, fix, verdict, .. } = latest
   if fix_number != notice.fix_number or verdict.status != notice.kind.is_news_while { return none }
-  if notice.kind is :announced | :asked and not is_reply_wanted(db, latest, notice) { return none }
+  if notice.kind.is_for_tester() and not is_still_wanted(db, latest, notice) { return none }
   build = try fix?.build
   text: Text = match notice.kind {
-    :announced => "There's a fix in {build}. Please install it, use your laptop as usual, and tell us whether it happens again."
+    :announced if db.is_running(notice.glitch_id, notice.user_id) => "There's a fix in {build}, which you've installed. Please use your laptop as usual, and tell us whether it happens again."
+    :announced => "There's a fix in {build}. Please install it and say so at the link below. Then use your laptop as usual, and tell us whether it happens again."
+    :asked_to_install => "Your use of {build} would help us decide whether it has fixed this. Please install {build}, and say so at the link below."
     :asked => "Your reply would help us decide whether {build} has fixed it. Please tell us how many hours you've used it for, even if nothing has gone wrong."
     :confirmed => "Testers have had {verdict.hours} quiet hours on {build}, in which {verdict.expected} failures would have been expected.{warnings(latest)}"
     :reopened => "A tester has seen it on {build}, so the fix is reopened."
@@ -146,7 +151,11 @@ fn warnings(about: Survey) -> Text {
   results.cautions(about.panel().values(), about.verdict).map(it => "\n\n{it.warning}").join("")
 }
 
-fn is_reply_wanted(db: State, latest: Survey, notice: Notice) -> Bool {
+fn is_still_wanted(db: State, latest: Survey, notice: Notice) -> Bool {
   tally = latest.testers_to_ask().get(notice.user_id) else return false
-  tally.since_fix.hours == 0 or db.unanswered_ask(notice.glitch_id, notice.user_id) is not none
+  is_running = db.is_running(notice.glitch_id, notice.user_id)
+  is_asked = db.unanswered_ask(notice.glitch_id, notice.user_id) is not none
+  if notice.kind is :asked_to_install { return is_asked and not is_running }
+  if notice.kind is :asked and not is_running { return false }
+  tally.since_fix.hours == 0 or is_asked
 }

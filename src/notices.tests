@@ -35,6 +35,7 @@ test "a fix is mailed to the affected testers, with a link to their survey" with
     expect subjects(since, "ann") == ["Please try a fix: No wake"]
     expect subjects(since, "bo").is_empty()
     body = last_as_reply(since.outgoing_calls("MAIL ann@example.com")).body
+    expect body.contains("Please install it and say so")
     expect body.contains("24.1") and body.contains("https://app.example/glitches/{team.glitch}")
   })
 }
@@ -53,7 +54,7 @@ test "the engineer hears once that their fix is confirmed, and once that it's re
   })
 }
 
-fn last_body(since: Checkpoint, name: Str) -> Text {
+pub fn last_body(since: Checkpoint, name: Str) -> Text {
   wait(30s)
   copy last_as_reply(since.outgoing_calls("MAIL {name}@example.com")).body
 }

@@ -65,7 +65,7 @@ fn listed(
 }
 
 fn is_due(standing: Standing, now: Moment) -> Bool {
-  standing.outlook?.asked_by is not none
+  standing.outlook?.asking.asked_by is not none
     or standing.tally.since_fix.hours == 0
     or now - standing.last_report >= rest_after_reply
 }

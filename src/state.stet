@@ -68,7 +68,7 @@ pub fn BuildChange.running_since(self) -> Moment? {
 // The glitch's id, the fix's number and the tester's id.
 pub type BuildKey = (Text, Int, Text)
 
-// The last time that a tester was asked for a reply about a glitch.
+// The last time that a tester was asked for a reply about a glitch, or to install its fix.
 pub data Ask { engineer_id: Text, at: Moment }
 
 pub fn Ask.is_recent(self, now: Moment) -> Bool { now - @at < 24h }
@@ -249,8 +249,13 @@ pub fn State.unreported_since(self, glitch_id: Str, tester_id: Str) -> Moment? {
   max(start, changed_at else start)
 }
 
+// A reply or a change of build settles an ask, even if it's about an earlier time. A report on an
+// old build doesn't.
 pub fn State.unanswered_ask(self, glitch_id: Str, tester_id: Str) -> Ask? {
   ask = try @asks.get((glitch_id, tester_id))
-  since = try @unreported_since(glitch_id, tester_id)
-  if ask.at > since { ask } else { none }
+  fix = try @latest_fix(glitch_id)
+  since = @last_change(glitch_id, tester_id)?.said_at else fix.announced_at
+  has_replied =
+    @reports_by(glitch_id, tester_id).any(it => it.is_reply() and it.sent_at() >= ask.at)
+  if ask.at > since and not has_replied { ask } else { none }
 }

@@ -13,19 +13,21 @@ import ./state { State, database }
 import ./survey { Survey }
 import ./tally { Entry, Tally, Total }
 
+// `asked_by` is an engineer who is still waiting for this tester.
+pub data Asking { asked_by: Text?, may_be_asked: Bool }
+
 // `place` is 1 for the reply that would add the most. `hours_to_confirm` is the quiet use with
-// which this tester alone would take the fix to the threshold. `asked_by` is an engineer who is
-// still waiting for them.
+// which this tester alone would take the fix to the threshold.
 pub data Outlook {
   place: Int,
   likely_hours: Int,
   would_add: Expected,
   hours_to_confirm: Int,
-  asked_by: Text?,
-  may_be_asked: Bool,
+  asking: Asking,
 }
 
-// A tester has an `outlook` while a reply from them is wanted. `email` is only for engineers.
+// While a reply from a tester is wanted, they have an `outlook` if they're running the fix, and
+// otherwise `to_install`. `email` is only for engineers.
 pub data Standing {
   key id: Text,
   name: Text,
@@ -35,7 +37,9 @@ pub data Standing {
   last_report: Moment,
   set_aside_because: Text?,
   can_reply: Bool,
+  running_since: Moment?,
   outlook: Outlook?,
+  to_install: Asking?,
 }
 
 // Gives the testers whom the user may see.
@@ -72,7 +76,8 @@ pub fn standings(
   }
 
   entries = survey.entries_by_tester()
-  ranked = prospects.rank(candidates(db, accounts, survey, entries), now)
+  awaited = awaited_testers(db, accounts, survey)
+  ranked = prospects.rank(candidates(db, survey, awaited, entries), now)
   wanted = outlooks(db, survey, ranked, now)
   access.tallies(user, survey).map(((id, tally)) => Standing {
     id,
@@ -83,20 +88,33 @@ pub fn standings(
     set_aside_because: db.set_aside.get((survey.glitch_id, id))?.reason,
     can_reply: access.can_reply(accounts.get(id)),
     last_report: entries.get(id)?.max_by(it => it.at)?.at else panic("a tally has a report"),
+    running_since: survey.running_since(db, id),
     outlook: wanted.get(id),
+    to_install: if awaited.has(id) and not wanted.has(id) {
+      asking(db, survey, id, now)
+    } else {
+      none
+    },
   })
+}
+
+// The testers whose reply is wanted and who could make one, by id.
+fn awaited_testers(db: State, accounts: Members, survey: Survey) -> Map<Text, Tally> {
+  if not survey.is_waiting(db) { return Map() }
+  var awaited = survey.testers_to_ask()
+  awaited.retain((id, _) => access.can_reply(accounts.get(id)))
+  awaited
 }
 
 fn candidates(
   db: State,
-  accounts: Members,
   survey: Survey,
+  awaited: Map<Text, Tally>,
   entries: Map<Text, List<Entry>>,
 ) -> List<Candidate> {
   var found = List<Candidate>()
-  if not survey.is_waiting(db) { return found }
-  for tester_id, Tally { earlier, .. } in survey.testers_to_ask() {
-    if not access.can_reply(accounts.get(tester_id)) { continue }
+  for tester_id, Tally { earlier, .. } in awaited {
+    if survey.running_since(db, tester_id) is none { continue }
     unreported_since = db.unreported_since(survey.glitch_id, tester_id)
       else panic("a survey that is waiting has a fix")
     found.push(Candidate {
@@ -131,6 +149,12 @@ fn outlook(db: State, survey: Survey, own: Prospect, place: Int, now: Moment) ->
     likely_hours: own.likely_hours,
     would_add: own.would_add,
     hours_to_confirm: (missing.units * rate_hours(hours)).ceil_div(100 * failures),
+    asking: asking(db, survey, tester_id, now),
+  }
+}
+
+fn asking(db: State, survey: Survey, tester_id: Str, now: Moment) -> Asking {
+  Asking {
     asked_by: db.unanswered_ask(survey.glitch_id, tester_id)
       .map(ask => account.name_of(db, ask.engineer_id)),
     may_be_asked: db.asks.get((survey.glitch_id, tester_id))?.is_recent(now) != true,

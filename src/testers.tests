@@ -10,7 +10,7 @@ import ./main { play }
 import ./people
 import ./results { headline }
 import ./set_aside
-import ./state { Fix, Report }
+import ./state { BuildChange, Fix, Report }
 import ./team { new_team, rename, team_with_fix }
 
 test "an engineer sees whose reply would add the most, as replies come in"
@@ -181,8 +181,15 @@ test "an engineer who looks back at a fix sees each tester's hours on that fix"
 test "long lists of testers and reports can be opened in full" with scenarios, test_tabs {
   play(() => {
     team = new_team()
-    for number in 1..=9 { team.report(joined("t{number}"), number, 100) }
+    testers = List.filled_by(9, i => joined("t{i + 1}"))
+    for i, tester in testers { team.report(tester, i + 1, 100) }
     team.announce("24.1")
+    waiting = team.open(team.eve)
+    expect waiting.texts(css(".not-running .typed")) == ["t9", "t8", "t7", "t6", "t5"]
+    waiting.click("Show all 9 who aren't running it")
+    expect waiting.count(css(".not-running li")) == 9
+
+    for tester in testers { team.install(tester) }
     tab = team.open(team.eve)
     expect tab.texts(css(".prospect")) == ["t9", "t8", "t7", "t6", "t5"]
     expect tab.texts(css(".gain"))[0] == "No new hours to report yet"
@@ -222,7 +229,9 @@ fn expect_addresses(tab: BrowserTab, within: Str) {
   parts = tab.texts(css(within)).join(" ").split_text("Twin").list()
   expect parts.size > 1
   for after_name in parts[1..] {
-    expect ["ann", "bo", "cy"].any(name => after_name.trim().starts_with("{name}@example.com"))
+    expect ["ann", "bo", "cy", "di"].any(
+      name => after_name.trim().starts_with("{name}@example.com")
+    )
   }
 
   spoken = `[aria-label*="Twin"]:not([aria-hidden="true"])`
@@ -232,24 +241,28 @@ fn expect_addresses(tab: BrowserTab, within: Str) {
 test "engineers and leads never see a tester's name on a glitch's screen without their address"
     with scenarios, test_tabs {
   play(() => {
-    (team, cy) = (new_team(), joined("cy"))
+    (team, cy, di) = (new_team(), joined("cy"), joined("di"))
     viewer = if each(true, false) { copy team.eve } else { signed_in("admin") }
-    for tester in [copy team.ann, copy team.bo, copy cy] { rename(tester, "Twin") }
+    for tester in [copy team.ann, copy team.bo, copy cy, copy di] { rename(tester, "Twin") }
     team.report(team.ann, 4, 200)
     team.report(team.bo, 3, 300)
+    team.report(di, 2, 100)
     team.eve.send(Server.set_aside.add(team.glitch, team.id_of(team.bo), "A slip"))
     for status in Status.all {
       move_clock(150h)
       match status {
         :open => {}
-        :watching => team.roll_out("24.1")
+        :watching => {
+          team.announce("24.1")
+          team.install(team.ann)
+        }
         :confirmed => team.report(team.ann, 0, 150)
         :reopened => team.report(team.ann, 1, 1)
       }
 
       tab = team.open(viewer)
       expect_addresses(tab, "main")
-      tab.click(css("button", text: "Set aside"))
+      tab.click("Set Twin (ann@example.com) aside")
       expect_addresses(tab, "dialog")
     }
 
@@ -284,6 +297,13 @@ test "a public beta's testers are ranked without comparing each with all the res
       since: none,
       at: start,
       note: Private(id, ""),
+    })
+
+    db.build_changes.insert(("wake", 1, id), BuildChange {
+      number: 1,
+      is_running: true,
+      at: start,
+      said_at: start,
     })
   }
 

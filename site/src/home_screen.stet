@@ -66,7 +66,7 @@ view DueCard(glitch: ListedGlitch) {
     <div class="about">
       <div class="row">
         <h3 class="typed">{glitch.title}</h3>
-        if outlook.asked_by is some(engineer) {
+        if outlook.asking.asked_by is some(engineer) {
           <span class="badge warning asked">"{engineer} asked you"</span>
         }
         if outlook.place == 1 {

@@ -1,11 +1,11 @@
-// Whose reply would add the most evidence. An engineer sees the ranking, and a tester their own
-// place.
+// Whose reply would add the most evidence. An engineer sees the ranking and who has yet to install
+// the fix, and a tester their own place.
 import avatar { Avatar }
 import icons { Icon }
 import ../../share/usage { rate_hours }
 import ../../share/verdict { Expected, Verdict }
 import ../../src/asks
-import ../../src/testers { Outlook, Standing }
+import ../../src/testers { Asking, Outlook, Standing }
 import ./tester_name { Email }
 import ./words
 
@@ -25,7 +25,13 @@ pub view ProspectsCard(glitch_id: Text, standings: List<Standing>, verdict: Verd
       <p>"By each tester's rate, and the hours that they've probably not reported."</p>
     </hgroup>
     if @ranked.is_empty() {
-      <p class="empty">"None of the affected testers can reply any more."</p>
+      <p class="empty">
+        if standings.any(it => it.to_install is not none) {
+          "Nobody who could reply is running this fix."
+        } else {
+          "None of the affected testers can reply any more."
+        }
+      </p>
     } else {
       <ol class="list">
         for i, (standing, outlook) in @ranked if @shows_all or i < shown_at_first key standing.id {
@@ -36,7 +42,7 @@ pub view ProspectsCard(glitch_id: Text, standings: List<Standing>, verdict: Verd
         <button on.click={@shows_all = true}>"Show all {@ranked.size} testers"</button>
       }
       <p class="muted forecast">
-        "If everyone replied now, all quiet, that would make about {@reachable}, "
+        "If everyone here replied now, all quiet, that would make about {@reachable}, "
         if @reachable >= verdict.threshold {
           "which is enough."
         } else {
@@ -44,7 +50,49 @@ pub view ProspectsCard(glitch_id: Text, standings: List<Standing>, verdict: Verd
         }
       </p>
     }
+    <NotRunningList glitch_id={glitch_id} standings={standings}/>
   </aside>
+}
+
+view NotRunningList(glitch_id: Text, standings: List<Standing>) {
+  var shows_all = false
+  live waiting = standings
+    .filter_map(it => it.to_install.map(asking => (copy it, copy asking)))
+    .sorted_by(
+      ((standing, _)) => -F64(standing.tally.earlier.failures)
+        / F64(rate_hours(standing.tally.earlier.hours))
+    )
+
+  if not @waiting.is_empty() {
+    <hgroup>
+      <h2>"Not running the fix"</h2>
+      <p>"The highest rate comes first."</p>
+    </hgroup>
+    <ol class="list not-running">
+      for i, (standing, asking) in @waiting if @shows_all or i < shown_at_first key standing.id {
+        earlier = standing.tally.earlier
+        <li tabindex="-1">
+          <Avatar name={standing.name} aria-hidden="true"/>
+          <div>
+            <span class="typed">{standing.name}</span>
+            <Email email={standing.email}/>
+            <small class="rate">
+              "Had it {words.rate(earlier.failures, rate_hours(earlier.hours))}"
+            </small>
+          </div>
+          <AskButton
+            glitch_id={glitch_id}
+            standing={standing}
+            asking={asking}
+            purpose=" to install"
+          />
+        </li>
+      }
+    </ol>
+    if not @shows_all and @waiting.size > shown_at_first {
+      <button on.click={@shows_all = true}>"Show all {@waiting.size} who aren't running it"</button>
+    }
+  }
 }
 
 view ProspectRow(glitch_id: Text, standing: Standing, outlook: Outlook) {
@@ -61,18 +109,22 @@ view ProspectRow(glitch_id: Text, standing: Standing, outlook: Outlook) {
         }
       </small>
     </div>
-    if outlook.may_be_asked {
-      <button
-        class="small"
-        aria-label="Ask {tester_name.spoken(standing.name, standing.email)}"
-        on.click={await Server.asks.send(glitch_id, standing.id)}
-      >
-        "Ask"
-      </button>
-    } else {
-      <span class="badge">"Asked"</span>
-    }
+    <AskButton glitch_id={glitch_id} standing={standing} asking={outlook.asking}/>
   </li>
+}
+
+view AskButton(glitch_id: Text, standing: Standing, asking: Asking, purpose: Str = "") {
+  if asking.may_be_asked {
+    <button
+      class="small"
+      aria-label="Ask {tester_name.spoken(standing.name, standing.email)}{purpose}"
+      on.click={await Server.asks.send(glitch_id, standing.id)}
+    >
+      "Ask{purpose}"
+    </button>
+  } else {
+    <span class="badge">"Asked"</span>
+  }
 }
 
 pub view OwnPart(standing: Standing) {

@@ -20,6 +20,7 @@ data Row {
   hours: Int,
   expected: Expected,
   observed: Int,
+  running_since: Moment?,
   last_report: Moment,
   set_aside_because: Text?,
 }
@@ -27,7 +28,8 @@ data Row {
 Row is fields.Fields
 
 fn row(standing: Standing) -> Row {
-  Standing { id, name, email, tally, evidence, last_report, set_aside_because, .. } = standing
+  Standing { id, name, email, tally, evidence, running_since, last_report, set_aside_because, .. } =
+    standing
   Row {
     id,
     name,
@@ -38,6 +40,7 @@ fn row(standing: Standing) -> Row {
     hours: tally.since_fix.hours,
     expected: evidence,
     observed: tally.since_fix.failures,
+    running_since,
     last_report,
     set_aside_because,
   }
@@ -47,9 +50,10 @@ fn columns(has_fix: Bool) -> List<data_table.Column> {
   [
     data_table.column("name", "Tester"),
     data_table.column("rate", if has_fix { "Earlier rate" } else { "Rate" }),
-    data_table.column("hours", "Hours since fix", hidden: not has_fix),
+    data_table.column("hours", "Hours on fix", hidden: not has_fix),
     data_table.column("expected", "Expected", hidden: not has_fix),
     data_table.column("observed", "Observed", hidden: not has_fix),
+    data_table.column("running_since", "Installed", hidden: not has_fix),
     data_table.column("last_report", "Last report"),
     data_table.actions_column("Actions", width: 130),
   ]
@@ -79,6 +83,11 @@ pub view TesterTable(glitch_id: Text, standings: List<Standing>, status: Status)
           "hours" => "{tester.hours.with_commas()}"
           "expected" => "{tester.expected}"
           "observed" => <span class.danger={tester.observed > 0}>"{tester.observed}"</span>
+          "running_since" => if tester.running_since is some(since) {
+            <RelativeTime at={since} is_past={true}/>
+          } else {
+            <span class="muted">"Not running it"</span>
+          }
           "last_report" => <RelativeTime at={tester.last_report} is_past={true}/>
           else => <SetAsideButton
             glitch_id={glitch_id}
