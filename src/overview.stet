@@ -6,9 +6,12 @@ import ./access
 import ./roles { Role }
 import ./state { Glitch, State, database }
 import ./survey { Survey }
-import ./testers { Outlook, Standing }
+import ./testers { Asking, Outlook, Standing }
 
-// `best_to_ask` is only for engineers, and `my_outlook` only for a tester whose reply is due.
+pub data Contact { name: Text, email: Text? }
+
+// `best_to_ask` is only for engineers. `my_outlook` is only for a tester whose reply is due, and
+// `my_install` for one who has to install the fix first.
 pub data ListedGlitch {
   key id: Text,
   title: Text,
@@ -17,8 +20,9 @@ pub data ListedGlitch {
   build: Text?,
   affected: Int,
   updated_at: Moment,
-  best_to_ask: Text?,
+  best_to_ask: Contact?,
   my_outlook: Outlook?,
+  my_install: Asking?,
 }
 
 // A tester who has just replied is left in peace for this long, unless they're asked.
@@ -49,8 +53,8 @@ fn listed(
   claim if user.role < Role.engineer.rank() { result.best_to_ask is none }
 
   best = standings.first_where(it => it.outlook?.place == 1)
-  due = standings.first_where(it => it.id == user.id and is_due(it, now))
-  last_report = latest.entries.map(it => it.at).max() else glitch.opened_at
+  own = standings.first_where(it => it.id == user.id)
+  last_report = latest.entries.map(it => it.sent_at()).max() else glitch.opened_at
   ListedGlitch {
     id: latest.glitch_id,
     title: glitch.title,
@@ -59,13 +63,25 @@ fn listed(
     build: latest.fix?.build,
     affected: latest.tallies.count((_, it) => it.has_had_glitch()),
     updated_at: max(last_report, latest.fix?.announced_at else last_report),
-    best_to_ask: if access.sees_every_tester(user) { best?.name } else { none },
-    my_outlook: due?.outlook,
+    best_to_ask: if access.sees_every_tester(user) {
+      best.map(it => Contact { name: it.name, email: it.email })
+    } else {
+      none
+    },
+    my_outlook: if own is some(standing) and is_due(standing, latest, now) {
+      standing.outlook
+    } else {
+      none
+    },
+    my_install: own?.to_install,
   }
 }
 
-fn is_due(standing: Standing, now: Moment) -> Bool {
+fn is_due(standing: Standing, latest: Survey, now: Moment) -> Bool {
   standing.outlook?.asking.asked_by is not none
-    or standing.tally.since_fix.hours == 0
-    or now - standing.last_report >= rest_after_reply
+    or not latest.entries.any(
+      it => it.tester_id == standing.id
+        and it.is_reply_to(latest.fix_number)
+        and now - it.sent_at() < rest_after_reply
+    )
 }

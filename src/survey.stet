@@ -60,8 +60,8 @@ fn entries_on(db: State, glitch_id: Str) -> List<Entry> {
   claim are_reports_on(result, db, glitch_id)
 
   db.reports_on(glitch_id).map((((_, tester_id, _), report)) => {
-    Report { fix_number, usage, since, at, is_on_old_build, .. } = report
-    Entry { tester_id, fix_number, usage, since, at, is_on_old_build }
+    Report { fix_number, usage, since, at, is_on_old_build, sent_later, .. } = report
+    Entry { tester_id, fix_number, usage, since, at, is_on_old_build, sent_later }
   })
 }
 

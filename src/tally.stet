@@ -10,7 +10,10 @@ pub data Entry {
   since: Moment?,
   at: Moment,
   is_on_old_build: Bool = false,
+  sent_later: Moment? = none,
 }
+
+pub fn Entry.sent_at(self) -> Moment { @sent_later else @at }
 
 pub fn Entry.is_reply_to(self, fix_number: Int) -> Bool {
   @fix_number == fix_number and not @is_on_old_build

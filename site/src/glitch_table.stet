@@ -7,6 +7,7 @@ import ../../share/verdict { Status, Verdict }
 import ../../src/overview { ListedGlitch }
 import ./area_icon { AreaIcon }
 import ./meter { Meter, StatusBadge }
+import ./tester_name { Email }
 import ./words
 
 // The table sorts and searches by these fields.
@@ -19,6 +20,7 @@ data Row {
   verdict: Verdict,
   affected: Int,
   best_to_ask: Text,
+  best_email: Text?,
   updated_at: Moment,
 }
 
@@ -34,7 +36,8 @@ fn row(glitch: ListedGlitch) -> Row {
     status: verdict.status,
     verdict,
     affected,
-    best_to_ask: best_to_ask else "",
+    best_to_ask: best_to_ask?.name else "",
+    best_email: best_to_ask?.email,
     updated_at,
   }
 }
@@ -48,7 +51,10 @@ fn columns(names_testers: Bool) -> List<data_table.Column> {
     data_table.column("affected", "Affected", numeric: true, searchable: false),
   ]
 
-  if names_testers { all.push(data_table.column("best_to_ask", "Best to ask")) }
+  if names_testers {
+    all.push(data_table.column("best_to_ask", "Best to ask", also_shows: ["best_email"]))
+  }
+
   all.push(data_table.column("updated_at", "Updated", searchable: false))
   all
 }
@@ -68,6 +74,9 @@ pub view GlitchTable(glitches: List<ListedGlitch>, names_testers: Bool) {
         "title" => <TitleCell glitch={glitch}/>
         "status" => <StatusBadge status={glitch.status}/>
         "verdict.expected" => <EvidenceCell verdict={glitch.verdict}/>
+        "best_to_ask" => <div class="typed">
+          {glitch.best_to_ask}<Email email={glitch.best_email}/>
+        </div>
         "updated_at" => <RelativeTime at={glitch.updated_at} is_past={true}/>
         else => "{@table.cell_text(glitch, field)}"
       }

@@ -1,4 +1,4 @@
-// The first screen: the replies that a tester owes, and where every glitch stands.
+// The first screen: the replies and installs that a tester owes, and where every glitch stands.
 import icons { Icon }
 import ../../share/verdict { Status }
 import ../../src/account
@@ -15,6 +15,7 @@ view HomeScreen() at "/" in Shell {
   live due = @listed
     .filter(it => it.my_outlook is not none)
     .sorted_by(it => -(it.my_outlook?.would_add.units else 0))
+  live to_install = @listed.filter(it => it.my_install is not none)
   var is_adding = false
 
   <header>
@@ -34,6 +35,14 @@ view HomeScreen() at "/" in Shell {
       <h2>"Waiting for your reply"</h2>
       <ul class="due">
         for glitch in @due { <DueCard glitch={glitch}/> }
+      </ul>
+    </div>
+  }
+  if not @to_install.is_empty() {
+    <div class="stack">
+      <h2>"Fixes to install"</h2>
+      <ul class="due to-install">
+        for glitch in @to_install { <InstallCard glitch={glitch}/> }
       </ul>
     </div>
   }
@@ -84,6 +93,29 @@ view DueCard(glitch: ListedGlitch) {
     <Meter verdict={glitch.verdict}/>
     <a class="button primary" href="/glitches/{glitch.id}" aria-label="Reply about {glitch.title}">
       "Reply"
+    </a>
+  </li>
+}
+
+view InstallCard(glitch: ListedGlitch) {
+  <li class="card">
+    <div class="about">
+      <div class="row">
+        <h3 class="typed">{glitch.title}</h3>
+        if glitch.my_install?.asked_by is some(engineer) {
+          <span class="badge warning asked">"{engineer} asked you"</span>
+        }
+      </div>
+      <p class="muted typed">
+        "The fix is in {glitch.build else ""}. Please install it, and then say so."
+      </p>
+    </div>
+    <a
+      class="button primary"
+      href="/glitches/{glitch.id}"
+      aria-label="Say if you've installed the fix for {glitch.title}"
+    >
+      "Say if you've installed it"
     </a>
   </li>
 }
