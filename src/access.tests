@@ -11,7 +11,9 @@ import ./people { invited }
 import ./reports { Basis }
 import ./set_aside
 import ./state { Reason }
-import ./team { Team, answer, before_any_fix, new_team, on_first_fix, team_with_fix }
+import ./team {
+  Team, another_glitch, answer, before_any_fix, new_team, on_first_fix, team_with_fix,
+}
 import ./asks
 import ./threshold
 import ./testers
@@ -88,6 +90,29 @@ test "a tester can't tell which of the others has replied" with scenarios {
   })
 }
 
+test "a tester can't tell which of the others is running the fix, or since when" with scenarios {
+  set_time_limit(5m)
+  two_worlds.run(play, worlds => {
+    (team, cy) = (new_team(), joined("cy"))
+    for tester in [copy team.ann, copy team.bo, copy cy] { team.report(tester, 4, 200) }
+    team.announce("24.1")
+    move_clock(200h)
+    team.install(team.bo, hours_ago: 200)
+    basis = team.basis(team.ann)
+    _ = worlds.secretly_either(
+      owner: team.eve,
+      outsiders: [copy team.bo, anonymous()],
+      () => team.ann.post_call(
+        Server.builds.change(team.glitch, basis, true, Ago { count: 1, unit: :day }, answer(1, 20))
+      ),
+      () => cy.post_call(
+        Server.builds.change(team.glitch, basis, true, Ago { count: 3, unit: :day }, answer(1, 20))
+      ),
+    )
+    try_other_calls([copy team.bo, anonymous()], team.glitch, team.id_of(team.ann))
+  })
+}
+
 test "a tester can't tell which of the others has had the glitch" with scenarios {
   set_time_limit(5m)
   two_worlds.run(play, worlds => {
@@ -101,6 +126,11 @@ test "a tester can't tell which of the others has had the glitch" with scenarios
       () => cy.post_call(report),
     )
     try_other_calls([copy team.bo, anonymous()], team.glitch, cy_id)
+
+    // A build can only be changed once there's a fix.
+    fixed = another_glitch(team, "Hiss")
+    fixed.announce("24.1")
+    fixed.install(team.bo)
   })
 }
 

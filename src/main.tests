@@ -2,8 +2,10 @@
 import tasks
 import test_tabs { css }
 import server/scenarios
+import ../share/ago { Ago }
 import ../share/verdict { Verdict }
 import ./account { joined, signed_in }  // `joined` is here so that stet eval has it.
+import ./builds { just_announced }
 import ./fixes { Announcement }
 import ./reports
 import ./results { headline }
@@ -67,6 +69,47 @@ test "the same hours from two devices, or one fix from two engineers, are saved 
     _ = tasks.map_index(2, i => engineers[i].post_call(announcing))
     expect team.eve.send(Server.fixes.list(team.glitch)).size == 2
   }))
+}
+
+test "a report and an install at the same time never put that report on the fix" with scenarios {
+  simulate(only: [], () => play(() => {
+    team = just_announced()
+    scenarios.move_clock(30h)
+    basis = team.basis(team.bo)
+    installing =
+      Server.builds.change(team.glitch, basis, true, Ago { count: 20, unit: :hour }, answer(2, 10))
+    replies = tasks.map_index(3, i => if i == 0 {
+      team.bo.post_call(Server.reports.add(team.glitch, basis, answer(1, 30)))
+    } else {
+      team.bo.post_call(installing)
+    })
+
+    // Whichever comes first leaves no room for the others.
+    expect replies.count(it => it.status() == 200) == 1
+    summary = team.eve.send(Server.results.summary(team.glitch, none))
+    expect summary.verdict.status is :watching and summary.verdict.hours == 0
+    expect (summary.running, summary.old_build.hours)
+      == if replies[0].status() == 200 { (0, 30) } else { (1, 10) }
+  }))
+}
+
+test "an install whose answer is lost is saved once with its report, and outlasts a power cut"
+    with scenarios, test_tabs {
+  play(() => {
+    team = just_announced()
+    tab = team.open(team.ann)
+    for label in ["Yes, I have", "Just now", "Yes, it did"] { tab.click(label) }
+    tab.type("Times it happened", "1")
+    tab.type("Hours of use", "1")
+    tab.set_network(:lost_reply(1))
+    tab.click("Save my install")
+    scenarios.wait(20s)
+    expect tab.count(css(".running")) == 1 and tab.count(css(".outdated")) == 0
+    scenarios.power_loss()
+    scenarios.start([])
+    summary = team.eve.send(Server.results.summary(team.glitch, none))
+    expect summary.running == 1 and summary.old_build.failures == 1
+  })
 }
 
 test "a recurrence whose answer is lost is saved once, and outlasts a power cut"
