@@ -55,6 +55,7 @@ pub view BuildForm(
     true
   }
 
+  // allow(unchecked-edit): It starts blank, and the server refuses it if its basis is out of date.
   <form
     aria-label="Your change of build"
     key={question.basis}
@@ -66,7 +67,7 @@ pub view BuildForm(
         if @is_installing { "When did you install {build}?" } else { "When did you go back?" }
       </h2>
       if question.since is some(earliest) {
-        <p class="earliest">"It can't be before {locale.date_time(earliest)}."</p>
+        <p>"It can't be before {locale.date_time(earliest)}."</p>
       }
     </hgroup>
     <Choices name="when" aria-label="When">

@@ -28,6 +28,7 @@ pub view ReportForm(glitch_id: Text, question: Question, build: Text?, on.saved)
     true
   }
 
+  // allow(unchecked-edit): It starts blank, and only adds a report.
   <form
     class="card"
     aria-label="Your report"

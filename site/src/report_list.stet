@@ -41,7 +41,7 @@ view ReportRow(report: ShownReport) {
           if report.is_reply {
             "on fix {report.fix_number}"
           } else if report.fix_number > 0 {
-            <strong class="old-build">"on an old build"</strong> ", not on fix {report.fix_number}"
+            <strong>"on an old build"</strong> ", not on fix {report.fix_number}"
           } else {
             "before any fix"
           }

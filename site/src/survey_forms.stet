@@ -24,12 +24,6 @@ pub view SurveyForms(glitch_id: Text, question: Question, build: Text?) {
   }
 
   <div class="stack" on.input={if @begun_on is none { @begun_on = question }}>
-    if @is_outdated {
-      <div class="alert warning outdated" role="alert">
-        <p>"Your build has changed since you began this, so it can't be saved."</p>
-        <button on.click={start_again()}>"Start again"</button>
-      </div>
-    }
     if build is some(name) and @asked.running_since is none {
       <div class="card stack">
         <hgroup>
@@ -70,6 +64,12 @@ pub view SurveyForms(glitch_id: Text, question: Question, build: Text?) {
         build={build}
         on.saved={start_again()}
       />
+    }
+    if @is_outdated {
+      <div class="alert warning outdated" role="alert">
+        <p>"Your build has changed since you began this, so it can't be saved."</p>
+        <button on.click={start_again()}>"Start again"</button>
+      </div>
     }
     if build is some(name) and @asked.running_since is some(since) {
       <div class="card stack">

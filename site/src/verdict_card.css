@@ -16,4 +16,5 @@ h2 { font-size: clamp(1.35rem, 3vw, 1.75rem); line-height: 1.2 }
 
 .about-fix { display: grid; gap: 0.25rem; padding-top: 1rem; border-top: 1px solid var(--border); overflow-wrap: anywhere }
 .about-fix p { margin: 0 }
+.old-build-total { margin: 0 }
 .caution { max-width: none }
