@@ -19,6 +19,30 @@ export mutation change(
   ago: Ago,
   answer: Answer?,
 ) {
+  // The rules would all hold if every change were refused, so this says exactly when one is taken.
+  spec tester_id = old tx.user_id
+  claim succeeds
+    == (reports.may_write(old db, old tx, glitch_id, basis)
+      and basis.fix_number > 0
+      and is_running != (old db).is_running(glitch_id, tester_id)
+      and time_of_change(old db, glitch_id, tester_id, ago, old tx.now) returns time
+      and (answer is not some(given)
+        or reports.is_acceptable(old db, old tx, glitch_id, given.usage, time)))
+
+  spec key = (glitch_id, basis.fix_number, tester_id)
+  claim if succeeds {
+    db.build_changes.differs_only_at(old db.build_changes, key)
+      and db.build_changes.row(key) is some(saved)
+      and saved.is_running == is_running
+      and time_of_change(old db, glitch_id, tester_id, ago, old tx.now) returns time
+      and saved.at == time
+      and if answer is some(given) {
+        reports.has_one_more(old db, db, tester_id, glitch_id, given.usage, time)
+      } else {
+        identical(db.reports, old db.reports)
+      }
+  }
+
   access.permit(tx, :change_build)
   _ = access.glitch(db, glitch_id)
   reports.check_current(db, glitch_id, tx.user_id, basis)
@@ -38,6 +62,12 @@ export mutation change(
 }
 
 fn time_of_change(db: State, glitch_id: Str, tester_id: Str, ago: Ago, now: Moment) -> Moment {
+  spec said = now.micros() - ago.count * (if ago.unit is :day { 24 } else { 1 }) * 3_600_000_000
+  claim if db.unreported_since(glitch_id, tester_id) is some(start) {
+    succeeds == (ago.count == 0 or start.micros() <= said)
+      and if succeeds { result.micros() == max(said, start.micros()) }
+  }
+
   earliest = db.unreported_since(glitch_id, tester_id) else panic("there's a fix")
   passed = whole_hours_between(earliest, now)
   if ago.count > passed / ago.unit.hours {

@@ -148,6 +148,8 @@ export mutation add(
 // Adds the caller's report on the build that they're on. It ends now, or at a change that they're
 // about to make.
 pub fn save(edit db: State, edit tx: Tx, glitch_id: Str, answer: Answer, until: Moment) {
+  claim succeeds == is_acceptable(old db, old tx, glitch_id, answer.usage, until)
+
   fix_number = db.fix_count(glitch_id)
   is_on_old_build = db.is_on_old_build(glitch_id, tx.user_id)
   if answer.usage.failures == 0 and not db.is_affected(glitch_id, tx.user_id) {
@@ -239,8 +241,9 @@ export mutation withdraw(user: User, edit db: State, edit tx: Tx, seen: Seen<Wri
   if saved.is_recurrence() { fail calls.invalid(recurrence_is_final) }
 
   // In data from an earlier release, this reply may be all that shows their install.
-  (glitch_id, tester_id, _) = key
-  if db.last_change(glitch_id, tester_id) is some(change) {
+  if saved.is_reply() {
+    (glitch_id, tester_id, _) = key
+    change = db.last_change(glitch_id, tester_id) else panic("a reply shows an install")
     db.build_changes.put((glitch_id, saved.fix_number, tester_id), change)
   }
 

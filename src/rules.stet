@@ -111,6 +111,9 @@ pub State is saved_state.Stored {
     if not tx.skips_proof {
       proved require if before.has_no_overlap() { after.has_no_overlap() }
       proved require if before.has_replies_after_fixes() { after.has_replies_after_fixes() }
+      proved require if before.has_replies_after_fixes() and before.has_reports_on_one_build() {
+        after.has_reports_on_one_build()
+      }
     }
   }
 }
@@ -325,7 +328,9 @@ fn asks_once_a_day(before: State, after: State, tx: Tx) -> Bool {
 // loosened.
 
 pub proof fn new_state_is_sound() {
-  claim State {}.has_no_overlap() and State {}.has_replies_after_fixes()
+  claim State {}.has_no_overlap()
+    and State {}.has_replies_after_fixes()
+    and State {}.has_reports_on_one_build()
 }
 
 // No two of a tester's reports on a glitch are about the same time.
@@ -354,6 +359,29 @@ spec fn State.has_replies_after_fixes(self) -> Bool {
       @fixes.row((key.0, report.fix_number)) is some(fix)
         and report.since is some(start)
         and fix.announced_at <= start
+    }
+  }
+}
+
+// No report spans its tester's last change of build, and those since it are on the build that they
+// changed to. Each change is the last for a while, so this covers them all. Until a change is
+// saved, a tester's reports during a fix are all on the same build.
+spec fn State.has_reports_on_one_build(self) -> Bool {
+  every key: ReportKey {
+    if @reports.row(key) is some(report) and report.fix_number > 0 {
+      if @build_changes.row((key.0, report.fix_number, key.1)) is some(change) {
+        report.at <= change.at
+          or (report.since is some(start)
+            and change.at <= start
+            and report.is_on_old_build != change.is_running)
+      } else {
+        every id: Text {
+          if @reports.row((key.0, key.1, id)) is some(other)
+              and other.fix_number == report.fix_number {
+            other.is_on_old_build == report.is_on_old_build
+          }
+        }
+      }
     }
   }
 }

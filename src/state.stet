@@ -201,9 +201,9 @@ pub fn State.latest_fix(self, glitch_id: Str) -> Fix? {
 // A tester's last change of build on any fix. Earlier releases saved none, so someone who
 // `has_replied` and has no change counts as having installed the fix at its announcement.
 pub fn State.change_on(self, key: BuildKey, has_replied: Bool) -> BuildChange? {
+  at = try @fixes.get((key.0, key.1))?.announced_at
   if @build_changes.get(key) is some(saved) { return saved }
   if not has_replied { return none }
-  at = try @fixes.get((key.0, key.1))?.announced_at
   BuildChange { number: 1, is_running: true, at, said_at: at }
 }
 
@@ -216,6 +216,20 @@ pub fn State.last_change(self, glitch_id: Str, tester_id: Str) -> BuildChange? {
 }
 
 pub fn State.is_running(self, glitch_id: Str, tester_id: Str) -> Bool {
+  // It's what they last said about the latest fix. If they've said nothing, only a reply shows it.
+  spec latest = @fix_count(glitch_id)
+  spec has_replied = any key: ReportKey {
+    key.0 == glitch_id
+      and key.1 == tester_id
+      and @reports.row(key) is some(report)
+      and report.fix_number == latest
+      and report.is_reply()
+  }
+
+  claim result
+    == (@fixes.row((glitch_id, latest)) is not none
+      and (@build_changes.row((glitch_id, latest, tester_id))?.is_running else has_replied))
+
   @last_change(glitch_id, tester_id)?.is_running == true
 }
 

@@ -75,6 +75,10 @@ pub fn standings(
       == if user.role >= Role.engineer.rank() { accounts.get(standing.id)?.name } else { none }
   }
 
+  claim every standing in result {
+    standing.running_since == survey.running_since(db, standing.id)
+  }
+
   entries = survey.entries_by_tester()
   awaited = awaited_testers(db, accounts, survey)
   ranked = prospects.rank(candidates(db, survey, awaited, entries), now)
