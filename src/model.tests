@@ -243,6 +243,13 @@ fn World.take_step(edit self, edit rng: Rng) {
       expect is_accepted(() => team.announce("24.{fix}")) == is_valid
       if is_valid { model.fix_times.push(@now) }
       if is_away { @lead.send(Server.people.set_role(tester_id, :tester)) }
+
+      // Some install it at once, so that a history still has plenty of replies.
+      for number, (installer, _) in @testers {
+        if not is_valid or rng.below(2) == 0 { continue }
+        team.install(installer)
+        model.moves.push(Move { tester: number, fix: fix + 1, at: @now })
+      }
     }
     :toggle_set_aside => if model.set_aside.has(tester) {
       team.eve.send(Server.set_aside.undo(team.glitch, tester_id))
