@@ -4,6 +4,8 @@ A follow-up survey for rare laptop glitches, which waits for enough trouble-free
 
 Testers say how often a glitch strikes, such as 4 times in 200 hours. An engineer announces a fix, and the same testers are asked again. At that rate, 150 quiet hours would have held 3 failures. When the expected failures reach the team's threshold with none observed, the fix is confirmed, and one recurrence reopens it. Until then, the app says whose reply would add the most, and an engineer can ask them.
 
+Testers take days to install a fix, and some go back, so each says when they change build. Only their time on the fix can confirm or reopen it. What they report from an old build has totals of its own, and joins their rate for the next fix. **The app takes a tester's word for which build they're on.**
+
 A rate is taken over at least 50 hours. So 1 failure in 1 hour counts as once every 50 hours, and takes 150 quiet hours to confirm a fix.
 
 [NOTES.md](NOTES.md) has the rules.
@@ -14,7 +16,7 @@ A rate is taken over at least 50 hours. So 1 failure in 1 hour counts as once ev
 
 Open http://127.0.0.1:8081 and sign in. That account is a lead, who can add a glitch and give out roles under People. Leads can demote or disable each other. Anyone else who joins is a tester, and `stet run` prints the mail with their code. It needs Node 22.15 or later.
 
-Quiet hours are only accepted once they've passed. So to see a fix confirmed soon, report 150 failures in 50 hours as a tester, announce a fix, and reply with 1 quiet hour an hour later.
+Quiet hours are only accepted once they've passed. So to see a fix confirmed soon, report 150 failures in 50 hours as a tester, announce a fix, say that you've installed it, and reply with 1 quiet hour an hour later.
 
 ## What's proved
 `stet prove` shows these for every input, of calls that don't panic. They trust Stet's store to work as it says, and its sign-in to say who is calling and in which role.
@@ -22,32 +24,37 @@ Quiet hours are only accepted once they've passed. So to see a fix confirmed soo
 For every fix of every glitch, even one that has been replaced (src/survey.stet, src/evidence.stet and src/tally.stet):
 - Its verdict is worked out from that glitch's saved reports, each taken once, and the team's threshold. The summary on a glitch's screen is sent that verdict. That the threshold is the last one saved is only tested.
 - It's confirmed exactly when the expected failures reach the threshold and none was reported on it. It's reopened exactly when one was, even by a tester who is set aside.
+- A report from an old build isn't on that fix. It adds nothing to its failures, its hours or any rate that it uses, and goes into the rates for later fixes.
 - The expected failures are each tester's hours on that fix times their earlier rate, summed exactly and then rounded down. Earlier reports only go into the rate.
 - That rate is their earlier failures over their earlier hours, or over 50 if they reported fewer. So no quiet hour counts for more than a fiftieth of its tester's earlier failures.
 - A tester who is set aside on that glitch has no rate, and only their recurrences count. Nobody else's figures change, and nor do theirs on another glitch.
-- It isn't confirmed unless someone who had the glitch before it, and isn't set aside, has replied since.
+- It isn't confirmed unless someone who had the glitch before it, and isn't set aside, has replied from running it.
 
 Whichever mutation is called (src/rules.stet):
 - Only a tester can add, change or withdraw a report, and only their own. Its note belongs to them too.
 - A report's period begins no earlier than its fix, and a correction can't move it. No two of a tester's periods on a glitch overlap.
+- Only a tester says which build they're on, and only for the latest fix. A change is no earlier than the fix, their last report or their last change.
+- A new report is filed under the build that its tester was on, and never moves to another. No report spans a change of build.
 - No account can add quiet hours to a fix that it announced, whatever its role has become.
 - A fix is added only while someone who has had the glitch isn't set aside, isn't disabled and is still a tester.
-- Reports from before the latest fix can't be added, changed or withdrawn, and a recurrence can't be taken back.
+- Reports from before the latest fix can't be added, changed or withdrawn, and a recurrence on a fix can't be taken back.
 - Only engineers and leads manage glitches, announce fixes, set hours aside, ask for replies and set someone else's name. Nobody is asked about a glitch twice in 24 hours, and a glitch that has reports or fixes isn't deleted.
 - Only a lead changes the threshold. Neither that record nor an announced fix is ever edited or removed.
 
 Those are about the changes that this build makes. They say nothing of rows that another release saved.
 
-Of today's mutations (src/reports.stet, src/fixes.stet and src/set_aside.stet):
-- A new report is accepted exactly when it's from a tester who has had the glitch or is reporting it, is about the latest fix, isn't quiet hours on their own fix, isn't a failure past the daily limit, and has hours that fit its period. Its hours and failures are saved as they were sent.
-- The daily limit only stops a tester who has already reported a failure on that fix, so it never keeps one from being reopened. That it's 24 in 24 hours is only tested.
+Of today's mutations (src/reports.stet, src/builds.stet, src/fixes.stet and src/set_aside.stet):
+- A new report is accepted exactly when it's from a tester who has had the glitch or is reporting it, was begun on the latest fix and their present build, isn't quiet hours during their own fix, isn't a failure past the daily limit, and has hours that fit its period. Its hours and failures are saved as they were sent.
+- A change of build is accepted exactly when it's from a tester, was begun on the latest fix and their present build, is to the other build, isn't too early, and comes with an acceptable report or none. It's saved at the time that they gave, and its report ends there, on the build that they left.
+- A tester is running the latest fix exactly when that's the last thing that they said about it. If they've said nothing, it's when they have a reply to it, as in data from before they could say.
+- The daily limit only stops a tester who has already reported a failure on that build since the fix, so it never keeps one from being reopened. That it's 24 in 24 hours is only tested.
 - Adding or correcting a report refuses hours that don't fit in words, and never by the panic below.
 - No fix is announced while the last one stands confirmed.
 - Correcting or withdrawing a report changes no other report. Setting a tester aside, or putting them back, does so for no other tester or glitch.
 
 Of what a tester is sent (src/access.stet, src/reports.stet and src/testers.stet):
 - A saved note can only be opened for its owner, an engineer or a lead.
-- Their list of reports has only their own, and the function that lists each tester's figures gives them only theirs. Neither has an email address in it. That the queries pass those functions the real caller, and that no other route sends a tester an address, is only tested.
+- Their list of reports has only their own, and the function that lists each tester's figures and build gives them only theirs. Neither has an email address in it. That the queries pass those functions the real caller, and that no other route sends a tester an address, is only tested.
 
 ## What's checked as it runs
 That a saved report's hours fit in its period, or are a failure's one hour, rests on a `where` on `Report`. It's checked whenever a report is made or read from the disk. So a new mutation that forgot to test it would panic and save nothing, and `stet prove` wouldn't object. The limits on hours, failures, the threshold and texts are checked in the same way, as a request is read.
@@ -55,22 +62,23 @@ That a saved report's hours fit in its period, or are a failure's one hour, rest
 ## What's only tested
 `stet test` runs the real page against the real server, for several people at once. src/model.tests also compares the server with a plain model of the rules, over long random histories.
 - That a valid correction, withdrawal, announcement, ask, set-aside or new threshold is accepted, and that each rule in src/rules.stet refuses a change that breaks it.
-- That the first screen and the mail use the latest fix's verdict, and the baseline and the chart that go with a verdict.
-- That a tester can't learn from any route who else has reported, been asked or been set aside, or what their notes say. The totals and the chart may still let them guess who, in a very small group or if they know when someone replied.
+- That the first screen and the mail use the latest fix's verdict, and the baseline, the chart, the count of who is running it and the old builds' totals that go with a verdict.
+- That a tester can't learn from any route who else has reported, is running a fix, or has been asked or set aside, or what their notes say. The totals, the chart and their own place in the ranking may still let them guess who, in a very small group or if they know when someone replied.
 - That someone who is signed out or disabled is refused, and that only a lead gives out roles.
 - That the rates on the page, and the hours that are still needed, keep to the 50 hours too.
-- The estimate of whose reply would add the most, that it stays quick with many testers, the warnings about thin evidence, and the mail, including who gets it.
+- That data from before testers gave their build keeps its verdicts, and that a refused change saves no report.
+- The estimate of whose reply would add the most, who is asked to install a fix, that it stays quick with many testers, the warnings about thin evidence, and the mail, including who gets it.
 - Everything on the page, along with stale screens, races, lost replies and restarts.
 
 ## What nothing checks
-Nothing can check that a tester's hours are true, that they were running the fixed build, or that two accounts aren't one person. **So a made-up rate can confirm a fix, and so can an engineer with a second account.** One tester is enough, and anyone with an email address can join, or reopen a fix.
+Nothing can check that a tester's hours are true, that they were on the build that they say, or that two accounts aren't one person. **So a made-up rate can confirm a fix, and so can an engineer with a second account.** One tester is enough, and anyone with an email address can join, or reopen a fix. A tester who has installed a fix and says that they haven't can hide a recurrence.
 
 There are two defences. Make the app invitation only, by setting `anyone_may_join` to false in share/joining.stet. And set aside the hours of any tester whom you doubt.
 
 ## The code
 src/ is the server, site/ is the page, and share/ has what both use. Start with src/state.stet and src/evidence.stet.
 
-The page uses Stet's look, data tables, dialogs, menus, tabs, toasts and tooltips. Stet has no part for charts, so the chart and the meter are drawn here. Reports, people and the ranking of testers are short lists with a note or buttons on each row, so they aren't data tables.
+The page uses Stet's look, data tables, dialogs, menus, tabs, toasts and tooltips. Stet has no part for charts, so the chart and the meter are drawn here. Reports, people, the ranking of testers and those who aren't running a fix are short lists with a note or buttons on each row, so they aren't data tables.
 
 ## Putting it online
 Stet's pages are experimental.
