@@ -45,7 +45,7 @@ Those are about the changes that this build makes. They say nothing of rows that
 
 Of today's mutations (src/reports.stet, src/builds.stet, src/fixes.stet and src/set_aside.stet):
 - A new report is accepted exactly when it's from a tester who has had the glitch or is reporting it, was begun on the latest fix and their present build, isn't quiet hours during their own fix, isn't a failure past the daily limit, and has hours that fit its period. Its hours and failures are saved as they were sent.
-- A change of build is accepted exactly when it's from a tester, was begun on the latest fix and their present build, is to the other build, isn't too early, and comes with an acceptable report or none. It's saved at the time that they gave, and its report ends there, on the build that they left.
+- A change of build is accepted exactly when it's from a tester, was begun on the latest fix and their present build, is to the other build, isn't too early, and comes with an acceptable report or none. It's saved at the time that they gave, unless the server's clock has been set back, and its report ends there, on the build that they left.
 - A tester is running the latest fix exactly when that's the last thing that they said about it. If they've said nothing, it's when they have a reply to it, as in data from before they could say.
 - The daily limit only stops a tester who has already reported a failure on that build since the fix, so it never keeps one from being reopened. That it's 24 in 24 hours is only tested.
 - Adding or correcting a report refuses hours that don't fit in words, and never by the panic below.

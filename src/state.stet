@@ -247,6 +247,11 @@ pub fn State.unreported_since(self, glitch_id: Str, tester_id: Str) -> Moment? {
     }
   }
 
+  claim if @latest_fix(glitch_id) is some(announced) {
+    changed = @build_changes.row((glitch_id, @fix_count(glitch_id), tester_id))
+    result is some(start) and announced.announced_at <= start and (changed?.at else start) <= start
+  }
+
   // If it were any later than it has to be, a tester's hours would be lost.
   claim if result is some(start) {
     @latest_fix(glitch_id)?.announced_at == start
