@@ -1,28 +1,28 @@
 # Notes
 
 ## Open questions
-- **Is a newcomer who has only had the glitch on an old build "affected"?** They have no rate for this fix, so for now they aren't in its "2 of 3", and aren't asked to install it. The first screen's count of affected testers does include them.
-- **Should the old-build totals include a tester who is set aside?** For now they don't, just as the totals from before a fix don't.
-- **May whoever announced a fix, and is now a tester, report quiet hours on an old build?** The other rules for reports apply to both builds, so for now they may not.
+- **May a tester move their install into one of their reports, or to before they last went back?** The ticket only refuses a time before the announcement. But no report may span a change of build or move to another build, so for now these are refused too. Withdrawing the report frees the time, unless it's a recurrence.
+- **Should an earlier install stretch a reply that's already saved?** For now the reply keeps the period that it was asked about, and so does its pace in the ranking. To count the earlier hours, the tester withdraws it and sends it again.
+- **How early may a second install of a fix be put, if it was saved before installs could be corrected?** When its tester went back wasn't kept, so for now it's no earlier than the time that they first gave.
 
 ## Rules that must always hold
 Who does what:
 - **Testers** enter their own hours, and nobody else can enter, change or withdraw them. Anyone may join, unless share/joining.stet makes it invitation only, and everyone who joins is a tester.
-- Only a tester says which build they're on.
+- Only a tester says which build they're on. Only they can correct the time of their own install, and only for the latest fix.
 - **Engineers** add and describe glitches, announce fixes, ask testers for a reply, and set a tester's hours aside. They can't enter hours. An account has one role at a time, so an engineer who sees the glitch can't reopen a fix with theirs.
 - **Leads** do what engineers do. Only they change the team's threshold and give out roles.
 
 Who sees what:
 - Everyone who is signed in sees every glitch, its fixes, its totals, how many are running each fix, and a chart of each reply's figures and time, with no names on it. A visitor sees none of it.
 - Who reported what, and the note that came with it, is seen only by that tester, engineers and leads.
-- Who is running a fix, and since when, is seen only by that tester, engineers and leads.
+- Who is running a fix, and since when, is seen only by that tester, engineers and leads. That goes for a corrected time too.
 - A tester is never sent another tester's address.
 
 The evidence:
 - A fix is confirmed only when the failures that would have been expected reach the team's threshold, and none has been observed.
 - A fix is confirmed or reopened only by reports on time when their tester was running it. No report spans a change of build, and a saved report never moves to another build.
 - No quiet hour counts for more than a fiftieth of its tester's earlier failures. A tester with 50 earlier hours or more counts at just the rate that they reported.
-- Whoever announced a fix can't report quiet hours on it, even after becoming a tester. They can report a recurrence.
+- Whoever announced a fix can't report quiet hours during it, on either build, even after becoming a tester. They can report a recurrence.
 - A single recurrence, which is a failure on the fix, reopens it, even if it was confirmed. It stays reopened, even if that tester goes back to an old build. A recurrence can't be taken back, so after a false alarm an engineer announces the fix again.
 - Reports from before a fix never count toward it. They only give each tester's earlier rate.
 - Once a fix is announced, nobody can add to, change or withdraw the reports from before it.
@@ -35,14 +35,22 @@ The evidence:
 Changing build:
 - Each fix starts with nobody running it. Any tester can say that they've installed the latest fix, then that they've gone back to an old build, and so on, whatever its verdict.
 - They say when: now, or a whole number of hours or days ago. A time before the announcement, the end of their last report or their last change is refused, giving the earliest that's allowed. "Now" is always allowed, even if the server's clock has been set back.
-- A change can come with a report on the build that they left, which ends at the change. Both are saved or neither is. Time before a change can't be reported later, even if that report is withdrawn.
-- A report or a change is refused if a fix was announced, or their build changed, while it was being written. That includes a change there and back.
+- A change can come with a report on the build that they left, which ends at the change. Both are saved or neither is. Time before a change can't be reported later, even if that report is withdrawn, unless an install is corrected to take it in.
+- A report, a change or a correction of an install is refused if a fix was announced, or their build changed, while it was being written. That includes a change there and back.
 - In data from before testers gave their build, whoever had reported on a fix counts as having installed it at its announcement, even if they then withdraw that report. Nobody else does.
+
+Correcting an install:
+- A tester who is running the latest fix can correct when they installed it, whatever its verdict, and as often as they like. They give the time as for an install. The time of going back can't be corrected.
+- It can't be before the announcement, when they last went back, or the end of a report from before this install. The refusal gives the earliest that's allowed.
+- It can't be after the start of their first reply on this install. The refusal gives the latest that's allowed, in whole hours ago, and giving that many hours saves that start.
+- From then on, their next report, the ranking and the time that's shown go by the corrected time. Saved reports stay as they are.
+- It comes with no report and sends no mail. It's neither a reply nor a change of build, so an engineer's ask still stands, and a report that was begun before it can still be sent.
 
 Reports on an old build:
 - A tester who isn't running the latest fix has to say whether they've installed it before each report, with no answer preselected.
-- Such a report isn't a reply or a recurrence, and sends no mail. The fix's figures and chart leave it out, and show its failures and hours as totals of their own. Lists of reports mark it.
+- Such a report isn't a reply or a recurrence, and sends no mail. The fix's figures and chart leave it out, and show its failures and hours as totals of their own, which leave out testers who are set aside. Lists of reports mark it.
 - It changes nobody's rate for this fix, and gives a newcomer none. It joins their earlier rate for later fixes.
+- A newcomer who has only had the glitch on an old build isn't in the fix's counts, and isn't asked to install it. The first screen's count of affected testers does include them.
 - Until the next fix it can be corrected or withdrawn, failures too, but a newcomer's first report can't be corrected to have none.
 
 Rates, reports and fixes:
