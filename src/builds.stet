@@ -53,11 +53,13 @@ export mutation change(
 
   at = time_of_change(db, glitch_id, tx.user_id, ago, tx.now)
   if answer is some(given) { reports.save(edit db, edit tx, glitch_id, given, at) }
+  previous_at = db.last_change(glitch_id, tx.user_id)?.at
   db.build_changes.put((glitch_id, basis.fix_number, tx.user_id), BuildChange {
     number: basis.build_changes + 1,
     is_running,
     at,
     said_at: tx.now,
+    previous_at,
   })
 }
 

@@ -232,6 +232,7 @@ fn changes_build_in_order(before: State, after: State, now: Moment) -> Bool {
       change.number == (last?.number else 0) + 1
         and change.is_running != (last?.is_running else false)
         and change.said_at == now
+        and change.previous_at == last?.at
         and earliest <= change.at <= max(now, earliest)
         and after.reports_by(glitch_id, tester_id).all(report => report.at <= change.at)
     },

@@ -59,7 +59,14 @@ pub type ReportKey = (Text, Text, Text)
 
 // The last time that a tester installed a fix, or went back from it to an old build. That happened
 // `at` one time, and they may have said so later. Their changes on a fix are numbered from 1.
-pub data BuildChange { number: Int, is_running: Bool, at: Moment, said_at: Moment }
+// `previous_at` is the time of the one before, which earlier releases didn't keep.
+pub data BuildChange {
+  number: Int,
+  is_running: Bool,
+  at: Moment,
+  said_at: Moment,
+  previous_at: Moment? = none,
+}
 
 pub fn BuildChange.running_since(self) -> Moment? {
   if @is_running { @at } else { none }

@@ -29,8 +29,20 @@ fn fix(engineer_id: Str, at: Int) -> Fix {
   Fix { build: "24.1", summary: "", engineer_id, announced_at: hour(at) }
 }
 
-fn build_change(number: Int, is_running: Bool, at: Int, said_at: Int = 100) -> BuildChange {
-  BuildChange { number, is_running, at: hour(at), said_at: hour(said_at) }
+fn build_change(
+  number: Int,
+  is_running: Bool,
+  at: Int,
+  said_at: Int = 100,
+  previous: Int? = none,
+) -> BuildChange {
+  BuildChange {
+    number,
+    is_running,
+    at: hour(at),
+    said_at: hour(said_at),
+    previous_at: previous.map(it => hour(it)),
+  }
 }
 
 fn threshold_set_by(lead_id: Str, at: Int = 100) -> ThresholdChange {
@@ -286,9 +298,10 @@ test "only a tester says which build they're on" (role: Role) {
 }
 
 test "a change of build comes after the fix, the last report and the last change, and by now" {
-  (id, number, earliest) = each(("ann", 1, 20), ("cy", 2, 30), ("gus", 2, 50))
+  (id, number, earliest, previous) =
+    each(("ann", 1, 20, none), ("cy", 2, 30, some(20)), ("gus", 2, 50, some(50)))
   at = each(earliest - 1, earliest, 100, 101)
-  change = build_change(number, number == 1, at)
+  change = build_change(number, number == 1, at, previous: previous)
   expect is_allowed(id, :tester, db => db.build_changes.put(("wifi", 1, id), change))
     == (earliest <= at <= 100)
 }
@@ -296,9 +309,11 @@ test "a change of build comes after the fix, the last report and the last change
 test "a change of build is the next one on the latest fix, and is never removed" {
   key: BuildKey = ("wifi", 1, "gus")
   wrong = each(
-    build_change(1, false, 90),
-    build_change(2, true, 90),
-    build_change(2, false, 90, said_at: 90),
+    build_change(1, false, 90, previous: 50),
+    build_change(2, true, 90, previous: 50),
+    build_change(2, false, 90, said_at: 90, previous: 50),
+    build_change(2, false, 90, previous: 49),
+    build_change(2, false, 90),
   )
   expect not is_allowed("gus", :tester, db => db.build_changes.put(key, wrong))
   expect not is_allowed("gus", :tester, db => db.build_changes.remove(key))
@@ -323,7 +338,7 @@ test "a report that comes with a change ends at it, and says when it was sent" {
   added = Report { ..report(0, 50, at, fix_number: 1, by: "gus"), sent_later }
   expect is_allowed("gus", :tester, db => {
     db.reports.put(("wifi", "gus", "1"), added)
-    db.build_changes.put(("wifi", 1, "gus"), build_change(2, false, 80))
+    db.build_changes.put(("wifi", 1, "gus"), build_change(2, false, 80, previous: 50))
   }) == (at == 80 and sent_later == hour(100))
 }
 
