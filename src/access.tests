@@ -32,7 +32,7 @@ test "each route keeps users apart" with scenarios {
     :shared("/_calls/threshold/setting"),
     // Any tester may ask about any glitch, but what they get or change has to be their own.
     :shared_input("/_calls/reports/*", "glitch_id"),
-    :shared_input("/_calls/builds/change", "glitch_id"),
+    :shared_input("/_calls/builds/*", "glitch_id"),
     :shared_input("/_calls/testers/list", "glitch_id"),
   ])
 }
@@ -131,6 +131,7 @@ test "a tester can't tell which of the others has had the glitch" with scenarios
     fixed = another_glitch(team, "Hiss")
     fixed.announce("24.1")
     fixed.install(team.bo)
+    fixed.correct_install(team.bo, 0)
   })
 }
 
@@ -169,6 +170,7 @@ fn try_other_calls(outsiders: [TestClient], glitch_id: Str, tester_id: Str) {
     expect outsider.send(Server.threshold.change(Edit.of(3, 1))) fails _
     for (fix_number, build_changes) in [(0, 0), (1, 0), (1, 1)] {
       (basis, ago) = (Basis { fix_number, build_changes }, Ago { count: 0, unit: :hour })
+      _ = outsider.post_call(Server.builds.correct_install(glitch_id, basis, ago))
       _ = outsider.post_call(Server.builds.change(glitch_id, basis, build_changes == 0, ago, none))
     }
   }
@@ -209,6 +211,7 @@ fn set_up_users(name: Str) -> Customer {
   fixed.report(user, 4, 200)
   fixed.announce("24.1")
   fixed.install(user)
+  fixed.correct_install(user, 0)
   _ = user.send(Server.testers.list(fixed.glitch, 1))
   Customer {
     people: [user],

@@ -1,11 +1,12 @@
-// A tester says when they install the latest fix, and when they go back to an old build.
+// A tester says when they install the latest fix, and when they go back to an old build. They can
+// correct the time of an install.
 import calls
 import server/backend { Tx, User }
 import ../share/ago { Ago }
 import ../share/usage { whole_hours_between }
 import ./access
 import ./reports { Answer, Basis }
-import ./state { BuildChange, State }
+import ./state { BuildChange, InstallBounds, State }
 
 // No argument says whose build this is, since it's always the caller's. `answer` is about
 // the time up to the change, on the build that they left.
@@ -71,11 +72,77 @@ fn time_of_change(db: State, glitch_id: Str, tester_id: Str, ago: Ago, now: Mome
   }
 
   earliest = db.unreported_since(glitch_id, tester_id) else panic("there's a fix")
+  time_from(ago, now, earliest, event_at(db, glitch_id, tester_id, earliest))
+}
+
+fn event_at(db: State, glitch_id: Str, tester_id: Str, earliest: Moment) -> Str {
+  if db.latest_fix(glitch_id)?.announced_at == earliest { return "the fix was announced" }
+  if db.last_change(glitch_id, tester_id)?.at == earliest { return "your last change of build" }
+  "the end of your last report"
+}
+
+// No argument says whose install this is, since it's always the caller's.
+export mutation correct_install(
+  _user: User,
+  edit db: State,
+  edit tx: Tx,
+  glitch_id: Text,
+  basis: Basis,
+  ago: Ago,
+) {
+  access.permit(tx, :change_build)
+  _ = access.glitch(db, glitch_id)
+  current = reports.current_basis(db, glitch_id, tx.user_id)
+  if basis.fix_number != current.fix_number {
+    fail calls.invalid(
+      "A new fix was announced while you were correcting this, so it wasn't saved."
+    )
+  }
+
+  if basis.build_changes != current.build_changes {
+    fail calls.invalid("Your build changed while you were correcting this, so it wasn't saved.")
+  }
+
+  bounds = db.install_bounds(glitch_id, tx.user_id)
+    else fail calls.invalid("You aren't running the latest fix, so there's no install to correct.")
+  install = db.last_change(glitch_id, tx.user_id) else panic("they're running the fix")
+  event = event_before(install, db.latest_fix(glitch_id)?.announced_at, bounds.earliest)
+  at = corrected_time(ago, tx.now, bounds, event)
+  db.build_changes.put((glitch_id, basis.fix_number, tx.user_id), install.corrected_to(at))
+}
+
+fn corrected_time(ago: Ago, now: Moment, bounds: InstallBounds, earliest_event: Str) -> Moment {
+  at = time_from(ago, now, bounds.earliest, earliest_event)
+  latest = bounds.latest else return at
+  passed = whole_hours_between(latest, now)
+  if ago.count * ago.unit.hours < passed {
+    fail calls.invalid(
+      "The latest that you can say is {in_words(passed)}, since you've reported on this fix from then on. If that report was all quiet, you can withdraw it first.",
+      field: "count",
+    )
+  }
+
+  // Whole hours can't name the moment when the reply begins, so the hour that it's in stands for
+  // it. Otherwise a tester couldn't undo a correction, and there might be no time to give at all.
+  min(at, latest)
+}
+
+fn event_before(install: BuildChange, announced_at: Moment?, earliest: Moment) -> Str {
+  if announced_at == earliest { return "the fix was announced" }
+  if install.previous_at == earliest { return "you went back to an old build" }
+  if install.previous_by() == earliest {
+    return "the time that you first gave, as there's no record of when you went back"
+  }
+
+  "the end of your last report on an old build, unless you withdraw that"
+}
+
+// Refuses a time before `earliest`, which is when `event` was.
+fn time_from(ago: Ago, now: Moment, earliest: Moment, event: Str) -> Moment {
   passed = whole_hours_between(earliest, now)
   if ago.count > passed / ago.unit.hours {
-    limit: Text = if passed == 0 { "now" } else { "{passed.with_noun("hour", "hours")} ago" }
     fail calls.invalid(
-      "The earliest that you can say is {limit}, since it can't be before {event_at(db, glitch_id, tester_id, earliest)}.",
+      "The earliest that you can say is {in_words(passed)}, since it can't be before {event}.",
       field: "count",
     )
   }
@@ -84,8 +151,6 @@ fn time_of_change(db: State, glitch_id: Str, tester_id: Str, ago: Ago, now: Mome
   if now < earliest { earliest } else { now - 1h * (ago.count * ago.unit.hours) }
 }
 
-fn event_at(db: State, glitch_id: Str, tester_id: Str, earliest: Moment) -> Str {
-  if db.latest_fix(glitch_id)?.announced_at == earliest { return "the fix was announced" }
-  if db.last_change(glitch_id, tester_id)?.at == earliest { return "your last change of build" }
-  "the end of your last report"
+fn in_words(hours_ago: Int) -> Text {
+  if hours_ago == 0 { "now" } else { "{hours_ago.with_noun("hour", "hours")} ago" }
 }

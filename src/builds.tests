@@ -3,7 +3,8 @@ import test_tabs { BrowserTab, becomes_true, css }
 import server/backend
 import server/private_rows { Private }
 import server/saved_state
-import server/scenarios { checkpoint, move_clock }
+import server/scenarios { TestClient, checkpoint, kill, move_clock, start }
+import ../share/ago { Unit }
 import ../share/usage { Usage }
 import ./account { joined, signed_in }
 import ./main { play }
@@ -16,6 +17,7 @@ import ./set_aside
 import ./state { Fix, Glitch, Report }
 import ./survey
 import ./team { Team, another_glitch, answer, new_team, team_with_fix }
+import ./fixes
 
 // Ann has had the glitch once every 50 hours and Bo once every 100. Eve has just announced a fix.
 pub fn just_announced() -> Team {
@@ -360,6 +362,105 @@ test "the old builds' totals leave out a tester who is set aside" with scenarios
     team.eve.send(Server.set_aside.add(team.glitch, team.id_of(team.ann), "A slip"))
     total = team.bo.send(Server.results.summary(team.glitch, none)).old_build
     expect (total.failures, total.hours) == (1, 20) and team.verdict().status is :watching
+  })
+}
+
+// ## Correcting an install
+
+// The whole hours from the latest fix's announcement to this tester's install.
+fn install_hour(team: Team, tester: TestClient) -> Int? {
+  announced = try tester.send(Server.fixes.list(team.glitch)).last()?.announced_at
+  installed = try tester.send(Server.reports.question(team.glitch)).running_since
+  (installed - announced) / 1h
+}
+
+test "an install that's corrected to be earlier gives back its hours, and isn't a reply"
+    with scenarios {
+  play(() => {
+    team = just_announced()
+    move_clock(160h)
+    _ = subjects(checkpoint(), "ann")  // This lets the announcement go out.
+    since = checkpoint()
+    team.install(team.ann)
+    expect team.report(team.ann, 0, 150) fails e and e.message.contains("Less than an hour")
+    team.correct_install(team.ann, 150)
+    summary = team.eve.send(Server.results.summary(team.glitch, none))
+    expect summary.verdict.status is :watching and summary.verdict.expected == 0
+    expect (summary.running, summary.replied, summary.baseline.testers) == (1, 0, 2)
+    expect ["ann", "bo", "eve", "admin"].all(name => subjects(since, name).is_empty())
+
+    expect team.report(team.ann, 0, 151) fails e and e.message.contains("at most 150 hours")
+    team.report(team.ann, 0, 150)
+    expect team.verdict().status is :confirmed and team.verdict().expected == 3
+  })
+}
+
+test "an install that's corrected to be later leaves fewer hours to report" with scenarios {
+  play(() => {
+    team = just_announced()
+    move_clock(100h)
+    team.install(team.bo, hours_ago: 96)
+    team.correct_install(team.bo, 4)
+    expect team.report(team.bo, 0, 5) fails e and e.message.contains("at most 4 hours")
+    team.report(team.bo, 0, 4)
+    expect team.verdict().expected == 0.04
+  })
+}
+
+test "an install can be corrected again and again, but not to before the fix" with scenarios {
+  play(() => {
+    team = just_announced()
+    move_clock(100h)
+    team.install(team.bo)
+    basis = team.basis(team.bo)
+    for (count, unit) in [(101, Unit.hour), (5, :day), (Int.max_value(), Unit.day)] {
+      expect team.bo.send(Server.builds.correct_install(team.glitch, basis, Ago {
+        count,
+        unit,
+      })) fails e
+        and e.message
+          == "The earliest that you can say is 100 hours ago, since it can't be before the fix was announced."
+    }
+
+    expect install_hour(team, team.bo) == 100
+    team.bo.send(Server.builds.correct_install(team.glitch, basis, Ago { count: 4, unit: :day }))
+    expect install_hour(team, team.bo) == 4
+    team.correct_install(team.bo, 100)
+    kill()
+    start([])
+    expect install_hour(team, team.bo) == 0
+  })
+}
+
+test "only a tester who is running the latest fix has an install to correct" with scenarios {
+  play(() => {
+    team = just_announced()
+    move_clock(50h)
+    team.install(team.ann)
+    expect team.correct_install(team.bo, 0) fails e and e.message.contains("no install to correct")
+    for staff in [copy team.eve, signed_in("admin")] {
+      expect team.correct_install(staff, 10) fails e and e.kind is :forbidden
+    }
+
+    expect install_hour(team, team.ann) == 50 and not team.is_running(team.bo)
+    if each(true, false) { team.go_back(team.ann) } else { team.announce("24.2") }
+    expect team.correct_install(team.ann, 0) fails e and e.message.contains("no install to correct")
+  })
+}
+
+test "a correction that arrives after a new fix, or a change there and back, is refused"
+    with scenarios {
+  play(() => {
+    (team, is_new_fix) = (team_with_fix(), each(true, false))
+    late = Server.builds.correct_install(team.glitch, team.basis(team.ann), just_now)
+    if is_new_fix { team.announce("24.2") } else { team.go_back(team.ann) }
+    team.install(team.ann)
+    move_clock(10h)
+    expect team.ann.send(late) fails e
+      and e.message.starts_with(
+        if is_new_fix { "A new fix was announced" } else { "Your build changed" }
+      )
+    expect install_hour(team, team.ann) == if is_new_fix { 0 } else { 200 }
   })
 }
 

@@ -77,7 +77,7 @@ fn shown_reports(db: State, accounts: Members, user: User, glitch_id: Str) -> Li
 // The latest fix when a tester began to write, and how often they had changed build on it.
 pub data Basis { fix_number: Int, build_changes: Int }
 
-fn current_basis(db: State, glitch_id: Str, tester_id: Str) -> Basis {
+pub fn current_basis(db: State, glitch_id: Str, tester_id: Str) -> Basis {
   Basis {
     fix_number: db.fix_count(glitch_id),
     build_changes: db.last_change(glitch_id, tester_id)?.number else 0,

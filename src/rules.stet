@@ -228,15 +228,40 @@ fn changes_build_in_order(before: State, after: State, now: Moment) -> Bool {
 
       last = before.last_change(glitch_id, tester_id)
       if change == last { return true }  // It was only implied until now.
+      if last is some(install) and change.number == install.number {
+        bounds = before.install_bounds(glitch_id, tester_id) else return false
+        return change.at <= max(now, bounds.earliest)
+          and is_correction(after, (glitch_id, number, tester_id), install, change)
+      }
+
       earliest = before.unreported_since(glitch_id, tester_id) else return false
       change.number == (last?.number else 0) + 1
         and change.is_running != (last?.is_running else false)
         and change.said_at == now
         and change.previous_at == last?.at
+        and change.first_given is none
         and earliest <= change.at <= max(now, earliest)
         and after.reports_by(glitch_id, tester_id).all(report => report.at <= change.at)
     },
   )
+}
+
+// Only an install's time changes. It stays after the fix and the change before it, and each report
+// stays on its own side of it.
+fn is_correction(after: State, key: BuildKey, install: BuildChange, change: BuildChange) -> Bool {
+  (glitch_id, number, tester_id) = key
+  fix = after.fixes.get((glitch_id, number)) else return false
+  install.is_running
+    and change == install.corrected_to(change.at)
+    and fix.announced_at <= change.at
+    and (install.previous_by() else change.at) <= change.at
+    and after.reports_by(glitch_id, tester_id).all(report => {
+      if report.is_reply_since(install.at) {
+        report.is_reply_since(change.at)
+      } else {
+        report.at <= change.at
+      }
+    })
 }
 
 // The rule above keeps a later change of build out of the report's period.

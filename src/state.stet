@@ -54,23 +54,45 @@ pub fn Report.is_reply(self) -> Bool { @fix_number > 0 and not @is_on_old_build 
 
 pub fn Report.is_recurrence(self) -> Bool { @is_reply() and @usage.failures > 0 }
 
+pub fn Report.is_reply_since(self, installed_at: Moment) -> Bool {
+  @is_reply() and @since is some(start) and installed_at <= start
+}
+
 // The ids of the glitch, the tester and the report.
 pub type ReportKey = (Text, Text, Text)
 
 // The last time that a tester installed a fix, or went back from it to an old build. That happened
 // `at` one time, and they may have said so later. Their changes on a fix are numbered from 1.
-// `previous_at` is the time of the one before, which earlier releases didn't keep.
+// `previous_at` is the time of the one before, which earlier releases didn't keep. An install whose
+// time has been corrected was `first_given` another.
 pub data BuildChange {
   number: Int,
   is_running: Bool,
   at: Moment,
   said_at: Moment,
   previous_at: Moment? = none,
+  first_given: Moment? = none,
 }
 
 pub fn BuildChange.running_since(self) -> Moment? {
   if @is_running { @at } else { none }
 }
+
+// The change before this one was no later than this time, if there was one. Where that wasn't kept,
+// all that's known is that it came before the time that was first given for this one.
+pub fn BuildChange.previous_by(self) -> Moment? {
+  if @number == 1 { return none }
+  @previous_at else (@first_given else @at)
+}
+
+// It keeps its number and `said_at`, since a correction isn't a change of build and answers no ask.
+pub fn BuildChange.corrected_to(self, at: Moment) -> BuildChange {
+  BuildChange { ..self, at, first_given: @first_given else @at }
+}
+
+// The times that an install can be corrected to. There's a `latest` once it has a reply.
+pub data InstallBounds { earliest: Moment, latest: Moment? }
+  where latest is not some(last) or earliest <= last
 
 // The glitch's id, the fix's number and the tester's id.
 pub type BuildKey = (Text, Int, Text)
@@ -273,6 +295,21 @@ pub fn State.unreported_since(self, glitch_id: Str, tester_id: Str) -> Moment? {
   changed_at = @build_changes.get((glitch_id, @fix_count(glitch_id), tester_id))?.at
   start = max(fix.announced_at, last_report else fix.announced_at)
   max(start, changed_at else start)
+}
+
+// An install can't be moved past the change before it, or into any of its tester's reports. This is
+// none unless they're running the latest fix.
+pub fn State.install_bounds(self, glitch_id: Str, tester_id: Str) -> InstallBounds? {
+  install = try @last_change(glitch_id, tester_id)
+  installed_at = try install.running_since()
+  announced_at = try @latest_fix(glitch_id)?.announced_at
+  own = @reports_by(glitch_id, tester_id)
+  last_before = own.filter(it => not it.is_reply_since(installed_at)).map(it => it.at).max()
+  start = max(announced_at, install.previous_by() else announced_at)
+  InstallBounds {
+    earliest: max(start, last_before else start),
+    latest: own.filter(it => it.is_reply_since(installed_at)).filter_map(it => it.since).min(),
+  }
 }
 
 // A reply or a change of build settles an ask, even if it's about an earlier time. A report on an

@@ -314,6 +314,7 @@ test "a change of build is the next one on the latest fix, and is never removed"
     build_change(2, false, 90, said_at: 90, previous: 50),
     build_change(2, false, 90, previous: 49),
     build_change(2, false, 90),
+    build_change(2, false, 80, previous: 50).corrected_to(hour(90)),
   )
   expect not is_allowed("gus", :tester, db => db.build_changes.put(key, wrong))
   expect not is_allowed("gus", :tester, db => db.build_changes.remove(key))
@@ -324,6 +325,68 @@ test "a change of build is the next one on the latest fix, and is never removed"
       db => db.build_changes.put((glitch_id, number, "ann"), build_change(1, true, 90)),
     )
   }
+}
+
+test "only a tester corrects their own install" (role: Role) {
+  user_id = each("gus", "bo")
+  corrected = build_change(1, true, 50, said_at: 60).corrected_to(hour(40))
+  expect is_allowed(user_id, role, db => db.build_changes.put(("wifi", 1, "gus"), corrected))
+    == (user_id == "gus" and role is :tester)
+}
+
+// Returns whether the rules let Ann replace one change with another at hour 100. They're on the
+// first fix, which was at hour 20.
+fn may_replace(
+  saved: BuildChange,
+  change: BuildChange,
+  reported: Report? = none,
+  fix_count: Int = 1,
+) -> Bool {
+  var before = State {}, tx = saved_state.fake_tx("ann", hour(100), Role.tester.rank())
+  for number in 1..=fix_count { before.fixes.insert(("wake", number), fix("eve", 20)) }
+  if reported is some(row) { before.reports.insert(anns_key, row) }
+  before.build_changes.insert(("wake", 1, "ann"), saved)
+  var after = copy before
+  after.build_changes.put(("wake", 1, "ann"), change)
+  saved_state.run_rules(before, after, edit tx)
+  tx.broken_rule is none
+}
+
+test "a corrected install comes after the fix and the change before it, and by now" {
+  (saved, earliest) = each(
+    (build_change(1, true, 50), 20),
+    (build_change(3, true, 50, previous: 30), 30),
+    (build_change(3, true, 50), 50),
+    (build_change(3, true, 50).corrected_to(hour(70)), 50),
+  )
+  at = each(earliest - 1, earliest, 100, 101)
+  expect may_replace(saved, saved.corrected_to(hour(at))) == (earliest <= at <= 100)
+}
+
+test "a corrected install leaves each report on its own side" {
+  (saved, at) = (build_change(1, true, 50), each(39, 40, 60, 61, 80))
+  (change, reply) = (saved.corrected_to(hour(at)), report(0, 60, 70, fix_number: 1))
+  on_old_build = report(0, 30, 40, fix_number: 1, is_on_old_build: true)
+  expect may_replace(saved, change, reported: on_old_build) == (at >= 40)
+  expect may_replace(saved, change, reported: reply) == (at <= 60)
+}
+
+test "a correction changes just the time, and only of an install of the latest fix" {
+  saved = build_change(3, true, 50, said_at: 60, previous: 30)
+  change = saved.corrected_to(hour(40))
+  expect may_replace(saved, change) and not may_replace(saved, change, fix_count: 2)
+  expect not may_replace(
+    saved,
+    each(
+      BuildChange { ..change, said_at: hour(100) },
+      BuildChange { ..change, is_running: false },
+      BuildChange { ..change, previous_at: hour(20) },
+      BuildChange { ..change, first_given: none },
+    ),
+  )
+
+  gone_back = build_change(2, false, 50, previous: 30)
+  expect not may_replace(gone_back, gone_back.corrected_to(hour(40)))
 }
 
 test "a new report is on its tester's build, and begins after their last change" {

@@ -53,6 +53,11 @@ pub fn Team.go_back(self, tester: TestClient, hours_ago: Count = 0, after: Answe
   tester.send(Server.builds.change(@glitch, @basis(tester), false, ago, after))
 }
 
+pub fn Team.correct_install(self, tester: TestClient, hours_ago: Count) {
+  ago = Ago { count: hours_ago, unit: :hour }
+  tester.send(Server.builds.correct_install(@glitch, @basis(tester), ago))
+}
+
 // Once there's a fix, this is for a tester who is running it.
 pub fn Team.report(self, tester: TestClient, failures: Failures, hours: Hours) {
   question = tester.send(Server.reports.question(@glitch))
