@@ -4,7 +4,7 @@ import server/backend
 import server/private_rows { Private }
 import server/saved_state
 import server/scenarios { TestClient, checkpoint, kill, move_clock, start }
-import ../share/ago { Unit }
+import ../share/ago { Count, Unit }
 import ../share/usage { Usage }
 import ./account { joined, signed_in }
 import ./main { play }
@@ -464,6 +464,122 @@ test "a correction that arrives after a new fix, or a change there and back, is 
   })
 }
 
+test "an install can be corrected whatever the verdict, and that changes no verdict"
+    with scenarios {
+  play(() => {
+    team = team_with_fix()
+    team.report(team.ann, each(0, 1), 150)
+    verdict = team.verdict()
+    team.correct_install(team.bo, 20)
+    expect verdict.status is :confirmed | :reopened and team.verdict() == verdict
+    expect install_hour(team, team.bo) == 180 and install_hour(team, team.ann) == 0
+  })
+}
+
+test "a correction can't put a report from an old build on the fix" with scenarios {
+  play(() => {
+    team = just_announced()
+    move_clock(100h)
+    team.install(team.bo, hours_ago: 60, after: answer(2, 40))
+    team.correct_install(team.bo, 0)
+    expect team.correct_install(team.bo, 61) fails e
+      and e.message.contains(
+        "60 hours ago, since it can't be before the end of your last report on an old"
+      )
+    team.correct_install(team.bo, 60)
+    team.bo.send(Server.reports.withdraw(Seen.of(newest_report(team, team.bo))))
+    team.correct_install(team.bo, 100)
+    expect install_hour(team, team.bo) == 0
+  })
+}
+
+test "a correction can't leave a reply on time before the install" with scenarios {
+  play(() => {
+    (team, failures) = (just_announced(), each(0, 1))
+    move_clock(200h)
+    team.install(team.ann, hours_ago: 150)
+    team.report(team.ann, failures, 150)
+    move_clock(10h)
+    verdict = team.verdict()
+    expect team.correct_install(team.ann, each(0, 10, 159)) fails e
+      and e.message.starts_with("The latest that you can say is 160 hours ago")
+    expect install_hour(team, team.ann) == 50 and team.verdict() == verdict
+    if failures > 0 { return }
+
+    team.ann.send(Server.reports.withdraw(Seen.of(newest_report(team, team.ann))))
+    team.correct_install(team.ann, 10)
+    expect team.verdict().status is :watching and install_hour(team, team.ann) == 200
+  })
+}
+
+test "a reply keeps its period when the install is put earlier, and that can be undone exactly"
+    with scenarios {
+  play(() => {
+    team = just_announced()
+    move_clock(160h)
+    team.install(team.ann)
+    first_given = team.ann.send(Server.reports.question(team.glitch)).running_since
+    move_clock(10h)
+    team.report(team.ann, 0, 10)
+    move_clock(30m)
+    team.correct_install(team.ann, 150)
+    expect team.report(team.ann, 0, 1) fails e and e.message.contains("Less than an hour")
+    team.correct_install(team.ann, 10)
+    expect team.ann.send(Server.reports.question(team.glitch)).running_since == first_given
+
+    // This is how she gets the earlier hours.
+    team.correct_install(team.ann, 150)
+    team.ann.send(Server.reports.withdraw(Seen.of(newest_report(team, team.ann))))
+    team.report(team.ann, 0, 150)
+    expect team.verdict().status is :confirmed and team.verdict().hours == 150
+  })
+}
+
+test "a recurrence just after an install holds that install in place" with scenarios {
+  play(() => {
+    team = just_announced()
+    team.install(team.ann)
+    team.report(team.ann, 1, 1)
+    move_clock(5h)
+    expect team.correct_install(team.ann, 4) fails e
+      and e.message.contains("latest that you can say is 5 hours")
+  })
+}
+
+test "a second install can be put back to when its tester went back, and no further"
+    with scenarios {
+  play(() => {
+    team = team_with_fix()
+    team.go_back(
+      team.ann,
+      hours_ago: 100,
+      after: if each(true, false) { answer(0, 50) } else { none },
+    )
+    team.install(team.ann, hours_ago: 50)
+    team.correct_install(team.ann, 0)
+    expect team.correct_install(team.ann, 101) fails e
+      and e.message.ends_with(
+        "100 hours ago, since it can't be before you went back to an old build."
+      )
+    team.correct_install(team.ann, 100)
+    expect team.go_back(team.ann, hours_ago: 101) fails e and e.message.contains("100 hours ago")
+    team.go_back(team.ann, hours_ago: 100)
+  })
+}
+
+test "if the server's clock is set back, a correction to now still isn't before the fix"
+    with scenarios {
+  play(() => {
+    team = just_announced()
+    move_clock(10h)
+    team.install(team.ann)
+    move_clock(-50h)
+    expect team.correct_install(team.ann, 1) fails e and e.kind is :invalid
+    team.correct_install(team.ann, 0)
+    expect install_hour(team, team.ann) == 0
+  })
+}
+
 // ## Through the page
 
 fn type_failures(tab: BrowserTab, failures: Int, hours: Int) {
@@ -710,4 +826,43 @@ test "they're still running it if they withdraw that reply, and can go back" {
   saved_state.run_rules(before, db, edit tx)
   expect tx.broken_rule is none and db.is_running("wake", "ann") == is_withdrawing
   expect survey.latest(db, "wake").verdict.expected == if is_withdrawing { 0 } else { 3 }
+}
+
+// Corrects Ann's install at hour 200, and expects the rules to allow whatever is saved.
+fn correct_saved(edit db: State, hours_ago: Count) {
+  var tx = saved_state.fake_tx("ann", announced_at + 200h, 0)
+  (before, basis) = (copy db, reports.current_basis(db, "wake", "ann"))
+  ago = Ago { count: hours_ago, unit: :hour }
+  correct_install(backend.fake_user("ann"), edit db, edit tx, "wake", basis, ago)
+  saved_state.run_rules(before, db, edit tx)
+  expect tx.broken_rule is none
+}
+
+test "an install that only a reply shows can't be moved past that reply's start" {
+  var db = saved_earlier("ann", Usage { hours: 100, failures: 0 })
+  expect correct_saved(edit db, 199) fails calls.CallError(e)
+    and e.message.contains("latest that you can say is 200")
+  correct_saved(edit db, 200)
+  expect db.last_change("wake", "ann")?.running_since() == announced_at
+}
+
+test "an install from before corrections can be put earlier, unless its tester had gone back" {
+  var db = saved_earlier("bo", Usage { hours: 100, failures: 0 })
+  (number, at) = (each(1, 3), announced_at + 150h)
+  db.build_changes.insert(("wake", 1, "ann"), BuildChange {
+    number,
+    is_running: true,
+    at,
+    said_at: at,
+  })
+
+  for hours_ago in [0, 10, 50] { correct_saved(edit db, hours_ago) }
+  if number == 1 {
+    correct_saved(edit db, 200)
+  } else {
+    expect correct_saved(edit db, 51) fails calls.CallError(e)
+      and e.message.contains("no record of when you went back")
+  }
+
+  expect db.unreported_since("wake", "ann") == if number == 1 { announced_at } else { at }
 }
