@@ -113,6 +113,31 @@ test "a tester can't tell which of the others is running the fix, or since when"
   })
 }
 
+test "a tester can't tell who corrected their install, or to when" with scenarios {
+  set_time_limit(5m)
+  two_worlds.run(play, worlds => {
+    (team, cy) = (new_team(), joined("cy"))
+    for tester in [copy team.ann, copy team.bo, copy cy] { team.report(tester, 4, 200) }
+    team.announce("24.1")
+    move_clock(200h)
+    team.install(team.bo, hours_ago: 200)
+    for tester in [copy team.ann, copy cy] { team.install(tester) }
+    _ = worlds.secretly_either(
+      owner: team.eve,
+      outsiders: [copy team.bo, anonymous()],
+      () => team.ann.post_call(Server.builds.correct_install(team.glitch, on_first_fix, Ago {
+        count: 1,
+        unit: :day,
+      })),
+      () => cy.post_call(Server.builds.correct_install(team.glitch, on_first_fix, Ago {
+        count: 4,
+        unit: :day,
+      })),
+    )
+    try_other_calls([copy team.bo, anonymous()], team.glitch, team.id_of(team.ann))
+  })
+}
+
 test "a tester can't tell which of the others has had the glitch" with scenarios {
   set_time_limit(5m)
   two_worlds.run(play, worlds => {

@@ -7,6 +7,7 @@ import ./notices { last_body, subjects }
 import ./team { answer, new_team, team_with_fix }
 import ./people
 import ./set_aside
+import ./overview
 
 test "an engineer asks a tester, at most once a day, until they reply" with scenarios, test_tabs {
   play(() => {
@@ -170,5 +171,35 @@ test "a tester who is disabled, promoted or set aside isn't listed to install a 
       )
     )
     expect team.open(team.eve).texts(css(".not-running .typed")) == ["ann"]
+  })
+}
+
+test "an ask still stands when its tester corrects their install" with scenarios, test_tabs {
+  play(() => {
+    team = just_announced()
+    team.install(team.ann)
+    move_clock(50h)
+    asking = Server.asks.send(team.glitch, team.id_of(team.ann))
+    team.eve.send(asking)
+    move_clock(1h)
+    team.correct_install(team.ann, each(30, 0))
+    expect team.ann.open_tab("/").texts(css(".due .asked")) == ["eve asked you"]
+    move_clock(22h + 59m)
+    expect team.eve.send(asking) fails e and e.message == "eve asked them less than a day ago."
+    move_clock(1m)
+    team.eve.send(asking)
+  })
+}
+
+test "an ask that an install answered stays answered when that's put earlier" with scenarios {
+  play(() => {
+    team = just_announced()
+    move_clock(50h)
+    team.eve.send(Server.asks.send(team.glitch, team.id_of(team.ann)))
+    move_clock(1h)
+    team.install(team.ann)
+    team.correct_install(team.ann, 30)
+    outlook = team.ann.send(Server.overview.list())[0].my_outlook
+    expect outlook is some(own) and own.asking.asked_by is none
   })
 }

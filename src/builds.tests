@@ -3,7 +3,7 @@ import test_tabs { BrowserTab, becomes_true, css }
 import server/backend
 import server/private_rows { Private }
 import server/saved_state
-import server/scenarios { TestClient, checkpoint, kill, move_clock, start }
+import server/scenarios { checkpoint, kill, move_clock, start }
 import ../share/ago { Count, Unit }
 import ../share/usage { Usage }
 import ./account { joined, signed_in }
@@ -17,7 +17,6 @@ import ./set_aside
 import ./state { Fix, Glitch, Report }
 import ./survey
 import ./team { Team, another_glitch, answer, new_team, team_with_fix }
-import ./fixes
 
 // Ann has had the glitch once every 50 hours and Bo once every 100. Eve has just announced a fix.
 pub fn just_announced() -> Team {
@@ -367,13 +366,6 @@ test "the old builds' totals leave out a tester who is set aside" with scenarios
 
 // ## Correcting an install
 
-// The whole hours from the latest fix's announcement to this tester's install.
-fn install_hour(team: Team, tester: TestClient) -> Int? {
-  announced = try tester.send(Server.fixes.list(team.glitch)).last()?.announced_at
-  installed = try tester.send(Server.reports.question(team.glitch)).running_since
-  (installed - announced) / 1h
-}
-
 test "an install that's corrected to be earlier gives back its hours, and isn't a reply"
     with scenarios {
   play(() => {
@@ -422,13 +414,13 @@ test "an install can be corrected again and again, but not to before the fix" wi
           == "The earliest that you can say is 100 hours ago, since it can't be before the fix was announced."
     }
 
-    expect install_hour(team, team.bo) == 100
+    expect team.install_hour(team.bo) == 100
     team.bo.send(Server.builds.correct_install(team.glitch, basis, Ago { count: 4, unit: :day }))
-    expect install_hour(team, team.bo) == 4
+    expect team.install_hour(team.bo) == 4
     team.correct_install(team.bo, 100)
     kill()
     start([])
-    expect install_hour(team, team.bo) == 0
+    expect team.install_hour(team.bo) == 0
   })
 }
 
@@ -442,7 +434,7 @@ test "only a tester who is running the latest fix has an install to correct" wit
       expect team.correct_install(staff, 10) fails e and e.kind is :forbidden
     }
 
-    expect install_hour(team, team.ann) == 50 and not team.is_running(team.bo)
+    expect team.install_hour(team.ann) == 50 and not team.is_running(team.bo)
     if each(true, false) { team.go_back(team.ann) } else { team.announce("24.2") }
     expect team.correct_install(team.ann, 0) fails e and e.message.contains("no install to correct")
   })
@@ -460,7 +452,7 @@ test "a correction that arrives after a new fix, or a change there and back, is 
       and e.message.starts_with(
         if is_new_fix { "A new fix was announced" } else { "Your build changed" }
       )
-    expect install_hour(team, team.ann) == if is_new_fix { 0 } else { 200 }
+    expect team.install_hour(team.ann) == if is_new_fix { 0 } else { 200 }
   })
 }
 
@@ -472,7 +464,7 @@ test "an install can be corrected whatever the verdict, and that changes no verd
     verdict = team.verdict()
     team.correct_install(team.bo, 20)
     expect verdict.status is :confirmed | :reopened and team.verdict() == verdict
-    expect install_hour(team, team.bo) == 180 and install_hour(team, team.ann) == 0
+    expect team.install_hour(team.bo) == 180 and team.install_hour(team.ann) == 0
   })
 }
 
@@ -489,7 +481,7 @@ test "a correction can't put a report from an old build on the fix" with scenari
     team.correct_install(team.bo, 60)
     team.bo.send(Server.reports.withdraw(Seen.of(newest_report(team, team.bo))))
     team.correct_install(team.bo, 100)
-    expect install_hour(team, team.bo) == 0
+    expect team.install_hour(team.bo) == 0
   })
 }
 
@@ -503,12 +495,12 @@ test "a correction can't leave a reply on time before the install" with scenario
     verdict = team.verdict()
     expect team.correct_install(team.ann, each(0, 10, 159)) fails e
       and e.message.starts_with("The latest that you can say is 160 hours ago")
-    expect install_hour(team, team.ann) == 50 and team.verdict() == verdict
+    expect team.install_hour(team.ann) == 50 and team.verdict() == verdict
     if failures > 0 { return }
 
     team.ann.send(Server.reports.withdraw(Seen.of(newest_report(team, team.ann))))
     team.correct_install(team.ann, 10)
-    expect team.verdict().status is :watching and install_hour(team, team.ann) == 200
+    expect team.verdict().status is :watching and team.install_hour(team.ann) == 200
   })
 }
 
@@ -576,7 +568,7 @@ test "if the server's clock is set back, a correction to now still isn't before 
     move_clock(-50h)
     expect team.correct_install(team.ann, 1) fails e and e.kind is :invalid
     team.correct_install(team.ann, 0)
-    expect install_hour(team, team.ann) == 0
+    expect team.install_hour(team.ann) == 0
   })
 }
 

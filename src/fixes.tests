@@ -162,6 +162,9 @@ test "whoever announced a fix can reopen it as a tester, but can't help to confi
     lead.send(Server.people.set_role(ann, :engineer))
     team.ann.send(Server.fixes.announce(team.stage(), patch))
     lead.send(Server.people.set_role(ann, :tester))
+    move_clock(10h)
+    expect team.report_on_old_build(team.ann, 0, 10) fails e
+      and e.message.contains("You announced this fix")
     team.install(team.ann)
     move_clock(200h)
     expect team.report(team.ann, 0, 150) fails e and e.message.contains("You announced this fix")

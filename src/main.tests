@@ -93,6 +93,23 @@ test "a report and an install at the same time never put that report on the fix"
   }))
 }
 
+test "a reply and a later install at the same time never count hours from before it"
+    with scenarios {
+  simulate(only: [], () => play(() => {
+    team = team_with_fix()
+    correcting =
+      Server.builds.correct_install(team.glitch, on_first_fix, Ago { count: 4, unit: :hour })
+    (replied, corrected) = tasks.all(
+      () => team.ann.post_call(Server.reports.add(team.glitch, on_first_fix, answer(0, 150))),
+      () => team.ann.post_call(correcting),
+    )
+
+    expect (replied.status() == 200) != (corrected.status() == 200)
+    expect (team.verdict().hours, team.install_hour(team.ann))
+      == if replied.status() == 200 { (150, some(0)) } else { (0, some(196)) }
+  }))
+}
+
 test "an install whose answer is lost is saved once with its report, and outlasts a power cut"
     with scenarios, test_tabs {
   play(() => {

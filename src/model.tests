@@ -25,9 +25,11 @@ import ./testers
 
 const tester_count = 3
 
+// `spell` is how many moves its tester had made on that fix.
 data Row {
   tester: Int,
   fix: Int,
+  spell: Int,
   is_old: Bool,
   failures: Failures,
   hours: Hours,
@@ -61,8 +63,26 @@ fn Model.rate_hours(self, tester: Int, fix: Int) -> Int {
   if reported < 50 { 50 } else { reported }
 }
 
-fn Model.is_running(self, tester: Int, fix: Int) -> Bool {
-  @moves.count(it => it.tester == tester and it.fix == fix) % 2 == 1
+fn Model.move_times(self, tester: Int, fix: Int) -> List<Int> {
+  @moves.filter(it => it.tester == tester and it.fix == fix).map(it => it.at)
+}
+
+fn Model.is_running(self, tester: Int, fix: Int) -> Bool { @move_times(tester, fix).size % 2 == 1 }
+
+// The first and last hours to which a tester's last move could be put, with all that they've said
+// still in order.
+fn Model.room_for_move(self, tester: Int, now: Int) -> (Int, Int) {
+  times = @move_times(tester, @fix_times.size)
+  var first = max(@fix_times.last() else 0, times.get(times.size - 2) else 0), last = now
+  for row in @rows.filter(it => it.tester == tester and it.fix == @fix_times.size) {
+    if row.spell < times.size {
+      first = max(first, row.at)
+    } else {
+      last = min(last, row.since else last)
+    }
+  }
+
+  (first, last)
 }
 
 fn Model.replies(self, fix: Int) -> List<Row> {
@@ -108,7 +128,8 @@ fn Model.next_since(self, tester: Int) -> Int? {
 fn Model.next_row(self, tester: Int, at: Int, sent: Int) -> Row {
   fix = @fix_times.size
   is_old = fix > 0 and not @is_running(tester, fix)
-  Row { tester, fix, is_old, failures: 0, hours: 1, since: @next_since(tester), at, sent }
+  spell = @move_times(tester, fix).size
+  Row { tester, fix, spell, is_old, failures: 0, hours: 1, since: @next_since(tester), at, sent }
 }
 
 fn Model.accepts(self, row: Row) -> Bool {
@@ -135,6 +156,7 @@ type Step =
   | wait
   | report
   | change_build
+  | correct_install
   | correct
   | withdraw
   | announce
@@ -209,6 +231,16 @@ fn World.take_step(edit self, edit rng: Rng) {
       expect is_accepted(() => client.send(changing)) == is_valid
       if is_valid { model.moves.push(Move { tester, fix, at: @now - hours_ago }) }
       if is_valid and given is not none { model.rows.push(row) }
+    }
+    :correct_install => {
+      (first, last) = model.room_for_move(tester, @now)
+      at = min([first - 1, first, (first + last) / 2, last, last + 1][rng.below(5)], @now)
+      is_valid = model.is_running(tester, fix) and first <= at <= last
+      expect is_accepted(() => team.correct_install(client, @now - at)) == is_valid
+      if is_valid {
+        index = model.moves.find_last_where(it => it.tester == tester) else panic("it's running")
+        model.moves[index].at = at
+      }
     }
     :correct => {
       index = recent_row(model, tester, edit rng) else return
@@ -299,6 +331,10 @@ fn World.expect_agreement(self, viewer: Int) {
         .filter(it => it.tester == viewer)
         .map(it => (answer(it.failures, it.hours), it.fix > 0 and not it.is_old))
     expect @teams[glitch].is_running(client) == model.is_running(viewer, model.fix_times.size)
+    if @teams[glitch].install_hour(client) is some(hour) {
+      expect model.move_times(viewer, model.fix_times.size).last()
+        == (model.fix_times.last() else 0) + hour
+    }
 
     for fix in 1..=model.fix_times.size {
       summary = client.send(Server.results.summary(id, fix))
@@ -358,7 +394,7 @@ test "the server agrees with a plain model of the rules" (seed: u32) with scenar
     })
 
     var world = World { lead: signed_in("admin"), testers, teams }, rng = random.new(seed)
-    for step in 0..100 {
+    for step in 0..110 {
       world.take_step(edit rng)
       world.expect_agreement(step % tester_count)
     }

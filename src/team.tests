@@ -43,6 +43,13 @@ pub fn Team.is_running(self, tester: TestClient) -> Bool {
   tester.send(Server.reports.question(@glitch)).running_since is not none
 }
 
+// The whole hours from the latest fix's announcement to this tester's install.
+pub fn Team.install_hour(self, tester: TestClient) -> Int? {
+  installed = try tester.send(Server.reports.question(@glitch)).running_since
+  announced = try tester.send(Server.fixes.list(@glitch)).last()?.announced_at
+  (installed - announced) / 1h
+}
+
 pub fn Team.install(self, tester: TestClient, hours_ago: Count = 0, after: Answer? = none) {
   ago = Ago { count: hours_ago, unit: :hour }
   tester.send(Server.builds.change(@glitch, @basis(tester), true, ago, after))

@@ -12,6 +12,8 @@ import ./results { headline }
 import ./set_aside
 import ./state { BuildChange, Fix, Report }
 import ./team { new_team, rename, team_with_fix }
+import ./builds { just_announced }
+import ./overview
 
 test "an engineer sees whose reply would add the most, as replies come in"
     with scenarios, test_tabs {
@@ -311,4 +313,24 @@ test "a public beta's testers are ranked without comparing each with all the res
   last = backend.fake_user(tx.members.by_name("t{count}")?.id else panic("they were added"))
   shown = standings(db, tx.members, last, survey.latest(db, "wake"), start + 24h)
   expect shown.map(it => it.outlook?.place) == [count - 1]
+}
+
+test "the ranking, and the time that engineers see, follow a corrected install"
+    with scenarios, test_tabs {
+  play(() => {
+    team = just_announced()
+    move_clock(96h)
+    team.install(team.ann, hours_ago: 24)
+    team.install(team.bo)
+    tab = team.open(team.eve)
+    expect tab.texts(css(".prospect")) == ["ann", "bo"]
+    expect tab.texts(css(".gain"))[0] == "+0.12 from about 6 hours"
+
+    team.correct_install(team.bo, 96)
+    tab.reload()
+    expect tab.texts(css(".prospect")) == ["bo", "ann"]
+    expect tab.texts(css(".gain")) == ["+0.24 from about 24 hours", "+0.12 from about 6 hours"]
+    expect tab.texts(css(".testers td:nth-child(6)")) == ["1 day ago", "4 days ago"]
+    expect team.eve.send(Server.overview.list())[0].best_to_ask?.name == "bo"
+  })
 }
