@@ -116,9 +116,9 @@ fn corrected_time(ago: Ago, now: Moment, bounds: InstallBounds, earliest_event: 
   latest = bounds.latest else return at
   passed = whole_hours_between(latest, now)
   if ago.count * ago.unit.hours < passed {
+    // This names no field, since "Just now" has no count beside it.
     fail calls.invalid(
-      "The latest that you can say is {in_words(passed)}, since you've reported on this fix from then on. If that report was all quiet, you can withdraw it first.",
-      field: "count",
+      "The latest that you can say is {in_words(passed)}, since you've reported on this fix from then on. If that report was all quiet, you can withdraw it first."
     )
   }
 

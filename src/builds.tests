@@ -739,6 +739,85 @@ test "a reload brings back what was typed, unless the build has changed since"
   })
 }
 
+test "a tester corrects their install on the page, and then sends the report that was refused"
+    with scenarios, test_tabs {
+  play(() => {
+    team = just_announced()
+    move_clock(160h)
+    tab = team.open(team.ann)
+    expect not tab.is_visible("Correct this time")
+    for label in ["Yes, I have", "Just now", "Save my install", "No, all quiet"] {
+      tab.click(label)
+    }
+
+    tab.type("Hours of use", "150")
+    tab.click("Send report")
+    expect tab.has_text(css(".field-error"), "Less than an hour")
+
+    tab.click("Correct this time")
+    expect tab.has_text(css("dialog"), "You said Mar 8, 2027, 1:00")
+      and tab.has_text(css(".bounds"), "It can't be before Mar 1, 2027, 9:00")
+    tab.click("Save the time")
+    expect tab.count(css("dialog .field-error")) == 1  // No time is preselected.
+    tab.click("Days ago")
+    tab.type("How many days ago", "7")
+    tab.click("Save the time")
+    expect tab.has_text(
+      css("dialog .field-error"),
+      "The earliest that you can say is 160 hours ago",
+    )
+    tab.click("Hours ago")
+    tab.type("How many hours ago", "150")
+    tab.click("Save the time")
+    expect tab.count(css(".bounds")) == 0 and tab.count(css(".outdated")) == 0
+    expect tab.has_text(css(".running"), "You've been running 24.1 since Mar 1, 2027, 7:00")
+      and tab.has_text(css(".period"), "on 24.1 since Mar 1, 2027, 7:00")
+
+    tab.click("Send report")
+    expect headline(tab) == "Fixed. It would have happened by now."
+
+    tab.click("Correct this time")
+    expect tab.has_text(css(".bounds"), "or after Mar 1, 2027, 7:00")
+    tab.click("Just now")
+    tab.click("Save the time")
+    expect tab.has_text(css("dialog"), "The latest that you can say is 150 hours ago")
+      and not tab.has_text(css("dialog"), "Count:")
+    tab.click("Cancel")
+    expect tab.count(css(".bounds")) == 0 and team.install_hour(team.ann) == 10
+  })
+}
+
+test "a correction that's open stays to say why it's refused, if the build or the fix changes"
+    with scenarios, test_tabs {
+  play(() => {
+    team = just_announced()
+    move_clock(50h)
+    team.install(team.ann)
+    tab = team.open(team.ann)
+    tab.click("Correct this time")
+    tab.click("Hours ago")
+    tab.type("How many hours ago", "30")
+    (is_told, is_new_fix) = (each(true, false), each(true, false))
+    if not is_told { tab.set_network(:offline) }
+    if is_new_fix { team.announce("24.2") } else { team.go_back(team.ann) }
+    if is_told {
+      expect becomes_true(10s, () => tab.count(css(".running")) == 0)
+    }
+
+    tab.set_network(:ok)
+
+    tab.click("Save the time")
+    expect tab.has_text(
+      css("dialog"),
+      if is_new_fix { "A new fix was announced" } else { "Your build changed" },
+    )
+    expect not team.is_running(team.ann)
+    tab.click("Cancel")
+    expect becomes_true(1m, () => tab.is_visible("Yes, I have"))
+    expect not tab.is_visible("Correct this time")
+  })
+}
+
 // ## Data from before testers gave their build
 
 const announced_at = Moment.epoch()

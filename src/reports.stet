@@ -8,7 +8,7 @@ import ./access
 import ./account
 import ./notices
 import ./roles { Role }
-import ./state { Note, Report, ReportKey, State, database }
+import ./state { InstallBounds, Note, Report, ReportKey, State, database }
 import ./survey
 
 pub data Answer { usage: Usage, note: Note }
@@ -100,10 +100,12 @@ pub fn check_current(db: State, glitch_id: Str, tester_id: Str, basis: Basis) {
 }
 
 // What a tester is being asked. `since` is when the hours that they can report begin, and
-// `running_since` is when they installed the latest fix, if they're running it.
+// `running_since` is when they installed the latest fix, if they're running it. They can correct
+// that within `install_bounds`.
 pub data Question {
   basis: Basis,
   running_since: Moment?,
+  install_bounds: InstallBounds?,
   is_affected: Bool,
   since: Moment?,
   set_aside_because: Text?,
@@ -114,6 +116,7 @@ export query question(user: User, db: State, glitch_id: Text) -> Question {
   Question {
     basis: current_basis(db, glitch_id, user.id),
     running_since: db.last_change(glitch_id, user.id)?.running_since(),
+    install_bounds: db.install_bounds(glitch_id, user.id),
     is_affected: db.is_affected(glitch_id, user.id),
     since: db.unreported_since(glitch_id, user.id),
     set_aside_because: db.set_aside.get((glitch_id, user.id))?.reason,

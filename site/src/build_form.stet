@@ -10,7 +10,7 @@ import ../../src/state { Note }
 import ./layout { Field }
 import ./report_form { Choice, Choices, Outcome, Times, UsageFields }
 
-type When = now | hours | days
+pub type When = now | hours | days
 
 // `build` is the latest fix's. `children` are any other buttons.
 pub view BuildForm(
@@ -21,7 +21,6 @@ pub view BuildForm(
   children: view(),
   ...form,
 ) {
-  var chosen_time = When.now
   var chosen_outcome = Outcome.skipped
   live is_installing = question.running_since is none
   live left_build: Text = if @is_installing { "the old build" } else { build }
@@ -70,20 +69,7 @@ pub view BuildForm(
         <p>"It can't be before {locale.date_time(earliest)}."</p>
       }
     </hgroup>
-    <Choices name="when" aria-label="When">
-      <Choice label="Just now" name="when" value="now" required on.change={@chosen_time = :now}/>
-      <Choice label="Hours ago" name="when" value="hours" on.change={@chosen_time = :hours}/>
-      <Choice label="Days ago" name="when" value="days" on.change={@chosen_time = :days}/>
-    </Choices>
-    if @chosen_time is not :now {
-      <Field
-        label="How many {@chosen_time.name} ago"
-        name="count"
-        inputmode="numeric"
-        autocomplete="off"
-        required
-      />
-    }
+    <WhenFields/>
     <hgroup>
       <h3 class="typed">"Until then, did it happen on {@left_build}?"</h3>
       <p>"This is optional, but time that you leave unreported now can't be reported later."</p>
@@ -122,7 +108,26 @@ pub view BuildForm(
   </form>
 }
 
-fn read_ago(when: When, count: Count?) -> Ago {
+pub view WhenFields() {
+  var chosen_time = When.now
+
+  <Choices name="when" aria-label="When">
+    <Choice label="Just now" name="when" value="now" required on.change={@chosen_time = :now}/>
+    <Choice label="Hours ago" name="when" value="hours" on.change={@chosen_time = :hours}/>
+    <Choice label="Days ago" name="when" value="days" on.change={@chosen_time = :days}/>
+  </Choices>
+  if @chosen_time is not :now {
+    <Field
+      label="How many {@chosen_time.name} ago"
+      name="count"
+      inputmode="numeric"
+      autocomplete="off"
+      required
+    />
+  }
+}
+
+pub fn read_ago(when: When, count: Count?) -> Ago {
   if when is :now { return Ago { count: 0, unit: :hour } }
   given = count else fail calls.invalid("Say how many {when.name} ago.", field: "count")
   Ago { count: given, unit: if when is :days { :day } else { :hour } }

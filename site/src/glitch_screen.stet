@@ -8,6 +8,7 @@ import ../../src/results
 import ../../src/testers { Standing }
 import ./fix_form { AnnounceButton }
 import ./glitch_header { GlitchHeader }
+import ./install_dialog { Install, InstallDialog }
 import ./layout { Shell }
 import ./prospects_card { OwnPart, ProspectsCard, SetAsideNotice }
 import ./report_list { ReportList }
@@ -24,6 +25,8 @@ view GlitchScreen(id: Text, edit fix: Int? = none) at "/glitches/{id}" in Shell 
   live standings = await Server.testers.list(id, @fix)
   live question = await Server.reports.question(id)
   live reported = await Server.reports.list(id)
+
+  var correcting: Install? = none
 
   live status = @summary.verdict.status
   live is_tester = @me.may.has(:enter_hours)
@@ -62,6 +65,7 @@ view GlitchScreen(id: Text, edit fix: Int? = none) at "/glitches/{id}" in Shell 
           glitch_id={id}
           question={@question}
           build={@announced.last()?.build}
+          on.correct={@correcting = value}
         />
         if @question.set_aside_because is some(reason) {
           <SetAsideNotice reason={reason}/>
@@ -73,6 +77,12 @@ view GlitchScreen(id: Text, edit fix: Int? = none) at "/glitches/{id}" in Shell 
       <ProspectsCard glitch_id={id} standings={@standings} verdict={@summary.verdict}/>
     }
   </Body>
+
+  // A new fix starts the forms above afresh. This stays open, so that the server can say why it's
+  // refused.
+  if @correcting is some(install) {
+    <InstallDialog glitch_id={id} install={install} on.close={@correcting = none}/>
+  }
   if not @is_tester and not @standings.is_empty() {
     <TesterTable glitch_id={id} standings={@standings} status={@status}/>
   }

@@ -3,11 +3,12 @@ import locale
 import widgets/dialog
 import ../../src/reports { Question }
 import ./build_form { BuildForm }
+import ./install_dialog { Install }
 import ./report_form { Choice, Choices, ReportForm }
 
 // `build` is the latest fix's, if there is one. Give this view the fix's number as its key, so that
 // an answer that was typed before a fix can't be sent after it.
-pub view SurveyForms(glitch_id: Text, question: Question, build: Text?) {
+pub view SurveyForms(glitch_id: Text, question: Question, build: Text?, on.correct: Install) {
   var begun_on: Question? = none
   var has_installed: Bool? = none
   var is_going_back = false
@@ -74,6 +75,9 @@ pub view SurveyForms(glitch_id: Text, question: Question, build: Text?) {
     if build is some(name) and @asked.running_since is some(since) {
       <div class="card stack">
         <p class="typed running">"You've been running {name} since {locale.date_time(since)}."</p>
+        <button on.click={on.correct(Install { build: name, question: @asked })}>
+          "Correct this time"
+        </button>
         <button on.click={@is_going_back = true}>"I've gone back to an old build"</button>
       </div>
       if @is_going_back {
