@@ -5,6 +5,7 @@ import server/backend { Tx, User }
 import ../share/ago { Ago }
 import ../share/usage { whole_hours_between }
 import ./access
+import ./notices
 import ./reports { Answer, Basis }
 import ./state { BuildChange, InstallBounds, State }
 
@@ -53,8 +54,8 @@ export mutation change(
   }
 
   at = time_of_change(db, glitch_id, tx.user_id, ago, tx.now)
-  if answer is some(given) { reports.save(edit db, edit tx, glitch_id, given, at) }
   previous_at = db.last_change(glitch_id, tx.user_id)?.at
+  if answer is some(given) { reports.save(edit db, edit tx, glitch_id, given, at) }
   db.build_changes.put((glitch_id, basis.fix_number, tx.user_id), BuildChange {
     number: basis.build_changes + 1,
     is_running,
@@ -65,7 +66,7 @@ export mutation change(
 }
 
 fn time_of_change(db: State, glitch_id: Str, tester_id: Str, ago: Ago, now: Moment) -> Moment {
-  spec said = now.micros() - ago.count * (if ago.unit is :day { 24 } else { 1 }) * 3_600_000_000
+  spec said = micros_at(ago, now)
   claim if db.unreported_since(glitch_id, tester_id) is some(start) {
     succeeds == (ago.count == 0 or start.micros() <= said)
       and if succeeds { result.micros() == max(said, start.micros()) }
@@ -90,6 +91,27 @@ export mutation correct_install(
   basis: Basis,
   ago: Ago,
 ) {
+  spec tester_id = old tx.user_id
+  spec room = (old db).install_bounds(glitch_id, tester_id)
+  claim succeeds
+    == (reports.may_write(old db, old tx, glitch_id, basis)
+      and room is some(allowed)
+      and is_within(allowed, ago, old tx.now))
+
+  // Only that install's time changes. It's still the same change of build, said at the same time.
+  spec key = (glitch_id, basis.fix_number, tester_id)
+  claim if succeeds {
+    identical(db, State { ..old db, build_changes: db.build_changes })
+      and db.build_changes.differs_only_at(old db.build_changes, key)
+      and db.build_changes.row(key) is some(saved)
+      and (old db).last_change(glitch_id, tester_id) is some(last)
+      and (saved.number, saved.is_running, saved.said_at) == (last.number, true, last.said_at)
+      and room is some(allowed)
+      and is_time_given(saved.at, allowed, ago, old tx.now)
+  }
+
+  claim notices.add never called
+
   access.permit(tx, :change_build)
   _ = access.glitch(db, glitch_id)
   current = reports.current_basis(db, glitch_id, tx.user_id)
@@ -112,6 +134,9 @@ export mutation correct_install(
 }
 
 fn corrected_time(ago: Ago, now: Moment, bounds: InstallBounds, earliest_event: Str) -> Moment {
+  claim succeeds == is_within(bounds, ago, now)
+  claim if succeeds { is_time_given(result, bounds, ago, now) }
+
   at = time_from(ago, now, bounds.earliest, earliest_event)
   latest = bounds.latest else return at
   passed = whole_hours_between(latest, now)
@@ -153,4 +178,23 @@ fn time_from(ago: Ago, now: Moment, earliest: Moment, event: Str) -> Moment {
 
 fn in_words(hours_ago: Int) -> Text {
   if hours_ago == 0 { "now" } else { "{hours_ago.with_noun("hour", "hours")} ago" }
+}
+
+// ## What the claims above mean
+
+spec fn micros_at(ago: Ago, now: Moment) -> Int {
+  now.micros() - ago.count * (if ago.unit is :day { 24 } else { 1 }) * 3_600_000_000
+}
+
+// "Now" is never too early, and a time is only too late by a whole hour or more.
+spec fn is_within(bounds: InstallBounds, ago: Ago, now: Moment) -> Bool {
+  said = micros_at(ago, now)
+  (ago.count == 0 or bounds.earliest.micros() <= said)
+    and (bounds.latest is not some(latest) or said - latest.micros() < 3_600_000_000)
+}
+
+// It's the time that was said, or else the bound that this passes.
+spec fn is_time_given(at: Moment, bounds: InstallBounds, ago: Ago, now: Moment) -> Bool {
+  said = max(micros_at(ago, now), bounds.earliest.micros())
+  at.micros() == if bounds.latest is some(latest) { min(said, latest.micros()) } else { said }
 }

@@ -114,6 +114,11 @@ pub State is saved_state.Stored {
       proved require if before.has_replies_after_fixes() and before.has_reports_on_one_build() {
         after.has_reports_on_one_build()
       }
+
+      proved require if before.has_replies_after_fixes()
+          and before.has_replies_only_while_running() {
+        after.has_replies_only_while_running()
+      }
     }
   }
 }
@@ -357,6 +362,7 @@ pub proof fn new_state_is_sound() {
   claim State {}.has_no_overlap()
     and State {}.has_replies_after_fixes()
     and State {}.has_reports_on_one_build()
+    and State {}.has_replies_only_while_running()
 }
 
 // No two of a tester's reports on a glitch are about the same time.
@@ -406,6 +412,25 @@ spec fn State.has_reports_on_one_build(self) -> Bool {
               and other.fix_number == report.fix_number {
             other.is_on_old_build == report.is_on_old_build
           }
+        }
+      }
+    }
+  }
+}
+
+// The harm in moving an install would be for a fix to be judged by time when its tester now says
+// that they weren't running it. Each reply is from after their install, or from before they last
+// went back, and those two times are in order.
+spec fn State.has_replies_only_while_running(self) -> Bool {
+  every key: BuildKey {
+    if @build_changes.row(key) is some(change) {
+      went_back = if change.is_running { change.previous_by() } else { some(change.at) }
+      change.number >= 1 and (went_back else change.at) <= change.at and every id: Text {
+        if @reports.row((key.0, key.2, id)) is some(report)
+            and report.fix_number == key.1
+            and report.is_reply() {
+          (change.is_running and report.since is some(start) and change.at <= start)
+            or (went_back is some(end) and report.at <= end)
         }
       }
     }

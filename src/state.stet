@@ -300,6 +300,33 @@ pub fn State.unreported_since(self, glitch_id: Str, tester_id: Str) -> Moment? {
 // An install can't be moved past the change before it, or into any of its tester's reports. This is
 // none unless they're running the latest fix.
 pub fn State.install_bounds(self, glitch_id: Str, tester_id: Str) -> InstallBounds? {
+  claim (result is not none) == @is_running(glitch_id, tester_id)
+
+  claim if result is some(bounds) and @last_change(glitch_id, tester_id) is some(change) {
+    @latest_fix(glitch_id) is some(fix)
+      and fix.announced_at <= bounds.earliest
+      and (change.previous_by() else bounds.earliest) <= bounds.earliest
+      and every key: ReportKey {
+        if key.0 == glitch_id and key.1 == tester_id and @reports.row(key) is some(report) {
+          if report.is_reply_since(change.at) {
+            bounds.latest is some(latest) and report.is_reply_since(latest)
+          } else {
+            report.at <= bounds.earliest
+          }
+        }
+      }
+  }
+
+  // If they were any narrower than they have to be, a true time would be refused.
+  claim if result is some(bounds) and @last_change(glitch_id, tester_id) is some(change) {
+    own_reports = @reports_by(glitch_id, tester_id)
+    (@latest_fix(glitch_id)?.announced_at == bounds.earliest
+        or change.previous_by() == bounds.earliest
+        or own_reports.any(it => not it.is_reply_since(change.at) and it.at == bounds.earliest))
+      and (bounds.latest is none
+        or own_reports.any(it => it.is_reply_since(change.at) and it.since == bounds.latest))
+  }
+
   install = try @last_change(glitch_id, tester_id)
   installed_at = try install.running_since()
   announced_at = try @latest_fix(glitch_id)?.announced_at
