@@ -6,6 +6,8 @@ Testers say how often a glitch strikes, such as 4 times in 200 hours. An enginee
 
 Testers take days to install a fix, and some go back, so each says when they change build. Only their time on the fix can confirm or reopen it. What they report from an old build has totals of its own, and joins their rate for the next fix. **The app takes a tester's word for which build they're on.**
 
+A tester who gave the wrong time for an install can put it right, with "Correct this time" beside "You've been running 24.1 since…". It can move earlier or later, but not to before the announcement or when they last went back, and not into one of their reports. Their next report and the ranking then go by the new time.
+
 A rate is taken over at least 50 hours. So 1 failure in 1 hour counts as once every 50 hours, and takes 150 quiet hours to confirm a fix.
 
 [NOTES.md](NOTES.md) has the rules.
@@ -33,7 +35,8 @@ For every fix of every glitch, even one that has been replaced (src/survey.stet,
 Whichever mutation is called (src/rules.stet):
 - Only a tester can add, change or withdraw a report, and only their own. Its note belongs to them too.
 - A report's period begins no earlier than its fix, and a correction can't move it. No two of a tester's periods on a glitch overlap.
-- Only a tester says which build they're on, and only for the latest fix. A change is no earlier than the fix, their last report or their last change.
+- Only a tester says which build they're on, and only for the latest fix. A new change is no earlier than the fix, their last report or their last change.
+- Only that tester can correct a change, and only the time of the install that they're running, of the latest fix. It stays no earlier than the fix and their change before it, and never leaves a reply on time when they now say that they weren't running the fix.
 - A new report is filed under the build that its tester was on, and never moves to another. No report spans a change of build.
 - No account can add quiet hours to a fix that it announced, whatever its role has become.
 - A fix is added only while someone who has had the glitch isn't set aside, isn't disabled and is still a tester.
@@ -46,6 +49,7 @@ Those are about the changes that this build makes. They say nothing of rows that
 Of today's mutations (src/reports.stet, src/builds.stet, src/fixes.stet and src/set_aside.stet):
 - A new report is accepted exactly when it's from a tester who has had the glitch or is reporting it, was begun on the latest fix and their present build, isn't quiet hours during their own fix, isn't a failure past the daily limit, and has hours that fit its period. Its hours and failures are saved as they were sent.
 - A change of build is accepted exactly when it's from a tester, was begun on the latest fix and their present build, is to the other build, isn't too early, and comes with an acceptable report or none. It's saved at the time that they gave, unless the server's clock has been set back, and its report ends there, on the build that they left.
+- A correction of an install is accepted exactly when it's from a tester who is running the latest fix, was begun on that fix and their present build, and isn't too early or too late. The earliest is the announcement, their change before or the end of a report from before the install, whichever came last. (Where an earlier release didn't keep that change, the time first given stands in for it, which is only tested.) The latest is the start of their first reply on it, and a time less than an hour past that is saved as that start. Otherwise it's saved at the time that they gave, unless the server's clock has been set back. No report, ask or other tester's build changes, and it queues none of the survey's mail.
 - A tester is running the latest fix exactly when that's the last thing that they said about it. If they've said nothing, it's when they have a reply to it, as in data from before they could say.
 - The daily limit only stops a tester who has already reported a failure on that build since the fix, so it never keeps one from being reopened. That it's 24 in 24 hours is only tested.
 - Adding or correcting a report refuses hours that don't fit in words, and never by the panic below.
@@ -63,9 +67,10 @@ That a saved report's hours fit in its period, or are a failure's one hour, rest
 `stet test` runs the real page against the real server, for several people at once. src/model.tests also compares the server with a plain model of the rules, over long random histories.
 - That a valid correction, withdrawal, announcement, ask, set-aside or new threshold is accepted, and that each rule in src/rules.stet refuses a change that breaks it.
 - That the first screen and the mail use the latest fix's verdict, and the baseline, the chart, the count of who is running it and the old builds' totals that go with a verdict.
-- That a tester can't learn from any route who else has reported, is running a fix, or has been asked or set aside, or what their notes say. The totals, the chart and their own place in the ranking may still let them guess who, in a very small group or if they know when someone replied.
+- That a tester can't learn from any route who else has reported, is running a fix and since when, has corrected that, or has been asked or set aside, or what their notes say. The totals, the chart and their own place in the ranking may still let them guess who, in a very small group or if they know when someone replied.
 - That someone who is signed out or disabled is refused, and that only a lead gives out roles.
 - That the rates on the page, and the hours that are still needed, keep to the 50 hours too.
+- That the ranking and the time on the page follow a corrected install, and that an engineer's ask still stands after one.
 - That data from before testers gave their build keeps its verdicts, and that a refused change saves no report.
 - The estimate of whose reply would add the most, who is asked to install a fix, that it stays quick with many testers, the warnings about thin evidence, and the mail, including who gets it.
 - Everything on the page, along with stale screens, races, lost replies and restarts.

@@ -81,6 +81,9 @@ pub fn BuildChange.running_since(self) -> Moment? {
 // The change before this one was no later than this time, if there was one. Where that wasn't kept,
 // all that's known is that it came before the time that was first given for this one.
 pub fn BuildChange.previous_by(self) -> Moment? {
+  claim (result is none) == (@number == 1)
+  claim if @number != 1 and @previous_at is not none { result == @previous_at }
+
   if @number == 1 { return none }
   @previous_at else (@first_given else @at)
 }
