@@ -25,34 +25,38 @@ Quiet hours are only accepted once they've passed. So to see a fix confirmed soo
 
 For every fix of every glitch, even one that has been replaced (src/survey.stet, src/evidence.stet and src/tally.stet):
 - Its verdict is worked out from that glitch's saved reports, each taken once, and the team's threshold. The summary on a glitch's screen is sent that verdict. That the threshold is the last one saved is only tested.
-- It's confirmed exactly when the expected failures reach the threshold and none was reported on it. It's reopened exactly when one was, even by a tester who is set aside.
-- A report from an old build isn't on that fix. It adds nothing to its failures, its hours or any rate that it uses, and goes into the rates for later fixes.
-- The expected failures are each tester's hours on that fix times their earlier rate, summed exactly and then rounded down. Earlier reports only go into the rate.
+- It's confirmed exactly when the expected failures reach the threshold and no failure was reported on it. It's reopened exactly when one was, even by a tester who is set aside.
+- A report from an old build during that fix adds nothing to the fix's failures, hours or rates. It goes into the rates for later fixes.
+- The expected failures are each tester's hours on that fix times their earlier rate, summed exactly and then rounded down. Earlier reports only go into the rate. An engineer's forecast of the next replies isn't proved, and can be too low.
 - That rate is their earlier failures over their earlier hours, or over 50 if they reported fewer. So no quiet hour counts for more than a fiftieth of its tester's earlier failures.
 - A tester who is set aside on that glitch has no rate, and only their recurrences count. Nobody else's figures change, and nor do theirs on another glitch.
 - It isn't confirmed unless someone who had the glitch before it, and isn't set aside, has replied from running it.
 
-Whichever mutation is called (src/rules.stet):
+Whatever anyone asks the server to change (src/rules.stet):
 - Only a tester can add, change or withdraw a report, and only their own. Its note belongs to them too.
 - A report's period begins no earlier than its fix, and a correction can't move it. No two of a tester's periods on a glitch overlap.
 - Only a tester says which build they're on, and only for the latest fix. A new change is no earlier than the fix, their last report or their last change.
-- Only that tester can correct a change, and only the time of the install that they're running, of the latest fix. It stays no earlier than the fix and their change before it, and never leaves a reply on time when they now say that they weren't running the fix.
+- Only that tester can correct a change, and only the time of the install that they're running, of the latest fix. It can't be moved to before the fix or their previous change. Afterwards, each of their replies still covers only time when they say that they were running the fix.
 - A new report is filed under the build that its tester was on, and never moves to another. No report spans a change of build.
-- No account can add quiet hours to a fix that it announced, whatever its role has become.
+- Whoever announced a fix can't report quiet hours during it, whatever their role has become. For an old build, that's proved only of new reports: they can still correct a failure there into quiet hours, which is a bug in [REVIEWS.md](REVIEWS.md).
 - A fix is added only while someone who has had the glitch isn't set aside, isn't disabled and is still a tester.
 - Reports from before the latest fix can't be added, changed or withdrawn, and a recurrence on a fix can't be taken back.
 - Only engineers and leads manage glitches, announce fixes, set hours aside, ask for replies and set someone else's name. Nobody is asked about a glitch twice in 24 hours, and a glitch that has reports or fixes isn't deleted.
 - Only a lead changes the threshold. Neither that record nor an announced fix is ever edited or removed.
 
-Those are about the changes that this build makes. They say nothing of rows that another release saved.
+Those are about the changes that this release of the app makes. They say nothing of data that another release saved.
 
-Of today's mutations (src/reports.stet, src/builds.stet, src/fixes.stet and src/set_aside.stet):
+Of particular changes (src/reports.stet, src/builds.stet, src/fixes.stet and src/set_aside.stet):
 - A new report is accepted exactly when it's from a tester who has had the glitch or is reporting it, was begun on the latest fix and their present build, isn't quiet hours during their own fix, isn't a failure past the daily limit, and has hours that fit its period. Its hours and failures are saved as they were sent.
 - A change of build is accepted exactly when it's from a tester, was begun on the latest fix and their present build, is to the other build, isn't too early, and comes with an acceptable report or none. It's saved at the time that they gave, unless the server's clock has been set back, and its report ends there, on the build that they left.
-- A correction of an install is accepted exactly when it's from a tester who is running the latest fix, was begun on that fix and their present build, and isn't too early or too late. The earliest is the announcement, their change before or the end of a report from before the install, whichever came last. (Where an earlier release didn't keep that change, the time first given stands in for it, which is only tested.) The latest is the start of their first reply on it, and a time less than an hour past that is saved as that start. Otherwise it's saved at the time that they gave, unless the server's clock has been set back. No report, ask or other tester's build changes, and it queues none of the survey's mail.
-- A tester is running the latest fix exactly when that's the last thing that they said about it. If they've said nothing, it's when they have a reply to it, as in data from before they could say.
-- The daily limit only stops a tester who has already reported a failure on that build since the fix, so it never keeps one from being reopened. That it's 24 in 24 hours is only tested.
-- Adding or correcting a report refuses hours that don't fit in words, and never by the panic below.
+- A correction of an install is accepted exactly when it's from a tester who is running the latest fix, was begun on that fix and their present build, and isn't too early or too late.
+  - The earliest is the announcement, when they last went back, or the end of a report from before the install, whichever came last. If an earlier release didn't keep when they went back, the time that they first gave is used, which is only tested.
+  - The latest is the start of their first reply on this install. A time less than an hour past that is saved as that start.
+  - Any other time is saved as they gave it, unless the server's clock has been set back.
+  - It changes no report, ask or other tester's build, and sends none of the survey's mail.
+- A tester is running the latest fix exactly when that's the last thing that they said about it. If they've said nothing, as in older data, they count as running it if they've replied to it.
+- The daily limit on reporting failures only stops a tester who has already reported one on that build since the fix. So it never keeps a fix from being reopened. That it's 24 reports in 24 hours is only tested.
+- A new or corrected report whose hours don't fit its period is refused with a message, and never by a panic.
 - No fix is announced while the last one stands confirmed.
 - Correcting or withdrawing a report changes no other report. Setting a tester aside, or putting them back, does so for no other tester or glitch.
 
@@ -67,7 +71,7 @@ That a saved report's hours fit in its period, or are a failure's one hour, rest
 `stet test` runs the real page against the real server, for several people at once. src/model.tests also compares the server with a plain model of the rules, over long random histories.
 - That a valid correction, withdrawal, announcement, ask, set-aside or new threshold is accepted, and that each rule in src/rules.stet refuses a change that breaks it.
 - That the first screen and the mail use the latest fix's verdict, and the baseline, the chart, the count of who is running it and the old builds' totals that go with a verdict.
-- That a tester can't learn from any route who else has reported, is running a fix and since when, has corrected that, or has been asked or set aside, or what their notes say. The totals, the chart and their own place in the ranking may still let them guess who, in a very small group or if they know when someone replied.
+- That a tester can't learn from any route who else has reported, is running a fix and since when, has corrected that, or has been asked or set aside, or what their notes say. The totals, the chart and their own place in the ranking may still let them guess who, in a very small group or if they know when someone replied. In such a group they can also work out when another installed the fix, by correcting their own time and watching their place.
 - That someone who is signed out or disabled is refused, and that only a lead gives out roles.
 - That the rates on the page, and the hours that are still needed, keep to the 50 hours too.
 - That the ranking and the time on the page follow a corrected install, and that an engineer's ask still stands after one.
@@ -78,7 +82,7 @@ That a saved report's hours fit in its period, or are a failure's one hour, rest
 ## What nothing checks
 Nothing can check that a tester's hours are true, that they were on the build that they say, or that two accounts aren't one person. **So a made-up rate can confirm a fix, and so can an engineer with a second account.** One tester is enough, and anyone with an email address can join, or reopen a fix. A tester who has installed a fix and says that they haven't can hide a recurrence.
 
-There are two defences. Make the app invitation only, by setting `anyone_may_join` to false in share/joining.stet. And set aside the hours of any tester whom you doubt.
+There are two defences. Make the app invitation only, by setting `anyone_may_join` to false in share/joining.stet. And set aside the hours of any tester whom you doubt. Neither stops an engineer, who can invite testers and put their hours back.
 
 ## The code
 src/ is the server, site/ is the page, and share/ has what both use. Start with src/state.stet and src/evidence.stet.
