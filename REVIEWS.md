@@ -32,3 +32,33 @@ Each of these was tried. The first three are gaps that README.md or NOTES.md nam
 - In scenes of the server: the largest number of days ago; control characters and emoji in mailed titles; and twelve mailboxes that keep putting mail off, beside one that works.
 
 Not tried: data from an earlier release, other languages' number formats, a real mail relay, and more than 200 testers.
+
+## 2027-01-09, a second review, at d4995ff
+This one looked where the first didn't, and didn't try its findings again. One small bug was found, in the wording of a screen. No wrong verdict, lost data or leak was found. The threshold is 3 throughout.
+
+### The bug
+1. **A fix's screen says that nothing has been reported, above a list of those reports.** It's like bug 3 above, but in two other sentences, and it takes just one tester who is set aside.
+   - Input: Ann reports 4 in 200 and Bo 3 in 300. Eve announces 24.1, and both install it. At hour 200 Ann reports 100 quiet hours and goes back. At hour 210 she reports 2 failures in 10 hours on the old build. Eve sets her aside, and opens the glitch.
+   - Right answer: that no use counts yet, or that the only reports are set aside. The totals rightly leave Ann out, but she did report.
+   - What it did: it says "Nobody has reported any use on the fix." and "Nothing has been reported on an old build." Below those are her "No failures in 100 hours", on fix 1, and "2 failures in 10 hours", on an old build.
+
+### For the owner to decide
+Each of these was tried.
+- **A false alarm gives its tester a rate, which can confirm the fix alone.** Cy, who has never had the glitch, reports 1 failure in 1 hour on 24.1 by mistake. Eve announces 24.1 again, as NOTES.md says to. Cy now counts as once every 50 hours, and his 150 quiet hours confirm it, with both warnings about thin evidence. Nothing tells Eve to set him aside. Ann, who has run 24.1 all along, is told to install it, and her true "14 days ago" is refused.
+- **An engineer isn't told when a confirmation is taken back.** Ann reports 150 quiet hours, and Eve is mailed "Your fix is confirmed". Ann corrects that to 15 hours. The fix is back to Watching at 0.30, and Eve gets no more mail.
+- **Hours that count for nothing are stated as evidence.** Only Ann had the glitch before 24.1, at 4 in 200. Cy first has it afterwards, on the old build, and then reports 400 quiet hours on the fix. The screen says "At the testers' earlier rates, 400 hours would have brought 0.00 failures", with 0 of 1 replied. Once Ann adds 150, the mail says "Testers have had 550 quiet hours on 24.1, in which 3.00 failures would have been expected". The 3.00 is right, but nothing says that it comes from 150 of those hours, and Cy isn't told that his add nothing.
+- **Two engineers can announce the same build, which starts the count again for good.** A lead has "24.1" typed when Eve announces 24.1, and Ann installs it. The lead's "Announce" is refused with "this has changed since you opened it. Please check it and try again", which doesn't mention a fix. A second click announces 24.1 as fix 2. Ann is mailed again, and no longer counts as running it.
+- **Swapped numbers aren't questioned in a correction.** A new report of 200 failures in 4 hours is met with "Is it really…?". Correcting a report to those numbers is saved at once, and 1 quiet hour then confirmed the next fix at 4.00.
+- **The hours that a tester still needs can be overstated near the threshold.** Ann had 10 in 501 and has replied with 150 quiet hours. Bo, at 1 in 1,000, is told "About 10 hours more", and 6 confirmed it.
+
+A slip of wording: 49 failures in 50 hours is shown as "once every 1 hours".
+
+### What else was tried, with nothing wrong
+- Earlier releases: data saved by the build of da2c119, added to by 1ac670f, and then opened by this one. The verdict, sessions, an install that only a reply shows, a second install and waiting mail all came through. Going back to da2c119 is refused, rather than losing data.
+- Size, on the built server: 2,000 testers with a report on each of 20 glitches, and then 16,000 replies to one fix. Each query that was timed took under 0.1 s, the announcement's 2,000 mails went out in 4 s, and Chromium opened that glitch in 1 s.
+- Mail, over SMTP to a small local relay: a relay that puts mail off across restarts; addresses with accents, capitals or an apostrophe; and a SITE_URL that ends in a slash.
+- Accounts: two leads demoting each other at once, 60 times; an engineer inviting again or deleting an invited lead; deleting an account that's in use; joining after an invitation has expired; and ADMIN_EMAIL set to a tester's address.
+- In Chromium: an engineer demoted with a glitch open; signing in after someone who left a note half written; going back in the history with a correction open; going back to an old build at 360 px; and random steps in three people's tabs.
+- In scenes of the page: numbers typed in German, French and Arabic; a recurrence sent offline or to a full disk; a report that changes while it's being corrected; a set-aside dialog that's open as a reply arrives; a screen left open for a day; and paging and searching 31 glitches.
+
+Not tried: backing up and restoring, since `stet deploy docker` doesn't run where this review was done; a relay with TLS or a login; and many open screens at once on a large survey.
