@@ -1,4 +1,4 @@
-import calls { Seen }
+import calls { Edit, Seen }
 import random
 import test_tabs { css }
 import server/private_rows { Private }
@@ -6,18 +6,20 @@ import server/scenarios {
   Behavior, Checkpoint, PeerResponse, TestClient, checkpoint, kill, last_as_reply, move_clock,
   set_peer, set_peer_behavior, start, wait,
 }
-import ../share/usage { Usage }
+import ../share/usage { Hours, Usage }
+import ../share/verdict { Threshold }
 import ./account { joined, signed_in }
 import ./asks
 import ./glitches { Description, no_wake }
 import ./main { play }
-import ./team { Team, another_glitch, answer, new_team, team_with_fix }
+import ./team { Team, another_glitch, answer, new_team, rename, team_with_fix }
 import ./overview
 import ./people { id_of, invited }
 import ./reports { correct_to, newest_report }
 import ./roles { Role }
 import ./set_aside
 import ./state { Fix, Glitch, Report }
+import ./threshold
 
 // Waits for the mail to go out, and gives the subjects of what this person was sent.
 pub fn subjects(since: Checkpoint, name: Str) -> List<Text> {
@@ -474,4 +476,98 @@ test "a fix that was confirmed on 3 hours is watched again, and its waiting mail
     Notice { kind: :confirmed, user_id: "eve", glitch_id: "wake", fix_number: 2 },
     is_passed_on: false,
   ) is none
+}
+
+// ## Taking a confirmation back
+
+const confirmed = "Your fix is confirmed: No wake"
+const taken_back = "No longer confirmed: No wake"
+
+fn correct_anns_hours(team: Team, hours: Hours) {
+  correct_to(team.ann, newest_report(team, team.ann), answer(0, hours))
+}
+
+fn set_threshold(lead: TestClient, typed: Threshold) {
+  saved = lead.send(Server.threshold.setting()).threshold
+  _ = lead.send(Server.threshold.change(Edit.of(saved, typed)))
+}
+
+// Ann's 150 quiet hours have confirmed the fix, and Eve has been mailed.
+fn team_told_of_confirmation() -> Team {
+  team = team_with_fix()
+  since = checkpoint()
+  team.report(team.ann, 0, 150)
+  expect subjects(since, "eve") == [confirmed]
+  team
+}
+
+test "a mailed confirmation is taken back, even after a restart, and no tester is named"
+    with scenarios {
+  set_time_limit(5m)
+  (cause, is_eve_gone) = (each(0..4), each(false, true))
+  play(() => {
+    (team, admin) = (team_told_of_confirmation(), signed_in("admin"))
+    rename(team.ann, "Annabel")
+    kill()
+    start([])
+    if is_eve_gone { move_to(admin, "eve", :gone) }
+    since = checkpoint()
+    match cause {
+      0 => correct_anns_hours(team, 15)
+      1 => team.ann.send(Server.reports.withdraw(Seen.of(newest_report(team, team.ann))))
+      2 => admin.send(Server.set_aside.add(team.glitch, team.id_of(team.ann), "Annabel's slip"))
+      else => set_threshold(admin, 4)
+    }
+
+    reader = if is_eve_gone { "admin" } else { "eve" }
+    expect all_mail(since) == ["{reader}@example.com: {taken_back}"]
+    body = last_body(since, reader)
+    expect body.contains("24.1") and body.contains(["0.30", "0.00", "0.00", "3.00"][cause])
+    expect not body.contains("Annabel") and not body.contains("ann@")
+    expect body.contains("The leads are being told") == is_eve_gone
+  })
+}
+
+test "each confirmation that was mailed is taken back once, and no other is" with scenarios {
+  play(() => {
+    team = team_told_of_confirmation()
+    since = checkpoint()
+    for (pause, hours) in [(2h, 15), (1h, 150), (1h, 15)] {
+      wait(pause, jumps: 10)
+      correct_anns_hours(team, hours)
+    }
+
+    expect subjects(since, "eve") == [taken_back]
+    wait(21h, jumps: 10)
+    correct_anns_hours(team, 150)
+    wait(10m)
+    correct_anns_hours(team, 15)
+    expect subjects(since, "eve") == [taken_back, confirmed, taken_back]
+  })
+}
+
+test "a confirmation that never got out isn't taken back" with scenarios {
+  play(() => {
+    team = team_with_fix()
+    wait(30s)
+    set_peer("smtp", :down)
+    team.report(team.ann, 0, 150)
+    wait(each(0s, 1m))
+    correct_anns_hours(team, 15)
+    wait(1m)
+    since = checkpoint()
+    set_peer("smtp", :ok)
+    wait(20m)
+    expect all_mail(since).is_empty()
+  })
+}
+
+test "a confirmed fix that's reopened isn't also said to be no longer confirmed" with scenarios {
+  play(() => {
+    team = team_told_of_confirmation()
+    since = checkpoint()
+    team.report(team.bo, 1, 1)
+    correct_anns_hours(team, 15)
+    expect all_mail(since) == ["eve@example.com: It has happened again: No wake"]
+  })
 }
