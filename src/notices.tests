@@ -1,5 +1,6 @@
 import calls { Edit, Seen }
-import random
+import random { Rng }
+import tasks
 import test_tabs { css }
 import server/private_rows { Private }
 import server/scenarios {
@@ -569,5 +570,150 @@ test "a confirmed fix that's reopened isn't also said to be no longer confirmed"
     team.report(team.bo, 1, 1)
     correct_anns_hours(team, 15)
     expect all_mail(since) == ["eve@example.com: It has happened again: No wake"]
+  })
+}
+
+type Turn = correct | withdraw | set_aside | put_back | new_threshold | restart | next_day
+
+fn take_turn(team: Team, lead: TestClient, edit rng: Rng) {
+  (ann, newest) = (team.id_of(team.ann), newest_report(team, team.ann))
+  (has_replied, hours) = (newest.answer.usage.failures == 0, [15, 150, 200][rng.below(3)])
+  match if rng.below(3) == 0 { Turn.correct } else { Turn.all[rng.below(Turn.all.size)] } {
+    :correct => if has_replied {
+      correct_anns_hours(team, hours)
+    } else {
+      team.report(team.ann, 0, hours)
+    }
+    :withdraw => if has_replied { team.ann.send(Server.reports.withdraw(Seen.of(newest))) }
+    :set_aside => _ = lead.post_call(Server.set_aside.add(team.glitch, ann, "A slip"))
+    :put_back => lead.send(Server.set_aside.undo(team.glitch, ann))
+    :new_threshold => set_threshold(lead, if rng.below(2) == 0 { 3 } else { 4.5 })
+    :restart => {
+      kill()
+      start([])
+    }
+    :next_day => wait(24h, jumps: 10)
+  }
+}
+
+test "whatever happens, a fix isn't left being watched while its last mail says that it's confirmed" (
+  seed: u32,
+) with scenarios {
+  set_time_limit(5m)
+  play(() => {
+    (team, lead) = (team_told_of_confirmation(), signed_in("admin"))
+    var rng = random.new(seed), believes_it = true
+    for _ in 0..15 {
+      since = checkpoint()
+      if rng.below(3) == 0 {
+        set_peer("smtp", :down, optional: true)
+        for _ in 0..3 { take_turn(team, lead, edit rng) }
+        set_peer("smtp", :ok)
+        wait(20m, jumps: 20)
+      } else {
+        take_turn(team, lead, edit rng)
+      }
+
+      mailed = subjects(since, "eve")
+      if team.verdict().status is :watching {
+        expect mailed.join(", ") == if believes_it { taken_back } else { "" }
+        believes_it = false
+      } else if not mailed.is_empty() {
+        expect mailed == [confirmed]
+        believes_it = true
+      }
+    }
+  })
+}
+
+test "a confirmation is taken back if it was on its way, even when the server was killed"
+    with scenarios {
+  is_killed = each(false, true)
+  play(() => {
+    team = team_with_fix()
+    wait(30s)
+    set_peer("smtp", :slow(10s))
+    since = checkpoint()
+    team.report(team.ann, 0, 150)
+    wait(5s)
+    correct_anns_hours(team, 15)
+    if is_killed {
+      kill()
+      wait(10s)
+    }
+
+    set_peer("smtp", :ok)
+    if is_killed { start([]) }
+    wait(2m)
+    expect subjects(since, "eve") == [confirmed, taken_back]
+  })
+}
+
+test "several people who undo a confirmation at once cause one mail" with scenarios {
+  simulate(only: [], () => play(() => {
+    (team, lead) = (team_told_of_confirmation(), signed_in("admin"))
+    (ann, since) = (team.id_of(team.ann), checkpoint())
+    _ = tasks.all(
+      () => correct_anns_hours(team, 15),
+      () => team.eve.send(Server.set_aside.add(team.glitch, ann, "A slip")),
+      () => set_threshold(lead, 4),
+    )
+
+    expect all_mail(since) == ["eve@example.com: {taken_back}"]
+  }))
+}
+
+test "a confirmation is still taken back once its fix has been replaced" with scenarios {
+  play(() => {
+    team = team_told_of_confirmation()
+    set_peer("smtp", :down)
+    correct_anns_hours(team, 15)
+    team.announce("24.2")
+    wait(1m)
+    since = checkpoint()
+    set_peer("smtp", :ok)
+    wait(20m)
+    expect subjects(since, "eve") == [taken_back]
+    body = last_body(since, "eve")
+    expect body.contains("24.1") and body.contains("0.30")
+  })
+}
+
+test "a new threshold takes back each confirmation that it undoes, and no other" with scenarios {
+  play(() => {
+    team = team_told_of_confirmation()
+    for (title, hours) in [("Hiss", 30), ("Flicker", 40)] {
+      other = another_glitch(team, title)
+      other.roll_out("24.2")
+      move_clock(40h)
+      other.report(team.ann, 0, hours)
+    }
+
+    wait(30s)
+    since = checkpoint()
+    set_threshold(signed_in("admin"), 4)
+    expect subjects(since, "eve").sorted() == ["No longer confirmed: Hiss", taken_back]
+  })
+}
+
+test "each lead has a confirmation taken back once, though another's mail waits over a restart"
+    with scenarios {
+  play(() => {
+    (team, admin) = (team_with_fix(), signed_in("admin"))
+    _ = invited("kim", :lead)
+    move_to(admin, "eve", :gone)
+    wait(30s)
+    set_mailbox("kim", :status(451))
+    since = checkpoint()
+    team.report(team.ann, 0, 150)
+    wait(1m)
+    correct_anns_hours(team, 15)
+    wait(1m)
+    kill()
+    start([])
+    set_mailbox("kim", :ok)
+    wait(20m)
+    expect subjects(since, "admin") == ["A fix is confirmed: No wake", taken_back]
+    expect subjects(since, "kim") == [taken_back]
   })
 }
