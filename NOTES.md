@@ -31,6 +31,9 @@ The evidence:
 - A fix can't be backdated, so its hours count from the announcement.
 - An announced fix is never changed or removed, and nor is the record of who changed the threshold.
 
+The mail:
+- A mailed confirmation that goes back to Watching is taken back by mail.
+
 ## Other rules that a user would notice
 Changing build:
 - Each fix starts with nobody running it. Any tester can say that they've installed the latest fix, then that they've gone back to an old build, and so on, whatever its verdict.
@@ -75,6 +78,8 @@ Rates, reports and fixes:
 - If a fix's engineer is disabled or has become a tester by the time that mail goes out, each lead who can sign in gets it instead. A lead who hasn't accepted their invitation doesn't.
 - Nobody gets the same confirmation or reopening more than once a day, unless the server restarts.
 - A confirmation's mail has the same warnings as the page.
+- If a correction, a withdrawal, a set-aside or a new threshold sends a fix back to Watching after its confirmation was mailed, its engineer is mailed "No longer confirmed", or the leads in their place. That gives the build and the present expected failures, and names no tester.
+- It goes once for each confirmation that was mailed, even across a restart, and even if the fix is replaced while it's held up. A confirmation that may have gone, as when the server is killed while sending it, counts as mailed. One that was mailed before the app kept that record doesn't.
 - Mail that's held up is dropped if the verdict has changed since, or if it asks for a reply from a tester who has made one or been set aside. An engineer's request to install is dropped once they have, and one for a reply if they've gone back. A held-up announcement leaves out the request to install if they're running it.
 - A tester can be asked about a glitch once a day, whether for a reply or to install the fix. Otherwise, while they're running it, their first screen asks for a reply until they've made one, and again a day after each.
 - A fix that's still being watched can be replaced by a new one, which starts from zero.

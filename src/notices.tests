@@ -198,7 +198,8 @@ test "a tester who keeps correcting a report can't fill the engineer's inbox" wi
       wait(1m)
     }
 
-    expect subjects(since, "eve") == ["Your fix is confirmed: No wake"]
+    correct_anns_hours(team, 1)
+    expect subjects(since, "eve") == [confirmed, taken_back]
   })
 }
 
@@ -223,9 +224,10 @@ test "however a reply comes and goes, the engineer hears of each verdict once th
 
     correct_to(team.ann, newest_report(team, team.ann), answer(0, 150))
     wait(30s)
+    correct_anns_hours(team, 149)
+    wait(30s)
     team.report(team.bo, 1, 1)
-    expect subjects(since, "eve")
-      == ["Your fix is confirmed: No wake", "It has happened again: No wake"]
+    expect subjects(since, "eve") == [confirmed, taken_back, "It has happened again: No wake"]
   })
 }
 
@@ -379,10 +381,13 @@ test "each lead gets a confirmation once a day, with its warnings" with scenario
     team.report(team.ann, 0, 150)
     wait(30s)
     move_to(admin, "eve", :gone)
-    both = ["admin", "lee"].map(name => "{name}@example.com: A fix is confirmed: No wake")
 
-    // That Eve has had it today doesn't use up their turn.
-    for _ in 0..2 {
+    // That Eve has had it today doesn't use up their turn. On the first day, hers is taken back
+    // too.
+    for day in 0..2 {
+      var news: List<Text> = ["A fix is confirmed: No wake", taken_back]
+      if day == 0 { news.push(taken_back) }
+      both = ["admin", "lee"].flat_map(name => news.map(it => "{name}@example.com: {it}"))
       since = checkpoint()
       for hours in [1, 150, 1, 150, 1, 150] {
         correct_to(team.ann, newest_report(team, team.ann), answer(0, hours))
@@ -390,7 +395,8 @@ test "each lead gets a confirmation once a day, with its warnings" with scenario
       }
 
       expect all_mail(since) == both
-      body = last_body(since, "lee")
+      to_lee = since.outgoing_calls("MAIL lee@example.com")
+      body = last_as_reply(to_lee[..to_lee.size - 1]).body
       expect body.contains("comes from one tester") and body.contains("The leads are being told")
       wait(24h, jumps: 10)
     }
@@ -551,7 +557,7 @@ test "a confirmation that never got out isn't taken back" with scenarios {
   play(() => {
     team = team_with_fix()
     wait(30s)
-    set_peer("smtp", :down)
+    set_peer("smtp", each(:down, :status(451), :status(550)))
     team.report(team.ann, 0, 150)
     wait(each(0s, 1m))
     correct_anns_hours(team, 15)
@@ -715,5 +721,25 @@ test "each lead has a confirmation taken back once, though another's mail waits 
     wait(20m)
     expect subjects(since, "admin") == ["A fix is confirmed: No wake", taken_back]
     expect subjects(since, "kim") == [taken_back]
+  })
+}
+
+test "a confirmation is taken back if the relay took it, and said so late or never" with scenarios {
+  play(() => {
+    team = team_with_fix()
+    wait(30s)
+    set_peer("smtp", each(:stall, :drop, :slow(2m)))
+    since = checkpoint()
+    team.report(team.ann, 0, 150)
+    wait(20s)
+    correct_anns_hours(team, 15)
+    wait(15m)
+    set_peer("smtp", :ok)
+    wait(30m)
+
+    // Any mail that the relay doesn't acknowledge is sent again.
+    var mailed = subjects(since, "eve")
+    mailed.dedup()
+    expect mailed == [confirmed, taken_back]
   })
 }

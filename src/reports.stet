@@ -230,6 +230,7 @@ export mutation correct(
   before = survey.latest(db, glitch_id)
   db.reports.put(key, Report { ..saved, usage: typed.usage, note, is_corrected: true })
   notices.add_if_decided(db, edit tx, before)
+  notices.add_if_unconfirmed(db, edit tx, glitch_id)
   typed
 }
 
@@ -251,6 +252,7 @@ export mutation withdraw(user: User, edit db: State, edit tx: Tx, seen: Seen<Wri
   }
 
   db.reports.remove(key)
+  notices.add_if_unconfirmed(db, edit tx, seen.value.glitch_id)
 }
 
 // Whether this is the report that said that its tester has the glitch.

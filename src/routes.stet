@@ -43,7 +43,8 @@ pub fn add(edit router: backend.Router) {
   backend.add_sign_out(edit router, database)
   router.background(() => account_mail.send_codes(database))
   router.background(() => account_mail.send_links(database))
-  router.background(() => notices.send_all())
+  router.background(() => notices.send_requests())
+  router.background(() => notices.send_verdicts())
 }
 
 // Says who sent each request.

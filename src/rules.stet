@@ -18,6 +18,7 @@ pub State is saved_state.Stored {
       asks: _,
       set_aside: _,
       threshold_changes: _,
+      mailed_confirmations,
     } = after
 
     is_own = changes_only_own_reports(before, after, tx)
@@ -107,6 +108,11 @@ pub State is saved_state.Stored {
     may_name = is_engineer(tx) or names.all_changes(before.names, (id, _, _) => id == tx.user_id)
     kept_names = tx.keeps_rule("only engineers can set someone else's name", may_name)
     proved require kept_names
+
+    by_server =
+      mailed_confirmations.all_changes(before.mailed_confirmations, (_, _, _) => tx.user_id == "")
+    kept_mailed = tx.keeps_rule("no user changes the record of what was mailed", by_server)
+    proved require kept_mailed
 
     if not tx.skips_proof {
       proved require if before.has_no_overlap() { after.has_no_overlap() }

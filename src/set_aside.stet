@@ -3,6 +3,7 @@
 import calls
 import server/backend { Tx, User }
 import ./access
+import ./notices
 import ./state { Reason, SetAside, State }
 
 export mutation add(
@@ -32,6 +33,8 @@ export mutation add(
     engineer_id: tx.user_id,
     at: tx.now,
   })
+
+  notices.add_if_unconfirmed(db, edit tx, glitch_id)
 }
 
 export mutation undo(_user: User, edit db: State, edit tx: Tx, glitch_id: Text, tester_id: Text) {

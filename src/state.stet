@@ -109,6 +109,10 @@ pub data SetAside { reason: Reason, engineer_id: Text, at: Moment }
 
 pub data ThresholdChange { threshold: Threshold, lead_id: Text, at: Moment }
 
+// A fix's confirmation that was mailed, or may have been, and hasn't been taken back from everyone
+// who should hear. `taken_back_from` has the ids of those who have.
+pub data MailedConfirmation { taken_back_from: List<Text> = [] }
+
 pub type State {
   // By user id. Show these to testers, and not email addresses.
   pub names: store.Table<Text, UserName> = store.Table(),
@@ -119,6 +123,8 @@ pub type State {
   pub asks: store.Table<(Text, Text), Ask> = store.Table(),  // by glitch and tester
   pub set_aside: store.Table<(Text, Text), SetAside> = store.Table(),  // by glitch and tester
   pub threshold_changes: store.Table<Text, ThresholdChange> = store.Table(),  // oldest first
+  // By glitch and fix number.
+  pub mailed_confirmations: store.Table<(Text, Int), MailedConfirmation> = store.Table(),
 }
 
 pub State is store.Tables

@@ -81,6 +81,7 @@ fn is_allowed(user_id: Str, role: Role, make_edit: fn(edit State)) -> Bool {
   )
   before.reports.insert(("wifi", "ivy", "1"), report(0, 20, 30, fix_number: 1, by: "ivy"))
   before.fixes.insert(("fan", 1), fix("eve", 20))
+  before.mailed_confirmations.insert(("fan", 1), MailedConfirmation {})
   before.set_aside.insert(("wifi", "cy"), SetAside {
     reason: "A slip",
     engineer_id: "dan",
@@ -450,4 +451,15 @@ test "only engineers ask a tester, and at most once a day" (role: Role) {
 
   // If an ask could be backdated, the next could follow at once.
   expect not is_allowed("eve", role, db => db.asks.put(("wifi", "cy"), Ask { ..ask, at: hour(76) }))
+}
+
+test "no user changes the record of what was mailed" (role: Role) {
+  (user_id, told) = (each("", "eve"), MailedConfirmation { taken_back_from: ["eve"] })
+  for id in ["wifi", "fan"] {
+    expect is_allowed(user_id, role, db => db.mailed_confirmations.put((id, 1), told))
+      == (user_id == "")
+  }
+
+  expect is_allowed(user_id, role, db => db.mailed_confirmations.remove(("fan", 1)))
+    == (user_id == "")
 }

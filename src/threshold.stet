@@ -4,6 +4,7 @@ import server/backend { Tx, User }
 import ../share/verdict { Expected, Threshold }
 import ./access
 import ./account
+import ./notices
 import ./state { State, ThresholdChange }
 
 pub data ShownChange { key id: Text, threshold: Expected, lead: Text, at: Moment }
@@ -35,6 +36,7 @@ export mutation change(
   if threshold != db.threshold() {
     id = tx.new_id()
     db.threshold_changes.insert(id, ThresholdChange { threshold, lead_id: tx.user_id, at: tx.now })
+    for glitch_id in db.glitches.all().keys() { notices.add_if_unconfirmed(db, edit tx, glitch_id) }
   }
 
   threshold
