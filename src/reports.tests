@@ -301,3 +301,32 @@ test "a rate can't be changed after the fix, nor a recurrence taken back"
     correct_to(team.ann, recurrence, answer(1, 30))
   })
 }
+
+fn send_correction(tab: BrowserTab, was_hours: Int, failures: Int, hours: Int) {
+  tab.click("Correct the report of {was_hours} hours")
+  tab.type("Failures", "{failures}")
+  tab.type("Hours", "{hours}")
+  tab.click("Save")
+}
+
+test "a correction is asked about numbers that look swapped" with scenarios, test_tabs {
+  play(() => {
+    team = new_team()
+    team.report(team.ann, 4, 200)
+    tab = team.open(team.ann)
+    send_correction(tab, 200, 200, 4)
+    expect tab.is_visible("Is it really 200 failures in 4 hours?")
+    tab.press("escape")
+    expect newest_report(team, team.ann).answer == answer(4, 200) and tab.value("Hours") == "4"
+    tab.click("Save")
+    tab.click("Yes, report it")
+    expect newest_report(team, team.ann).answer == answer(200, 4)
+
+    tab.click("Correct the report of 4 hours")
+    tab.type("Note", "On battery")
+    tab.click("Save")
+    expect newest_report(team, team.ann).answer == answer(200, 4, "On battery")
+    send_correction(tab, 4, 4, 4)
+    expect newest_report(team, team.ann).answer == answer(4, 4, "On battery")
+  })
+}
