@@ -330,3 +330,30 @@ test "a correction is asked about numbers that look swapped" with scenarios, tes
     expect newest_report(team, team.ann).answer == answer(4, 4, "On battery")
   })
 }
+
+type Period = before_fix | on_fix | on_old_build
+
+test "whatever the report, new numbers are questioned just when they're over one failure an hour"
+    with scenarios, test_tabs {
+  set_time_limit(5m)
+  (period, was_failures) = (each(Period.all), each(0, 5))
+  (failures, hours) = each((3, 4), (4, 4), (5, 4), (5, 3))
+  play(() => {
+    team = new_team()
+    team.report(team.ann, 4, 200)
+    if period is not :before_fix { team.announce("24.1") }
+    if period is :on_fix { team.install(team.ann) }
+    move_clock(10h)
+    (was, typed) = (answer(was_failures, 4), answer(failures, hours))
+    team.ann.send(Server.reports.add(team.glitch, team.basis(team.ann), was))
+    tab = team.open(team.ann)
+    send_correction(tab, 4, failures, hours)
+    if failures > hours and typed != was {
+      expect tab.is_visible("Is it really {failures} failures in {hours} hours?")
+      expect newest_report(team, team.ann).answer == was
+      tab.click("Yes, report it")
+    }
+
+    expect newest_report(team, team.ann).answer == typed and not tab.is_visible("Save")
+  })
+}
