@@ -62,6 +62,7 @@ Rates, reports and fixes:
 - The expected failures are each tester's hours on the fix times their own rate, added up exactly, and shown rounded down to two decimals.
 - One earlier failure is enough for a rate, and one tester may confirm a fix alone. The page warns when most of the evidence comes from one tester, or from those who had it only once.
 - The threshold starts at 3, and can be from 1 to 20. A new one applies to every fix, even one that was confirmed or replaced. The lead is first shown which glitches' latest fixes it would change.
+- The page asks "Is it really…?" before it sends a report with more failures than hours, or a correction that changes the numbers to such. A new recurrence gets just its own question, which gives its numbers.
 - Hours are whole, from 1 to 50,000 in a report, with up to 1,000 failures.
 - A tester can send 24 reports with failures on a glitch in any 24 hours on the fix, and as many on an old build. Each fix starts both counts afresh. A report counts from when it was sent, even if it ends at an earlier change. After that, they add failures by correcting a report.
 - A tester's first report on a glitch needs at least one failure. Each later one covers just the time since their last.

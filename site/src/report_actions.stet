@@ -1,10 +1,12 @@
 // What a tester can do about a mistake in one of their own reports.
-import calls
+import calls { Edit }
 import editing { Draft }
+import form_state
 import icons { Icon }
 import widgets/dialog
-import ../../src/reports { ShownReport, WrittenReport }
+import ../../src/reports { Answer, ShownReport, WrittenReport }
 import ./layout { Field }
+import ./report_form
 import ./words
 
 pub view ReportActions(report: ShownReport) {
@@ -51,14 +53,19 @@ view CorrectionDialog(report: WrittenReport, is_reply: Bool, on.close) {
   live becomes_recurrence =
     is_reply and report.answer.usage.failures == 0 and (@draft.usage.failures.value() else 0) > 0
 
+  // Returns whether the correction was saved.
+  fn send(change: Edit<Answer>) -> Bool {
+    usage = form_state.typed(change).usage
+    if usage != report.answer.usage and not await report_form.is_sure_of_numbers(usage) { return false }
+    await Server.reports.correct(report.glitch_id, report.id, change)
+    true
+  }
+
   <dialog.Dialog aria-label="Correct your report" on.close={on.close()}>
     <form
       edits={edit @draft}
       key={report.id}
-      on.submit={
-        await Server.reports.correct(report.glitch_id, report.id, form)
-        on.close()
-      }
+      on.submit={if await send(form) { await on.close() }}
     >
       <h2>"Correct your report"</h2>
       <Field label="Failures" value={edit @draft.usage.failures} inputmode="numeric"/>

@@ -115,7 +115,11 @@ pub fn is_sure(usage: Usage, build: Text?) -> Bool {
     )
   }
 
-  // If the two numbers are swapped, a few quiet minutes would seem to prove a fix.
+  await is_sure_of_numbers(usage)
+}
+
+// If the two numbers are swapped, a few quiet minutes would seem to prove a fix.
+pub fn is_sure_of_numbers(usage: Usage) -> Bool {
   usage.failures <= usage.hours
     or await dialog.confirm(
       "Is it really {words.usage(usage)}?",
