@@ -5,7 +5,8 @@ import ./asks
 import ./main { play }
 import ./notices { subjects }
 import ./people
-import ./reports { Basis, newest_report }
+import ./reports { Basis, correct_to, newest_report }
+import ./results
 import ./set_aside
 import ./team { Team, answer, before_any_fix, new_team, team_with_fix }
 import ./testers
@@ -181,5 +182,29 @@ test "whoever announced a fix can reopen it as a tester, but can't help to confi
     move_clock(200h)
     team.report(team.ann, 0, 150)
     expect team.verdict().status is :confirmed
+  })
+}
+
+test "whoever announced a fix can't correct a failure on an old build into quiet hours"
+    with scenarios {
+  play(() => {
+    (team, lead) = (new_team(), signed_in("admin"))
+    team.report(team.ann, 4, 200)
+    team.report(team.bo, 3, 300)
+    ann = team.id_of(team.ann)
+    lead.send(Server.people.set_role(ann, :engineer))
+    team.ann.send(Server.fixes.announce(team.stage(), patch))
+    lead.send(Server.people.set_role(ann, :tester))
+    move_clock(100h)
+    team.report_on_old_build(team.ann, 1, 100)
+    expect correct_to(team.ann, newest_report(team, team.ann), answer(0, 100)) fails e
+      and e.message.contains("You announced this fix")
+    total = team.eve.send(Server.results.summary(team.glitch, none)).old_build
+    expect (total.failures, total.hours) == (1, 100)
+    correct_to(team.ann, newest_report(team, team.ann), answer(2, 90))
+    team.ann.send(Server.reports.withdraw(Seen.of(newest_report(team, team.ann))))
+
+    team.report_on_old_build(team.bo, 1, 100)
+    correct_to(team.bo, newest_report(team, team.bo), answer(0, 100))
   })
 }
