@@ -41,10 +41,12 @@ data Row {
 // A tester installed a fix, or went back from it.
 data Move { tester: Int, fix: Int, at: Int }
 
-// One glitch. `rows` and `fix_times` have the oldest first.
+// One glitch. `rows` and `fix_times` have the oldest first. `announcer` is the tester who announced
+// the latest fix, unless Eve did.
 data Model {
   rows: List<Row> = [],
   fix_times: List<Int> = [],
+  announcer: Int? = none,
   moves: List<Move> = [],
   set_aside: Set<Int> = Set(),
   asked_at: Map<Int, Int> = Map(),
@@ -140,6 +142,7 @@ fn Model.accepts(self, row: Row) -> Bool {
       and it.failures > 0
       and row.sent - it.sent < 24
   )
+  if row.failures == 0 and @announcer == row.tester { return false }
   row.fits() and if row.failures > 0 { failed_today < 24 } else { own.any(it => it.failures > 0) }
 }
 
@@ -247,8 +250,9 @@ fn World.take_step(edit self, edit rng: Rng) {
       (was, shown) = (copy model.rows[index], @written(glitch, index))
       row = with_drawn_usage(was, edit rng)
       is_first = model.rows.find_where(it => it.tester == tester) == index
-      needs_failure =
-        was.since is none or (was.fix > 0 and was.failures > 0 and (is_first or not was.is_old))
+      needs_failure = was.since is none
+        or model.announcer == tester
+        or (was.fix > 0 and was.failures > 0 and (is_first or not was.is_old))
       is_valid = was.fix == fix and row.fits() and (row.failures > 0 or not needs_failure)
       change = Edit.of(shown.answer, answer(row.failures, row.hours))
       expect is_accepted(() => {
@@ -266,14 +270,21 @@ fn World.take_step(edit self, edit rng: Rng) {
       if is_valid { model.rows.remove(index) }
     }
     :announce => {
-      // Half of the time, one of the testers is an engineer just then.
+      // Half of the time, one of the testers is an engineer just then, and may be the one to
+      // announce it.
       is_away = rng.below(2) == 0
       if is_away { @lead.send(Server.people.set_role(tester_id, :engineer)) }
       is_valid = everyone()
           .any(it => model.has_rate(it, fix + 1) and not (is_away and it == tester))
         and model.latest(@threshold).status is not :confirmed
-      expect is_accepted(() => team.announce("24.{fix}")) == is_valid
-      if is_valid { model.fix_times.push(@now) }
+      is_own = is_away and rng.below(2) == 0
+      announcing = if is_own { Team { ..team, eve: client } } else { copy team }
+      expect is_accepted(() => announcing.announce("24.{fix}")) == is_valid
+      if is_valid {
+        model.fix_times.push(@now)
+        model.announcer = if is_own { tester } else { none }
+      }
+
       if is_away { @lead.send(Server.people.set_role(tester_id, :tester)) }
 
       // Some install it at once, so that a history still has plenty of replies.
@@ -295,8 +306,10 @@ fn World.take_step(edit self, edit rng: Rng) {
     }
     :ask => {
       is_rested = model.asked_at.get(tester) is not some(last) or @now - last >= 24
-      is_valid =
-        model.latest(@threshold).status is :watching and model.has_rate(tester, fix) and is_rested
+      is_valid = model.latest(@threshold).status is :watching
+        and model.has_rate(tester, fix)
+        and model.announcer != tester
+        and is_rested
       expect is_accepted(() => team.eve.send(Server.asks.send(team.glitch, tester_id))) == is_valid
       if is_valid { model.asked_at[tester] = @now }
     }
@@ -367,8 +380,10 @@ fn World.expect_agreement(self, viewer: Int) {
 
       own = client.send(Server.testers.list(id, fix))
       expect own.all(it => it.id == viewer_id and it.evidence == model.expected([viewer], fix))
-      is_awaited =
-        fix == model.fix_times.size and summary.verdict.status is :watching and panel.has(viewer)
+      is_awaited = fix == model.fix_times.size
+        and summary.verdict.status is :watching
+        and panel.has(viewer)
+        and model.announcer != viewer
       for standing in own {
         is_running = model.is_running(viewer, fix)
         expect (standing.running_since is not none) == is_running

@@ -203,8 +203,8 @@ fn begins_after_its_fix(before: State, after: State) -> Bool {
 
 // Roles can change, so being a tester now doesn't show that someone else announced the fix.
 fn leaves_own_fix_to_others(before: State, after: State) -> Bool {
-  after.reports.all_changes(before.reports, ((glitch_id, tester_id, _), old_report, new_report) => {
-    (none, some(report)) = (old_report, new_report) else return true
+  after.reports.all_changes(before.reports, ((glitch_id, tester_id, _), _, new_report) => {
+    report = new_report else return true
     fix = after.fixes.get((glitch_id, report.fix_number))
     report.usage.failures > 0 or fix?.engineer_id != tester_id
   })

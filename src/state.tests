@@ -269,6 +269,17 @@ test "nobody vouches for their own fix" {
     == (id == "gus" or failures == 1)
 }
 
+test "nobody corrects a report into quiet hours during their own fix" {
+  (announcer, failures) = (each("ann", "eve"), each(0, 2))
+  var before = State {}
+  before.fixes.insert(("wake", 1), fix(announcer, 20))
+  before.reports.insert(anns_key, report(1, 20, 30, fix_number: 1, is_on_old_build: true))
+  var after = copy before, tx = saved_state.fake_tx("ann", hour(100), Role.tester.rank())
+  after.reports.put(anns_key, report(failures, 20, 30, fix_number: 1, is_on_old_build: true))
+  saved_state.run_rules(before, after, edit tx)
+  expect (tx.broken_rule is none) == (announcer == "eve" or failures == 2)
+}
+
 test "a recurrence is never taken back" {
   key: ReportKey = ("wifi", "cy", "1")
   expect is_allowed(
