@@ -22,7 +22,7 @@ The evidence:
 - A fix is confirmed only when the failures that would have been expected reach the team's threshold, and none has been observed.
 - A fix is confirmed or reopened only by reports on time when their tester was running it. No report spans a change of build, and a saved report never moves to another build.
 - No quiet hour counts for more than a fiftieth of its tester's earlier failures. A tester with 50 earlier hours or more counts at just the rate that they reported.
-- Whoever announced a fix can't report quiet hours during it, on either build, even after becoming a tester. They can report a recurrence.
+- Whoever announced a fix can't save quiet hours during it, by a report or a correction, on either build, even after becoming a tester. They can report a failure, correct it to other numbers with a failure, and withdraw it unless it's a recurrence.
 - A single recurrence, which is a failure on the fix, reopens it, even if it was confirmed. It stays reopened, even if that tester goes back to an old build. A recurrence can't be taken back, so after a false alarm an engineer announces the fix again.
 - Reports from before a fix never count toward it. They only give each tester's earlier rate.
 - Once a fix is announced, nobody can add to, change or withdraw the reports from before it.

@@ -38,7 +38,7 @@ Whatever anyone asks the server to change (src/rules.stet):
 - Only a tester says which build they're on, and only for the latest fix. A new change is no earlier than the fix, their last report or their last change.
 - Only that tester can correct a change, and only the time of the install that they're running, of the latest fix. It can't be moved to before the fix or their previous change. Afterwards, each of their replies still covers only time when they say that they were running the fix.
 - A new report is filed under the build that its tester was on, and never moves to another. No report spans a change of build.
-- Whoever announced a fix can't report quiet hours during it, whatever their role has become. For an old build, that's proved only of new reports: they can still correct a failure there into quiet hours, which is a bug in [REVIEWS.md](REVIEWS.md).
+- Whoever announced a fix can't save quiet hours during it, by a report or a correction, on either build, whatever their role has become.
 - A fix is added only while someone who has had the glitch isn't set aside, isn't disabled and is still a tester.
 - Reports from before the latest fix can't be added, changed or withdrawn, and a recurrence on a fix can't be taken back.
 - Only engineers and leads manage glitches, announce fixes, set hours aside, ask for replies and set someone else's name. Nobody is asked about a glitch twice in 24 hours, and a glitch that has reports or fixes isn't deleted.

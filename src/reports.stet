@@ -161,12 +161,7 @@ pub fn save(edit db: State, edit tx: Tx, glitch_id: Str, answer: Answer, until: 
     )
   }
 
-  if answer.usage.failures == 0 and db.latest_fix(glitch_id)?.engineer_id == tx.user_id {
-    fail calls.invalid(
-      "You announced this fix, so your quiet hours can't count toward it. Report it if it happens again."
-    )
-  }
-
+  check_impartial(db, glitch_id, tx.user_id, answer.usage)
   if answer.usage.failures > 0
       and db.is_at_daily_limit(glitch_id, tx.user_id, is_on_old_build, tx.now) {
     fail calls.invalid(
@@ -218,6 +213,7 @@ export mutation correct(
     }
   }
 
+  check_impartial(db, glitch_id, tx.user_id, typed.usage)
   check_fits(
     typed.usage,
     saved.since,
@@ -271,6 +267,14 @@ fn open_report(db: State, tx: Tx, glitch_id: Str, id: Str) -> (ReportKey, Report
   }
 
   (key, saved)
+}
+
+fn check_impartial(db: State, glitch_id: Str, tester_id: Str, usage: Usage) {
+  if usage.failures == 0 and db.latest_fix(glitch_id)?.engineer_id == tester_id {
+    fail calls.invalid(
+      "You announced this fix, so your quiet hours can't count toward it. Report it if it happens again."
+    )
+  }
 }
 
 fn check_fits(usage: Usage, since: Moment?, until: Moment, fix_number: Int, ends_earlier: Bool) {

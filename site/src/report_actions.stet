@@ -56,17 +56,16 @@ view CorrectionDialog(report: WrittenReport, is_reply: Bool, on.close) {
   // Returns whether the correction was saved.
   fn send(change: Edit<Answer>) -> Bool {
     usage = form_state.typed(change).usage
-    if usage != report.answer.usage and not await report_form.is_sure_of_numbers(usage) { return false }
+    if usage != report.answer.usage and not await report_form.is_sure_of_numbers(usage) {
+      return false
+    }
+
     await Server.reports.correct(report.glitch_id, report.id, change)
     true
   }
 
   <dialog.Dialog aria-label="Correct your report" on.close={on.close()}>
-    <form
-      edits={edit @draft}
-      key={report.id}
-      on.submit={if await send(form) { await on.close() }}
-    >
+    <form edits={edit @draft} key={report.id} on.submit={if await send(form) { await on.close() }}>
       <h2>"Correct your report"</h2>
       <Field label="Failures" value={edit @draft.usage.failures} inputmode="numeric"/>
       <Field label="Hours" value={edit @draft.usage.hours} inputmode="numeric"/>
