@@ -3,7 +3,7 @@ import time
 import server/private_rows { Private }
 import server/saved_state
 import server/scenarios { move_clock }
-import ../share/usage { Usage }
+import ../share/usage { Failures, Hours, Usage }
 import ../share/verdict { Status }
 import ./account { joined, signed_in }
 import ./main { play }
@@ -11,7 +11,7 @@ import ./people
 import ./results { headline }
 import ./set_aside
 import ./state { BuildChange, Fix, Report }
-import ./team { new_team, rename, team_with_fix }
+import ./team { Team, new_team, rename, team_with_fix }
 import ./builds { just_announced }
 import ./overview
 
@@ -332,5 +332,56 @@ test "the ranking, and the time that engineers see, follow a corrected install"
     expect tab.texts(css(".gain")) == ["+0.24 from about 24 hours", "+0.12 from about 6 hours"]
     expect tab.texts(css(".testers td:nth-child(6)")) == ["1 day ago", "4 days ago"]
     expect team.eve.send(Server.overview.list())[0].best_to_ask?.name == "bo"
+  })
+}
+
+// ## What's still needed
+
+// Each is a tester's earlier failures and hours. Both have just installed a fix.
+fn team_with_rates(anns: (Failures, Hours), bos: (Failures, Hours)) -> Team {
+  team = new_team()
+  team.report(team.ann, anns.0, anns.1)
+  team.report(team.bo, bos.0, bos.1)
+  team.roll_out("24.1")
+  team
+}
+
+test "the forecast is rounded once, and not row by row" with scenarios, test_tabs {
+  play(() => {
+    team = team_with_rates((1, 75), (1, 60))
+    move_clock(396h)
+    tab = team.open(team.eve)
+    expect tab.has_text(css(".forecast"), "about 2.97, so it needs more time too.")
+    move_clock(4h)
+    tab.reload()
+    expect tab.texts(css(".gain")) == ["+1.66 from about 100 hours", "+1.33 from about 100 hours"]
+    expect tab.has_text(css(".forecast"), "about 3.00, which is enough.")
+  })
+}
+
+test "many small replies add up in the forecast" with scenarios, test_tabs {
+  set_time_limit(5m)
+  play(() => {
+    team = new_team()
+    testers = List.filled_by(200, i => joined("t{i}"))
+    for tester in testers { team.report(tester, 1, 1_000) }
+    team.announce("24.1")
+    for tester in testers { team.install(tester) }
+    move_clock(72h)
+    expect team.open(team.eve).has_text(css(".forecast"), "about 3.60, which is enough.")
+  })
+}
+
+test "near the threshold, a tester is told the fewest hours that would confirm the fix"
+    with scenarios, test_tabs {
+  play(() => {
+    team = team_with_rates((10, 501), (1, 1_000))
+    move_clock(200h)
+    team.report(team.ann, 0, 150)
+    expect team.verdict().expected == 2.99
+    expect team.open(team.bo).has_text(css(".own-part"), "About 6 hours more")
+    team.report(team.bo, 0, 5)
+    expect team.verdict().status is :watching
+    expect team.open(team.bo).has_text(css(".own-part"), "About 1 hour more")
   })
 }
