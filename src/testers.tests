@@ -1,3 +1,4 @@
+import random { Rng }
 import test_tabs { BrowserTab, css }
 import time
 import server/private_rows { Private }
@@ -383,5 +384,68 @@ test "near the threshold, a tester is told the fewest hours that would confirm t
     team.report(team.bo, 0, 5)
     expect team.verdict().status is :watching
     expect team.open(team.bo).has_text(css(".own-part"), "About 1 hour more")
+  })
+}
+
+// Sessions end, so everyone signs in again.
+fn hours_later(team: Team, hours: Int) -> Team {
+  move_clock(1h * hours)
+  Team { ..team, eve: signed_in("eve"), ann: signed_in("ann"), bo: signed_in("bo") }
+}
+
+// Their rates seldom give whole hundredths. Ann has replied with too few hours to confirm the fix,
+// and may be set aside.
+fn drawn_team(edit rng: Rng) -> Team {
+  anns: (Failures, Hours) = (1 + rng.below(9), 1 + rng.below(900))
+  installed = team_with_rates(anns, (1 + rng.below(3), 1 + rng.below(900)))
+  quiet = 1 + rng.below(3 * max(anns.1, 50) / anns.0 - 1)
+  team = hours_later(installed, 2 * quiet)
+  team.report(team.ann, 0, quiet)
+  if rng.below(4) == 0 {
+    team.eve.send(Server.set_aside.add(team.glitch, team.id_of(team.ann), "A slip"))
+  }
+
+  team
+}
+
+test "the forecast is just what the listed replies then give" (seed: u32)
+    with scenarios, test_tabs {
+  set_time_limit(5m)
+  play(() => {
+    var rng = random.new(seed)
+    var team = drawn_team(edit rng)
+    team = hours_later(team, rng.below(200))
+    shown = team.open(team.eve).texts(css(".forecast")).join("")
+    for tester in [copy team.ann, copy team.bo] {
+      hours = tester.send(Server.testers.list(team.glitch, none))[0].outlook?.likely_hours else 0
+      if hours > 0 { team.report(tester, 0, hours) }
+    }
+
+    verdict = team.verdict()
+    ending = if verdict.status is :confirmed {
+      "which is enough"
+    } else {
+      "so it needs more time too"
+    }
+
+    expect shown.ends_with("about {verdict.expected}, {ending}.")
+  })
+}
+
+test "whatever the rates, the hours that a tester is told confirm the fix, and one fewer doesn't" (
+  seed: u32,
+) with scenarios {
+  set_time_limit(5m)
+  play(() => {
+    var rng = random.new(seed)
+    var team = drawn_team(edit rng)
+    told = team.bo.send(Server.testers.list(team.glitch, none))[0].outlook?.hours_to_confirm
+      else panic("his reply is wanted")
+    team = hours_later(team, told)
+    if told > 1 { team.report(team.bo, 0, told - 1) }
+    expect team.verdict().status is :watching
+    move_clock(1h)
+    team.report(team.bo, 0, 1)
+    expect team.verdict().status is :confirmed
   })
 }
