@@ -28,6 +28,7 @@ The evidence:
 - Once a fix is announced, nobody can add to, change or withdraw the reports from before it.
 - Nobody reports more hours than have passed since the fix was announced, since their own last report, or since their last change of build. The one exception is that a failure can be reported as 1 hour, however soon it comes.
 - A fix is announced only while someone whose quiet hours would count can reply: they've had the glitch, aren't set aside or disabled, and are still a tester. Once it's announced it stands, whoever leaves.
+- The forecast says "enough" exactly when the replies that it lists would confirm the fix.
 - A fix can't be backdated, so its hours count from the announcement.
 - An announced fix is never changed or removed, and nor is the record of who changed the threshold.
 
@@ -73,6 +74,8 @@ Rates, reports and fixes:
 - A tester who is set aside sees why. Their quiet hours stop counting for all of that glitch's fixes, but their recurrences still count.
 - A fix's count of who is running it is out of the same affected testers as its count of replies. For a fix that was replaced, it's as things stood then. Engineers see the build of each tester who has reported the glitch.
 - Only testers who are running the fix are ranked by whose reply would add the most. That's an estimate: their rate times the hours that they've probably used since their install or last report, whichever is later. It goes at the pace of their earlier reports on either build, or 6 hours a day until those span a day.
+- The engineers' forecast is the verdict that those hours would give if they were all reported as quiet. It's rounded down once, so it can be more than its rows add up to.
+- The hours that a tester is told are still needed are the fewest with which they alone would confirm the fix.
 - While a fix is being watched, engineers see the others who could reply listed apart, highest rate first, and can ask them to install it. Their first screens ask them to install it and say so, as the announcement's mail does.
 - A tester who is disabled or promoted isn't asked any more, and the hours that they reported still count.
 - Affected testers who aren't set aside are mailed when a fix is announced, and its engineer when a report confirms or reopens it.

@@ -4,6 +4,10 @@
 pub type Hours = Int where 1 <= it <= 50_000, "Enter whole hours, from 1 to 50,000."
 pub type Failures = Int where 0 <= it <= 1_000, "Enter a whole number, up to 1,000."
 
+pub const max_hours: Hours = 50_000
+
+expect Hours.of(max_hours + 1) is none
+
 pub data Usage { hours: Hours, failures: Failures }
 
 pub const least_rate_hours = 50

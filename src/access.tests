@@ -33,7 +33,7 @@ test "each route keeps users apart" with scenarios {
     // Any tester may ask about any glitch, but what they get or change has to be their own.
     :shared_input("/_calls/reports/*", "glitch_id"),
     :shared_input("/_calls/builds/*", "glitch_id"),
-    :shared_input("/_calls/testers/list", "glitch_id"),
+    :shared_input("/_calls/testers/*", "glitch_id"),
   ])
 }
 

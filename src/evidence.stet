@@ -104,6 +104,31 @@ pub fn expected_failures(tallies: [Tally]) -> Expected {
     result.units == 100 * only.since_fix.hours * only.earlier.failures / only.earlier.hours
   }
 
+  (top, bottom) = exact_sum(tallies)
+  division =
+    top.mul_int(100).div_rem_floor(bottom) else panic("no hours that were multiplied are 0")
+  Expected.units(division.quotient.to_int() else panic("the limits on a report keep this small"))
+}
+
+// The fewest quiet hours with which a tester who had these `earlier` totals would bring the tallies
+// up to the threshold.
+pub fn hours_to_confirm(tallies: [Tally], earlier: Total, threshold: Threshold) -> Int {
+  require earlier.failures > 0
+  claim would_reach(tallies, earlier, result, threshold)
+  claim not would_reach(tallies, earlier, result - 1, threshold)
+
+  // Both are in hundredths, over the same denominator.
+  (top, bottom) = exact_sum(tallies)
+  missing = bottom.mul_int(threshold.units).sub(top.mul_int(100)).mul_int(rate_hours(earlier.hours))
+  each_hour = bottom.mul_int(100).mul_int(earlier.failures)
+  too_few = missing.sub_int(1).div_rem_floor(each_hour) else panic("an hour adds something")
+  too_few.quotient.add_int(1).to_int() else panic("the limits on a report keep this small")
+}
+
+// Gives the expected failures as a numerator and a denominator.
+fn exact_sum(tallies: [Tally]) -> (Integer, Integer) {
+  claim result.0.value() == numerator(tallies) and result.1.value() == denominator(tallies)
+
   var top = Integer.from_int(0), bottom = Integer.from_int(1)
   for done, Tally { earlier, since_fix, old_build: _ } in tallies {
     invariant top.value() == numerator(tallies[..done])
@@ -116,14 +141,18 @@ pub fn expected_failures(tallies: [Tally]) -> Expected {
     bottom = bottom.mul_int(hours)
   }
 
-  division =
-    top.mul_int(100).div_rem_floor(bottom) else panic("no hours that were multiplied are 0")
-  Expected.units(division.quotient.to_int() else panic("the limits on a report keep this small"))
+  (top, bottom)
 }
 
 spec fn is_rounded_sum(expected: Expected, tallies: [Tally]) -> Bool {
   (top, bottom) = (numerator(tallies), denominator(tallies))
   expected.units * bottom <= 100 * top < (expected.units + 1) * bottom
+}
+
+// Whether the sum, with that many more hours at the `earlier` rate, is at least the threshold.
+spec fn would_reach(tallies: [Tally], earlier: Total, hours: Int, threshold: Threshold) -> Bool {
+  (top, bottom, over) = (numerator(tallies), denominator(tallies), max(earlier.hours, 50))
+  100 * (top * over + bottom * hours * earlier.failures) >= threshold.units * bottom * over
 }
 
 spec fn hours_times_failures(tallies: [Tally]) -> Int {

@@ -121,6 +121,14 @@ fn Model.latest(self, threshold: Threshold) -> Verdict {
   @verdict(max(@fix_times.size, 1), threshold)
 }
 
+// What the latest fix's verdict would be if each of these testers replied with so many quiet hours.
+fn Model.after_replies(self, replies: [(Int, Int)], threshold: Threshold) -> Verdict {
+  added = replies
+    .filter(((_, hours)) => hours > 0)
+    .map(((tester, hours)) => Row { ..@next_row(tester, 0, 0), hours })
+  Model { ..self, rows: @rows + added }.latest(threshold)
+}
+
 fn Model.next_since(self, tester: Int) -> Int? {
   moved = @moves.filter(it => it.tester == tester).map(it => it.at)
   (@rows.filter(it => it.tester == tester).map(it => it.at) + moved + @fix_times).max()
@@ -349,6 +357,15 @@ fn World.expect_agreement(self, viewer: Int) {
         == (model.fix_times.last() else 0) + hour
     }
 
+    ranked = @lead.send(Server.testers.list(id, none))
+    likely = everyone().map(tester => {
+      (tester, ranked.first_where(it => it.id == @testers[tester].1)?.outlook?.likely_hours else 0)
+    })
+
+    is_watched = model.latest(@threshold).status is :watching
+    expect @lead.send(Server.testers.forecast(id))
+      == if is_watched { some(model.after_replies(likely, @threshold)) } else { none }
+
     for fix in 1..=model.fix_times.size {
       summary = client.send(Server.results.summary(id, fix))
       expect summary.verdict == model.verdict(fix, @threshold)
@@ -389,6 +406,11 @@ fn World.expect_agreement(self, viewer: Int) {
         expect (standing.running_since is not none) == is_running
         expect (standing.outlook is not none) == (is_awaited and is_running)
         expect (standing.to_install is not none) == (is_awaited and not is_running)
+        if standing.outlook is some(outlook) {
+          needed = outlook.hours_to_confirm else panic("it's their own")
+          expect model.after_replies([(viewer, needed)], @threshold).status is :confirmed
+          expect model.after_replies([(viewer, needed - 1)], @threshold).status is :watching
+        }
       }
 
       expect own.is_empty() == not model.rows.any(it => it.tester == viewer and it.fix <= fix)

@@ -1,8 +1,8 @@
 // Each tester's part in the evidence, and what their next reply could add to it.
 import server/backend { Now, Request, User }
 import server/members { Members }
-import ../share/usage { rate_hours }
-import ../share/verdict { Expected }
+import ../share/usage { Usage, max_hours }
+import ../share/verdict { Expected, Verdict }
 import ./access
 import ./account
 import ./evidence
@@ -11,18 +11,19 @@ import ./results
 import ./roles { Role }
 import ./state { State, database }
 import ./survey { Survey }
-import ./tally { Entry, Tally, Total }
+import ./tally { Entry, Tally }
 
 // `asked_by` is an engineer who is still waiting for this tester.
 pub data Asking { asked_by: Text?, may_be_asked: Bool }
 
 // `place` is 1 for the reply that would add the most. `hours_to_confirm` is the quiet use with
-// which this tester alone would take the fix to the threshold.
+// which this tester alone would take the fix to the threshold. That takes a sum over all the
+// testers, so it's only worked out for the one who is reading.
 pub data Outlook {
   place: Int,
   likely_hours: Int,
   would_add: Expected,
-  hours_to_confirm: Int,
+  hours_to_confirm: Int?,
   asking: Asking,
 }
 
@@ -82,7 +83,7 @@ pub fn standings(
   entries = survey.entries_by_tester()
   awaited = awaited_testers(db, accounts, survey)
   ranked = prospects.rank(candidates(db, survey, awaited, entries), now)
-  wanted = outlooks(db, survey, ranked, now)
+  wanted = outlooks(db, user, survey, ranked, now)
   access.tallies(user, survey).map(((id, tally)) => Standing {
     id,
     name: account.name_of(db, id),
@@ -100,6 +101,33 @@ pub fn standings(
       none
     },
   })
+}
+
+// The latest fix's verdict if each ranked tester replied now with their likely hours, all quiet.
+// It's only for engineers, since it shows something of when the others installed the fix.
+export query forecast(user: User, request: Request, now: Now, glitch_id: Text) -> Verdict? {
+  if not access.sees_every_tester(user) { return none }
+  accounts = database.members()
+  database.read(request, db => {
+    forecast_for(db, accounts, results.chosen_survey(db, glitch_id, none), now)
+  })
+}
+
+// Gives none unless the fix is being watched.
+fn forecast_for(db: State, accounts: Members, survey: Survey, now: Moment) -> Verdict? {
+  if not survey.is_waiting(db) { return none }
+  awaited = awaited_testers(db, accounts, survey)
+  ranked = prospects.rank(candidates(db, survey, awaited, survey.entries_by_tester()), now)
+  replies = ranked.filter(it => it.likely_hours > 0).map(it => Entry {
+    tester_id: it.tester_id,
+    fix_number: survey.fix_number,
+    usage: Usage { hours: min(it.likely_hours, max_hours), failures: 0 },  // No reply has more.
+    since: none,
+    at: now,
+  })
+
+  counted = evidence.counted(survey.entries + replies, survey.set_aside, survey.fix_number)
+  evidence.judge(counted, survey.fix_number, db.threshold())
 }
 
 // The testers whose reply is wanted and who could make one, by id.
@@ -133,28 +161,44 @@ fn candidates(
 }
 
 // Gives each ranked tester's outlook, by id.
-fn outlooks(db: State, survey: Survey, ranked: [Prospect], now: Moment) -> Map<Text, Outlook> {
+fn outlooks(
+  db: State,
+  user: User,
+  survey: Survey,
+  ranked: [Prospect],
+  now: Moment,
+) -> Map<Text, Outlook> {
   var found = Map<Text, Outlook>(), place = 1
   for ahead, prospect in ranked {
     if ahead > 0 and ranked[ahead - 1].order() != prospect.order() { place = ahead + 1 }
-    found[prospect.tester_id] = outlook(db, survey, prospect, place, now)
+    found[prospect.tester_id] = outlook(db, user, survey, prospect, place, now)
   }
 
   found
 }
 
-fn outlook(db: State, survey: Survey, own: Prospect, place: Int, now: Moment) -> Outlook {
+fn outlook(
+  db: State,
+  user: User,
+  survey: Survey,
+  own: Prospect,
+  place: Int,
+  now: Moment,
+) -> Outlook {
   tester_id = own.tester_id
-  Total { hours, failures } =
-    survey.tallies.get(tester_id)?.earlier else panic("a prospect has a tally")
-  missing = survey.verdict.threshold - survey.verdict.expected
   Outlook {
     place,
     likely_hours: own.likely_hours,
     would_add: own.would_add,
-    hours_to_confirm: (missing.units * rate_hours(hours)).ceil_div(100 * failures),
+    hours_to_confirm: if tester_id == user.id { hours_to_confirm(survey, tester_id) } else { none },
     asking: asking(db, survey, tester_id, now),
   }
+}
+
+fn hours_to_confirm(survey: Survey, tester_id: Str) -> Int {
+  earlier = survey.tallies.get(tester_id)?.earlier else panic("a prospect has a tally")
+  replied = survey.panel().values().filter(it => it.since_fix.hours > 0)
+  evidence.hours_to_confirm(replied, earlier, survey.verdict.threshold)
 }
 
 fn asking(db: State, survey: Survey, tester_id: Str, now: Moment) -> Asking {

@@ -314,6 +314,7 @@ test "a public beta's testers are ranked without comparing each with all the res
   last = backend.fake_user(tx.members.by_name("t{count}")?.id else panic("they were added"))
   shown = standings(db, tx.members, last, survey.latest(db, "wake"), start + 24h)
   expect shown.map(it => it.outlook?.place) == [count - 1]
+  expect forecast_for(db, tx.members, survey.latest(db, "wake"), start + 24h)?.hours == 6 * count
 }
 
 test "the ranking, and the time that engineers see, follow a corrected install"
@@ -416,9 +417,9 @@ test "the forecast is just what the listed replies then give" (seed: u32)
     var team = drawn_team(edit rng)
     team = hours_later(team, rng.below(200))
     shown = team.open(team.eve).texts(css(".forecast")).join("")
-    for tester in [copy team.ann, copy team.bo] {
-      hours = tester.send(Server.testers.list(team.glitch, none))[0].outlook?.likely_hours else 0
-      if hours > 0 { team.report(tester, 0, hours) }
+    for standing in team.eve.send(Server.testers.list(team.glitch, none)) {
+      hours = standing.outlook?.likely_hours else 0
+      if hours > 0 { team.report(signed_in(standing.name), 0, hours) }
     }
 
     verdict = team.verdict()
@@ -447,5 +448,14 @@ test "whatever the rates, the hours that a tester is told confirm the fix, and o
     move_clock(1h)
     team.report(team.bo, 0, 1)
     expect team.verdict().status is :confirmed
+  })
+}
+
+test "only engineers get the forecast, which counts no more hours than a reply can have"
+    with scenarios {
+  play(() => {
+    team = hours_later(team_with_rates((1, 50_000), (1, 50_000)), 400_000)
+    expect team.eve.send(Server.testers.forecast(team.glitch))?.expected == 2
+    expect team.ann.send(Server.testers.forecast(team.glitch)) is none
   })
 }

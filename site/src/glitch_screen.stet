@@ -23,6 +23,7 @@ view GlitchScreen(id: Text, edit fix: Int? = none) at "/glitches/{id}" in Shell 
   live announced = await Server.fixes.list(id)
   live summary = await Server.results.summary(id, @fix)
   live standings = await Server.testers.list(id, @fix)
+  live forecast = await Server.testers.forecast(id)
   live question = await Server.reports.question(id)
   live reported = await Server.reports.list(id)
 
@@ -73,8 +74,8 @@ view GlitchScreen(id: Text, edit fix: Int? = none) at "/glitches/{id}" in Shell 
           <OwnPart standing={own}/>
         }
       </div>
-    } else if @is_latest and @status is :watching {
-      <ProspectsCard glitch_id={id} standings={@standings} verdict={@summary.verdict}/>
+    } else if @is_latest and @forecast is some(forecast) {
+      <ProspectsCard glitch_id={id} standings={@standings} forecast={forecast}/>
     }
   </Body>
 

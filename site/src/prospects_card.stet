@@ -3,7 +3,7 @@
 import avatar { Avatar }
 import icons { Icon }
 import ../../share/usage { rate_hours }
-import ../../share/verdict { Expected, Verdict }
+import ../../share/verdict { Verdict }
 import ../../src/asks
 import ../../src/testers { Asking, Outlook, Standing }
 import ./tester_name { Email }
@@ -11,13 +11,11 @@ import ./words
 
 const shown_at_first = 5
 
-pub view ProspectsCard(glitch_id: Text, standings: List<Standing>, verdict: Verdict) {
+pub view ProspectsCard(glitch_id: Text, standings: List<Standing>, forecast: Verdict) {
   var shows_all = false
   live ranked = standings
     .filter_map(it => it.outlook.map(outlook => (copy it, copy outlook)))
     .sorted_by(((_, outlook)) => outlook.place)
-  live reachable =
-    verdict.expected + Expected.units(@ranked.sum(((_, outlook)) => outlook.would_add.units))
 
   <aside class="card stack prospects">
     <hgroup>
@@ -42,8 +40,8 @@ pub view ProspectsCard(glitch_id: Text, standings: List<Standing>, verdict: Verd
         <button on.click={@shows_all = true}>"Show all {@ranked.size} testers"</button>
       }
       <p class="muted forecast">
-        "If everyone here replied now, all quiet, that would make about {@reachable}, "
-        if @reachable >= verdict.threshold {
+        "If everyone here replied now, all quiet, that would make about {forecast.expected}, "
+        if forecast.status is :confirmed {
           "which is enough."
         } else {
           "so it needs more time too."
@@ -143,8 +141,8 @@ pub view OwnPart(standing: Standing) {
       if standing.tally.since_fix.hours > 0 {
         "You've added {standing.evidence} to the evidence, with {words.hours(standing.tally.since_fix.hours)}. "
       }
-      if standing.outlook is some(outlook) {
-        "About {words.hours(outlook.hours_to_confirm)} more without trouble would confirm it."
+      if standing.outlook?.hours_to_confirm is some(needed) {
+        "About {words.hours(needed)} more without trouble would confirm it."
       }
     </p>
   </aside>
