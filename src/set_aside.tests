@@ -1,13 +1,13 @@
 import calls { Seen }
 import test_tabs { css }
-import server/scenarios { move_clock }
+import server/scenarios { TestClient, move_clock }
 import ../share/verdict { Status, Verdict }
 import ./account { joined }
 import ./glitches { no_wake }
 import ./main { play }
 import ./reports { newest_report }
 import ./results { headline }
-import ./team { another_glitch, new_team, team_with_fix }
+import ./team { Team, another_glitch, new_team, team_with_fix }
 
 test "hours that are set aside stop counting, until they're put back" with scenarios, test_tabs {
   play(() => {
@@ -124,5 +124,36 @@ test "a tester sees why they're set aside, whatever happens next, until they're 
 
     team.eve.send(Server.set_aside.undo(team.glitch, ann))
     expect not team.open(team.ann).has_text(css("main"), "Swapped numbers")
+  })
+}
+
+// What the verdict's card says in words.
+fn sentences(team: Team, reader: TestClient) -> List<Text> {
+  team.open(reader).texts(css(".verdict h2, .explanation, .old-build-total"))
+}
+
+fn denies_reports(team: Team, reader: TestClient) -> Bool {
+  shown = team.open(reader).texts(css("main")).join(" ")
+  ["Nobody has reported", "Nothing has been reported", " 0 reported"].any(it => shown.contains(it))
+}
+
+test "a screen doesn't deny the reports of its only reporter, who is set aside"
+    with scenarios, test_tabs {
+  has_fix = each(false, true)
+  play(() => {
+    team = if has_fix { team_with_fix() } else { new_team() }
+    with_no_reports = sentences(team, team.bo)
+    if has_fix {
+      team.report(team.ann, 0, 100)
+      team.go_back(team.ann)
+      move_clock(10h)
+      team.report_on_old_build(team.ann, 2, 10)
+    } else {
+      team.report(team.ann, 4, 200)
+    }
+
+    team.eve.send(Server.set_aside.add(team.glitch, team.id_of(team.ann), "A slip"))
+    expect not denies_reports(team, team.eve)
+    expect sentences(team, team.bo) == with_no_reports
   })
 }
