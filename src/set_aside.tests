@@ -157,3 +157,32 @@ test "a screen doesn't deny the reports of its only reporter, who is set aside"
     expect sentences(team, team.bo) == with_no_reports
   })
 }
+
+test "whatever is set aside, every reader is told only that nothing counts"
+    with scenarios, test_tabs {
+  set_time_limit(5m)
+  (on_fix, on_old_build) = (each(false, true), each(none, some(0), some(2)))
+  play(() => {
+    team = new_team()
+    readers = [copy team.eve, copy team.ann, copy team.bo]
+    team.report(team.ann, 4, 200)
+    team.eve.send(Server.set_aside.add(team.glitch, team.id_of(team.ann), "A slip"))
+    for reader in readers {
+      expect sentences(team, reader)[0] == "No report of it counts yet."
+    }
+
+    team.report(team.bo, 3, 300)
+    team.roll_out("24.1")
+    move_clock(10h)
+    if on_fix { team.report(team.ann, 0, 10) }
+    team.go_back(team.ann)
+    move_clock(10h)
+    if on_old_build is some(failures) { team.report_on_old_build(team.ann, failures, 10) }
+    for reader in readers {
+      expect sentences(team, reader)[1..] == [
+        "There are no hours on the fix that count.",
+        "There are no hours on an old build that count.",
+      ]
+    }
+  })
+}
