@@ -72,6 +72,7 @@ Rates, reports and fixes:
 - A fix can't be announced while the last one stands confirmed. The page offers the button only when a fix would be accepted.
 - Names may repeat. So on a glitch's screen, in its dialogs and under "Best to ask", engineers and leads always see a tester's email address with their name.
 - A tester who is set aside sees why. Their quiet hours stop counting for all of that glitch's fixes, but their recurrences still count.
+- An empty total is said to have nothing that counts, in the same words whether or not anyone is set aside.
 - A fix's count of who is running it is out of the same affected testers as its count of replies. For a fix that was replaced, it's as things stood then. Engineers see the build of each tester who has reported the glitch.
 - Only testers who are running the fix are ranked by whose reply would add the most. That's an estimate: their rate times the hours that they've probably used since their install or last report, whichever is later. It goes at the pace of their earlier reports on either build, or 6 hours a day until those span a day.
 - The engineers' forecast is the verdict that those hours would give if they were all reported as quiet. It's rounded down once, so it can be more than its rows add up to.

@@ -270,7 +270,7 @@ test "a failure on an old build has its own totals, and only one on the fix reop
     team.announce("24.2")
     tab.reload()
     expect figures(tab)[4] == "0 of 2 affected"
-      and tab.is_visible("Nothing has been reported on an old build.")
+      and tab.is_visible("There are no hours on an old build that count.")
     tab.click("Fix 1")
     expect figures(tab)[4] == "2 of 2 affected"
       and tab.has_text(css(".old-build-total"), "2 failures in 120 hours")
@@ -611,7 +611,7 @@ test "before each report on an old build, a tester has to say that they haven't 
     tab.click("Save")
     tab.click("Withdraw the report of 20 hours")
     tab.click(css("dialog button", text: "Withdraw"))
-    expect tab.is_visible("Nothing has been reported on an old build.")
+    expect tab.is_visible("There are no hours on an old build that count.")
   })
 }
 
@@ -662,7 +662,8 @@ test "the report that comes with an install can be left out, even once it's begu
     }
 
     tab.click("Save my install")
-    expect team.is_running(tester) and tab.is_visible("Nothing has been reported on an old build.")
+    expect team.is_running(tester)
+      and tab.is_visible("There are no hours on an old build that count.")
   })
 }
 

@@ -215,7 +215,7 @@ test "correcting or withdrawing quiet hours takes back a confirmation" with scen
 
     tab.click("Withdraw the report of 15 hours")
     tab.click(css("dialog button", text: "Withdraw"))
-    expect tab.is_visible("Nobody has reported any use on the fix.")
+    expect tab.is_visible("There are no hours on the fix that count.")
     send_quiet_hours(tab, 200)
     expect headline(tab) == "Fixed. It would have happened by now."
   })

@@ -15,7 +15,7 @@ test "before a fix, the screen shows the testers' combined rate" with scenarios,
   play(() => {
     team = new_team()
     tab = team.open(team.ann)
-    expect headline(tab) == "Nobody has reported it yet."
+    expect headline(tab) == "No report of it counts yet."
     team.report(team.ann, 4, 200)
     team.report(team.bo, 3, 300)
     tab.reload()
@@ -30,7 +30,7 @@ test "a fix is watched, confirmed at the threshold, and reopened by one failure"
   play(() => {
     team = team_with_fix()
     tab = team.open(team.eve)
-    expect tab.is_visible("Nobody has reported any use on the fix.")
+    expect tab.is_visible("There are no hours on the fix that count.")
 
     team.report(team.ann, 0, 70)
     tab.reload()

@@ -1,4 +1,4 @@
-// The answer to "has the fix worked?", and the figures that it rests on.
+// The answer to "has the fix worked?", and the figures that it rests on. Those leave out testers who are set aside, so an empty total doesn't show that nothing was reported.
 import widgets/relative_time { RelativeTime }
 import ../../share/verdict { Verdict }
 import ../../src/fixes { ShownFix }
@@ -80,12 +80,12 @@ fn explanation(verdict: Verdict) -> Text {
     return "Testers have seen {words.failures(observed)} on the fix. One is enough to reopen it."
   }
 
-  if hours == 0 { return "Nobody has reported any use on the fix." }
+  if hours == 0 { return "There are no hours on the fix that count." }
   "At the testers' earlier rates, {words.hours(hours)} would have brought {expected} failures. They saw none, and the chance of that without a working fix is {words.luck(expected)}."
 }
 
 fn on_old_builds(total: Total) -> Text {
-  if total.hours == 0 { return "Nothing has been reported on an old build." }
+  if total.hours == 0 { return "There are no hours on an old build that count." }
   "On old builds: {words.failures(total.failures)} in {words.hours(total.hours)}, which this verdict leaves out."
 }
 
@@ -95,7 +95,7 @@ pub view BaselineCard(baseline: Baseline, verdict: Verdict) {
     <hgroup>
       <StatusBadge status={:open}/>
       if baseline.failures == 0 {
-        <h2>"Nobody has reported it yet."</h2>
+        <h2>"No report of it counts yet."</h2>
         <p class="explanation">
           "A fix can only be checked against reports from before it, so those come first."
         </p>
@@ -112,7 +112,7 @@ pub view BaselineCard(baseline: Baseline, verdict: Verdict) {
     </hgroup>
     <dl class="figures">
       <Figure label="Testers" value="{baseline.testers}" note="affected"/>
-      <Figure label="Failures" value={baseline.failures.with_commas()} note="reported"/>
+      <Figure label="Failures" value={baseline.failures.with_commas()} note={if baseline.failures == 0 { "that count" } else { "reported" }}/>
       <Figure label="Hours" value={baseline.hours.with_commas()} note="of use"/>
     </dl>
   </article>
