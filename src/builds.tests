@@ -938,3 +938,24 @@ test "an install from before corrections can be put earlier, unless its tester h
 
   expect db.unreported_since("wake", "ann") == if number == 1 { announced_at } else { at }
 }
+
+test "a tester is advised to withdraw their replies on an install only if they all can be"
+    with scenarios, test_tabs {
+  (first, second, is_reinstalled) = (each(0, 1), each(0, 1), each(false, true))
+  play(() => {
+    team = team_with_fix()
+    team.report(team.ann, first, 100)
+    if is_reinstalled {
+      team.go_back(team.ann)
+      team.install(team.ann)
+    }
+
+    move_clock(10h)
+    team.report(team.ann, second, 10)
+    tab = team.open(team.ann)
+    tab.click("Correct this time")
+    is_final = second > 0 or (first > 0 and not is_reinstalled)
+    expect tab.has_text(css(".bounds"), "earlier hours can't be counted") == is_final
+    expect tab.has_text(css(".bounds"), "withdraw them and report again") == not is_final
+  })
+}

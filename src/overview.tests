@@ -25,7 +25,7 @@ test "the first screen shows where each glitch stands, latest news first"
     expect tab.texts(css(".status-badge"))
       == ["No fix yet", "No fix yet", "Watching", "Reopened", "Confirmed"]
     expect tab.texts(css(".evidence-cell"))[2..]
-      == ["1.40 of 3", "2 failures since the fix", "3.50 of 3"]
+      == ["1.40 of 3", "2 failures on the fix", "3.50 of 3"]
     expect tab.texts(css("tbody td:nth-child(4)")) == ["1", "1", "2", "2", "1"]
     expect tab.texts(css("tbody td:nth-child(5)")) == ["", "", "bo bo@example.com", "", ""]
     move_clock(1h)

@@ -2,7 +2,7 @@ import test_tabs { BrowserTab, css }
 import server/scenarios { checkpoint, move_clock }
 import ./account { joined }
 import ./main { play }
-import ./notices { subjects }
+import ./notices { last_body, subjects }
 import ./glitches { no_wake }
 import ./team { Team, new_team, team_with_fix }
 import ./testers
@@ -233,5 +233,43 @@ test "under 50 earlier hours give every figure that 50 would" (
     for team in [copy short, copy full] { team.report(team.ann, 0, quiet) }
     move_clock(100h)
     expect rated_figures(short) == rated_figures(full)
+  })
+}
+
+test "thousands of expected failures have a comma, on every screen and in the mail"
+    with scenarios, test_tabs {
+  play(() => {
+    team = new_team()
+    team.report(team.ann, 1_000, 50)
+    team.roll_out("24.1")
+    move_clock(400h)
+    since = checkpoint()
+    for has_replied in [false, true] {
+      if has_replied { team.report(team.ann, 0, 100) }
+      for tab in [team.open(team.eve), team.open(team.ann), team.ann.open_tab("/")] {
+        expect not tab.has_text(css("main"), "2000") and tab.count(css(`[aria-label*="2000"]`)) == 0
+      }
+
+      expect team.open(team.eve).has_text(css("main"), "2,000.00")
+      expect team.ann.open_tab("/").has_text(css("main"), "2,000.00")
+    }
+
+    expect last_body(since, "eve").contains("2,000.00")
+  })
+}
+
+test "a rate that rounds to 1 is once an hour" with scenarios, test_tabs {
+  (failures, rate) = each(
+    (47, "once every 1.1 hours"),
+    (48, "once an hour"),
+    (49, "once an hour"),
+    (50, "once an hour"),
+    (52, "once an hour"),
+    (53, "1.1 times an hour"),
+  )
+  play(() => {
+    team = new_team()
+    team.report(team.ann, failures, 50)
+    expect headline(team.open(team.eve)) == "It happens {rate}."
   })
 }
