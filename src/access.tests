@@ -30,10 +30,11 @@ test "each route keeps users apart" with scenarios {
     :shared("/_calls/fixes/list"),
     :shared("/_calls/results/*"),
     :shared("/_calls/threshold/setting"),
+    :shared("/_calls/testers/forecast"),  // Every tester gets none.
     // Any tester may ask about any glitch, but what they get or change has to be their own.
     :shared_input("/_calls/reports/*", "glitch_id"),
     :shared_input("/_calls/builds/*", "glitch_id"),
-    :shared_input("/_calls/testers/*", "glitch_id"),
+    :shared_input("/_calls/testers/list", "glitch_id"),
   ])
 }
 
