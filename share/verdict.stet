@@ -3,6 +3,12 @@
 // A number of failures that would have been expected had the fix done nothing.
 pub type Expected = Decimal(2)
 
+pub fn with_commas(expected: Expected) -> Text {
+  "{(expected.units / 100).with_commas()}.{(expected.units % 100).zero_pad(2)}"
+}
+
+expect with_commas(0.05) == "0.05" and with_commas(2000) == "2,000.00"
+
 pub type Threshold = Expected where 1 <= it <= 20, "Choose a number from 1 to 20."
 
 // A glitch is `open` until its first fix, and then has its latest fix's status.

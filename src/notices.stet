@@ -10,7 +10,7 @@ import server/mail
 import server/members { Member, Members }
 import server/rate
 import server/rules
-import ../share/verdict { Status }
+import ../share/verdict { Status, with_commas }
 import ./access
 import ./mail_settings { Mailer }
 import ./results
@@ -233,9 +233,9 @@ fn letter(db: State, notice: Notice, is_passed_on: Bool) -> (Text, Text)? {
     :announced => "There's a fix in {build}. Please install it and say so at the link below. Then use your laptop as usual, and tell us whether it happens again."
     :asked_to_install => "Your use of {build} would help us decide whether it has fixed this. Please install {build}, and say so at the link below."
     :asked => "Your reply would help us decide whether {build} has fixed it. Please tell us how many hours you've used it for, even if nothing has gone wrong."
-    :confirmed => "Testers have had {verdict.hours} quiet hours on {build}, in which {verdict.expected} failures would have been expected.{warnings(about)}"
+    :confirmed => "Testers have had {verdict.hours.with_commas()} quiet hours on {build}, in which {with_commas(verdict.expected)} failures would have been expected.{warnings(about)}"
     :reopened => "A tester has seen it on {build}, so the fix is reopened."
-    :unconfirmed => "The fix in {build} is no longer confirmed, since the evidence or the threshold has changed. Its expected failures now come to {verdict.expected}, which is short of the team's threshold."
+    :unconfirmed => "The fix in {build} is no longer confirmed, since the evidence or the threshold has changed. Its expected failures now come to {with_commas(verdict.expected)}, which is short of the team's threshold."
   }
 
   if not is_passed_on { return ("{notice.kind.subject} {glitch.title}", text) }

@@ -101,10 +101,10 @@ view EvidenceCell(verdict: Verdict) {
   <div class="evidence-cell">
     match verdict.status {
       :open => <small class="muted">"Collecting rates"</small>
-      :reopened => <small class="danger">"{words.failures(verdict.observed)} since the fix"</small>
+      :reopened => <small class="danger">"{words.failures(verdict.observed)} on the fix"</small>
       :watching | :confirmed => {
         <Meter verdict={verdict}/>
-        <small>"{verdict.expected} of {words.threshold(verdict.threshold)}"</small>
+        <small>"{words.expected(verdict.expected)} of {words.threshold(verdict.threshold)}"</small>
       }
     }
   </div>

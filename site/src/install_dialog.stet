@@ -36,7 +36,12 @@ pub view InstallDialog(glitch_id: Text, install: Install, on.close) {
         <p class="muted bounds">
           "It can't be before {locale.date_time(bounds.earliest)}"
           if bounds.latest is some(latest) {
-            ", or after {locale.date_time(latest)}, when your reports on it begin. Those stay as they are, so to count earlier hours, withdraw them and report again"
+            ", or after {locale.date_time(latest)}, when your reports on it begin. "
+            if install.question.has_recurred {
+              "One of those is a recurrence, which can't be withdrawn, so earlier hours can't be counted"
+            } else {
+              "Those stay as they are, so to count earlier hours, withdraw them and report again"
+            }
           }
           "."
         </p>

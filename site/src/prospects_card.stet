@@ -40,7 +40,7 @@ pub view ProspectsCard(glitch_id: Text, standings: List<Standing>, forecast: Ver
         <button on.click={@shows_all = true}>"Show all {@ranked.size} testers"</button>
       }
       <p class="muted forecast">
-        "If everyone here replied now, all quiet, that would make about {forecast.expected}, "
+        "If everyone here replied now, all quiet, that would make about {words.expected(forecast.expected)}, "
         if forecast.status is :confirmed {
           "which is enough."
         } else {
@@ -103,7 +103,8 @@ view ProspectRow(glitch_id: Text, standing: Standing, outlook: Outlook) {
         if outlook.likely_hours == 0 {
           "No new hours to report yet"
         } else {
-          <strong>"+{outlook.would_add}"</strong> " from about {words.hours(outlook.likely_hours)}"
+          <strong>"+{words.expected(outlook.would_add)}"</strong>
+          " from about {words.hours(outlook.likely_hours)}"
         }
       </small>
     </div>
@@ -139,7 +140,7 @@ pub view OwnPart(standing: Standing) {
         "{words.rate_rule()} So yours counts as {@rate}. "
       }
       if standing.tally.since_fix.hours > 0 {
-        "You've added {standing.evidence} to the evidence, with {words.hours(standing.tally.since_fix.hours)}. "
+        "You've added {words.expected(standing.evidence)} to the evidence, with {words.hours(standing.tally.since_fix.hours)}. "
       }
       if standing.outlook?.hours_to_confirm is some(needed) {
         "About {words.hours(needed)} more without trouble would confirm it."

@@ -81,7 +81,7 @@ pub view TesterTable(glitch_id: Text, standings: List<Standing>, status: Status)
           "name" => <NameCell tester={tester}/>
           "rate" => <RateCell tester={tester}/>
           "hours" => "{tester.hours.with_commas()}"
-          "expected" => "{tester.expected}"
+          "expected" => "{words.expected(tester.expected)}"
           "observed" => <span class.danger={tester.observed > 0}>"{tester.observed}"</span>
           "running_since" => if tester.running_since is some(since) {
             <RelativeTime at={since} is_past={true}/>

@@ -1,4 +1,5 @@
-// The answer to "has the fix worked?", and the figures that it rests on. Those leave out testers who are set aside, so an empty total doesn't show that nothing was reported.
+// The answer to "has the fix worked?", and the figures that it rests on. Those leave out testers
+// who are set aside, so an empty total doesn't show that nothing was reported.
 import widgets/relative_time { RelativeTime }
 import ../../share/verdict { Verdict }
 import ../../src/fixes { ShownFix }
@@ -21,7 +22,7 @@ pub view VerdictCard(summary: Summary, fix: ShownFix, is_latest: Bool) {
     <dl class="figures">
       <Figure
         label="Expected"
-        value="{@verdict.expected}"
+        value={words.expected(@verdict.expected)}
         note={
           if @verdict.status is :reopened {
             "without a fix"
@@ -81,7 +82,7 @@ fn explanation(verdict: Verdict) -> Text {
   }
 
   if hours == 0 { return "There are no hours on the fix that count." }
-  "At the testers' earlier rates, {words.hours(hours)} would have brought {expected} failures. They saw none, and the chance of that without a working fix is {words.luck(expected)}."
+  "At the testers' earlier rates, {words.hours(hours)} would have brought {words.expected(expected)} failures. They saw none, and the chance of that without a working fix is {words.luck(expected)}."
 }
 
 fn on_old_builds(total: Total) -> Text {
@@ -112,7 +113,11 @@ pub view BaselineCard(baseline: Baseline, verdict: Verdict) {
     </hgroup>
     <dl class="figures">
       <Figure label="Testers" value="{baseline.testers}" note="affected"/>
-      <Figure label="Failures" value={baseline.failures.with_commas()} note={if baseline.failures == 0 { "that count" } else { "reported" }}/>
+      <Figure
+        label="Failures"
+        value={baseline.failures.with_commas()}
+        note={if baseline.failures == 0 { "that count" } else { "reported" }}
+      />
       <Figure label="Hours" value={baseline.hours.with_commas()} note="of use"/>
     </dl>
   </article>

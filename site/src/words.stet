@@ -1,13 +1,15 @@
 // How figures are put into words.
 import locale
 import ../../share/usage { Usage, least_rate_hours }
-import ../../share/verdict { Expected }
+import ../../share/verdict { Expected, with_commas }
 
 pub fn hours(count: Int) -> Text {
   "{count.with_commas()} {if count == 1 { "hour" } else { "hours" }}"
 }
 
 pub fn failures(count: Int) -> Text { count.with_noun("failure", "failures") }
+
+pub fn expected(value: Expected) -> Text { with_commas(value) }
 
 pub fn usage(used: Usage) -> Text {
   if used.failures == 0 { return "No failures in {hours(used.hours)}" }
@@ -16,13 +18,15 @@ pub fn usage(used: Usage) -> Text {
 
 pub fn rate(failure_count: Int, hour_count: Int) -> Text {
   if failure_count == 0 { return "never" }
-  if failure_count == hour_count { return "once an hour" }
+  one = locale.number(1)
   if failure_count > hour_count {
-    return "{locale.number(F64(failure_count) / F64(hour_count), max_decimals: 1)} times an hour"
+    times = locale.number(F64(failure_count) / F64(hour_count), max_decimals: 1)
+    return if times == one { "once an hour" } else { "{times} times an hour" }
   }
 
   gap = F64(hour_count) / F64(failure_count)
-  "once every {locale.number(gap, max_decimals: if gap < 10.0 { 1 } else { 0 })} hours"
+  rounded = locale.number(gap, max_decimals: if gap < 10.0 { 1 } else { 0 })
+  if rounded == one { "once an hour" } else { "once every {rounded} hours" }
 }
 
 // Why the rate that counts isn't always the one that was reported.
@@ -31,8 +35,8 @@ pub fn rate_rule() -> Text {
 }
 
 // The chance of seeing no failure at all when this many are expected, if they strike at random.
-pub fn luck(expected: Expected) -> Text {
-  chance = (-F64(expected)).exp()
+pub fn luck(value: Expected) -> Text {
+  chance = (-F64(value)).exp()
   if chance < 0.001 { return "under 0.1%" }
   locale.percent(chance, max_decimals: if chance < 0.1 { 1 } else { 0 })
 }
