@@ -1,15 +1,14 @@
 # Notes
 
 ## Open questions
-- **May a tester move their install into one of their reports, or to before they last went back?** The ticket only refuses a time before the announcement. But no report may span a change of build or move to another build, so for now these are refused too. Withdrawing the report frees the time, unless it's a recurrence.
-- **Should an earlier install stretch a reply that's already saved?** For now the reply keeps the period that it was asked about, and so does its pace in the ranking. To count the earlier hours, the tester withdraws it and sends it again.
-- **How early may a second install of a fix be put, if it was saved before installs could be corrected?** When its tester went back wasn't kept, so for now it's no earlier than the time that they first gave.
+- **Should leads who were mailed a confirmation also hear that it's taken back, if the fix's engineer has returned by then?** For now that goes to the engineer alone, as the other verdicts do.
+- **Should "No longer confirmed" be dropped if a new fix is announced while it's held up?** Other mail is. For now this still goes, and names the old build, since that could still be shipped.
 
 ## Rules that must always hold
 Who does what:
 - **Testers** enter their own hours, and nobody else can enter, change or withdraw them. Anyone may join, unless share/joining.stet makes it invitation only, and everyone who joins is a tester.
 - Only a tester says which build they're on. Only they can correct the time of their own install, and only for the latest fix.
-- **Engineers** add and describe glitches, announce fixes, ask testers for a reply, and set a tester's hours aside. They can't enter hours. An account has one role at a time, so an engineer who sees the glitch can't reopen a fix with theirs.
+- **Engineers** add and describe glitches, announce fixes, ask testers for a reply, and set a tester's hours aside. They can also invite and disable testers. They can't enter hours. An account has one role at a time, so an engineer who sees the glitch can't reopen a fix with theirs.
 - **Leads** do what engineers do. Only they change the team's threshold and give out roles.
 
 Who sees what:
@@ -45,9 +44,10 @@ Changing build:
 
 Correcting an install:
 - A tester who is running the latest fix can correct when they installed it, whatever its verdict, and as often as they like. They give the time as for an install. The time of going back can't be corrected.
-- It can't be before the announcement, when they last went back, or the end of a report from before this install. The refusal gives the earliest that's allowed.
+- It can't be before the announcement, when they last went back, or the end of a report from before this install. The refusal gives the earliest that's allowed. If an earlier release didn't keep when they went back, it can't be before the time that they first gave.
 - It can't be after the start of their first reply on this install. The refusal gives the latest that's allowed, in whole hours ago, and giving that many hours saves that start.
-- From then on, their next report, the ranking and the time that's shown go by the corrected time. Saved reports stay as they are.
+- From then on, their next report, the ranking and the time that's shown go by the corrected time. Saved reports stay as they are, and so does their pace in the ranking.
+- To count hours from before a saved reply, the tester withdraws their replies and reports again. A recurrence can't be withdrawn, so hours before a saved recurrence can't be reported later. The dialog says which applies.
 - It comes with no report and sends no mail. It's neither a reply nor a change of build, so an engineer's ask still stands, and a report that was begun before it can still be sent.
 
 Reports on an old build:
@@ -68,6 +68,8 @@ Rates, reports and fixes:
 - A tester can send 24 reports with failures on a glitch in any 24 hours on the fix, and as many on an old build. Each fix starts both counts afresh. A report counts from when it was sent, even if it ends at an earlier change. After that, they add failures by correcting a report.
 - A tester's first report on a glitch needs at least one failure. Each later one covers just the time since their last.
 - A tester who first reports after a fix can report a recurrence. They have no earlier rate for that fix, so their quiet hours add nothing to it, and are refused until they've had the glitch.
+- The hours of a tester with no earlier rate are in the totals, on the screen and in the mail, but add no evidence.
+- A false alarm gives its tester a rate for the next fix, so an engineer should set them aside.
 - A tester can correct or withdraw a report until the next fix is announced. Withdrawing frees its hours only if it's their latest, so one who withdraws their first and keeps a later one can't look back again.
 - A fix can't be announced while the last one stands confirmed. The page offers the button only when a fix would be accepted.
 - Names may repeat. So on a glitch's screen, in its dialogs and under "Best to ask", engineers and leads always see a tester's email address with their name.
@@ -81,11 +83,12 @@ Rates, reports and fixes:
 - A tester who is disabled or promoted isn't asked any more, and the hours that they reported still count.
 - Affected testers who aren't set aside are mailed when a fix is announced, and its engineer when a report confirms or reopens it.
 - If a fix's engineer is disabled or has become a tester by the time that mail goes out, each lead who can sign in gets it instead. A lead who hasn't accepted their invitation doesn't.
-- Nobody gets the same confirmation or reopening more than once a day, unless the server restarts.
+- Nobody gets the same confirmation or reopening more than once a day, unless the server restarts. So a fix that's confirmed again within that day isn't mailed, even after "No longer confirmed".
+- Mail is given up after three days of trying. One that the relay took without saying so can arrive twice.
 - A confirmation's mail has the same warnings as the page.
 - If a correction, a withdrawal, a set-aside or a new threshold sends a fix back to Watching after its confirmation was mailed, its engineer is mailed "No longer confirmed", or the leads in their place. That gives the build and the present expected failures, and names no tester.
 - It goes once for each confirmation that was mailed, even across a restart, and even if the fix is replaced while it's held up. A confirmation that may have gone, as when the server is killed while sending it, counts as mailed. One that was mailed before the app kept that record doesn't.
 - Mail that's held up is dropped if the verdict has changed since, or if it asks for a reply from a tester who has made one or been set aside. An engineer's request to install is dropped once they have, and one for a reply if they've gone back. A held-up announcement leaves out the request to install if they're running it.
 - A tester can be asked about a glitch once a day, whether for a reply or to install the fix. Otherwise, while they're running it, their first screen asks for a reply until they've made one, and again a day after each.
-- A fix that's still being watched can be replaced by a new one, which starts from zero.
+- A fix that's still being watched can be replaced by a new one, which starts from zero. Announcing the same build again restarts the count and the installs too.
 - Only a glitch with no reports and no fixes can be deleted.

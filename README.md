@@ -2,7 +2,7 @@
 
 A follow-up survey for rare laptop glitches, which waits for enough trouble-free use before it believes a fix.
 
-Testers say how often a glitch strikes, such as 4 times in 200 hours. An engineer announces a fix, and the same testers are asked again. At that rate, 150 quiet hours would have held 3 failures. When the expected failures reach the team's threshold with none observed, the fix is confirmed, and one recurrence reopens it. Until then, the app says whose reply would add the most, and an engineer can ask them.
+Testers say how often a glitch strikes, such as 4 times in 200 hours. An engineer announces a fix, and the same testers are asked again. At that rate, 150 quiet hours would have held 3 failures. When the expected failures reach the team's threshold with none observed, the fix is confirmed, and one recurrence reopens it. Until then, the app says whose reply would add the most, and an engineer can ask them. A fix's engineer is mailed when a report confirms or reopens it, and again if a mailed confirmation goes back to Watching.
 
 Testers take days to install a fix, and some go back, so each says when they change build. Only their time on the fix can confirm or reopen it. What they report from an old build has totals of its own, and joins their rate for the next fix. **The app takes a tester's word for which build they're on.**
 
@@ -27,7 +27,8 @@ For every fix of every glitch, even one that has been replaced (src/survey.stet,
 - Its verdict is worked out from that glitch's saved reports, each taken once, and the team's threshold. The summary on a glitch's screen is sent that verdict. That the threshold is the last one saved is only tested.
 - It's confirmed exactly when the expected failures reach the threshold and no failure was reported on it. It's reopened exactly when one was, even by a tester who is set aside.
 - A report from an old build during that fix adds nothing to the fix's failures, hours or rates. It goes into the rates for later fixes.
-- The expected failures are each tester's hours on that fix times their earlier rate, summed exactly and then rounded down. Earlier reports only go into the rate. An engineer's forecast of the next replies isn't proved, and can be too low.
+- The expected failures are each tester's hours on that fix times their earlier rate, summed exactly and then rounded down. Earlier reports only go into the rate.
+- Given the testers' totals, the hours that one of them still needs are the fewest that would reach the threshold. That it's given the right totals is only tested.
 - That rate is their earlier failures over their earlier hours, or over 50 if they reported fewer. So no quiet hour counts for more than a fiftieth of its tester's earlier failures.
 - A tester who is set aside on that glitch has no rate, and only their recurrences count. Nobody else's figures change, and nor do theirs on another glitch.
 - It isn't confirmed unless someone who had the glitch before it, and isn't set aside, has replied from running it.
@@ -43,6 +44,7 @@ Whatever anyone asks the server to change (src/rules.stet):
 - Reports from before the latest fix can't be added, changed or withdrawn, and a recurrence on a fix can't be taken back.
 - Only engineers and leads manage glitches, announce fixes, set hours aside, ask for replies and set someone else's name. Nobody is asked about a glitch twice in 24 hours, and a glitch that has reports or fixes isn't deleted.
 - Only a lead changes the threshold. Neither that record nor an announced fix is ever edited or removed.
+- No signed-in user's request changes the record of which confirmations were mailed.
 
 Those are about the changes that this release of the app makes. They say nothing of data that another release saved.
 
@@ -73,7 +75,9 @@ That a saved report's hours fit in its period, or are a failure's one hour, rest
 - That the first screen and the mail use the latest fix's verdict, and the baseline, the chart, the count of who is running it and the old builds' totals that go with a verdict.
 - That a tester can't learn from any route who else has reported, is running a fix and since when, has corrected that, or has been asked or set aside, or what their notes say. The totals, the chart and their own place in the ranking may still let them guess who, in a very small group or if they know when someone replied. In such a group they can also work out when another installed the fix, by correcting their own time and watching their place.
 - That someone who is signed out or disabled is refused, and that only a lead gives out roles.
-- That the rates on the page, and the hours that are still needed, keep to the 50 hours too.
+- That a mailed confirmation that goes back to Watching is taken back once, through outages, restarts and a slow relay.
+- That the forecast is just what the listed replies would give. It comes from the same proved function as the verdict, but making up those replies isn't proved.
+- That the rates on the page, and the hours that a first fix will need, keep to the 50 hours too.
 - That the ranking and the time on the page follow a corrected install, and that an engineer's ask still stands after one.
 - That data from before testers gave their build keeps its verdicts, and that a refused change saves no report.
 - The estimate of whose reply would add the most, who is asked to install a fix, that it stays quick with many testers, the warnings about thin evidence, and the mail, including who gets it.
