@@ -107,6 +107,29 @@ test "only those who run the fix are ranked, and the others can be asked to inst
   })
 }
 
+test "those who aren't running the fix are listed by the rate that counts, while they can reply"
+    with scenarios, test_tabs {
+  play(() => {
+    (team, cy) = (new_team(), joined("cy"))
+    team.report(team.ann, 1, 1)
+    team.report(team.bo, 4, 100)
+    team.report(cy, 1, 60)
+    team.announce("24.1")
+    office = team.open(team.eve)
+    expect office.texts(css(".not-running .typed")) == ["bo", "ann", "cy"]
+    expect office.texts(css(".not-running .rate"))
+      == [25, 50, 60].map(hours => "Had it once every {hours} hours")
+
+    for tester in [copy team.ann, copy team.bo, copy cy] {
+      team.eve.send(Server.people.set_disabled(team.id_of(tester), true))
+    }
+
+    office.reload()
+    expect not office.is_visible("Not running the fix") and office.count(css(".not-running")) == 0
+    expect office.is_visible("None of the affected testers can reply any more.")
+  })
+}
+
 test "a request to install that was held up is dropped once they have, whenever they say that was"
     with scenarios {
   play(() => {

@@ -151,6 +151,23 @@ test "a change and its report are saved together, and that report joins the next
   })
 }
 
+test "with under an hour before a change, only a failure can be reported, as 1 hour"
+    with scenarios {
+  play(() => {
+    team = just_announced()
+    team.install(team.ann)
+    move_clock(100h)
+    too_soon = "Less than an hour is left to report before your change of build."
+    expect team.install(team.bo, hours_ago: 100, after: answer(0, 1)) fails e
+      and e.message == "{too_soon} There's no need to report it."
+    expect team.install(team.bo, hours_ago: 100, after: answer(1, 2)) fails e
+      and e.message == "{too_soon} Report it as 1 hour."
+    team.install(team.bo, hours_ago: 100, after: answer(1, 1))
+    total = team.eve.send(Server.results.summary(team.glitch, none)).old_build
+    expect (total.failures, total.hours) == (1, 1)
+  })
+}
+
 test "the hours on a fix add up across a spell on an old build" with scenarios {
   play(() => {
     (team, failures) = (just_announced(), each(0, 1))

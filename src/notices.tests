@@ -743,3 +743,72 @@ test "a confirmation is taken back if the relay took it, and said so late or nev
     expect mailed == [confirmed, taken_back]
   })
 }
+
+test "a confirmation that has been taken back isn't taken back again from the leads"
+    with scenarios {
+  play(() => {
+    team = team_told_of_confirmation()
+    correcting = checkpoint()
+    correct_anns_hours(team, 15)
+    expect all_mail(correcting) == ["eve@example.com: {taken_back}"]
+
+    move_to(signed_in("admin"), "eve", :gone)
+    withdrawing = checkpoint()
+    team.ann.send(Server.reports.withdraw(Seen.of(newest_report(team, team.ann))))
+    expect all_mail(withdrawing).is_empty()
+  })
+}
+
+test "a confirmation that the leads got is taken back from its engineer alone, once she returns"
+    with scenarios {
+  play(() => {
+    (team, admin) = (team_with_fix(), signed_in("admin"))
+    move_to(admin, "eve", :gone)
+    wait(30s)
+    confirming = checkpoint()
+    team.report(team.ann, 0, 150)
+    expect all_mail(confirming) == ["admin@example.com: A fix is confirmed: No wake"]
+
+    move_to(admin, "eve", :engineer)
+    correcting = checkpoint()
+    correct_anns_hours(team, 15)
+    expect all_mail(correcting) == ["eve@example.com: {taken_back}"]
+  })
+}
+
+test "a confirmation that a lower threshold brings isn't mailed, and so isn't taken back"
+    with scenarios {
+  play(() => {
+    (team, lead) = (team_with_fix(), signed_in("admin"))
+    team.report(team.ann, 0, 100)
+    wait(30s)
+    since = checkpoint()
+    set_threshold(lead, 2)
+    expect team.verdict().status is :confirmed and team.verdict().expected == 2
+    wait(1m)
+    set_threshold(lead, 3)
+    expect team.verdict().status is :watching and all_mail(since).is_empty()
+  })
+}
+
+test "an ask, a confirmation and a reopening each begin by saying what they're about"
+    with scenarios {
+  play(() => {
+    team = new_team()
+    team.report(team.ann, 1, 400)
+    team.roll_out("24.1")
+    wait(30s)
+    move_clock(1_200h)
+    (eve, ann, since) = (signed_in("eve"), signed_in("ann"), checkpoint())
+    eve.send(Server.asks.send(team.glitch, team.id_of(ann)))
+    expect last_body(since, "ann")
+      .starts_with("Your reply would help us decide whether 24.1 has fixed it.")
+    team.report(ann, 0, 1_200)
+    expect last_body(since, "eve").starts_with(
+      "Testers have had 1,200 quiet hours on 24.1, in which 3.00 failures would have been expected."
+    )
+    team.report(ann, 1, 1)
+    expect last_body(since, "eve")
+      .starts_with("A tester has seen it on 24.1, so the fix is reopened.")
+  })
+}

@@ -273,3 +273,19 @@ test "a rate that rounds to 1 is once an hour" with scenarios, test_tabs {
     expect headline(team.open(team.eve)) == "It happens {rate}."
   })
 }
+
+test "the chance of such luck is given down to 0.1%" with scenarios, test_tabs {
+  play(() => {
+    team = team_with_fix()
+    move_clock(200h)
+    team.report(team.ann, 0, 345)
+    tab = team.open(team.eve)
+    expect team.verdict().expected == 6.90
+    expect tab.has_text(css(".explanation"), "without a working fix is 0.1%.")
+    move_clock(1h)
+    team.report(team.ann, 0, 1)
+    tab.reload()
+    expect team.verdict().expected == 6.92
+    expect tab.has_text(css(".explanation"), "without a working fix is under 0.1%.")
+  })
+}

@@ -203,6 +203,33 @@ test "long lists of testers and reports can be opened in full" with scenarios, t
   })
 }
 
+fn show_all_buttons(tab: BrowserTab) -> List<Text> {
+  tab.texts(css("button")).filter(it => it.starts_with("Show all"))
+}
+
+test "a list isn't cut short until it has more than five testers or eight reports"
+    with scenarios, test_tabs {
+  play(() => {
+    team = new_team()
+    testers = List.filled_by(5, i => joined("t{i + 1}"))
+    for tester in testers { team.report(tester, 1, 100) }
+    team.announce("24.1")
+    tab = team.open(team.eve)
+    expect tab.count(css(".not-running li")) == 5 and show_all_buttons(tab).is_empty()
+
+    for tester in testers { team.install(tester) }
+    move_clock(10h)
+    for tester in testers[..3] { team.report(tester, 0, 10) }
+    tab.reload()
+    expect tab.count(css(".prospect")) == 5 and tab.count(css(".report-usage")) == 8
+    expect show_all_buttons(tab).is_empty()
+
+    team.report(testers[3], 0, 10)
+    tab.reload()
+    expect tab.count(css(".report-usage")) == 8 and show_all_buttons(tab) == ["Show all 9"]
+  })
+}
+
 test "an engineer tells two testers with one name apart by their addresses"
     with scenarios, test_tabs {
   play(() => {
