@@ -84,6 +84,25 @@ test "a change can't be before the fix, the last report or the last change" with
   })
 }
 
+test "if bounds tie, a refusal names the fix before a change, and a change before a report"
+    with scenarios {
+  play(() => {
+    team = just_announced()
+    move_clock(-1h)  // So these are all saved at the very moment of the announcement.
+    team.install(team.bo)
+    team.go_back(team.bo, after: answer(1, 1))
+    team.install(team.bo)
+    the_fix = "it can't be before the fix was announced."
+    expect team.go_back(team.bo, hours_ago: 1) fails e and e.message.ends_with(the_fix)
+    expect team.correct_install(team.bo, 1) fails e and e.message.ends_with(the_fix)
+
+    move_clock(12h)
+    team.go_back(team.bo, after: answer(0, 10))
+    expect team.install(team.bo, hours_ago: 1) fails e
+      and e.message.ends_with("it can't be before your last change of build.")
+  })
+}
+
 test "a day ago is 24 hours ago, and the next report has to fit in the time since" with scenarios {
   play(() => {
     team = just_announced()

@@ -11,18 +11,25 @@ import ./reports
 import ./results { headline }
 import ./team { answer, new_team, on_first_fix, team_with_fix }
 
-// Starts the server and runs a scene. Put any settings that the server needs here, as in "LIMIT=5".
+// Starts the server and runs a scene.
 pub fn play(scene: fn()) {
-  settings: [Str] = [
+  settings = scene_settings()
+  scenarios.run(main, settings: settings.map(it => it[..]), scene)
+}
+
+// Put any settings that the server needs here, as in "LIMIT=5".
+pub fn scene_settings() -> List<Text> {
+  [
     "ADMIN_EMAIL=admin@example.com",
     "ADMIN_PASSWORD=a-password",
     "SMTP={scenarios.mail_relay_address("smtp")}",
     "MAIL_FROM=app@example.com",
     "SITE_URL=https://app.example",
   ]
-
-  scenarios.run(main, settings: settings, scene)
 }
+
+// For a scene that does something else before the server starts.
+pub fn serve() -> u8 { main() }
 
 // ## What happens between people
 

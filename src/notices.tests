@@ -7,12 +7,14 @@ import server/scenarios {
   Behavior, Checkpoint, PeerResponse, TestClient, checkpoint, kill, last_as_reply, move_clock,
   set_peer, set_peer_behavior, start, wait,
 }
+import server/saved_state
+import server/scenarios
 import ../share/usage { Hours, Usage }
 import ../share/verdict { Threshold }
 import ./account { joined, signed_in }
 import ./asks
 import ./glitches { Description, no_wake }
-import ./main { play }
+import ./main { play, scene_settings, serve }
 import ./team { Team, another_glitch, answer, new_team, rename, team_with_fix }
 import ./overview
 import ./people { id_of, invited }
@@ -483,6 +485,43 @@ test "a fix that was confirmed on 3 hours is watched again, and its waiting mail
     Notice { kind: :confirmed, user_id: "eve", glitch_id: "wake", fix_number: 2 },
     is_passed_on: false,
   ) is none
+}
+
+// Earlier releases had just one queue.
+fn queue_as_earlier_release(waiting: Str) {
+  notice = json.decode<Notice>(waiting)
+  with saved_state.Store = database.open(state.store_options) {
+    database.change(rules.no_caller(), (_, tx) => Notices {}.add(edit tx, notice.glitch_id, notice))
+  }
+}
+
+// Serves as usual, after queueing any notice that's in the setting WAITING.
+fn serve_after_earlier_release() -> u8 {
+  if Env.get("WAITING") is some(waiting) {
+    queue_as_earlier_release(waiting) catch _ { return 1 }
+  }
+
+  serve()
+}
+
+test "a confirmation that an earlier release left among the requests is mailed and taken back"
+    with scenarios {
+  settings = scene_settings()
+  scenarios.run(serve_after_earlier_release, settings: settings.map(it => it[..]), () => {
+    (team, admin) = (team_with_fix(), signed_in("admin"))
+    team.report(team.ann, 0, 100)
+    set_threshold(admin, 2)  // This confirms it, and queues no mail.
+    (eve, since) = (id_of(admin, "eve"), checkpoint())
+    waiting = json.fill(
+      `{"kind": "confirmed", "user_id": ?, "glitch_id": ?, "fix_number": 1}`,
+      eve,
+      team.glitch,
+    )
+    start(["WAITING={waiting}"])
+    expect subjects(since, "eve") == [confirmed]
+    set_threshold(admin, 3)
+    expect subjects(since, "eve") == [confirmed, taken_back]
+  })
 }
 
 // ## Taking a confirmation back

@@ -43,6 +43,23 @@ test "a first report needs a failure, and later ones need time to have passed" w
   })
 }
 
+test "too many hours are refused with what they're counted from" with scenarios {
+  (has_fix, start) =
+    each((false, "your last report"), (true, "the fix, your last report or your change of build"))
+  play(() => {
+    team = new_team()
+    team.report(team.ann, 2, 50)
+    if has_fix { team.roll_out("24.1") }
+    too_soon: Text = "Less than an hour has passed since {start}."
+    expect team.report(team.ann, 0, 1) fails e
+      and e.message == "{too_soon} Come back when you've used it for a while."
+    expect team.report(team.ann, 1, 2) fails e and e.message == "{too_soon} Report it as 1 hour."
+    move_clock(1h)
+    expect team.report(team.ann, 0, 2) fails e
+      and e.message == "This can cover at most 1 hour, which is the time since {start}."
+  })
+}
+
 test "one tester can't bury a glitch in reports, and can still reopen its next fix" with scenarios {
   play(() => {
     team = if each(false, true) { team_with_fix() } else { new_team() }
