@@ -7,6 +7,7 @@ import server/scenarios {
   Behavior, Checkpoint, PeerResponse, TestClient, checkpoint, kill, last_as_reply, move_clock,
   set_peer, set_peer_behavior, start, wait,
 }
+import server/rules
 import server/saved_state
 import server/scenarios
 import ../share/usage { Hours, Usage }
@@ -14,6 +15,7 @@ import ../share/verdict { Threshold }
 import ./account { joined, signed_in }
 import ./asks
 import ./glitches { Description, no_wake }
+import ./letters
 import ./main { play, scene_settings, serve }
 import ./team { Team, another_glitch, answer, new_team, rename, team_with_fix }
 import ./overview
@@ -21,7 +23,7 @@ import ./people { id_of, invited }
 import ./reports { correct_to, newest_report }
 import ./roles { Role }
 import ./set_aside
-import ./state { Fix, Glitch, Report }
+import ./state { Fix, Glitch, Report, database }
 import ./threshold
 
 // Waits for the mail to go out, and gives the subjects of what this person was sent.
@@ -480,7 +482,7 @@ test "a fix that was confirmed on 3 hours is watched again, and its waiting mail
 
   verdict = survey.latest(db, "wake").verdict
   expect verdict.status is :watching and verdict.expected == 0.06 and verdict.hours == 3
-  expect letter(
+  expect letters.confirmation(
     db,
     Notice { kind: :confirmed, user_id: "eve", glitch_id: "wake", fix_number: 2 },
     is_passed_on: false,
@@ -491,7 +493,10 @@ test "a fix that was confirmed on 3 hours is watched again, and its waiting mail
 fn queue_as_earlier_release(waiting: Str) {
   notice = json.decode<Notice>(waiting)
   with saved_state.Store = database.open(state.store_options) {
-    database.change(rules.no_caller(), (_, tx) => Notices {}.add(edit tx, notice.glitch_id, notice))
+    database.change(
+      rules.no_caller(),
+      (_, tx) => Requests {}.add(edit tx, notice.glitch_id, notice),
+    )
   }
 }
 

@@ -6,6 +6,7 @@ import server/private_rows { Private }
 import ../share/usage { Usage, whole_hours_between }
 import ./access
 import ./account
+import ./confirmations
 import ./notices
 import ./roles { Role }
 import ./state { InstallBounds, Note, Report, ReportKey, State, database }
@@ -231,7 +232,7 @@ export mutation correct(
   before = survey.latest(db, glitch_id)
   db.reports.put(key, Report { ..saved, usage: typed.usage, note, is_corrected: true })
   notices.add_if_decided(db, edit tx, before)
-  notices.add_if_unconfirmed(db, edit tx, glitch_id)
+  confirmations.take_back_if_undone(db, edit tx, glitch_id)
   typed
 }
 
@@ -253,7 +254,7 @@ export mutation withdraw(user: User, edit db: State, edit tx: Tx, seen: Seen<Wri
   }
 
   db.reports.remove(key)
-  notices.add_if_unconfirmed(db, edit tx, seen.value.glitch_id)
+  confirmations.take_back_if_undone(db, edit tx, seen.value.glitch_id)
 }
 
 // Whether this is the report that said that its tester has the glitch.

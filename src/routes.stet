@@ -5,9 +5,9 @@ import ./account
 import ./account_mail
 import ./asks
 import ./builds
+import ./delivery
 import ./fixes
 import ./glitches
-import ./notices
 import ./overview
 import ./people
 import ./reports
@@ -43,8 +43,8 @@ pub fn add(edit router: backend.Router) {
   backend.add_sign_out(edit router, database)
   router.background(() => account_mail.send_codes(database))
   router.background(() => account_mail.send_links(database))
-  router.background(() => notices.send_requests())
-  router.background(() => notices.send_verdicts())
+  router.background(() => delivery.send_requests())
+  router.background(() => delivery.send_verdicts())
 }
 
 // Says who sent each request.

@@ -3,7 +3,7 @@
 import calls
 import server/backend { Tx, User }
 import ./access
-import ./notices
+import ./confirmations
 import ./state { Reason, SetAside, State }
 
 export mutation add(
@@ -34,7 +34,7 @@ export mutation add(
     at: tx.now,
   })
 
-  notices.add_if_unconfirmed(db, edit tx, glitch_id)
+  confirmations.take_back_if_undone(db, edit tx, glitch_id)
 }
 
 export mutation undo(_user: User, edit db: State, edit tx: Tx, glitch_id: Text, tester_id: Text) {

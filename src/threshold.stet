@@ -4,7 +4,7 @@ import server/backend { Tx, User }
 import ../share/verdict { Expected, Threshold }
 import ./access
 import ./account
-import ./notices
+import ./confirmations
 import ./state { State, ThresholdChange }
 
 pub data ShownChange { key id: Text, threshold: Expected, lead: Text, at: Moment }
@@ -36,7 +36,9 @@ export mutation change(
   if threshold != db.threshold() {
     id = tx.new_id()
     db.threshold_changes.insert(id, ThresholdChange { threshold, lead_id: tx.user_id, at: tx.now })
-    for glitch_id in db.glitches.all().keys() { notices.add_if_unconfirmed(db, edit tx, glitch_id) }
+    for glitch_id in db.glitches.all().keys() {
+      confirmations.take_back_if_undone(db, edit tx, glitch_id)
+    }
   }
 
   threshold
