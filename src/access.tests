@@ -11,10 +11,10 @@ import ./people { invited }
 import ./reports { Basis }
 import ./set_aside
 import ./state { Reason }
+import ./asks
 import ./team {
   Team, another_glitch, answer, before_any_fix, new_team, on_first_fix, team_with_fix,
 }
-import ./asks
 import ./threshold
 import ./testers
 

@@ -1,13 +1,13 @@
 import test_tabs { css }
 import server/scenarios { checkpoint, move_clock, set_peer, wait }
 import ./account { joined, signed_in }
-import ./builds { just_announced }
 import ./main { play }
-import ./notices { last_body, subjects }
-import ./team { answer, new_team, team_with_fix }
 import ./people
 import ./set_aside
 import ./overview
+import ./team {
+  answer, figures, just_announced, last_body, subjects, team_with_fix, team_with_reports,
+}
 
 test "an engineer asks a tester, at most once a day, until they reply" with scenarios, test_tabs {
   play(() => {
@@ -66,9 +66,7 @@ test "a tester who is disabled, promoted or set aside can't be asked" with scena
 test "only those who run the fix are ranked, and the others can be asked to install it"
     with scenarios, test_tabs {
   play(() => {
-    (team, cy) = (new_team(), joined("cy"))
-    team.report(team.ann, 4, 200)
-    team.report(team.bo, 3, 300)
+    (team, cy) = (team_with_reports(), joined("cy"))
     team.report(cy, 10, 100)
     team.announce("24.1")
     office = team.open(team.eve)
@@ -80,7 +78,7 @@ test "only those who run the fix are ranked, and the others can be asked to inst
     team.install(team.bo, hours_ago: 96)
     team.install(team.ann, hours_ago: 24)
     office.reload()
-    expect office.texts(css(".figures dd"))[4] == "2 of 3 affected"
+    expect figures(office)[4] == "2 of 3 affected"
     expect office.texts(css(".prospect")) == ["bo", "ann"]
     expect office.texts(css(".gain")) == ["+0.24 from about 24 hours", "+0.12 from about 6 hours"]
     expect office.texts(css(".not-running .typed, .not-running small"))
@@ -110,9 +108,7 @@ test "only those who run the fix are ranked, and the others can be asked to inst
 test "those who aren't running the fix are listed by the rate that counts, while they can reply"
     with scenarios, test_tabs {
   play(() => {
-    (team, cy) = (new_team(), joined("cy"))
-    team.report(team.ann, 1, 1)
-    team.report(team.bo, 4, 100)
+    (team, cy) = (team_with_reports(anns: (1, 1), bos: (4, 100)), joined("cy"))
     team.report(cy, 1, 60)
     team.announce("24.1")
     office = team.open(team.eve)

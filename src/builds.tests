@@ -8,23 +8,16 @@ import ../share/ago { Count, Unit }
 import ../share/usage { Usage }
 import ./account { joined, signed_in }
 import ./main { play }
-import ./notices { subjects }
 import ./overview
 import ./people
-import ./reports { WrittenReport, correct_to, newest_report }
-import ./results { figures, headline }
+import ./reports { WrittenReport }
+import ./results
 import ./set_aside
 import ./state { Fix, Glitch, Report }
 import ./survey
-import ./team { Team, another_glitch, answer, new_team, team_with_fix }
-
-// Ann has had the glitch once every 50 hours and Bo once every 100. Eve has just announced a fix.
-pub fn just_announced() -> Team {
-  team = new_team()
-  team.report(team.ann, 4, 200)
-  team.report(team.bo, 3, 300)
-  team.announce("24.1")
-  team
+import ./team {
+  another_glitch, answer, correct_to, figures, headline, just_announced, new_team, subjects,
+  team_with_fix,
 }
 
 const just_now = Ago { count: 0, unit: :hour }
@@ -152,10 +145,10 @@ test "a change and its report are saved together, and that report joins the next
     expect team.install(team.bo, hours_ago: 60, after: answer(2, 41)) fails e
       and e.message
         == "This can cover at most 40 hours, which is the time left to report before your change of build."
-    expect not team.is_running(team.bo) and newest_report(team, team.bo).answer == answer(3, 300)
+    expect not team.is_running(team.bo) and team.newest_report(team.bo).answer == answer(3, 300)
 
     team.install(team.bo, hours_ago: 60, after: answer(2, 40))
-    on_old_build = newest_report(team, team.bo)
+    on_old_build = team.newest_report(team.bo)
     team.report(team.bo, 0, 60)
     expect team.verdict().status is :watching and team.verdict().expected == 0.60
 
@@ -182,7 +175,7 @@ test "with under an hour before a change, only a failure can be reported, as 1 h
     expect team.install(team.bo, hours_ago: 100, after: answer(1, 2)) fails e
       and e.message == "{too_soon} Report it as 1 hour."
     team.install(team.bo, hours_ago: 100, after: answer(1, 1))
-    total = team.eve.send(Server.results.summary(team.glitch, none)).old_build
+    total = team.summary().old_build
     expect (total.failures, total.hours) == (1, 1)
   })
 }
@@ -223,7 +216,7 @@ test "time before a change can't be reported later, even if its report is withdr
     move_clock(200h)
     team.go_back(team.ann, hours_ago: 10, after: answer(0, 150))
     expect team.verdict().status is :confirmed
-    team.ann.send(Server.reports.withdraw(Seen.of(newest_report(team, team.ann))))
+    team.ann.send(Server.reports.withdraw(Seen.of(team.newest_report(team.ann))))
     expect not team.is_running(team.ann)
     expect team.report_on_old_build(team.ann, 0, 11) fails e
       and e.message.contains("at most 10 hours")
@@ -235,11 +228,11 @@ test "a corrected report stays on its own build, whichever its tester is on now"
     team = just_announced()
     move_clock(100h)
     team.install(team.ann, hours_ago: 60, after: answer(0, 40))
-    correct_to(team.ann, newest_report(team, team.ann), answer(3, 40))
+    team.correct_newest(team.ann, answer(3, 40))
     expect team.verdict().status is :watching and team.verdict().hours == 0
 
     team.go_back(team.ann, hours_ago: 10, after: answer(0, 50))
-    reply = newest_report(team, team.ann)
+    reply = team.newest_report(team.ann)
     expect correct_to(team.ann, reply, answer(1, 51)) fails e
       and e.message.contains("at most 50 hours")
     correct_to(team.ann, reply, answer(1, 50))
@@ -320,12 +313,12 @@ test "a recurrence that was put on an old build by mistake can be withdrawn and 
     move_clock(30h)
     team.report_on_old_build(team.bo, 1, 20)
     expect team.install(team.bo, hours_ago: 30) fails e and e.message.contains("your last report")
-    team.bo.send(Server.reports.withdraw(Seen.of(newest_report(team, team.bo))))
+    team.bo.send(Server.reports.withdraw(Seen.of(team.newest_report(team.bo))))
     team.install(team.bo, hours_ago: 30)
     team.report(team.bo, 1, 20)
     expect team.verdict().status is :reopened
 
-    withdrawing = Server.reports.withdraw(Seen.of(newest_report(team, team.bo)))
+    withdrawing = Server.reports.withdraw(Seen.of(team.newest_report(team.bo)))
     expect team.bo.send(withdrawing) fails e and e.message.contains("can't be taken back")
     team.go_back(team.bo)
     expect team.bo.send(withdrawing) fails e and e.message.contains("can't be taken back")
@@ -341,10 +334,9 @@ test "a failure on an old build can be corrected away, unless it's a newcomer's 
     expect team.report_on_old_build(dee, 0, 20) fails e
       and e.message.contains("hasn't affected you")
     for tester in [copy team.bo, copy dee] { team.report_on_old_build(tester, 1, 20) }
-    correct_to(team.bo, newest_report(team, team.bo), answer(0, 20))
-    expect correct_to(dee, newest_report(team, dee), answer(0, 20)) fails e
-      and e.message.contains("withdraw this")
-    dee.send(Server.reports.withdraw(Seen.of(newest_report(team, dee))))
+    team.correct_newest(team.bo, answer(0, 20))
+    expect team.correct_newest(dee, answer(0, 20)) fails e and e.message.contains("withdraw this")
+    dee.send(Server.reports.withdraw(Seen.of(team.newest_report(dee))))
   })
 }
 
@@ -412,7 +404,7 @@ test "an install that's corrected to be earlier gives back its hours, and isn't 
     team.install(team.ann)
     expect team.report(team.ann, 0, 150) fails e and e.message.contains("Less than an hour")
     team.correct_install(team.ann, 150)
-    summary = team.eve.send(Server.results.summary(team.glitch, none))
+    summary = team.summary()
     expect summary.verdict.status is :watching and summary.verdict.expected == 0
     expect (summary.running, summary.replied, summary.baseline.testers) == (1, 0, 2)
     expect ["ann", "bo", "eve", "admin"].all(name => subjects(since, name).is_empty())
@@ -515,7 +507,7 @@ test "a correction can't put a report from an old build on the fix" with scenari
         "60 hours ago, since it can't be before the end of your last report on an old"
       )
     team.correct_install(team.bo, 60)
-    team.bo.send(Server.reports.withdraw(Seen.of(newest_report(team, team.bo))))
+    team.bo.send(Server.reports.withdraw(Seen.of(team.newest_report(team.bo))))
     team.correct_install(team.bo, 100)
     expect team.install_hour(team.bo) == 0
   })
@@ -534,7 +526,7 @@ test "a correction can't leave a reply on time before the install" with scenario
     expect team.install_hour(team.ann) == 50 and team.verdict() == verdict
     if failures > 0 { return }
 
-    team.ann.send(Server.reports.withdraw(Seen.of(newest_report(team, team.ann))))
+    team.ann.send(Server.reports.withdraw(Seen.of(team.newest_report(team.ann))))
     team.correct_install(team.ann, 10)
     expect team.verdict().status is :watching and team.install_hour(team.ann) == 200
   })
@@ -557,7 +549,7 @@ test "a reply keeps its period when the install is put earlier, and that can be 
 
     // This is how she gets the earlier hours.
     team.correct_install(team.ann, 150)
-    team.ann.send(Server.reports.withdraw(Seen.of(newest_report(team, team.ann))))
+    team.ann.send(Server.reports.withdraw(Seen.of(team.newest_report(team.ann))))
     team.report(team.ann, 0, 150)
     expect team.verdict().status is :confirmed and team.verdict().hours == 150
   })

@@ -3,12 +3,10 @@ import server/scenarios { TestClient, checkpoint, move_clock }
 import ./account { signed_in }
 import ./asks
 import ./main { play }
-import ./notices { subjects }
 import ./people
-import ./reports { Basis, correct_to, newest_report }
-import ./results
+import ./reports { Basis }
 import ./set_aside
-import ./team { Team, answer, before_any_fix, new_team, team_with_fix }
+import ./team { Team, answer, before_any_fix, new_team, subjects, team_with_fix, team_with_reports }
 import ./testers
 
 const patch = Announcement { build: "24.2", summary: "" }
@@ -86,7 +84,7 @@ fn meet(team: Team, tester: TestClient, fate: Fate) {
   (lead, id) = (signed_in("admin"), team.id_of(tester))
   match fate {
     :stays => {}
-    :withdraws => tester.send(Server.reports.withdraw(Seen.of(newest_report(team, tester))))
+    :withdraws => tester.send(Server.reports.withdraw(Seen.of(team.newest_report(tester))))
     :is_set_aside => lead.send(Server.set_aside.add(team.glitch, id, "A slip"))
     :is_disabled => lead.send(Server.people.set_disabled(id, true))
     :is_promoted => lead.send(Server.people.set_role(id, :lead))
@@ -101,9 +99,7 @@ test "a fix is offered and accepted exactly when one tester is left who could vo
   set_time_limit(5m)
   (anns_fate, bos_fate) = (each(Fate.all), each(Fate.all))
   play(() => {
-    team = new_team()
-    team.report(team.ann, 4, 200)
-    team.report(team.bo, 3, 300)
+    team = team_with_reports()
     meet(team, team.ann, anns_fate)
     meet(team, team.bo, bos_fate)
     is_left = [anns_fate, bos_fate].any(it => it is :stays | :comes_back)
@@ -156,9 +152,7 @@ test "the hours between a tester's report and the fix can't be claimed for it" w
 test "whoever announced a fix can reopen it as a tester, but can't help to confirm it"
     with scenarios {
   play(() => {
-    (team, lead) = (new_team(), signed_in("admin"))
-    team.report(team.ann, 4, 200)
-    team.report(team.bo, 3, 300)
+    (team, lead) = (team_with_reports(), signed_in("admin"))
     (ann, since) = (team.id_of(team.ann), checkpoint())
     lead.send(Server.people.set_role(ann, :engineer))
     team.ann.send(Server.fixes.announce(team.stage(), patch))
@@ -188,23 +182,21 @@ test "whoever announced a fix can reopen it as a tester, but can't help to confi
 test "whoever announced a fix can't correct a failure on an old build into quiet hours"
     with scenarios {
   play(() => {
-    (team, lead) = (new_team(), signed_in("admin"))
-    team.report(team.ann, 4, 200)
-    team.report(team.bo, 3, 300)
+    (team, lead) = (team_with_reports(), signed_in("admin"))
     ann = team.id_of(team.ann)
     lead.send(Server.people.set_role(ann, :engineer))
     team.ann.send(Server.fixes.announce(team.stage(), patch))
     lead.send(Server.people.set_role(ann, :tester))
     move_clock(100h)
     team.report_on_old_build(team.ann, 1, 100)
-    expect correct_to(team.ann, newest_report(team, team.ann), answer(0, 100)) fails e
+    expect team.correct_newest(team.ann, answer(0, 100)) fails e
       and e.message.contains("You announced this fix")
-    total = team.eve.send(Server.results.summary(team.glitch, none)).old_build
+    total = team.summary().old_build
     expect (total.failures, total.hours) == (1, 100)
-    correct_to(team.ann, newest_report(team, team.ann), answer(2, 90))
-    team.ann.send(Server.reports.withdraw(Seen.of(newest_report(team, team.ann))))
+    team.correct_newest(team.ann, answer(2, 90))
+    team.ann.send(Server.reports.withdraw(Seen.of(team.newest_report(team.ann))))
 
     team.report_on_old_build(team.bo, 1, 100)
-    correct_to(team.bo, newest_report(team, team.bo), answer(0, 100))
+    team.correct_newest(team.bo, answer(0, 100))
   })
 }

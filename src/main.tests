@@ -5,11 +5,10 @@ import server/scenarios
 import ../share/ago { Ago }
 import ../share/verdict { Verdict }
 import ./account { joined, signed_in }  // `joined` is here so that stet eval has it.
-import ./builds { just_announced }
+import ./builds
 import ./fixes { Announcement }
 import ./reports
-import ./results { headline }
-import ./team { answer, new_team, on_first_fix, team_with_fix }
+import ./team { answer, headline, just_announced, new_team, on_first_fix, team_with_fix }
 
 // Starts the server and runs a scene.
 pub fn play(scene: fn()) {
@@ -93,7 +92,7 @@ test "a report and an install at the same time never put that report on the fix"
 
     // Whichever comes first leaves no room for the others.
     expect replies.count(it => it.status() == 200) == 1
-    summary = team.eve.send(Server.results.summary(team.glitch, none))
+    summary = team.summary()
     expect summary.verdict.status is :watching and summary.verdict.hours == 0
     expect (summary.running, summary.old_build.hours)
       == if replies[0].status() == 200 { (0, 30) } else { (1, 10) }
@@ -131,7 +130,7 @@ test "an install whose answer is lost is saved once with its report, and outlast
     expect tab.count(css(".running")) == 1 and tab.count(css(".outdated")) == 0
     scenarios.power_loss()
     scenarios.start([])
-    summary = team.eve.send(Server.results.summary(team.glitch, none))
+    summary = team.summary()
     expect summary.running == 1 and summary.old_build.failures == 1
   })
 }

@@ -11,26 +11,20 @@ import server/rules
 import server/saved_state
 import server/scenarios
 import ../share/usage { Hours, Usage }
-import ../share/verdict { Threshold }
 import ./account { joined, signed_in }
 import ./asks
 import ./glitches { Description, no_wake }
 import ./letters
 import ./main { play, scene_settings, serve }
-import ./team { Team, another_glitch, answer, new_team, rename, team_with_fix }
 import ./overview
 import ./people { id_of, invited }
-import ./reports { correct_to, newest_report }
+import ./reports
 import ./roles { Role }
 import ./set_aside
 import ./state { Fix, Glitch, Report, database }
-import ./threshold
-
-// Waits for the mail to go out, and gives the subjects of what this person was sent.
-pub fn subjects(since: Checkpoint, name: Str) -> List<Text> {
-  wait(30s)
-  since.outgoing_calls("MAIL {name}@example.com")
-    .map(call => last_as_reply([copy call]).header("subject"))
+import ./team {
+  Team, all_mail, another_glitch, answer, correct_to, just_installed, last_body, new_team, rename,
+  set_threshold, subjects, team_with_fix,
 }
 
 test "a fix is mailed to the affected testers, with a link to their survey" with scenarios {
@@ -61,11 +55,6 @@ test "the engineer hears once that their fix is confirmed, and once that it's re
   })
 }
 
-pub fn last_body(since: Checkpoint, name: Str) -> Text {
-  wait(30s)
-  copy last_as_reply(since.outgoing_calls("MAIL {name}@example.com")).body
-}
-
 test "the mail warns of a confirmation that rests on one tester's one failure" with scenarios {
   play(() => {
     (team, cy) = (team_with_fix(), joined("cy"))
@@ -85,10 +74,8 @@ test "the mail warns of a confirmation that rests on one tester's one failure" w
 test "a confirmation's mail has just the warnings that the page has" with scenarios, test_tabs {
   play(() => {
     // Between them, these give each warning alone, both and neither.
-    team = new_team()
     (failures, anns_hours) = (each(1, 2), each(75, 150))
-    for tester in [copy team.ann, copy team.bo] { team.report(tester, failures, 50 * failures) }
-    team.roll_out("24.1")
+    team = just_installed(anns: (failures, 50 * failures), bos: (failures, 50 * failures))
     move_clock(150h)
     since = checkpoint()
     team.report(team.bo, 0, max(150 - anns_hours, 1))
@@ -169,7 +156,7 @@ test "the engineer hears of a correction that reopens their fix" with scenarios 
     team = team_with_fix()
     team.report(team.ann, 0, 10)
     since = checkpoint()
-    correct_to(team.ann, newest_report(team, team.ann), answer(1, 10))
+    team.correct_newest(team.ann, answer(1, 10))
     expect subjects(since, "eve") == ["It has happened again: No wake"]
   })
 }
@@ -195,9 +182,7 @@ test "a tester who keeps correcting a report can't fill the engineer's inbox" wi
     since = checkpoint()
     team.report(team.ann, 0, 150)
     for _ in 0..5 {
-      for hours in [1, 150] {
-        correct_to(team.ann, newest_report(team, team.ann), answer(0, hours))
-      }
+      for hours in [1, 150] { team.correct_newest(team.ann, answer(0, hours)) }
 
       wait(1m)
     }
@@ -215,7 +200,7 @@ test "however a reply comes and goes, the engineer hears of each verdict once th
     var rng = random.new(seed)
     team.report(team.ann, 0, 150)
     for _ in 0..10 {
-      (reply, hours) = (newest_report(team, team.ann), 148 + rng.below(4))
+      (reply, hours) = (team.newest_report(team.ann), 148 + rng.below(4))
       if rng.below(2) == 0 {
         correct_to(team.ann, reply, answer(0, hours))
       } else {
@@ -226,7 +211,7 @@ test "however a reply comes and goes, the engineer hears of each verdict once th
       wait(1s * rng.below(3))
     }
 
-    correct_to(team.ann, newest_report(team, team.ann), answer(0, 150))
+    team.correct_newest(team.ann, answer(0, 150))
     wait(30s)
     correct_anns_hours(team, 149)
     wait(30s)
@@ -305,14 +290,6 @@ test "a request that was held up is mailed only if the tester's first screen sti
     is_wanted = team.ann.send(Server.overview.list())[0].my_outlook is not none
     expect subjects(since, "ann").size == if is_wanted { 1 } else { 0 }
   })
-}
-
-// Waits for the mail to go out, and gives whom each was sent to, with its subject.
-fn all_mail(since: Checkpoint) -> List<Text> {
-  wait(30s)
-  since.outgoing_calls("MAIL")
-    .map(call => "{call.text.words().list()[1]}: {last_as_reply([copy call]).header("subject")}")
-    .sorted()
 }
 
 test "the leads hear of a reopening once its engineer is disabled or a tester" with scenarios {
@@ -394,7 +371,7 @@ test "each lead gets a confirmation once a day, with its warnings" with scenario
       both = ["admin", "lee"].flat_map(name => news.map(it => "{name}@example.com: {it}"))
       since = checkpoint()
       for hours in [1, 150, 1, 150, 1, 150] {
-        correct_to(team.ann, newest_report(team, team.ann), answer(0, hours))
+        team.correct_newest(team.ann, answer(0, hours))
         wait(10s)
       }
 
@@ -534,14 +511,7 @@ test "a confirmation that an earlier release left among the requests is mailed a
 const confirmed = "Your fix is confirmed: No wake"
 const taken_back = "No longer confirmed: No wake"
 
-fn correct_anns_hours(team: Team, hours: Hours) {
-  correct_to(team.ann, newest_report(team, team.ann), answer(0, hours))
-}
-
-fn set_threshold(lead: TestClient, typed: Threshold) {
-  saved = lead.send(Server.threshold.setting()).threshold
-  _ = lead.send(Server.threshold.change(Edit.of(saved, typed)))
-}
+fn correct_anns_hours(team: Team, hours: Hours) { team.correct_newest(team.ann, answer(0, hours)) }
 
 // Ann's 150 quiet hours have confirmed the fix, and Eve has been mailed.
 fn team_told_of_confirmation() -> Team {
@@ -565,7 +535,7 @@ test "a mailed confirmation is taken back, even after a restart, and no tester i
     since = checkpoint()
     match cause {
       0 => correct_anns_hours(team, 15)
-      1 => team.ann.send(Server.reports.withdraw(Seen.of(newest_report(team, team.ann))))
+      1 => team.ann.send(Server.reports.withdraw(Seen.of(team.newest_report(team.ann))))
       2 => admin.send(Server.set_aside.add(team.glitch, team.id_of(team.ann), "Annabel's slip"))
       else => set_threshold(admin, 4)
     }
@@ -626,7 +596,7 @@ test "a confirmed fix that's reopened isn't also said to be no longer confirmed"
 type Turn = correct | withdraw | set_aside | put_back | new_threshold | restart | next_day
 
 fn take_turn(team: Team, lead: TestClient, edit rng: Rng) {
-  (ann, newest) = (team.id_of(team.ann), newest_report(team, team.ann))
+  (ann, newest) = (team.id_of(team.ann), team.newest_report(team.ann))
   (has_replied, hours) = (newest.answer.usage.failures == 0, [15, 150, 200][rng.below(3)])
   match if rng.below(3) == 0 { Turn.correct } else { Turn.all[rng.below(Turn.all.size)] } {
     :correct => if has_replied {
@@ -798,7 +768,7 @@ test "a confirmation that has been taken back isn't taken back again from the le
 
     move_to(signed_in("admin"), "eve", :gone)
     withdrawing = checkpoint()
-    team.ann.send(Server.reports.withdraw(Seen.of(newest_report(team, team.ann))))
+    team.ann.send(Server.reports.withdraw(Seen.of(team.newest_report(team.ann))))
     expect all_mail(withdrawing).is_empty()
   })
 }

@@ -2,9 +2,8 @@ import test_tabs { css, wait }
 import server/scenarios { move_clock }
 import ./account { joined }
 import ./asks
-import ./builds { just_announced }
 import ./main { play }
-import ./team { another_glitch, answer, team_with_fix }
+import ./team { another_glitch, answer, just_announced, team_with_fix }
 
 test "the first screen shows where each glitch stands, latest news first"
     with scenarios, test_tabs {

@@ -1,9 +1,8 @@
 import test_tabs { BrowserTab, css }
 import server/scenarios { TestClient, move_clock }
 import ./main { play }
-import ./results { headline }
-import ./team { Team, answer, before_any_fix, new_team, team_with_fix }
 import ./glitches
+import ./team { answer, before_any_fix, correct_to, headline, new_team, team_with_fix }
 
 test "a tester sees only their own reports, and an engineer sees everyone's" with scenarios {
   play(() => {
@@ -65,7 +64,7 @@ test "one tester can't bury a glitch in reports, and can still reopen its next f
     team = if each(false, true) { team_with_fix() } else { new_team() }
     for _ in 0..24 { team.report(team.ann, 1, 1) }
     expect team.report(team.ann, 1, 1) fails e and e.message.contains("correct your last report")
-    correct_to(team.ann, newest_report(team, team.ann), answer(2, 1))
+    team.correct_newest(team.ann, answer(2, 1))
     team.report(team.bo, 1, 1)
     team.roll_out("24.2")
     team.report(team.ann, 1, 1)
@@ -203,16 +202,6 @@ test "what was typed before a fix is cleared when it's announced" with scenarios
 
 // ## Mistakes
 
-pub fn newest_report(team: Team, tester: TestClient) -> WrittenReport {
-  copy tester.send(Server.reports.list(team.glitch))[0].written
-}
-
-pub fn correct_to(tester: TestClient, report: WrittenReport, corrected: Answer) {
-  _ = tester.send(
-    Server.reports.correct(report.glitch_id, report.id, Edit.of(report.answer, corrected))
-  )
-}
-
 test "correcting or withdrawing quiet hours takes back a confirmation" with scenarios, test_tabs {
   play(() => {
     team = team_with_fix()
@@ -242,7 +231,7 @@ test "a correction has to fit the report's own period, however long ago that was
   play(() => {
     team = team_with_fix()
     team.report(team.ann, 0, 100)
-    reply = newest_report(team, team.ann)
+    reply = team.newest_report(team.ann)
     move_clock(100h)
     failures = each(0, 1)
     expect correct_to(team.ann, reply, answer(failures, 201)) fails e
@@ -260,8 +249,8 @@ test "a tester can take back what their note said" with scenarios {
   play(() => {
     team = new_team()
     team.ann.send(Server.reports.add(team.glitch, before_any_fix, answer(4, 200, "In hospital")))
-    correct_to(team.ann, newest_report(team, team.ann), answer(4, 200))
-    expect newest_report(team, team.eve).answer == answer(4, 200)
+    team.correct_newest(team.ann, answer(4, 200))
+    expect team.newest_report(team.eve).answer == answer(4, 200)
   })
 }
 
@@ -269,7 +258,7 @@ test "a report isn't corrected or withdrawn from a stale screen" with scenarios 
   play(() => {
     team = team_with_fix()
     team.report(team.ann, 0, 100)
-    stale = newest_report(team, team.ann)
+    stale = team.newest_report(team.ann)
     correct_to(team.ann, stale, answer(0, 90))
     expect correct_to(team.ann, stale, answer(0, 80)) fails e and e.message.contains("changed")
     expect team.ann.send(Server.reports.withdraw(Seen.of(stale))) fails e
@@ -282,7 +271,7 @@ test "nobody can change someone else's report" with scenarios {
   play(() => {
     team = new_team()
     team.report(team.ann, 4, 200)
-    anns = newest_report(team, team.ann)
+    anns = team.newest_report(team.ann)
     expect not team.eve.send(Server.reports.list(team.glitch))[0].may_correct
     for (other, kind) in [
       (copy team.bo, calls.CallErrorKind.not_found),
@@ -294,7 +283,7 @@ test "nobody can change someone else's report" with scenarios {
 
     expect correct_to(team.ann, anns, answer(0, 200)) fails e
       and e.message.contains("withdraw this")
-    expect newest_report(team, team.ann) == anns
+    expect team.newest_report(team.ann) == anns
   })
 }
 
@@ -302,14 +291,14 @@ test "a rate can't be changed after the fix, nor a recurrence taken back"
     with scenarios, test_tabs {
   play(() => {
     team = team_with_fix()
-    baseline = newest_report(team, team.ann)
+    baseline = team.newest_report(team.ann)
     expect correct_to(team.ann, baseline, answer(40, 200)) fails e
       and e.message.contains("A later fix")
     expect team.ann.send(Server.reports.withdraw(Seen.of(baseline))) fails e
       and e.message.contains("A later fix")
 
     team.report(team.ann, 11, 30)
-    recurrence = newest_report(team, team.ann)
+    recurrence = team.newest_report(team.ann)
     expect team.open(team.ann).name_of(css(".reports button")) == "Correct the report of 30 hours"
     expect correct_to(team.ann, recurrence, answer(0, 30)) fails e
       and e.message == recurrence_is_final
@@ -334,17 +323,17 @@ test "a correction is asked about numbers that look swapped" with scenarios, tes
     send_correction(tab, 200, 200, 4)
     expect tab.is_visible("Is it really 200 failures in 4 hours?")
     tab.press("escape")
-    expect newest_report(team, team.ann).answer == answer(4, 200) and tab.value("Hours") == "4"
+    expect team.newest_report(team.ann).answer == answer(4, 200) and tab.value("Hours") == "4"
     tab.click("Save")
     tab.click("Yes, report it")
-    expect newest_report(team, team.ann).answer == answer(200, 4)
+    expect team.newest_report(team.ann).answer == answer(200, 4)
 
     tab.click("Correct the report of 4 hours")
     tab.type("Note", "On battery")
     tab.click("Save")
-    expect newest_report(team, team.ann).answer == answer(200, 4, "On battery")
+    expect team.newest_report(team.ann).answer == answer(200, 4, "On battery")
     send_correction(tab, 4, 4, 4)
-    expect newest_report(team, team.ann).answer == answer(4, 4, "On battery")
+    expect team.newest_report(team.ann).answer == answer(4, 4, "On battery")
   })
 }
 
@@ -367,10 +356,10 @@ test "whatever the report, new numbers are questioned just when they're over one
     send_correction(tab, 4, failures, hours)
     if failures > hours and typed != was {
       expect tab.is_visible("Is it really {failures} failures in {hours} hours?")
-      expect newest_report(team, team.ann).answer == was
+      expect team.newest_report(team.ann).answer == was
       tab.click("Yes, report it")
     }
 
-    expect newest_report(team, team.ann).answer == typed and not tab.is_visible("Save")
+    expect team.newest_report(team.ann).answer == typed and not tab.is_visible("Save")
   })
 }

@@ -2,14 +2,11 @@ import test_tabs { BrowserTab, css }
 import server/scenarios { checkpoint, move_clock }
 import ./account { joined }
 import ./main { play }
-import ./notices { last_body, subjects }
 import ./glitches { no_wake }
-import ./team { Team, new_team, team_with_fix }
+import ./team {
+  Team, figures, headline, just_installed, last_body, new_team, subjects, team_with_fix,
+}
 import ./testers
-
-pub fn headline(tab: BrowserTab) -> Text { tab.texts(css(".verdict h2")).join("") }
-
-pub fn figures(tab: BrowserTab) -> List<Text> { tab.texts(css(".figures dd")) }
 
 test "before a fix, the screen shows the testers' combined rate" with scenarios, test_tabs {
   play(() => {
@@ -122,10 +119,7 @@ test "whatever a dot on the chart says to a mouse can be read without one"
 
 test "the verdict says when its evidence is thin" with scenarios, test_tabs {
   play(() => {
-    team = new_team()
-    team.report(team.ann, 1, 50)
-    team.report(team.bo, 5, 50)
-    team.roll_out("24.1")
+    team = just_installed(anns: (1, 50), bos: (5, 50))
     move_clock(100h)
     team.report(team.ann, 0, 75)
     expect team.open(team.eve).count(css(".caution")) == 2
@@ -209,7 +203,7 @@ fn rated_figures(team: Team) -> List<Text> {
   (office, own) = (team.open(team.eve), team.open(team.ann))
   shown = office.texts(css(".verdict h2, .explanation, .caution, .prospect, .gain, .forecast"))
     + office.texts(css(".testers td:nth-child(2) span, .testers td:nth-child(4)"))
-  steps = team.eve.send(Server.results.summary(team.glitch, none)).timeline?.steps else []
+  steps = team.summary().timeline?.steps else []
   advice = own.texts(css(".own-part p")).map(it => Text(it.cut_text("About").1 else ""))
   shown + advice + steps.map(it => it.expected.to_fixed(6))
 }

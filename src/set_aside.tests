@@ -5,9 +5,8 @@ import ../share/verdict { Status, Verdict }
 import ./account { joined }
 import ./glitches { no_wake }
 import ./main { play }
-import ./reports { newest_report }
-import ./results { headline }
-import ./team { Team, another_glitch, new_team, team_with_fix }
+import ./reports
+import ./team { Team, another_glitch, figures, headline, new_team, team_with_fix }
 
 test "hours that are set aside stop counting, until they're put back" with scenarios, test_tabs {
   play(() => {
@@ -18,7 +17,7 @@ test "hours that are set aside stop counting, until they're put back" with scena
     tab.click("Set ann (ann@example.com) aside")
     tab.type("Why", "A different laptop")
     tab.click(css("dialog button", text: "Set aside"))
-    expect tab.texts(css(".figures dd"))
+    expect figures(tab)
       == ["0.30 of 3 needed", "0 on the fix", "30 on the fix", "1 of 1 affected", "1 of 1 affected"]
     expect tab.texts(css(".testers td:nth-child(4)")) == ["0.30", "0.00"]
     expect tab.texts(css(".prospect")) == ["bo"]
@@ -106,7 +105,7 @@ test "a tester sees why they're set aside, whatever happens next, until they're 
     ann = team.id_of(team.ann)
     team.eve.send(Server.set_aside.add(team.glitch, ann, "Swapped numbers"))
     if each(false, true) {
-      team.ann.send(Server.reports.withdraw(Seen.of(newest_report(team, team.ann))))
+      team.ann.send(Server.reports.withdraw(Seen.of(team.newest_report(team.ann))))
     }
 
     for status in Status.all {

@@ -9,12 +9,13 @@ import ../share/verdict { Status }
 import ./account { joined, signed_in }
 import ./main { play }
 import ./people
-import ./results { headline }
 import ./set_aside
 import ./state { BuildChange, Fix, Report }
-import ./team { Team, new_team, rename, team_with_fix }
-import ./builds { just_announced }
 import ./overview
+import ./team {
+  Team, headline, just_announced, just_installed, new_team, rename, team_with_fix,
+  team_with_reports,
+}
 
 test "an engineer sees whose reply would add the most, as replies come in"
     with scenarios, test_tabs {
@@ -141,9 +142,7 @@ test "a rate is taken over 50 hours if fewer were reported, and the screen says 
 
 test "testers are sorted by the rate that counts" with scenarios, test_tabs {
   play(() => {
-    team = new_team()
-    team.report(team.ann, 1, 1)
-    team.report(team.bo, 4, 100)
+    team = team_with_reports(anns: (1, 1), bos: (4, 100))
     expect team.open(team.eve).texts(css(".testers td:nth-child(2) span"))
       == ["once every 25 hours", "once every 50 hours"]
     team.roll_out("24.1")
@@ -366,18 +365,9 @@ test "the ranking, and the time that engineers see, follow a corrected install"
 
 // ## What's still needed
 
-// Each is a tester's earlier failures and hours. Both have just installed a fix.
-fn team_with_rates(anns: (Failures, Hours), bos: (Failures, Hours)) -> Team {
-  team = new_team()
-  team.report(team.ann, anns.0, anns.1)
-  team.report(team.bo, bos.0, bos.1)
-  team.roll_out("24.1")
-  team
-}
-
 test "the forecast is rounded once, and not row by row" with scenarios, test_tabs {
   play(() => {
-    team = team_with_rates((1, 75), (1, 60))
+    team = just_installed(anns: (1, 75), bos: (1, 60))
     move_clock(396h)
     tab = team.open(team.eve)
     expect tab.has_text(css(".forecast"), "about 2.97, so it needs more time too.")
@@ -404,7 +394,7 @@ test "many small replies add up in the forecast" with scenarios, test_tabs {
 test "near the threshold, a tester is told the fewest hours that would confirm the fix"
     with scenarios, test_tabs {
   play(() => {
-    team = team_with_rates((10, 501), (1, 1_000))
+    team = just_installed(anns: (10, 501), bos: (1, 1_000))
     move_clock(200h)
     team.report(team.ann, 0, 150)
     expect team.verdict().expected == 2.99
@@ -425,7 +415,7 @@ fn hours_later(team: Team, hours: Int) -> Team {
 // and may be set aside.
 fn drawn_team(edit rng: Rng) -> Team {
   anns: (Failures, Hours) = (1 + rng.below(9), 1 + rng.below(900))
-  installed = team_with_rates(anns, (1 + rng.below(3), 1 + rng.below(900)))
+  installed = just_installed(anns: anns, bos: (1 + rng.below(3), 1 + rng.below(900)))
   quiet = 1 + rng.below(3 * max(anns.1, 50) / anns.0 - 1)
   team = hours_later(installed, 2 * quiet)
   team.report(team.ann, 0, quiet)
@@ -481,7 +471,7 @@ test "whatever the rates, the hours that a tester is told confirm the fix, and o
 test "only engineers get the forecast, which counts no more hours than a reply can have"
     with scenarios {
   play(() => {
-    team = hours_later(team_with_rates((1, 50_000), (1, 50_000)), 400_000)
+    team = hours_later(just_installed(anns: (1, 50_000), bos: (1, 50_000)), 400_000)
     expect team.eve.send(Server.testers.forecast(team.glitch))?.expected == 2
     expect team.ann.send(Server.testers.forecast(team.glitch)) is none
   })

@@ -3,8 +3,7 @@ import server/scenarios { kill, move_clock, start }
 import ../share/verdict { Verdict }
 import ./account { signed_in }
 import ./main { play }
-import ./results { headline }
-import ./team { team_with_fix }
+import ./team { Team, headline, set_threshold, team_with_fix }
 
 test "a lead sees what a new threshold would do, and then it does" with scenarios, test_tabs {
   play(() => {
@@ -65,7 +64,7 @@ test "a fix that was replaced is judged against today's threshold" with scenario
     team = team_with_fix()
     team.report(team.ann, 0, 100)
     team.announce("24.2")
-    _ = signed_in("admin").send(Server.threshold.change(Edit.of(3, 2)))
+    set_threshold(signed_in("admin"), 2)
     expect team.verdict(fix_number: 1)
       == Verdict { status: :confirmed, expected: 2, threshold: 2, hours: 100, observed: 0 }
   })
