@@ -6,7 +6,8 @@ import ./people
 import ./set_aside
 import ./overview
 import ./team {
-  answer, figures, just_announced, last_body, subjects, team_with_fix, team_with_reports,
+  after_outage, answer, figures, just_announced, last_body, subjects, team_with_fix,
+  team_with_reports,
 }
 
 test "an engineer asks a tester, at most once a day, until they reply" with scenarios, test_tabs {
@@ -132,16 +133,15 @@ test "a request to install that was held up is dropped once they have, whenever 
     team = just_announced()
     wait(30s)
     move_clock(96h)
-    set_peer("smtp", :down)
-    team.eve.send(Server.asks.send(team.glitch, team.id_of(team.bo)))
-    move_clock(1h)
     changes = each(0, 1, 2)
-    if changes == 0 { team.report_on_old_build(team.bo, each(0, 1), 20) }
-    if changes > 0 { team.install(team.bo, hours_ago: each(0, 48)) }
-    if changes > 1 { team.go_back(team.bo) }
-    since = checkpoint()
-    set_peer("smtp", :ok)
-    wait(20m)
+    since = after_outage(() => {
+      team.eve.send(Server.asks.send(team.glitch, team.id_of(team.bo)))
+      move_clock(1h)
+      if changes == 0 { team.report_on_old_build(team.bo, each(0, 1), 20) }
+      if changes > 0 { team.install(team.bo, hours_ago: each(0, 48)) }
+      if changes > 1 { team.go_back(team.bo) }
+    })
+
     expect subjects(since, "bo").size == if changes == 0 { 1 } else { 0 }
   })
 }
@@ -149,13 +149,11 @@ test "a request to install that was held up is dropped once they have, whenever 
 test "a request for a reply that was held up is dropped if they've gone back" with scenarios {
   play(() => {
     team = team_with_fix()
-    wait(30s)
-    set_peer("smtp", :down)
-    team.eve.send(Server.asks.send(team.glitch, team.id_of(team.bo)))
-    team.go_back(team.bo, hours_ago: 100, after: each(none, some(answer(0, 10))))
-    since = checkpoint()
-    set_peer("smtp", :ok)
-    wait(20m)
+    since = after_outage(() => {
+      team.eve.send(Server.asks.send(team.glitch, team.id_of(team.bo)))
+      team.go_back(team.bo, hours_ago: 100, after: each(none, some(answer(0, 10))))
+    })
+
     expect subjects(since, "bo").is_empty()
   })
 }
@@ -164,14 +162,12 @@ test "an announcement that was held up doesn't ask for an install that has been 
     with scenarios {
   play(() => {
     team = team_with_fix()
-    wait(30s)
-    set_peer("smtp", :down)
-    team.announce("24.2")
-    team.install(team.ann)
-    team.report_on_old_build(team.bo, 1, 1)
-    since = checkpoint()
-    set_peer("smtp", :ok)
-    wait(20m)
+    since = after_outage(() => {
+      team.announce("24.2")
+      team.install(team.ann)
+      team.report_on_old_build(team.bo, 1, 1)
+    })
+
     expect last_body(since, "ann").starts_with("There's a fix in 24.2, which you've installed.")
     expect last_body(since, "bo").contains("Please install it and say so")
   })

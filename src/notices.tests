@@ -23,8 +23,8 @@ import ./roles { Role }
 import ./set_aside
 import ./state { Fix, Glitch, Report, database }
 import ./team {
-  Team, all_mail, another_glitch, answer, correct_to, just_installed, last_body, new_team, rename,
-  set_threshold, subjects, team_with_fix,
+  Team, after_outage, all_mail, another_glitch, answer, correct_to, just_installed, last_body,
+  new_team, rename, set_threshold, subjects, team_with_fix,
 }
 
 test "a fix is mailed to the affected testers, with a link to their survey" with scenarios {
@@ -103,16 +103,14 @@ test "a line break in a title doesn't stop the mail, or add a header to it" with
 test "mail outlasts an outage and a restart, unless it's out of date by then" with scenarios {
   play(() => {
     team = team_with_fix()
-    wait(30s)
-    set_peer("smtp", :down)
-    team.announce("24.2")
-    team.announce("24.3")
-    wait(1m)
-    kill()
-    start([])
-    since = checkpoint()
-    set_peer("smtp", :ok)
-    wait(20m)
+    since = after_outage(() => {
+      team.announce("24.2")
+      team.announce("24.3")
+      wait(1m)
+      kill()
+      start([])
+    })
+
     expect subjects(since, "ann") == ["Please try a fix: No wake"]
     expect last_as_reply(since.outgoing_calls("MAIL ann@example.com")).body.contains("24.3")
   })
@@ -164,14 +162,12 @@ test "the engineer hears of a correction that reopens their fix" with scenarios 
 test "a confirmation isn't mailed once the fix has been reopened" with scenarios {
   play(() => {
     team = team_with_fix()
-    wait(30s)
-    set_peer("smtp", :down)
-    team.report(team.ann, 0, 150)
-    team.report(team.bo, 1, 1)
-    wait(1m)
-    since = checkpoint()
-    set_peer("smtp", :ok)
-    wait(20m)
+    since = after_outage(() => {
+      team.report(team.ann, 0, 150)
+      team.report(team.bo, 1, 1)
+      wait(1m)
+    })
+
     expect subjects(since, "eve") == ["It has happened again: No wake"]
   })
 }
@@ -226,14 +222,12 @@ test "each fix's confirmation is mailed, even after an outage" with scenarios {
     hiss = another_glitch(team, "Hiss")
     hiss.roll_out("24.2")
     move_clock(30h)
-    wait(30s)
-    set_peer("smtp", :down)
-    team.report(team.ann, 0, 150)
-    hiss.report(team.ann, 0, 30)
-    wait(1m)
-    since = checkpoint()
-    set_peer("smtp", :ok)
-    wait(20m)
+    since = after_outage(() => {
+      team.report(team.ann, 0, 150)
+      hiss.report(team.ann, 0, 30)
+      wait(1m)
+    })
+
     expect subjects(since, "eve").sorted()
       == ["Your fix is confirmed: Hiss", "Your fix is confirmed: No wake"]
 
@@ -249,16 +243,14 @@ test "a request that was held up isn't mailed to a tester who has since replied 
     with scenarios {
   play(() => {
     team = team_with_fix()
-    wait(30s)
-    set_peer("smtp", :down)
-    team.eve.send(Server.asks.send(team.glitch, team.id_of(team.ann)))
-    team.eve.send(Server.asks.send(team.glitch, team.id_of(team.bo)))
-    team.report(team.ann, 0, 10)
-    team.eve.send(Server.set_aside.add(team.glitch, team.id_of(team.bo), "A different laptop"))
-    wait(1m)
-    since = checkpoint()
-    set_peer("smtp", :ok)
-    wait(20m)
+    since = after_outage(() => {
+      team.eve.send(Server.asks.send(team.glitch, team.id_of(team.ann)))
+      team.eve.send(Server.asks.send(team.glitch, team.id_of(team.bo)))
+      team.report(team.ann, 0, 10)
+      team.eve.send(Server.set_aside.add(team.glitch, team.id_of(team.bo), "A different laptop"))
+      wait(1m)
+    })
+
     expect subjects(since, "ann") + subjects(since, "bo") == []
   })
 }
@@ -267,26 +259,23 @@ test "a request that was held up is mailed only if the tester's first screen sti
     with scenarios {
   play(() => {
     (team, lead) = (team_with_fix(), signed_in("admin"))
-    wait(30s)
-    set_peer("smtp", :down)
-    if each(true, false) {
-      team.roll_out("24.2")
-    } else {
-      team.eve.send(Server.asks.send(team.glitch, team.id_of(team.ann)))
-    }
+    since = after_outage(() => {
+      if each(true, false) {
+        team.roll_out("24.2")
+      } else {
+        team.eve.send(Server.asks.send(team.glitch, team.id_of(team.ann)))
+      }
 
-    move_clock(2h)
-    tester = each(copy team.ann, copy team.bo)
-    match each(0..4) {
-      0 => team.report(tester, 0, 1)
-      1 => team.report(tester, 1, 1)
-      2 => lead.send(Server.set_aside.add(team.glitch, team.id_of(tester), "A slip"))
-      else => lead.send(Server.people.set_role(team.id_of(tester), :engineer))
-    }
+      move_clock(2h)
+      tester = each(copy team.ann, copy team.bo)
+      match each(0..4) {
+        0 => team.report(tester, 0, 1)
+        1 => team.report(tester, 1, 1)
+        2 => lead.send(Server.set_aside.add(team.glitch, team.id_of(tester), "A slip"))
+        else => lead.send(Server.people.set_role(team.id_of(tester), :engineer))
+      }
+    })
 
-    since = checkpoint()
-    set_peer("smtp", :ok)
-    wait(20m)
     is_wanted = team.ann.send(Server.overview.list())[0].my_outlook is not none
     expect subjects(since, "ann").size == if is_wanted { 1 } else { 0 }
   })
@@ -330,17 +319,14 @@ test "a verdict reaches its engineer, or else each lead, as things stand when th
     _ = (invited("lee", :lead), invited("kim", :lead), invited("dan", :engineer))
     admin.send(Server.people.invite("pat", "pat@example.com", :lead))  // Pat never accepts.
     move_to(admin, "eve", eve_before)
-    wait(30s)
-    set_peer("smtp", :down)
-    team.report(team.ann, failures, 150)
-    wait(10s)
-    for (name, post) in [("eve", eve_after), ("lee", :gone), ("kim", :engineer), ("dan", :lead)] {
-      move_to(admin, name, post)
-    }
+    since = after_outage(recovery: 2m, () => {
+      team.report(team.ann, failures, 150)
+      wait(10s)
+      for (name, post) in [("eve", eve_after), ("lee", :gone), ("kim", :engineer), ("dan", :lead)] {
+        move_to(admin, name, post)
+      }
+    })
 
-    since = checkpoint()
-    set_peer("smtp", :ok)
-    wait(2m)
     is_her_job = eve_after is :engineer | :lead
     readers: List<Text> = if is_her_job { ["eve"] } else { ["admin", "dan"] }
     news = if failures > 0 {
@@ -412,14 +398,12 @@ test "a confirmation isn't passed on to the leads once the fix has been reopened
   play(() => {
     team = team_with_fix()
     move_to(signed_in("admin"), "eve", :tester)
-    wait(30s)
-    set_peer("smtp", :down)
-    team.report(team.ann, 0, 150)
-    team.report(team.bo, 1, 1)
-    wait(1m)
-    since = checkpoint()
-    set_peer("smtp", :ok)
-    wait(20m)
+    since = after_outage(() => {
+      team.report(team.ann, 0, 150)
+      team.report(team.bo, 1, 1)
+      wait(1m)
+    })
+
     expect all_mail(since) == ["admin@example.com: It has happened again: No wake"]
   })
 }
@@ -570,15 +554,13 @@ test "each confirmation that was mailed is taken back once, and no other is" wit
 test "a confirmation that never got out isn't taken back" with scenarios {
   play(() => {
     team = team_with_fix()
-    wait(30s)
-    set_peer("smtp", each(:down, :status(451), :status(550)))
-    team.report(team.ann, 0, 150)
-    wait(each(0s, 1m))
-    correct_anns_hours(team, 15)
-    wait(1m)
-    since = checkpoint()
-    set_peer("smtp", :ok)
-    wait(20m)
+    since = after_outage(fault: each(:down, :status(451), :status(550)), () => {
+      team.report(team.ann, 0, 150)
+      wait(each(0s, 1m))
+      correct_anns_hours(team, 15)
+      wait(1m)
+    })
+
     expect all_mail(since).is_empty()
   })
 }
@@ -686,13 +668,12 @@ test "several people who undo a confirmation at once cause one mail" with scenar
 test "a confirmation is still taken back once its fix has been replaced" with scenarios {
   play(() => {
     team = team_told_of_confirmation()
-    set_peer("smtp", :down)
-    correct_anns_hours(team, 15)
-    team.announce("24.2")
-    wait(1m)
-    since = checkpoint()
-    set_peer("smtp", :ok)
-    wait(20m)
+    since = after_outage(() => {
+      correct_anns_hours(team, 15)
+      team.announce("24.2")
+      wait(1m)
+    })
+
     expect subjects(since, "eve") == [taken_back]
     body = last_body(since, "eve")
     expect body.contains("24.1") and body.contains("0.30")
@@ -742,14 +723,13 @@ test "a confirmation is taken back if the relay took it, and said so late or nev
   play(() => {
     team = team_with_fix()
     wait(30s)
-    set_peer("smtp", each(:stall, :drop, :slow(2m)))
     since = checkpoint()
-    team.report(team.ann, 0, 150)
-    wait(20s)
-    correct_anns_hours(team, 15)
-    wait(15m)
-    set_peer("smtp", :ok)
-    wait(30m)
+    _ = after_outage(fault: each(:stall, :drop, :slow(2m)), recovery: 30m, () => {
+      team.report(team.ann, 0, 150)
+      wait(20s)
+      correct_anns_hours(team, 15)
+      wait(15m)
+    })
 
     // Any mail that the relay doesn't acknowledge is sent again.
     var mailed = subjects(since, "eve")

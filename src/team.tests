@@ -2,7 +2,9 @@
 // what they're shown and mailed.
 import calls { Edit, Seen }
 import test_tabs { BrowserTab, css }
-import server/scenarios { Checkpoint, TestClient, last_as_reply, move_clock, wait }
+import server/scenarios {
+  Checkpoint, PeerResponse, TestClient, checkpoint, last_as_reply, move_clock, set_peer, wait,
+}
 import ../share/ago { Ago, Count }
 import ../share/usage { Failures, Hours, Usage }
 import ../share/verdict { Threshold, Verdict }
@@ -206,4 +208,20 @@ pub fn all_mail(since: Checkpoint) -> List<Text> {
   since.outgoing_calls("MAIL")
     .map(call => "{call.text.words().list()[1]}: {last_as_reply([copy call]).header("subject")}")
     .sorted()
+}
+
+// Lets the mail so far go out, and has the relay fail during `meanwhile`. Then it lets the server
+// catch up, and gives the point at which the relay came back.
+pub fn after_outage(
+  fault: PeerResponse = :down,
+  recovery: Duration = 20m,
+  meanwhile: fn(),
+) -> Checkpoint {
+  wait(30s)
+  set_peer("smtp", fault)
+  meanwhile()
+  since = checkpoint()
+  set_peer("smtp", :ok)
+  wait(recovery)
+  since
 }
