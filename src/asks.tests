@@ -2,11 +2,9 @@ import test_tabs { css }
 import server/scenarios { checkpoint, move_clock, set_peer, wait }
 import ./account { joined, signed_in }
 import ./main { play }
-import ./people
-import ./set_aside
 import ./overview
 import ./team {
-  after_outage, answer, figures, just_announced, last_body, subjects, team_with_fix,
+  Team, after_outage, answer, figures, just_announced, last_body, move_to, subjects, team_with_fix,
   team_with_reports,
 }
 
@@ -46,17 +44,20 @@ test "nobody is asked by a tester, or when their reply couldn't help" with scena
   })
 }
 
+fn lose_bo_each_way(team: Team) {
+  lead = signed_in("admin")
+  match each(0..3) {
+    0 => team.disable(team.bo, by: lead)
+    1 => move_to(lead, "bo", :engineer)
+    else => team.set_aside(team.bo, by: lead)
+  }
+}
+
 test "a tester who is disabled, promoted or set aside can't be asked" with scenarios {
   play(() => {
-    (team, lead) = (team_with_fix(), signed_in("admin"))
+    team = team_with_fix()
     id = team.id_of(team.bo)
-    lead.send(
-      each(
-        Server.people.set_disabled(id, true),
-        Server.people.set_role(id, :engineer),
-        Server.set_aside.add(team.glitch, id, "A slip"),
-      )
-    )
+    lose_bo_each_way(team)
     expect team.eve.send(Server.asks.send(team.glitch, id)) fails e
       and e.message.contains("can't add")
   })
@@ -117,9 +118,7 @@ test "those who aren't running the fix are listed by the rate that counts, while
     expect office.texts(css(".not-running .rate"))
       == [25, 50, 60].map(hours => "Had it once every {hours} hours")
 
-    for tester in [copy team.ann, copy team.bo, copy cy] {
-      team.eve.send(Server.people.set_disabled(team.id_of(tester), true))
-    }
+    for tester in [copy team.ann, copy team.bo, copy cy] { team.disable(tester) }
 
     office.reload()
     expect not office.is_visible("Not running the fix") and office.count(css(".not-running")) == 0
@@ -177,14 +176,7 @@ test "a tester who is disabled, promoted or set aside isn't listed to install a 
     with scenarios, test_tabs {
   play(() => {
     team = just_announced()
-    id = team.id_of(team.bo)
-    signed_in("admin").send(
-      each(
-        Server.people.set_disabled(id, true),
-        Server.people.set_role(id, :engineer),
-        Server.set_aside.add(team.glitch, id, "A slip"),
-      )
-    )
+    lose_bo_each_way(team)
     expect team.open(team.eve).texts(css(".not-running .typed")) == ["ann"]
   })
 }

@@ -9,15 +9,13 @@ import ../share/usage { Usage }
 import ./account { joined, signed_in }
 import ./main { play }
 import ./overview
-import ./people
 import ./reports { WrittenReport }
 import ./results
-import ./set_aside
 import ./state { Fix, Glitch, Report }
 import ./survey
 import ./team {
   another_glitch, answer, correct_to, figures, headline, just_announced, new_team, subjects,
-  team_with_fix,
+  team_with_fix, withdraw_report,
 }
 
 const just_now = Ago { count: 0, unit: :hour }
@@ -154,8 +152,7 @@ test "a change and its report are saved together, and that report joins the next
 
     team.announce("24.2")
     expect not team.is_running(team.ann) and not team.is_running(team.bo)
-    expect team.bo.send(Server.reports.withdraw(Seen.of(on_old_build))) fails e
-      and e.message.contains("A later fix")
+    expect withdraw_report(team.bo, on_old_build) fails e and e.message.contains("A later fix")
     team.install(team.bo)
     move_clock(80h)
     team.report(team.bo, 0, 80)
@@ -216,7 +213,7 @@ test "time before a change can't be reported later, even if its report is withdr
     move_clock(200h)
     team.go_back(team.ann, hours_ago: 10, after: answer(0, 150))
     expect team.verdict().status is :confirmed
-    team.ann.send(Server.reports.withdraw(Seen.of(team.newest_report(team.ann))))
+    team.withdraw_newest(team.ann)
     expect not team.is_running(team.ann)
     expect team.report_on_old_build(team.ann, 0, 11) fails e
       and e.message.contains("at most 10 hours")
@@ -313,15 +310,14 @@ test "a recurrence that was put on an old build by mistake can be withdrawn and 
     move_clock(30h)
     team.report_on_old_build(team.bo, 1, 20)
     expect team.install(team.bo, hours_ago: 30) fails e and e.message.contains("your last report")
-    team.bo.send(Server.reports.withdraw(Seen.of(team.newest_report(team.bo))))
+    team.withdraw_newest(team.bo)
     team.install(team.bo, hours_ago: 30)
     team.report(team.bo, 1, 20)
     expect team.verdict().status is :reopened
 
-    withdrawing = Server.reports.withdraw(Seen.of(team.newest_report(team.bo)))
-    expect team.bo.send(withdrawing) fails e and e.message.contains("can't be taken back")
+    expect team.withdraw_newest(team.bo) fails e and e.message.contains("can't be taken back")
     team.go_back(team.bo)
-    expect team.bo.send(withdrawing) fails e and e.message.contains("can't be taken back")
+    expect team.withdraw_newest(team.bo) fails e and e.message.contains("can't be taken back")
     expect team.verdict().status is :reopened
   })
 }
@@ -336,7 +332,7 @@ test "a failure on an old build can be corrected away, unless it's a newcomer's 
     for tester in [copy team.bo, copy dee] { team.report_on_old_build(tester, 1, 20) }
     team.correct_newest(team.bo, answer(0, 20))
     expect team.correct_newest(dee, answer(0, 20)) fails e and e.message.contains("withdraw this")
-    dee.send(Server.reports.withdraw(Seen.of(team.newest_report(dee))))
+    team.withdraw_newest(dee)
   })
 }
 
@@ -367,9 +363,7 @@ test "a newcomer on an old build has no rate for this fix, and can vouch for the
     ]
     expect dee.send(Server.overview.list())[0].affected == 3
 
-    for tester in [copy team.ann, copy team.bo] {
-      team.eve.send(Server.people.set_disabled(team.id_of(tester), true))
-    }
+    for tester in [copy team.ann, copy team.bo] { team.disable(tester) }
 
     expect team.open(team.eve).is_visible("Announce a new fix")
     team.announce("24.2")
@@ -386,7 +380,7 @@ test "the old builds' totals leave out a tester who is set aside" with scenarios
     move_clock(30h)
     team.report_on_old_build(team.ann, 2, 30)
     team.report_on_old_build(team.bo, 1, 20)
-    team.eve.send(Server.set_aside.add(team.glitch, team.id_of(team.ann), "A slip"))
+    team.set_aside(team.ann)
     total = team.bo.send(Server.results.summary(team.glitch, none)).old_build
     expect (total.failures, total.hours) == (1, 20) and team.verdict().status is :watching
   })
@@ -507,7 +501,7 @@ test "a correction can't put a report from an old build on the fix" with scenari
         "60 hours ago, since it can't be before the end of your last report on an old"
       )
     team.correct_install(team.bo, 60)
-    team.bo.send(Server.reports.withdraw(Seen.of(team.newest_report(team.bo))))
+    team.withdraw_newest(team.bo)
     team.correct_install(team.bo, 100)
     expect team.install_hour(team.bo) == 0
   })
@@ -526,7 +520,7 @@ test "a correction can't leave a reply on time before the install" with scenario
     expect team.install_hour(team.ann) == 50 and team.verdict() == verdict
     if failures > 0 { return }
 
-    team.ann.send(Server.reports.withdraw(Seen.of(team.newest_report(team.ann))))
+    team.withdraw_newest(team.ann)
     team.correct_install(team.ann, 10)
     expect team.verdict().status is :watching and team.install_hour(team.ann) == 200
   })
@@ -549,7 +543,7 @@ test "a reply keeps its period when the install is put earlier, and that can be 
 
     // This is how she gets the earlier hours.
     team.correct_install(team.ann, 150)
-    team.ann.send(Server.reports.withdraw(Seen.of(team.newest_report(team.ann))))
+    team.withdraw_newest(team.ann)
     team.report(team.ann, 0, 150)
     expect team.verdict().status is :confirmed and team.verdict().hours == 150
   })

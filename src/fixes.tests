@@ -5,7 +5,6 @@ import ./asks
 import ./main { play }
 import ./people
 import ./reports { Basis }
-import ./set_aside
 import ./team { Team, answer, before_any_fix, new_team, subjects, team_with_fix, team_with_reports }
 import ./testers
 
@@ -32,7 +31,7 @@ test "a fix isn't announced while everyone who had the glitch is set aside"
     team = new_team()
     team.report(team.ann, 200, 4)
     if each(false, true) { team.roll_out("24.0") }
-    team.eve.send(Server.set_aside.add(team.glitch, team.id_of(team.ann), "Swapped numbers"))
+    team.set_aside(team.ann)
     expect team.announce("24.1") fails e and e.message.contains("set aside")
     expect not team.open(team.eve).has_text(css(".glitch-header"), "Announce")
 
@@ -66,7 +65,7 @@ test "a fix stands when its last tester leaves, and only someone else can bring 
     team = new_team()
     team.report(team.ann, 4, 200)
     team.announce("24.1")
-    team.eve.send(Server.people.set_disabled(team.id_of(team.ann), true))
+    team.disable(team.ann)
     expect team.verdict().status is :watching
     expect not team.open(team.eve).is_visible("Announce a new fix")
     expect team.announce("24.2") fails e and e.kind is :invalid
@@ -84,8 +83,8 @@ fn meet(team: Team, tester: TestClient, fate: Fate) {
   (lead, id) = (signed_in("admin"), team.id_of(tester))
   match fate {
     :stays => {}
-    :withdraws => tester.send(Server.reports.withdraw(Seen.of(team.newest_report(tester))))
-    :is_set_aside => lead.send(Server.set_aside.add(team.glitch, id, "A slip"))
+    :withdraws => team.withdraw_newest(tester)
+    :is_set_aside => team.set_aside(tester, by: lead)
     :is_disabled => lead.send(Server.people.set_disabled(id, true))
     :is_promoted => lead.send(Server.people.set_role(id, :lead))
     :comes_back => for is_disabled in [true, false] {
@@ -194,7 +193,7 @@ test "whoever announced a fix can't correct a failure on an old build into quiet
     total = team.summary().old_build
     expect (total.failures, total.hours) == (1, 100)
     team.correct_newest(team.ann, answer(2, 90))
-    team.ann.send(Server.reports.withdraw(Seen.of(team.newest_report(team.ann))))
+    team.withdraw_newest(team.ann)
 
     team.report_on_old_build(team.bo, 1, 100)
     team.correct_newest(team.bo, answer(0, 100))

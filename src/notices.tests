@@ -18,13 +18,11 @@ import ./letters
 import ./main { play, scene_settings, serve }
 import ./overview
 import ./people { id_of, invited }
-import ./reports
-import ./roles { Role }
 import ./set_aside
 import ./state { Fix, Glitch, Report, database }
 import ./team {
-  Team, after_outage, all_mail, another_glitch, answer, correct_to, just_installed, last_body,
-  new_team, rename, set_threshold, subjects, team_with_fix,
+  Post, Team, after_outage, all_mail, another_glitch, answer, correct_to, just_installed, last_body,
+  move_to, new_team, rename, set_threshold, subjects, team_with_fix, withdraw_report,
 }
 
 test "a fix is mailed to the affected testers, with a link to their survey" with scenarios {
@@ -119,7 +117,7 @@ test "mail outlasts an outage and a restart, unless it's out of date by then" wi
 test "a tester who has been disabled isn't mailed" with scenarios {
   play(() => {
     team = team_with_fix()
-    team.eve.send(Server.people.set_disabled(team.id_of(team.ann), true))
+    team.disable(team.ann)
     wait(30s)
     since = checkpoint()
     team.announce("24.2")
@@ -141,7 +139,7 @@ test "a tester who has become an engineer isn't asked to try a fix" with scenari
 test "a tester who is set aside isn't asked to try a fix" with scenarios {
   play(() => {
     team = team_with_fix()
-    team.eve.send(Server.set_aside.add(team.glitch, team.id_of(team.ann), "A different laptop"))
+    team.set_aside(team.ann)
     wait(30s)
     since = checkpoint()
     team.announce("24.2")
@@ -200,7 +198,7 @@ test "however a reply comes and goes, the engineer hears of each verdict once th
       if rng.below(2) == 0 {
         correct_to(team.ann, reply, answer(0, hours))
       } else {
-        team.ann.send(Server.reports.withdraw(Seen.of(reply)))
+        withdraw_report(team.ann, reply)
         team.report(team.ann, 0, hours)
       }
 
@@ -247,7 +245,7 @@ test "a request that was held up isn't mailed to a tester who has since replied 
       team.eve.send(Server.asks.send(team.glitch, team.id_of(team.ann)))
       team.eve.send(Server.asks.send(team.glitch, team.id_of(team.bo)))
       team.report(team.ann, 0, 10)
-      team.eve.send(Server.set_aside.add(team.glitch, team.id_of(team.bo), "A different laptop"))
+      team.set_aside(team.bo)
       wait(1m)
     })
 
@@ -271,7 +269,7 @@ test "a request that was held up is mailed only if the tester's first screen sti
       match each(0..4) {
         0 => team.report(tester, 0, 1)
         1 => team.report(tester, 1, 1)
-        2 => lead.send(Server.set_aside.add(team.glitch, team.id_of(tester), "A slip"))
+        2 => team.set_aside(tester, by: lead)
         else => lead.send(Server.people.set_role(team.id_of(tester), :engineer))
       }
     })
@@ -300,14 +298,6 @@ test "the leads hear of a reopening once its engineer is disabled or a tester" w
       "lee@example.com: It has happened again: No wake",
     ]
   })
-}
-
-type Post = engineer | lead | tester | gone
-
-fn move_to(admin: TestClient, name: Str, post: Post) {
-  id = id_of(admin, name)
-  admin.send(Server.people.set_disabled(id, post is :gone))
-  if Role.from_name(post.name) is some(role) { admin.send(Server.people.set_role(id, role)) }
 }
 
 test "a verdict reaches its engineer, or else each lead, as things stand when the mail goes out"
@@ -519,8 +509,8 @@ test "a mailed confirmation is taken back, even after a restart, and no tester i
     since = checkpoint()
     match cause {
       0 => correct_anns_hours(team, 15)
-      1 => team.ann.send(Server.reports.withdraw(Seen.of(team.newest_report(team.ann))))
-      2 => admin.send(Server.set_aside.add(team.glitch, team.id_of(team.ann), "Annabel's slip"))
+      1 => team.withdraw_newest(team.ann)
+      2 => team.set_aside(team.ann, reason: "Annabel's slip", by: admin)
       else => set_threshold(admin, 4)
     }
 
@@ -578,7 +568,7 @@ test "a confirmed fix that's reopened isn't also said to be no longer confirmed"
 type Turn = correct | withdraw | set_aside | put_back | new_threshold | restart | next_day
 
 fn take_turn(team: Team, lead: TestClient, edit rng: Rng) {
-  (ann, newest) = (team.id_of(team.ann), team.newest_report(team.ann))
+  newest = team.newest_report(team.ann)
   (has_replied, hours) = (newest.answer.usage.failures == 0, [15, 150, 200][rng.below(3)])
   match if rng.below(3) == 0 { Turn.correct } else { Turn.all[rng.below(Turn.all.size)] } {
     :correct => if has_replied {
@@ -586,9 +576,9 @@ fn take_turn(team: Team, lead: TestClient, edit rng: Rng) {
     } else {
       team.report(team.ann, 0, hours)
     }
-    :withdraw => if has_replied { team.ann.send(Server.reports.withdraw(Seen.of(newest))) }
-    :set_aside => _ = lead.post_call(Server.set_aside.add(team.glitch, ann, "A slip"))
-    :put_back => lead.send(Server.set_aside.undo(team.glitch, ann))
+    :withdraw => if has_replied { withdraw_report(team.ann, newest) }
+    :set_aside => team.set_aside(team.ann, by: lead) catch _ {}  // She may be already.
+    :put_back => team.put_back(team.ann, by: lead)
     :new_threshold => set_threshold(lead, if rng.below(2) == 0 { 3 } else { 4.5 })
     :restart => {
       kill()
@@ -748,7 +738,7 @@ test "a confirmation that has been taken back isn't taken back again from the le
 
     move_to(signed_in("admin"), "eve", :gone)
     withdrawing = checkpoint()
-    team.ann.send(Server.reports.withdraw(Seen.of(team.newest_report(team.ann))))
+    team.withdraw_newest(team.ann)
     expect all_mail(withdrawing).is_empty()
   })
 }

@@ -2,7 +2,9 @@ import test_tabs { BrowserTab, css }
 import server/scenarios { TestClient, move_clock }
 import ./main { play }
 import ./glitches
-import ./team { answer, before_any_fix, correct_to, headline, new_team, team_with_fix }
+import ./team {
+  answer, before_any_fix, correct_to, headline, new_team, team_with_fix, withdraw_report,
+}
 
 test "a tester sees only their own reports, and an engineer sees everyone's" with scenarios {
   play(() => {
@@ -261,8 +263,7 @@ test "a report isn't corrected or withdrawn from a stale screen" with scenarios 
     stale = team.newest_report(team.ann)
     correct_to(team.ann, stale, answer(0, 90))
     expect correct_to(team.ann, stale, answer(0, 80)) fails e and e.message.contains("changed")
-    expect team.ann.send(Server.reports.withdraw(Seen.of(stale))) fails e
-      and e.message.contains("changed")
+    expect withdraw_report(team.ann, stale) fails e and e.message.contains("changed")
     expect team.verdict().hours == 90
   })
 }
@@ -278,7 +279,7 @@ test "nobody can change someone else's report" with scenarios {
       (copy team.eve, calls.CallErrorKind.forbidden),
     ] {
       expect correct_to(other, anns, answer(40, 200)) fails e and e.kind == kind
-      expect other.send(Server.reports.withdraw(Seen.of(anns))) fails e and e.kind == kind
+      expect withdraw_report(other, anns) fails e and e.kind == kind
     }
 
     expect correct_to(team.ann, anns, answer(0, 200)) fails e
@@ -294,16 +295,14 @@ test "a rate can't be changed after the fix, nor a recurrence taken back"
     baseline = team.newest_report(team.ann)
     expect correct_to(team.ann, baseline, answer(40, 200)) fails e
       and e.message.contains("A later fix")
-    expect team.ann.send(Server.reports.withdraw(Seen.of(baseline))) fails e
-      and e.message.contains("A later fix")
+    expect withdraw_report(team.ann, baseline) fails e and e.message.contains("A later fix")
 
     team.report(team.ann, 11, 30)
     recurrence = team.newest_report(team.ann)
     expect team.open(team.ann).name_of(css(".reports button")) == "Correct the report of 30 hours"
     expect correct_to(team.ann, recurrence, answer(0, 30)) fails e
       and e.message == recurrence_is_final
-    expect team.ann.send(Server.reports.withdraw(Seen.of(recurrence))) fails e
-      and e.message == recurrence_is_final
+    expect withdraw_report(team.ann, recurrence) fails e and e.message == recurrence_is_final
     correct_to(team.ann, recurrence, answer(1, 30))
   })
 }

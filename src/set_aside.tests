@@ -5,7 +5,6 @@ import ../share/verdict { Status, Verdict }
 import ./account { joined }
 import ./glitches { no_wake }
 import ./main { play }
-import ./reports
 import ./team { Team, another_glitch, figures, headline, new_team, team_with_fix }
 
 test "hours that are set aside stop counting, until they're put back" with scenarios, test_tabs {
@@ -33,12 +32,10 @@ test "setting a tester aside doesn't hide their recurrence, and no tester can do
     with scenarios, test_tabs {
   play(() => {
     team = team_with_fix()
-    setting_aside = Server.set_aside.add(team.glitch, team.id_of(team.ann), "Doubtful")
-    expect team.bo.send(setting_aside) fails e and e.kind is :forbidden
-    team.eve.send(setting_aside)
-    expect team.eve.send(setting_aside) fails e and e.message.contains("already")
-    expect team.ann.send(Server.set_aside.undo(team.glitch, team.id_of(team.ann))) fails e
-      and e.kind is :forbidden
+    expect team.set_aside(team.ann, by: team.bo) fails e and e.kind is :forbidden
+    team.set_aside(team.ann)
+    expect team.set_aside(team.ann) fails e and e.message.contains("already")
+    expect team.put_back(team.ann, by: team.ann) fails e and e.kind is :forbidden
 
     team.report(team.ann, 1, 10)
     expect headline(team.open(team.eve)) == "It has happened again."
@@ -53,12 +50,11 @@ test "a tester who is set aside on one glitch still counts on another" with scen
     move_clock(40h)
     team.report(team.ann, 0, 150)
     hiss.report(team.ann, 0, 40)
-    ann = team.id_of(team.ann)
-    team.eve.send(Server.set_aside.add(team.glitch, ann, "A different laptop"))
+    team.set_aside(team.ann)
     expect team.verdict().expected == 0 and hiss.verdict().expected == 4
 
-    team.eve.send(Server.set_aside.add(hiss.glitch, ann, "A different laptop"))
-    team.eve.send(Server.set_aside.undo(team.glitch, ann))
+    hiss.set_aside(team.ann)
+    team.put_back(team.ann)
     expect team.verdict().expected == 3 and hiss.verdict().expected == 0
   })
 }
@@ -67,7 +63,7 @@ test "deleting a glitch doesn't put back the hours that are set aside on another
   play(() => {
     team = team_with_fix()
     team.report(team.ann, 0, 150)
-    team.eve.send(Server.set_aside.add(team.glitch, team.id_of(team.ann), "A different laptop"))
+    team.set_aside(team.ann)
     unused = team.eve.send(Server.glitches.add(no_wake))
     team.eve.send(Server.glitches.delete(Seen.of(team.eve.send(Server.glitches.one(unused)))))
     expect team.verdict().expected == 0
@@ -80,7 +76,7 @@ test "hours that are set aside stop counting for a fix that was replaced" with s
     team.report(team.ann, 0, 100)
     team.report(team.bo, 0, 30)
     team.announce("24.2")
-    team.eve.send(Server.set_aside.add(team.glitch, team.id_of(team.ann), "A different laptop"))
+    team.set_aside(team.ann)
     expect team.verdict(fix_number: 1)
       == Verdict { status: :watching, expected: 0.30, threshold: 3, hours: 30, observed: 0 }
   })
@@ -91,7 +87,7 @@ test "a newcomer who is set aside after a recurrence sees why" with scenarios, t
     (team, cy) = (team_with_fix(), joined("cy"))
     team.install(cy, hours_ago: 4)
     team.report(cy, 1, 4)
-    team.eve.send(Server.set_aside.add(team.glitch, team.id_of(cy), "That was a flat battery"))
+    team.set_aside(cy, reason: "That was a flat battery")
     expect team.open(cy).has_text(css("main"), "That was a flat battery")
   })
 }
@@ -102,11 +98,8 @@ test "a tester sees why they're set aside, whatever happens next, until they're 
     team = new_team()
     team.report(team.bo, 50, 50)
     team.report(team.ann, 200, 4)
-    ann = team.id_of(team.ann)
-    team.eve.send(Server.set_aside.add(team.glitch, ann, "Swapped numbers"))
-    if each(false, true) {
-      team.ann.send(Server.reports.withdraw(Seen.of(team.newest_report(team.ann))))
-    }
+    team.set_aside(team.ann, reason: "Swapped numbers")
+    if each(false, true) { team.withdraw_newest(team.ann) }
 
     for status in Status.all {
       move_clock(3h)
@@ -121,7 +114,7 @@ test "a tester sees why they're set aside, whatever happens next, until they're 
       expect team.open(team.ann).has_text(css("main"), "Swapped numbers")
     }
 
-    team.eve.send(Server.set_aside.undo(team.glitch, ann))
+    team.put_back(team.ann)
     expect not team.open(team.ann).has_text(css("main"), "Swapped numbers")
   })
 }
@@ -151,7 +144,7 @@ test "a screen doesn't deny the reports of its only reporter, who is set aside"
       team.report(team.ann, 4, 200)
     }
 
-    team.eve.send(Server.set_aside.add(team.glitch, team.id_of(team.ann), "A slip"))
+    team.set_aside(team.ann)
     expect not denies_reports(team, team.eve)
     expect sentences(team, team.bo) == with_no_reports
   })
@@ -165,7 +158,7 @@ test "whatever is set aside, every reader is told only that nothing counts"
     team = new_team()
     readers = [copy team.eve, copy team.ann, copy team.bo]
     team.report(team.ann, 4, 200)
-    team.eve.send(Server.set_aside.add(team.glitch, team.id_of(team.ann), "A slip"))
+    team.set_aside(team.ann)
     for reader in readers {
       expect sentences(team, reader)[0] == "No report of it counts yet."
     }

@@ -15,7 +15,9 @@ import ./glitches { Description, no_wake }
 import ./people { invited }
 import ./reports { Answer, Basis, WrittenReport }
 import ./results { Summary }
-import ./state { Build, Title, UserName }
+import ./roles { Role }
+import ./set_aside
+import ./state { Build, Reason, Title, UserName }
 import ./testers
 import ./threshold
 
@@ -123,7 +125,16 @@ pub fn Team.correct_newest(self, tester: TestClient, corrected: Answer) {
   correct_to(tester, @newest_report(tester), corrected)
 }
 
+pub fn withdraw_report(tester: TestClient, report: WrittenReport) {
+  tester.send(Server.reports.withdraw(Seen.of(report)))
+}
+
+pub fn Team.withdraw_newest(self, tester: TestClient) {
+  withdraw_report(tester, @newest_report(tester))
+}
+
 // ## What engineers and leads do
+// Eve does it, unless it's `by` someone else.
 
 pub fn Team.announce(self, build: Build) {
   @eve.send(Server.fixes.announce(@stage(), Announcement { build, summary: "" }))
@@ -134,6 +145,27 @@ pub fn Team.roll_out(self, build: Build) {
   @announce(build)
   @install(@ann)
   @install(@bo)
+}
+
+pub fn Team.set_aside(self, tester: TestClient, reason: Reason = "A slip", by: TestClient? = none) {
+  (by else @eve).send(Server.set_aside.add(@glitch, @id_of(tester), reason))
+}
+
+pub fn Team.put_back(self, tester: TestClient, by: TestClient? = none) {
+  (by else @eve).send(Server.set_aside.undo(@glitch, @id_of(tester)))
+}
+
+pub fn Team.disable(self, tester: TestClient, by: TestClient? = none) {
+  (by else @eve).send(Server.people.set_disabled(@id_of(tester), true))
+}
+
+// Someone who is `gone` is disabled.
+pub type Post = engineer | lead | tester | gone
+
+pub fn move_to(admin: TestClient, name: Str, post: Post) {
+  id = people.id_of(admin, name)
+  admin.send(Server.people.set_disabled(id, post is :gone))
+  if Role.from_name(post.name) is some(role) { admin.send(Server.people.set_role(id, role)) }
 }
 
 pub fn set_threshold(lead: TestClient, typed: Threshold) {

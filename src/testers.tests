@@ -9,7 +9,6 @@ import ../share/verdict { Status }
 import ./account { joined, signed_in }
 import ./main { play }
 import ./people
-import ./set_aside
 import ./state { BuildChange, Fix, Report }
 import ./overview
 import ./team {
@@ -276,7 +275,7 @@ test "engineers and leads never see a tester's name on a glitch's screen without
     team.report(team.ann, 4, 200)
     team.report(team.bo, 3, 300)
     team.report(di, 2, 100)
-    team.eve.send(Server.set_aside.add(team.glitch, team.id_of(team.bo), "A slip"))
+    team.set_aside(team.bo)
     for status in Status.all {
       move_clock(150h)
       match status {
@@ -299,7 +298,7 @@ test "engineers and leads never see a tester's name on a glitch's screen without
     team.announce("24.2")
     team.install(cy)
     team.report(cy, 1, 1)
-    team.eve.send(Server.people.set_disabled(team.id_of(cy), true))
+    team.disable(cy)
     tab = team.open(viewer)
     tab.click("Fix 1")
     expect_addresses(tab, "main")
@@ -419,9 +418,7 @@ fn drawn_team(edit rng: Rng) -> Team {
   quiet = 1 + rng.below(3 * max(anns.1, 50) / anns.0 - 1)
   team = hours_later(installed, 2 * quiet)
   team.report(team.ann, 0, quiet)
-  if rng.below(4) == 0 {
-    team.eve.send(Server.set_aside.add(team.glitch, team.id_of(team.ann), "A slip"))
-  }
+  if rng.below(4) == 0 { team.set_aside(team.ann) }
 
   team
 }
