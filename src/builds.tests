@@ -1,17 +1,17 @@
 import calls { Seen }
 import test_tabs { BrowserTab, becomes_true, css }
 import server/backend
-import server/private_rows { Private }
 import server/saved_state
 import server/scenarios { checkpoint, kill, move_clock, start }
 import ../share/ago { Count, Unit }
-import ../share/usage { Usage }
+import ../share/usage { Failures, Hours }
 import ./account { joined, signed_in }
 import ./main { play }
 import ./overview
 import ./reports { WrittenReport }
 import ./results
-import ./state { Fix, Glitch, Report }
+import ./saved_rows { build_change, fix, hour, report, state_with_fix }
+import ./state { Fix, Report }
 import ./survey
 import ./team {
   another_glitch, answer, correct_to, figures, headline, just_announced, new_team, subjects,
@@ -843,60 +843,33 @@ test "a correction that's open stays to say why it's refused, if the build or th
 
 // ## Data from before testers gave their build
 
-const announced_at = Moment.epoch()
-
-// The rows that the last release saved when this tester had replied to the fix at hour 100.
-fn saved_earlier(tester_id: Str, reply: Usage) -> State {
-  var db = State {}
-  db.glitches.insert("wake", Glitch {
-    title: "No wake",
-    area: :sleep,
-    symptoms: "",
-    opened_at: announced_at,
-  })
-
-  db.fixes.insert(("wake", 1), Fix { build: "24.1", summary: "", engineer_id: "eve", announced_at })
-  for (id, usage) in [("ann", answer(4, 200).usage), ("bo", answer(3, 300).usage)] {
-    report = Report { fix_number: 0, usage, since: none, at: announced_at, note: Private(id, "") }
-    db.reports.insert(("wake", id, "1"), report)
-  }
-
-  db.reports.insert(("wake", tester_id, "2"), Report {
-    fix_number: 1,
-    usage: reply,
-    since: announced_at,
-    at: announced_at + 100h,
-    note: Private(tester_id, ""),
-  })
-
+// The rows that an earlier release saved when this tester had replied to the fix at hour 100.
+fn saved_earlier(tester_id: Str, failures: Failures, hours: Hours) -> State {
+  var db = state_with_fix()
+  reply = report(failures, 0, 100, hours: hours, fix_number: 1, by: tester_id)
+  db.reports.insert(("wake", tester_id, "2"), reply)
   db
 }
 
 test "whoever replied in an earlier release has run the fix since its announcement" {
-  var db = saved_earlier("ann", Usage { hours: 100, failures: 0 })
+  var db = saved_earlier("ann", 0, 100)
   found = survey.latest(db, "wake")
   expect found.verdict.status is :watching and found.verdict.expected == 2
-  expect ["ann", "bo"].map(id => found.running_since(db, id)) == [announced_at, none]
+  expect ["ann", "bo"].map(id => found.running_since(db, id)) == [hour(0), none]
   expect ["ann", "bo"].map(id => db.is_running("wake", id)) == [true, false]
 
   // That's about the fix that she replied to, and no later one.
-  db.fixes.insert(("wake", 2), Fix {
-    build: "24.2",
-    summary: "",
-    engineer_id: "eve",
-    announced_at: announced_at + 200h,
-  })
-
+  db.fixes.insert(("wake", 2), fix("eve", 200))
   expect not db.is_running("wake", "ann")
-  expect survey.of_fix(db, "wake", 1).running_since(db, "ann") == announced_at
+  expect survey.of_fix(db, "wake", 1).running_since(db, "ann") == hour(0)
 
-  reopened = saved_earlier("bo", Usage { hours: 20, failures: 1 })
+  reopened = saved_earlier("bo", 1, 20)
   expect survey.latest(reopened, "wake").verdict.status is :reopened
 }
 
 test "they're still running it if they withdraw that reply, and can go back" {
-  before = saved_earlier("ann", Usage { hours: 100, failures: 0 })
-  var db = copy before, tx = saved_state.fake_tx("ann", announced_at + 200h, 0)
+  before = saved_earlier("ann", 0, 100)
+  var db = copy before, tx = saved_state.fake_tx("ann", hour(200), 0)
   (ann, is_withdrawing) = (backend.fake_user("ann"), each(true, false))
   if is_withdrawing {
     reports.withdraw(ann, edit db, edit tx, Seen.of(WrittenReport {
@@ -924,7 +897,7 @@ test "they're still running it if they withdraw that reply, and can go back" {
 
 // Corrects Ann's install at hour 200, and expects the rules to allow whatever is saved.
 fn correct_saved(edit db: State, hours_ago: Count) {
-  var tx = saved_state.fake_tx("ann", announced_at + 200h, 0)
+  var tx = saved_state.fake_tx("ann", hour(200), 0)
   (before, basis) = (copy db, reports.current_basis(db, "wake", "ann"))
   ago = Ago { count: hours_ago, unit: :hour }
   correct_install(backend.fake_user("ann"), edit db, edit tx, "wake", basis, ago)
@@ -933,23 +906,17 @@ fn correct_saved(edit db: State, hours_ago: Count) {
 }
 
 test "an install that only a reply shows can't be moved past that reply's start" {
-  var db = saved_earlier("ann", Usage { hours: 100, failures: 0 })
+  var db = saved_earlier("ann", 0, 100)
   expect correct_saved(edit db, 199) fails calls.CallError(e)
     and e.message.contains("latest that you can say is 200")
   correct_saved(edit db, 200)
-  expect db.last_change("wake", "ann")?.running_since() == announced_at
+  expect db.last_change("wake", "ann")?.running_since() == hour(0)
 }
 
 test "an install from before corrections can be put earlier, unless its tester had gone back" {
-  var db = saved_earlier("bo", Usage { hours: 100, failures: 0 })
-  (number, at) = (each(1, 3), announced_at + 150h)
-  db.build_changes.insert(("wake", 1, "ann"), BuildChange {
-    number,
-    is_running: true,
-    at,
-    said_at: at,
-  })
-
+  var db = saved_earlier("bo", 0, 100)
+  number = each(1, 3)
+  db.build_changes.insert(("wake", 1, "ann"), build_change(number, true, 150, said_at: 150))
   for hours_ago in [0, 10, 50] { correct_saved(edit db, hours_ago) }
   if number == 1 {
     correct_saved(edit db, 200)
@@ -958,7 +925,7 @@ test "an install from before corrections can be put earlier, unless its tester h
       and e.message.contains("no record of when you went back")
   }
 
-  expect db.unreported_since("wake", "ann") == if number == 1 { announced_at } else { at }
+  expect db.unreported_since("wake", "ann") == hour(if number == 1 { 0 } else { 150 })
 }
 
 test "a tester is advised to withdraw their replies on an install only if they all can be"

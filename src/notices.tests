@@ -1,16 +1,15 @@
-import calls { Edit, Seen }
+import calls
 import random { Rng }
 import tasks
 import test_tabs { css }
-import server/private_rows { Private }
-import server/scenarios {
-  Behavior, Checkpoint, PeerResponse, TestClient, checkpoint, kill, last_as_reply, move_clock,
-  set_peer, set_peer_behavior, start, wait,
-}
 import server/rules
 import server/saved_state
+import server/scenarios {
+  Behavior, PeerResponse, TestClient, checkpoint, kill, last_as_reply, move_clock, set_peer,
+  set_peer_behavior, start, wait,
+}
 import server/scenarios
-import ../share/usage { Hours, Usage }
+import ../share/usage { Hours }
 import ./account { joined, signed_in }
 import ./asks
 import ./glitches { Description, no_wake }
@@ -18,8 +17,9 @@ import ./letters
 import ./main { play, scene_settings, serve }
 import ./overview
 import ./people { id_of, invited }
+import ./saved_rows { fix, report, state_with_fix }
 import ./set_aside
-import ./state { Fix, Glitch, Report, database }
+import ./state { database }
 import ./team {
   Post, Team, after_outage, all_mail, another_glitch, answer, correct_to, just_installed, last_body,
   move_to, new_team, rename, set_threshold, subjects, team_with_fix, withdraw_report,
@@ -400,37 +400,10 @@ test "a confirmation isn't passed on to the leads once the fix has been reopened
 
 // An earlier release took a rate as it was reported, so it saved these rows and queued this notice.
 test "a fix that was confirmed on 3 hours is watched again, and its waiting mail is dropped" {
-  start = Moment.epoch()
-  var db = State {}
-  db.glitches.insert("wake", Glitch {
-    title: "No wake",
-    area: :sleep,
-    symptoms: "",
-    opened_at: start,
-  })
-
-  for number in 1..=2 {
-    fix = Fix { build: "24.{number}", summary: "", engineer_id: "eve", announced_at: start }
-    db.fixes.insert(("wake", number), fix)
-  }
-
-  for (id, fix_number, usage) in [
-    ("ann", 0, Usage { hours: 200, failures: 4 }),
-    ("bo", 0, Usage { hours: 300, failures: 3 }),
-    ("cy", 1, Usage { hours: 1, failures: 1 }),
-    ("cy", 2, Usage { hours: 3, failures: 0 }),
-  ] {
-    report = Report {
-      fix_number,
-      usage,
-      since: if fix_number > 0 { start } else { none },
-      at: if fix_number == 2 { start + 3h } else { start },
-      note: Private(id, ""),
-    }
-
-    db.reports.insert(("wake", id, "{fix_number}"), report)
-  }
-
+  var db = state_with_fix()
+  db.reports.insert(("wake", "cy", "1"), report(1, 0, 0, hours: 1, fix_number: 1, by: "cy"))
+  db.fixes.insert(("wake", 2), fix("eve", 0))
+  db.reports.insert(("wake", "cy", "2"), report(0, 0, 3, hours: 3, fix_number: 2, by: "cy"))
   verdict = survey.latest(db, "wake").verdict
   expect verdict.status is :watching and verdict.expected == 0.06 and verdict.hours == 3
   expect letters.confirmation(

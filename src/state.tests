@@ -1,57 +1,12 @@
 // These tests break each rule in `State.rules` on purpose. The mutations never do, so nothing else
-// would notice if a rule were weakened or removed.
+import ./saved_rows { build_change, fix, hour, new_account, no_wake_row, report }
 
-const no_wake = Glitch { title: "No wake", area: :sleep, symptoms: "", opened_at: Moment.epoch() }
+// would notice if a rule were weakened or removed.
 
 const anns_key: ReportKey = ("wake", "ann", "1")
 
-fn hour(number: Int) -> Moment { Moment.epoch() + 1h * number }
-
-fn report(
-  failures: usage.Failures,
-  since: Int?,
-  at: Int,
-  fix_number: Int = 0,
-  by: Str = "ann",
-  is_on_old_build: Bool = false,
-) -> Report {
-  Report {
-    fix_number,
-    usage: Usage { hours: 5, failures },
-    since: since.map(number => hour(number)),
-    at: hour(at),
-    note: Private(by, ""),
-    is_on_old_build,
-  }
-}
-
-fn fix(engineer_id: Str, at: Int) -> Fix {
-  Fix { build: "24.1", summary: "", engineer_id, announced_at: hour(at) }
-}
-
-fn build_change(
-  number: Int,
-  is_running: Bool,
-  at: Int,
-  said_at: Int = 100,
-  previous: Int? = none,
-) -> BuildChange {
-  BuildChange {
-    number,
-    is_running,
-    at: hour(at),
-    said_at: hour(said_at),
-    previous_at: previous.map(it => hour(it)),
-  }
-}
-
 fn threshold_set_by(lead_id: Str, at: Int = 100) -> ThresholdChange {
   ThresholdChange { threshold: 5, lead_id, at: hour(at) }
-}
-
-// Adds a tester, and returns their id.
-fn new_account(edit tx: Tx, name: Str) -> Text {
-  copy members.add_account(edit tx, name, members.no_password(), database).id
 }
 
 // Returns whether the rules let someone make this edit at hour 100. Ann reported the glitch "wake"
@@ -66,7 +21,7 @@ fn is_allowed(user_id: Str, role: Role, make_edit: fn(edit State)) -> Bool {
     before.reports.insert((id, flo, "1"), report(2, none, 10, by: flo))
   }
 
-  for id in ["wake", "sound", "wifi", "fan"] { before.glitches.insert(id, no_wake) }
+  for id in ["wake", "sound", "wifi", "fan"] { before.glitches.insert(id, no_wake_row) }
   before.reports.insert(anns_key, report(2, none, 10))
   before.reports.insert(("wifi", "ann", "1"), report(2, none, 10))
   before.fixes.insert(("wifi", 1), fix("eve", 20))
@@ -103,7 +58,7 @@ test "only engineers can set someone else's name" {
 }
 
 test "only engineers add, edit or delete glitches" (role: Role) {
-  renamed = Glitch { ..no_wake, title: "Dark screen" }
+  renamed = Glitch { ..no_wake_row, title: "Dark screen" }
   is_engineer = role is not :tester
   expect is_allowed("eve", role, db => db.glitches.put(each("wake", "new"), renamed)) == is_engineer
   expect is_allowed("eve", role, db => db.glitches.remove("sound")) == is_engineer
@@ -152,9 +107,9 @@ test "one change can't add two reports on the same hours" {
 
 test "a tester's reports don't pile up" {
   (saved, at) = each((23, 99), (24, 99), (24, 77), (24, 76))
-  sudden = Report { ..report(1, none, 100), usage: Usage { hours: 1, failures: 1 } }
+  sudden = report(1, none, 100, hours: 1)
   var before = State {}
-  before.glitches.insert("wake", no_wake)
+  before.glitches.insert("wake", no_wake_row)
   for id in 0..saved {
     before.reports.insert(("wake", "ann", "{id}"), Report {
       ..sudden,
@@ -202,7 +157,7 @@ test "a new fix has a tester who can vouch for it" (role: Role) {
     members.disable(edit tx, ann, members.allowed_by_app(), database)
   }
 
-  before.glitches.insert("wake", no_wake)
+  before.glitches.insert("wake", no_wake_row)
   before.reports.insert(("wake", ann, "1"), report(failures, none, 10, by: ann))
   doubt = SetAside { reason: "A slip", engineer_id: "eve", at: hour(40) }
   if is_set_aside { before.set_aside.insert(("wake", ann), doubt) }
@@ -254,7 +209,7 @@ test "hours from before a fix never count toward it" {
 test "a report can't count toward a fix that isn't saved" {
   // The second fix stands alone, so counting gives 1 for the latest.
   var before = State {}
-  before.glitches.insert("wake", no_wake)
+  before.glitches.insert("wake", no_wake_row)
   before.fixes.insert(("wake", 2), fix("eve", 20))
   var after = copy before, tx = saved_state.fake_tx("ann", hour(100), Role.tester.rank())
   after.reports.insert(anns_key, report(1, none, 100, fix_number: 1))

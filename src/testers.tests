@@ -1,15 +1,15 @@
 import random { Rng }
 import test_tabs { BrowserTab, css }
 import time
-import server/private_rows { Private }
 import server/saved_state
 import server/scenarios { move_clock }
-import ../share/usage { Failures, Hours, Usage }
+import ../share/usage { Failures, Hours }
 import ../share/verdict { Status }
 import ./account { joined, signed_in }
 import ./main { play }
 import ./people
-import ./state { BuildChange, Fix, Report }
+import ./saved_rows { build_change, fix, hour, new_account, report }
+import ./state { Fix }
 import ./overview
 import ./team {
   Team, headline, just_announced, just_installed, new_team, rename, team_with_fix,
@@ -307,39 +307,20 @@ test "engineers and leads never see a tester's name on a glitch's screen without
 
 // At this size, code that goes through every report once for each tester runs out of time.
 test "a public beta's testers are ranked without comparing each with all the rest" {
-  (count, start) = (40_000, Moment.epoch())
-  var db = State {}, tx = saved_state.fake_tx("eve", start)
-  db.fixes.insert(("wake", 1), Fix {
-    build: "24.1",
-    summary: "",
-    engineer_id: "eve",
-    announced_at: start,
-  })
-
+  count = 40_000
+  var db = State {}, tx = saved_state.fake_tx("eve", hour(0))
+  db.fixes.insert(("wake", 1), fix("eve", 0))
   for number in 1..=count {
-    id = copy members.add_account(edit tx, "t{number}", members.no_password(), database).id
-    usage = Usage { hours: number.ceil_div(2), failures: 1_000 }
-    db.reports.insert(("wake", id, "1"), Report {
-      fix_number: 0,
-      usage,
-      since: none,
-      at: start,
-      note: Private(id, ""),
-    })
-
-    db.build_changes.insert(("wake", 1, id), BuildChange {
-      number: 1,
-      is_running: true,
-      at: start,
-      said_at: start,
-    })
+    id = new_account(edit tx, "t{number}")
+    db.reports.insert(("wake", id, "1"), report(1_000, none, 0, hours: number.ceil_div(2), by: id))
+    db.build_changes.insert(("wake", 1, id), build_change(1, true, 0, said_at: 0))
   }
 
   // Each pair has the same rate, so the last two share a place.
   last = backend.fake_user(tx.members.by_name("t{count}")?.id else panic("they were added"))
-  shown = standings(db, tx.members, last, survey.latest(db, "wake"), start + 24h)
+  shown = standings(db, tx.members, last, survey.latest(db, "wake"), hour(24))
   expect shown.map(it => it.outlook?.place) == [count - 1]
-  expect forecast_for(db, tx.members, survey.latest(db, "wake"), start + 24h)?.hours == 6 * count
+  expect forecast_for(db, tx.members, survey.latest(db, "wake"), hour(24))?.hours == 6 * count
 }
 
 test "the ranking, and the time that engineers see, follow a corrected install"
