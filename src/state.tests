@@ -1,5 +1,6 @@
-// These tests break each rule in `State.rules` on purpose. The mutations never do, so nothing else
 import ./saved_rows { build_change, fix, hour, new_account, no_wake_row, report }
+
+// These tests break each rule in `State.rules` on purpose. The mutations never do, so nothing else
 
 // would notice if a rule were weakened or removed.
 

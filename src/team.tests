@@ -85,6 +85,7 @@ pub fn answer(failures: Failures, hours: Hours, note: Str = "") -> Answer {
   Answer { usage: Usage { hours, failures }, note }
 }
 
+pub const just_now = Ago { count: 0, unit: :hour }
 pub const before_any_fix = Basis { fix_number: 0, build_changes: 0 }
 pub const on_first_fix = Basis { fix_number: 1, build_changes: 1 }
 
