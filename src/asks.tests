@@ -1,5 +1,5 @@
 import test_tabs { css }
-import server/scenarios { checkpoint, move_clock, set_peer, wait }
+import server/scenarios { checkpoint, move_clock, wait }
 import ./account { joined, signed_in }
 import ./main { play }
 import ./overview

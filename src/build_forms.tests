@@ -1,5 +1,4 @@
 // Changing build, and correcting an install, through the page.
-import calls
 import test_tabs { BrowserTab, becomes_true, css }
 import server/scenarios { move_clock }
 import ./account { joined }

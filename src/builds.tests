@@ -1,6 +1,4 @@
-import calls
 import server/scenarios { checkpoint, move_clock }
-import ../share/ago
 import ./account { joined, signed_in }
 import ./main { play }
 import ./team {

@@ -1,16 +1,26 @@
-// What earlier releases saved still means the same.
+// What an earlier release saved or queued still works.
 import calls { Seen }
+import json
 import server/backend
+import server/jobs { Queue }
+import server/rules
 import server/saved_state
-import server/scenarios
+import server/scenarios { checkpoint, start }
 import ../share/ago { Ago, Count }
 import ../share/usage { Failures, Hours }
+import ./account { signed_in }
 import ./builds
+import ./letters
+import ./main { scene_settings, serve }
+import ./notices { Notice, Requests }
+import ./people { id_of }
 import ./reports { Basis, WrittenReport }
 import ./saved_rows { build_change, fix, hour, report, state_with_fix }
-import ./state { State }
+import ./state { State, database }
 import ./survey
-import ./team { answer, just_now }
+import ./team { answer, confirmed, just_now, set_threshold, subjects, taken_back, team_with_fix }
+
+// ## Data from before testers gave their build
 
 // The rows that an earlier release saved when this tester had replied to the fix at hour 100.
 fn saved_earlier(tester_id: Str, failures: Failures, hours: Hours) -> State {
@@ -95,4 +105,61 @@ test "an install from before corrections can be put earlier, unless its tester h
   }
 
   expect db.unreported_since("wake", "ann") == hour(if number == 1 { 0 } else { 150 })
+}
+
+// ## Mail that was left waiting
+
+// An earlier release took a rate as it was reported, so it saved these rows and queued this notice.
+test "a fix that was confirmed on 3 hours is watched again, and its waiting mail is dropped" {
+  var db = state_with_fix()
+  db.reports.insert(("wake", "cy", "1"), report(1, 0, 0, hours: 1, fix_number: 1, by: "cy"))
+  db.fixes.insert(("wake", 2), fix("eve", 0))
+  db.reports.insert(("wake", "cy", "2"), report(0, 0, 3, hours: 3, fix_number: 2, by: "cy"))
+  verdict = survey.latest(db, "wake").verdict
+  expect verdict.status is :watching and verdict.expected == 0.06 and verdict.hours == 3
+  expect letters.confirmation(
+    db,
+    Notice { kind: :confirmed, user_id: "eve", glitch_id: "wake", fix_number: 2 },
+    is_passed_on: false,
+  ) is none
+}
+
+// Earlier releases had just one queue.
+fn queue_as_earlier_release(waiting: Str) {
+  notice = json.decode<Notice>(waiting)
+  with saved_state.Store = database.open(state.store_options) {
+    database.change(
+      rules.no_caller(),
+      (_, tx) => Requests {}.add(edit tx, notice.glitch_id, notice),
+    )
+  }
+}
+
+// Serves as usual, after queueing any notice that's in the setting WAITING.
+fn serve_after_earlier_release() -> u8 {
+  if Env.get("WAITING") is some(waiting) {
+    queue_as_earlier_release(waiting) catch _ { return 1 }
+  }
+
+  serve()
+}
+
+test "a confirmation that an earlier release left among the requests is mailed and taken back"
+    with scenarios {
+  settings = scene_settings()
+  scenarios.run(serve_after_earlier_release, settings: settings.map(it => it[..]), () => {
+    (team, admin) = (team_with_fix(), signed_in("admin"))
+    team.report(team.ann, 0, 100)
+    set_threshold(admin, 2)  // This confirms it, and queues no mail.
+    (eve, since) = (id_of(admin, "eve"), checkpoint())
+    waiting = json.fill(
+      `{"kind": "confirmed", "user_id": ?, "glitch_id": ?, "fix_number": 1}`,
+      eve,
+      team.glitch,
+    )
+    start(["WAITING={waiting}"])
+    expect subjects(since, "eve") == [confirmed]
+    set_threshold(admin, 3)
+    expect subjects(since, "eve") == [confirmed, taken_back]
+  })
 }

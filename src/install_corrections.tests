@@ -1,5 +1,4 @@
 // Correcting the time of an install, on the server. build_forms.tests does it through the page.
-import calls
 import server/scenarios { checkpoint, kill, move_clock, start }
 import ../share/ago { Ago, Unit }
 import ./account { signed_in }

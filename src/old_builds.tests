@@ -1,5 +1,4 @@
 // Reports from a tester who isn't running the latest fix.
-import calls
 import test_tabs { css }
 import server/scenarios { checkpoint, move_clock }
 import ./account { joined }

@@ -1,5 +1,5 @@
 import test_tabs { BrowserTab, css }
-import server/scenarios { TestClient, move_clock }
+import server/scenarios { move_clock }
 import ./main { play }
 import ./glitches
 import ./team {

@@ -1,10 +1,10 @@
-import test_tabs { BrowserTab, css }
+import test_tabs { css }
 import server/scenarios { checkpoint, move_clock }
 import ./account { joined }
 import ./main { play }
 import ./glitches { no_wake }
 import ./team {
-  Team, figures, headline, just_installed, last_body, new_team, subjects, team_with_fix,
+  Team, confirmed, figures, headline, just_installed, last_body, new_team, subjects, team_with_fix,
 }
 import ./testers
 

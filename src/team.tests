@@ -3,7 +3,8 @@
 import calls { Edit, Seen }
 import test_tabs { BrowserTab, css }
 import server/scenarios {
-  Checkpoint, PeerResponse, TestClient, checkpoint, last_as_reply, move_clock, set_peer, wait,
+  Behavior, Checkpoint, PeerResponse, TestClient, checkpoint, last_as_reply, move_clock, set_peer,
+  set_peer_behavior, wait,
 }
 import ../share/ago { Ago, Count }
 import ../share/usage { Failures, Hours, Usage }
@@ -126,6 +127,11 @@ pub fn Team.correct_newest(self, tester: TestClient, corrected: Answer) {
   correct_to(tester, @newest_report(tester), corrected)
 }
 
+// The same, to so many quiet hours.
+pub fn Team.correct_hours(self, tester: TestClient, hours: Hours) {
+  @correct_newest(tester, answer(0, hours))
+}
+
 pub fn withdraw_report(tester: TestClient, report: WrittenReport) {
   tester.send(Server.reports.withdraw(Seen.of(report)))
 }
@@ -223,6 +229,9 @@ pub fn figures(tab: BrowserTab) -> List<Text> { tab.texts(css(".figures dd")) }
 
 // ## The mail
 
+pub const confirmed = "Your fix is confirmed: No wake"
+pub const taken_back = "No longer confirmed: No wake"
+
 // Waits for the mail to go out, and gives the subjects of what this person was sent.
 pub fn subjects(since: Checkpoint, name: Str) -> List<Text> {
   wait(30s)
@@ -257,4 +266,8 @@ pub fn after_outage(
   set_peer("smtp", :ok)
   wait(recovery)
   since
+}
+
+pub fn set_mailbox(name: Str, response: PeerResponse) {
+  set_peer_behavior("smtp", Behavior { path: "{name}@example.com", response })
 }

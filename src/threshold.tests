@@ -3,7 +3,7 @@ import server/scenarios { kill, move_clock, start }
 import ../share/verdict { Verdict }
 import ./account { signed_in }
 import ./main { play }
-import ./team { Team, headline, set_threshold, team_with_fix }
+import ./team { Team, confirmed, headline, set_threshold, team_with_fix }
 
 test "a lead sees what a new threshold would do, and then it does" with scenarios, test_tabs {
   play(() => {
