@@ -1,6 +1,6 @@
 // Plays long random histories on the server and on a plain model of NOTES.md, and compares them
 // after each step. The model calls none of the server's code, so that a slip can't change both.
-import calls { CallError, Edit, Seen }
+import calls { CallError, Edit }
 import random { Rng }
 import server/scenarios { TestClient, move_clock }
 import ../share/ago { Ago }
@@ -16,7 +16,7 @@ import ./people { invited }
 import ./reports { WrittenReport }
 import ./results { Baseline }
 import ./set_aside
-import ./team { Team, answer }
+import ./team { Team, answer, correct_to, withdraw_report }
 import ./threshold
 import ./testers
 
@@ -212,123 +212,157 @@ fn World.written(self, glitch: Int, row_index: Int) -> WrittenReport {
   copy newest_first[newest_first.size - 1 - row_index].written
 }
 
+// The tester whose turn it is, and the glitch that they're on.
+data Actor { glitch: Int, team: Team, tester: Int, client: TestClient, tester_id: Text }
+
 fn World.take_step(edit self, edit rng: Rng) {
   (glitch, tester) = (rng.below(@teams.size), rng.below(tester_count))
-  (team, (client, tester_id)) = (copy @teams[glitch], copy @testers[tester])
+  (client, tester_id) = copy @testers[tester]
+  actor = Actor { glitch, team: @teams[glitch], tester, client, tester_id }
   var model = copy @models[glitch]
-  fix = model.fix_times.size
   match likely_steps[rng.below(likely_steps.size)] {
-    :wait => {
-      hours = [1, 5, 23, 24][rng.below(4)]
-      move_clock(1h * hours)
-      @now += hours
-    }
-    :report => {
-      row = with_drawn_usage(model.next_row(tester, @now, @now), edit rng)
-      is_valid = model.accepts(row)
-      adding = Server.reports.add(team.glitch, team.basis(client), answer(row.failures, row.hours))
-      expect is_accepted(() => client.send(adding)) == is_valid
-      if is_valid { model.rows.push(row) }
-    }
-    :change_build => {
-      limit = @now - (model.next_since(tester) else @now)
-      hours_ago = [0, limit / 2, limit, limit, limit + 1][rng.below(5)]
-      is_running = model.is_running(tester, fix)
-      row = with_drawn_usage(model.next_row(tester, @now - hours_ago, @now), edit rng)
-      given = if rng.below(2) == 0 { some(answer(row.failures, row.hours)) } else { none }
-      is_valid = fix > 0 and hours_ago <= limit and (given is none or model.accepts(row))
-      ago = Ago { count: hours_ago, unit: :hour }
-      changing = Server.builds.change(team.glitch, team.basis(client), not is_running, ago, given)
-      expect is_accepted(() => client.send(changing)) == is_valid
-      if is_valid { model.moves.push(Move { tester, fix, at: @now - hours_ago }) }
-      if is_valid and given is not none { model.rows.push(row) }
-    }
-    :correct_install => {
-      (first, last) = model.room_for_move(tester, @now)
-      at = min([first - 1, first, (first + last) / 2, last, last + 1][rng.below(5)], @now)
-      is_valid = model.is_running(tester, fix) and first <= at <= last
-      expect is_accepted(() => team.correct_install(client, @now - at)) == is_valid
-      if is_valid {
-        index = model.moves.find_last_where(it => it.tester == tester) else panic("it's running")
-        model.moves[index].at = at
-      }
-    }
-    :correct => {
-      index = recent_row(model, tester, edit rng) else return
-      (was, shown) = (copy model.rows[index], @written(glitch, index))
-      row = with_drawn_usage(was, edit rng)
-      is_first = model.rows.find_where(it => it.tester == tester) == index
-      needs_failure = was.since is none
-        or model.announcer == tester
-        or (was.fix > 0 and was.failures > 0 and (is_first or not was.is_old))
-      is_valid = was.fix == fix and row.fits() and (row.failures > 0 or not needs_failure)
-      change = Edit.of(shown.answer, answer(row.failures, row.hours))
-      expect is_accepted(() => {
-        _ = client.send(Server.reports.correct(team.glitch, shown.id, change))
-      }) == is_valid
-
-      if is_valid { model.rows[index] = row }
-    }
-    :withdraw => {
-      index = recent_row(model, tester, edit rng) else return
-      seen = Seen.of(@written(glitch, index))
-      is_valid = model.rows[index].fix == fix
-        and (fix == 0 or model.rows[index].is_old or model.rows[index].failures == 0)
-      expect is_accepted(() => client.send(Server.reports.withdraw(seen))) == is_valid
-      if is_valid { model.rows.remove(index) }
-    }
-    :announce => {
-      // Half of the time, one of the testers is an engineer just then, and may be the one to
-      // announce it.
-      is_away = rng.below(2) == 0
-      if is_away { @lead.send(Server.people.set_role(tester_id, :engineer)) }
-      is_valid = everyone()
-          .any(it => model.has_rate(it, fix + 1) and not (is_away and it == tester))
-        and model.latest(@threshold).status is not :confirmed
-      is_own = is_away and rng.below(2) == 0
-      announcing = if is_own { Team { ..team, eve: client } } else { copy team }
-      expect is_accepted(() => announcing.announce("24.{fix}")) == is_valid
-      if is_valid {
-        model.fix_times.push(@now)
-        model.announcer = if is_own { tester } else { none }
-      }
-
-      if is_away { @lead.send(Server.people.set_role(tester_id, :tester)) }
-
-      // Some install it at once, so that a history still has plenty of replies.
-      for number, (installer, _) in @testers {
-        if not is_valid or rng.below(2) == 0 { continue }
-        team.install(installer)
-        model.moves.push(Move { tester: number, fix: fix + 1, at: @now })
-      }
-    }
-    :toggle_set_aside => if model.set_aside.has(tester) {
-      team.eve.send(Server.set_aside.undo(team.glitch, tester_id))
-      _ = model.set_aside.swap_remove(tester)
-    } else {
-      is_valid = model.rows.any(it => it.tester == tester)
-      expect is_accepted(
-        () => team.eve.send(Server.set_aside.add(team.glitch, tester_id, "A slip"))
-      ) == is_valid
-      if is_valid { model.set_aside.add(tester) }
-    }
-    :ask => {
-      is_rested = model.asked_at.get(tester) is not some(last) or @now - last >= 24
-      is_valid = model.latest(@threshold).status is :watching
-        and model.has_rate(tester, fix)
-        and model.announcer != tester
-        and is_rested
-      expect is_accepted(() => team.eve.send(Server.asks.send(team.glitch, tester_id))) == is_valid
-      if is_valid { model.asked_at[tester] = @now }
-    }
-    :change_threshold => {
-      typed: Threshold = Expected.units(100 + 50 * rng.below(8))
-      _ = @lead.send(Server.threshold.change(Edit.of(@threshold, typed)))
-      @threshold = typed
-    }
+    :wait => @wait(edit rng)
+    :report => @report(actor, edit model, edit rng)
+    :change_build => @change_build(actor, edit model, edit rng)
+    :correct_install => @correct_install(actor, edit model, edit rng)
+    :correct => @correct(actor, edit model, edit rng)
+    :withdraw => @withdraw(actor, edit model, edit rng)
+    :announce => @announce(actor, edit model, edit rng)
+    :toggle_set_aside => toggle_set_aside(actor, edit model)
+    :ask => @ask(actor, edit model)
+    :change_threshold => @change_threshold(edit rng)
   }
 
   @models[glitch] = model
+}
+
+fn World.wait(edit self, edit rng: Rng) {
+  hours = [1, 5, 23, 24][rng.below(4)]
+  move_clock(1h * hours)
+  @now += hours
+}
+
+fn World.report(self, actor: Actor, edit model: Model, edit rng: Rng) {
+  Actor { team, tester, client, .. } = actor
+  row = with_drawn_usage(model.next_row(tester, @now, @now), edit rng)
+  is_valid = model.accepts(row)
+  adding = Server.reports.add(team.glitch, team.basis(client), answer(row.failures, row.hours))
+  expect is_accepted(() => client.send(adding)) == is_valid
+  if is_valid { model.rows.push(row) }
+}
+
+fn World.change_build(self, actor: Actor, edit model: Model, edit rng: Rng) {
+  Actor { team, tester, client, .. } = actor
+  fix = model.fix_times.size
+  limit = @now - (model.next_since(tester) else @now)
+  hours_ago = [0, limit / 2, limit, limit, limit + 1][rng.below(5)]
+  is_running = model.is_running(tester, fix)
+  row = with_drawn_usage(model.next_row(tester, @now - hours_ago, @now), edit rng)
+  given = if rng.below(2) == 0 { some(answer(row.failures, row.hours)) } else { none }
+  is_valid = fix > 0 and hours_ago <= limit and (given is none or model.accepts(row))
+  ago = Ago { count: hours_ago, unit: :hour }
+  changing = Server.builds.change(team.glitch, team.basis(client), not is_running, ago, given)
+  expect is_accepted(() => client.send(changing)) == is_valid
+  if is_valid { model.moves.push(Move { tester, fix, at: @now - hours_ago }) }
+  if is_valid and given is not none { model.rows.push(row) }
+}
+
+fn World.correct_install(self, actor: Actor, edit model: Model, edit rng: Rng) {
+  Actor { team, tester, client, .. } = actor
+  fix = model.fix_times.size
+  (first, last) = model.room_for_move(tester, @now)
+  at = min([first - 1, first, (first + last) / 2, last, last + 1][rng.below(5)], @now)
+  is_valid = model.is_running(tester, fix) and first <= at <= last
+  expect is_accepted(() => team.correct_install(client, @now - at)) == is_valid
+  if is_valid {
+    index = model.moves.find_last_where(it => it.tester == tester) else panic("it's running")
+    model.moves[index].at = at
+  }
+}
+
+fn World.correct(self, actor: Actor, edit model: Model, edit rng: Rng) {
+  Actor { glitch, tester, client, .. } = actor
+  fix = model.fix_times.size
+  index = recent_row(model, tester, edit rng) else return
+  (was, shown) = (copy model.rows[index], @written(glitch, index))
+  row = with_drawn_usage(was, edit rng)
+  is_first = model.rows.find_where(it => it.tester == tester) == index
+  needs_failure = was.since is none
+    or model.announcer == tester
+    or (was.fix > 0 and was.failures > 0 and (is_first or not was.is_old))
+  is_valid = was.fix == fix and row.fits() and (row.failures > 0 or not needs_failure)
+  expect is_accepted(() => correct_to(client, shown, answer(row.failures, row.hours))) == is_valid
+  if is_valid { model.rows[index] = row }
+}
+
+fn World.withdraw(self, actor: Actor, edit model: Model, edit rng: Rng) {
+  Actor { glitch, tester, client, .. } = actor
+  fix = model.fix_times.size
+  index = recent_row(model, tester, edit rng) else return
+  shown = @written(glitch, index)
+  is_valid = model.rows[index].fix == fix
+    and (fix == 0 or model.rows[index].is_old or model.rows[index].failures == 0)
+  expect is_accepted(() => withdraw_report(client, shown)) == is_valid
+  if is_valid { model.rows.remove(index) }
+}
+
+fn World.announce(self, actor: Actor, edit model: Model, edit rng: Rng) {
+  Actor { team, tester, client, tester_id, .. } = actor
+  fix = model.fix_times.size
+
+  // Half of the time, one of the testers is an engineer just then, and may be the one to
+  // announce it.
+  is_away = rng.below(2) == 0
+  if is_away { @lead.send(Server.people.set_role(tester_id, :engineer)) }
+  is_valid = everyone().any(it => model.has_rate(it, fix + 1) and not (is_away and it == tester))
+    and model.latest(@threshold).status is not :confirmed
+  is_own = is_away and rng.below(2) == 0
+  announcing = if is_own { Team { ..team, eve: client } } else { copy team }
+  expect is_accepted(() => announcing.announce("24.{fix}")) == is_valid
+  if is_valid {
+    model.fix_times.push(@now)
+    model.announcer = if is_own { tester } else { none }
+  }
+
+  if is_away { @lead.send(Server.people.set_role(tester_id, :tester)) }
+
+  // Some install it at once, so that a history still has plenty of replies.
+  for number, (installer, _) in @testers {
+    if not is_valid or rng.below(2) == 0 { continue }
+    team.install(installer)
+    model.moves.push(Move { tester: number, fix: fix + 1, at: @now })
+  }
+}
+
+fn toggle_set_aside(actor: Actor, edit model: Model) {
+  Actor { team, tester, tester_id, .. } = actor
+  if model.set_aside.has(tester) {
+    team.eve.send(Server.set_aside.undo(team.glitch, tester_id))
+    _ = model.set_aside.swap_remove(tester)
+  } else {
+    is_valid = model.rows.any(it => it.tester == tester)
+    expect is_accepted(() => team.eve.send(Server.set_aside.add(team.glitch, tester_id, "A slip")))
+      == is_valid
+    if is_valid { model.set_aside.add(tester) }
+  }
+}
+
+fn World.ask(self, actor: Actor, edit model: Model) {
+  Actor { team, tester, tester_id, .. } = actor
+  fix = model.fix_times.size
+  is_rested = model.asked_at.get(tester) is not some(last) or @now - last >= 24
+  is_valid = model.latest(@threshold).status is :watching
+    and model.has_rate(tester, fix)
+    and model.announcer != tester
+    and is_rested
+  expect is_accepted(() => team.eve.send(Server.asks.send(team.glitch, tester_id))) == is_valid
+  if is_valid { model.asked_at[tester] = @now }
+}
+
+fn World.change_threshold(edit self, edit rng: Rng) {
+  typed: Threshold = Expected.units(100 + 50 * rng.below(8))
+  _ = @lead.send(Server.threshold.change(Edit.of(@threshold, typed)))
+  @threshold = typed
 }
 
 // The position of one of this tester's last two reports.
