@@ -119,14 +119,13 @@ test "a tester sees why they're set aside, whatever happens next, until they're 
   })
 }
 
+const no_reports = "No report of it counts yet."
+const no_hours_on_fix = "There are no hours on the fix that count."
+const no_hours_on_old_build = "There are no hours on an old build that count."
+
 // What the verdict's card says in words.
 fn sentences(team: Team, reader: TestClient) -> List<Text> {
   team.open(reader).texts(css(".verdict h2, .explanation, .old-build-total"))
-}
-
-fn denies_reports(team: Team, reader: TestClient) -> Bool {
-  shown = team.open(reader).texts(css("main")).join(" ")
-  ["Nobody has reported", "Nothing has been reported", " 0 reported"].any(it => shown.contains(it))
 }
 
 test "a screen doesn't deny the reports of its only reporter, who is set aside"
@@ -145,7 +144,19 @@ test "a screen doesn't deny the reports of its only reporter, who is set aside"
     }
 
     team.set_aside(team.ann)
-    expect not denies_reports(team, team.eve)
+    office = team.open(team.eve)
+    expect office.count(css(".report-usage")) == if has_fix { 4 } else { 1 }
+    if has_fix {
+      expect sentences(team, team.eve)
+        == ["Quiet so far, but it's too soon to tell.", no_hours_on_fix, no_hours_on_old_build]
+    } else {
+      expect sentences(team, team.eve) == [
+        no_reports,
+        "A fix can only be checked against reports from before it, so those come first.",
+      ]
+      expect figures(office) == ["0 affected", "0 that count", "0 of use"]
+    }
+
     expect sentences(team, team.bo) == with_no_reports
   })
 }
@@ -159,9 +170,7 @@ test "whatever is set aside, every reader is told only that nothing counts"
     readers = [copy team.eve, copy team.ann, copy team.bo]
     team.report(team.ann, 4, 200)
     team.set_aside(team.ann)
-    for reader in readers {
-      expect sentences(team, reader)[0] == "No report of it counts yet."
-    }
+    for reader in readers { expect sentences(team, reader)[0] == no_reports }
 
     team.report(team.bo, 3, 300)
     team.roll_out("24.1")
@@ -171,10 +180,7 @@ test "whatever is set aside, every reader is told only that nothing counts"
     move_clock(10h)
     if on_old_build is some(failures) { team.report_on_old_build(team.ann, failures, 10) }
     for reader in readers {
-      expect sentences(team, reader)[1..] == [
-        "There are no hours on the fix that count.",
-        "There are no hours on an old build that count.",
-      ]
+      expect sentences(team, reader)[1..] == [no_hours_on_fix, no_hours_on_old_build]
     }
   })
 }
