@@ -10,12 +10,6 @@ expect Hours.of(max_hours + 1) is none
 
 pub data Usage { hours: Hours, failures: Failures }
 
-pub const least_rate_hours = 50
-
-// A tester's rate is their failures over this many hours, given the total that they reported.
-// Otherwise one failure that came early would make a few quiet hours look like proof.
-pub fn rate_hours(reported: Int) -> Int { max(reported, least_rate_hours) }
-
 pub fn whole_hours_between(since: Moment, until: Moment) -> Int { max(0, (until - since) / 1h) }
 
 // Whether there was time for this much use. A failure's one hour always fits, so that nobody has to

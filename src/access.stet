@@ -4,10 +4,10 @@ import calls
 import server/backend { Tx, User }
 import server/members { Member }
 import server/private_rows { Private }
+import ../share/totals { Tally }
 import ./roles { Role }
 import ./state { Glitch, Note, Report, ReportKey, State }
 import ./survey { Survey }
-import ./tally { Tally }
 
 pub table Action   | refusal: Str {
   enter_hours      | "Only testers can enter hours."

@@ -12,7 +12,9 @@ import ./reports { Basis }
 import ./set_aside
 import ./state { Reason }
 import ./asks
-import ./team { Team, another_glitch, answer, before_any_fix, new_team, on_first_fix, team_with_fix }
+import ./team {
+  Team, another_glitch, answer, before_any_fix, new_team, on_first_fix, team_with_fix,
+}
 import ./threshold
 import ./testers
 

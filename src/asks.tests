@@ -3,7 +3,10 @@ import server/scenarios { checkpoint, move_clock, wait }
 import ./account { joined, signed_in }
 import ./main { play }
 import ./overview
-import ./team { Team, after_outage, answer, figures, just_announced, last_body, move_to, subjects, team_with_fix, team_with_reports }
+import ./team {
+  Team, after_outage, answer, figures, just_announced, last_body, move_to, subjects, team_with_fix,
+  team_with_reports,
+}
 
 test "an engineer asks a tester, at most once a day, until they reply" with scenarios, test_tabs {
   play(() => {

@@ -1,7 +1,9 @@
 import server/scenarios { checkpoint, move_clock }
 import ./account { joined, signed_in }
 import ./main { play }
-import ./team { another_glitch, answer, correct_to, just_announced, just_now, new_team, subjects, withdraw_report }
+import ./team {
+  another_glitch, answer, correct_to, just_announced, just_now, new_team, subjects, withdraw_report,
+}
 
 test "any tester can install a fix, go back and install it again, for that glitch alone"
     with scenarios {

@@ -5,7 +5,10 @@ import ./account { signed_in }
 import ./main { play }
 import ./people { invited }
 import ./set_aside
-import ./team { Team, after_outage, all_mail, another_glitch, confirmed, last_body, move_to, rename, set_mailbox, set_threshold, subjects, taken_back, team_with_fix, withdraw_report }
+import ./team {
+  Team, after_outage, all_mail, another_glitch, confirmed, last_body, move_to, rename, set_mailbox,
+  set_threshold, subjects, taken_back, team_with_fix, withdraw_report,
+}
 
 // Ann's 150 quiet hours have confirmed the fix, and Eve has been mailed.
 fn team_told_of_confirmation() -> Team {

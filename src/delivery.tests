@@ -3,7 +3,10 @@ import server/scenarios { checkpoint, last_as_reply, move_clock, wait }
 import ./account { signed_in }
 import ./main { play }
 import ./people { id_of, invited }
-import ./team { Post, after_outage, all_mail, another_glitch, answer, confirmed, correct_to, move_to, set_mailbox, subjects, taken_back, team_with_fix, withdraw_report }
+import ./team {
+  Post, after_outage, all_mail, another_glitch, answer, confirmed, correct_to, move_to, set_mailbox,
+  subjects, taken_back, team_with_fix, withdraw_report,
+}
 
 test "a tester who has been disabled isn't mailed" with scenarios {
   play(() => {

@@ -1,9 +1,9 @@
 // Decides whether a fix has worked. No verdict is ever saved. It's worked out from the reports each
 // time, so it can't fall out of step with them.
 import big { Integer }
-import ../share/usage { rate_hours }
+import ../share/totals { Tally, Total }
 import ../share/verdict { Expected, Status, Threshold, Verdict }
-import ./tally { Entry, Tally, Total }
+import ./tally { Entry }
 
 pub fn judge(entries: [Entry], fix_number: Int, threshold: Threshold) -> Verdict {
   spec has_recurred = entries.any(it => it.is_reply_to(fix_number) and it.usage.failures > 0)
@@ -117,10 +117,12 @@ pub fn hours_to_confirm(tallies: [Tally], earlier: Total, threshold: Threshold) 
   claim would_reach(tallies, earlier, result, threshold)
   claim not would_reach(tallies, earlier, result - 1, threshold)
 
-  // Both are in hundredths, over the same denominator.
   (top, bottom) = exact_sum(tallies)
-  missing = bottom.mul_int(threshold.units).sub(top.mul_int(100)).mul_int(rate_hours(earlier.hours))
-  each_hour = bottom.mul_int(100).mul_int(earlier.failures)
+  rate = earlier.rate()
+
+  // Both are in hundredths, over the same denominator.
+  missing = bottom.mul_int(threshold.units).sub(top.mul_int(100)).mul_int(rate.hours)
+  each_hour = bottom.mul_int(100).mul_int(rate.failures)
   too_few = missing.sub_int(1).div_rem_floor(each_hour) else panic("an hour adds something")
   too_few.quotient.add_int(1).to_int() else panic("the limits on a report keep this small")
 }
@@ -135,10 +137,10 @@ fn exact_sum(tallies: [Tally]) -> (Integer, Integer) {
       and bottom.value() == denominator(tallies[..done])
 
     if earlier.hours == 0 { continue }
-    hours = rate_hours(earlier.hours)
-    share = bottom.mul_int(since_fix.hours).mul_int(earlier.failures)
-    top = top.mul_int(hours).add(share)
-    bottom = bottom.mul_int(hours)
+    rate = earlier.rate()
+    share = bottom.mul_int(since_fix.hours).mul_int(rate.failures)
+    top = top.mul_int(rate.hours).add(share)
+    bottom = bottom.mul_int(rate.hours)
   }
 
   (top, bottom)

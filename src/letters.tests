@@ -6,7 +6,10 @@ import ./glitches { Description, no_wake }
 import ./main { play }
 import ./overview
 import ./people
-import ./team { Team, after_outage, all_mail, just_installed, last_body, move_to, new_team, subjects, team_with_fix }
+import ./team {
+  Team, after_outage, all_mail, just_installed, last_body, move_to, new_team, subjects,
+  team_with_fix,
+}
 
 test "the mail warns of a confirmation that rests on one tester's one failure" with scenarios {
   play(() => {

@@ -4,6 +4,7 @@ import calls { CallError, Edit }
 import random { Rng }
 import server/scenarios { TestClient, move_clock }
 import ../share/ago { Ago }
+import ../share/totals { Rate }
 import ../share/usage { Failures, Hours }
 import ../share/verdict { Expected, Status, Threshold, Verdict }
 import ./account { signed_in }
@@ -408,9 +409,11 @@ fn World.expect_agreement(self, viewer: Int) {
       earlier = panel.flat_map(it => model.earlier(it, fix))
       expect summary.baseline == Baseline {
         testers: panel.size,
-        failures: earlier.sum(it => it.failures),
-        hours: earlier.sum(it => it.hours),
-        rate_hours: panel.sum(it => model.rate_hours(it, fix)),
+        rate: Rate {
+          failures: earlier.sum(it => it.failures),
+          hours: panel.sum(it => model.rate_hours(it, fix)),
+          reported_hours: earlier.sum(it => it.hours),
+        },
       }
 
       expect summary.replied

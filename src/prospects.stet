@@ -1,7 +1,8 @@
 // Estimates whose reply would add the most evidence. Nothing here affects a verdict.
-import ../share/usage { rate_hours, whole_hours_between }
+import ../share/totals { Total }
+import ../share/usage { whole_hours_between }
 import ../share/verdict { Expected }
-import ./tally { Entry, Total }
+import ./tally { Entry }
 
 // The pace of a tester whose reports don't yet span a day.
 const usual_hours_a_day = 6
@@ -39,13 +40,14 @@ pub fn Prospect.order(self) -> (Int, Int) { (-@millionths, -@rate_per_million) }
 fn prospect(candidate: Candidate, now: Moment) -> Prospect {
   Candidate { tester_id, earlier, entries, unreported_since } = candidate
   likely_hours = at_their_pace(entries, whole_hours_between(unreported_since, now))
-  millionths = 1_000_000 * likely_hours * earlier.failures / rate_hours(earlier.hours)
+  rate = earlier.rate()
+  millionths = rate.millionths_in(likely_hours)
   Prospect {
     tester_id,
     likely_hours,
     would_add: Expected.units(millionths / 10_000),
     millionths,
-    rate_per_million: 1_000_000 * earlier.failures / rate_hours(earlier.hours),
+    rate_per_million: rate.millionths_in(1),
   }
 }
 

@@ -2,7 +2,9 @@ import test_tabs { BrowserTab, css }
 import server/scenarios { move_clock }
 import ./main { play }
 import ./glitches
-import ./team { answer, before_any_fix, correct_to, headline, new_team, team_with_fix, withdraw_report }
+import ./team {
+  answer, before_any_fix, correct_to, headline, new_team, team_with_fix, withdraw_report,
+}
 
 test "a tester sees only their own reports, and an engineer sees everyone's" with scenarios {
   play(() => {

@@ -1,17 +1,16 @@
 // What a glitch's reports add up to. These totals name no tester, so everyone may see them.
 import calls
 import server/backend { Now, User }
-import ../share/usage { Usage, rate_hours }
+import ../share/totals { Rate, Tally, Total }
+import ../share/usage { Usage }
 import ../share/verdict { Caution, Verdict }
 import ./access
 import ./evidence
 import ./state { State }
 import ./survey { Survey }
-import ./tally { Tally, Total }
 
-// What the affected testers reported before the fix. Their combined rate is taken over
-// `rate_hours`.
-pub data Baseline { testers: Int, failures: Int, hours: Int, rate_hours: Int }
+// How many testers were affected before the fix, and their combined rate.
+pub data Baseline { testers: Int, rate: Rate }
 
 // A reply, with the failures that were expected by then. That's only near enough to draw.
 pub data Step { at: Moment, usage: Usage, expected: F64 }
@@ -53,9 +52,7 @@ export query summary(
     verdict: found.verdict,
     baseline: Baseline {
       testers: affected.size,
-      failures: affected.sum(it => it.earlier.failures),
-      hours: affected.sum(it => it.earlier.hours),
-      rate_hours: affected.sum(it => rate_hours(it.earlier.hours)),
+      rate: totals.combined(affected.map(it => it.earlier.rate())),
     },
     replied: affected.count(it => it.since_fix.hours > 0),
     running: panel.count((id, _) => found.running_since(db, id) is not none),
@@ -73,11 +70,11 @@ pub fn chosen_survey(db: State, glitch_id: Str, fix_number: Int?) -> Survey {
 }
 
 fn old_build_total(found: Survey) -> Total {
-  totals = found.tallies
+  counted = found.tallies
     .filter((id, _) => not found.set_aside.has(id))
     .values()
     .map(it => copy it.old_build)
-  Total { hours: totals.sum(it => it.hours), failures: totals.sum(it => it.failures) }
+  Total { hours: counted.sum(it => it.hours), failures: counted.sum(it => it.failures) }
 }
 
 fn timeline(db: State, found: Survey, now: Moment) -> Timeline? {
@@ -88,7 +85,7 @@ fn timeline(db: State, found: Survey, now: Moment) -> Timeline? {
   var steps = List<Step>(), expected = 0.0
   for reply in counted.filter(it => it.is_reply_to(found.fix_number)).sorted_by(it => it.at) {
     if panel.get(reply.tester_id) is some(Tally { earlier, .. }) {
-      expected += F64(reply.usage.hours) * F64(earlier.failures) / F64(rate_hours(earlier.hours))
+      expected += earlier.rate().failures_in(reply.usage.hours)
     }
 
     steps.push(Step { at: reply.at, usage: reply.usage, expected })

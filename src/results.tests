@@ -3,7 +3,9 @@ import server/scenarios { checkpoint, move_clock }
 import ./account { joined }
 import ./main { play }
 import ./glitches { no_wake }
-import ./team { Team, confirmed, figures, headline, just_installed, last_body, new_team, subjects, team_with_fix }
+import ./team {
+  Team, confirmed, figures, headline, just_installed, last_body, new_team, subjects, team_with_fix,
+}
 import ./testers
 
 test "before a fix, the screen shows the testers' combined rate" with scenarios, test_tabs {

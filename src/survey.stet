@@ -1,9 +1,10 @@
 // Gathers the evidence about one fix from the store. A Survey has every tester's figures, so a
 // query sends only its totals, and the parts that access.stet allows.
+import ../share/totals { Tally }
 import ../share/verdict { Verdict }
 import ./evidence
 import ./state { Fix, Report, ReportKey, State }
-import ./tally { Entry, Tally }
+import ./tally { Entry }
 
 // If `fix` is none, this is the survey that the glitch's first fix will begin with.
 pub data Survey {

@@ -1,5 +1,6 @@
 // Sorts each tester's reports into those from before a fix, those that count toward it, and those
 // from since then on an old build.
+import ../share/totals { Tally, Total }
 import ../share/usage { Usage }
 
 // What the arithmetic needs of a report.
@@ -17,24 +18,6 @@ pub fn Entry.sent_at(self) -> Moment { @sent_later else @at }
 
 pub fn Entry.is_reply_to(self, fix_number: Int) -> Bool {
   @fix_number == fix_number and not @is_on_old_build
-}
-
-pub data Total { hours: Size = 0, failures: Size = 0 }
-
-fn Total.plus(self, usage: Usage) -> Total {
-  Total { hours: @hours + usage.hours, failures: @failures + usage.failures }
-}
-
-// One tester's totals on each side of a fix. `since_fix` has only their time running it, and
-// `old_build` has the rest.
-pub data Tally {
-  earlier: Total = Total {},
-  since_fix: Total = Total {},
-  old_build: Total = Total {},
-}
-
-pub fn Tally.has_had_glitch(self) -> Bool {
-  @earlier.failures + @since_fix.failures + @old_build.failures > 0
 }
 
 // Gives a tally for each tester, by id. Reports on later fixes are left out.

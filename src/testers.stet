@@ -1,6 +1,7 @@
 // Each tester's part in the evidence, and what their next reply could add to it.
 import server/backend { Now, Request, User }
 import server/members { Members }
+import ../share/totals { Tally }
 import ../share/usage { Usage, max_hours }
 import ../share/verdict { Expected, Verdict }
 import ./access
@@ -11,7 +12,7 @@ import ./results
 import ./roles { Role }
 import ./state { State, database }
 import ./survey { Survey }
-import ./tally { Entry, Tally }
+import ./tally { Entry }
 
 // `asked_by` is an engineer who is still waiting for this tester.
 pub data Asking { asked_by: Text?, may_be_asked: Bool }

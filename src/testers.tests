@@ -11,7 +11,10 @@ import ./people
 import ./saved_rows { build_change, fix, hour, new_account, report }
 import ./state { Fix }
 import ./overview
-import ./team { Team, headline, just_announced, just_installed, new_team, rename, team_with_fix, team_with_reports }
+import ./team {
+  Team, headline, just_announced, just_installed, new_team, rename, team_with_fix,
+  team_with_reports,
+}
 
 test "an engineer sees whose reply would add the most, as replies come in"
     with scenarios, test_tabs {

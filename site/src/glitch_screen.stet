@@ -94,12 +94,7 @@ view GlitchScreen(id: Text, edit fix: Int? = none) at "/glitches/{id}" in Shell 
 
 // Whether this tester's quiet hours could count toward a new fix.
 fn could_vouch(standing: Standing) -> Bool {
-  standing.can_reply
-    and standing.set_aside_because is none
-    and standing.tally.earlier.failures
-        + standing.tally.since_fix.failures
-        + standing.tally.old_build.failures
-      > 0
+  standing.can_reply and standing.set_aside_because is none and standing.tally.has_had_glitch()
 }
 
 view Body(has_tabs: Bool, children: view()) {

@@ -2,7 +2,6 @@
 // the fix, and a tester their own place.
 import avatar { Avatar }
 import icons { Icon }
-import ../../share/usage { rate_hours }
 import ../../share/verdict { Verdict }
 import ../../src/asks
 import ../../src/testers { Asking, Outlook, Standing }
@@ -56,10 +55,7 @@ view NotRunningList(glitch_id: Text, standings: List<Standing>) {
   var shows_all = false
   live waiting = standings
     .filter_map(it => it.to_install.map(asking => (copy it, copy asking)))
-    .sorted_by(
-      ((standing, _)) => -F64(standing.tally.earlier.failures)
-        / F64(rate_hours(standing.tally.earlier.hours))
-    )
+    .sorted_by(((standing, _)) => -standing.tally.earlier.rate().per_hour())
 
   if not @waiting.is_empty() {
     <hgroup>
@@ -68,15 +64,12 @@ view NotRunningList(glitch_id: Text, standings: List<Standing>) {
     </hgroup>
     <ol class="list not-running">
       for i, (standing, asking) in @waiting if @shows_all or i < shown_at_first key standing.id {
-        earlier = standing.tally.earlier
         <li tabindex="-1">
           <Avatar name={standing.name} aria-hidden="true"/>
           <div>
             <span class="typed">{standing.name}</span>
             <Email email={standing.email}/>
-            <small class="rate">
-              "Had it {words.rate(earlier.failures, rate_hours(earlier.hours))}"
-            </small>
+            <small class="rate">"Had it {words.rate(standing.tally.earlier.rate())}"</small>
           </div>
           <AskButton
             glitch_id={glitch_id}
@@ -127,17 +120,16 @@ view AskButton(glitch_id: Text, standing: Standing, asking: Asking, purpose: Str
 }
 
 pub view OwnPart(standing: Standing) {
-  live earlier = standing.tally.earlier
-  live rate = words.rate(@earlier.failures, rate_hours(@earlier.hours))
+  live rate = standing.tally.earlier.rate()
 
   <aside class="card stack own-part">
     <h2><Icon name={icons.sparkles}/>{heading(standing.outlook)}</h2>
     <p>
-      if rate_hours(@earlier.hours) == @earlier.hours {
-        "The rate that you reported is {@rate}. "
+      if @rate.is_as_reported() {
+        "The rate that you reported is {words.rate(@rate)}. "
       } else {
-        "You reported {words.failures(@earlier.failures)} in {words.hours(@earlier.hours)}. "
-        "{words.rate_rule()} So yours counts as {@rate}. "
+        "You reported {words.failures(@rate.failures)} in {words.hours(@rate.reported_hours)}. "
+        "{words.rate_rule()} So yours counts as {words.rate(@rate)}. "
       }
       if standing.tally.since_fix.hours > 0 {
         "You've added {words.expected(standing.evidence)} to the evidence, with {words.hours(standing.tally.since_fix.hours)}. "

@@ -2,7 +2,7 @@
 import fields
 import extra/data_table
 import widgets/relative_time { RelativeTime }
-import ../../share/usage { rate_hours }
+import ../../share/totals { Rate }
 import ../../share/verdict { Expected, Status }
 import ../../src/testers { Standing }
 import ./set_aside_form { SetAsideButton }
@@ -15,8 +15,7 @@ data Row {
   name: Text,
   email: Text?,
   rate: F64,
-  earlier_failures: Int,
-  earlier_hours: Int,
+  earlier: Rate,
   hours: Int,
   expected: Expected,
   observed: Int,
@@ -30,13 +29,13 @@ Row is fields.Fields
 fn row(standing: Standing) -> Row {
   Standing { id, name, email, tally, evidence, running_since, last_report, set_aside_because, .. } =
     standing
+  earlier = tally.earlier.rate()
   Row {
     id,
     name,
     email,
-    rate: F64(tally.earlier.failures) / F64(rate_hours(tally.earlier.hours)),
-    earlier_failures: tally.earlier.failures,
-    earlier_hours: tally.earlier.hours,
+    rate: earlier.per_hour(),
+    earlier,
     hours: tally.since_fix.hours,
     expected: evidence,
     observed: tally.since_fix.failures,
@@ -79,7 +78,7 @@ pub view TesterTable(glitch_id: Text, standings: List<Standing>, status: Status)
       view cell(tester, field) {
         match field {
           "name" => <NameCell tester={tester}/>
-          "rate" => <RateCell tester={tester}/>
+          "rate" => <RateCell rate={tester.earlier}/>
           "hours" => "{tester.hours.with_commas()}"
           "expected" => "{words.expected(tester.expected)}"
           "observed" => <span class.danger={tester.observed > 0}>"{tester.observed}"</span>
@@ -113,18 +112,16 @@ view NameCell(tester: Row) {
   </div>
 }
 
-view RateCell(tester: Row) {
-  live hours = rate_hours(tester.earlier_hours)
-
-  if tester.earlier_hours == 0 {
+view RateCell(rate: Rate) {
+  if rate.reported_hours == 0 {
     <span class="muted">"none"</span>
   } else {
     <div class="two-lines">
-      <span>{words.rate(tester.earlier_failures, @hours)}</span>
+      <span>{words.rate(rate)}</span>
       " "
       <small class="muted">
-        "{tester.earlier_failures} in {words.hours(tester.earlier_hours)}"
-        if @hours != tester.earlier_hours { ", taken over the minimum of {@hours}" }
+        "{rate.failures} in {words.hours(rate.reported_hours)}"
+        if not rate.is_as_reported() { ", taken over the minimum of {rate.hours}" }
       </small>
     </div>
   }

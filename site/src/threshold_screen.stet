@@ -2,7 +2,7 @@
 import editing { Draft }
 import locale
 import widgets/toasts
-import ../../share/usage { least_rate_hours }
+import ../../share/totals { least_rate_hours }
 import ../../share/verdict { Threshold }
 import ../../src/account
 import ../../src/overview { ListedGlitch }

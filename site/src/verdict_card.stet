@@ -1,10 +1,10 @@
 // The answer to "has the fix worked?", and the figures that it rests on. Those leave out testers
 // who are set aside, so an empty total doesn't show that nothing was reported.
 import widgets/relative_time { RelativeTime }
+import ../../share/totals { Total }
 import ../../share/verdict { Verdict }
 import ../../src/fixes { ShownFix }
 import ../../src/results { Baseline, Summary }
-import ../../src/tally { Total }
 import ./chart { Chart }
 import ./meter { Meter, StatusBadge }
 import ./words
@@ -92,21 +92,22 @@ fn on_old_builds(total: Total) -> Text {
 
 // Takes the verdict's place until there's a fix.
 pub view BaselineCard(baseline: Baseline, verdict: Verdict) {
+  live rate = baseline.rate
+
   <article class="card stack verdict is-open" aria-label="Verdict">
     <hgroup>
       <StatusBadge status={:open}/>
-      if baseline.failures == 0 {
+      if @rate.failures == 0 {
         <h2>"No report of it counts yet."</h2>
         <p class="explanation">
           "A fix can only be checked against reports from before it, so those come first."
         </p>
       } else {
-        needed = (verdict.threshold.units * baseline.rate_hours).ceil_div(100 * baseline.failures)
-        <h2>"It happens {words.rate(baseline.failures, baseline.rate_hours)}."</h2>
+        <h2>"It happens {words.rate(@rate)}."</h2>
         <p class="explanation">
-          "At that rate, a fix will need about {words.hours(needed)} of trouble-free use to be confirmed."
+          "At that rate, a fix will need about {words.hours(@rate.hours_to_expect(verdict.threshold))} of trouble-free use to be confirmed."
         </p>
-        if baseline.rate_hours != baseline.hours {
+        if not @rate.is_as_reported() {
           <p>{words.rate_rule()}</p>
         }
       }
@@ -115,10 +116,10 @@ pub view BaselineCard(baseline: Baseline, verdict: Verdict) {
       <Figure label="Testers" value="{baseline.testers}" note="affected"/>
       <Figure
         label="Failures"
-        value={baseline.failures.with_commas()}
-        note={if baseline.failures == 0 { "that count" } else { "reported" }}
+        value={@rate.failures.with_commas()}
+        note={if @rate.failures == 0 { "that count" } else { "reported" }}
       />
-      <Figure label="Hours" value={baseline.hours.with_commas()} note="of use"/>
+      <Figure label="Hours" value={@rate.reported_hours.with_commas()} note="of use"/>
     </dl>
   </article>
 }

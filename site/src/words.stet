@@ -1,6 +1,7 @@
 // How figures are put into words.
 import locale
-import ../../share/usage { Usage, least_rate_hours }
+import ../../share/totals { Rate, least_rate_hours }
+import ../../share/usage { Usage }
 import ../../share/verdict { Expected, with_commas }
 
 pub fn hours(count: Int) -> Text {
@@ -16,15 +17,15 @@ pub fn usage(used: Usage) -> Text {
   "{failures(used.failures)} in {hours(used.hours)}"
 }
 
-pub fn rate(failure_count: Int, hour_count: Int) -> Text {
-  if failure_count == 0 { return "never" }
+pub fn rate(counted: Rate) -> Text {
+  if counted.failures == 0 { return "never" }
   one = locale.number(1)
-  if failure_count > hour_count {
-    times = locale.number(F64(failure_count) / F64(hour_count), max_decimals: 1)
+  if counted.failures > counted.hours {
+    times = locale.number(counted.per_hour(), max_decimals: 1)
     return if times == one { "once an hour" } else { "{times} times an hour" }
   }
 
-  gap = F64(hour_count) / F64(failure_count)
+  gap = F64(counted.hours) / F64(counted.failures)
   rounded = locale.number(gap, max_decimals: if gap < 10.0 { 1 } else { 0 })
   if rounded == one { "once an hour" } else { "once every {rounded} hours" }
 }
