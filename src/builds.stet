@@ -1,13 +1,13 @@
 // A tester says when they install the latest fix, and when they go back to an old build. They can
 // correct the time of an install.
-import calls
 import server/backend { Tx, User }
 import ../share/ago { Ago }
 import ../share/usage { whole_hours_between }
 import ./access
 import ./notices
+import ./refusals
 import ./reports { Answer, Basis }
-import ./state { BuildChange, InstallBounds, State }
+import ./state { Bound, BuildChange, InstallBounds, State }
 
 // No argument says whose build this is, since it's always the caller's. `answer` is about
 // the time up to the change, on the build that they left.
@@ -47,11 +47,9 @@ export mutation change(
 
   access.permit(tx, :change_build)
   _ = access.glitch(db, glitch_id)
-  reports.check_current(db, glitch_id, tx.user_id, basis)
-  if basis.fix_number == 0 { fail calls.invalid("There's no fix to install yet.") }
-  if is_running == db.is_running(glitch_id, tx.user_id) {
-    fail calls.invalid("That's the build that you're already on.")
-  }
+  reports.check_current(db, glitch_id, tx.user_id, basis, :answering)
+  if basis.fix_number == 0 { fail refusals.no_fix_to_install() }
+  if is_running == db.is_running(glitch_id, tx.user_id) { fail refusals.same_build() }
 
   at = time_of_change(db, glitch_id, tx.user_id, ago, tx.now)
   previous_at = db.last_change(glitch_id, tx.user_id)?.at
@@ -72,14 +70,8 @@ fn time_of_change(db: State, glitch_id: Str, tester_id: Str, ago: Ago, now: Mome
       and if succeeds { result.micros() == max(said, start.micros()) }
   }
 
-  earliest = db.unreported_since(glitch_id, tester_id) else panic("there's a fix")
-  time_from(ago, now, earliest, event_at(db, glitch_id, tester_id, earliest))
-}
-
-fn event_at(db: State, glitch_id: Str, tester_id: Str, earliest: Moment) -> Str {
-  if db.latest_fix(glitch_id)?.announced_at == earliest { return "the fix was announced" }
-  if db.last_change(glitch_id, tester_id)?.at == earliest { return "your last change of build" }
-  "the end of your last report"
+  earliest = db.unreported_bound(glitch_id, tester_id) else panic("there's a fix")
+  time_from(ago, now, earliest)
 }
 
 // No argument says whose install this is, since it's always the caller's.
@@ -114,70 +106,34 @@ export mutation correct_install(
 
   access.permit(tx, :change_build)
   _ = access.glitch(db, glitch_id)
-  current = reports.current_basis(db, glitch_id, tx.user_id)
-  if basis.fix_number != current.fix_number {
-    fail calls.invalid(
-      "A new fix was announced while you were correcting this, so it wasn't saved."
-    )
-  }
-
-  if basis.build_changes != current.build_changes {
-    fail calls.invalid("Your build changed while you were correcting this, so it wasn't saved.")
-  }
-
-  bounds = db.install_bounds(glitch_id, tx.user_id)
-    else fail calls.invalid("You aren't running the latest fix, so there's no install to correct.")
+  reports.check_current(db, glitch_id, tx.user_id, basis, :correcting_install)
+  bounds = db.install_bounds(glitch_id, tx.user_id) else fail refusals.no_install_to_correct()
   install = db.last_change(glitch_id, tx.user_id) else panic("they're running the fix")
-  event = event_before(install, db.latest_fix(glitch_id)?.announced_at, bounds.earliest)
-  at = corrected_time(ago, tx.now, bounds, event)
+  at = corrected_time(ago, tx.now, bounds)
   db.build_changes.put((glitch_id, basis.fix_number, tx.user_id), install.corrected_to(at))
 }
 
-fn corrected_time(ago: Ago, now: Moment, bounds: InstallBounds, earliest_event: Str) -> Moment {
+fn corrected_time(ago: Ago, now: Moment, bounds: InstallBounds) -> Moment {
   claim succeeds == is_within(bounds, ago, now)
   claim if succeeds { is_time_given(result, bounds, ago, now) }
 
-  at = time_from(ago, now, bounds.earliest, earliest_event)
+  at = time_from(ago, now, bounds.earliest)
   latest = bounds.latest else return at
   passed = whole_hours_between(latest, now)
-  if ago.count * ago.unit.hours < passed {
-    // This names no field, since "Just now" has no count beside it.
-    fail calls.invalid(
-      "The latest that you can say is {in_words(passed)}, since you've reported on this fix from then on. If that report was all quiet, you can withdraw it first."
-    )
-  }
+  if ago.count * ago.unit.hours < passed { fail refusals.too_late(passed) }
 
   // Whole hours can't name the moment when the reply begins, so the hour that it's in stands for
   // it. Otherwise a tester couldn't undo a correction, and there might be no time to give at all.
   min(at, latest)
 }
 
-fn event_before(install: BuildChange, announced_at: Moment?, earliest: Moment) -> Str {
-  if announced_at == earliest { return "the fix was announced" }
-  if install.previous_at == earliest { return "you went back to an old build" }
-  if install.previous_by() == earliest {
-    return "the time that you first gave, as there's no record of when you went back"
-  }
-
-  "the end of your last report on an old build, unless you withdraw that"
-}
-
-// Refuses a time before `earliest`, which is when `event` was.
-fn time_from(ago: Ago, now: Moment, earliest: Moment, event: Str) -> Moment {
-  passed = whole_hours_between(earliest, now)
-  if ago.count > passed / ago.unit.hours {
-    fail calls.invalid(
-      "The earliest that you can say is {in_words(passed)}, since it can't be before {event}.",
-      field: "count",
-    )
-  }
+// Refuses a time before `earliest`.
+fn time_from(ago: Ago, now: Moment, earliest: Bound) -> Moment {
+  passed = whole_hours_between(earliest.at, now)
+  if ago.count > passed / ago.unit.hours { fail refusals.too_early(passed, earliest.event) }
 
   // If the server's clock has been set back, "now" still has to work, or a recurrence would wait.
-  if now < earliest { earliest } else { now - 1h * (ago.count * ago.unit.hours) }
-}
-
-fn in_words(hours_ago: Int) -> Text {
-  if hours_ago == 0 { "now" } else { "{hours_ago.with_noun("hour", "hours")} ago" }
+  if now < earliest.at { earliest.at } else { now - 1h * (ago.count * ago.unit.hours) }
 }
 
 // ## What the claims above mean
@@ -189,12 +145,12 @@ spec fn micros_at(ago: Ago, now: Moment) -> Int {
 // "Now" is never too early, and a time is only too late by a whole hour or more.
 spec fn is_within(bounds: InstallBounds, ago: Ago, now: Moment) -> Bool {
   said = micros_at(ago, now)
-  (ago.count == 0 or bounds.earliest.micros() <= said)
+  (ago.count == 0 or bounds.earliest.at.micros() <= said)
     and (bounds.latest is not some(latest) or said - latest.micros() < 3_600_000_000)
 }
 
 // It's the time that was said, or else the bound that this passes.
 spec fn is_time_given(at: Moment, bounds: InstallBounds, ago: Ago, now: Moment) -> Bool {
-  said = max(micros_at(ago, now), bounds.earliest.micros())
+  said = max(micros_at(ago, now), bounds.earliest.at.micros())
   at.micros() == if bounds.latest is some(latest) { min(said, latest.micros()) } else { said }
 }

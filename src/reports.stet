@@ -8,6 +8,7 @@ import ./access
 import ./account
 import ./confirmations
 import ./notices
+import ./refusals { Activity }
 import ./roles { Role }
 import ./state { InstallBounds, Note, Report, ReportKey, State, database }
 import ./survey
@@ -85,19 +86,11 @@ pub fn current_basis(db: State, glitch_id: Str, tester_id: Str) -> Basis {
   }
 }
 
-pub fn check_current(db: State, glitch_id: Str, tester_id: Str, basis: Basis) {
+pub fn check_current(db: State, glitch_id: Str, tester_id: Str, basis: Basis, activity: Activity) {
   current = current_basis(db, glitch_id, tester_id)
-  if basis.fix_number != current.fix_number {
-    fail calls.invalid(
-      "A fix was announced while you were answering, so this wasn't saved. Only use since that fix can count now."
-    )
-  }
+  if basis.fix_number != current.fix_number { fail refusals.new_fix(activity) }
 
-  if basis.build_changes != current.build_changes {
-    fail calls.invalid(
-      "Your build changed while you were answering, so this wasn't saved. A report has to be about just one build."
-    )
-  }
+  if basis.build_changes != current.build_changes { fail refusals.new_build(activity) }
 }
 
 // What a tester is being asked. `since` is when the hours that they can report begin, and
@@ -149,7 +142,7 @@ export mutation add(
 
   access.permit(tx, :enter_hours)
   _ = access.glitch(db, glitch_id)
-  check_current(db, glitch_id, tx.user_id, basis)
+  check_current(db, glitch_id, tx.user_id, basis, :answering)
   now = copy tx.now
   save(edit db, edit tx, glitch_id, answer, now)
 }
@@ -162,17 +155,13 @@ pub fn save(edit db: State, edit tx: Tx, glitch_id: Str, answer: Answer, until: 
   fix_number = db.fix_count(glitch_id)
   is_on_old_build = db.is_on_old_build(glitch_id, tx.user_id)
   if answer.usage.failures == 0 and not db.is_affected(glitch_id, tx.user_id) {
-    fail calls.invalid(
-      "Your quiet hours can't tell us anything, since this glitch hasn't affected you. Report it if it does."
-    )
+    fail refusals.not_affected()
   }
 
   check_impartial(db, glitch_id, tx.user_id, answer.usage)
   if answer.usage.failures > 0
       and db.is_at_daily_limit(glitch_id, tx.user_id, is_on_old_build, tx.now) {
-    fail calls.invalid(
-      "You've reported this many times in the last day. To add more failures, correct your last report."
-    )
+    fail refusals.daily_limit()
   }
 
   since = db.unreported_since(glitch_id, tx.user_id)
@@ -213,10 +202,8 @@ export mutation correct(
   typed = change.over(shown)
   if typed == shown { return typed }
   if typed.usage.failures == 0 {
-    if saved.is_recurrence() { fail calls.invalid(recurrence_is_final) }
-    if is_first_failure(db, key, saved) {
-      fail calls.invalid("If it hasn't happened to you, withdraw this report.")
-    }
+    if saved.is_recurrence() { fail refusals.recurrence_is_final() }
+    if is_first_failure(db, key, saved) { fail refusals.first_needs_failure() }
   }
 
   check_impartial(db, glitch_id, tx.user_id, typed.usage)
@@ -244,7 +231,7 @@ export mutation withdraw(user: User, edit db: State, edit tx: Tx, seen: Seen<Wri
 
   (key, saved) = open_report(db, tx, seen.value.glitch_id, seen.value.id)
   seen.check_unchanged(written(user, key, saved))
-  if saved.is_recurrence() { fail calls.invalid(recurrence_is_final) }
+  if saved.is_recurrence() { fail refusals.recurrence_is_final() }
 
   // In data from an earlier release, this reply may be all that shows their install.
   if saved.is_reply() {
@@ -263,23 +250,17 @@ fn is_first_failure(db: State, key: ReportKey, report: Report) -> Bool {
   report.since is none or (report.is_on_old_build and report.usage.failures > 0 and first == key)
 }
 
-const recurrence_is_final = "A recurrence can't be taken back. If it was a false alarm, ask an engineer to announce the fix again."
-
 // Finds one of the caller's reports that no later fix has closed.
 fn open_report(db: State, tx: Tx, glitch_id: Str, id: Str) -> (ReportKey, Report) {
   (key, saved) = access.own_report(db, tx, glitch_id, id)
-  if saved.fix_number != db.fix_count(glitch_id) {
-    fail calls.invalid("A later fix is being measured against this report, so it can't be changed.")
-  }
+  if saved.fix_number != db.fix_count(glitch_id) { fail refusals.closed_by_later_fix() }
 
   (key, saved)
 }
 
 fn check_impartial(db: State, glitch_id: Str, tester_id: Str, usage: Usage) {
   if usage.failures == 0 and db.latest_fix(glitch_id)?.engineer_id == tester_id {
-    fail calls.invalid(
-      "You announced this fix, so your quiet hours can't count toward it. Report it if it happens again."
-    )
+    fail refusals.own_fix()
   }
 }
 
@@ -288,43 +269,15 @@ fn check_fits(usage: Usage, since: Moment?, until: Moment, fix_number: Int, ends
 
   start = since else return
   if usage.fits_between(start, until) { return }
-  passed = whole_hours_between(start, until)
-  why = if ends_earlier {
-    too_many_before_change(usage, passed)
+  period: refusals.Period = if ends_earlier {
+    :before_change
+  } else if fix_number == 0 {
+    :before_any_fix
   } else {
-    too_many_hours(usage, passed, fix_number)
+    :during_fix
   }
 
-  fail calls.invalid(why, field: "hours")
-}
-
-fn too_many_before_change(usage: Usage, passed: Int) -> Text {
-  if passed > 0 {
-    return "This can cover at most {passed.with_noun("hour", "hours")}, which is the time left to report before your change of build."
-  }
-
-  advice = if usage.failures > 0 { "Report it as 1 hour." } else { "There's no need to report it." }
-  "Less than an hour is left to report before your change of build. {advice}"
-}
-
-fn too_many_hours(usage: Usage, passed: Int, fix_number: Int) -> Text {
-  start = if fix_number == 0 {
-    "your last report"
-  } else {
-    "the fix, your last report or your change of build"
-  }
-
-  if passed > 0 {
-    return "This can cover at most {passed.with_noun("hour", "hours")}, which is the time since {start}."
-  }
-
-  advice = if usage.failures > 0 {
-    "Report it as 1 hour."
-  } else {
-    "Come back when you've used it for a while."
-  }
-
-  "Less than an hour has passed since {start}. {advice}"
+  fail refusals.too_many_hours(usage, whole_hours_between(start, until), period)
 }
 
 // ## What the claims above mean

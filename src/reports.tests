@@ -301,8 +301,9 @@ test "a rate can't be changed after the fix, nor a recurrence taken back"
     recurrence = team.newest_report(team.ann)
     expect team.open(team.ann).name_of(css(".reports button")) == "Correct the report of 30 hours"
     expect correct_to(team.ann, recurrence, answer(0, 30)) fails e
-      and e.message == recurrence_is_final
-    expect withdraw_report(team.ann, recurrence) fails e and e.message == recurrence_is_final
+      and e.message == refusals.recurrence_is_final().message
+    expect withdraw_report(team.ann, recurrence) fails e
+      and e.message == refusals.recurrence_is_final().message
     correct_to(team.ann, recurrence, answer(1, 30))
   })
 }

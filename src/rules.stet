@@ -241,7 +241,7 @@ fn changes_build_in_order(before: State, after: State, now: Moment) -> Bool {
       if change == last { return true }  // It was only implied until now.
       if last is some(install) and change.number == install.number {
         bounds = before.install_bounds(glitch_id, tester_id) else return false
-        return change.at <= max(now, bounds.earliest)
+        return change.at <= max(now, bounds.earliest.at)
           and is_correction(after, (glitch_id, number, tester_id), install, change)
       }
 

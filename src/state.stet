@@ -93,9 +93,26 @@ pub fn BuildChange.corrected_to(self, at: Moment) -> BuildChange {
   BuildChange { ..self, at, first_given: @first_given else @at }
 }
 
+// What can keep a tester from giving an earlier time for a change of build.
+pub type Event =
+  | announcement
+  | last_change
+  | last_report
+  | going_back
+  | time_first_given
+  | report_before_install
+
+// The earliest time that's allowed, and what happened then.
+pub data Bound { at: Moment, event: Event }
+
+// Moves on to an event that came later. In a tie, the one that was given first stays.
+fn Bound.or_later(self, at: Moment?, event: Event) -> Bound {
+  if at is some(time) and time > @at { Bound { at: time, event } } else { self }
+}
+
 // The times that an install can be corrected to. There's a `latest` once it has a reply.
-pub data InstallBounds { earliest: Moment, latest: Moment? }
-  where latest is not some(last) or earliest <= last
+pub data InstallBounds { earliest: Bound, latest: Moment? }
+  where latest is not some(last) or earliest.at <= last
 
 // The glitch's id, the fix's number and the tester's id.
 pub type BuildKey = (Text, Int, Text)
@@ -299,11 +316,17 @@ pub fn State.unreported_since(self, glitch_id: Str, tester_id: Str) -> Moment? {
       }
   }
 
+  @unreported_bound(glitch_id, tester_id)?.at
+}
+
+// The same time, with which of those it was.
+pub fn State.unreported_bound(self, glitch_id: Str, tester_id: Str) -> Bound? {
   last_report = @reports_by(glitch_id, tester_id).map(report => report.at).max()
-  fix = @latest_fix(glitch_id) else return last_report
+  fix = @latest_fix(glitch_id) else return Bound { at: try last_report, event: :last_report }
   changed_at = @build_changes.get((glitch_id, @fix_count(glitch_id), tester_id))?.at
-  start = max(fix.announced_at, last_report else fix.announced_at)
-  max(start, changed_at else start)
+  Bound { at: fix.announced_at, event: :announcement }
+    .or_later(changed_at, :last_change)
+    .or_later(last_report, :last_report)
 }
 
 // An install can't be moved past the change before it, or into any of its tester's reports. This is
@@ -313,14 +336,14 @@ pub fn State.install_bounds(self, glitch_id: Str, tester_id: Str) -> InstallBoun
 
   claim if result is some(bounds) and @last_change(glitch_id, tester_id) is some(change) {
     @latest_fix(glitch_id) is some(fix)
-      and fix.announced_at <= bounds.earliest
-      and (change.previous_by() else bounds.earliest) <= bounds.earliest
+      and fix.announced_at <= bounds.earliest.at
+      and (change.previous_by() else bounds.earliest.at) <= bounds.earliest.at
       and every key: ReportKey {
         if key.0 == glitch_id and key.1 == tester_id and @reports.row(key) is some(report) {
           if report.is_reply_since(change.at) {
             bounds.latest is some(latest) and report.is_reply_since(latest)
           } else {
-            report.at <= bounds.earliest
+            report.at <= bounds.earliest.at
           }
         }
       }
@@ -329,9 +352,9 @@ pub fn State.install_bounds(self, glitch_id: Str, tester_id: Str) -> InstallBoun
   // If they were any narrower than they have to be, a true time would be refused.
   claim if result is some(bounds) and @last_change(glitch_id, tester_id) is some(change) {
     own_reports = @reports_by(glitch_id, tester_id)
-    (@latest_fix(glitch_id)?.announced_at == bounds.earliest
-        or change.previous_by() == bounds.earliest
-        or own_reports.any(it => not it.is_reply_since(change.at) and it.at == bounds.earliest))
+    (@latest_fix(glitch_id)?.announced_at == bounds.earliest.at
+        or change.previous_by() == bounds.earliest.at
+        or own_reports.any(it => not it.is_reply_since(change.at) and it.at == bounds.earliest.at))
       and (bounds.latest is none
         or own_reports.any(it => it.is_reply_since(change.at) and it.since == bounds.latest))
   }
@@ -341,9 +364,11 @@ pub fn State.install_bounds(self, glitch_id: Str, tester_id: Str) -> InstallBoun
   announced_at = try @latest_fix(glitch_id)?.announced_at
   own = @reports_by(glitch_id, tester_id)
   last_before = own.filter(it => not it.is_reply_since(installed_at)).map(it => it.at).max()
-  start = max(announced_at, install.previous_by() else announced_at)
+  went_back: Event = if install.previous_at is none { :time_first_given } else { :going_back }
   InstallBounds {
-    earliest: max(start, last_before else start),
+    earliest: Bound { at: announced_at, event: :announcement }
+      .or_later(install.previous_by(), went_back)
+      .or_later(last_before, :report_before_install),
     latest: own.filter(it => it.is_reply_since(installed_at)).filter_map(it => it.since).min(),
   }
 }

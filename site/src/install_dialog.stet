@@ -34,7 +34,7 @@ pub view InstallDialog(glitch_id: Text, install: Install, on.close) {
       <WhenFields/>
       if install.question.install_bounds is some(bounds) {
         <p class="muted bounds">
-          "It can't be before {locale.date_time(bounds.earliest)}"
+          "It can't be before {locale.date_time(bounds.earliest.at)}"
           if bounds.latest is some(latest) {
             ", or after {locale.date_time(latest)}, when your reports on it begin. "
             if install.question.has_recurred {
