@@ -1,4 +1,7 @@
-// What testers say about their own laptops.
+// What testers say about their own laptops. This file adds, corrects and withdraws their reports.
+part question
+part report_list
+
 import calls { Edit, Seen }
 import server/backend { Request, Tx, User }
 import server/members { Members }
@@ -18,108 +21,10 @@ pub data Answer { usage: Usage, note: Note }
 // A report as its tester saw it when they chose to withdraw it.
 pub data WrittenReport { key id: Text, glitch_id: Text, answer: Answer }
 
-// `email` is the tester's, and is only for engineers. A report during a fix `is_reply` unless it's
-// on an old build.
-pub data ShownReport {
-  written: WrittenReport,
-  tester: Text,
-  email: Text?,
-  fix_number: Int,
-  is_reply: Bool,
-  at: Moment,
-  is_corrected: Bool,
-  may_correct: Bool,
-  may_withdraw: Bool,
-}
-
 fn written(user: User, key: ReportKey, report: Report) -> WrittenReport {
   (glitch_id, _, id) = key
   note = access.note(user, report.note) else panic("whoever may see a report may see its note")
   WrittenReport { id, glitch_id, answer: Answer { usage: report.usage, note } }
-}
-
-// Gives the reports that the user may see, newest first.
-export query list(user: User, request: Request, glitch_id: Text) -> List<ShownReport> {
-  claim before shown_reports(_, _, reader, id) { identical(reader, user) and id == glitch_id }
-
-  accounts = database.members()
-  database.read(request, db => shown_reports(db, accounts, user, glitch_id))
-}
-
-fn shown_reports(db: State, accounts: Members, user: User, glitch_id: Str) -> List<ShownReport> {
-  // A tester is sent only reports that are saved under their own id, and nobody's address.
-  claim if user.role < Role.engineer.rank() {
-    every shown in result {
-      db.reports.row((glitch_id, user.id, shown.written.id))?.usage == shown.written.answer.usage
-        and shown.email is none
-    }
-  }
-
-  fix_count = db.fix_count(glitch_id)
-  shown = access.reports(db, user, glitch_id).map(((key, report)) => {
-    (_, tester_id, _) = key
-    may_correct = access.may_change_report(user, tester_id) and report.fix_number == fix_count
-    ShownReport {
-      written: written(user, key, report),
-      tester: account.name_of(db, tester_id),
-      email: access.email(user, accounts.get(tester_id)),
-      fix_number: report.fix_number,
-      is_reply: report.is_reply(),
-      at: report.at,
-      is_corrected: report.is_corrected,
-      may_correct,
-      may_withdraw: may_correct and not report.is_recurrence(),
-    }
-  })
-
-  // Ids sort in the order that they were made.
-  shown.sorted_by(report => copy report.written.id).reversed()
-}
-
-// The latest fix when a tester began to write, and how often they had changed build on it.
-pub data Basis { fix_number: Int, build_changes: Int }
-
-pub fn current_basis(db: State, glitch_id: Str, tester_id: Str) -> Basis {
-  Basis {
-    fix_number: db.fix_count(glitch_id),
-    build_changes: db.last_change(glitch_id, tester_id)?.number else 0,
-  }
-}
-
-pub fn check_current(db: State, glitch_id: Str, tester_id: Str, basis: Basis, activity: Activity) {
-  current = current_basis(db, glitch_id, tester_id)
-  if basis.fix_number != current.fix_number { fail refusals.new_fix(activity) }
-
-  if basis.build_changes != current.build_changes { fail refusals.new_build(activity) }
-}
-
-// What a tester is being asked. `since` is when the hours that they can report begin, and
-// `running_since` is when they installed the latest fix, if they're running it. They can correct
-// that within `install_bounds`. `has_recurred` says whether a reply since then is a recurrence.
-pub data Question {
-  basis: Basis,
-  running_since: Moment?,
-  install_bounds: InstallBounds?,
-  has_recurred: Bool,
-  is_affected: Bool,
-  since: Moment?,
-  set_aside_because: Text?,
-}
-
-export query question(user: User, db: State, glitch_id: Text) -> Question {
-  _ = access.glitch(db, glitch_id)
-  running_since = db.last_change(glitch_id, user.id)?.running_since()
-  Question {
-    basis: current_basis(db, glitch_id, user.id),
-    running_since,
-    install_bounds: db.install_bounds(glitch_id, user.id),
-    has_recurred: running_since is some(installed_at)
-      and db.reports_by(glitch_id, user.id)
-        .any(it => it.is_recurrence() and it.is_reply_since(installed_at)),
-    is_affected: db.is_affected(glitch_id, user.id),
-    since: db.unreported_since(glitch_id, user.id),
-    set_aside_because: db.set_aside.get((glitch_id, user.id))?.reason,
-  }
 }
 
 // No argument says whose hours these are, since they're always the caller's. `basis` is from
