@@ -2,15 +2,15 @@
 import calls
 import locale
 import widgets/toasts
-import ../../share/ago { Ago, Count }
+import ../../share/ago { Count }
 import ../../share/usage { Hours }
 import ../../src/builds
 import ../../src/reports { Answer, Question }
 import ../../src/state { Note }
-import ./layout { Field }
-import ./report_form { Choice, Choices, Outcome, Times, UsageFields }
-
-pub type When = now | hours | days
+import ./choices { Choice, Choices }
+import ./double_check
+import ./usage_fields { Outcome, Times, UsageFields }
+import ./when_fields { When, WhenFields }
 
 // `build` is the latest fix's. `children` are any other buttons.
 pub view BuildForm(
@@ -34,12 +34,13 @@ pub view BuildForm(
     hours: Hours?,
     note: Note?,
   ) -> Bool {
-    (basis, is_running, ago) = (copy question.basis, @is_installing, read_ago(when, count))
+    (basis, is_running, ago) =
+      (copy question.basis, @is_installing, when_fields.read_ago(when, count))
     var answer: Answer? = none
     if outcome is some(:quiet | :failed) {
       used = hours else fail calls.invalid("Say how many hours you used it for.", field: "hours")
-      usage = report_form.read_usage(outcome, failures, used)
-      if not await report_form.is_sure(usage, if is_running { none } else { build }) {
+      usage = usage_fields.read_usage(outcome, failures, used)
+      if not await double_check.is_sure(usage, if is_running { none } else { build }) {
         return false
       }
 
@@ -106,29 +107,4 @@ pub view BuildForm(
       </button>
     </footer>
   </form>
-}
-
-pub view WhenFields() {
-  var chosen_time = When.now
-
-  <Choices name="when" aria-label="When">
-    <Choice label="Just now" name="when" value="now" required on.change={@chosen_time = :now}/>
-    <Choice label="Hours ago" name="when" value="hours" on.change={@chosen_time = :hours}/>
-    <Choice label="Days ago" name="when" value="days" on.change={@chosen_time = :days}/>
-  </Choices>
-  if @chosen_time is not :now {
-    <Field
-      label="How many {@chosen_time.name} ago"
-      name="count"
-      inputmode="numeric"
-      autocomplete="off"
-      required
-    />
-  }
-}
-
-pub fn read_ago(when: When, count: Count?) -> Ago {
-  if when is :now { return Ago { count: 0, unit: :hour } }
-  given = count else fail calls.invalid("Say how many {when.name} ago.", field: "count")
-  Ago { count: given, unit: if when is :days { :day } else { :hour } }
 }

@@ -10,7 +10,8 @@ import ./fix_form { AnnounceButton }
 import ./glitch_header { GlitchHeader }
 import ./install_dialog { Install, InstallDialog }
 import ./layout { Shell }
-import ./prospects_card { OwnPart, ProspectsCard, SetAsideNotice }
+import ./own_part { OwnPart, SetAsideNotice }
+import ./prospects_card { ProspectsCard }
 import ./report_list { ReportList }
 import ./survey_forms { SurveyForms }
 import ./tester_table { TesterTable }

@@ -5,14 +5,14 @@ import widgets/toasts
 import ../../share/ago { Count }
 import ../../src/builds
 import ../../src/reports { Question }
-import ./build_form { When, WhenFields }
+import ./when_fields { When, WhenFields }
 
 // What a tester was shown when they began to correct it.
 pub data Install { build: Text, question: Question }
 
 pub view InstallDialog(glitch_id: Text, install: Install, on.close) {
   fn send(when: When, count: Count?) {
-    ago = build_form.read_ago(when, count)
+    ago = when_fields.read_ago(when, count)
     await Server.builds.correct_install(glitch_id, install.question.basis, ago)
     toasts.show("The time of your install is corrected.", kind: :success)
   }

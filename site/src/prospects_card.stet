@@ -1,7 +1,5 @@
-// Whose reply would add the most evidence. An engineer sees the ranking and who has yet to install
-// the fix, and a tester their own place.
+// For engineers: whose reply would add the most evidence, and who has yet to install the fix.
 import avatar { Avatar }
-import icons { Icon }
 import ../../share/verdict { Verdict }
 import ../../src/asks
 import ../../src/testers { Asking, Outlook, Standing }
@@ -117,39 +115,4 @@ view AskButton(glitch_id: Text, standing: Standing, asking: Asking, purpose: Str
   } else {
     <span class="badge">"Asked"</span>
   }
-}
-
-pub view OwnPart(standing: Standing) {
-  live rate = standing.tally.earlier.rate()
-
-  <aside class="card stack own-part">
-    <h2><Icon name={icons.sparkles}/>{heading(standing.outlook)}</h2>
-    <p>
-      if @rate.is_as_reported() {
-        "The rate that you reported is {words.rate(@rate)}. "
-      } else {
-        "You reported {words.failures(@rate.failures)} in {words.hours(@rate.reported_hours)}. "
-        "{words.rate_rule()} So yours counts as {words.rate(@rate)}. "
-      }
-      if standing.tally.since_fix.hours > 0 {
-        "You've added {words.expected(standing.evidence)} to the evidence, with {words.hours(standing.tally.since_fix.hours)}. "
-      }
-      if standing.outlook?.hours_to_confirm is some(needed) {
-        "About {words.hours(needed)} more without trouble would confirm it."
-      }
-    </p>
-  </aside>
-}
-
-pub view SetAsideNotice(reason: Str) {
-  <aside class="card stack own-part">
-    <h2><Icon name={icons.info}/>"Your part"</h2>
-    <p class="typed">
-      "An engineer has set your hours aside (“{reason}”). If it happens again, that still counts."
-    </p>
-  </aside>
-}
-
-fn heading(outlook: Outlook?) -> Str {
-  if outlook?.place == 1 { "Your reply would add the most" } else { "Your part" }
 }

@@ -5,8 +5,8 @@ import form_state
 import icons { Icon }
 import widgets/dialog
 import ../../src/reports { Answer, ShownReport, WrittenReport }
+import ./double_check
 import ./layout { Field }
-import ./report_form
 import ./words
 
 pub view ReportActions(report: ShownReport) {
@@ -56,7 +56,7 @@ view CorrectionDialog(report: WrittenReport, is_reply: Bool, on.close) {
   // Returns whether the correction was saved.
   fn send(change: Edit<Answer>) -> Bool {
     usage = form_state.typed(change).usage
-    if usage != report.answer.usage and not await report_form.is_sure_of_numbers(usage) {
+    if usage != report.answer.usage and not await double_check.is_sure_of_numbers(usage) {
       return false
     }
 

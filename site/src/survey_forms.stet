@@ -3,8 +3,9 @@ import locale
 import widgets/dialog
 import ../../src/reports { Question }
 import ./build_form { BuildForm }
+import ./choices { Choice, Choices }
 import ./install_dialog { Install }
-import ./report_form { Choice, Choices, ReportForm }
+import ./report_form { ReportForm }
 
 // `build` is the latest fix's, if there is one. Give this view the fix's number as its key, so that
 // an answer that was typed before a fix can't be sent after it.
