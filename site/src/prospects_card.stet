@@ -3,16 +3,17 @@ import avatar { Avatar }
 import ../../share/verdict { Verdict }
 import ../../src/asks
 import ../../src/testers { Asking, Outlook, Standing }
+import ./short_list { ShowAllButton, first_rows }
 import ./tester_name { Email }
 import ./words
 
 const shown_at_first = 5
 
 pub view ProspectsCard(glitch_id: Text, standings: List<Standing>, forecast: Verdict) {
-  var shows_all = false
   live ranked = standings
     .filter_map(it => it.outlook.map(outlook => (copy it, copy outlook)))
     .sorted_by(((_, outlook)) => outlook.place)
+  live rows = first_rows(@ranked.size, shown_at_first)
 
   <aside class="card stack prospects">
     <hgroup>
@@ -29,13 +30,11 @@ pub view ProspectsCard(glitch_id: Text, standings: List<Standing>, forecast: Ver
       </p>
     } else {
       <ol class="list">
-        for i, (standing, outlook) in @ranked if @shows_all or i < shown_at_first key standing.id {
+        for i, (standing, outlook) in @ranked if i < @rows.shown key standing.id {
           <ProspectRow glitch_id={glitch_id} standing={standing} outlook={outlook}/>
         }
       </ol>
-      if not @shows_all and @ranked.size > shown_at_first {
-        <button on.click={@shows_all = true}>"Show all {@ranked.size} testers"</button>
-      }
+      <ShowAllButton rows={@rows}>"Show all {@ranked.size} testers"</ShowAllButton>
       <p class="muted forecast">
         "If everyone here replied now, all quiet, that would make about {words.expected(forecast.expected)}, "
         if forecast.status is :confirmed {
@@ -50,10 +49,10 @@ pub view ProspectsCard(glitch_id: Text, standings: List<Standing>, forecast: Ver
 }
 
 view NotRunningList(glitch_id: Text, standings: List<Standing>) {
-  var shows_all = false
   live waiting = standings
     .filter_map(it => it.to_install.map(asking => (copy it, copy asking)))
     .sorted_by(((standing, _)) => -standing.tally.earlier.rate().per_hour())
+  live rows = first_rows(@waiting.size, shown_at_first)
 
   if not @waiting.is_empty() {
     <hgroup>
@@ -61,7 +60,7 @@ view NotRunningList(glitch_id: Text, standings: List<Standing>) {
       <p>"The highest rate comes first."</p>
     </hgroup>
     <ol class="list not-running">
-      for i, (standing, asking) in @waiting if @shows_all or i < shown_at_first key standing.id {
+      for i, (standing, asking) in @waiting if i < @rows.shown key standing.id {
         <li tabindex="-1">
           <Avatar name={standing.name} aria-hidden="true"/>
           <div>
@@ -78,9 +77,7 @@ view NotRunningList(glitch_id: Text, standings: List<Standing>) {
         </li>
       }
     </ol>
-    if not @shows_all and @waiting.size > shown_at_first {
-      <button on.click={@shows_all = true}>"Show all {@waiting.size} who aren't running it"</button>
-    }
+    <ShowAllButton rows={@rows}>"Show all {@waiting.size} who aren't running it"</ShowAllButton>
   }
 }
 

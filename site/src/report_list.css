@@ -4,3 +4,4 @@ li small { white-space: normal }
 .report-source :global(.email) { display: inline-block; font-size: inherit }
 .report-source :global(.email)::before { content: "(" }
 .report-source :global(.email)::after { content: ")" }
+.show-all { justify-self: start }

@@ -3,24 +3,23 @@ import avatar { Avatar }
 import widgets/relative_time { RelativeTime }
 import ../../src/reports { ShownReport }
 import ./report_actions { ReportActions }
+import ./short_list { ShowAllButton, first_rows }
 import ./tester_name { Email }
 import ./words
 
 const shown_at_first = 8
 
 pub view ReportList(title: Str, reports: List<ShownReport>) {
-  var shows_all = false
+  live rows = first_rows(reports.size, shown_at_first)
 
   <section class="reports">
     <h2>{title}</h2>
     <ul class="list">
-      for i, report in reports if @shows_all or i < shown_at_first key report.written.id {
+      for i, report in reports if i < @rows.shown key report.written.id {
         <ReportRow report={report}/>
       }
     </ul>
-    if not @shows_all and reports.size > shown_at_first {
-      <div><button on.click={@shows_all = true}>"Show all {reports.size}"</button></div>
-    }
+    <ShowAllButton class="show-all" rows={@rows}>"Show all {reports.size}"</ShowAllButton>
   </section>
 }
 
