@@ -96,6 +96,18 @@ pub fn Survey.entries_by_tester(self) -> Map<Text, List<Entry>> {
   @entries.filter(it => it.fix_number <= @fix_number).group_by(it => copy it.tester_id)
 }
 
+// When each tester's last report ends, by id. Reports on later fixes are left out.
+pub fn Survey.last_reports(self) -> Map<Text, Moment> {
+  var found = Map<Text, Moment>()
+  for entry in @entries {
+    if entry.fix_number > @fix_number { continue }
+    edit last = found.get_or_insert(entry.tester_id, entry.at)
+    last = max(last, entry.at)
+  }
+
+  found
+}
+
 // When a tester installed this fix, if they're running it, or were when it was replaced.
 pub fn Survey.running_since(self, db: State, tester_id: Str) -> Moment? {
   has_replied = (@tallies.get(tester_id)?.since_fix.hours else 0) > 0

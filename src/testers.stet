@@ -1,13 +1,13 @@
 // Each tester's part in the evidence, and what their next reply could add to it.
 import server/backend { Now, Request, User }
 import server/members { Members }
-import ../share/totals { Tally }
+import ../share/totals { Tally, Total }
 import ../share/usage { Usage, max_hours }
 import ../share/verdict { Expected, Verdict }
 import ./access
 import ./account
 import ./evidence
-import ./prospects { Candidate, Prospect }
+import ./ranking
 import ./results
 import ./roles { Role }
 import ./state { State, database }
@@ -81,10 +81,8 @@ pub fn standings(
     standing.running_since == survey.running_since(db, standing.id)
   }
 
-  entries = survey.entries_by_tester()
-  awaited = awaited_testers(db, accounts, survey)
-  ranked = prospects.rank(candidates(db, survey, awaited, entries), now)
-  wanted = outlooks(db, user, survey, ranked, now)
+  wanted = ranking.of(db, accounts, survey, now)
+  (places, last_reports) = (wanted.places(), survey.last_reports())
   access.tallies(user, survey).map(((id, tally)) => Standing {
     id,
     name: account.name_of(db, id),
@@ -93,15 +91,32 @@ pub fn standings(
     evidence: if survey.set_aside.has(id) { 0 } else { evidence.expected_failures([tally]) },
     set_aside_because: db.set_aside.get((survey.glitch_id, id))?.reason,
     can_reply: access.can_reply(accounts.get(id)),
-    last_report: entries.get(id)?.max_by(it => it.at)?.at else panic("a tally has a report"),
+    last_report: last_reports.get(id) else panic("a tally has a report"),
     running_since: survey.running_since(db, id),
-    outlook: wanted.get(id),
-    to_install: if awaited.has(id) and not wanted.has(id) {
-      asking(db, survey, id, now)
-    } else {
-      none
-    },
+    outlook: places.get(id).map(placed => Outlook {
+      place: placed.place,
+      likely_hours: placed.prospect.likely_hours,
+      would_add: placed.prospect.would_add,
+      hours_to_confirm: if id == user.id { hours_to_confirm(survey, tally.earlier) } else { none },
+      asking: asking(db, survey, id, now),
+    }),
+    to_install: if wanted.not_running.has(id) { asking(db, survey, id, now) } else { none },
   })
+}
+
+fn hours_to_confirm(survey: Survey, earlier: Total) -> Int {
+  // A tester with no hours on the fix adds nothing to the exact sum, but would lengthen its
+  // denominator. Leaving them out keeps this quick while few of many have replied.
+  replied = survey.panel().values().filter(it => it.since_fix.hours > 0)
+  evidence.hours_to_confirm(replied, earlier, survey.verdict.threshold)
+}
+
+fn asking(db: State, survey: Survey, tester_id: Str, now: Moment) -> Asking {
+  Asking {
+    asked_by: db.unanswered_ask(survey.glitch_id, tester_id)
+      .map(ask => account.name_of(db, ask.engineer_id)),
+    may_be_asked: db.asks.get((survey.glitch_id, tester_id))?.is_recent(now) != true,
+  }
 }
 
 // The latest fix's verdict if each ranked tester replied now with their likely hours, all quiet.
@@ -117,8 +132,7 @@ export query forecast(user: User, request: Request, now: Now, glitch_id: Text) -
 // Gives none unless the fix is being watched.
 fn forecast_for(db: State, accounts: Members, survey: Survey, now: Moment) -> Verdict? {
   if not survey.is_waiting(db) { return none }
-  awaited = awaited_testers(db, accounts, survey)
-  ranked = prospects.rank(candidates(db, survey, awaited, survey.entries_by_tester()), now)
+  ranked = ranking.of(db, accounts, survey, now).ranked
   replies = ranked.filter(it => it.likely_hours > 0).map(it => Entry {
     tester_id: it.tester_id,
     fix_number: survey.fix_number,
@@ -129,83 +143,4 @@ fn forecast_for(db: State, accounts: Members, survey: Survey, now: Moment) -> Ve
 
   counted = evidence.counted(survey.entries + replies, survey.set_aside, survey.fix_number)
   evidence.judge(counted, survey.fix_number, db.threshold())
-}
-
-// The testers whose reply is wanted and who could make one, by id.
-fn awaited_testers(db: State, accounts: Members, survey: Survey) -> Map<Text, Tally> {
-  if not survey.is_waiting(db) { return Map() }
-  var awaited = survey.testers_to_ask()
-  awaited.retain((id, _) => access.can_reply(accounts.get(id)))
-  awaited
-}
-
-fn candidates(
-  db: State,
-  survey: Survey,
-  awaited: Map<Text, Tally>,
-  entries: Map<Text, List<Entry>>,
-) -> List<Candidate> {
-  var found = List<Candidate>()
-  for tester_id, Tally { earlier, .. } in awaited {
-    if survey.running_since(db, tester_id) is none { continue }
-    unreported_since = db.unreported_since(survey.glitch_id, tester_id)
-      else panic("a survey that is waiting has a fix")
-    found.push(Candidate {
-      tester_id,
-      earlier,
-      entries: entries.get(tester_id) else panic("a tally has a report"),
-      unreported_since,
-    })
-  }
-
-  found
-}
-
-// Gives each ranked tester's outlook, by id.
-fn outlooks(
-  db: State,
-  user: User,
-  survey: Survey,
-  ranked: [Prospect],
-  now: Moment,
-) -> Map<Text, Outlook> {
-  var found = Map<Text, Outlook>(), place = 1
-  for ahead, prospect in ranked {
-    if ahead > 0 and ranked[ahead - 1].order() != prospect.order() { place = ahead + 1 }
-    found[prospect.tester_id] = outlook(db, user, survey, prospect, place, now)
-  }
-
-  found
-}
-
-fn outlook(
-  db: State,
-  user: User,
-  survey: Survey,
-  own: Prospect,
-  place: Int,
-  now: Moment,
-) -> Outlook {
-  tester_id = own.tester_id
-  Outlook {
-    place,
-    likely_hours: own.likely_hours,
-    would_add: own.would_add,
-    hours_to_confirm: if tester_id == user.id { hours_to_confirm(survey, tester_id) } else { none },
-    asking: asking(db, survey, tester_id, now),
-  }
-}
-
-fn hours_to_confirm(survey: Survey, tester_id: Str) -> Int {
-  earlier = survey.tallies.get(tester_id)?.earlier else panic("a prospect has a tally")
-  replied = survey.panel().values().filter(it => it.since_fix.hours > 0)
-  evidence.hours_to_confirm(replied, earlier, survey.verdict.threshold)
-}
-
-fn asking(db: State, survey: Survey, tester_id: Str, now: Moment) -> Asking {
-  Asking {
-    asked_by: db.unanswered_ask(survey.glitch_id, tester_id)
-      .map(ask => account.name_of(db, ask.engineer_id)),
-    may_be_asked: db.asks.get((survey.glitch_id, tester_id))?.is_recent(now) != true,
-  }
 }
