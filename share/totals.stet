@@ -8,16 +8,11 @@ pub fn Total.plus(self, usage: Usage) -> Total {
   Total { hours: @hours + usage.hours, failures: @failures + usage.failures }
 }
 
-// One tester's totals on each side of a fix. `since_fix` has only their time running it, and
-// `old_build` has the rest.
-pub data Tally {
-  earlier: Total = Total {},
-  since_fix: Total = Total {},
-  old_build: Total = Total {},
-}
+// One tester's totals from before a fix, from running it, and from an old build meanwhile.
+pub data Tally { earlier: Total = Total {}, on_fix: Total = Total {}, old_build: Total = Total {} }
 
 pub fn Tally.has_had_glitch(self) -> Bool {
-  @earlier.failures + @since_fix.failures + @old_build.failures > 0
+  @earlier.failures + @on_fix.failures + @old_build.failures > 0
 }
 
 // ## Rates

@@ -3,11 +3,12 @@
 // A number of failures that would have been expected had the fix done nothing.
 pub type Expected = Decimal(2)
 
-pub fn with_commas(expected: Expected) -> Text {
-  "{(expected.units / 100).with_commas()}.{(expected.units % 100).zero_pad(2)}"
+pub fn Expected.with_commas(self) -> Text {
+  "{(@units / 100).with_commas()}.{(@units % 100).zero_pad(2)}"
 }
 
-expect with_commas(0.05) == "0.05" and with_commas(2000) == "2,000.00"
+expect Expected.units(5).with_commas() == "0.05"
+  and Expected.units(200_000).with_commas() == "2,000.00"
 
 pub type Threshold = Expected where 1 <= it <= 20, "Choose a number from 1 to 20."
 
@@ -19,7 +20,8 @@ pub table Status | label: Str {
   reopened       | "Reopened"
 }
 
-// `hours` and `observed` are what all the testers have reported since the fix.
+// `hours` and `observed` add up the reports on time when a tester was running the fix. Of a tester
+// who is set aside, they have only the recurrences.
 pub data Verdict {
   status: Status,
   expected: Expected,

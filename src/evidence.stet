@@ -80,7 +80,7 @@ pub proof fn only_doubted_hours_are_lost(
   claim if tally.by_tester(entries, fix_number) returns all {
     if tally.by_tester(counted(entries, set_aside, fix_number), fix_number) returns left {
       (whole, kept) = (all.get(id) else Tally {}, left.get(id) else Tally {})
-      kept.since_fix.failures == whole.since_fix.failures
+      kept.on_fix.failures == whole.on_fix.failures
         and if set_aside.has(id) { kept.earlier == Total {} } else { kept == whole }
     }
   }
@@ -91,7 +91,7 @@ fn status(expected: Expected, observed: Int, threshold: Threshold) -> Status {
   if expected >= threshold { :confirmed } else { :watching }
 }
 
-// Adds up each tester's hours since the fix times their earlier rate. The sum is an exact fraction
+// Adds up each tester's hours on the fix times their earlier rate. The sum is an exact fraction
 // that's rounded down just once, so three thirds reach 1, and 2.999 doesn't reach 3.
 pub fn expected_failures(tallies: [Tally]) -> Expected {
   claim is_rounded_sum(result, tallies)
@@ -101,7 +101,7 @@ pub fn expected_failures(tallies: [Tally]) -> Expected {
 
   // A tester with 50 earlier hours or more counts at just the rate that they reported.
   claim if tallies is [only] and only.earlier.hours >= 50 {
-    result.units == 100 * only.since_fix.hours * only.earlier.failures / only.earlier.hours
+    result.units == 100 * only.on_fix.hours * only.earlier.failures / only.earlier.hours
   }
 
   (top, bottom) = exact_sum(tallies)
@@ -132,13 +132,13 @@ fn exact_sum(tallies: [Tally]) -> (Integer, Integer) {
   claim result.0.value() == numerator(tallies) and result.1.value() == denominator(tallies)
 
   var top = Integer.from_int(0), bottom = Integer.from_int(1)
-  for done, Tally { earlier, since_fix, old_build: _ } in tallies {
+  for done, Tally { earlier, on_fix, old_build: _ } in tallies {
     invariant top.value() == numerator(tallies[..done])
       and bottom.value() == denominator(tallies[..done])
 
     if earlier.hours == 0 { continue }
     rate = earlier.rate()
-    share = bottom.mul_int(since_fix.hours).mul_int(rate.failures)
+    share = bottom.mul_int(on_fix.hours).mul_int(rate.failures)
     top = top.mul_int(rate.hours).add(share)
     bottom = bottom.mul_int(rate.hours)
   }
@@ -158,23 +158,23 @@ spec fn would_reach(tallies: [Tally], earlier: Total, hours: Int, threshold: Thr
 }
 
 spec fn hours_times_failures(tallies: [Tally]) -> Int {
-  tallies.sum(it => it.since_fix.hours * it.earlier.failures)
+  tallies.sum(it => it.on_fix.hours * it.earlier.failures)
 }
 
-// The sum over the testers of since_fix.hours × earlier.failures ÷ max(earlier.hours, 50) is
+// The sum over the testers of on_fix.hours × earlier.failures ÷ max(earlier.hours, 50) is
 // numerator ÷ denominator. A tester with no earlier hours has no rate, and adds nothing.
 spec fn numerator(tallies: [Tally]) -> Int {
   claim result >= 0
   claim 50 * result <= denominator(tallies) * hours_times_failures(tallies)
   claim if result > 0 {
-    tallies.any(it => it.since_fix.hours > 0 and it.earlier.failures > 0)
+    tallies.any(it => it.on_fix.hours > 0 and it.earlier.failures > 0)
   }
 
   last = tallies.last() else return 0
   rest = tallies[..tallies.size - 1]
   if last.earlier.hours == 0 { return numerator(rest) }
   numerator(rest) * max(last.earlier.hours, 50)
-    + denominator(rest) * last.since_fix.hours * last.earlier.failures
+    + denominator(rest) * last.on_fix.hours * last.earlier.failures
 }
 
 spec fn denominator(tallies: [Tally]) -> Int {

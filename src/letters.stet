@@ -1,6 +1,6 @@
 // What each of the survey's mails says. A letter is written when it's sent, so each of these gives
 // none if its notice is out of date by then.
-import ../share/verdict { Status, with_commas }
+import ../share/verdict { Status }
 import ./notices { Notice }
 import ./results
 import ./state { State }
@@ -50,7 +50,7 @@ fn request_topic(db: State, notice: Notice) -> Topic? {
 }
 
 fn owes_reply(db: State, about: Survey, tester_id: Str) -> Bool {
-  about.tallies.get(tester_id)?.since_fix.hours == 0
+  about.tallies.get(tester_id)?.on_fix.hours == 0
     or db.unanswered_ask(about.glitch_id, tester_id) is not none
 }
 
@@ -62,7 +62,7 @@ pub fn confirmation(db: State, notice: Notice, is_passed_on: Bool) -> Letter? {
   verdict = topic.survey.verdict
   topic.letter(
     if is_passed_on { "A fix is confirmed:" } else { "Your fix is confirmed:" },
-    "Testers have had {verdict.hours.with_commas()} quiet hours on {topic.build}, in which {with_commas(verdict.expected)} failures would have been expected.{warnings(topic.survey)}{postscript(is_passed_on)}",
+    "Testers have had {verdict.hours.with_commas()} quiet hours on {topic.build}, in which {verdict.expected.with_commas()} failures would have been expected.{warnings(topic.survey)}{postscript(is_passed_on)}",
   )
 }
 
@@ -80,7 +80,7 @@ pub fn retraction(db: State, notice: Notice, is_passed_on: Bool) -> Letter? {
   topic = try any_topic(db, notice, :watching)
   topic.letter(
     "No longer confirmed:",
-    "The fix in {topic.build} is no longer confirmed, since the evidence or the threshold has changed. Its expected failures now come to {with_commas(topic.survey.verdict.expected)}, which is short of the team's threshold.{postscript(is_passed_on)}",
+    "The fix in {topic.build} is no longer confirmed, since the evidence or the threshold has changed. Its expected failures now come to {topic.survey.verdict.expected.with_commas()}, which is short of the team's threshold.{postscript(is_passed_on)}",
   )
 }
 

@@ -54,7 +54,7 @@ export query summary(
       testers: affected.size,
       rate: totals.combined(affected.map(it => it.earlier.rate())),
     },
-    replied: affected.count(it => it.since_fix.hours > 0),
+    replied: affected.count(it => it.on_fix.hours > 0),
     running: panel.count((id, _) => found.running_since(db, id) is not none),
     old_build: old_build_total(found),
     timeline: timeline(db, found, now),

@@ -110,7 +110,7 @@ pub fn Survey.last_reports(self) -> Map<Text, Moment> {
 
 // When a tester installed this fix, if they're running it, or were when it was replaced.
 pub fn Survey.running_since(self, db: State, tester_id: Str) -> Moment? {
-  has_replied = (@tallies.get(tester_id)?.since_fix.hours else 0) > 0
+  has_replied = (@tallies.get(tester_id)?.on_fix.hours else 0) > 0
   db.change_on((@glitch_id, @fix_number, tester_id), has_replied)?.running_since()
 }
 

@@ -43,7 +43,7 @@ pub fn by_tester(entries: [Entry], fix_number: Int) -> Map<Text, Tally> {
     } else if entry.is_on_old_build {
       tally.old_build = tally.old_build.plus(entry.usage)
     } else {
-      tally.since_fix = tally.since_fix.plus(entry.usage)
+      tally.on_fix = tally.on_fix.plus(entry.usage)
     }
 
     tallies[entry.tester_id] = tally
@@ -54,13 +54,13 @@ pub fn by_tester(entries: [Entry], fix_number: Int) -> Map<Text, Tally> {
 
 spec fn is_tally_of(tally: Tally, entries: [Entry], id: Str, fix_number: Int) -> Bool {
   earlier = entries.filter(it => it.tester_id == id and it.fix_number < fix_number)
-  since_fix = entries.filter(
+  on_fix = entries.filter(
     it => it.tester_id == id and it.fix_number == fix_number and not it.is_on_old_build
   )
   old_build =
     entries.filter(it => it.tester_id == id and it.fix_number == fix_number and it.is_on_old_build)
   is_total_of(tally.earlier, earlier)
-    and is_total_of(tally.since_fix, since_fix)
+    and is_total_of(tally.on_fix, on_fix)
     and is_total_of(tally.old_build, old_build)
 }
 
@@ -71,8 +71,7 @@ spec fn is_total_of(total: Total, entries: [Entry]) -> Bool {
 
 // This follows from `is_tally_of`, but stating it saves the verdict's proof a long search.
 spec fn has_sources(tally: Tally, entries: [Entry], id: Str, fix_number: Int) -> Bool {
-  (tally.since_fix.hours == 0
-      or entries.any(it => it.tester_id == id and it.is_reply_to(fix_number)))
+  (tally.on_fix.hours == 0 or entries.any(it => it.tester_id == id and it.is_reply_to(fix_number)))
     and (tally.earlier.failures == 0
       or entries.any(
         it => it.tester_id == id and it.fix_number < fix_number and it.usage.failures > 0

@@ -107,7 +107,7 @@ pub fn standings(
 fn hours_to_confirm(survey: Survey, earlier: Total) -> Int {
   // A tester with no hours on the fix adds nothing to the exact sum, but would lengthen its
   // denominator. Leaving them out keeps this quick while few of many have replied.
-  replied = survey.panel().values().filter(it => it.since_fix.hours > 0)
+  replied = survey.panel().values().filter(it => it.on_fix.hours > 0)
   evidence.hours_to_confirm(replied, earlier, survey.verdict.threshold)
 }
 

@@ -104,7 +104,7 @@ view EvidenceCell(verdict: Verdict) {
       :reopened => <small class="danger">"{words.failures(verdict.observed)} on the fix"</small>
       :watching | :confirmed => {
         <Meter verdict={verdict}/>
-        <small>"{words.expected(verdict.expected)} of {words.threshold(verdict.threshold)}"</small>
+        <small>"{verdict.expected.with_commas()} of {words.threshold(verdict.threshold)}"</small>
       }
     }
   </div>

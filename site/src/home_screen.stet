@@ -86,7 +86,7 @@ view DueCard(glitch: ListedGlitch) {
         if outlook.likely_hours == 0 {
           "The fix is in {glitch.build else ""}. Use it for a while, and then tell us how it went."
         } else {
-          "About {words.hours(outlook.likely_hours)} of quiet use would add {words.expected(outlook.would_add)} to the {words.expected(glitch.verdict.expected)} so far."
+          "About {words.hours(outlook.likely_hours)} of quiet use would add {outlook.would_add.with_commas()} to the {glitch.verdict.expected.with_commas()} so far."
         }
       </p>
     </div>

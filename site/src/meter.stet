@@ -21,7 +21,7 @@ pub view Meter(verdict: Verdict) {
   <div
     class="meter is-{verdict.status.name}"
     role="img"
-    aria-label="{words.expected(verdict.expected)} of {words.threshold(verdict.threshold)} expected failures"
+    aria-label="{verdict.expected.with_commas()} of {words.threshold(verdict.threshold)} expected failures"
   >
     for i in 0..verdict.threshold.units.ceil_div(100) {
       size = min(verdict.threshold.units - 100 * i, 100)

@@ -15,8 +15,8 @@ pub view OwnPart(standing: Standing) {
         "You reported {words.failures(@rate.failures)} in {words.hours(@rate.reported_hours)}. "
         "{words.rate_rule()} So yours counts as {words.rate(@rate)}. "
       }
-      if standing.tally.since_fix.hours > 0 {
-        "You've added {words.expected(standing.evidence)} to the evidence, with {words.hours(standing.tally.since_fix.hours)}. "
+      if standing.tally.on_fix.hours > 0 {
+        "You've added {standing.evidence.with_commas()} to the evidence, with {words.hours(standing.tally.on_fix.hours)}. "
       }
       if standing.outlook?.hours_to_confirm is some(needed) {
         "About {words.hours(needed)} more without trouble would confirm it."

@@ -36,7 +36,7 @@ pub view ProspectsCard(glitch_id: Text, standings: List<Standing>, forecast: Ver
       </ol>
       <ShowAllButton rows={@rows}>"Show all {@ranked.size} testers"</ShowAllButton>
       <p class="muted forecast">
-        "If everyone here replied now, all quiet, that would make about {words.expected(forecast.expected)}, "
+        "If everyone here replied now, all quiet, that would make about {forecast.expected.with_commas()}, "
         if forecast.status is :confirmed {
           "which is enough."
         } else {
@@ -91,7 +91,7 @@ view ProspectRow(glitch_id: Text, standing: Standing, outlook: Outlook) {
         if outlook.likely_hours == 0 {
           "No new hours to report yet"
         } else {
-          <strong>"+{words.expected(outlook.would_add)}"</strong>
+          <strong>"+{outlook.would_add.with_commas()}"</strong>
           " from about {words.hours(outlook.likely_hours)}"
         }
       </small>

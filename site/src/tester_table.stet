@@ -1,4 +1,4 @@
-// Each tester's rate beside their use since the fix, for engineers.
+// Each tester's rate beside their use of the fix, for engineers.
 import fields
 import extra/data_table
 import widgets/relative_time { RelativeTime }
@@ -36,9 +36,9 @@ fn row(standing: Standing) -> Row {
     email,
     rate: earlier.per_hour(),
     earlier,
-    hours: tally.since_fix.hours,
+    hours: tally.on_fix.hours,
     expected: evidence,
-    observed: tally.since_fix.failures,
+    observed: tally.on_fix.failures,
     running_since,
     last_report,
     set_aside_because,
@@ -80,7 +80,7 @@ pub view TesterTable(glitch_id: Text, standings: List<Standing>, status: Status)
           "name" => <NameCell tester={tester}/>
           "rate" => <RateCell rate={tester.earlier}/>
           "hours" => "{tester.hours.with_commas()}"
-          "expected" => "{words.expected(tester.expected)}"
+          "expected" => "{tester.expected.with_commas()}"
           "observed" => <span class.danger={tester.observed > 0}>"{tester.observed}"</span>
           "running_since" => if tester.running_since is some(since) {
             <RelativeTime at={since} is_past={true}/>

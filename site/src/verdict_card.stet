@@ -22,7 +22,7 @@ pub view VerdictCard(summary: Summary, fix: ShownFix, is_latest: Bool) {
     <dl class="figures">
       <Figure
         label="Expected"
-        value={words.expected(@verdict.expected)}
+        value={@verdict.expected.with_commas()}
         note={
           if @verdict.status is :reopened {
             "without a fix"
@@ -82,7 +82,7 @@ fn explanation(verdict: Verdict) -> Text {
   }
 
   if hours == 0 { return "There are no hours on the fix that count." }
-  "At the testers' earlier rates, {words.hours(hours)} would have brought {words.expected(expected)} failures. They saw none, and the chance of that without a working fix is {words.luck(expected)}."
+  "At the testers' earlier rates, {words.hours(hours)} would have brought {expected.with_commas()} failures. They saw none, and the chance of that without a working fix is {words.luck(expected)}."
 }
 
 fn on_old_builds(total: Total) -> Text {

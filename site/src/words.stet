@@ -2,15 +2,13 @@
 import locale
 import ../../share/totals { Rate, least_rate_hours }
 import ../../share/usage { Usage }
-import ../../share/verdict { Expected, with_commas }
+import ../../share/verdict { Expected }
 
 pub fn hours(count: Int) -> Text {
   "{count.with_commas()} {if count == 1 { "hour" } else { "hours" }}"
 }
 
 pub fn failures(count: Int) -> Text { count.with_noun("failure", "failures") }
-
-pub fn expected(value: Expected) -> Text { with_commas(value) }
 
 pub fn usage(used: Usage) -> Text {
   if used.failures == 0 { return "No failures in {hours(used.hours)}" }
