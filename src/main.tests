@@ -1,14 +1,18 @@
 // Scenes run the real main on a simulated network, disk and clock.
 import tasks
-import test_tabs { css }
+import test_tabs { becomes_true, css, open_tab }
 import server/scenarios
 import ../share/ago { Ago }
 import ../share/verdict { Verdict }
-import ./account { joined, signed_in }  // `joined` is here so that stet eval has it.
+
+// `joined` is here so that stet eval has it.
+import ./account { join_by_form, joined, sign_in_by_form, signed_in }
 import ./builds
 import ./fixes { Announcement }
 import ./reports
-import ./team { answer, headline, just_announced, new_team, on_first_fix, team_with_fix }
+import ./team {
+  answer, confirmed, headline, just_announced, new_team, on_first_fix, subjects, team_with_fix,
+}
 
 // Starts the server and runs a scene.
 pub fn play(scene: fn()) {
@@ -29,6 +33,40 @@ pub fn scene_settings() -> List<Text> {
 
 // For a scene that does something else before the server starts.
 pub fn serve() -> u8 { main() }
+
+test "README.md's example confirms a fix in an hour, step by step" with scenarios, test_tabs {
+  play(() => {
+    (office, home) = (open_tab("/"), open_tab("/", browser: "private"))
+    sign_in_by_form(office, "admin", "a-password")
+    office.click("Add a glitch")
+    office.type("Title", "No wake")
+    office.click("Add")
+
+    join_by_form(home, "ann")
+    home.click("No wake")
+    home.type("Times it happened", "150")
+    home.type("Hours of use", "50")
+    home.click("Send report")
+    expect home.is_visible("Is it really 150 failures in 50 hours?")
+    home.click("Yes, report it")
+
+    expect becomes_true(10s, () => office.is_visible("Announce a fix"))
+    office.click("Announce a fix")
+    office.type("Build", "24.1")
+    office.click("Announce")
+
+    expect becomes_true(10s, () => home.is_visible("Have you installed 24.1?"))
+    for label in ["Yes, I have", "Just now", "Save my install"] { home.click(label) }
+
+    scenarios.wait(1h, jumps: 10)
+    since = scenarios.checkpoint()
+    home.click("No, all quiet")
+    home.type("Hours of use", "1")
+    home.click("Send report")
+    expect subjects(since, "admin") == [confirmed]
+    expect [office, home].all(tab => headline(tab) == "Fixed. It would have happened by now.")
+  })
+}
 
 // ## What happens between people
 

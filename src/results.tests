@@ -184,17 +184,6 @@ test "before a fix, the hours that it will need follow the rates that count"
   })
 }
 
-test "README.md's quick example confirms a fix in an hour" with scenarios {
-  play(() => {
-    team = new_team()
-    team.report(team.ann, 150, 50)
-    team.roll_out("24.1")
-    move_clock(1h)
-    team.report(team.ann, 0, 1)
-    expect team.verdict().status is :confirmed
-  })
-}
-
 type FewHours = Int where 1 <= it < 50
 type FewFailures = Int where 1 <= it <= 4
 
