@@ -95,8 +95,8 @@ pub fn standings(
     running_since: survey.running_since(db, id),
     outlook: places.get(id).map(placed => Outlook {
       place: placed.place,
-      likely_hours: placed.prospect.likely_hours,
-      would_add: placed.prospect.would_add,
+      likely_hours: placed.likely_hours,
+      would_add: placed.would_add,
       hours_to_confirm: if id == user.id { hours_to_confirm(survey, tally.earlier) } else { none },
       asking: asking(db, survey, id, now),
     }),
