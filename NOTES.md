@@ -18,7 +18,7 @@ The evidence:
 - A single recurrence, which is a failure on the fix, reopens it, even if it was confirmed or that tester then goes back to an old build. A recurrence can't be taken back, so after a false alarm an engineer announces the fix again.
 - A fix is confirmed or reopened only by reports on time when their tester was running it. No report spans a change of build, and a saved report never moves to another build.
 - Reports from before a fix never count toward it, and once it's announced nobody can add to, change or withdraw them. They only give each tester's earlier rate.
-- That rate is all their failures over all their hours before the fix, including those during earlier fixes, on either build. If those hours total fewer than 50, it's their failures over 50, so no quiet hour counts for more than a fiftieth of them. Every figure uses that rate, and the screen says why where it isn't the one that was reported.
+- That rate is all their failures over all their hours before the fix, including those during earlier fixes, on either build. If those hours total fewer than 50, it's their failures over 50, so no quiet hour counts for more than a fiftieth of them. Every figure uses that rate, and the screen says why where it isn't the one that was reported, but reports and totals of hours show what was reported.
 - Nobody reports more hours than have passed since the fix was announced, since their own last report, or since their last change of build. The one exception is that a failure can be reported as 1 hour, however soon it comes.
 - Whoever announced a fix can't save quiet hours during it, by a report or a correction, on either build, even after becoming a tester. They can report a failure, correct it to other numbers with a failure, and withdraw it unless it's a recurrence.
 - A fix is announced only while someone whose quiet hours would count can reply: they've had the glitch, aren't set aside or disabled, and are still a tester. Once it's announced it stands, whoever leaves.
@@ -78,5 +78,5 @@ Mail:
 - A confirmation or a reopening is mailed only when a report or its correction causes it. "No longer confirmed" gives the build and the present expected failures, and names no tester.
 - Those three go to the fix's engineer. If that engineer is disabled or has become a tester by the time one goes out, each lead who can sign in gets it instead, which leaves out any who hasn't accepted their invitation. So if the leads got a confirmation and the engineer then returns, only the engineer hears it taken back.
 - Nobody gets the same confirmation or reopening more than once a day, unless the server restarts. So a fix that's confirmed again within that day isn't mailed, even after "No longer confirmed".
-- Mail that's held up is dropped if the verdict has changed since, or, apart from "No longer confirmed", if the fix has been replaced. A request is dropped if its tester has replied or been set aside. An engineer's request to install is dropped once they have, and one for a reply if they've gone back.
+- Mail that's held up is dropped if the verdict has changed since, or, apart from "No longer confirmed", if the fix has been replaced. A request is dropped if its tester has since replied or been set aside. An engineer's request to install is dropped once they have, and one for a reply if they've gone back.
 - Mail is given up after three days of trying. One that the relay took without saying so can arrive twice.
